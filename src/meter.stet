@@ -1,0 +1,99 @@
+// How much has flowed through a stage by each moment.
+//
+// A meter gives each bit of material a *position* in the stage's stream, which is the mass that
+// went by before it.
+import ./units { Mass, Rate, Span, Tick }
+
+// A time of steady flow, which carries the positions from `low` up to `high`.
+pub data Run { span: Span, rate: Rate, low: Mass, high: Mass }
+
+// The flow is unknown before `start`. From then on, any time that's in no run is a stoppage.
+pub type Meter { pub readonly start: Tick, pub readonly runs: List<Run> }
+  claim every run in @runs { run.is_steady() and run.span.from >= @start }
+  claim every i in 0..@runs.size {
+    @runs[i].low == if i == 0 { 0 } else { @runs[i - 1].high }
+  }
+  claim every i in 0..@runs.size {
+    every j in i + 1..@runs.size {
+      @runs[i].span.to <= @runs[j].span.from and @runs[i].high <= @runs[j].low
+    }
+  }
+
+pub spec fn Run.is_steady(self) -> Bool {
+  @rate > 0 and 0 <= @low < @high and @high == @low + @rate * (@span.to - @span.from)
+}
+
+// What this run has carried before `time`: its rate, times how long it has been running.
+pub spec fn Run.carried_by(self, time: Int) -> Int {
+  @rate * (min(max(time, @span.from), @span.to) - @span.from)
+}
+
+pub spec fn Meter.flowed(self, time: Int) -> Int { @runs.sum(run => run.carried_by(time)) }
+
+pub fn Meter.new(start: Tick) -> Meter { Meter { start, runs: [] } }
+
+// Records a steady flow, later than all that's recorded so far.
+pub fn Meter.add(edit self, span: Span, rate: Rate) {
+  require span.from >= @start
+  require @runs.is_empty() or @runs[@runs.size - 1].span.to <= span.from
+  claim @start == old @start
+  claim every time: Int {
+    @flowed(time)
+      == (old self).flowed(time) + rate * (min(max(time, span.from), span.to) - span.from)
+  }
+
+  if rate == 0 { return }
+  low = @total()
+  @runs.push(Run { span, rate, low, high: low + i128(rate) * span.length() })
+}
+
+fn Meter.total(self) -> Mass {
+  if @runs.last() is some(run) { run.high } else { 0 }
+}
+
+// Returns the index of the first run that isn't over by `time`.
+pub fn Meter.find_time(self, time: Tick) -> Int {
+  @runs.partition_point(run => run.span.to <= time)
+}
+
+// Returns the position that passes at `time`, which is in this run or at its end.
+pub fn Run.position_at(self, time: Tick) -> Mass { @low + i128(@rate) * (time - @span.from) }
+
+// Returns all that has flowed before `time`.
+pub fn Meter.position_at(self, time: Tick) -> Mass {
+  claim result == @flowed(time)
+
+  at = @find_time(time)
+  proof flowed_near(self, at, time)
+  run = @runs.get(at) else return @total()
+  run.position_at(max(time, run.span.from))
+}
+
+// At a time after the first `done` runs and before the end of the next, only that one needs adding.
+pub proof fn flowed_near(meter: Meter, done: Int, time: Int) {
+  require 0 <= done <= meter.runs.size
+  require done == 0 or meter.runs[done - 1].span.to <= time
+  require done == meter.runs.size or time <= meter.runs[done].span.to
+  claim meter.flowed(time)
+    == (if done == 0 { 0 } else { meter.runs[done - 1].high })
+      + (if done == meter.runs.size { 0 } else { meter.runs[done].carried_by(time) })
+
+  flowed_in_first(meter, done, time, meter.runs.size)
+}
+
+proof fn flowed_in_first(meter: Meter, done: Int, time: Int, count: Int) {
+  require 0 <= done <= meter.runs.size, 0 <= count <= meter.runs.size
+  require done == 0 or meter.runs[done - 1].span.to <= time
+  require done == meter.runs.size or time <= meter.runs[done].span.to
+  claim meter.runs[..count].sum(run => run.carried_by(time))
+    == (if min(done, count) == 0 { 0 } else { meter.runs[min(done, count) - 1].high })
+      + (if count <= done { 0 } else { meter.runs[done].carried_by(time) })
+
+  if count > 0 { flowed_in_first(meter, done, time, count - 1) }
+}
+
+// Material never flows backward.
+pub proof fn flowed_never_falls(meter: Meter, earlier: Int, later: Int) {
+  require earlier <= later
+  claim 0 <= meter.flowed(earlier) <= meter.flowed(later)
+}

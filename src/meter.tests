@@ -1,0 +1,14 @@
+test "a meter stands still during a stoppage" {
+  var meter = Meter.new(0)
+  meter.add(Span { from: 0, to: 10 }, 3)
+  meter.add(Span { from: 10, to: 20 }, 0)
+  meter.add(Span { from: 20, to: 30 }, 5)
+  times: List<Tick> = [-5, 0, 4, 10, 15, 20, 21, 30, 99]
+  expect times.map(time => Int(meter.position_at(time))) == [0, 0, 12, 30, 30, 30, 35, 80, 80]
+}
+
+test "the fastest flow for the longest time fits" {
+  var meter = Meter.new(-(1 << 59))
+  meter.add(Span { from: -(1 << 59), to: 1 << 59 }, Int.max_value())
+  expect meter.position_at(1 << 59) == i128(Int.max_value()) * (1 << 60)
+}
