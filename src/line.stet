@@ -1,0 +1,92 @@
+// The layout of the production line: its stages, how they branch, and where the sensors are.
+import json { Json }
+import time
+import ./problem { Problem }
+import ./units { Mass, mass_per_gram }
+
+// Stages and sensors refer to a stage by its index. A stage comes after the one that feeds it, so
+// a walk upstream always ends.
+pub type Line { pub readonly stages: List<Stage>, pub readonly sensors: List<Sensor> }
+
+pub data Stage { name: Text, feed: Size?, capacity: Mass }
+
+pub data Sensor { name: Text, stage: Size, place: Place, max_gap: Duration }
+
+// Material meets a sensor at the inlet or the outlet for an instant, and one inside for its whole
+// stay.
+pub type Place = inlet | inside | outlet
+
+data LineFile { stages: List<StageEntry>, sensors: List<SensorEntry> = [] }
+data StageEntry { name: Name, from: Name?, capacity_kg: Kilograms }
+data SensorEntry { name: Name, stage: Name, at: Place, max_gap: Text }
+LineFile is Json
+
+// Spaces around a CSV cell are dropped, so no cell could match a name that had them.
+type Name = Text
+  where it.size > 0 and it.trim() == it, "can't be empty, or start or end with a space"
+
+type Kilograms = Decimal(3)
+
+pub fn parse(source: [u8]) -> Line {
+  file = json.decode_strict<LineFile>(source) catch e { fail Problem { message: "{e}" } }
+  if file.stages.is_empty() { fail Problem { message: "the line has no stages" } }
+
+  var line = Line { stages: [], sensors: [] }
+  for entry in file.stages { line.add_stage(entry) }
+  for entry in file.sensors { line.add_sensor(entry) }
+  line
+}
+
+fn Line.add_stage(edit self, entry: StageEntry) {
+  name = entry.name
+  if @find_stage(name) is not none { fail Problem { message: "stage {name} is listed twice" } }
+  if entry.capacity_kg <= 0 {
+    fail Problem { message: "stage {name} needs a capacity above 0" }
+  }
+
+  var feed: Size? = none
+  if entry.from is some(from) {
+    feed = @find_stage(from)
+      else fail Problem { message: "stage {name} is fed from {from}, which isn't listed before it" }
+  }
+
+  @stages.push(Stage { name, feed, capacity: i128(entry.capacity_kg.units) * mass_per_gram })
+}
+
+fn Line.add_sensor(edit self, entry: SensorEntry) {
+  name = entry.name
+  if @sensors.any(sensor => sensor.name == name) {
+    fail Problem { message: "sensor {name} is listed twice" }
+  }
+
+  stage = @find_stage(entry.stage)
+    else fail Problem { message: "sensor {name} is in {entry.stage}, which isn't a stage" }
+  max_gap = time.parse_duration(entry.max_gap) else 0s
+  if max_gap <= 0s {
+    fail Problem { message: "sensor {name} needs a max_gap above 0, such as \"90s\" or \"5m\"" }
+  }
+
+  @sensors.push(Sensor { name, stage, place: entry.at, max_gap })
+}
+
+fn Line.find_stage(self, name: Str) -> Size? { @stages.find_where(stage => stage.name == name) }
+
+// Returns the stages that this one feeds.
+pub fn Line.branches(self, stage: Size) -> List<Size> {
+  var found = List<Size>()
+  for index, other in @stages {
+    if other.feed == stage { found.push(index) }
+  }
+
+  found
+}
+
+// Returns the stages that feed no other, by name. Material leaves the line from these.
+pub fn Line.outlets(self) -> Map<Text, Size> {
+  var found = Map<Text, Size>()
+  for index, stage in @stages {
+    if @branches(index).is_empty() { found[stage.name] = index }
+  }
+
+  found
+}

@@ -1,0 +1,42 @@
+const forked = `
+  {
+    "stages": [
+      {"name": "dryer", "capacity_kg": 120},
+      {"name": "a", "from": "dryer", "capacity_kg": 0.5},
+      {"name": "b", "from": "dryer", "capacity_kg": 2}
+    ],
+    "sensors": [{"name": "heat", "stage": "dryer", "at": "inside", "max_gap": "5m"}]
+  }
+  `
+
+fn refusal(before: Str, after: Str) -> Text {
+  _ = parse(forked.replace(before, after)) catch e { return e.message }
+  "accepted"
+}
+
+test "a line has stages, branches and sensors" {
+  line = parse(forked)
+  expect line.stages[1] == Stage { name: "a", feed: 0, capacity: 500 * mass_per_gram }
+  expect line.branches(0) == [1, 2]
+  expect line.outlets().keys() == ["a", "b"]
+  expect line.sensors == [Sensor { name: "heat", stage: 0, place: :inside, max_gap: 5m }]
+}
+
+test "a mistake in the stages is refused" {
+  expect parse(`{"stages": []}`) fails Problem { message: "the line has no stages", .. }
+  expect refusal(`"b"`, `"a"`) == "stage a is listed twice"
+  expect refusal("0.5", each("0", "-1")) == "stage a needs a capacity above 0"
+  expect refusal(`"a", "from": "dryer"`, `"a", "from": "a"`)
+    == "stage a is fed from a, which isn't listed before it"
+  expect refusal(`"b"`, `" b"`).contains("start or end with a space")
+  expect refusal(`"from"`, `"form"`).contains("form")
+}
+
+test "a mistake in the sensors is refused" {
+  expect refusal(`"stage": "dryer"`, `"stage": "oven"`)
+    == "sensor heat is in oven, which isn't a stage"
+  expect refusal("5m", each("0s", "-5m", "5", "soon")).contains("needs a max_gap above 0")
+  expect refusal("inside", "beside").contains("sensors[0].at")
+  expect refusal(`"5m"}`, `"5m"}, {"name": "heat", "stage": "a", "at": "inlet", "max_gap": "1s"}`)
+    == "sensor heat is listed twice"
+}
