@@ -1,0 +1,81 @@
+// Reads the plant's CSV logs a row at a time, since one may be larger than memory.
+import csv
+import streams
+import system
+import time
+import ./problem { Problem }
+import ./units { Tick }
+
+// A row's cells, in the order of the columns that were asked for.
+pub type Row { cells: [Text], positions: [Size], pub readonly line_number: Int }
+
+pub fn Row.text(self, column: Size) -> Str { @cells[@positions[column]].trim() }
+
+// A time has to have an offset, since a local time is ambiguous when the clocks go back.
+pub fn Row.time(self, column: Size) -> Tick {
+  moment = time.parse(@text(column)) else fail @problem(
+    "\"{@text(column)}\" isn't a time such as 2027-01-08T06:00:00Z or 2027-01-08T07:00:00+01:00"
+  )
+  moment.micros()
+}
+
+pub fn Row.problem(self, take message: Text) -> Problem {
+  Problem { message, line_number: @line_number }
+}
+
+// Passes `handle` each row after the header. Other columns, and rows of empty cells, are skipped.
+pub fn each_row<E>(
+  next_chunk: fn() -> List<u8>? fails E,
+  columns: [Str],
+  handle: fn(Row) fails Problem,
+) {
+  var lines = streams.LineReader.new(system.no_limit), reader = csv.line_reader(',')
+  var header: Header? = none
+  while lines.next(() => next_chunk()) catch streams.LineTooLong(_) { panic("there's no limit") } {
+    if not has_row(reader.add_line(lines.line_with_ending()), reader) { continue }
+    if reader.row.all(cell => cell.is_blank()) { continue }
+
+    if header is some(known) {
+      row = Row { cells: reader.row, positions: known.positions, line_number: reader.line }
+      if reader.row.size != known.width {
+        fail row.problem("the header has {known.width} cells, but this row has {reader.row.size}")
+      }
+
+      handle(row)
+    } else {
+      header = read_header(reader, columns)
+    }
+  }
+
+  _ = has_row(reader.end(), reader)
+  if header is none {
+    fail Problem { message: "expected the header {columns.join(",")}" }
+  }
+}
+
+data Header { positions: List<Size>, width: Size }
+
+fn read_header(reader: csv.LineReader, columns: [Str]) -> Header {
+  var positions = List<Size>()
+  for column in columns {
+    position = reader.row.find_where(name => name.trim() == column)
+    if position is some(found) and reader.row.count(name => name.trim() == column) == 1 {
+      positions.push(found)
+    } else {
+      fail Problem {
+        message: "the header needs one column named {column}",
+        line_number: reader.line,
+      }
+    }
+  }
+
+  Header { positions, width: reader.row.size }
+}
+
+fn has_row(outcome: csv.LineResult, reader: csv.LineReader) -> Bool {
+  match outcome {
+    :row => true
+    :need_input => false
+    :invalid(kind) => fail Problem { message: "{kind.message()}", line_number: reader.error_line() }
+  }
+}
