@@ -19,6 +19,11 @@ pub fn Row.time(self, column: Size) -> Tick {
   moment.micros()
 }
 
+pub fn Row.outlet(self, column: Size, outlets: Map<Text, Size>) -> Size {
+  outlets.get(@text(column))
+    else fail @problem("\"{@text(column)}\" isn't an outlet, which is a stage that feeds no other")
+}
+
 pub fn Row.problem(self, take message: Text) -> Problem {
   Problem { message, line_number: @line_number }
 }

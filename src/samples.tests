@@ -1,8 +1,46 @@
 // Helpers that build the inputs of several modules' tests.
+import ./flows { Flows }
+import ./line { Line }
+import ./units { Tick, timestamp }
 
 // Splits a file into small chunks, so that rows and cells cross their ends.
 pub fn chunks(text: Str) -> Deque<List<u8>> {
   var found = Deque<List<u8>>()
   for chunk in text.bytes.chunks(50) { found.push_back(copy chunk) }
   found
+}
+
+// The samples' times are seconds from the start of 1970.
+pub fn tick(seconds: Int) -> Tick { seconds * 1_000_000 }
+
+pub fn clock(seconds: Int) -> Text { "{timestamp(tick(seconds))}" }
+
+// A dryer of 100 g, which feeds two outlets of 10 g each.
+pub const forked_json = `
+  {
+    "stages": [
+      {"name": "dryer", "capacity_kg": 0.1},
+      {"name": "a", "from": "dryer", "capacity_kg": 0.01},
+      {"name": "b", "from": "dryer", "capacity_kg": 0.01}
+    ],
+    "sensors": [
+      {"name": "moisture", "stage": "dryer", "at": "inlet", "max_gap": "10s"},
+      {"name": "heat", "stage": "dryer", "at": "inside", "max_gap": "10s"},
+      {"name": "pressure", "stage": "a", "at": "outlet", "max_gap": "10s"}
+    ]
+  }
+  `
+
+pub fn forked_line() -> Line { line.parse(forked_json) }
+
+// Each change is a time, an outlet and a rate in grams per second.
+pub fn flows_csv(changes: [(Int, Str, Int)]) -> Text {
+  var text = "time,outlet,kg_per_hour\n"
+  for (second, outlet, rate) in changes { text.add("{clock(second)},{outlet},{F64(rate) * 3.6}\n") }
+  text
+}
+
+pub fn forked_flows(changes: [(Int, Str, Int)]) -> Flows {
+  var left = chunks(flows_csv(changes))
+  flows.read(forked_line(), () => left.pop_front())
 }

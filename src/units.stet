@@ -1,4 +1,5 @@
 // Time, flow and mass, as whole numbers in units that make rate × time = mass exact.
+import time
 
 // A microsecond, counted from the start of 1970.
 pub type Tick = Int where -(1 << 59) <= it <= 1 << 59
@@ -15,3 +16,8 @@ pub const mass_per_gram = 3_600_000_000_000
 pub data Span { from: Tick, to: Tick } where from < to
 
 pub fn Span.length(self) -> Int { @to - @from }
+
+// Returns the nearest millisecond, which is as fine as any time that's written.
+pub fn timestamp(tick: Tick) -> time.Timestamp {
+  time.Timestamp.of(Moment.from_ms((tick + 500).floor_div(1000)))
+}

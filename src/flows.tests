@@ -1,0 +1,37 @@
+import ./samples { forked_flows, tick }
+
+fn grams_by(flows: Flows, second: Int) -> List<Int> {
+  flows.meters.map(each => Int(each.position_at(tick(second)) / units.mass_per_gram))
+}
+
+test "a stage carries what its branches draw, whatever the order of the rows" {
+  flows = forked_flows([(30, "b", 0), (10, "a", 0), (0, "a", 1), (0, "b", 2), (20, "a", 5)])
+  expect flows.end == tick(30)
+  expect grams_by(flows, 10) == [30, 10, 20]
+  expect grams_by(flows, 20) == [50, 10, 40]
+  expect grams_by(flows, each(30, 99)) == [120, 60, 60]
+}
+
+test "a stage's flow is unknown until each branch has a row" {
+  flows = forked_flows([(0, "a", 1), (10, "b", 2), (20, "a", 1)])
+  expect flows.meters.map(each => each.start) == [tick(10), tick(0), tick(10)]
+  expect grams_by(flows, 20) == [30, 20, 20]
+}
+
+test "a repeated row counts once, and rows that disagree are refused" {
+  expect grams_by(forked_flows([(0, "a", 1), (0, "a", 1), (5, "b", 0)]), 5) == [0, 5, 0]
+  expect forked_flows([(0, "a", 1), (0, "a", 2), (5, "b", 0)]) fails Problem {
+    message: "a has two different values at 1970-01-01T00:00:00Z",
+    ..,
+  }
+}
+
+test "every outlet needs a rate, and nothing else may have one" {
+  expect forked_flows([(0, "a", 1)]) fails Problem {
+    message: "outlet b has no rows. If it was idle, give it one with a rate of 0",
+    ..,
+  }
+
+  expect forked_flows([(0, each("dryer", "c"), 1)]) fails Problem { line_number: 2, .. }
+  expect forked_flows([(0, "a", each(-1, 300_000))]) fails Problem { line_number: 2, .. }
+}
