@@ -44,3 +44,13 @@ pub fn forked_flows(changes: [(Int, Str, Int)]) -> Flows {
   var left = chunks(flows_csv(changes))
   flows.read(forked_line(), () => left.pop_front())
 }
+
+// Each winding is a spool, an outlet, a start and an end.
+pub fn windings_csv(windings: [(Str, Str, Int, Int?)]) -> Text {
+  var text = "spool,outlet,start,end\n"
+  for (spool, outlet, start, end) in windings {
+    text.add("{spool},{outlet},{clock(start)},{end.map(second => clock(second)) else ""}\n")
+  }
+
+  text
+}

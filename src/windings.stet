@@ -1,0 +1,79 @@
+// Reads the log of when each spool was wound, and where.
+import ./flows { Flows }
+import ./ledger { Spool, Winding }
+import ./line { Line }
+import ./problem { Problem }
+import ./rows { Row }
+import ./units { Span, Tick }
+
+pub data Windings {
+  // For each stage, its spools in order, cut to the period of its flow log.
+  by_stage: List<List<Winding>>,
+  // The spools that were wound wholly outside that period.
+  left_out: List<Text>,
+}
+
+// A spool that's still being wound has no end.
+data Logged { id: Text, start: Tick, end: Tick?, line_number: Int }
+
+pub fn read<E>(line: Line, flows: Flows, next_chunk: fn() -> List<u8>? fails E) -> Windings {
+  outlets = line.outlets()
+  var logs = List.filled(line.stages.size, List<Logged>()), ids = Set<Text>()
+  rows.each_row(() => next_chunk(), ["spool", "outlet", "start", "end"], row => {
+    logged = read_row(row)
+    if ids.has(logged.id) { fail row.problem("spool {logged.id} is listed twice") }
+    ids.add(logged.id)
+    logs[row.outlet(1, outlets)].push(logged)
+  })
+
+  var windings = Windings { by_stage: List.filled(logs.size, List<Winding>()), left_out: [] }
+  for _, outlet in outlets {
+    logs[outlet].sort_by_int(logged => logged.start)
+    refuse_overlaps(logs[outlet])
+    for logged in logs[outlet] {
+      if logged.cut_to(flows.meters[outlet].start, flows.end) is some(winding) {
+        windings.by_stage[outlet].push(winding)
+      } else {
+        windings.left_out.push(logged.id)
+      }
+    }
+  }
+
+  windings
+}
+
+fn read_row(row: Row) -> Logged {
+  id = row.text(0)
+  if id.is_empty() { fail row.problem("the spool has no name") }
+
+  start = row.time(2)
+  end: Tick? = if row.text(3).is_empty() { none } else { row.time(3) }
+  if end is some(time) and time <= start {
+    fail row.problem("spool {id} has to end after it starts")
+  }
+
+  Logged { id, start, end, line_number: row.line_number }
+}
+
+// Two spools on one outlet at once would both claim the same material.
+fn refuse_overlaps(log: [Logged]) {
+  for at in 1..log.size {
+    earlier = log[at - 1]
+    later = log[at]
+    if earlier.end is some(end) and end <= later.start { continue }
+    fail Problem {
+      message: "spool {later.id} starts before spool {earlier.id} ends, on the same outlet",
+      line_number: later.line_number,
+    }
+  }
+}
+
+fn Logged.cut_to(self, log_start: Tick, log_end: Tick) -> Winding? {
+  from = max(@start, log_start)
+  to = min(@end else log_end, log_end)
+  if from >= to { return none }
+  Winding {
+    spool: Spool { id: @id, is_whole: from == @start and @end == to },
+    span: Span { from, to },
+  }
+}
