@@ -1,0 +1,113 @@
+// The records that the quality system gets, as JSON with one record on each line.
+import json { Json }
+import time { Timestamp }
+import ./flows { Flows }
+import ./ledger { Lot, Spool }
+import ./line { Line }
+import ./units { timestamp }
+import ./windings { Windings }
+
+// All that the input files say.
+pub data History { line: Line, flows: Flows, windings: Windings }
+
+// Describes the input that no record uses.
+pub fn History.warnings(self) -> List<Text> {
+  var warnings = List<Text>()
+  if not @windings.left_out.is_empty() {
+    warnings.push(
+      "no record for spools wound outside the flow log: {first_few(@windings.left_out)}"
+    )
+  }
+
+  warnings
+}
+
+fn first_few(names: [Text]) -> Text {
+  shown = names.first_items(5)
+  shown.join(", ")
+    + if shown.size < names.size { " and {names.size - shown.size} more" } else { "" }
+}
+
+pub type Record = spool(SpoolRecord) | waste(WasteRecord) | total(TotalRecord)
+
+pub data SpoolRecord {
+  spool: Text,
+  outlet: Text,
+  start: Timestamp,
+  end: Timestamp,
+  grams: Int,
+  is_whole: Bool,
+}
+
+pub data WasteRecord { outlet: Text, start: Timestamp, end: Timestamp, grams: Int }
+
+pub data TotalRecord {
+  outlet: Text,
+  start: Timestamp,
+  end: Timestamp,
+  grams: Int,
+  spool_grams: Int,
+  waste_grams: Int,
+}
+
+pub Record is Json { tag = :member("type") }
+
+pub fn Record.json_line(self) -> Text { "{json.encode(self)}\n" }
+
+// Passes on the spools and the waste in the order that they started, and then each outlet's total.
+pub fn each_record<E>(history: History, handle: fn(Record) fails E) {
+  var all_lots = List<(Size, Lot)>(), totals = List<TotalRecord>()
+  for _, outlet in history.line.outlets() {
+    lots = ledger.divide(
+      history.flows.meters[outlet],
+      history.flows.end,
+      history.windings.by_stage[outlet],
+    )
+    totals.push(total_record(history, outlet, lots))
+    for lot in lots { all_lots.push((outlet, lot)) }
+  }
+
+  all_lots.sort_by_int(((_, lot)) => lot.span.from)
+  for (outlet, lot) in all_lots {
+    if lot.spool is some(spool) {
+      handle(:spool(spool_record(history, outlet, spool, lot)))
+    } else if lot.grams > 0 {
+      handle(:waste(waste_record(history, outlet, lot)))
+    }
+  }
+
+  for total in totals { handle(:total(total)) }
+}
+
+fn spool_record(history: History, outlet: Size, spool: Spool, lot: Lot) -> SpoolRecord {
+  SpoolRecord {
+    spool: spool.id,
+    outlet: history.line.stages[outlet].name,
+    start: timestamp(lot.span.from),
+    end: timestamp(lot.span.to),
+    grams: Int(lot.grams),
+    is_whole: spool.is_whole,
+  }
+}
+
+fn waste_record(history: History, outlet: Size, lot: Lot) -> WasteRecord {
+  WasteRecord {
+    outlet: history.line.stages[outlet].name,
+    start: timestamp(lot.span.from),
+    end: timestamp(lot.span.to),
+    grams: Int(lot.grams),
+  }
+}
+
+fn total_record(history: History, outlet: Size, lots: [Lot]) -> TotalRecord {
+  claim result.spool_grams + result.waste_grams == result.grams
+
+  TotalRecord {
+    outlet: history.line.stages[outlet].name,
+    start: timestamp(history.flows.meters[outlet].start),
+    end: timestamp(history.flows.end),
+    grams: lots.sum(lot => Int(lot.grams)),
+    spool_grams: lots.sum(lot => if lot.spool is none { 0 } else { Int(lot.grams) }),
+    waste_grams: lots.sum(lot => if lot.spool is none { Int(lot.grams) } else { 0 }),
+  }
+}
