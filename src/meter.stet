@@ -69,6 +69,28 @@ pub fn Meter.position_at(self, time: Tick) -> Mass {
   run.position_at(max(time, run.span.from))
 }
 
+// Returns the run in which this position passes.
+pub fn Meter.run_carrying(self, position: Mass) -> Run {
+  require 0 <= position < @total()
+  claim @runs.has(result) and result.low <= position < result.high
+
+  @runs[@runs.partition_point(run => run.high <= position)]
+}
+
+// Returns the tick in which a position passes, or the run's end for its `high`.
+pub fn Run.time_at(self, position: Mass) -> Tick { @span.from + Int((position - @low) / @rate) }
+
+// Returns the ticks in which the positions from `low` up to `high` pass. It rounds inward, since
+// even a sliver of a neighbor's material could have sat through a stoppage that these didn't.
+// What passes in less than a whole tick gets the tick in which it starts.
+pub fn Run.span_of(self, low: Mass, high: Mass) -> Span {
+  require @low <= low < high <= @high
+
+  from = @time_at(low + @rate - 1)
+  to = @time_at(high)
+  if from < to { Span { from, to } } else { Span { from: @time_at(low), to: @time_at(low) + 1 } }
+}
+
 // At a time after the first `done` runs and before the end of the next, only that one needs adding.
 pub proof fn flowed_near(meter: Meter, done: Int, time: Int) {
   require 0 <= done <= meter.runs.size

@@ -1,0 +1,73 @@
+import ./samples { forked_flows, forked_line, tick }
+import ./units { mass_per_gram }
+
+// Traces what outlet a wound between two times.
+fn trace_a(changes: [(Int, Str, Int)], from: Int, to: Int) -> List<Crossing> {
+  trace(forked_line(), forked_flows(changes), 1, seconds(from, to))
+}
+
+fn seconds(from: Int, to: Int) -> Span { Span { from: tick(from), to: tick(to) } }
+
+fn passage(grams: Int, entered: (Int, Int), left: (Int, Int)) -> Passage {
+  Passage {
+    mass: grams * mass_per_gram,
+    entered: seconds(entered.0, entered.1),
+    left: seconds(left.0, left.1),
+  }
+}
+
+test "a shared stage is crossed at the speed of all its branches" {
+  crossings = trace_a([(0, "a", 1), (0, "b", 3), (300, "b", 3)], 200, 230)
+  expect crossings.map(crossing => crossing.stage) == [1, 0]
+  expect crossings[0].passages == [passage(30, (190, 220), (200, 230))]
+  expect crossings[1].passages == [passage(30, (165, 195), (190, 220))]
+}
+
+test "a stoppage lengthens the stay in just the stage that holds the material" {
+  crossings =
+    trace_a([(0, "a", 1), (0, "b", 0), (200, "a", 0), (900, "a", 1), (999, "b", 0)], 900, 930)
+  expect crossings[0].passages
+    == [passage(10, (190, 200), (900, 910)), passage(20, (900, 920), (910, 930))]
+  expect crossings[1].passages
+    == [passage(10, (90, 100), (190, 200)), passage(20, (100, 120), (900, 920))]
+}
+
+test "what a running branch draws isn't traced to a stopped one" {
+  crossings =
+    trace_a([(0, "a", 1), (0, "b", 1), (200, "a", 0), (900, "a", 1), (999, "b", 1)], 900, 930)
+  expect crossings[1].passages
+    == [passage(10, (140, 150), (190, 200)), passage(20, (800, 840), (900, 920))]
+}
+
+test "what was inside when the log began is untraced, there and upstream" {
+  crossings = trace_a([(0, "a", 1), (0, "b", 0), (300, "b", 0)], 5, 120)
+  expect crossings.map(crossing => crossing.untraced / mass_per_gram) == [5, 105]
+  expect crossings[1].leaving == [Portion { mass: 110 * mass_per_gram, span: seconds(0, 110) }]
+  expect crossings[1].passages == [passage(10, (0, 10), (100, 110))]
+}
+
+test "nothing is traced through a stage while one of its branches is unknown" {
+  crossings = trace_a([(0, "a", 1), (200, "b", 0), (400, "b", 0)], 100, 320)
+  expect crossings.map(crossing => crossing.untraced / mass_per_gram) == [0, 210]
+}
+
+test "rounding doesn't push a spool's edge across a stoppage" {
+  // Outlet a takes 10/3 s to cross. Exactly as the spool's first material leaves the dryer, at
+  // 906⅔, the last of what sat there through the stoppage has gone.
+  changes = [
+    (0, "a", 3),
+    (0, "b", 12),
+    (200, "a", 0),
+    (200, "b", 0),
+    (900, "a", 3),
+    (900, "b", 12),
+    (999, "b", 0),
+  ]
+  expect trace_a(changes, 910, 920)[1].passages.all(each => each.entered.from >= tick(900))
+  expect trace_a(changes, 905, 910)[1].passages.all(each => each.entered.to <= tick(200))
+}
+
+test "a spool that was wound during a stoppage has no material" {
+  crossings = trace_a([(0, "a", 0), (0, "b", 1), (300, "b", 1)], 200, 230)
+  expect crossings.all(crossing => crossing.passages.is_empty() and crossing.untraced == 0)
+}
