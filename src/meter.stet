@@ -80,15 +80,44 @@ pub fn Meter.run_carrying(self, position: Mass) -> Run {
 // Returns the tick in which a position passes, or the run's end for its `high`.
 pub fn Run.time_at(self, position: Mass) -> Tick { @span.from + Int((position - @low) / @rate) }
 
-// Returns the ticks in which the positions from `low` up to `high` pass. It rounds inward, since
-// even a sliver of a neighbor's material could have sat through a stoppage that these didn't.
-// What passes in less than a whole tick gets the tick in which it starts.
-pub fn Run.span_of(self, low: Mass, high: Mass) -> Span {
-  require @low <= low < high <= @high
+// Returns the ticks in which one run carries the positions from `low` up to `high`. It rounds
+// inward, since even a sliver of a neighbor's material could have sat through a stoppage that these
+// didn't. What passes in less than a whole tick gets the tick in which it starts.
+pub fn Meter.span_of(self, run: Run, low: Mass, high: Mass) -> Span {
+  proved require @runs.has(run) and run.low <= low < high <= run.high
+  claim @carries(result, low, high)
 
-  from = @time_at(low + @rate - 1)
-  to = @time_at(high)
-  if from < to { Span { from, to } } else { Span { from: @time_at(low), to: @time_at(low) + 1 } }
+  from = run.time_at(low + run.rate - 1)
+  to = run.time_at(high)
+  span = if from < to {
+    Span { from, to }
+  } else {
+    Span { from: run.time_at(low), to: run.time_at(low) + 1 }
+  }
+
+  proof flowed_in_run(self, run, span.from)
+  proof flowed_in_run(self, run, span.from + 1)
+  proof flowed_in_run(self, run, span.to - 1)
+  proof flowed_in_run(self, run, span.to)
+  proof flowed_in_run(self, run, span.from - 1)
+  proof flowed_in_run(self, run, span.to + 1)
+  span
+}
+
+// The positions from `low` up to `high` pass during `span`, to within a tick at each end.
+pub spec fn Meter.carries(self, span: Span, low: Int, high: Int) -> Bool {
+  @flowed(span.from - 1) <= low < @flowed(span.from + 1)
+    and @flowed(span.to - 1) < high <= @flowed(span.to + 1)
+}
+
+pub proof fn flowed_in_run(meter: Meter, run: Run, time: Int) {
+  require meter.runs.has(run)
+  claim if time <= run.span.to { meter.flowed(time) <= run.low + run.carried_by(time) }
+  claim if time >= run.span.from { meter.flowed(time) >= run.low + run.carried_by(time) }
+
+  nearest = min(max(time, run.span.from), run.span.to)
+  if meter.runs.find(run) is some(at) { flowed_near(meter, at, nearest) }
+  flowed_never_falls(meter, min(time, nearest), max(time, nearest))
 }
 
 // At a time after the first `done` runs and before the end of the next, only that one needs adding.

@@ -6,7 +6,7 @@ import ./units { Mass, Span, Tick }
 
 // Some of a spool's material, which passes a point evenly during `span`. Above a branch, it shares
 // that time with the material for other outlets.
-pub data Portion { mass: Mass, span: Span }
+pub data Portion { mass: Mass, span: Span } where mass > 0
 
 // A portion's way through a stage. The flow is steady while it enters, and while it leaves.
 pub data Passage { mass: Mass, entered: Span, left: Span }
@@ -21,11 +21,32 @@ pub fn Crossing.entering(self) -> List<Portion> {
 
 // Follows what left `outlet` during `span`, and returns the stages that it crossed, last first.
 pub fn trace(line: Line, flows: Flows, outlet: Size, span: Span) -> List<Crossing> {
+  require flows.meters.size == line.stages.size
+
+  // At every stage, all that was wound is either traced or reported as untraced.
+  spec whole = flows.meters[outlet].flowed(span.to) - flows.meters[outlet].flowed(span.from)
+  claim every crossing in result { crossing.traced() + crossing.untraced == whole }
+
+  // Material stays in each stage until the stage's capacity has flowed, however long that takes.
+  claim every crossing in result { crossing.follows_flow(line, flows) }
+
   var crossings = List<Crossing>(), leaving = wound(flows.meters[outlet], span)
   var next: Size? = outlet, untraced: Mass = 0
   while next is some(stage) {
+    invariant leaving.sum(portion => portion.mass) + untraced == whole
+    invariant every crossing in crossings { crossing.traced() + crossing.untraced == whole }
+    invariant every crossing in crossings { crossing.follows_flow(line, flows) }
+
     var passages = List<Passage>()
-    for portion in leaving {
+    for at, portion in leaving {
+      invariant passages.sum(passage => passage.mass)
+          + leaving[at..].sum(later => later.mass)
+          + untraced
+        == whole
+      invariant every passage in passages {
+        passage.lasts_one_fill(flows.meters[stage], line.stages[stage].capacity)
+      }
+
       untraced += cross(flows.meters[stage], line.stages[stage].capacity, portion, edit passages)
     }
 
@@ -40,12 +61,18 @@ pub fn trace(line: Line, flows: Flows, outlet: Size, span: Span) -> List<Crossin
 
 // Returns what left an outlet during `span`, as a portion for each steady flow.
 fn wound(outlet: Meter, span: Span) -> List<Portion> {
+  claim result.sum(portion => portion.mass) == outlet.flowed(span.to) - outlet.flowed(span.from)
+
+  proof meter.flowed_never_falls(outlet, span.from, span.to)
   var portions = List<Portion>(), low = outlet.position_at(span.from)
   high = outlet.position_at(span.to)
   while low < high {
+    invariant low <= high
+      and portions.sum(portion => portion.mass) == low - outlet.flowed(span.from)
+
     run = outlet.run_carrying(low)
     next = min(high, run.high)
-    portions.push(Portion { mass: next - low, span: run.span_of(low, next) })
+    portions.push(Portion { mass: next - low, span: outlet.span_of(run, low, next) })
     low = next
   }
 
@@ -57,6 +84,15 @@ fn wound(outlet: Meter, span: Span) -> List<Portion> {
 // What leaves at a position entered when the meter was one capacity short of it. So the first
 // capacity's worth to leave was already inside when the meter started.
 fn cross(flow: Meter, capacity: Mass, portion: Portion, edit passages: List<Passage>) -> Mass {
+  claim passages.sum(passage => passage.mass) + result
+    == (old passages).sum(passage => passage.mass) + portion.mass
+  claim if (old passages).all(passage => passage.lasts_one_fill(flow, capacity)) {
+    passages.all(passage => passage.lasts_one_fill(flow, capacity))
+  }
+
+  // Nothing is given up on once the stage has been filled.
+  claim if capacity <= flow.flowed(portion.span.from) < flow.flowed(portion.span.to) { result == 0 }
+
   first = flow.position_at(portion.span.from)
   high = flow.position_at(portion.span.to)
   var low = max(first, capacity)
@@ -70,13 +106,20 @@ fn cross(flow: Meter, capacity: Mass, portion: Portion, edit passages: List<Pass
 
   var done = untraced
   while low < high {
+    invariant done <= portion.mass and (low < high or done == portion.mass)
+    invariant passages.sum(passage => passage.mass) + untraced
+      == (old passages).sum(passage => passage.mass) + done
+    invariant if (old passages).all(passage => passage.lasts_one_fill(flow, capacity)) {
+      passages.all(passage => passage.lasts_one_fill(flow, capacity))
+    }
+
     exit = flow.run_carrying(low)
     entry = flow.run_carrying(low - capacity)
     next = min(high, min(exit.high, entry.high + capacity))
     gone = if next == high { portion.mass } else { portion.gone_by(exit.time_at(next)) }
     if gone > done {
-      entered = entry.span_of(low - capacity, next - capacity)
-      passages.push(Passage { mass: gone - done, entered, left: exit.span_of(low, next) })
+      entered = flow.span_of(entry, low - capacity, next - capacity)
+      passages.push(Passage { mass: gone - done, entered, left: flow.span_of(exit, low, next) })
       done = gone
     }
 
@@ -87,5 +130,48 @@ fn cross(flow: Meter, capacity: Mass, portion: Portion, edit passages: List<Pass
 }
 
 fn Portion.gone_by(self, time: Tick) -> Mass {
-  @mass.mul_div(time - @span.from, @span.length(), :floor) else panic("the time is in the span")
+  require @mass >= 0, @span.from <= time <= @span.to
+  claim 0 <= result <= @mass
+
+  @mass.mul_div(time - @span.from, @span.length(), :floor) else never
+}
+
+spec fn Crossing.traced(self) -> Int { @passages.sum(passage => passage.mass) }
+
+spec fn Crossing.follows_flow(self, line: Line, flows: Flows) -> Bool {
+  @stage < flows.meters.size and @stage < line.stages.size and every passage in @passages {
+    passage.lasts_one_fill(flows.meters[@stage], line.stages[@stage].capacity)
+  }
+}
+
+spec fn Passage.lasts_one_fill(self, flow: Meter, capacity: Int) -> Bool {
+  is_one_fill(flow, capacity, @entered.from, @left.from)
+    and is_one_fill(flow, capacity, @entered.to, @left.to)
+}
+
+// One capacity flows between these times, give or take a tick at each.
+pub spec fn is_one_fill(flow: Meter, capacity: Int, entered: Int, left: Int) -> Bool {
+  flow.flowed(left - 1) - flow.flowed(entered + 1)
+    < capacity
+    < flow.flowed(left + 1) - flow.flowed(entered - 1)
+}
+
+// Material never overtakes earlier material, of its own spool or of any other. Each time is rounded
+// by up to a tick, so this compares those that are at least two ticks apart.
+pub proof fn nothing_overtakes(
+  flow: Meter,
+  capacity: Int,
+  first_in: Int,
+  first_out: Int,
+  second_in: Int,
+  second_out: Int,
+) {
+  require is_one_fill(flow, capacity, first_in, first_out)
+  require is_one_fill(flow, capacity, second_in, second_out)
+  claim not (first_in + 2 <= second_in and second_out + 2 <= first_out)
+
+  if first_in + 2 <= second_in and second_out + 2 <= first_out {
+    meter.flowed_never_falls(flow, first_in + 1, second_in - 1)
+    meter.flowed_never_falls(flow, second_out + 1, first_out - 1)
+  }
 }
