@@ -4,6 +4,8 @@ import time { Timestamp }
 import ./flows { Flows }
 import ./ledger { Lot, Spool }
 import ./line { Line }
+import ./stays { StageRecord }
+import ./trace
 import ./units { timestamp }
 import ./windings { Windings }
 
@@ -37,6 +39,7 @@ pub data SpoolRecord {
   end: Timestamp,
   grams: Int,
   is_whole: Bool,
+  stages: List<StageRecord>,  // in the order that the material crossed them
 }
 
 pub data WasteRecord { outlet: Text, start: Timestamp, end: Timestamp, grams: Int }
@@ -80,6 +83,7 @@ pub fn each_record<E>(history: History, handle: fn(Record) fails E) {
 }
 
 fn spool_record(history: History, outlet: Size, spool: Spool, lot: Lot) -> SpoolRecord {
+  crossings = trace.trace(history.line, history.flows, outlet, lot.span).reversed()
   SpoolRecord {
     spool: spool.id,
     outlet: history.line.stages[outlet].name,
@@ -87,6 +91,9 @@ fn spool_record(history: History, outlet: Size, spool: Spool, lot: Lot) -> Spool
     end: timestamp(lot.span.to),
     grams: Int(lot.grams),
     is_whole: spool.is_whole,
+    stages: crossings.map(
+      crossing => stays.describe(history.line.stages[crossing.stage].name, crossing)
+    ),
   }
 }
 

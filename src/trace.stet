@@ -19,6 +19,15 @@ pub fn Crossing.entering(self) -> List<Portion> {
   @passages.map(passage => Portion { mass: passage.mass, span: passage.entered })
 }
 
+// Returns how much of the spool this mass is, from 0 to 1.
+pub fn Crossing.share_of(self, mass: Mass) -> F64 {
+  if mass == 0 {
+    0.0
+  } else {
+    F64(mass) / F64(@passages.sum(passage => passage.mass) + @untraced)
+  }
+}
+
 // Follows what left `outlet` during `span`, and returns the stages that it crossed, last first.
 pub fn trace(line: Line, flows: Flows, outlet: Size, span: Span) -> List<Crossing> {
   require flows.meters.size == line.stages.size

@@ -17,7 +17,18 @@ pub data Span { from: Tick, to: Tick } where from < to
 
 pub fn Span.length(self) -> Int { @to - @from }
 
-// Returns the nearest millisecond, which is as fine as any time that's written.
+// No time is written more finely than this, which hides the ticks that tracing rounds away.
+pub fn nearest_ms(ticks: Int) -> Int { (ticks + 500).floor_div(1000) }
+
 pub fn timestamp(tick: Tick) -> time.Timestamp {
-  time.Timestamp.of(Moment.from_ms((tick + 500).floor_div(1000)))
+  time.Timestamp.of(Moment.from_ms(nearest_ms(tick)))
+}
+
+pub type Percent = Decimal(2)
+
+// Rounds a share of 1 to a percentage, but never up to 100 if anything is missing.
+pub fn percent(share: F64, is_all: Bool) -> Percent {
+  claim (result == 100) == is_all
+
+  if is_all { 100 } else { Percent.units(min(Int((share * 10_000.0).round()), 9999)) }
 }
