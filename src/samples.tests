@@ -54,3 +54,10 @@ pub fn windings_csv(windings: [(Str, Str, Int, Int?)]) -> Text {
 
   text
 }
+
+// Each reading is a time, a sensor and a value.
+pub fn readings_csv(readings: [(Int, Str, Str)]) -> Text {
+  var text = "time,sensor,value\n"
+  for (second, sensor, value) in readings { text.add("{clock(second)},{sensor},{value}\n") }
+  text
+}
