@@ -5,15 +5,17 @@ import system
 import ./flows
 import ./line
 import ./problem { Problem }
+import ./readings { Collector }
 import ./records { History }
 import ./windings
 
 // Turns a fiber plant's sensor history into a record for each spool.
 data Options {
-  line: cli.File,      // the stages and the sensors, as JSON
-  flows: cli.File,     // CSV with the columns time,outlet,kg_per_hour
-  windings: cli.File,  // CSV with the columns spool,outlet,start,end
-  out: cli.File?,      // write here, and not to standard output
+  line: cli.File,            // the stages and the sensors, as JSON
+  flows: cli.File,           // CSV with the columns time,outlet,kg_per_hour
+  windings: cli.File,        // CSV with the columns spool,outlet,start,end
+  readings: List<cli.File>,  // CSV with the columns time,sensor,value. Repeat it for more files
+  out: cli.File?,            // write here, and not to standard output
 }
 
 Options is cli.Cli {}
@@ -44,12 +46,22 @@ fn read_history(options: Options) -> History {
   flow = read_file(options.flows, (take reader) => flows.read(layout, () => reader.next()))
   wound =
     read_file(options.windings, (take reader) => windings.read(layout, flow, () => reader.next()))
-  History { line: layout, flows: flow, windings: wound }
+
+  var collector = Collector(layout)
+  for file in options.readings {
+    read_file(file, (take reader) => collector.read(() => reader.next()))
+  }
+
+  logged = collector.finish(layout) catch e {
+    fail Failure { trouble: :bad_input, message: e.message }
+  }
+
+  History { line: layout, flows: flow, windings: wound, readings: logged }
 }
 
 fn refuse_overwriting(options: Options) {
   out = options.out else return
-  for input in [options.line, options.flows, options.windings] {
+  for input in [options.line, options.flows, options.windings] + options.readings {
     is_input = io.is_same_file(out.path(), input.path()) catch e {
       fail Failure { trouble: :cannot_start, message: "{e}" }
     }

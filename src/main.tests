@@ -2,7 +2,17 @@
 import server/scenarios { CommandResult, check_all_or_nothing, run_command, write_file }
 import ./samples
 
-const inputs = "--line line.json --flows flows.csv --windings windings.csv"
+const inputs = "--line line.json --flows flows.csv --windings windings.csv --readings readings.csv"
+
+const sample_readings: List<(Int, Str, Str)> = [
+  (10, "moisture", "30"),
+  (20, "moisture", "60"),
+  (30, "moisture", "45"),
+  (40, "moisture", "99"),
+  (0, "heat", "170"),
+  (70, "pressure", "8"),
+  (76, "pressure", "9"),
+]
 
 // Both outlets draw 1 g a second. Outlet a winds one spool, and b is a drain.
 fn with_plant(scene: fn()) {
@@ -15,6 +25,7 @@ fn with_plant(scene: fn()) {
       (120, "b", 1),
     ]))
     write_file("windings.csv", samples.windings_csv([("S1", "a", 70, 100)]))
+    write_file("readings.csv", samples.readings_csv(sample_readings))
     scene()
   })
 }
@@ -56,11 +67,21 @@ test "a spool with no record gets a warning" with scenarios {
   })
 }
 
+test "a misspelled sensor gets two warnings" with scenarios {
+  with_plant(() => {
+    write_file("readings.csv", samples.readings_csv(sample_readings).replace("heat", "haet"))
+    expect run_command(inputs).stderr.lines() == [
+      "spooltrace: warning: skipped sensors that the line doesn't have: haet",
+      "spooltrace: warning: sensor heat has no readings",
+    ]
+  })
+}
+
 test "a file that can't be read or written has its own exit code" with scenarios {
   with_plant(() => {
     expect run_command(inputs.replace("flows.csv", "x"))
       == CommandResult { exit_code: 2, stderr: "spooltrace: \"x\": no such file or folder\n" }
-    expect run_command("{inputs} --out ./flows.csv")
+    expect run_command("{inputs} --out ./{each("flows", "readings")}.csv")
       == CommandResult { exit_code: 2, stderr: "spooltrace: --out is one of the inputs\n" }
     expect run_command("{inputs} --out missing/records").exit_code == 3
   })

@@ -1,24 +1,36 @@
 // The records that the quality system gets, as JSON with one record on each line.
 import json { Json }
 import time { Timestamp }
+import ./conditions { SensorRecord }
 import ./flows { Flows }
 import ./ledger { Lot, Spool }
 import ./line { Line }
+import ./readings { Readings }
 import ./stays { StageRecord }
-import ./trace
+import ./trace { Crossing }
 import ./units { timestamp }
 import ./windings { Windings }
 
 // All that the input files say.
-pub data History { line: Line, flows: Flows, windings: Windings }
+pub data History { line: Line, flows: Flows, windings: Windings, readings: Readings }
 
-// Describes the input that no record uses.
+// Describes what the files don't have in common, which may be a mistake in one of them.
 pub fn History.warnings(self) -> List<Text> {
   var warnings = List<Text>()
   if not @windings.left_out.is_empty() {
     warnings.push(
       "no record for spools wound outside the flow log: {first_few(@windings.left_out)}"
     )
+  }
+
+  if not @readings.strangers.is_empty() {
+    warnings.push("skipped sensors that the line doesn't have: {first_few(@readings.strangers)}")
+  }
+
+  for index, sensor in @line.sensors {
+    if @readings.by_sensor[index].readings.is_empty() {
+      warnings.push("sensor {sensor.name} has no readings")
+    }
   }
 
   warnings
@@ -39,7 +51,8 @@ pub data SpoolRecord {
   end: Timestamp,
   grams: Int,
   is_whole: Bool,
-  stages: List<StageRecord>,  // in the order that the material crossed them
+  stages: List<StageRecord>,    // in the order that the material crossed them
+  sensors: List<SensorRecord>,  // those in these stages
 }
 
 pub data WasteRecord { outlet: Text, start: Timestamp, end: Timestamp, grams: Int }
@@ -94,7 +107,19 @@ fn spool_record(history: History, outlet: Size, spool: Spool, lot: Lot) -> Spool
     stages: crossings.map(
       crossing => stays.describe(history.line.stages[crossing.stage].name, crossing)
     ),
+    sensors: crossings.flat_map(crossing => sensor_records(history, crossing)),
   }
+}
+
+fn sensor_records(history: History, crossing: Crossing) -> List<SensorRecord> {
+  var records = List<SensorRecord>()
+  for index, sensor in history.line.sensors {
+    if sensor.stage == crossing.stage {
+      records.push(conditions.describe(sensor, history.readings.by_sensor[index], crossing))
+    }
+  }
+
+  records
 }
 
 fn waste_record(history: History, outlet: Size, lot: Lot) -> WasteRecord {

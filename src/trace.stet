@@ -19,13 +19,11 @@ pub fn Crossing.entering(self) -> List<Portion> {
   @passages.map(passage => Portion { mass: passage.mass, span: passage.entered })
 }
 
+pub fn Crossing.whole(self) -> Mass { @passages.sum(passage => passage.mass) + @untraced }
+
 // Returns how much of the spool this mass is, from 0 to 1.
 pub fn Crossing.share_of(self, mass: Mass) -> F64 {
-  if mass == 0 {
-    0.0
-  } else {
-    F64(mass) / F64(@passages.sum(passage => passage.mass) + @untraced)
-  }
+  if mass == 0 { 0.0 } else { F64(mass) / F64(@whole()) }
 }
 
 // Follows what left `outlet` during `span`, and returns the stages that it crossed, last first.
