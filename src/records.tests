@@ -1,0 +1,184 @@
+// Compares every figure in the records with the model's.
+import ./line { Place }
+import ./model { Plant, Speck, Visit, duration }
+import ./samples { clock }
+
+const names: [Str; 5] = ["dryer", "drain", "pipe", "a", "b"]
+
+fn line_json(plant: Plant) -> Text {
+  var stages = List<Text>(), sensors = List<Text>()
+  for stage, name in names {
+    from = model.feeds[stage].map(feed => ", \"from\": \"{names[feed]}\"") else ""
+    stages.push("\{\"name\": \"{name}\", \"capacity_kg\": 0.00{plant.capacities[stage]}{from}}")
+    for place in Place.all {
+      sensors.push(
+        "\{\"name\": \"{name} {place}\", \"stage\": \"{name}\", \"at\": \"{place}\", \"max_gap\": \"{model.max_gap}s\"}"
+      )
+    }
+  }
+
+  "\{\"stages\": [{stages.join(",")}], \"sensors\": [{sensors.join(",")}]}"
+}
+
+fn history_of(plant: Plant) -> History {
+  var flow_log = "time,outlet,kg_per_hour\n{clock(duration)},a,0\n"
+  var winding_log = "spool,outlet,start,end\n", reading_log = "time,sensor,value\n"
+  for outlet in model.outlets {
+    for second, rate in plant.rates[outlet] {
+      flow_log.add("{clock(second)},{names[outlet]},{F64(rate) * 3.6}\n")
+      seconds = plant.spools[outlet].count(spool => spool == second)
+      if seconds > 0 {
+        winding_log.add(
+          "{names[outlet]}{second},{names[outlet]},{clock(second)},{clock(second + seconds)}\n"
+        )
+      }
+    }
+  }
+
+  for stage, log in plant.readings {
+    for second, value in log {
+      for place in Place.all {
+        reading_log.add(
+          "{clock(second)},{names[stage]} {place},{value.map(known => "{known}") else ""}\n"
+        )
+      }
+    }
+  }
+
+  layout = line.parse(line_json(plant))
+  var chunks = samples.chunks(flow_log)
+  flow = flows.read(layout, () => chunks.pop_front())
+  chunks = samples.chunks(winding_log)
+  wound = windings.read(layout, flow, () => chunks.pop_front())
+  chunks = samples.chunks(reading_log)
+  var collector = readings.Collector(layout)
+  collector.read(() => chunks.pop_front())
+  History { line: layout, flows: flow, windings: wound, readings: collector.finish(layout) }
+}
+
+fn stage_named(name: Str) -> Int { names.find(name) else panic("that's a stage") }
+
+fn second_of(stamp: Timestamp) -> F64 { F64(stamp.moment().ms()) / 1000.0 }
+
+// The tolerances in this file allow for rounding, of the records and of traced times.
+fn expect_near(actual: F64?, expected: F64?, tolerance: F64) {
+  expect (actual is none) == (expected is none)
+  expect ((actual else 0.0) - (expected else 0.0)).abs() <= tolerance
+}
+
+// Returns the specks that left an outlet for this spool, or for waste.
+fn specks_for(plant: Plant, specks: [Speck], outlet: Int, spool: Int?) -> List<Speck> {
+  specks.filter(speck => {
+    last = speck.visits[speck.visits.size - 1]
+    last.stage == outlet and plant.spools[outlet][Int(last.left)] == spool
+  })
+}
+
+fn weight(specks: [Speck]) -> Int { Int(specks.sum(speck => speck.grams).round()) }
+
+// Returns each speck's share of the spool, and its visit to a stage.
+fn visits_to(specks: [Speck], stage: Int) -> List<(F64, Visit)> {
+  grams = specks.sum(speck => speck.grams)
+  specks.filter_map(
+    speck => speck.visits
+      .first_where(visit => visit.stage == stage)
+      .map(visit => (speck.grams / grams, visit))
+  )
+}
+
+fn check_stage(record: StageRecord, specks: [Speck]) {
+  visits = visits_to(specks, stage_named(record.stage))
+  var entries = List<F64>(), stays = List<F64>(), traced = 0.0, total_stay = 0.0
+  for (share, visit) in visits {
+    entered = visit.entered else continue
+    entries.push(entered)
+    stays.push(visit.left - entered)
+    traced += share
+    total_stay += share * (visit.left - entered)
+  }
+
+  exits = visits.map(((_, visit)) => visit.left)
+  average: F64? = if stays.is_empty() { none } else { total_stay / traced }
+  expect_near(F64(record.traced_percent.units) / 100.0, traced * 100.0, 0.01)
+  expect_near(record.entered.map(period => second_of(period.first)), entries.min(), 0.001)
+  expect_near(record.entered.map(period => second_of(period.last)), entries.max(), 0.001)
+  expect_near(record.left.map(period => second_of(period.first)), exits.min(), 0.001)
+  expect_near(record.left.map(period => second_of(period.last)), exits.max(), 0.001)
+  expect_near(record.stay_seconds.map(stay => F64(stay.min.units) / 1000.0), stays.min(), 0.001)
+  expect_near(record.stay_seconds.map(stay => F64(stay.max.units) / 1000.0), stays.max(), 0.001)
+  expect_near(record.stay_seconds.map(stay => F64(stay.average.units) / 1000.0), average, 0.001)
+}
+
+fn check_sensor(record: SensorRecord, plant: Plant, specks: [Speck]) {
+  (name, place) = record.sensor.cut(' ')
+  stage = stage_named(name)
+
+  // For each second, how much of the spool the sensor saw, and whether it saw any at its start.
+  var weights = [0.0; duration], at_start = [false; duration], traced = 0.0
+  for (share, visit) in visits_to(specks, stage) {
+    from = if place == "outlet" { visit.left } else { visit.entered else continue }
+    to = if place == "inside" { visit.left } else { from }
+    traced += share
+    for second in Int(from)..=Int(to) {
+      time = min(to, F64(second + 1)) - max(from, F64(second))
+      weights[second] += share * if place == "inside" { time } else { 1.0 }
+      if from < F64(second) + 0.001 { at_start[second] = true }
+    }
+  }
+
+  var known = 0.0, total = 0.0, values = List<F64>(), gaps = List<(Int?, Int?)>()
+  for second, seen in weights {
+    if seen == 0.0 { continue }
+    if at_start[second] and plant.readings[stage][second] is some(value) { values.push(F64(value)) }
+    if plant.value(stage, second) is some(value) {
+      known += seen
+      total += seen * F64(value)
+      values.push(F64(value))
+    } else {
+      gaps.push_unique(plant.readings_around(stage, second))
+    }
+  }
+
+  share = if known == 0.0 { 0.0 } else { traced * known / weights.sum() }
+  expect record.coverage
+    == if share == 0.0 { :unknown } else if share > 1.0 - 1e-9 { :complete } else { :partial }
+  expect_near(F64(record.known_percent.units) / 100.0, share * 100.0, 0.01)
+  expect_near(record.average, if known == 0.0 { none } else { total / known }, 0.001)
+  expect (record.min, record.max) == (values.min(), values.max())
+  expect gaps == record.gaps.map(
+    gap => (
+      gap.last_reading.map(stamp => Int(second_of(stamp))),
+      gap.next_reading.map(stamp => Int(second_of(stamp))),
+    )
+  )
+}
+
+test "the records agree with material that flows forward" (seed: u32) {
+  set_time_limit(120s)
+  plant = model.random_plant(seed)
+  specks = plant.run()
+  var spool_count = 0, grams = 0, totals = 0
+  each_record(history_of(plant), record => {
+    match record {
+      :spool(spool) => {
+        own = specks_for(plant, specks, stage_named(spool.outlet), Int(second_of(spool.start)))
+        expect spool.grams == weight(own)
+        expect spool.stages.map(stage => stage.stage).join(" ") == "dryer pipe {spool.outlet}"
+        expect spool.sensors.size == 9
+        for stage in spool.stages { check_stage(stage, own) }
+        for sensor in spool.sensors { check_sensor(sensor, plant, own) }
+        spool_count += 1
+        grams += spool.grams
+      }
+      :waste(waste) => grams += waste.grams
+      :total(total) => {
+        expect total.waste_grams
+          == weight(specks_for(plant, specks, stage_named(total.outlet), none))
+        totals += total.grams
+      }
+    }
+  })
+
+  expect spool_count == plant.spools.sum(log => Set.of(log.filter_map(spool => spool)).size)
+  expect grams == weight(specks) and totals == grams
+}
