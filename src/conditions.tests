@@ -73,6 +73,13 @@ test "a spike just before a gap counts as an extreme" {
   expect record.gaps == [gap(60, none)]
 }
 
+test "a spike isn't missed because a traced time was rounded up past it" {
+  series = Series { readings: [Entry { time: 0, value: 400.0 }], max_gap: 1s }
+  var tally = Tally {}
+  tally.add_ramp(series, Ramp { span: Span { from: 2, to: tick(1) }, start: 1.0, slope: 0.0 })
+  expect tally.max == 400.0 and tally.average() is none
+}
+
 test "untraced material isn't covered, however little it is" {
   expect measure(:inlet, [(0, 1.0), (99, 1.0)], 1h, untraced: 100).figures()
     == "partial 80.00 1 1 1"

@@ -12,3 +12,11 @@ test "the fastest flow for the longest time fits" {
   meter.add(Span { from: -(1 << 59), to: 1 << 59 }, Int.max_value())
   expect meter.position_at(1 << 59) == i128(Int.max_value()) * (1 << 60)
 }
+
+test "times are rounded inward, but never to nothing" {
+  var meter = Meter.new(0)
+  meter.add(Span { from: 0, to: 10 }, 10)
+  expect meter.span_of(meter.runs[0], 20, 50) == Span { from: 2, to: 5 }
+  expect meter.span_of(meter.runs[0], 11, 59) == Span { from: 2, to: 5 }
+  expect meter.span_of(meter.runs[0], 95, 100) == Span { from: 9, to: 10 }
+}
