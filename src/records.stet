@@ -1,5 +1,6 @@
 // The records that the quality system gets, as JSON with one record on each line.
 import json { Json }
+import parallel
 import time { Timestamp }
 import ./conditions { SensorRecord }
 import ./flows { Flows }
@@ -70,6 +71,9 @@ pub Record is Json { tag = :member("type") }
 
 pub fn Record.json_line(self) -> Text { "{json.encode(self)}\n" }
 
+// Enough to keep every core busy, without holding all the records in memory.
+const lots_per_batch = 512
+
 // Passes on the spools and the waste in the order that they started, and then each outlet's total.
 pub fn each_record<E>(history: History, handle: fn(Record) fails E) {
   var all_lots = List<(Size, Lot)>(), totals = List<TotalRecord>()
@@ -84,15 +88,19 @@ pub fn each_record<E>(history: History, handle: fn(Record) fails E) {
   }
 
   all_lots.sort_by_int(((_, lot)) => lot.span.from)
-  for (outlet, lot) in all_lots {
-    if lot.spool is some(spool) {
-      handle(:spool(spool_record(history, outlet, spool, lot)))
-    } else if lot.grams > 0 {
-      handle(:waste(waste_record(history, outlet, lot)))
+  for batch in all_lots.chunks(lots_per_batch) {
+    for made in parallel.map(batch, ((outlet, lot)) => lot_record(history, outlet, lot)) {
+      if made is some(record) { handle(record) }
     }
   }
 
   for total in totals { handle(:total(total)) }
+}
+
+// Waste of no weight, as during a stoppage, has no record.
+fn lot_record(history: History, outlet: Size, lot: Lot) -> Record? {
+  if lot.spool is some(spool) { return :spool(spool_record(history, outlet, spool, lot)) }
+  if lot.grams > 0 { :waste(waste_record(history, outlet, lot)) } else { none }
 }
 
 fn spool_record(history: History, outlet: Size, spool: Spool, lot: Lot) -> SpoolRecord {
