@@ -7,6 +7,7 @@ import ./line
 import ./problem { Problem }
 import ./readings { Collector }
 import ./records { History }
+import ./report
 import ./windings
 
 // Turns a fiber plant's sensor history into a record for each spool.
@@ -14,8 +15,9 @@ data Options {
   line: cli.File,            // the stages and the sensors, as JSON
   flows: cli.File,           // CSV with the columns time,outlet,kg_per_hour
   windings: cli.File,        // CSV with the columns spool,outlet,start,end
-  readings: List<cli.File>,  // CSV with the columns time,sensor,value. Repeat it for more files
+  readings: List<cli.File>,  // CSV with the columns time,sensor,value
   out: cli.File?,            // write here, and not to standard output
+  text: Bool,                // write tables for a person, and not JSON
 }
 
 Options is cli.Cli {}
@@ -80,7 +82,10 @@ fn run(options: Options) {
   }
 
   io.save_or_print(options.out?.path(), add => {
-    records.each_record(history, record => add(record.json_line()))
+    records.each_record(
+      history,
+      record => add(if options.text { report.text(record) } else { record.json_line() }),
+    )
   }) catch e {
     fail Failure { trouble: :lost_output, message: "can't write the records: {e}" }
   }

@@ -40,6 +40,26 @@ test "the records go to standard output, or to a file" with scenarios {
   })
 }
 
+const example_files = embed "../example/"
+const example_report: [u8] = embed "../test/example.txt"
+
+test "the example has a report for a person" with scenarios {
+  scenarios.run(main, autostart: false, () => {
+    for (name, contents) in example_files { write_file(name, contents) }
+    expect run_command("{inputs} --text") == CommandResult { stdout: example_report.utf8_lossy() }
+  })
+}
+
+test "the report marks what's unknown, and a name can't steer the terminal" with scenarios {
+  with_plant(() => {
+    write_file("windings.csv", samples.windings_csv([("S\u{1b}[2J", "a", 0, 5)]))
+    report = run_command("{inputs} --text").stdout
+    expect report.contains("Spool S\u{fffd}[2J from a: 5 g")
+    expect report.contains("heat      0.00%  unknown  unknown  unknown")
+    expect report.contains("Gap: pressure is unknown before 1970-01-01T00:01:10Z")
+  })
+}
+
 test "whatever fails, the output file is the old one or the new one" with scenarios {
   with_plant(() => {
     write_file("records", "old")
