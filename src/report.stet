@@ -23,29 +23,8 @@ fn spool_text(spool: SpoolRecord) -> Text {
     body.add(line("This is only the part that was wound during the flow log."))
   }
 
-  stages: List<List<Text>> = [
-    ["stage", "traced", "first in", "last out", "min stay", "average", "max"],
-  ]
-  body.add(unicode.format_table(stages + spool.stages.map(stage_row), [
-    :left,
-    :right,
-    :left,
-    :left,
-    :right,
-    :right,
-    :right,
-  ]))
-  if not spool.sensors.is_empty() {
-    sensors: List<List<Text>> = [["sensor", "known", "min", "average", "max"]]
-    body.add(unicode.format_table(sensors + spool.sensors.map(sensor_row), [
-      :left,
-      :right,
-      :right,
-      :right,
-      :right,
-    ]))
-  }
-
+  body.add(stage_table(spool.stages))
+  if not spool.sensors.is_empty() { body.add(sensor_table(spool.sensors)) }
   for sensor in spool.sensors {
     for gap in sensor.gaps {
       body.add(line("Gap: {sensor.sensor} is unknown {gap_text(gap)}"))
@@ -55,6 +34,12 @@ fn spool_text(spool: SpoolRecord) -> Text {
   title = "Spool {spool.spool} from {spool.outlet}: {grams(spool.grams)}, {between(spool.start, spool.end)}"
   indented = body.lines().map(row => "  {row}\n").join("")
   "\n{line(title)}{indented}\n"
+}
+
+fn stage_table(stages: [StageRecord]) -> Text {
+  header: List<Text> = ["stage", "traced", "first in", "last out", "min stay", "average", "max"]
+  rows = [header] + stages.map(stage_row)
+  unicode.format_table(rows, [:left, :right, :left, :left, :right, :right, :right])
 }
 
 fn stage_row(stage: StageRecord) -> List<Text> {
@@ -67,6 +52,11 @@ fn stage_row(stage: StageRecord) -> List<Text> {
     stage.stay_seconds.map(stay => duration(stay.average)) else "unknown",
     stage.stay_seconds.map(stay => duration(stay.max)) else "unknown",
   ]
+}
+
+fn sensor_table(sensors: [SensorRecord]) -> Text {
+  header: List<Text> = ["sensor", "known", "min", "average", "max"]
+  unicode.format_table([header] + sensors.map(sensor_row), [:left, :right, :right, :right, :right])
 }
 
 fn sensor_row(sensor: SensorRecord) -> List<Text> {
