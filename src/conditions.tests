@@ -76,7 +76,7 @@ test "a spike just before a gap counts as an extreme" {
 test "a spike isn't missed because a traced time was rounded up past it" {
   series = Series { readings: [Entry { time: 0, value: 400.0 }], max_gap: 1s }
   var tally = Tally {}
-  tally.add_ramp(series, Ramp { span: Span { from: 2, to: tick(1) }, start: 1.0, slope: 0.0 })
+  tally.add_ramp(series, Ramp { span: Span { from: 2, to: tick(1) }, start: 1.0, end: 1.0 })
   expect tally.max == 400.0 and tally.average() is none
 }
 

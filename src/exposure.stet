@@ -10,12 +10,13 @@ pub data Exposure {
 
 // A weight that changes evenly. At an inlet or an outlet it's the rate at which the spool's
 // material passes, and inside a stage it's how much of that material the stage holds.
-pub data Ramp { span: Span, start: F64, slope: F64 }
+pub data Ramp { span: Span, start: F64, end: F64 }
 
 // Returns the weight added up over a part of the ramp.
 pub fn Ramp.area(self, from: Tick, to: Tick) -> F64 {
-  middle = F64(from + to - 2 * @span.from) / 2.0
-  F64(to - from) * (@start + @slope * middle)
+  before = F64(from + to - 2 * @span.from)
+  after = F64(2 * @span.to - from - to)
+  F64(to - from) * (@start * after + @end * before) / (before + after)
 }
 
 pub fn at_place(crossing: Crossing, place: Place) -> Exposure {
@@ -27,46 +28,56 @@ pub fn at_place(crossing: Crossing, place: Place) -> Exposure {
 }
 
 fn passing(portions: [Portion]) -> Exposure {
-  Exposure {
-    ramps: portions.map(each => Ramp {
-      span: each.span,
-      start: rate(each.mass, each.span),
-      slope: 0.0,
-    }),
-    mass: portions.sum(each => each.mass),
-  }
+  ramps = portions.map(portion => {
+    rate = F64(portion.mass) / F64(portion.span.length())
+    Ramp { span: portion.span, start: rate, end: rate }
+  })
+
+  Exposure { ramps, mass: portions.sum(portion => portion.mass) }
 }
 
-// A moment when a passage starts or stops entering or leaving. `present` counts the passages in the
-// stage, since a float's sum doesn't come back to exactly 0 when the last has gone.
-data Turn { time: Tick, slope: F64, present: Int }
+// Material that enters a stage evenly, or leaves it if the mass is negative.
+data Move { mass: Mass, span: Span }
 
+fn Move.moved_by(self, time: Tick) -> Mass {
+  @mass.mul_div(time - @span.from, @span.length(), :ceiling) else panic("the time is in the span")
+}
+
+// What's held is added up in whole numbers. A float would keep a residue of a fast flow, which a
+// long stoppage would multiply.
 fn held(passages: [Passage]) -> Exposure {
-  var turns = List<Turn>()
+  var moves = List<Move>(), turns = List<(Tick, Size)>()
   for passage in passages {
-    filling = rate(passage.mass, passage.entered)
-    emptying = rate(passage.mass, passage.left)
-    turns.push(Turn { time: passage.entered.from, slope: filling, present: 1 })
-    turns.push(Turn { time: passage.entered.to, slope: -filling, present: 0 })
-    turns.push(Turn { time: passage.left.from, slope: -emptying, present: 0 })
-    turns.push(Turn { time: passage.left.to, slope: emptying, present: -1 })
+    moves.push(Move { mass: passage.mass, span: passage.entered })
+    moves.push(Move { mass: -passage.mass, span: passage.left })
   }
 
-  turns.sort_by_int(turn => turn.time)
-  var ramps = List<Ramp>(), weight = 0.0, slope = 0.0, present = 0
-  for at, turn in turns {
-    slope += turn.slope
-    present += turn.present
-    if present == 0 {
-      (weight, slope) = (0.0, 0.0)
-    } else if turns[at + 1].time > turn.time {
-      span = Span { from: turn.time, to: turns[at + 1].time }
-      ramps.push(Ramp { span, start: weight, slope })
-      weight += slope * F64(span.length())
+  for index, move in moves {
+    turns.extend([(move.span.from, index), (move.span.to, index)])
+  }
+
+  turns.sort_by_int(((time, _)) => time)
+
+  var ramps = List<Ramp>(), under_way = List<Size>(), finished: Mass = 0
+  var since: Tick = -(1 << 59), start: Mass = 0
+  for (time, index) in turns {
+    if time > since {
+      // If a stay is shorter than a tick, rounding can have it end before it starts.
+      end = max(finished + under_way.sum(each => moves[each].moved_by(time)), 0)
+      if start > 0 or end > 0 {
+        ramps.push(Ramp { span: Span { from: since, to: time }, start: F64(start), end: F64(end) })
+      }
+
+      (since, start) = (time, end)
+    }
+
+    if time == moves[index].span.from {
+      under_way.push(index)
+    } else {
+      under_way.retain(each => each != index)
+      finished += moves[index].mass
     }
   }
 
   Exposure { ramps, mass: passages.sum(passage => passage.mass) }
 }
-
-fn rate(mass: Mass, span: Span) -> F64 { F64(mass) / F64(span.length()) }

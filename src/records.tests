@@ -45,7 +45,11 @@ fn history_of(plant: Plant) -> History {
     }
   }
 
-  layout = line.parse(line_json(plant))
+  read_history(line_json(plant), flow_log, winding_log, reading_log)
+}
+
+fn read_history(line_file: Str, flow_log: Str, winding_log: Str, reading_log: Str) -> History {
+  layout = line.parse(line_file)
   var chunks = samples.chunks(flow_log)
   flow = flows.read(layout, () => chunks.pop_front())
   chunks = samples.chunks(winding_log)
@@ -181,4 +185,63 @@ test "the records agree with material that flows forward" (seed: u32) {
 
   expect spool_count == plant.spools.sum(log => Set.of(log.filter_map(spool => spool)).size)
   expect grams == weight(specks) and totals == grams
+}
+
+// The model's rates and times are all alike. These are as far apart as the files allow, so that a
+// trickle that took years to leave a stage may have entered it in less than a tick.
+table OddRate | text: Str {
+  stopped     | "0"
+  slowest     | "0.000001"
+  usual       | "7"
+  fastest     | "1000000"
+}
+
+table OddPause | length: Duration {
+  tick         | 1us
+  few_ticks    | 7us
+  second       | 1s
+  century      | 876_000h
+}
+
+type OddStep { pause: OddPause, a: OddRate, b: OddRate, reading: i8? }
+
+test "extreme rates and times give sound records" (steps: [OddStep; 8]) { check_sound(steps) }
+
+test "a burst between two long trickles leaves no residue in what a stage holds" {
+  check_sound([
+    OddStep { pause: :century, a: :slowest, b: :fastest, reading: none },
+    OddStep { pause: :second, a: :usual, b: :stopped, reading: 0 },
+    OddStep { pause: :century, a: :slowest, b: :fastest, reading: 0 },
+    OddStep { pause: :few_ticks, a: :slowest, b: :stopped, reading: none },
+    OddStep { pause: :tick, a: :stopped, b: :stopped, reading: none },
+  ])
+}
+
+fn check_sound(steps: [OddStep]) {
+  var now = Moment.epoch(), flow_log = "time,outlet,kg_per_hour\n"
+  var winding_log = "spool,outlet,start,end\n", reading_log = "time,sensor,value\n"
+  for index, step in steps {
+    flow_log.add("{now},a,{step.a.text}\n{now},b,{step.b.text}\n")
+    winding_log.add("S{index},a,{now},{now + step.pause.length}\n")
+    if step.reading is some(value) {
+      for name in ["moisture", "heat", "pressure"] { reading_log.add("{now},{name},{value}\n") }
+    }
+
+    now += step.pause.length
+  }
+
+  each_record(read_history(samples.forked_json, flow_log, winding_log, reading_log), record => {
+    :spool(spool) = record else return
+    for stage in spool.stages {
+      expect 0 <= stage.traced_percent <= 100
+      if stage.stay_seconds is some(stay) { expect 0 <= stay.min <= stay.average <= stay.max }
+    }
+
+    for sensor in spool.sensors {
+      expect 0 <= sensor.known_percent <= 100
+      if sensor.average is some(average) {
+        expect sensor.min is some(low) and sensor.max is some(high) and low <= average <= high
+      }
+    }
+  })
 }
