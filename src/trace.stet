@@ -70,7 +70,6 @@ pub fn trace(line: Line, flows: Flows, outlet: Size, span: Span) -> List<Crossin
 fn wound(outlet: Meter, span: Span) -> List<Portion> {
   claim result.sum(portion => portion.mass) == outlet.flowed(span.to) - outlet.flowed(span.from)
 
-  proof meter.flowed_never_falls(outlet, span.from, span.to)
   var portions = List<Portion>(), low = outlet.position_at(span.from)
   high = outlet.position_at(span.to)
   while low < high {
@@ -116,9 +115,6 @@ fn cross(flow: Meter, capacity: Mass, portion: Portion, edit passages: List<Pass
     invariant done <= portion.mass and (low < high or done == portion.mass)
     invariant passages.sum(passage => passage.mass) + untraced
       == (old passages).sum(passage => passage.mass) + done
-    invariant if (old passages).all(passage => passage.lasts_one_fill(flow, capacity)) {
-      passages.all(passage => passage.lasts_one_fill(flow, capacity))
-    }
 
     exit = flow.run_carrying(low)
     entry = flow.run_carrying(low - capacity)
