@@ -21,3 +21,25 @@ Each has the answer that the program gives today.
 4. Tracing a spool back loses none of it. What can't be traced is reported, and never guessed.
 5. A sensor gap beyond the allowed length is unknown, and is never filled with the last reading.
 6. A spool's averages and extremes come from just the times when its own material was at the sensor.
+
+## Other rules
+- A rate is from 0 to 1,000,000 kg an hour, and is rounded to a milligram an hour. A capacity is a
+  whole number of grams above 0. A reading is from -1e100 to 1e100. Anything else is refused.
+- Every outlet needs a row in the flow log. Nothing is traced through a stage until every outlet
+  below it has had its first.
+- A repeated rate or reading counts once. Two different ones for the same moment are refused, and so
+  are a spool that's listed twice, and two spools that overlap on one outlet.
+- A spool that was wound wholly outside the flow log gets a warning, and no record. So do readings
+  of a sensor that the line doesn't have. A sensor with no readings gets a warning, and is unknown.
+- A spool that was wound while nothing flowed has a record of 0 g, with everything unknown. Waste of
+  0 g has no record.
+- A part of a gram carries over to the outlet's next spool or waste.
+- At a branch, each outlet takes its share of all the material that's passing at that moment.
+- Material that entered a stage before the flow log began counts as unknown for the sensors at that
+  stage's inlet and inside it, and for all that are upstream.
+- A failed reading is the same as none, so it only makes a gap if the good ones are too far apart.
+  All the time before a sensor's first reading, and after its last, is a gap.
+- The last reading before a gap counts toward the extremes of a spool that was there as it was
+  taken, but not toward any average.
+- Times are written in UTC to the millisecond, or in `--text` to the second. An average is rounded
+  to seven digits, but never past the extremes. A percentage is 100 only if nothing is missing.
