@@ -1,4 +1,4 @@
-import ./samples { forked_flows, tick }
+import ./samples { clock, forked_flows, tick }
 
 fn grams_by(flows: Flows, second: Int) -> List<Int> {
   flows.meters.map(each => Int(each.position_at(tick(second)) / units.mass_per_gram))
@@ -34,4 +34,29 @@ test "every outlet needs a rate, and nothing else may have one" {
 
   expect forked_flows([(0, each("dryer", "c"), 1)]) fails Problem { line_number: 2, .. }
   expect forked_flows([(0, "a", each(-1, 300_000))]) fails Problem { line_number: 2, .. }
+}
+
+test "a rate is rounded to a milligram an hour, and no further" {
+  (text, milligrams) = each(
+    ("12.345678", 12_345_678),
+    ("0.000001", 1),
+    ("0.0000004", 0),
+    ("0.0000016", 2),
+    ("999999.999999", 999_999_999_999),
+    ("1e6", 1_000_000_000_000),
+  )
+  expect forked_read(text).meters[1].position_at(1) == milligrams
+}
+
+test "a rate just outside the range is refused" {
+  expect forked_read(each("1000000.000001", "-0.000001", "NaN", "inf", "")) fails Problem {
+    line_number: 2,
+    ..,
+  }
+}
+
+// Reads a log in which outlet a runs at this rate for a second.
+fn forked_read(rate: Str) -> Flows {
+  var chunks = samples.chunks("time,outlet,kg_per_hour\n{clock(0)},a,{rate}\n{clock(1)},b,0\n")
+  read(samples.forked_line(), () => chunks.pop_front())
 }

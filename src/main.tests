@@ -60,6 +60,17 @@ test "the report marks what's unknown, and a name can't steer the terminal" with
   })
 }
 
+test "the report has gaps with no end, and marks a spool that isn't whole" with scenarios {
+  with_plant(() => {
+    write_file("windings.csv", samples.windings_csv([("S1", "a", 70, none)]))
+    write_file("readings.csv", samples.readings_csv([(0, "heat", "170")]))
+    report = run_command("{inputs} --text").stdout
+    expect report.contains("This is only the part that was wound during the flow log.")
+    expect report.contains("Gap: heat is unknown after 1970-01-01T00:00:00Z")
+    expect report.contains("Gap: pressure is unknown throughout")
+  })
+}
+
 test "whatever fails, the output file is the old one or the new one" with scenarios {
   with_plant(() => {
     write_file("records", "old")
@@ -104,5 +115,52 @@ test "a file that can't be read or written has its own exit code" with scenarios
     expect run_command("{inputs} --out ./{each("flows", "readings")}.csv")
       == CommandResult { exit_code: 2, stderr: "spooltrace: --out is one of the inputs\n" }
     expect run_command("{inputs} --out missing/records").exit_code == 3
+  })
+}
+
+test "readings are taken from every file" with scenarios {
+  with_plant(() => {
+    write_file("readings.csv", samples.readings_csv(sample_readings[..2]))
+    write_file("second.csv", samples.readings_csv(sample_readings[2..6]))
+    write_file("third.csv", samples.readings_csv(sample_readings[6..]))
+    expect run_command("{inputs} --readings second.csv --readings third.csv")
+      == CommandResult { stdout: expected.utf8_lossy() }
+  })
+}
+
+test "files of readings that disagree are refused, and nothing is written" with scenarios {
+  with_plant(() => {
+    write_file("second.csv", samples.readings_csv([(20, "moisture", "61")]))
+    expect run_command("{inputs} --readings second.csv") == CommandResult {
+      exit_code: 1,
+      stderr: "spooltrace: sensor moisture has two different values at 1970-01-01T00:00:20Z\n",
+    }
+  })
+}
+
+test "each sensor's gaps are judged by its own limit" with scenarios {
+  with_plant(() => {
+    // The pressure's readings are 6 s apart, and the moisture's 10 s.
+    write_file(
+      "line.json",
+      samples.forked_json.replace(`"outlet", "max_gap": "10s"`, `"outlet", "max_gap": "5s"`),
+    )
+    records = run_command(inputs).stdout
+    expect records.contains(`"moisture","coverage":"complete","known_percent":100.00,"average":45,`)
+    expect records.contains(`"pressure","coverage":"unknown","known_percent":0.00,"average":null,`)
+  })
+}
+
+test "an outlet's records begin with its own first rate, and not with another's" with scenarios {
+  with_plant(() => {
+    write_file("flows.csv", samples.flows_csv([(0, "a", 1), (80, "b", 1), (100, "a", 0)]))
+    records = run_command(inputs).stdout.lines().map(record => Text(record))
+    expect records[1].starts_with(
+      `{"type":"spool","spool":"S1","outlet":"a","start":"1970-01-01T00:01:10Z","end":"1970-01-01T00:01:40Z","grams":30,"is_whole":true,`
+    )
+    expect records.last_items(2) == [
+      `{"type":"total","outlet":"a","start":"1970-01-01T00:00:00Z","end":"1970-01-01T00:01:40Z","grams":100,"spool_grams":30,"waste_grams":70}`,
+      `{"type":"total","outlet":"b","start":"1970-01-01T00:01:20Z","end":"1970-01-01T00:01:40Z","grams":20,"spool_grams":0,"waste_grams":20}`,
+    ]
   })
 }
