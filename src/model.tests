@@ -5,18 +5,19 @@
 import random
 
 pub const duration = 24
-pub const max_gap = 2
 
 // The dryer feeds a drain and a pipe, and the pipe feeds two winders.
 pub const feeds: [Int?; 5] = [none, 0, 0, 2, 2]
 pub const outlets = [1, 3, 4]
 
 pub data Plant {
-  capacities: List<Int>,       // by stage
-  rates: List<List<Int>>,      // by stage and second
-  spools: List<List<Int?>>,    // by stage and second: when the spool that's being wound started
-  readings: List<List<Int?>>,  // by stage and second. A stage's three sensors read alike
+  capacities: List<Int>,     // by stage
+  rates: List<List<Int>>,    // by stage and second
+  spools: List<List<Int?>>,  // by stage and second: when the spool that's being wound started
+  sensors: List<Sensor>,     // one at each place in each stage, in no order
 }
+
+pub data Sensor { stage: Int, place: Text, max_gap: Int, readings: List<Int?> }
 
 pub fn random_plant(seed: u32) -> Plant {
   var rng = random.new(seed)
@@ -40,15 +41,25 @@ pub fn random_plant(seed: u32) -> Plant {
     }
   }
 
-  var capacities = List<Int>(), readings = List.filled(feeds.size, List<Int?>())
-  for edit log in readings {
+  var capacities = List<Int>(), sensors = List<Sensor>()
+  for stage in 0..feeds.size {
     capacities.push(1 + rng.below(4))
-    for _ in 0..=duration {
-      log.push(if rng.below(3) == 0 { none } else { rng.below(100) })
+    for place in ["inlet", "inside", "outlet"] {
+      sensors.push(random_sensor(edit rng, stage, place))
     }
   }
 
-  Plant { capacities, rates, spools, readings }
+  rng.shuffle(edit sensors)
+  Plant { capacities, rates, spools, sensors }
+}
+
+fn random_sensor(edit rng: random.Rng, stage: Int, place: Str) -> Sensor {
+  var readings = List<Int?>()
+  for _ in 0..=duration {
+    readings.push(if rng.below(3) == 0 { none } else { rng.below(100) - 20 })
+  }
+
+  Sensor { stage, place, max_gap: 1 + rng.below(3), readings }
 }
 
 // A speck that was in the stage at the start has no time that it entered.
@@ -112,14 +123,13 @@ fn Plant.after_flowing(self, stage: Int, from: F64, grams: F64) -> F64? {
 }
 
 // Returns the seconds of the readings before and after this second.
-pub fn Plant.readings_around(self, stage: Int, second: Int) -> (Int?, Int?) {
-  log = @readings[stage]
-  last = log[..second + 1].find_last_where(value => value is not none)
-  next = log[second + 1..].find_where(value => value is not none).map(at => second + 1 + at)
+pub fn Sensor.readings_around(self, second: Int) -> (Int?, Int?) {
+  last = @readings[..second + 1].find_last_where(value => value is not none)
+  next = @readings[second + 1..].find_where(value => value is not none).map(at => second + 1 + at)
   (last, next)
 }
 
-pub fn Plant.value(self, stage: Int, second: Int) -> Int? {
-  (last, next) = @readings_around(stage, second)
-  if (try next) - (try last) > max_gap { none } else { @readings[stage][try last] }
+pub fn Sensor.value(self, second: Int) -> Int? {
+  (last, next) = @readings_around(second)
+  if (try next) - (try last) > @max_gap { none } else { @readings[try last] }
 }

@@ -1,20 +1,22 @@
 // Compares every figure in the records with the model's.
-import ./line { Place }
-import ./model { Plant, Speck, Visit, duration }
+import ./model { Plant, Sensor, Speck, Visit, duration }
 import ./samples { clock }
 
 const names: [Str; 5] = ["dryer", "drain", "pipe", "a", "b"]
+
+fn name_of(sensor: Sensor) -> Text { "{names[sensor.stage]} {sensor.place}" }
 
 fn line_json(plant: Plant) -> Text {
   var stages = List<Text>(), sensors = List<Text>()
   for stage, name in names {
     from = model.feeds[stage].map(feed => ", \"from\": \"{names[feed]}\"") else ""
     stages.push("\{\"name\": \"{name}\", \"capacity_kg\": 0.00{plant.capacities[stage]}{from}}")
-    for place in Place.all {
-      sensors.push(
-        "\{\"name\": \"{name} {place}\", \"stage\": \"{name}\", \"at\": \"{place}\", \"max_gap\": \"{model.max_gap}s\"}"
-      )
-    }
+  }
+
+  for sensor in plant.sensors {
+    sensors.push(
+      "\{\"name\": \"{name_of(sensor)}\", \"stage\": \"{names[sensor.stage]}\", \"at\": \"{sensor.place}\", \"max_gap\": \"{sensor.max_gap}s\"}"
+    )
   }
 
   "\{\"stages\": [{stages.join(",")}], \"sensors\": [{sensors.join(",")}]}"
@@ -35,13 +37,9 @@ fn history_of(plant: Plant) -> History {
     }
   }
 
-  for stage, log in plant.readings {
-    for second, value in log {
-      for place in Place.all {
-        reading_log.add(
-          "{clock(second)},{names[stage]} {place},{value.map(known => "{known}") else ""}\n"
-        )
-      }
+  for sensor in plant.sensors {
+    for second, value in sensor.readings {
+      reading_log.add("{clock(second)},{name_of(sensor)},{value.map(known => "{known}") else ""}\n")
     }
   }
 
@@ -113,13 +111,13 @@ fn check_stage(record: StageRecord, specks: [Speck]) {
   expect_near(record.stay_seconds.map(stay => F64(stay.average.units) / 1000.0), average, 0.001)
 }
 
-fn check_sensor(record: SensorRecord, plant: Plant, specks: [Speck]) {
-  (name, place) = record.sensor.cut(' ')
-  stage = stage_named(name)
+fn check_sensor(record: SensorRecord, sensor: Sensor, specks: [Speck]) {
+  expect record.sensor == name_of(sensor)
+  place = sensor.place
 
   // For each second, how much of the spool the sensor saw, and whether it saw any at its start.
   var weights = [0.0; duration], at_start = [false; duration], traced = 0.0
-  for (share, visit) in visits_to(specks, stage) {
+  for (share, visit) in visits_to(specks, sensor.stage) {
     from = if place == "outlet" { visit.left } else { visit.entered else continue }
     to = if place == "inside" { visit.left } else { from }
     traced += share
@@ -133,13 +131,13 @@ fn check_sensor(record: SensorRecord, plant: Plant, specks: [Speck]) {
   var known = 0.0, total = 0.0, values = List<F64>(), gaps = List<(Int?, Int?)>()
   for second, seen in weights {
     if seen == 0.0 { continue }
-    if at_start[second] and plant.readings[stage][second] is some(value) { values.push(F64(value)) }
-    if plant.value(stage, second) is some(value) {
+    if at_start[second] and sensor.readings[second] is some(value) { values.push(F64(value)) }
+    if sensor.value(second) is some(value) {
       known += seen
       total += seen * F64(value)
       values.push(F64(value))
     } else {
-      gaps.push_unique(plant.readings_around(stage, second))
+      gaps.push_unique(sensor.readings_around(second))
     }
   }
 
@@ -168,9 +166,12 @@ test "the records agree with material that flows forward" (seed: u32) {
         own = specks_for(plant, specks, stage_named(spool.outlet), Int(second_of(spool.start)))
         expect spool.grams == weight(own)
         expect spool.stages.map(stage => stage.stage).join(" ") == "dryer pipe {spool.outlet}"
-        expect spool.sensors.size == 9
         for stage in spool.stages { check_stage(stage, own) }
-        for sensor in spool.sensors { check_sensor(sensor, plant, own) }
+        sensors = spool.stages.flat_map(
+          stage => plant.sensors.filter(sensor => names[sensor.stage] == stage.stage)
+        )
+        expect spool.sensors.size == 9
+        for at, sensor in sensors { check_sensor(spool.sensors[at], sensor, own) }
         spool_count += 1
         grams += spool.grams
       }
