@@ -6,11 +6,17 @@ import random
 
 pub const duration = 24
 
-// The dryer feeds a drain and a pipe, and the pipe feeds two winders.
-pub const feeds: [Int?; 5] = [none, 0, 0, 2, 2]
-pub const outlets = [1, 3, 4]
+// Each layout has the feed of each stage.
+const layouts: [[Int?; 5]; 3] = [
+  [none, 0, 0, 2, 2],     // a branch that splits again
+  [none, 0, 0, 0, 3],     // three branches, of which one has two stages
+  [none, 0, none, 1, 2],  // two separate lines
+]
 
 pub data Plant {
+  feeds: [Int?; 5],
+  outlets: List<Int>,
+  logged_from: List<Int>,    // by stage: the first second in which all of its flow is logged
   capacities: List<Int>,     // by stage
   rates: List<List<Int>>,    // by stage and second
   spools: List<List<Int?>>,  // by stage and second: when the spool that's being wound started
@@ -21,10 +27,14 @@ pub data Sensor { stage: Int, place: Text, max_gap: Int, readings: List<Int?> }
 
 pub fn random_plant(seed: u32) -> Plant {
   var rng = random.new(seed)
+  feeds = layouts[rng.below(layouts.size)]
+  outlets = [0, 1, 2, 3, 4].filter(stage => not feeds.has(stage))
+  var logged_from = List.filled(feeds.size, 0)
   var rates = List.filled(feeds.size, List.filled(duration, 0))
   var spools = List.filled(feeds.size, List.filled<Int?>(duration, none))
   for outlet in outlets {
     var rate = 1, spool: Int? = none
+    first_row = if rng.below(2) == 0 { 0 } else { rng.below(duration / 2) }
     for second in 0..duration {
       if rng.below(4) == 0 { rate = rng.below(3) }
       if rng.below(4) == 0 and outlet != 1 {
@@ -36,6 +46,7 @@ pub fn random_plant(seed: u32) -> Plant {
       var stage: Int? = outlet
       while stage is some(at) {
         rates[at][second] += rate
+        logged_from[at] = max(logged_from[at], first_row)
         stage = feeds[at]
       }
     }
@@ -50,7 +61,7 @@ pub fn random_plant(seed: u32) -> Plant {
   }
 
   rng.shuffle(edit sensors)
-  Plant { capacities, rates, spools, sensors }
+  Plant { feeds, outlets, logged_from, capacities, rates, spools, sensors }
 }
 
 fn random_sensor(edit rng: random.Rng, stage: Int, place: Str) -> Sensor {
@@ -62,7 +73,7 @@ fn random_sensor(edit rng: random.Rng, stage: Int, place: Str) -> Sensor {
   Sensor { stage, place, max_gap: 1 + rng.below(3), readings }
 }
 
-// A speck that was in the stage at the start has no time that it entered.
+// A speck that was in the stage before its flow was logged has no time that it entered.
 pub data Visit { stage: Int, entered: F64?, left: F64 }
 
 pub data Speck { grams: F64, visits: List<Visit> }
@@ -71,17 +82,18 @@ pub data Speck { grams: F64, visits: List<Visit> }
 // end of it, give its exact averages and extremes.
 const slices_per_gram = 24
 
-// Returns the specks that left the line.
+// Returns the specks that left the line, with as much of their way as the flow log can show.
 pub fn Plant.run(self) -> List<Speck> {
   var out = List<Speck>()
   speck = Speck { grams: 0.5 / F64(slices_per_gram), visits: [] }
   for stage, capacity in @capacities {
     for ahead in places(capacity) { @flow(speck, stage, none, ahead, edit out) }
-  }
+    if @feeds[stage] is not none { continue }
 
-  for ahead in places(@rates[0].sum()) {
-    entered = @after_flowing(0, 0.0, ahead) else panic("that much is fed in")
-    @flow(speck, 0, entered, F64(@capacities[0]), edit out)
+    for ahead in places(@rates[stage].sum()) {
+      entered = @after_flowing(stage, 0.0, ahead) else panic("that much is fed in")
+      @flow(speck, stage, entered, F64(capacity), edit out)
+    }
   }
 
   out
@@ -99,10 +111,16 @@ fn places(grams: Int) -> List<F64> {
 // The speck leaves once the material that's ahead of it has, and each branch takes its share.
 fn Plant.flow(self, speck: Speck, stage: Int, entered: F64?, ahead: F64, edit out: List<Speck>) {
   left = @after_flowing(stage, entered else 0.0, ahead) else return
-  visits = speck.visits + [Visit { stage, entered, left }]
-  if outlets.has(stage) { out.push(Speck { grams: speck.grams, visits }) }
+  logged_from = F64(@logged_from[stage])
+  visits: List<Visit> = if entered is some(time) and time >= logged_from {
+    speck.visits + [Visit { stage, entered, left }]
+  } else {
+    [Visit { stage, entered: none, left }]
+  }
 
-  for branch, feed in feeds {
+  if @outlets.has(stage) and left >= logged_from { out.push(Speck { grams: speck.grams, visits }) }
+
+  for branch, feed in @feeds {
     if feed != stage or @rates[branch][Int(left)] == 0 { continue }
     grams = speck.grams * F64(@rates[branch][Int(left)]) / F64(@rates[stage][Int(left)])
     @flow(Speck { grams, visits }, branch, left, F64(@capacities[branch]), edit out)
@@ -132,4 +150,30 @@ pub fn Sensor.readings_around(self, second: Int) -> (Int?, Int?) {
 pub fn Sensor.value(self, second: Int) -> Int? {
   (last, next) = @readings_around(second)
   if (try next) - (try last) > @max_gap { none } else { @readings[try last] }
+}
+
+// Returns the stages that lead to this one, and then itself.
+pub fn Plant.path_to(self, stage: Int) -> List<Int> {
+  feed = @feeds[stage] else return [stage]
+  @path_to(feed) + [stage]
+}
+
+// What left an outlet from one second up to another. With no spool, it went to waste.
+pub data Lot { outlet: Int, spool: Int?, from: Int, to: Int }
+
+// Returns the lots in the flow log's period, in the order that they started.
+pub fn Plant.lots(self) -> List<Lot> {
+  var lots = List<Lot>()
+  for from in 0..duration {
+    for outlet in @outlets {
+      spools = @spools[outlet]
+      first = @logged_from[outlet]
+      if from == first or (from > first and spools[from] != spools[from - 1]) {
+        length = spools[from..].find_where(spool => spool != spools[from]) else duration - from
+        lots.push(Lot { outlet, spool: spools[from], from, to: from + length })
+      }
+    }
+  }
+
+  lots
 }

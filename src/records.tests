@@ -2,14 +2,14 @@
 import ./model { Plant, Sensor, Speck, Visit, duration }
 import ./samples { clock }
 
-const names: [Str; 5] = ["dryer", "drain", "pipe", "a", "b"]
+const names: [Str; 5] = ["a", "b", "c", "d", "e"]
 
 fn name_of(sensor: Sensor) -> Text { "{names[sensor.stage]} {sensor.place}" }
 
 fn line_json(plant: Plant) -> Text {
   var stages = List<Text>(), sensors = List<Text>()
   for stage, name in names {
-    from = model.feeds[stage].map(feed => ", \"from\": \"{names[feed]}\"") else ""
+    from = plant.feeds[stage].map(feed => ", \"from\": \"{names[feed]}\"") else ""
     stages.push("\{\"name\": \"{name}\", \"capacity_kg\": 0.00{plant.capacities[stage]}{from}}")
   }
 
@@ -23,11 +23,14 @@ fn line_json(plant: Plant) -> Text {
 }
 
 fn history_of(plant: Plant) -> History {
-  var flow_log = "time,outlet,kg_per_hour\n{clock(duration)},a,0\n"
+  var flow_log = "time,outlet,kg_per_hour\n{clock(duration)},e,0\n"
   var winding_log = "spool,outlet,start,end\n", reading_log = "time,sensor,value\n"
-  for outlet in model.outlets {
+  for outlet in plant.outlets {
     for second, rate in plant.rates[outlet] {
-      flow_log.add("{clock(second)},{names[outlet]},{F64(rate) * 3.6}\n")
+      if second >= plant.logged_from[outlet] {
+        flow_log.add("{clock(second)},{names[outlet]},{F64(rate) * 3.6}\n")
+      }
+
       seconds = plant.spools[outlet].count(spool => spool == second)
       if seconds > 0 {
         winding_log.add(
@@ -68,11 +71,11 @@ fn expect_near(actual: F64?, expected: F64?, tolerance: F64) {
   expect ((actual else 0.0) - (expected else 0.0)).abs() <= tolerance
 }
 
-// Returns the specks that left an outlet for this spool, or for waste.
-fn specks_for(plant: Plant, specks: [Speck], outlet: Int, spool: Int?) -> List<Speck> {
+// Returns the specks that left an outlet from one second up to another.
+fn specks_from(specks: [Speck], outlet: Int, from: Int, to: Int) -> List<Speck> {
   specks.filter(speck => {
     last = speck.visits[speck.visits.size - 1]
-    last.stage == outlet and plant.spools[outlet][Int(last.left)] == spool
+    last.stage == outlet and from <= Int(last.left) < to
   })
 }
 
@@ -155,37 +158,58 @@ fn check_sensor(record: SensorRecord, sensor: Sensor, specks: [Speck]) {
   )
 }
 
+fn stamp_at(second: Int) -> Timestamp { timestamp(samples.tick(second)) }
+
+fn check_spool(record: SpoolRecord, plant: Plant, lot: model.Lot, started: Int, own: [Speck]) {
+  expect (record.spool, record.outlet) == ("{names[lot.outlet]}{started}", names[lot.outlet])
+  expect (record.start, record.end) == (stamp_at(lot.from), stamp_at(lot.to))
+  expect (record.grams, record.is_whole) == (weight(own), lot.from == started)
+
+  path = plant.path_to(lot.outlet)
+  expect record.stages.map(stage => stage_named(stage.stage)) == path
+  for stage in record.stages { check_stage(stage, own) }
+
+  sensors = path.flat_map(stage => plant.sensors.filter(sensor => sensor.stage == stage))
+  expect record.sensors.size == sensors.size
+  for at, sensor in sensors { check_sensor(record.sensors[at], sensor, own) }
+}
+
 test "the records agree with material that flows forward" (seed: u32) {
   set_time_limit(120s)
   plant = model.random_plant(seed)
   specks = plant.run()
-  var spool_count = 0, grams = 0, totals = 0
-  each_record(history_of(plant), record => {
-    match record {
-      :spool(spool) => {
-        own = specks_for(plant, specks, stage_named(spool.outlet), Int(second_of(spool.start)))
-        expect spool.grams == weight(own)
-        expect spool.stages.map(stage => stage.stage).join(" ") == "dryer pipe {spool.outlet}"
-        for stage in spool.stages { check_stage(stage, own) }
-        sensors = spool.stages.flat_map(
-          stage => plant.sensors.filter(sensor => names[sensor.stage] == stage.stage)
-        )
-        expect spool.sensors.size == 9
-        for at, sensor in sensors { check_sensor(spool.sensors[at], sensor, own) }
-        spool_count += 1
-        grams += spool.grams
-      }
-      :waste(waste) => grams += waste.grams
-      :total(total) => {
-        expect total.waste_grams
-          == weight(specks_for(plant, specks, stage_named(total.outlet), none))
-        totals += total.grams
-      }
-    }
-  })
+  var written = Deque<Record>(), wasted = List.filled(names.size, 0)
+  each_record(history_of(plant), record => written.push_back(record))
 
-  expect spool_count == plant.spools.sum(log => Set.of(log.filter_map(spool => spool)).size)
-  expect grams == weight(specks) and totals == grams
+  for lot in plant.lots() {
+    own = specks_from(specks, lot.outlet, lot.from, lot.to)
+    if lot.spool is some(started) {
+      some(:spool(record)) = written.pop_front() else panic("the spool has no record")
+      check_spool(record, plant, lot, started, own)
+    } else if not own.is_empty() {
+      wasted[lot.outlet] += weight(own)
+      expect written.pop_front() == :waste(WasteRecord {
+        outlet: names[lot.outlet],
+        start: stamp_at(lot.from),
+        end: stamp_at(lot.to),
+        grams: weight(own),
+      })
+    }
+  }
+
+  for outlet in plant.outlets {
+    grams = weight(specks_from(specks, outlet, 0, duration))
+    expect written.pop_front() == :total(TotalRecord {
+      outlet: names[outlet],
+      start: stamp_at(plant.logged_from[outlet]),
+      end: stamp_at(duration),
+      grams,
+      spool_grams: grams - wasted[outlet],
+      waste_grams: wasted[outlet],
+    })
+  }
+
+  expect written.is_empty()
 }
 
 // The model's rates and times are all alike. These are as far apart as the files allow, so that a
