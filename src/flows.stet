@@ -13,6 +13,8 @@ pub data Flows { meters: List<Frozen<Meter>>, end: Tick }
 const max_kg_per_hour = 1_000_000
 
 pub fn read<E>(line: Line, next_chunk: fn() -> List<u8>? fails E) -> Flows {
+  claim if succeeds { is_balanced(line, result.meters) }
+
   outlets = line.outlets()
   var logs = List.filled(line.stages.size, List<Entry<Rate>>())
   rows.each_row(() => next_chunk(), ["time", "outlet", "kg_per_hour"], row => {
@@ -29,9 +31,20 @@ pub fn read<E>(line: Line, next_chunk: fn() -> List<u8>? fails E) -> Flows {
     end = max(end, last.time)
   }
 
+  Flows { meters: meters_of(line, logs, end), end }
+}
+
+fn meters_of(line: Line, logs: [List<Entry<Rate>>], end: Tick) -> List<Frozen<Meter>> {
+  claim is_balanced(line, result)
+
   // Branches come after their feed, so this fills in their meters first.
   var meters = List.filled(line.stages.size, Frozen.of(Meter.new(end)))
   for stage in reverse 0..line.stages.size {
+    invariant meters.size == line.stages.size
+    invariant every done in stage..meters.size {
+      supplies(meters[done], branch_meters(line, meters, done))
+    }
+
     branches = line.branches(stage).map(branch => meters[branch])
     meters[stage] = match branches {
       [] => Frozen.of(outlet_meter(logs[stage], end))
@@ -40,7 +53,30 @@ pub fn read<E>(line: Line, next_chunk: fn() -> List<u8>? fails E) -> Flows {
     }
   }
 
-  Flows { meters, end }
+  meters
+}
+
+// Each stage has a meter, and supplies the stages that it feeds.
+pub spec fn is_balanced(line: Line, meters: [Frozen<Meter>]) -> Bool {
+  meters.size == line.stages.size and every stage in 0..meters.size {
+    supplies(meters[stage], branch_meters(line, meters, stage))
+  }
+}
+
+spec fn branch_meters(line: Line, meters: [Frozen<Meter>], stage: Int) -> [Frozen<Meter>] {
+  line.fed_by(stage).filter_map(branch => meters.get(branch))
+}
+
+// From when the last of the branches' logs begins, the feed carries just what they draw.
+spec fn supplies(feed: Meter, branches: [Frozen<Meter>]) -> Bool {
+  if branches.size == 0 { return true }
+  (every branch in branches { branch.start <= feed.start })
+    and (any branch in branches { branch.start == feed.start })
+    and every time: Int {
+      if time >= feed.start {
+        feed.rate_at(time) == branches.sum(branch => branch.rate_at(time))
+      }
+    }
 }
 
 fn read_rate(row: Row, column: Size) -> Rate {
@@ -68,19 +104,33 @@ fn outlet_meter(log: [Entry<Rate>], end: Tick) -> Meter {
 
 // A full stage passes on what its branches draw, so its flow is known once all of theirs are.
 fn combined_meter(branches: [Frozen<Meter>]) -> Meter {
-  var changes = List<Entry<Int>>(), start = branches[0].start
-  for branch in branches {
+  claim supplies(result, branches)
+
+  var start = branches[0].start
+  for at, branch in branches {
+    invariant every earlier in branches[..at] { earlier.start <= start }
+    invariant any each in branches { each.start == start }
+
     start = max(start, branch.start)
-    for run in branch.runs {
-      changes.push(Entry { time: run.span.from, value: run.rate })
-      changes.push(Entry { time: run.span.to, value: -run.rate })
-    }
   }
 
-  changes.sort_by_int(change => change.time)
+  changes = rate_changes(branches)
   var result = Meter.new(start), since = start, rate = 0
-  for change in changes {
+  for at, change in changes {
+    invariant result.start == start and since >= start
+    invariant rate == changes[..at].sum(each => each.value)
+    invariant every earlier in changes[..at] { earlier.time <= since }
+    invariant every time: Int {
+      if time >= start {
+        result.rate_at(time) == if time < since { level(changes, time) } else { 0 }
+      }
+    }
+
     if change.time > since {
+      prove every time in since..change.time { level(changes, time) == rate } by {
+        level_between(changes, at, time)
+      }
+
       result.add(Span { from: since, to: change.time }, rate)
       since = change.time
     }
@@ -88,5 +138,63 @@ fn combined_meter(branches: [Frozen<Meter>]) -> Meter {
     rate += change.value
   }
 
+  prove every time: Int {
+    if time >= since { level(changes, time) == 0 }
+  } by {
+    level_between(changes, changes.size, time)
+  }
+
   result
+}
+
+// Returns each rise and fall in any branch's rate, in order.
+fn rate_changes(branches: [Frozen<Meter>]) -> List<Entry<Int>> {
+  claim every time: Int {
+    level(result, time) == branches.sum(branch => branch.rate_at(time))
+  }
+
+  claim result.sum(change => change.value) == 0
+  claim every i in 0..result.size {
+    every j in i..result.size { result[i].time <= result[j].time }
+  }
+
+  var changes = List<Entry<Int>>()
+  for at, branch in branches {
+    invariant changes.sum(change => change.value) == 0
+    invariant every time: Int {
+      level(changes, time) == branches[..at].sum(each => each.rate_at(time))
+    }
+
+    for done, run in branch.runs {
+      invariant changes.sum(change => change.value) == 0
+      invariant every time: Int {
+        level(changes, time)
+          == branches[..at].sum(each => each.rate_at(time))
+            + branch.runs[..done].sum(each => each.rate_at(time))
+      }
+
+      changes.push(Entry { time: run.span.from, value: run.rate })
+      changes.push(Entry { time: run.span.to, value: -run.rate })
+    }
+
+    prove every time: Int {
+      branch.rate_at(time) == branch.runs.sum(each => each.rate_at(time))
+    } by {
+      meter.rate_is_of_runs(branch, time)
+    }
+  }
+
+  changes.sort_by_int(change => change.time)
+  changes
+}
+
+// The rate at `time`, after all the changes until then.
+spec fn level(changes: [Entry<Int>], time: Int) -> Int {
+  changes.sum(change => if change.time <= time { change.value } else { 0 })
+}
+
+proof fn level_between(changes: [Entry<Int>], done: Int, time: Int) {
+  require 0 <= done <= changes.size
+  require every i, change in changes { (i < done) == (change.time <= time) }
+  claim level(changes, time) == changes[..done].sum(change => change.value)
 }

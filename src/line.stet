@@ -7,6 +7,9 @@ import ./units { Mass, mass_per_gram }
 // Stages and sensors refer to a stage by its index. A stage comes after the one that feeds it, so
 // a walk upstream always ends.
 pub type Line { pub readonly stages: List<Stage>, pub readonly sensors: List<Sensor> }
+  claim every index, stage in @stages {
+    if stage.feed is some(feed) { feed < index }
+  }
 
 pub data Stage { name: Text, feed: Size?, capacity: Mass }
 
@@ -71,10 +74,22 @@ fn Line.add_sensor(edit self, entry: SensorEntry) {
 
 fn Line.find_stage(self, name: Str) -> Size? { @stages.find_where(stage => stage.name == name) }
 
+pub spec fn Line.is_fed_by(self, branch: Int, stage: Int) -> Bool {
+  0 <= branch < @stages.size and @stages[branch].feed is some(feed) and feed == stage
+}
+
+pub spec fn Line.fed_by(self, stage: Int) -> [Int] {
+  range_list(0, @stages.size).filter(each => @is_fed_by(each, stage))
+}
+
 // Returns the stages that this one feeds.
 pub fn Line.branches(self, stage: Size) -> List<Size> {
+  claim result == @fed_by(stage)
+
   var found = List<Size>()
   for index, other in @stages {
+    invariant found == range_list(0, index).filter(each => @is_fed_by(each, stage))
+
     if other.feed == stage { found.push(index) }
   }
 

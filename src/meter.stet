@@ -30,6 +30,9 @@ pub spec fn Run.carried_by(self, time: Int) -> Int {
 
 pub spec fn Meter.flowed(self, time: Int) -> Int { @runs.sum(run => run.carried_by(time)) }
 
+// What flows in the tick that starts at `time`.
+pub spec fn Meter.rate_at(self, time: Int) -> Int { @flowed(time + 1) - @flowed(time) }
+
 pub fn Meter.new(start: Tick) -> Meter { Meter { start, runs: [] } }
 
 // Records a steady flow, later than all that's recorded so far.
@@ -40,6 +43,10 @@ pub fn Meter.add(edit self, span: Span, rate: Rate) {
   claim every time: Int {
     @flowed(time)
       == (old self).flowed(time) + rate * (min(max(time, span.from), span.to) - span.from)
+  }
+
+  claim every time: Int {
+    @rate_at(time) == (old self).rate_at(time) + if span.from <= time < span.to { rate } else { 0 }
   }
 
   if rate == 0 { return }
@@ -147,4 +154,13 @@ proof fn flowed_in_first(meter: Meter, done: Int, time: Int, count: Int) {
 pub proof fn flowed_never_falls(meter: Meter, earlier: Int, later: Int) {
   require earlier <= later
   claim 0 <= meter.flowed(earlier) <= meter.flowed(later)
+}
+
+pub proof fn rate_is_of_runs(meter: Meter, time: Int) {
+  claim meter.rate_at(time) == meter.runs.sum(run => run.rate_at(time))
+  claim meter.rate_at(time) >= 0
+}
+
+pub spec fn Run.rate_at(self, time: Int) -> Int {
+  if @span.from <= time < @span.to { @rate } else { 0 }
 }
