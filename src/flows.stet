@@ -36,11 +36,18 @@ pub fn read<E>(line: Line, next_chunk: fn() -> List<u8>? fails E) -> Flows {
 
 fn meters_of(line: Line, logs: [List<Entry<Rate>>], end: Tick) -> List<Frozen<Meter>> {
   claim is_balanced(line, result)
+  claim every stage in 0..result.size {
+    if line.fed_by(stage).size == 0 { follows_log(result[stage], logs[stage], end) }
+  }
 
   // Branches come after their feed, so this fills in their meters first.
   var meters = List.filled(line.stages.size, Frozen.of(Meter.new(end)))
   for stage in reverse 0..line.stages.size {
     invariant meters.size == line.stages.size
+    invariant every done in stage..meters.size {
+      if line.fed_by(done).size == 0 { follows_log(meters[done], logs[done], end) }
+    }
+
     invariant every done in stage..meters.size {
       supplies(meters[done], branch_meters(line, meters, done))
     }
@@ -88,8 +95,24 @@ fn read_rate(row: Row, column: Size) -> Rate {
 }
 
 fn outlet_meter(log: [Entry<Rate>], end: Tick) -> Meter {
+  require every i in 1..log.size { log[i - 1].time < log[i].time }
+  require every entry in log { entry.time <= end }
+  claim follows_log(result, log, end)
+
   var result = Meter.new(log[0].time), steady = log[0]
-  for entry in log {
+  for at, entry in log {
+    invariant result.start == log[0].time and steady.time <= log[max(at - 1, 0)].time
+    invariant steady.value == log[max(at - 1, 0)].value
+    invariant every time: Int {
+      if time >= steady.time { result.rate_at(time) == 0 }
+    }
+
+    invariant every i in 0..at - 1 {
+      every time in log[i].time..log[i + 1].time {
+        log[i].value == if time < steady.time { result.rate_at(time) } else { steady.value }
+      }
+    }
+
     if entry.value == steady.value { continue }
     result.add(Span { from: steady.time, to: entry.time }, steady.value)
     steady = entry
@@ -100,6 +123,15 @@ fn outlet_meter(log: [Entry<Rate>], end: Tick) -> Meter {
   }
 
   result
+}
+
+// Each row's rate holds until the next row, and the last one's until `end`.
+spec fn follows_log(outlet: Meter, log: [Entry<Rate>], end: Int) -> Bool {
+  log.size > 0 and outlet.start == log[0].time and every i, row in log {
+    every time in row.time..(if i + 1 < log.size { log[i + 1].time } else { end }) {
+      outlet.rate_at(time) == row.value
+    }
+  }
 }
 
 // A full stage passes on what its branches draw, so its flow is known once all of theirs are.
