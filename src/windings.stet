@@ -26,20 +26,77 @@ pub fn read<E>(line: Line, flows: Flows, next_chunk: fn() -> List<u8>? fails E) 
     logs[row.outlet(1, outlets)].push(logged)
   })
 
-  var windings = Windings { by_stage: List.filled(logs.size, List<Winding>()), left_out: [] }
-  for _, outlet in outlets {
-    logs[outlet].sort_by_int(logged => logged.start)
-    refuse_overlaps(logs[outlet])
-    for logged in logs[outlet] {
-      if logged.cut_to(flows.meters[outlet].start, flows.end) is some(winding) {
-        windings.by_stage[outlet].push(winding)
+  for edit log in logs {
+    log.sort_by_int(logged => logged.start)
+    refuse_overlaps(log)
+  }
+
+  cut_to_flows(logs, flows)
+}
+
+fn cut_to_flows(logs: [List<Logged>], flows: Flows) -> Windings {
+  require logs.size == flows.meters.size
+  claim result.by_stage.size == logs.size
+
+  // While an outlet's flow is logged, nothing that was wound there goes to waste or to another
+  // spool.
+  claim every stage, log in logs {
+    keeps_all(result.by_stage[stage], log, flows.meters[stage].start, flows.end)
+  }
+
+  // No spool gets what left before its start or after its end.
+  claim every stage, log in logs { adds_nothing(result.by_stage[stage], log) }
+
+  var by_stage = List<List<Winding>>(), left_out = List<Text>()
+  for stage, log in logs {
+    invariant by_stage.size == stage
+    invariant every done in 0..stage {
+      keeps_all(by_stage[done], logs[done], flows.meters[done].start, flows.end)
+        and adds_nothing(by_stage[done], logs[done])
+    }
+
+    var windings = List<Winding>()
+    for at, logged in log {
+      invariant keeps_all(windings, log[..at], flows.meters[stage].start, flows.end)
+      invariant adds_nothing(windings, log)
+
+      if logged.cut_to(flows.meters[stage].start, flows.end) is some(winding) {
+        windings.push(winding)
       } else {
-        windings.left_out.push(logged.id)
+        left_out.push(logged.id)
+      }
+    }
+
+    by_stage.push(windings)
+  }
+
+  Windings { by_stage, left_out }
+}
+
+spec fn keeps_all(windings: [Winding], log: [Logged], start: Int, end: Int) -> Bool {
+  every logged in log {
+    every time in start..end {
+      if logged.is_winding(time) {
+        any winding in windings {
+          winding.spool.id == logged.id and winding.span.from <= time < winding.span.to
+        }
       }
     }
   }
+}
 
-  windings
+spec fn adds_nothing(windings: [Winding], log: [Logged]) -> Bool {
+  every winding in windings {
+    any logged in log {
+      winding.spool.id == logged.id
+        and logged.is_winding(winding.span.from)
+        and logged.is_winding(winding.span.to - 1)
+    }
+  }
+}
+
+spec fn Logged.is_winding(self, time: Int) -> Bool {
+  @start <= time and if @end is some(end) { time < end }
 }
 
 fn read_row(row: Row) -> Logged {

@@ -49,3 +49,10 @@ test "a spool needs its own name, an outlet, and time to be wound" {
     ..,
   }
 }
+
+test "a spool is cut to its own outlet's log" {
+  flows = samples.forked_flows([(100, "a", 1), (150, "b", 1), (200, "a", 1)])
+  var chunks = samples.chunks(samples.windings_csv([("X", "a", 110, 160), ("Y", "b", 110, 160)]))
+  windings = read(samples.forked_line(), flows, () => chunks.pop_front())
+  expect windings.by_stage == [[], [wound("X", 110, 160, true)], [wound("Y", 150, 160, false)]]
+}
