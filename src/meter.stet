@@ -92,7 +92,16 @@ pub fn Run.time_at(self, position: Mass) -> Tick { @span.from + Int((position - 
 // didn't. What passes in less than a whole tick gets the tick in which it starts.
 pub fn Meter.span_of(self, run: Run, low: Mass, high: Mass) -> Span {
   proved require @runs.has(run) and run.low <= low < high <= run.high
-  claim @carries(result, low, high)
+  claim @carries(result, low, high) and @is_inside(result, low, high)
+
+  // What passes in whole ticks isn't rounded.
+  claim every from: Int {
+    every to: Int {
+      if low == run.low + run.carried_by(from) and high == run.low + run.carried_by(to) {
+        result.from == max(from, run.span.from) and result.to == min(to, run.span.to)
+      }
+    }
+  }
 
   from = run.time_at(low + run.rate - 1)
   to = run.time_at(high)
@@ -108,6 +117,11 @@ pub fn Meter.span_of(self, run: Run, low: Mass, high: Mass) -> Span {
   proof flowed_in_run(self, run, span.to)
   proof flowed_in_run(self, run, span.from - 1)
   proof flowed_in_run(self, run, span.to + 1)
+  prove every time in span.from..span.to { @rate_at(time) > 0 } by {
+    flowed_in_run(self, run, time)
+    flowed_in_run(self, run, time + 1)
+  }
+
   span
 }
 
@@ -115,6 +129,19 @@ pub fn Meter.span_of(self, run: Run, low: Mass, high: Mass) -> Span {
 pub spec fn Meter.carries(self, span: Span, low: Int, high: Int) -> Bool {
   @flowed(span.from - 1) <= low < @flowed(span.from + 1)
     and @flowed(span.to - 1) < high <= @flowed(span.to + 1)
+}
+
+// Every tick of `span` carries some of these positions. Unless there's just one tick, they carry
+// no others.
+pub spec fn Meter.is_inside(self, span: Span, low: Int, high: Int) -> Bool {
+  @runs_during(span)
+    and low < @flowed(span.from + 1)
+    and @flowed(span.to - 1) < high
+    and (span.to == span.from + 1 or low <= @flowed(span.from) and @flowed(span.to) <= high)
+}
+
+pub spec fn Meter.runs_during(self, span: Span) -> Bool {
+  every time in span.from..span.to { @rate_at(time) > 0 }
 }
 
 pub proof fn flowed_in_run(meter: Meter, run: Run, time: Int) {

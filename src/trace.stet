@@ -30,6 +30,12 @@ pub fn Crossing.share_of(self, mass: Mass) -> F64 {
 pub fn trace(line: Line, flows: Flows, outlet: Size, span: Span) -> List<Crossing> {
   require flows.meters.size == line.stages.size
 
+  // It goes from the outlet to the start of the line, and what leaves each stage enters the next.
+  claim result.size > 0 and result[0].stage == outlet and is_way_back(result, line)
+
+  // It starts from just what was wound.
+  claim are_wound(result[0].leaving, flows.meters[outlet], span)
+
   // At every stage, all that was wound is either traced or reported as untraced.
   spec whole = flows.meters[outlet].flowed(span.to) - flows.meters[outlet].flowed(span.from)
   claim every crossing in result { crossing.traced() + crossing.untraced == whole }
@@ -40,6 +46,16 @@ pub fn trace(line: Line, flows: Flows, outlet: Size, span: Span) -> List<Crossin
   var crossings = List<Crossing>(), leaving = wound(flows.meters[outlet], span)
   var next: Size? = outlet, untraced: Mass = 0
   while next is some(stage) {
+    invariant is_linked(crossings, line)
+    invariant if crossings.size == 0 {
+      next == outlet and are_wound(leaving, flows.meters[outlet], span)
+    } else {
+      crossings[0].stage == outlet
+        and are_wound(crossings[0].leaving, flows.meters[outlet], span)
+        and next == line.stages[crossings[crossings.size - 1].stage].feed
+        and enters(leaving, crossings[crossings.size - 1])
+    }
+
     invariant leaving.sum(portion => portion.mass) + untraced == whole
     invariant every crossing in crossings { crossing.traced() + crossing.untraced == whole }
     invariant every crossing in crossings { crossing.follows_flow(line, flows) }
@@ -69,16 +85,28 @@ pub fn trace(line: Line, flows: Flows, outlet: Size, span: Span) -> List<Crossin
 // Returns what left an outlet during `span`, as a portion for each steady flow.
 fn wound(outlet: Meter, span: Span) -> List<Portion> {
   claim result.sum(portion => portion.mass) == outlet.flowed(span.to) - outlet.flowed(span.from)
+  claim are_wound(result, outlet, span)
 
   var portions = List<Portion>(), low = outlet.position_at(span.from)
   high = outlet.position_at(span.to)
+  spec var since: Int = span.from
   while low < high {
     invariant low <= high
       and portions.sum(portion => portion.mass) == low - outlet.flowed(span.from)
+    invariant are_wound(portions, outlet, span)
+    invariant low == outlet.flowed(since) and span.from <= since
+    invariant every portion in portions { portion.span.to <= since }
 
     run = outlet.run_carrying(low)
     next = min(high, run.high)
-    portions.push(Portion { mass: next - low, span: outlet.span_of(run, low, next) })
+    passing = outlet.span_of(run, low, next)
+    proof meter.flowed_in_run(outlet, run, since)
+    proof meter.flowed_in_run(outlet, run, span.to)
+    prove low == run.low + run.carried_by(since) and next == run.low + run.carried_by(span.to)
+    proof meter.flowed_in_run(outlet, run, passing.from)
+    proof meter.flowed_in_run(outlet, run, passing.to)
+    portions.push(Portion { mass: next - low, span: passing })
+    spec since = passing.to
     low = next
   }
 
@@ -137,6 +165,38 @@ fn Portion.gone_by(self, time: Tick) -> Mass {
   claim 0 <= result <= @mass
 
   @mass.mul_div(time - @span.from, @span.length(), :floor) else never
+}
+
+// Each crossing is of the stage that feeds the one before, and the last is of a stage with no feed.
+pub spec fn is_way_back(crossings: [Crossing], line: Line) -> Bool {
+  crossings.size > 0
+    and is_linked(crossings, line)
+    and line.stages[crossings[crossings.size - 1].stage].feed is none
+}
+
+spec fn is_linked(crossings: [Crossing], line: Line) -> Bool {
+  (every crossing in crossings { crossing.stage < line.stages.size })
+    and every i in 1..crossings.size {
+      line.stages[crossings[i - 1].stage].feed == crossings[i].stage
+        and enters(crossings[i].leaving, crossings[i - 1])
+    }
+}
+
+// These portions are just what entered on this crossing, and at the same times.
+pub spec fn enters(portions: [Portion], crossing: Crossing) -> Bool {
+  portions.size == crossing.passages.size and every i, passage in crossing.passages {
+    portions[i].mass == passage.mass and portions[i].span == passage.entered
+  }
+}
+
+// Each portion is all that left the outlet in its own part of `span`, with no stoppage.
+pub spec fn are_wound(portions: [Portion], outlet: Meter, span: Span) -> Bool {
+  every i, portion in portions {
+    span.holds(portion.span)
+      and (i == 0 or portions[i - 1].span.to <= portion.span.from)
+      and outlet.runs_during(portion.span)
+      and portion.mass == outlet.flowed(portion.span.to) - outlet.flowed(portion.span.from)
+  }
 }
 
 spec fn Crossing.traced(self) -> Int { @passages.sum(passage => passage.mass) }
