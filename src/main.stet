@@ -58,7 +58,7 @@ fn read_history(options: Options) -> History {
     fail Failure { trouble: :bad_input, message: e.message }
   }
 
-  History { line: layout, flows: flow, windings: wound, readings: logged }
+  History(layout, flow, wound, logged)
 }
 
 fn refuse_overwriting(options: Options) {

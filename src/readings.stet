@@ -11,6 +11,12 @@ pub data Readings {
   strangers: List<Text>,    // the sensors that were logged, but that the line doesn't have
 }
 
+// Each sensor's gaps are judged by its own limit.
+pub spec fn Readings.fits(self, line: Line) -> Bool {
+  @by_sensor.size == line.sensors.size
+    and every index, sensor in line.sensors { @by_sensor[index].max_gap == sensor.max_gap }
+}
+
 // Far above any real reading. It keeps the weighted sums finite.
 const max_value = 1e100
 
@@ -41,6 +47,8 @@ fn read_value(row: Row, column: Size) -> F64? {
 }
 
 pub fn Collector.finish(take self, line: Line) -> Readings {
+  claim if succeeds { result.fits(line) }
+
   var by_sensor = List<Series>()
   for sensor in line.sensors {
     var log = @sensors.swap_remove(sensor.name) else panic("each sensor has a log")

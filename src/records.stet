@@ -3,7 +3,7 @@ import json { Json }
 import parallel
 import time { Timestamp }
 import ./conditions { SensorRecord }
-import ./flows { Flows }
+import ./flows { Flows, is_balanced }
 import ./ledger { Lot, Spool }
 import ./line { Line }
 import ./readings { Readings }
@@ -13,7 +13,19 @@ import ./units { timestamp }
 import ./windings { Windings }
 
 // All that the input files say.
-pub data History { line: Line, flows: Flows, windings: Windings, readings: Readings }
+pub type History { line: Line, flows: Flows, windings: Windings, readings: Readings }
+  claim is_balanced(@line, @flows.meters) and @readings.fits(@line)
+
+pub fn History.new(
+  take line: Line,
+  take flows: Flows,
+  take windings: Windings,
+  take readings: Readings,
+) -> History {
+  proved require is_balanced(line, flows.meters) and readings.fits(line)
+
+  History { line, flows, windings, readings }
+}
 
 // Describes what the files don't have in common, which may be a mistake in one of them.
 pub fn History.warnings(self) -> List<Text> {

@@ -58,7 +58,7 @@ fn read_history(line_file: Str, flow_log: Str, winding_log: Str, reading_log: St
   chunks = samples.chunks(reading_log)
   var collector = readings.Collector(layout)
   collector.read(() => chunks.pop_front())
-  History { line: layout, flows: flow, windings: wound, readings: collector.finish(layout) }
+  History(layout, flow, wound, collector.finish(layout))
 }
 
 fn stage_named(name: Str) -> Int { names.find(name) else panic("that's a stage") }
