@@ -230,3 +230,22 @@ proof fn level_between(changes: [Entry<Int>], done: Int, time: Int) {
   require every i, change in changes { (i < done) == (change.time <= time) }
   claim level(changes, time) == changes[..done].sum(change => change.value)
 }
+
+// While a branch draws, its feed runs, if the feed's flow is known.
+pub proof fn feed_runs(line: Line, meters: [Frozen<Meter>], branch: Int, feed: Int, span: Span) {
+  require is_balanced(line, meters) and line.is_fed_by(branch, feed)
+  require meters[branch].runs_during(span)
+  claim meters[feed].never_stops(span)
+
+  spec branches = branch_meters(line, meters, feed)
+  prove range_list(0, line.stages.size)[branch] == branch
+  prove line.fed_by(feed).has(branch)
+  prove any each in branches { identical(each, meters[branch]) }
+  prove every time in span.from..span.to {
+    branches.sum(each => each.rate_at(time)) >= meters[branch].rate_at(time)
+  } by {
+    prove every each in branches { each.rate_at(time) >= 0 } by {
+      meter.rate_is_of_runs(each, time)
+    }
+  }
+}

@@ -7,6 +7,7 @@ import ./units { Mass, mass_per_gram }
 // Stages and sensors refer to a stage by its index. A stage comes after the one that feeds it, so
 // a walk upstream always ends.
 pub type Line { pub readonly stages: List<Stage>, pub readonly sensors: List<Sensor> }
+  claim every stage in @stages { stage.capacity > 0 }
   claim every index, stage in @stages {
     if stage.feed is some(feed) { feed < index }
   }

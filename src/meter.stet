@@ -144,6 +144,11 @@ pub spec fn Meter.runs_during(self, span: Span) -> Bool {
   every time in span.from..span.to { @rate_at(time) > 0 }
 }
 
+// The same, apart from any time before the flow is known.
+pub spec fn Meter.never_stops(self, span: Span) -> Bool {
+  every time in max(span.from, @start)..span.to { @rate_at(time) > 0 }
+}
+
 pub proof fn flowed_in_run(meter: Meter, run: Run, time: Int) {
   require meter.runs.has(run)
   claim if time <= run.span.to { meter.flowed(time) <= run.low + run.carried_by(time) }
@@ -190,4 +195,14 @@ pub proof fn rate_is_of_runs(meter: Meter, time: Int) {
 
 pub spec fn Run.rate_at(self, time: Int) -> Int {
   if @span.from <= time < @span.to { @rate } else { 0 }
+}
+
+pub proof fn passes_at(meter: Meter, run: Run, position: Mass) {
+  require meter.runs.has(run) and run.low <= position <= run.high
+  claim meter.flowed(run.time_at(position)) <= position
+  claim if position < run.high { position < meter.flowed(run.time_at(position) + 1) }
+  claim if position == run.high { position == meter.flowed(run.time_at(position)) }
+
+  flowed_in_run(meter, run, run.time_at(position))
+  flowed_in_run(meter, run, run.time_at(position) + 1)
 }

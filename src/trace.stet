@@ -1,5 +1,5 @@
 // Traces a spool's material backward from its outlet, first in, first out.
-import ./flows { Flows }
+import ./flows { Flows, feed_runs, is_balanced }
 import ./line { Line }
 import ./meter { Meter }
 import ./units { Mass, Span, Tick }
@@ -29,6 +29,7 @@ pub fn Crossing.share_of(self, mass: Mass) -> F64 {
 // Follows what left `outlet` during `span`, and returns the stages that it crossed, last first.
 pub fn trace(line: Line, flows: Flows, outlet: Size, span: Span) -> List<Crossing> {
   require flows.meters.size == line.stages.size
+  proved require is_balanced(line, flows.meters)
 
   // It goes from the outlet to the start of the line, and what leaves each stage enters the next.
   claim result.size > 0 and result[0].stage == outlet and is_way_back(result, line)
@@ -43,10 +44,28 @@ pub fn trace(line: Line, flows: Flows, outlet: Size, span: Span) -> List<Crossin
   // Material stays in each stage until the stage's capacity has flowed, however long that takes.
   claim every crossing in result { crossing.follows_flow(line, flows) }
 
+  // What's untraced is just what left this stage, or a later one, before that stage had filled.
+  claim every i, crossing in result {
+    crossing.untraced
+      == (if i == 0 { 0 } else { result[i - 1].untraced }) + crossing.left_unfilled(line, flows)
+  }
+
   var crossings = List<Crossing>(), leaving = wound(flows.meters[outlet], span)
   var next: Size? = outlet, untraced: Mass = 0
   while next is some(stage) {
     invariant is_linked(crossings, line)
+    invariant if next is some(at) {
+      every portion in leaving { flows.meters[at].never_stops(portion.span) }
+    }
+
+    invariant untraced
+      == if crossings.size == 0 { 0 } else { crossings[crossings.size - 1].untraced }
+    invariant every i, crossing in crossings {
+      crossing.untraced
+        == (if i == 0 { 0 } else { crossings[i - 1].untraced })
+          + crossing.left_unfilled(line, flows)
+    }
+
     invariant if crossings.size == 0 {
       next == outlet and are_wound(leaving, flows.meters[outlet], span)
     } else {
@@ -61,7 +80,13 @@ pub fn trace(line: Line, flows: Flows, outlet: Size, span: Span) -> List<Crossin
     invariant every crossing in crossings { crossing.follows_flow(line, flows) }
 
     var passages = List<Passage>()
+    spec before = untraced
     for at, portion in leaving {
+      invariant untraced
+        == before + leaving[..at].sum(
+          each => each.left_unfilled(flows.meters[stage], line.stages[stage].capacity)
+        )
+      invariant every passage in passages { flows.meters[stage].runs_during(passage.entered) }
       invariant passages.sum(passage => passage.mass)
           + leaving[at..].sum(later => later.mass)
           + untraced
@@ -77,6 +102,11 @@ pub fn trace(line: Line, flows: Flows, outlet: Size, span: Span) -> List<Crossin
     leaving = crossing.entering()
     crossings.push(crossing)
     next = line.stages[stage].feed
+    prove every portion in leaving {
+      if next is some(feed) { flows.meters[feed].never_stops(portion.span) }
+    } by {
+      if next is some(feed) { feed_runs(line, flows.meters, stage, feed, portion.span) }
+    }
   }
 
   crossings
@@ -118,6 +148,12 @@ fn wound(outlet: Meter, span: Span) -> List<Portion> {
 // What leaves at a position entered when the meter was one capacity short of it. So the first
 // capacity's worth to leave was already inside when the meter started.
 fn cross(flow: Meter, capacity: Mass, portion: Portion, edit passages: List<Passage>) -> Mass {
+  proved require capacity > 0 and flow.never_stops(portion.span)
+  claim result == portion.left_unfilled(flow, capacity)
+  claim if (old passages).all(passage => flow.runs_during(passage.entered)) {
+    passages.all(passage => flow.runs_during(passage.entered))
+  }
+
   claim passages.sum(passage => passage.mass) + result
     == (old passages).sum(passage => passage.mass) + portion.mass
   claim if (old passages).all(passage => passage.lasts_one_fill(flow, capacity)) {
@@ -130,6 +166,14 @@ fn cross(flow: Meter, capacity: Mass, portion: Portion, edit passages: List<Pass
   first = flow.position_at(portion.span.from)
   high = flow.position_at(portion.span.to)
   var low = max(first, capacity)
+  proof meter.flowed_never_falls(flow, portion.span.from, portion.span.from + 1)
+  proof meter.flowed_never_falls(flow, portion.span.from + 1, portion.span.to)
+  proof meter.flowed_near(flow, 0, min(flow.start, portion.span.from))
+  prove if low >= high { high <= capacity }
+  prove if low >= high { portion.left_unfilled(flow, capacity) == portion.mass } by {
+    filled_at(flow, capacity, portion.span, portion.span.to)
+  }
+
   if low >= high { return portion.mass }
 
   untraced: Mass = if low == first {
@@ -137,6 +181,12 @@ fn cross(flow: Meter, capacity: Mass, portion: Portion, edit passages: List<Pass
   } else {
     portion.gone_by(flow.run_carrying(low).time_at(low))
   }
+
+  spec filled = if low == first { portion.span.from } else { flow.run_carrying(low).time_at(low) }
+  proof meter.passes_at(flow, flow.run_carrying(low), low)
+  prove flow.flowed(filled) <= low < flow.flowed(filled + 1)
+  proof filled_at(flow, capacity, portion.span, filled)
+  prove untraced == portion.left_unfilled(flow, capacity)
 
   var done = untraced
   while low < high {
@@ -162,7 +212,7 @@ fn cross(flow: Meter, capacity: Mass, portion: Portion, edit passages: List<Pass
 
 fn Portion.gone_by(self, time: Tick) -> Mass {
   require @mass >= 0, @span.from <= time <= @span.to
-  claim 0 <= result <= @mass
+  claim 0 <= result <= @mass and result == @gone(time)
 
   @mass.mul_div(time - @span.from, @span.length(), :floor) else never
 }
@@ -197,6 +247,40 @@ pub spec fn are_wound(portions: [Portion], outlet: Meter, span: Span) -> Bool {
       and outlet.runs_during(portion.span)
       and portion.mass == outlet.flowed(portion.span.to) - outlet.flowed(portion.span.from)
   }
+}
+
+// How much of the portion has passed before `time`.
+pub spec fn Portion.gone(self, time: Int) -> Int {
+  @mass * (min(max(time, @span.from), @span.to) - @span.from) / (@span.to - @span.from)
+}
+
+// How much of the portion left before one capacity had flowed, and so entered before the log began.
+pub spec fn Portion.left_unfilled(self, flow: Meter, capacity: Int) -> Int {
+  @gone(@span.from + unfilled_ticks(flow, capacity, @span))
+}
+
+spec fn unfilled_ticks(flow: Meter, capacity: Int, span: Span) -> Int {
+  range_list(span.from, span.to).count(time => flow.flowed(time + 1) <= capacity)
+}
+
+pub spec fn Crossing.left_unfilled(self, line: Line, flows: Flows) -> Int {
+  if @stage >= flows.meters.size or @stage >= line.stages.size { return 0 }
+  @leaving.sum(portion => portion.left_unfilled(flows.meters[@stage], line.stages[@stage].capacity))
+}
+
+proof fn filled_at(flow: Meter, capacity: Int, span: Span, filled: Int) {
+  require span.from <= filled <= span.to
+  require filled == span.from or flow.flowed(filled) <= capacity
+  require filled == span.to or capacity < flow.flowed(filled + 1)
+  decreases span.to - span.from
+  claim unfilled_ticks(flow, capacity, span) == filled - span.from
+
+  if span.to - 1 > span.from {
+    filled_at(flow, capacity, Span { ..span, to: span.to - 1 }, min(filled, span.to - 1))
+  }
+
+  meter.flowed_never_falls(flow, min(filled + 1, span.to), span.to)
+  meter.flowed_never_falls(flow, span.to - 1, span.to)
 }
 
 spec fn Crossing.traced(self) -> Int { @passages.sum(passage => passage.mass) }
