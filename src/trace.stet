@@ -1,7 +1,7 @@
 // Traces a spool's material backward from its outlet, first in, first out.
 import ./flows { Flows, feed_runs, is_balanced }
 import ./line { Line }
-import ./meter { Meter }
+import ./meter { Meter, in_order }
 import ./units { Mass, Span, Tick }
 
 // Some of a spool's material, which passes a point evenly during `span`. Above a branch, it shares
@@ -44,6 +44,9 @@ pub fn trace(line: Line, flows: Flows, outlet: Size, span: Span) -> List<Crossin
   // Material stays in each stage until the stage's capacity has flowed, however long that takes.
   claim every crossing in result { crossing.follows_flow(line, flows) }
 
+  // Each passage is of the spool's own material, and has the mass that left in its time.
+  claim every crossing in result { crossing.is_own(line, flows) }
+
   // What's untraced is just what left this stage, or a later one, before that stage had filled.
   claim every i, crossing in result {
     crossing.untraced
@@ -54,6 +57,7 @@ pub fn trace(line: Line, flows: Flows, outlet: Size, span: Span) -> List<Crossin
   var next: Size? = outlet, untraced: Mass = 0
   while next is some(stage) {
     invariant is_linked(crossings, line)
+    invariant every crossing in crossings { crossing.is_own(line, flows) }
     invariant if next is some(at) {
       every portion in leaving { flows.meters[at].never_stops(portion.span) }
     }
@@ -86,7 +90,12 @@ pub fn trace(line: Line, flows: Flows, outlet: Size, span: Span) -> List<Crossin
         == before + leaving[..at].sum(
           each => each.left_unfilled(flows.meters[stage], line.stages[stage].capacity)
         )
-      invariant every passage in passages { flows.meters[stage].runs_during(passage.entered) }
+      invariant every passage in passages {
+        any each in leaving {
+          passage.is_part_of(each, flows.meters[stage], line.stages[stage].capacity)
+        }
+      }
+
       invariant passages.sum(passage => passage.mass)
           + leaving[at..].sum(later => later.mass)
           + untraced
@@ -150,8 +159,9 @@ fn wound(outlet: Meter, span: Span) -> List<Portion> {
 fn cross(flow: Meter, capacity: Mass, portion: Portion, edit passages: List<Passage>) -> Mass {
   proved require capacity > 0 and flow.never_stops(portion.span)
   claim result == portion.left_unfilled(flow, capacity)
-  claim if (old passages).all(passage => flow.runs_during(passage.entered)) {
-    passages.all(passage => flow.runs_during(passage.entered))
+  claim (old passages).is_prefix_of(passages)
+  claim every i in old passages.size..passages.size {
+    passages[i].is_part_of(portion, flow, capacity)
   }
 
   claim passages.sum(passage => passage.mass) + result
@@ -189,7 +199,18 @@ fn cross(flow: Meter, capacity: Mass, portion: Portion, edit passages: List<Pass
   prove untraced == portion.left_unfilled(flow, capacity)
 
   var done = untraced
+  spec var now: Int = filled
   while low < high {
+    invariant (old passages).is_prefix_of(passages)
+    invariant every i in old passages.size..passages.size {
+      passages[i].is_part_of(portion, flow, capacity)
+    }
+
+    invariant first <= low and capacity <= low
+    invariant if low < high {
+      flow.flowed(now) <= low < flow.flowed(now + 1) and done == portion.gone(now)
+    }
+
     invariant done <= portion.mass and (low < high or done == portion.mass)
     invariant passages.sum(passage => passage.mass) + untraced
       == (old passages).sum(passage => passage.mass) + done
@@ -198,12 +219,37 @@ fn cross(flow: Meter, capacity: Mass, portion: Portion, edit passages: List<Pass
     entry = flow.run_carrying(low - capacity)
     next = min(high, min(exit.high, entry.high + capacity))
     gone = if next == high { portion.mass } else { portion.gone_by(exit.time_at(next)) }
+    spec then: Int = if next == high { portion.span.to } else { exit.time_at(next) }
+    proof meter.passes_at(flow, exit, next)
+    proof in_order(flow, now, then + 1)
+    proof in_order(flow, then, portion.span.to)
+    proof in_order(flow, portion.span.from, now + 1)
+    prove if next < high { flow.flowed(then) <= next < flow.flowed(then + 1) }
+    proof in_order(flow, now, then + 1)
+    proof in_order(flow, now, portion.span.to)
+    prove gone == portion.gone(then) and now <= then
+    proof gone_never_falls(portion, now, then)
     if gone > done {
       entered = flow.span_of(entry, low - capacity, next - capacity)
-      passages.push(Passage { mass: gone - done, entered, left: flow.span_of(exit, low, next) })
+      left = flow.span_of(exit, low, next)
+      proof in_order(flow, portion.span.from, left.from + 1)
+      proof in_order(flow, left.to - 1, portion.span.to)
+      proof in_order(flow, now, left.from + 1)
+      proof in_order(flow, left.from - 1, now + 1)
+      proof in_order(flow, left.to - 1, then + 1)
+      proof in_order(flow, then - 1, left.to + 1)
+      proof in_order(flow, then - 1, then)
+      prove left.from - 1 <= now <= left.from
+      prove left.to - 1 <= then <= left.to + 1
+      proof gone_never_falls(portion, left.from - 1, now)
+      proof gone_never_falls(portion, now, left.from)
+      proof gone_never_falls(portion, left.to - 1, then)
+      proof gone_never_falls(portion, then, left.to + 1)
+      passages.push(Passage { mass: gone - done, entered, left })
       done = gone
     }
 
+    spec now = then
     low = next
   }
 
@@ -266,6 +312,32 @@ spec fn unfilled_ticks(flow: Meter, capacity: Int, span: Span) -> Int {
 pub spec fn Crossing.left_unfilled(self, line: Line, flows: Flows) -> Int {
   if @stage >= flows.meters.size or @stage >= line.stages.size { return 0 }
   @leaving.sum(portion => portion.left_unfilled(flows.meters[@stage], line.stages[@stage].capacity))
+}
+
+pub spec fn Crossing.is_own(self, line: Line, flows: Flows) -> Bool {
+  @stage < flows.meters.size and @stage < line.stages.size and every passage in @passages {
+    any portion in @leaving {
+      passage.is_part_of(portion, flows.meters[@stage], line.stages[@stage].capacity)
+    }
+  }
+}
+
+// The passage left while the portion did, and has the part of it that left then, to within a tick
+// at each end. It entered while the portion's material did.
+pub spec fn Passage.is_part_of(self, portion: Portion, flow: Meter, capacity: Int) -> Bool {
+  portion.span.holds(@left)
+    and portion.gone(@left.to - 1) - portion.gone(@left.from) <= @mass
+    and @mass <= portion.gone(@left.to + 1) - portion.gone(@left.from - 1)
+    and flow.is_inside(
+      @entered,
+      flow.flowed(portion.span.from) - capacity,
+      flow.flowed(portion.span.to) - capacity,
+    )
+}
+
+proof fn gone_never_falls(portion: Portion, earlier: Int, later: Int) {
+  require earlier <= later
+  claim portion.gone(earlier) <= portion.gone(later)
 }
 
 proof fn filled_at(flow: Meter, capacity: Int, span: Span, filled: Int) {
