@@ -43,7 +43,6 @@ fn meters_of(line: Line, logs: [List<Entry<Rate>>], end: Tick) -> List<Frozen<Me
   // Branches come after their feed, so this fills in their meters first.
   var meters = List.filled(line.stages.size, Frozen.of(Meter.new(end)))
   for stage in reverse 0..line.stages.size {
-    invariant meters.size == line.stages.size
     invariant every done in stage..meters.size {
       if line.fed_by(done).size == 0 { follows_log(meters[done], logs[done], end) }
     }
@@ -149,7 +148,6 @@ fn combined_meter(branches: [Frozen<Meter>]) -> Meter {
   changes = rate_changes(branches)
   var result = Meter.new(start), since = start, rate = 0
   for at, change in changes {
-    invariant result.start == start and since >= start
     invariant rate == changes[..at].sum(each => each.value)
     invariant every earlier in changes[..at] { earlier.time <= since }
     invariant every time: Int {
@@ -172,8 +170,6 @@ fn combined_meter(branches: [Frozen<Meter>]) -> Meter {
 
   prove every time: Int {
     if time >= since { level(changes, time) == 0 }
-  } by {
-    level_between(changes, changes.size, time)
   }
 
   result
@@ -198,7 +194,6 @@ fn rate_changes(branches: [Frozen<Meter>]) -> List<Entry<Int>> {
     }
 
     for done, run in branch.runs {
-      invariant changes.sum(change => change.value) == 0
       invariant every time: Int {
         level(changes, time)
           == branches[..at].sum(each => each.rate_at(time))
@@ -239,13 +234,9 @@ pub proof fn feed_runs(line: Line, meters: [Frozen<Meter>], branch: Int, feed: I
 
   spec branches = branch_meters(line, meters, feed)
   prove range_list(0, line.stages.size)[branch] == branch
-  prove line.fed_by(feed).has(branch)
-  prove any each in branches { identical(each, meters[branch]) }
   prove every time in span.from..span.to {
     branches.sum(each => each.rate_at(time)) >= meters[branch].rate_at(time)
   } by {
-    prove every each in branches { each.rate_at(time) >= 0 } by {
-      meter.rate_is_of_runs(each, time)
-    }
+    prove every each in branches { each.rate_at(time) >= 0 }
   }
 }

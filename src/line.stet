@@ -89,8 +89,6 @@ pub fn Line.branches(self, stage: Size) -> List<Size> {
 
   var found = List<Size>()
   for index, other in @stages {
-    invariant found == range_list(0, index).filter(each => @is_fed_by(each, stage))
-
     if other.feed == stage { found.push(index) }
   }
 

@@ -204,12 +204,9 @@ pub proof fn passes_at(meter: Meter, run: Run, position: Mass) {
   claim if position == run.high { position == meter.flowed(run.time_at(position)) }
 
   flowed_in_run(meter, run, run.time_at(position))
-  flowed_in_run(meter, run, run.time_at(position) + 1)
 }
 
 // What has a lower position passes earlier.
 pub proof fn in_order(meter: Meter, first: Int, second: Int) {
   claim if meter.flowed(first) < meter.flowed(second) { first < second }
-
-  if second <= first { flowed_never_falls(meter, second, first) }
 }

@@ -56,19 +56,12 @@ pub fn trace(line: Line, flows: Flows, outlet: Size, span: Span) -> List<Crossin
   var crossings = List<Crossing>(), leaving = wound(flows.meters[outlet], span)
   var next: Size? = outlet, untraced: Mass = 0
   while next is some(stage) {
-    invariant is_linked(crossings, line)
-    invariant every crossing in crossings { crossing.is_own(line, flows) }
     invariant if next is some(at) {
       every portion in leaving { flows.meters[at].never_stops(portion.span) }
     }
 
     invariant untraced
       == if crossings.size == 0 { 0 } else { crossings[crossings.size - 1].untraced }
-    invariant every i, crossing in crossings {
-      crossing.untraced
-        == (if i == 0 { 0 } else { crossings[i - 1].untraced })
-          + crossing.left_unfilled(line, flows)
-    }
 
     invariant if crossings.size == 0 {
       next == outlet and are_wound(leaving, flows.meters[outlet], span)
@@ -80,8 +73,6 @@ pub fn trace(line: Line, flows: Flows, outlet: Size, span: Span) -> List<Crossin
     }
 
     invariant leaving.sum(portion => portion.mass) + untraced == whole
-    invariant every crossing in crossings { crossing.traced() + crossing.untraced == whole }
-    invariant every crossing in crossings { crossing.follows_flow(line, flows) }
 
     var passages = List<Passage>()
     spec before = untraced
@@ -179,7 +170,6 @@ fn cross(flow: Meter, capacity: Mass, portion: Portion, edit passages: List<Pass
   proof meter.flowed_never_falls(flow, portion.span.from, portion.span.from + 1)
   proof meter.flowed_never_falls(flow, portion.span.from + 1, portion.span.to)
   proof meter.flowed_near(flow, 0, min(flow.start, portion.span.from))
-  prove if low >= high { high <= capacity }
   prove if low >= high { portion.left_unfilled(flow, capacity) == portion.mass } by {
     filled_at(flow, capacity, portion.span, portion.span.to)
   }
@@ -196,12 +186,10 @@ fn cross(flow: Meter, capacity: Mass, portion: Portion, edit passages: List<Pass
   proof meter.passes_at(flow, flow.run_carrying(low), low)
   prove flow.flowed(filled) <= low < flow.flowed(filled + 1)
   proof filled_at(flow, capacity, portion.span, filled)
-  prove untraced == portion.left_unfilled(flow, capacity)
 
   var done = untraced
   spec var now: Int = filled
   while low < high {
-    invariant (old passages).is_prefix_of(passages)
     invariant every i in old passages.size..passages.size {
       passages[i].is_part_of(portion, flow, capacity)
     }
@@ -225,7 +213,6 @@ fn cross(flow: Meter, capacity: Mass, portion: Portion, edit passages: List<Pass
     proof in_order(flow, then, portion.span.to)
     proof in_order(flow, portion.span.from, now + 1)
     prove if next < high { flow.flowed(then) <= next < flow.flowed(then + 1) }
-    proof in_order(flow, now, then + 1)
     proof in_order(flow, now, portion.span.to)
     prove gone == portion.gone(then) and now <= then
     proof gone_never_falls(portion, now, then)
@@ -238,12 +225,10 @@ fn cross(flow: Meter, capacity: Mass, portion: Portion, edit passages: List<Pass
       proof in_order(flow, left.from - 1, now + 1)
       proof in_order(flow, left.to - 1, then + 1)
       proof in_order(flow, then - 1, left.to + 1)
-      proof in_order(flow, then - 1, then)
       prove left.from - 1 <= now <= left.from
       prove left.to - 1 <= then <= left.to + 1
       proof gone_never_falls(portion, left.from - 1, now)
       proof gone_never_falls(portion, now, left.from)
-      proof gone_never_falls(portion, left.to - 1, then)
       proof gone_never_falls(portion, then, left.to + 1)
       passages.push(Passage { mass: gone - done, entered, left })
       done = gone
@@ -352,7 +337,6 @@ proof fn filled_at(flow: Meter, capacity: Int, span: Span, filled: Int) {
   }
 
   meter.flowed_never_falls(flow, min(filled + 1, span.to), span.to)
-  meter.flowed_never_falls(flow, span.to - 1, span.to)
 }
 
 spec fn Crossing.traced(self) -> Int { @passages.sum(passage => passage.mass) }

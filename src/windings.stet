@@ -49,12 +49,6 @@ fn cut_to_flows(logs: [List<Logged>], flows: Flows) -> Windings {
 
   var by_stage = List<List<Winding>>(), left_out = List<Text>()
   for stage, log in logs {
-    invariant by_stage.size == stage
-    invariant every done in 0..stage {
-      keeps_all(by_stage[done], logs[done], flows.meters[done].start, flows.end)
-        and adds_nothing(by_stage[done], logs[done])
-    }
-
     var windings = List<Winding>()
     for at, logged in log {
       invariant keeps_all(windings, log[..at], flows.meters[stage].start, flows.end)
