@@ -1,7 +1,9 @@
 // Traces a spool's material backward from its outlet, first in, first out.
+part trace_rules, trace_lemmas
+
 import ./flows { Flows, feed_runs, is_balanced }
 import ./line { Line }
-import ./meter { Meter, in_order }
+import ./meter { Meter, Run, in_order }
 import ./units { Mass, Span, Tick }
 
 // Some of a spool's material, which passes a point evenly during `span`. Above a branch, it shares
@@ -74,31 +76,8 @@ pub fn trace(line: Line, flows: Flows, outlet: Size, span: Span) -> List<Crossin
 
     invariant leaving.sum(portion => portion.mass) + untraced == whole
 
-    var passages = List<Passage>()
-    spec before = untraced
-    for at, portion in leaving {
-      invariant untraced
-        == before + leaving[..at].sum(
-          each => each.left_unfilled(flows.meters[stage], line.stages[stage].capacity)
-        )
-      invariant every passage in passages {
-        any each in leaving {
-          passage.is_part_of(each, flows.meters[stage], line.stages[stage].capacity)
-        }
-      }
-
-      invariant passages.sum(passage => passage.mass)
-          + leaving[at..].sum(later => later.mass)
-          + untraced
-        == whole
-      invariant every passage in passages {
-        passage.lasts_one_fill(flows.meters[stage], line.stages[stage].capacity)
-      }
-
-      untraced += cross(flows.meters[stage], line.stages[stage].capacity, portion, edit passages)
-    }
-
-    crossing = Crossing { stage, leaving, passages, untraced }
+    crossing = cross_stage(line, flows, stage, leaving, untraced)
+    untraced = crossing.untraced
     leaving = crossing.entering()
     crossings.push(crossing)
     next = line.stages[stage].feed
@@ -110,6 +89,39 @@ pub fn trace(line: Line, flows: Flows, outlet: Size, span: Span) -> List<Crossin
   }
 
   crossings
+}
+
+// Follows all that left a stage back to its inlet. `lost` is what couldn't be traced that far.
+fn cross_stage(
+  line: Line,
+  flows: Flows,
+  stage: Size,
+  take leaving: List<Portion>,
+  lost: Mass,
+) -> Crossing {
+  require stage < line.stages.size and stage < flows.meters.size
+  proved require every portion in leaving { flows.meters[stage].never_stops(portion.span) }
+  claim result.stage == stage and result.leaving == old leaving
+  claim result.traced() + result.untraced == result.leaving.sum(portion => portion.mass) + lost
+  claim result.untraced == lost + result.left_unfilled(line, flows)
+  claim result.follows_flow(line, flows) and result.is_own(line, flows)
+
+  flow = flows.meters[stage]
+  capacity = line.stages[stage].capacity
+  var passages = List<Passage>(), untraced = lost
+  for at, portion in leaving {
+    invariant untraced == lost + leaving[..at].sum(each => each.ahead_of(flow, capacity))
+    invariant passages.sum(passage => passage.mass) + untraced
+      == leaving[..at].sum(each => each.mass) + lost
+    invariant every passage in passages {
+      passage.lasts_one_fill(flow, capacity)
+        and any each in leaving { passage.is_part_of(each, flow, capacity) }
+    }
+
+    untraced += cross(flow, capacity, portion, edit passages)
+  }
+
+  Crossing { stage, leaving, passages, untraced }
 }
 
 // Returns what left an outlet during `span`, as a portion for each steady flow.
@@ -149,7 +161,7 @@ fn wound(outlet: Meter, span: Span) -> List<Portion> {
 // capacity's worth to leave was already inside when the meter started.
 fn cross(flow: Meter, capacity: Mass, portion: Portion, edit passages: List<Passage>) -> Mass {
   proved require capacity > 0 and flow.never_stops(portion.span)
-  claim result == portion.left_unfilled(flow, capacity)
+  claim result == portion.ahead_of(flow, capacity)
   claim (old passages).is_prefix_of(passages)
   claim every i in old passages.size..passages.size {
     passages[i].is_part_of(portion, flow, capacity)
@@ -167,77 +179,48 @@ fn cross(flow: Meter, capacity: Mass, portion: Portion, edit passages: List<Pass
   first = flow.position_at(portion.span.from)
   high = flow.position_at(portion.span.to)
   var low = max(first, capacity)
-  proof meter.flowed_never_falls(flow, portion.span.from, portion.span.from + 1)
-  proof meter.flowed_never_falls(flow, portion.span.from + 1, portion.span.to)
-  proof meter.flowed_near(flow, 0, min(flow.start, portion.span.from))
-  prove if low >= high { portion.left_unfilled(flow, capacity) == portion.mass } by {
-    filled_at(flow, capacity, portion.span, portion.span.to)
-  }
-
+  proof ahead_of_ends(portion, flow, capacity)
+  proof ahead_of_ends(portion, flow, low)
   if low >= high { return portion.mass }
 
+  proof ahead_in_run(portion, flow, flow.run_carrying(low), low)
   untraced: Mass = if low == first {
     0
   } else {
     portion.gone_by(flow.run_carrying(low).time_at(low))
   }
 
-  spec filled = if low == first { portion.span.from } else { flow.run_carrying(low).time_at(low) }
-  proof meter.passes_at(flow, flow.run_carrying(low), low)
-  prove flow.flowed(filled) <= low < flow.flowed(filled + 1)
-  proof filled_at(flow, capacity, portion.span, filled)
-
   var done = untraced
-  spec var now: Int = filled
   while low < high {
+    invariant max(first, capacity) <= low <= high and done == portion.ahead_of(flow, low)
+    invariant passages.sum(passage => passage.mass) + untraced
+      == (old passages).sum(passage => passage.mass) + done
     invariant every i in old passages.size..passages.size {
       passages[i].is_part_of(portion, flow, capacity)
     }
-
-    invariant first <= low and capacity <= low
-    invariant if low < high {
-      flow.flowed(now) <= low < flow.flowed(now + 1) and done == portion.gone(now)
-    }
-
-    invariant done <= portion.mass and (low < high or done == portion.mass)
-    invariant passages.sum(passage => passage.mass) + untraced
-      == (old passages).sum(passage => passage.mass) + done
 
     exit = flow.run_carrying(low)
     entry = flow.run_carrying(low - capacity)
     next = min(high, min(exit.high, entry.high + capacity))
     gone = if next == high { portion.mass } else { portion.gone_by(exit.time_at(next)) }
-    spec then: Int = if next == high { portion.span.to } else { exit.time_at(next) }
-    proof meter.passes_at(flow, exit, next)
-    proof in_order(flow, now, then + 1)
-    proof in_order(flow, then, portion.span.to)
-    proof in_order(flow, portion.span.from, now + 1)
-    prove if next < high { flow.flowed(then) <= next < flow.flowed(then + 1) }
-    proof in_order(flow, now, portion.span.to)
-    prove gone == portion.gone(then) and now <= then
-    proof gone_never_falls(portion, now, then)
+    prove gone == portion.ahead_of(flow, next) and gone >= done by {
+      ahead_of_ends(portion, flow, next)
+      ahead_in_run(portion, flow, exit, next)
+      ahead_never_falls(portion, flow, low, next)
+    }
+
     if gone > done {
       entered = flow.span_of(entry, low - capacity, next - capacity)
       left = flow.span_of(exit, low, next)
-      proof in_order(flow, portion.span.from, left.from + 1)
-      proof in_order(flow, left.to - 1, portion.span.to)
-      proof in_order(flow, now, left.from + 1)
-      proof in_order(flow, left.from - 1, now + 1)
-      proof in_order(flow, left.to - 1, then + 1)
-      proof in_order(flow, then - 1, left.to + 1)
-      prove left.from - 1 <= now <= left.from
-      prove left.to - 1 <= then <= left.to + 1
-      proof gone_never_falls(portion, left.from - 1, now)
-      proof gone_never_falls(portion, now, left.from)
-      proof gone_never_falls(portion, then, left.to + 1)
+      proof share_of_time(portion, flow, low, next, left)
       passages.push(Passage { mass: gone - done, entered, left })
       done = gone
     }
 
-    spec now = then
     low = next
   }
 
+  proof ahead_of_ends(portion, flow, high)
   untraced
 }
 
@@ -246,135 +229,4 @@ fn Portion.gone_by(self, time: Tick) -> Mass {
   claim 0 <= result <= @mass and result == @gone(time)
 
   @mass.mul_div(time - @span.from, @span.length(), :floor) else never
-}
-
-// Each crossing is of the stage that feeds the one before, and the last is of a stage with no feed.
-pub spec fn is_way_back(crossings: [Crossing], line: Line) -> Bool {
-  crossings.size > 0
-    and is_linked(crossings, line)
-    and line.stages[crossings[crossings.size - 1].stage].feed is none
-}
-
-spec fn is_linked(crossings: [Crossing], line: Line) -> Bool {
-  (every crossing in crossings { crossing.stage < line.stages.size })
-    and every i in 1..crossings.size {
-      line.stages[crossings[i - 1].stage].feed == crossings[i].stage
-        and enters(crossings[i].leaving, crossings[i - 1])
-    }
-}
-
-// These portions are just what entered on this crossing, and at the same times.
-pub spec fn enters(portions: [Portion], crossing: Crossing) -> Bool {
-  portions.size == crossing.passages.size and every i, passage in crossing.passages {
-    portions[i].mass == passage.mass and portions[i].span == passage.entered
-  }
-}
-
-// Each portion is all that left the outlet in its own part of `span`, with no stoppage.
-pub spec fn are_wound(portions: [Portion], outlet: Meter, span: Span) -> Bool {
-  every i, portion in portions {
-    span.holds(portion.span)
-      and (i == 0 or portions[i - 1].span.to <= portion.span.from)
-      and outlet.runs_during(portion.span)
-      and portion.mass == outlet.flowed(portion.span.to) - outlet.flowed(portion.span.from)
-  }
-}
-
-// How much of the portion has passed before `time`.
-pub spec fn Portion.gone(self, time: Int) -> Int {
-  @mass * (min(max(time, @span.from), @span.to) - @span.from) / (@span.to - @span.from)
-}
-
-// How much of the portion left before one capacity had flowed, and so entered before the log began.
-pub spec fn Portion.left_unfilled(self, flow: Meter, capacity: Int) -> Int {
-  @gone(@span.from + unfilled_ticks(flow, capacity, @span))
-}
-
-spec fn unfilled_ticks(flow: Meter, capacity: Int, span: Span) -> Int {
-  range_list(span.from, span.to).count(time => flow.flowed(time + 1) <= capacity)
-}
-
-pub spec fn Crossing.left_unfilled(self, line: Line, flows: Flows) -> Int {
-  if @stage >= flows.meters.size or @stage >= line.stages.size { return 0 }
-  @leaving.sum(portion => portion.left_unfilled(flows.meters[@stage], line.stages[@stage].capacity))
-}
-
-pub spec fn Crossing.is_own(self, line: Line, flows: Flows) -> Bool {
-  @stage < flows.meters.size and @stage < line.stages.size and every passage in @passages {
-    any portion in @leaving {
-      passage.is_part_of(portion, flows.meters[@stage], line.stages[@stage].capacity)
-    }
-  }
-}
-
-// The passage left while the portion did, and has the part of it that left then, to within a tick
-// at each end. It entered while the portion's material did.
-pub spec fn Passage.is_part_of(self, portion: Portion, flow: Meter, capacity: Int) -> Bool {
-  portion.span.holds(@left)
-    and portion.gone(@left.to - 1) - portion.gone(@left.from) <= @mass
-    and @mass <= portion.gone(@left.to + 1) - portion.gone(@left.from - 1)
-    and flow.is_inside(
-      @entered,
-      flow.flowed(portion.span.from) - capacity,
-      flow.flowed(portion.span.to) - capacity,
-    )
-}
-
-proof fn gone_never_falls(portion: Portion, earlier: Int, later: Int) {
-  require earlier <= later
-  claim portion.gone(earlier) <= portion.gone(later)
-}
-
-proof fn filled_at(flow: Meter, capacity: Int, span: Span, filled: Int) {
-  require span.from <= filled <= span.to
-  require filled == span.from or flow.flowed(filled) <= capacity
-  require filled == span.to or capacity < flow.flowed(filled + 1)
-  decreases span.to - span.from
-  claim unfilled_ticks(flow, capacity, span) == filled - span.from
-
-  if span.to - 1 > span.from {
-    filled_at(flow, capacity, Span { ..span, to: span.to - 1 }, min(filled, span.to - 1))
-  }
-
-  meter.flowed_never_falls(flow, min(filled + 1, span.to), span.to)
-}
-
-spec fn Crossing.traced(self) -> Int { @passages.sum(passage => passage.mass) }
-
-spec fn Crossing.follows_flow(self, line: Line, flows: Flows) -> Bool {
-  @stage < flows.meters.size and @stage < line.stages.size and every passage in @passages {
-    passage.lasts_one_fill(flows.meters[@stage], line.stages[@stage].capacity)
-  }
-}
-
-spec fn Passage.lasts_one_fill(self, flow: Meter, capacity: Int) -> Bool {
-  is_one_fill(flow, capacity, @entered.from, @left.from)
-    and is_one_fill(flow, capacity, @entered.to, @left.to)
-}
-
-// One capacity flows between these times, give or take a tick at each.
-pub spec fn is_one_fill(flow: Meter, capacity: Int, entered: Int, left: Int) -> Bool {
-  flow.flowed(left - 1) - flow.flowed(entered + 1)
-    < capacity
-    < flow.flowed(left + 1) - flow.flowed(entered - 1)
-}
-
-// Material never overtakes earlier material, of its own spool or of any other. Each time is rounded
-// by up to a tick, so this compares those that are at least two ticks apart.
-pub proof fn nothing_overtakes(
-  flow: Meter,
-  capacity: Int,
-  first_in: Int,
-  first_out: Int,
-  second_in: Int,
-  second_out: Int,
-) {
-  require is_one_fill(flow, capacity, first_in, first_out)
-  require is_one_fill(flow, capacity, second_in, second_out)
-  claim not (first_in + 2 <= second_in and second_out + 2 <= first_out)
-
-  if first_in + 2 <= second_in and second_out + 2 <= first_out {
-    meter.flowed_never_falls(flow, first_in + 1, second_in - 1)
-    meter.flowed_never_falls(flow, second_out + 1, first_out - 1)
-  }
 }

@@ -1,0 +1,118 @@
+// Steps in the proof of `cross`.
+part of trace
+
+// Nothing of a portion is ahead of its first position, and all of it is ahead of its last.
+proof fn ahead_of_ends(portion: Portion, flow: Meter, position: Int) {
+  require position > 0 and flow.never_stops(portion.span)
+  claim if position <= flow.flowed(portion.span.from) {
+    portion.ahead_of(flow, position) == 0
+      and position < flow.flowed(portion.span.to)
+      and flow.flowed(portion.span.from) < flow.flowed(portion.span.to)
+  }
+
+  claim if position >= flow.flowed(portion.span.to) {
+    portion.ahead_of(flow, position) == portion.mass
+  }
+
+  spec span = portion.span
+  meter.flowed_never_falls(flow, span.from, span.from + 1)
+  meter.flowed_never_falls(flow, span.from + 1, span.to)
+  meter.flowed_near(flow, 0, min(flow.start, span.from))
+  if position <= flow.flowed(span.from) { count_ticks(flow, position, span, span.from) }
+  if position >= flow.flowed(span.to) { count_ticks(flow, position, span, span.to) }
+}
+
+// What's ahead of a position is what had gone by the tick in which it passes.
+proof fn ahead_in_run(portion: Portion, flow: Meter, run: Run, position: Mass) {
+  require position > 0 and flow.never_stops(portion.span)
+  require flow.runs.has(run) and run.low <= position <= run.high
+  claim if flow.flowed(portion.span.from) <= position < flow.flowed(portion.span.to) {
+    portion.ahead_of(flow, position) == portion.gone(run.time_at(position))
+  }
+
+  spec time = run.time_at(position)
+  meter.passes_at(flow, run, position)
+  in_order(flow, time, portion.span.to)
+  in_order(flow, portion.span.from, time + 1)
+  if flow.flowed(portion.span.from) <= position < flow.flowed(portion.span.to) {
+    spec tick = max(time, portion.span.from)
+    meter.flowed_never_falls(flow, time, tick)
+    prove flow.start <= tick < portion.span.to
+    prove flow.rate_at(tick) > 0
+    prove position < flow.flowed(tick + 1)
+    count_ticks(flow, position, portion.span, tick)
+    prove portion.gone(tick) == portion.gone(time)
+  }
+}
+
+proof fn ahead_never_falls(portion: Portion, flow: Meter, low: Int, high: Int) {
+  require low <= high
+  claim portion.ahead_of(flow, low) <= portion.ahead_of(flow, high)
+
+  gone_never_falls(
+    portion,
+    portion.span.from + ticks_ahead_of(flow, low, portion.span),
+    portion.span.from + ticks_ahead_of(flow, high, portion.span),
+  )
+}
+
+// The positions from `low` up to `high` left in `left`, so their share of the portion is that
+// time's.
+proof fn share_of_time(portion: Portion, flow: Meter, low: Int, high: Int, left: Span) {
+  require low > 0 and flow.never_stops(portion.span) and flow.carries(left, low, high)
+  require flow.flowed(portion.span.from) <= low < high <= flow.flowed(portion.span.to)
+  claim portion.has_share(left, portion.ahead_of(flow, high) - portion.ahead_of(flow, low))
+
+  spec span = portion.span
+  in_order(flow, span.from, left.from + 1)
+  in_order(flow, left.to - 1, span.to)
+  spec from = span.from + ticks_ahead_of(flow, low, span)
+  spec to = span.from + ticks_ahead_of(flow, high, span)
+  tick_of(flow, low, span)
+  tick_of(flow, high, span)
+  in_order(flow, from, left.from + 1)
+  in_order(flow, left.from - 1, from + 1)
+  in_order(flow, left.to - 1, to + 1)
+  in_order(flow, to - 1, left.to + 1)
+  in_order(flow, to - 1, to)
+  in_order(flow, to, flow.start)
+  prove left.from - 1 <= from <= left.from
+  prove left.to - 1 <= to <= left.to + 1
+  gone_never_falls(portion, left.from - 1, from)
+  gone_never_falls(portion, from, left.from)
+  gone_never_falls(portion, left.to - 1, to)
+  gone_never_falls(portion, to, left.to + 1)
+}
+
+// Counting the ticks ahead of a position finds the one in which it passes.
+proof fn tick_of(flow: Meter, position: Int, span: Span) {
+  spec time = span.from + ticks_ahead_of(flow, position, span)
+
+  decreases span.to - span.from
+
+  claim time == span.from or flow.flowed(time) <= position
+  claim time == span.to or position < flow.flowed(time + 1)
+
+  if span.to - 1 > span.from { tick_of(flow, position, Span { ..span, to: span.to - 1 }) }
+  in_order(flow, span.to, time + 1)
+  in_order(flow, span.to, time)
+}
+
+proof fn gone_never_falls(portion: Portion, earlier: Int, later: Int) {
+  require earlier <= later
+  claim portion.gone(earlier) <= portion.gone(later)
+}
+
+proof fn count_ticks(flow: Meter, position: Int, span: Span, time: Int) {
+  require span.from <= time <= span.to
+  require time == span.from or flow.flowed(time) <= position
+  require time == span.to or position < flow.flowed(time + 1)
+  decreases span.to - span.from
+  claim ticks_ahead_of(flow, position, span) == time - span.from
+
+  if span.to - 1 > span.from {
+    count_ticks(flow, position, Span { ..span, to: span.to - 1 }, min(time, span.to - 1))
+  }
+
+  meter.flowed_never_falls(flow, min(time + 1, span.to), span.to)
+}
