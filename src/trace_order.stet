@@ -1,0 +1,92 @@
+// What the claims of `trace` add up to along the whole line.
+part of trace
+
+// Of two spools from one outlet, the earlier passes every point on the line before the later does.
+pub proof fn no_spool_overtakes(
+  line: Line,
+  flows: Flows,
+  outlet: Size,
+  earlier: Span,
+  later: Span,
+) {
+  require is_balanced(line, flows.meters) and earlier.to <= later.from
+  claim if trace(line, flows, outlet, earlier) returns first
+      and trace(line, flows, outlet, later) returns second {
+    stays_ahead(first, second)
+  }
+
+  if trace(line, flows, outlet, earlier) returns first
+      and trace(line, flows, outlet, later) returns second {
+    lead_is_kept(line, flows, first, second)
+  }
+}
+
+// The same goes for spools from any outlets, upstream of a stage that one left before the other.
+pub proof fn lead_is_kept(line: Line, flows: Flows, first: [Crossing], second: [Crossing]) {
+  require is_way_back(first, line) and every crossing in first { crossing.is_own(line, flows) }
+  require is_way_back(second, line) and every crossing in second { crossing.is_own(line, flows) }
+  require first[0].stage == second[0].stage and leaves_before(first[0], second[0])
+  decreases first.size
+  claim stays_ahead(first, second)
+
+  lead_in_stage(line, flows, first[0], second[0])
+  if first.size > 1 and not is_tied(first[0], second[0]) {
+    prove second.size > 1
+    prove leaves_before(first[1], second[1])
+    lead_is_kept(line, flows, first[1..], second[1..])
+  }
+}
+
+// Times are whole ticks. So if some of each entered a stage in the very same tick, they can't be
+// told apart from there on upstream, and this says no more.
+pub spec fn stays_ahead(first: [Crossing], second: [Crossing]) -> Bool {
+  if first.size == 0 or second.size == 0 { return first.size == second.size }
+  leaves_before(first[0], second[0])
+    and enters_before(first[0], second[0])
+    and (is_tied(first[0], second[0]) or stays_ahead(first[1..], second[1..]))
+}
+
+pub spec fn leaves_before(first: Crossing, second: Crossing) -> Bool {
+  every a in first.leaving {
+    every b in second.leaving { a.span.to <= b.span.from }
+  }
+}
+
+spec fn enters_before(first: Crossing, second: Crossing) -> Bool {
+  every a in first.passages {
+    every b in second.passages {
+      a.entered.to <= b.entered.from or is_same_tick(a.entered, b.entered)
+    }
+  }
+}
+
+spec fn is_tied(first: Crossing, second: Crossing) -> Bool {
+  any a in first.passages {
+    any b in second.passages { is_same_tick(a.entered, b.entered) }
+  }
+}
+
+spec fn is_same_tick(a: Span, b: Span) -> Bool { a == b and a.to == a.from + 1 }
+
+proof fn lead_in_stage(line: Line, flows: Flows, first: Crossing, second: Crossing) {
+  require first.is_own(line, flows) and second.is_own(line, flows)
+  require first.stage == second.stage and leaves_before(first, second)
+  claim enters_before(first, second)
+
+  spec flow = flows.meters[first.stage]
+  spec capacity = line.stages[first.stage].capacity
+  prove every a in first.passages {
+    every b in second.passages {
+      a.entered.to <= b.entered.from or is_same_tick(a.entered, b.entered)
+    }
+  } by {
+    if first.leaving.first_where(portion => a.is_part_of(portion, flow, capacity)) is some(ahead)
+        and second.leaving.first_where(portion => b.is_part_of(portion, flow, capacity))
+          is some(behind) {
+      meter.flowed_never_falls(flow, ahead.span.to, behind.span.from)
+      in_order(flow, a.entered.to - 1, b.entered.from + 1)
+      in_order(flow, a.entered.to - 1, b.entered.from)
+      in_order(flow, a.entered.to, b.entered.from + 1)
+    }
+  }
+}
