@@ -1,5 +1,5 @@
 // Traces a spool's material backward from its outlet, first in, first out.
-part trace_rules, trace_order, trace_lemmas
+part trace_rules, trace_order, trace_own, trace_lemmas
 
 import ./flows { Flows, feed_runs, is_balanced }
 import ./line { Line }

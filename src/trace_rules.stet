@@ -72,6 +72,7 @@ pub spec fn Portion.has_share(self, span: Span, mass: Int) -> Bool {
 // material did.
 pub spec fn Passage.is_part_of(self, portion: Portion, flow: Meter, capacity: Int) -> Bool {
   portion.has_share(@left, @mass)
+    and flow.runs_during(@left)
     and flow.is_inside(
       @entered,
       flow.flowed(portion.span.from) - capacity,
