@@ -1,4 +1,6 @@
 // What a sensor read while a spool's material was there.
+part conditions_rules
+
 import json { Json }
 import time { Timestamp }
 import ./exposure { Ramp }
@@ -36,12 +38,19 @@ data Tally {
 }
 
 pub fn describe(sensor: Sensor, series: Series, crossing: Crossing) -> SensorRecord {
-  seen = exposure.at_place(crossing, sensor.place)
-  var tally = Tally {}
-  for ramp in seen.ramps { tally.add_ramp(series, ramp) }
-  tally.gaps.sort()
-  tally.gaps.dedup()
+  spec there = exposure.at_place(crossing, sensor.place)
 
+  // The gaps are those that the spool met.
+  claim are_gaps(result.gaps, series, there.ramps)
+
+  // Coverage is complete just if there's an average, no gap, and nothing that's untraced.
+  claim (result.coverage == :complete)
+    == (result.average is not none and result.gaps.is_empty() and there.mass == crossing.whole())
+  claim (result.coverage == :unknown) == (result.average is none)
+  claim (result.known_percent == 100) == (result.coverage == :complete)
+
+  seen = exposure.at_place(crossing, sensor.place)
+  tally = tally_of(series, seen.ramps)
   average = tally.average()
   is_complete = average is not none and tally.gaps.is_empty() and seen.mass == crossing.whole()
   known_share = if average is none { 0.0 } else { tally.known / (tally.known + tally.unknown) }
@@ -59,9 +68,54 @@ pub fn describe(sensor: Sensor, series: Series, crossing: Crossing) -> SensorRec
   }
 }
 
+fn tally_of(series: Series, ramps: [Ramp]) -> Tally {
+  claim every stretch: Size {
+    result.gaps.has(stretch) == is_gap_met(series, ramps, stretch)
+  }
+
+  var tally = Tally {}
+  for at, ramp in ramps {
+    invariant every stretch: Size {
+      tally.gaps.has(stretch) == is_gap_met(series, ramps[..at], stretch)
+    }
+
+    tally.add_ramp(series, ramp)
+  }
+
+  tally.gaps.sort()
+  tally.gaps.dedup()
+  tally
+}
+
 fn Tally.add_ramp(edit self, series: Series, ramp: Ramp) {
+  claim every each: Size {
+    @gaps.has(each)
+      == ((old @gaps).has(each) or series.overlaps(each, ramp.span) and not series.is_known(each))
+  }
+
   var stretch = series.stretch_at(ramp.span.from), from = ramp.span.from
   while from < ramp.span.to {
+    invariant ramp.span.from <= from
+    invariant if from < ramp.span.to {
+      series.overlaps(stretch, ramp.span)
+        and from
+          == if stretch == 0 {
+            ramp.span.from
+          } else {
+            max(ramp.span.from, series.readings[stretch - 1].time)
+          }
+    } else {
+      every later: Int {
+        if later >= stretch { not series.overlaps(later, ramp.span) }
+      }
+    }
+
+    invariant every each: Size {
+      @gaps.has(each)
+        == ((old @gaps).has(each)
+          or each < stretch and series.overlaps(each, ramp.span) and not series.is_known(each))
+    }
+
     to = min(ramp.span.to, series.reading_after(stretch)?.time else ramp.span.to)
     weight = ramp.area(from, to)
     if series.value_during(stretch) is some(value) {

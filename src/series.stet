@@ -1,9 +1,10 @@
 // One sensor's readings, and what they say about the time between them.
 import ./timeline { Entry }
-import ./units { Tick }
+import ./units { Span, Tick }
 
 pub data Series { readings: List<Entry<F64>>, max_gap: Duration }
-  where every i in 1..readings.size { readings[i - 1].time < readings[i].time }
+  where every i in 1..readings.size { readings[i - 1].time < readings[i].time },
+    every reading in readings { not reading.value.is_nan() }
 
 // The readings cut time into *stretches*. Stretch n is the time when n readings have been taken, so
 // the first has no start, and the last has no end.
@@ -30,6 +31,19 @@ pub fn Series.value_during(self, stretch: Size) -> F64? {
   before = try @reading_before(stretch)
   after = try @reading_after(stretch)
   if after.time - before.time <= @max_gap.micros() { before.value } else { none }
+}
+
+// The stretch lies between two readings that are no further apart than allowed. Any other is a gap.
+pub spec fn Series.is_known(self, stretch: Int) -> Bool {
+  0 < stretch < @readings.size
+    and @readings[stretch].time - @readings[stretch - 1].time <= @max_gap.micros()
+}
+
+// The stretch and the span have at least a tick in common.
+pub spec fn Series.overlaps(self, stretch: Int, span: Span) -> Bool {
+  0 <= stretch <= @readings.size
+    and (stretch == 0 or @readings[stretch - 1].time < span.to)
+    and (stretch == @readings.size or span.from < @readings[stretch].time)
 }
 
 // If a sensor was silent for longer than allowed, no moment of that silence has a value.
