@@ -7,7 +7,7 @@ import ./exposure { Ramp }
 import ./line { Sensor }
 import ./series { Series }
 import ./trace { Crossing }
-import ./units { Percent, Tick, timestamp }
+import ./units { Percent, Span, Tick, timestamp }
 
 // The average and the extremes are those of the known part.
 pub data SensorRecord {
@@ -49,6 +49,9 @@ pub fn describe(sensor: Sensor, series: Series, crossing: Crossing) -> SensorRec
   claim (result.coverage == :unknown) == (result.average is none)
   claim (result.known_percent == 100) == (result.coverage == :complete)
 
+  // The extremes are the lowest and the highest of the readings that the spool met.
+  claim are_extremes(result.min, result.max, series, there.ramps)
+
   seen = exposure.at_place(crossing, sensor.place)
   tally = tally_of(series, seen.ramps)
   average = tally.average()
@@ -73,8 +76,11 @@ fn tally_of(series: Series, ramps: [Ramp]) -> Tally {
     result.gaps.has(stretch) == is_gap_met(series, ramps, stretch)
   }
 
+  claim are_extremes(result.min, result.max, series, ramps)
+
   var tally = Tally {}
   for at, ramp in ramps {
+    invariant are_extremes(tally.min, tally.max, series, ramps[..at])
     invariant every stretch: Size {
       tally.gaps.has(stretch) == is_gap_met(series, ramps[..at], stretch)
     }
@@ -93,9 +99,12 @@ fn Tally.add_ramp(edit self, series: Series, ramp: Ramp) {
       == ((old @gaps).has(each) or series.overlaps(each, ramp.span) and not series.is_known(each))
   }
 
+  claim @widens(old self, series, ramp.span, series.readings.size + 1)
+
   var stretch = series.stretch_at(ramp.span.from), from = ramp.span.from
   while from < ramp.span.to {
     invariant ramp.span.from <= from
+    invariant @widens(old self, series, ramp.span, stretch)
     invariant if from < ramp.span.to {
       series.overlaps(stretch, ramp.span)
         and from

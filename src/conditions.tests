@@ -2,7 +2,6 @@ import ./line { Place }
 import ./samples { tick }
 import ./timeline { Entry }
 import ./trace { Passage, Portion }
-import ./units { Span }
 
 fn seconds(from: Int, to: Int) -> Span { Span { from: tick(from), to: tick(to) } }
 
@@ -92,3 +91,11 @@ test "a steady reading is its own average" {
 }
 
 expect round_to_seven_digits(-2.0 / 3.0) == -0.6666667
+
+test "a spike from half a millisecond before the spool came doesn't count" {
+  series = Series { readings: [Entry { time: 0, value: 400.0 }], max_gap: 1s }
+  from = each(499, 500)
+  var tally = Tally {}
+  tally.add_ramp(series, Ramp { span: Span { from, to: tick(1) }, start: 1.0, end: 1.0 })
+  expect (tally.max is none) == (from == 500)
+}
