@@ -52,7 +52,19 @@ pub fn describe(sensor: Sensor, series: Series, crossing: Crossing) -> SensorRec
   // The extremes are the lowest and the highest of the readings that the spool met.
   claim are_extremes(result.min, result.max, series, there.ramps)
 
+  // The average is of the known times alone, so a spool that only met gaps has none.
+  spec sums = sums_of(series, there.ramps)
+  claim (result.average is none) == (sums.known <= 0.0)
+  claim if result.average is some(average) {
+    result.min is some(low)
+      and result.max is some(high)
+      and identical(average, round_to_seven_digits(sums.weighted / sums.known).clamp(low, high))
+  }
+
+  claim if not meets_known(series, there.ramps) { result.average is none }
+
   seen = exposure.at_place(crossing, sensor.place)
+  proof nothing_known(series, seen.ramps)
   tally = tally_of(series, seen.ramps)
   average = tally.average()
   is_complete = average is not none and tally.gaps.is_empty() and seen.mass == crossing.whole()
@@ -77,9 +89,11 @@ fn tally_of(series: Series, ramps: [Ramp]) -> Tally {
   }
 
   claim are_extremes(result.min, result.max, series, ramps)
+  claim identical(result.sums(), sums_of(series, ramps))
 
   var tally = Tally {}
   for at, ramp in ramps {
+    invariant identical(tally.sums(), sums_of(series, ramps[..at]))
     invariant are_extremes(tally.min, tally.max, series, ramps[..at])
     invariant every stretch: Size {
       tally.gaps.has(stretch) == is_gap_met(series, ramps[..at], stretch)
@@ -100,10 +114,13 @@ fn Tally.add_ramp(edit self, series: Series, ramp: Ramp) {
   }
 
   claim @widens(old self, series, ramp.span, series.readings.size + 1)
+  claim identical(@sums(), (old self).sums().with_ramp(series, ramp, series.readings.size + 1))
 
   var stretch = series.stretch_at(ramp.span.from), from = ramp.span.from
+  proof skips(@sums(), series, ramp, 0, stretch)
   while from < ramp.span.to {
-    invariant ramp.span.from <= from
+    invariant ramp.span.from <= from and stretch <= series.readings.size + 1
+    invariant identical(@sums(), (old self).sums().with_ramp(series, ramp, stretch))
     invariant @widens(old self, series, ramp.span, stretch)
     invariant if from < ramp.span.to {
       series.overlaps(stretch, ramp.span)
@@ -145,6 +162,8 @@ fn Tally.add_ramp(edit self, series: Series, ramp: Ramp) {
     from = to
     stretch += 1
   }
+
+  proof skips((old self).sums(), series, ramp, stretch, series.readings.size + 1)
 }
 
 // Tracing may round a time up by a few ticks.

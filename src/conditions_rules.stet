@@ -72,3 +72,83 @@ spec fn Tally.widens(self, before: Tally, series: Series, span: Span, count: Int
       if i + 1 < count and counts(series, span, i + 1) { is_between(@min, reading.value, @max) }
     }
 }
+
+// The two sides of an average: the weight that has a value, and each value times its weight.
+pub spec data Sums { known: F64, weighted: F64 }
+
+spec fn Tally.sums(self) -> Sums { Sums { known: @known, weighted: @weighted } }
+
+pub spec fn sums_of(series: Series, ramps: [Ramp]) -> Sums {
+  last = ramps.last() else return Sums { known: 0.0, weighted: 0.0 }
+  sums_of(series, ramps[..ramps.size - 1]).with_ramp(series, last, series.readings.size + 1)
+}
+
+// Adds each of the first `count` stretches that's known, for just the time that it shares with the
+// ramp.
+spec fn Sums.with_ramp(self, series: Series, ramp: Ramp, count: Int) -> Sums {
+  if count <= 0 { return self }
+  stretch = count - 1
+  before = @with_ramp(series, ramp, stretch)
+  if not (series.is_known(stretch) and series.overlaps(stretch, ramp.span)) { return before }
+
+  reading = series.readings[stretch - 1]
+  weight =
+    ramp.area(max(ramp.span.from, reading.time), min(ramp.span.to, series.readings[stretch].time))
+  Sums { known: before.known + weight, weighted: before.weighted + weight * reading.value }
+}
+
+pub spec fn meets_known(series: Series, ramps: [Ramp]) -> Bool {
+  any stretch: Size { series.is_known(stretch) and is_met(series, ramps, stretch) }
+}
+
+// The last reading before a gap could be anything, and so could one that only held while the spool
+// was elsewhere. The average would be made from the very same sums.
+pub proof fn only_known_values_count(series: Series, other: Series, ramps: [Ramp]) {
+  require differ_only_unseen(series, other, ramps)
+  claim identical(sums_of(series, ramps), sums_of(other, ramps))
+
+  if ramps.last() is some(last) {
+    earlier = ramps[..ramps.size - 1]
+    only_known_values_count(series, other, earlier)
+    same_ramp(sums_of(series, earlier), series, other, last, series.readings.size + 1)
+  }
+}
+
+spec fn differ_only_unseen(series: Series, other: Series, ramps: [Ramp]) -> Bool {
+  series.max_gap == other.max_gap
+    and series.readings.size == other.readings.size
+    and every i, reading in series.readings {
+      reading.time == other.readings[i].time
+        and if series.is_known(i + 1) and is_met(series, ramps, i + 1) {
+          identical(reading.value, other.readings[i].value)
+        }
+    }
+}
+
+proof fn same_ramp(sums: Sums, series: Series, other: Series, ramp: Ramp, count: Int) {
+  require differ_only_unseen(series, other, [ramp])
+  claim identical(sums.with_ramp(series, ramp, count), sums.with_ramp(other, ramp, count))
+
+  if count > 0 { same_ramp(sums, series, other, ramp, count - 1) }
+}
+
+proof fn skips(sums: Sums, series: Series, ramp: Ramp, from: Int, to: Int) {
+  require 0 <= from <= to
+  require every stretch in from..to {
+    not (series.is_known(stretch) and series.overlaps(stretch, ramp.span))
+  }
+
+  claim identical(sums.with_ramp(series, ramp, to), sums.with_ramp(series, ramp, from))
+
+  if from < to { skips(sums, series, ramp, from, to - 1) }
+}
+
+proof fn nothing_known(series: Series, ramps: [Ramp]) {
+  claim if not meets_known(series, ramps) { sums_of(series, ramps).known == 0.0 }
+
+  if ramps.last() is some(last) and not meets_known(series, ramps) {
+    earlier = ramps[..ramps.size - 1]
+    nothing_known(series, earlier)
+    skips(sums_of(series, earlier), series, last, 0, series.readings.size + 1)
+  }
+}
