@@ -11,7 +11,7 @@ import ./units { Mass, Span, Tick }
 pub data Portion { mass: Mass, span: Span } where mass > 0
 
 // A portion's way through a stage. The flow is steady while it enters, and while it leaves.
-pub data Passage { mass: Mass, entered: Span, left: Span }
+pub data Passage { mass: Mass, entered: Span, left: Span } where mass > 0
 
 // A spool's way through a stage. Material that entered before the flow log began is `untraced`, and
 // has no passage. `leaving` still has it, if it's known when it left.
