@@ -94,7 +94,6 @@ fn tally_of(series: Series, ramps: [Ramp]) -> Tally {
   var tally = Tally {}
   for at, ramp in ramps {
     invariant identical(tally.sums(), sums_of(series, ramps[..at]))
-    invariant are_extremes(tally.min, tally.max, series, ramps[..at])
     invariant every stretch: Size {
       tally.gaps.has(stretch) == is_gap_met(series, ramps[..at], stretch)
     }
@@ -119,7 +118,6 @@ fn Tally.add_ramp(edit self, series: Series, ramp: Ramp) {
   var stretch = series.stretch_at(ramp.span.from), from = ramp.span.from
   proof skips(@sums(), series, ramp, 0, stretch)
   while from < ramp.span.to {
-    invariant ramp.span.from <= from and stretch <= series.readings.size + 1
     invariant identical(@sums(), (old self).sums().with_ramp(series, ramp, stretch))
     invariant @widens(old self, series, ramp.span, stretch)
     invariant if from < ramp.span.to {

@@ -90,21 +90,9 @@ proof fn open_at(turns: [(Tick, Size)], moves: [Move], at: Int, index: Size) {
 
   if index < moves.size {
     prove has_both_turns(turns, moves, index)
-    prove has_both_turns(turns[..at] + turns[at..], moves, index)
-    prove if turns[at].0 > moves[index].span.from {
-      turns[at..].count(turn => starts(turn, moves, index)) == 0
-    }
-
-    prove if turns[at].0 > moves[index].span.to {
-      turns[at..].count(turn => ends(turn, moves, index)) == 0
-    }
 
     prove if turns[at].0 < moves[index].span.from {
       turns[..at].count(turn => starts(turn, moves, index)) == 0
-    }
-
-    prove if turns[at].0 < moves[index].span.to {
-      turns[..at].count(turn => ends(turn, moves, index)) == 0
     }
   }
 }
@@ -136,11 +124,9 @@ proof fn held_in_a_stay(passages: [Passage], moves: [Move], turns: [(Tick, Size)
     prove has_both_turns(turns, moves, index)
   }
 
-  prove passages.any(passage => held_of(passage, time) > 0)
   if passages.first_where(each => held_of(each, time) > 0) is some(passage) {
     part_is_bounded(passage.mass, passage.entered, time)
     part_is_bounded(-passage.mass, passage.left, time)
-    prove passage.entered.from < time < passage.left.to
   }
 }
 

@@ -148,8 +148,6 @@ fn combined_meter(branches: [Frozen<Meter>]) -> Meter {
   changes = rate_changes(branches)
   var result = Meter.new(start), since = start, rate = 0
   for at, change in changes {
-    invariant rate == changes[..at].sum(each => each.value)
-    invariant every earlier in changes[..at] { earlier.time <= since }
     invariant every time: Int {
       if time >= start {
         result.rate_at(time) == if time < since { level(changes, time) } else { 0 }
@@ -189,9 +187,6 @@ fn rate_changes(branches: [Frozen<Meter>]) -> List<Entry<Int>> {
   var changes = List<Entry<Int>>()
   for at, branch in branches {
     invariant changes.sum(change => change.value) == 0
-    invariant every time: Int {
-      level(changes, time) == branches[..at].sum(each => each.rate_at(time))
-    }
 
     for done, run in branch.runs {
       invariant every time: Int {

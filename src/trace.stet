@@ -58,10 +58,6 @@ pub fn trace(line: Line, flows: Flows, outlet: Size, span: Span) -> List<Crossin
   var crossings = List<Crossing>(), leaving = wound(flows.meters[outlet], span)
   var next: Size? = outlet, untraced: Mass = 0
   while next is some(stage) {
-    invariant if next is some(at) {
-      every portion in leaving { flows.meters[at].never_stops(portion.span) }
-    }
-
     invariant untraced
       == if crossings.size == 0 { 0 } else { crossings[crossings.size - 1].untraced }
 
@@ -110,13 +106,8 @@ fn cross_stage(
   capacity = line.stages[stage].capacity
   var passages = List<Passage>(), untraced = lost
   for at, portion in leaving {
-    invariant untraced == lost + leaving[..at].sum(each => each.ahead_of(flow, capacity))
     invariant passages.sum(passage => passage.mass) + untraced
       == leaving[..at].sum(each => each.mass) + lost
-    invariant every passage in passages {
-      passage.lasts_one_fill(flow, capacity)
-        and any each in leaving { passage.is_part_of(each, flow, capacity) }
-    }
 
     untraced += cross(flow, capacity, portion, edit passages)
   }

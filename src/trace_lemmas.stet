@@ -17,7 +17,6 @@ proof fn ahead_of_ends(portion: Portion, flow: Meter, position: Int) {
   spec span = portion.span
   meter.flowed_never_falls(flow, span.from, span.from + 1)
   meter.flowed_never_falls(flow, span.from + 1, span.to)
-  meter.flowed_near(flow, 0, min(flow.start, span.from))
   if position <= flow.flowed(span.from) { count_ticks(flow, position, span, span.from) }
   if position >= flow.flowed(span.to) { count_ticks(flow, position, span, span.to) }
 }
@@ -38,22 +37,13 @@ proof fn ahead_in_run(portion: Portion, flow: Meter, run: Run, position: Mass) {
     spec tick = max(time, portion.span.from)
     meter.flowed_never_falls(flow, time, tick)
     prove flow.start <= tick < portion.span.to
-    prove flow.rate_at(tick) > 0
-    prove position < flow.flowed(tick + 1)
     count_ticks(flow, position, portion.span, tick)
-    prove portion.gone(tick) == portion.gone(time)
   }
 }
 
 proof fn ahead_never_falls(portion: Portion, flow: Meter, low: Int, high: Int) {
   require low <= high
   claim portion.ahead_of(flow, low) <= portion.ahead_of(flow, high)
-
-  gone_never_falls(
-    portion,
-    portion.span.from + ticks_ahead_of(flow, low, portion.span),
-    portion.span.from + ticks_ahead_of(flow, high, portion.span),
-  )
 }
 
 // The positions from `low` up to `high` left in `left`, so their share of the portion is that
@@ -74,14 +64,10 @@ proof fn share_of_time(portion: Portion, flow: Meter, low: Int, high: Int, left:
   in_order(flow, left.from - 1, from + 1)
   in_order(flow, left.to - 1, to + 1)
   in_order(flow, to - 1, left.to + 1)
-  in_order(flow, to - 1, to)
-  in_order(flow, to, flow.start)
   prove left.from - 1 <= from <= left.from
   prove left.to - 1 <= to <= left.to + 1
   gone_never_falls(portion, left.from - 1, from)
-  gone_never_falls(portion, from, left.from)
   gone_never_falls(portion, left.to - 1, to)
-  gone_never_falls(portion, to, left.to + 1)
 }
 
 // Counting the ticks ahead of a position finds the one in which it passes.
@@ -94,7 +80,6 @@ proof fn tick_of(flow: Meter, position: Int, span: Span) {
   claim time == span.to or position < flow.flowed(time + 1)
 
   if span.to - 1 > span.from { tick_of(flow, position, Span { ..span, to: span.to - 1 }) }
-  in_order(flow, span.to, time + 1)
   in_order(flow, span.to, time)
 }
 

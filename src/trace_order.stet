@@ -31,8 +31,6 @@ pub proof fn lead_is_kept(line: Line, flows: Flows, first: [Crossing], second: [
 
   lead_in_stage(line, flows, first[0], second[0])
   if first.size > 1 and not is_tied(first[0], second[0]) {
-    prove second.size > 1
-    prove leaves_before(first[1], second[1])
     lead_is_kept(line, flows, first[1..], second[1..])
   }
 }

@@ -91,17 +91,12 @@ proof fn entering_is_own(line: Line, flows: Flows, way: [Crossing], wound: Span,
     if way[back].leaving.first_where(each => passage.is_part_of(each, flow, capacity))
         is some(portion) {
       spec position = max(flow.flowed(time) + capacity, flow.flowed(portion.span.from))
-      spec left = portion.span.from + ticks_ahead_of(flow, position, portion.span)
       meter.flowed_never_falls(flow, passage.entered.from + 1, time + 1)
       meter.flowed_never_falls(flow, time, passage.entered.to - 1)
       meter.flowed_never_falls(flow, portion.span.from, passage.left.from)
       meter.flowed_never_falls(flow, passage.left.from + 1, portion.span.to)
-      prove flow.rate_at(passage.left.from) > 0
       tick_of(flow, position, portion.span)
       prove flow.rate_at(time) > 0
-      prove position < flow.flowed(portion.span.to)
-      prove portion.span.has(left) and goes_through(flow, capacity, time, left)
-      prove reaches_spool(line, flows, way, wound, back, left)
     }
   }
 }

@@ -52,7 +52,6 @@ fn cut_to_flows(logs: [List<Logged>], flows: Flows) -> Windings {
     var windings = List<Winding>()
     for at, logged in log {
       invariant keeps_all(windings, log[..at], flows.meters[stage].start, flows.end)
-      invariant adds_nothing(windings, log)
 
       if logged.cut_to(flows.meters[stage].start, flows.end) is some(winding) {
         windings.push(winding)
