@@ -153,6 +153,8 @@ fn waste_record(history: History, outlet: Size, lot: Lot) -> WasteRecord {
 
 fn total_record(history: History, outlet: Size, lots: [Lot]) -> TotalRecord {
   claim result.spool_grams + result.waste_grams == result.grams
+  claim result.grams == lots.sum(lot => lot.grams)
+  claim result.waste_grams == lots.filter(lot => lot.spool is none).sum(lot => lot.grams)
 
   TotalRecord {
     outlet: history.line.stages[outlet].name,

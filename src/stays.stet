@@ -24,6 +24,14 @@ pub data Stay { min: Seconds, average: Seconds, max: Seconds }
 pub type Seconds = Decimal(3)
 
 pub fn describe(stage: Str, crossing: Crossing) -> StageRecord {
+  // However little is untraced, the record shows it.
+  claim (result.traced_percent == 100)
+    == (not crossing.passages.is_empty() and crossing.untraced == 0)
+
+  // No time of entry and no stay is given unless something was traced.
+  claim (result.entered is none) == crossing.passages.is_empty()
+  claim (result.stay_seconds is none) == crossing.passages.is_empty()
+
   traced = crossing.passages.sum(passage => passage.mass)
   StageRecord {
     stage,

@@ -21,7 +21,11 @@ pub fn Crossing.entering(self) -> List<Portion> {
   @passages.map(passage => Portion { mass: passage.mass, span: passage.entered })
 }
 
-pub fn Crossing.whole(self) -> Mass { @passages.sum(passage => passage.mass) + @untraced }
+pub fn Crossing.whole(self) -> Mass {
+  claim result == @traced() + @untraced
+
+  @passages.sum(passage => passage.mass) + @untraced
+}
 
 // Returns how much of the spool this mass is, from 0 to 1.
 pub fn Crossing.share_of(self, mass: Mass) -> F64 {

@@ -80,7 +80,7 @@ pub spec fn Passage.is_part_of(self, portion: Portion, flow: Meter, capacity: In
     )
 }
 
-spec fn Crossing.traced(self) -> Int { @passages.sum(passage => passage.mass) }
+pub spec fn Crossing.traced(self) -> Int { @passages.sum(passage => passage.mass) }
 
 spec fn Crossing.follows_flow(self, line: Line, flows: Flows) -> Bool {
   @stage < flows.meters.size and @stage < line.stages.size and every passage in @passages {
