@@ -99,3 +99,9 @@ test "a spike from half a millisecond before the spool came doesn't count" {
   tally.add_ramp(series, Ramp { span: Span { from, to: tick(1) }, start: 1.0, end: 1.0 })
   expect (tally.max is none) == (from == 500)
 }
+
+test "gaps are listed once and in order, even if the times aren't" {
+  series = Series { readings: [Entry { time: tick(10), value: 1.0 }], max_gap: 1s }
+  ramps = [11, 5, 12].map(from => Ramp { span: seconds(from, from + 1), start: 1.0, end: 1.0 })
+  expect tally_of(series, ramps).gaps == [0, 1]
+}

@@ -40,3 +40,9 @@ test "a mistake in the sensors is refused" {
   expect refusal(`"5m"}`, `"5m"}, {"name": "heat", "stage": "a", "at": "inlet", "max_gap": "1s"}`)
     == "sensor heat is listed twice"
 }
+
+test "a capacity and a limit are kept as they were written" {
+  line = parse(forked.replace("120", "12345678.901").replace("5m", "1500ms"))
+  expect line.stages[0].capacity == i128(12_345_678_901) * mass_per_gram
+  expect line.sensors[0].max_gap == 1500ms
+}

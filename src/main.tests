@@ -98,6 +98,18 @@ test "a spool with no record gets a warning" with scenarios {
   })
 }
 
+test "a long warning says how many more spools have no record" with scenarios {
+  with_plant(() => {
+    var late = "spool,outlet,start,end\n"
+    for at in 1..=7 {
+      late.add("S{at},a,{samples.clock(500 + at)},{samples.clock(501 + at)}\n")
+    }
+
+    write_file("windings.csv", late)
+    expect run_command(inputs).stderr.ends_with("flow log: S1, S2, S3, S4, S5 and 2 more\n")
+  })
+}
+
 test "a misspelled sensor gets two warnings" with scenarios {
   with_plant(() => {
     write_file("readings.csv", samples.readings_csv(sample_readings).replace("heat", "haet"))
@@ -112,8 +124,9 @@ test "a file that can't be read or written has its own exit code" with scenarios
   with_plant(() => {
     expect run_command(inputs.replace("flows.csv", "x"))
       == CommandResult { exit_code: 2, stderr: "spooltrace: \"x\": no such file or folder\n" }
-    expect run_command("{inputs} --out ./{each("flows", "readings")}.csv")
-      == CommandResult { exit_code: 2, stderr: "spooltrace: --out is one of the inputs\n" }
+    expect run_command(
+      "{inputs} --out ./{each("line.json", "flows.csv", "windings.csv", "readings.csv")}"
+    ) == CommandResult { exit_code: 2, stderr: "spooltrace: --out is one of the inputs\n" }
     expect run_command("{inputs} --out missing/records").exit_code == 3
   })
 }

@@ -30,8 +30,13 @@ test "readings that disagree are refused" {
 }
 
 test "a value has to be a number" {
-  expect collect([readings_csv([(1, "heat", each("hot", "NaN", "inf", "1e101"))])]) fails Problem {
-    line_number: 2,
-    ..,
-  }
+  expect collect([
+    readings_csv([(1, "heat", each("hot", "NaN", "inf", "1e101", "-1e101"))]),
+  ]) fails Problem { line_number: 2, .. }
+}
+
+test "a value is kept as it was logged, up to the limits" {
+  value = each(285.123456789012, 1e-300, 1e100, -1e100)
+  expect collect([readings_csv([(1, "heat", "{value}")])]).by_sensor[1].readings
+    == [Entry { time: tick(1), value }]
 }

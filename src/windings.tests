@@ -56,3 +56,14 @@ test "a spool is cut to its own outlet's log" {
   windings = read(samples.forked_line(), flows, () => chunks.pop_front())
   expect windings.by_stage == [[], [wound("X", 110, 160, true)], [wound("Y", 150, 160, false)]]
 }
+
+test "an overlap of a microsecond is refused, wherever it is in the log" {
+  flows = samples.forked_flows([(0, "a", 1), (0, "b", 1), (50, "a", 1)])
+  log = samples.windings_csv([("W", "a", 0, 10), ("X", "b", 0, 10), ("Y", "b", 10, 20)])
+    + "Z,b,1970-01-01T00:00:19.999999Z,\n"
+  var chunks = samples.chunks(log)
+  expect read(samples.forked_line(), flows, () => chunks.pop_front()) fails Problem {
+    message: "spool Z starts before spool Y ends, on the same outlet",
+    line_number: 5,
+  }
+}
