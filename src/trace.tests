@@ -71,3 +71,12 @@ test "a spool that was wound during a stoppage has no material" {
   crossings = trace_a([(0, "a", 0), (0, "b", 1), (300, "b", 1)], 200, 230)
   expect crossings.all(crossing => crossing.passages.is_empty() and crossing.untraced == 0)
 }
+
+test "spools that entered a stage within one tick are both given that tick" {
+  // The pipe was filled at 0.2 g a tick, and each spool is 0.1 g.
+  flows = forked_flows([(0, "a", 200_000), (0, "b", 0), (1, "a", 1), (9, "b", 0)])
+  from = tick(1) + each(0, 100_000)
+  crossings = trace(forked_line(), flows, 1, Span { from, to: from + 100_000 })
+  expect crossings[0].entering().map(portion => portion.span)
+    == [Span { from: tick(1) - 50, to: tick(1) - 49 }]
+}
