@@ -40,6 +40,9 @@ Each has the answer that the program gives today.
 - A failed reading is the same as none, so it only makes a gap if the good ones are too far apart.
   All the time before a sensor's first reading, and after its last, is a gap.
 - The last reading before a gap counts toward the extremes of a spool that was there as it was
-  taken, but not toward any average.
+  taken, or less than half a millisecond later, but not toward any average.
+- Tracing works in whole microseconds, and rounds a spool's times inward. Material that entered a
+  stage in less than one gets the whole microsecond, so two spools can share it, and upstream of
+  there their times can overlap.
 - Times are written in UTC to the millisecond, or in `--text` to the second. An average is rounded
   to seven digits, but never past the extremes. A percentage is 100 only if nothing is missing.

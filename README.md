@@ -60,20 +60,55 @@ waste come in the order that they started, and then the totals. What's unknown i
   equally. Inside a stage, each gram counts for as long as it stays.
 
 ## What's proved, and what's tested
-Proved, for any flow through a stage:
+The proofs start from the rows as they've been read and sorted, and stop at the figures for one
+stage or one sensor. They're about runs that finish, and don't rule out a crash.
+
+**Flows and weights**
+- An outlet flows at the rates in its log. Any other stage carries just what its branches draw, from
+  when the last of their logs begins.
+- A spool gets just the time when it was being wound, within its own outlet's flow log.
 - Each moment at an outlet belongs to exactly one spool or to waste. Each weighs what flowed in its
-  time, to within a gram, and together they weigh exactly the whole grams that left.
-- At each stage that it's traced through, all of a spool's material is either traced or counted as
-  untraced.
+  time, to within a gram, and together they weigh exactly the whole grams that left. An outlet's
+  totals are their sums.
+
+**Tracing**
+- A trace starts from just what was wound, and crosses each stage from the spool's outlet back to the
+  start of its line. What it has entering one stage is what it has leaving the stage before.
+- At each stage, all of the spool is either traced or counted as untraced. What's untraced is just
+  what left that stage, or a later one, before the flow log had filled it. `traced_percent` is 100
+  only if there's none.
 - Traced material stays in a stage until the stage's capacity has flowed, however long a stoppage
   makes that, and never overtakes earlier material there. Both hold to within 2 µs.
-- Looking up a sensor's value gives none at any moment of a gap beyond the allowed length, and gives
-  the last reading in any shorter gap between two readings.
+- Of two spools from one outlet, the earlier passes every inlet and outlet on the line first. So does
+  any spool that left a shared stage wholly before another, upstream of there. This stops at a stage
+  that some of both entered in the very same microsecond.
+- In each microsecond that's traced to an inlet or an outlet, material for that spool passed there.
+  This follows material from stage to stage in whole microseconds, so it takes what passes in one of
+  them as mixed.
 
-Only tested: reading the files, adding up the branches' flows, handing material from one stage to
-the next, the stays, averages, extremes and lists of gaps that are worked out from the above, and
-writing the records. The main test compares those figures, on random plants, with a separate model
-in which material flows forward. That times are in order is checked as the program runs.
+**Sensors**
+- A sensor at an inlet or an outlet counts for just the traced times. One inside a stage counts only
+  while some of the spool has entered and not yet left.
+- Each sensor is judged by its own `max_gap`. It has no value at any moment of a longer gap, and has
+  the last reading in any shorter one.
+- `gaps` has just the gaps that fall in the times that count. `coverage` is `complete`, and
+  `known_percent` is 100, only if there are none and nothing there is untraced.
+- `min` and `max` are the extremes of the readings that held in those times, and of any last reading
+  before a gap that was taken in them, or less than half a millisecond before.
+- The average is a weighted mean of the readings that held in those times. No other reading adds to
+  it, though the extremes limit its rounding. A spool that only met gaps has none.
+
+**Only tested**
+- Reading the files, sorting their rows, and matching them to outlets and sensors.
+- That a sensor inside a stage counts for all of the stay, and that each part of a spool gets its
+  full time. Traced times are rounded inward, so the proofs mainly rule out times that are wrong.
+- The weights in an average, its rounding, and any percentage below 100.
+- The first and last times and the stays that are worked out from a trace.
+- Putting the right figures in each record, and writing the records.
+
+The main test compares every record, on random plants, with a separate model in which material flows
+forward. Its plants have three layouts, logs that start at different times, and sensors with their
+own limits. That rates, windings and readings are in order is checked as the program runs.
 
 ## Speed
 A month of 48 winders, with 11,500 spools, 16 million readings and each rate changing every minute,
