@@ -88,13 +88,7 @@ proof fn open_at(turns: [(Tick, Size)], moves: [Move], at: Int, index: Size) {
 
   claim if ends(turns[at], moves, index) { open_count(turns[..at], moves, index) == 1 }
 
-  if index < moves.size {
-    prove has_both_turns(turns, moves, index)
-
-    prove if turns[at].0 < moves[index].span.from {
-      turns[..at].count(turn => starts(turn, moves, index)) == 0
-    }
-  }
+  if index < moves.size { prove has_both_turns(turns, moves, index) }
 }
 
 proof fn effects_so_far(turns: [(Tick, Size)], moves: [Move], at: Int, time: Int) {

@@ -138,8 +138,7 @@ fn combined_meter(branches: [Frozen<Meter>]) -> Meter {
   claim supplies(result, branches)
 
   var start = branches[0].start
-  for at, branch in branches {
-    invariant every earlier in branches[..at] { earlier.start <= start }
+  for branch in branches {
     invariant any each in branches { each.start == start }
 
     start = max(start, branch.start)

@@ -64,7 +64,6 @@ proof fn share_of_time(portion: Portion, flow: Meter, low: Int, high: Int, left:
   in_order(flow, left.from - 1, from + 1)
   in_order(flow, left.to - 1, to + 1)
   in_order(flow, to - 1, left.to + 1)
-  prove left.from - 1 <= from <= left.from
   prove left.to - 1 <= to <= left.to + 1
   gone_never_falls(portion, left.from - 1, from)
   gone_never_falls(portion, left.to - 1, to)

@@ -50,9 +50,7 @@ fn cut_to_flows(logs: [List<Logged>], flows: Flows) -> Windings {
   var by_stage = List<List<Winding>>(), left_out = List<Text>()
   for stage, log in logs {
     var windings = List<Winding>()
-    for at, logged in log {
-      invariant keeps_all(windings, log[..at], flows.meters[stage].start, flows.end)
-
+    for logged in log {
       if logged.cut_to(flows.meters[stage].start, flows.end) is some(winding) {
         windings.push(winding)
       } else {
