@@ -66,22 +66,23 @@ stage or one sensor. They're about runs that finish, and don't rule out a crash.
 **Flows and weights**
 - An outlet flows at the rates in its log. Any other stage carries just what its branches draw, from
   when the last of their logs begins.
-- A spool gets just the time when it was being wound, within its own outlet's flow log.
+- A spool gets all of its winding time that its own outlet's flow log covers, and no time before its
+  start or after its end.
 - Each moment at an outlet belongs to exactly one spool or to waste. Each weighs what flowed in its
   time, to within a gram, and together they weigh exactly the whole grams that left. An outlet's
   totals are their sums.
 
 **Tracing**
-- A trace starts from just what was wound, and crosses each stage from the spool's outlet back to the
-  start of its line. What it has entering one stage is what it has leaving the stage before.
+- A trace starts from just what was wound, and crosses each stage from the spool's outlet back to
+  the start of its line. What it has entering one stage is what it has leaving the stage before.
 - At each stage, all of the spool is either traced or counted as untraced. What's untraced is just
   what left that stage, or a later one, before the flow log had filled it. `traced_percent` is 100
   only if there's none.
 - Traced material stays in a stage until the stage's capacity has flowed, however long a stoppage
   makes that, and never overtakes earlier material there. Both hold to within 2 µs.
-- Of two spools from one outlet, the earlier passes every inlet and outlet on the line first. So does
-  any spool that left a shared stage wholly before another, upstream of there. This stops at a stage
-  that some of both entered in the very same microsecond.
+- Of two spools from one outlet, what's traced of the earlier passes every inlet and outlet on the
+  line first. So does that of any spool that left a shared stage wholly before another, upstream of
+  there. This stops at a stage that some of both entered in the very same microsecond.
 - In each microsecond that's traced to an inlet or an outlet, material for that spool passed there.
   This follows material from stage to stage in whole microseconds, so it takes what passes in one of
   them as mixed.
@@ -104,7 +105,7 @@ stage or one sensor. They're about runs that finish, and don't rule out a crash.
   full time. Traced times are rounded inward, so the proofs mainly rule out times that are wrong.
 - The weights in an average, its rounding, and any percentage below 100.
 - The first and last times and the stays that are worked out from a trace.
-- Putting the right figures in each record, and writing the records.
+- Putting the right figures in each record, rounding their times, and writing them.
 
 The main test compares every record, on random plants, with a separate model in which material flows
 forward. Its plants have three layouts, logs that start at different times, and sensors with their
