@@ -141,6 +141,23 @@ test "readings are taken from every file" with scenarios {
   })
 }
 
+test "a second file for an option that takes one is refused, and not dropped" with scenarios {
+  (option, file) = each(
+    ("--line", "line.json"),
+    ("--flows", "flows.csv"),
+    ("--windings", "windings.csv"),
+    ("--out", "other"),
+  )
+  with_plant(() => {
+    expect run_command("{inputs} --out records {option} {file}") == CommandResult {
+      exit_code: 2,
+      stderr: "spooltrace: {option} was given twice (see --help)\n",
+    }
+
+    expect scenarios.read_file("records") is none
+  })
+}
+
 test "files of readings that disagree are refused, and nothing is written" with scenarios {
   with_plant(() => {
     write_file("second.csv", samples.readings_csv([(20, "moisture", "61")]))
