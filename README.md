@@ -27,7 +27,8 @@ read, and 3 if the records can't be written.
 
 ## Inputs
 example/ has one of each. A CSV file needs a header, and may have other columns, and its rows in any
-order. Times need an offset, as in `2027-01-08T06:00:00Z` or `2027-01-08 07:00:00+01:00`.
+order. Times need an offset, as in `2027-01-08T06:00:00Z` or `2027-01-08 07:00:00+01:00`. Only
+`--readings` may be given more than once.
 
 - **`--line`** is JSON. Each of its `stages` has a `name`, a `capacity_kg` and, unless it starts a
   line, the earlier stage that it's fed `from`. A stage that feeds no other is an *outlet*, such as

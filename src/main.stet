@@ -92,7 +92,8 @@ fn run(options: Options) {
 }
 
 fn main() -> u8 {
-  options = cli.read<Options>("spooltrace") catch e { return cli.report(e) }
+  // Otherwise the last --windings would win, and an earlier file's spools would count as waste.
+  options = cli.read<Options>("spooltrace", reject_repeats: true) catch e { return cli.report(e) }
   run(options) catch e {
     return io.report(e.trouble.exit_code, "spooltrace: {system.unquoted_line(e.message)}")
   }
