@@ -3,6 +3,7 @@ import json { Json }
 import parallel
 import time { Timestamp }
 import ./conditions { SensorRecord }
+import ./exposure
 import ./flows { Flows, is_balanced }
 import ./ledger { Lot, Spool }
 import ./line { Line }
@@ -132,6 +133,10 @@ fn spool_record(history: History, outlet: Size, spool: Spool, lot: Lot) -> Spool
 }
 
 fn sensor_records(history: History, crossing: Crossing) -> List<SensorRecord> {
+  // Finding the spool's material is slow, so it's done once for a place, however many sensors it
+  // has.
+  claim before exposure.at_place(_, place) { exposure.at_place(_, place) never called }
+
   var records = List<SensorRecord>()
   for index, sensor in history.line.sensors {
     if sensor.stage == crossing.stage {
