@@ -3,7 +3,7 @@ part conditions_rules
 
 import json { Json }
 import time { Timestamp }
-import ./exposure { Ramp }
+import ./exposure { Exposure, Ramp }
 import ./line { Sensor }
 import ./series { Series }
 import ./trace { Crossing }
@@ -37,23 +37,28 @@ data Tally {
   gaps: List<Size> = [],  // as stretches of the series
 }
 
-pub fn describe(sensor: Sensor, series: Series, crossing: Crossing) -> SensorRecord {
-  spec there = exposure.at_place(crossing, sensor.place)
+pub fn describe(
+  sensor: Sensor,
+  series: Series,
+  crossing: Crossing,
+  seen: Exposure,
+) -> SensorRecord {
+  proved require identical(seen, exposure.at_place(crossing, sensor.place))
 
   // The gaps are those that the spool met.
-  claim are_gaps(result.gaps, series, there.ramps)
+  claim are_gaps(result.gaps, series, seen.ramps)
 
   // Coverage is complete just if there's an average, no gap, and nothing that's untraced.
   claim (result.coverage == :complete)
-    == (result.average is not none and result.gaps.is_empty() and there.mass == crossing.whole())
+    == (result.average is not none and result.gaps.is_empty() and seen.mass == crossing.whole())
   claim (result.coverage == :unknown) == (result.average is none)
   claim (result.known_percent == 100) == (result.coverage == :complete)
 
   // The extremes are the lowest and the highest of the readings that the spool met.
-  claim are_extremes(result.min, result.max, series, there.ramps)
+  claim are_extremes(result.min, result.max, series, seen.ramps)
 
   // The average is of the known times alone, so a spool that only met gaps has none.
-  spec sums = sums_of(series, there.ramps)
+  spec sums = sums_of(series, seen.ramps)
   claim (result.average is none) == (sums.known <= 0.0)
   claim if result.average is some(average) {
     result.min is some(low)
@@ -61,9 +66,8 @@ pub fn describe(sensor: Sensor, series: Series, crossing: Crossing) -> SensorRec
       and identical(average, round_to_seven_digits(sums.weighted / sums.known).clamp(low, high))
   }
 
-  claim if not meets_known(series, there.ramps) { result.average is none }
+  claim if not meets_known(series, seen.ramps) { result.average is none }
 
-  seen = exposure.at_place(crossing, sensor.place)
   proof nothing_known(series, seen.ramps)
   tally = tally_of(series, seen.ramps)
   average = tally.average()

@@ -22,12 +22,9 @@ fn measure(
     max_gap,
   }
 
-  describe(Sensor { name: "s", stage: 0, place, max_gap }, series, Crossing {
-    stage: 0,
-    leaving,
-    passages,
-    untraced,
-  })
+  sensor = Sensor { name: "s", stage: 0, place, max_gap }
+  crossing = Crossing { stage: 0, leaving, passages, untraced }
+  describe(sensor, series, crossing, exposure.at_place(crossing, place))
 }
 
 fn SensorRecord.figures(self) -> Text {

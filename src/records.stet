@@ -3,10 +3,10 @@ import json { Json }
 import parallel
 import time { Timestamp }
 import ./conditions { SensorRecord }
-import ./exposure
+import ./exposure { Exposure }
 import ./flows { Flows, is_balanced }
 import ./ledger { Lot, Spool }
-import ./line { Line }
+import ./line { Line, Place }
 import ./readings { Readings }
 import ./stays { StageRecord }
 import ./trace { Crossing }
@@ -133,15 +133,19 @@ fn spool_record(history: History, outlet: Size, spool: Spool, lot: Lot) -> Spool
 }
 
 fn sensor_records(history: History, crossing: Crossing) -> List<SensorRecord> {
-  // Finding the spool's material is slow, so it's done once for a place, however many sensors it
-  // has.
+  // Finding the spool's material is slow, so all the sensors in one place share that work.
   claim before exposure.at_place(_, place) { exposure.at_place(_, place) never called }
 
-  var records = List<SensorRecord>()
+  var records = List<SensorRecord>(), exposures = Map<Place, Exposure>()
   for index, sensor in history.line.sensors {
-    if sensor.stage == crossing.stage {
-      records.push(conditions.describe(sensor, history.readings.by_sensor[index], crossing))
+    invariant every place, seen in exposures { identical(seen, exposure.at_place(crossing, place)) }
+    invariant every place: Place {
+      exposures.has(place) or exposure.at_place(_, place) never called
     }
+
+    if sensor.stage != crossing.stage { continue }
+    seen = exposures.get_or_insert_by(sensor.place, () => exposure.at_place(crossing, sensor.place))
+    records.push(conditions.describe(sensor, history.readings.by_sensor[index], crossing, seen))
   }
 
   records
