@@ -95,14 +95,16 @@ fn tally_of(series: Series, ramps: [Ramp]) -> Tally {
   claim are_extremes(result.min, result.max, series, ramps)
   claim identical(result.sums(), sums_of(series, ramps))
 
-  var tally = Tally {}
+  var tally = Tally {}, first: Size = 0
   for at, ramp in ramps {
     invariant identical(tally.sums(), sums_of(series, ramps[..at]))
     invariant every stretch: Size {
       tally.gaps.has(stretch) == is_gap_met(series, ramps[..at], stretch)
     }
 
-    tally.add_ramp(series, ramp)
+    // There may be many ramps between two readings, and then only one of them needs a search.
+    if not series.is_in_stretch(ramp.span.from, first) { first = series.stretch_at(ramp.span.from) }
+    tally.add_ramp(series, ramp, first)
   }
 
   tally.gaps.sort()
@@ -110,7 +112,8 @@ fn tally_of(series: Series, ramps: [Ramp]) -> Tally {
   tally
 }
 
-fn Tally.add_ramp(edit self, series: Series, ramp: Ramp) {
+fn Tally.add_ramp(edit self, series: Series, ramp: Ramp, first: Size) {
+  proved require series.is_in_stretch(ramp.span.from, first)
   claim every each: Size {
     @gaps.has(each)
       == ((old @gaps).has(each) or series.overlaps(each, ramp.span) and not series.is_known(each))
@@ -119,7 +122,7 @@ fn Tally.add_ramp(edit self, series: Series, ramp: Ramp) {
   claim @widens(old self, series, ramp.span, series.readings.size + 1)
   claim identical(@sums(), (old self).sums().with_ramp(series, ramp, series.readings.size + 1))
 
-  var stretch = series.stretch_at(ramp.span.from), from = ramp.span.from
+  var stretch = first, from = ramp.span.from
   proof skips(@sums(), series, ramp, 0, stretch)
   while from < ramp.span.to {
     invariant identical(@sums(), (old self).sums().with_ramp(series, ramp, stretch))

@@ -71,8 +71,7 @@ test "a spike just before a gap counts as an extreme" {
 
 test "a spike isn't missed because a traced time was rounded up past it" {
   series = Series { readings: [Entry { time: 0, value: 400.0 }], max_gap: 1s }
-  var tally = Tally {}
-  tally.add_ramp(series, Ramp { span: Span { from: 2, to: tick(1) }, start: 1.0, end: 1.0 })
+  tally = tally_of(series, [Ramp { span: Span { from: 2, to: tick(1) }, start: 1.0, end: 1.0 }])
   expect tally.max == 400.0 and tally.average() is none
 }
 
@@ -92,8 +91,7 @@ expect round_to_seven_digits(-2.0 / 3.0) == -0.6666667
 test "a spike from half a millisecond before the spool came doesn't count" {
   series = Series { readings: [Entry { time: 0, value: 400.0 }], max_gap: 1s }
   from = each(499, 500)
-  var tally = Tally {}
-  tally.add_ramp(series, Ramp { span: Span { from, to: tick(1) }, start: 1.0, end: 1.0 })
+  tally = tally_of(series, [Ramp { span: Span { from, to: tick(1) }, start: 1.0, end: 1.0 }])
   expect (tally.max is none) == (from == 500)
 }
 

@@ -16,6 +16,12 @@ pub fn Series.stretch_at(self, time: Tick) -> Size {
   @readings.partition_point(reading => reading.time <= time)
 }
 
+pub fn Series.is_in_stretch(self, time: Tick, stretch: Size) -> Bool {
+  stretch <= @readings.size
+    and (stretch == 0 or @readings[stretch - 1].time <= time)
+    and (stretch == @readings.size or time < @readings[stretch].time)
+}
+
 pub fn Series.reading_before(self, stretch: Size) -> Entry<F64>? { @readings.get(stretch - 1) }
 
 pub fn Series.reading_after(self, stretch: Size) -> Entry<F64>? { @readings.get(stretch) }
