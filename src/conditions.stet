@@ -43,6 +43,8 @@ pub fn describe(
   crossing: Crossing,
   seen: Exposure,
 ) -> SensorRecord {
+  // The sensor is judged in its own stage and place, and by its own limit.
+  proved require sensor.stage == crossing.stage and series.max_gap == sensor.max_gap
   proved require identical(seen, exposure.at_place(crossing, sensor.place))
 
   // The gaps are those that the spool met.
