@@ -54,7 +54,7 @@ waste come in the order that they started, and then the totals. What's unknown i
 
 - Each of `stages` has when the `first` and `last` material `entered` and `left`, and the `min`,
   `average` and `max` of its `stay_seconds`. `traced_percent` is below 100 if some of the material
-  entered before the flow log began.
+  entered before the flow log began, and then the times and stays leave out what isn't known.
 - Each of `sensors` has an `average`, a `min` and a `max` of what's known, and its `gaps`, each from
   a `last_reading` to a `next_reading`. `coverage` is `complete`, `partial` or `unknown`, and
   `known_percent` says how much the average covers. At an inlet or an outlet, each gram counts
@@ -91,10 +91,12 @@ stage or one sensor. They're about runs that finish, and don't rule out a crash.
 **Sensors**
 - A sensor at an inlet or an outlet counts for just the traced times. One inside a stage counts only
   while some of the spool has entered and not yet left.
-- Each sensor is judged by its own `max_gap`. It has no value at any moment of a longer gap, and has
-  the last reading in any shorter one.
+- Each sensor is judged at its own place in its own stage, and by its own `max_gap`. It has no value
+  at any moment of a longer gap, and has the last reading in any shorter one.
 - `gaps` has just the gaps that fall in the times that count. `coverage` is `complete`, and
-  `known_percent` is 100, only if there are none and nothing there is untraced.
+  `known_percent` is 100, only if there are none and nothing there is untraced. For a sensor inside
+  a stage, it's only tested that those times are the whole stay, so that no gap or extreme is
+  missed.
 - `min` and `max` are the extremes of the readings that held in those times, and of any last reading
   before a gap that was taken in them, or less than half a millisecond before.
 - The average is a weighted mean of the readings that held in those times. No other reading adds to
@@ -113,6 +115,14 @@ forward. Its plants have three layouts, logs that start at different times, and 
 own limits. That rates, windings and readings are in order is checked as the program runs.
 
 ## Speed
-A month of 48 winders, with 11,500 spools, 16 million readings and each rate changing every minute,
-takes about 6 s and 450 MB on four cores. If every winder's rate changes at a different second of
-that minute, it takes about 150 s.
+These are for a month of 48 winders on four cores, with 11,500 spools, each rate changing every
+minute, and 5 or 6 million readings. None takes more than 600 MB.
+
+| The winders' rates change | What all the winders share | Time |
+|-|-|-|
+| at the same moment | one stage, with one sensor | 5 s |
+| at different seconds | one stage, with one sensor | 30 s |
+| at different seconds | three stages, with six sensors each | 160 s |
+
+Each spool is traced through every change of flow in the stages that it shares. So the time grows
+with the number of winders times the number of moments at which any rate changes.
