@@ -9,9 +9,17 @@ Each has the answer that the program gives today.
   is run at a changing level, or a line that is drained and refilled, would need a log of levels.
 - **Is the flow log a sensor, with gaps of its own?** It's taken as a log of changes to the metering
   pumps, so a rate holds until the outlet's next row, however long that is. Nothing is assumed
-  before an outlet's first row, or after the log's last.
+  before an outlet's first row, or after the log's last. So if the logger stops, or one row has a
+  mistyped year, every outlet runs on at its last rate, and the weights grow with no warning. A
+  longest allowed silence would catch both.
 - **Is the start of a long gap known?** No. If two readings are further apart than allowed, all the
   time between them is unknown, and not just the part beyond the allowed length.
+- **Can a log be read while it's still being written?** A last row with no line break is taken as
+  whole, since some exports end that way. If a reading of 118 was cut to 11, a spool can get 11 as
+  its `min`, with no warning. The other choice is to refuse such a file.
+- **May a cell have line breaks?** It may, in quotes, as in any CSV. So if two rows of a hand-kept
+  log have a lone `"` as a note, the second row becomes part of the first one's note, and its spool
+  is waste, with no warning. The other choice is to refuse a cell that has a line break.
 
 ## Rules that must always hold
 1. Every gram that leaves the line belongs to exactly one spool, or to waste.
