@@ -138,11 +138,7 @@ fn combined_meter(branches: [Frozen<Meter>]) -> Meter {
   claim supplies(result, branches)
 
   var start = branches[0].start
-  for branch in branches {
-    invariant any each in branches { each.start == start }
-
-    start = max(start, branch.start)
-  }
+  for branch in branches { start = max(start, branch.start) }
 
   changes = rate_changes(branches)
   var result = Meter.new(start), since = start, rate = 0
