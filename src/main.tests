@@ -43,9 +43,15 @@ test "the records go to standard output, or to a file" with scenarios {
 const example_files = embed "../example/"
 const example_report: [u8] = embed "../test/example.txt"
 
-test "the example has a report for a person" with scenarios {
+fn with_example(scene: fn()) {
   scenarios.run(main, autostart: false, () => {
     for (name, contents) in example_files { write_file(name, contents) }
+    scene()
+  })
+}
+
+test "the example has a report for a person" with scenarios {
+  with_example(() => {
     expect run_command("{inputs} --text") == CommandResult { stdout: example_report.utf8_lossy() }
   })
 }
@@ -192,5 +198,64 @@ test "an outlet's records begin with its own first rate, and not with another's"
       `{"type":"total","outlet":"a","start":"1970-01-01T00:00:00Z","end":"1970-01-01T00:01:40Z","grams":100,"spool_grams":30,"waste_grams":70}`,
       `{"type":"total","outlet":"b","start":"1970-01-01T00:01:20Z","end":"1970-01-01T00:01:40Z","grams":20,"spool_grams":0,"waste_grams":20}`,
     ]
+  })
+}
+
+const pipe_json = `
+  {
+    "stages": [{"name": "pipe", "capacity_kg": 1}],
+    "sensors": [{"name": "pressure", "stage": "pipe", "at": "outlet", "max_gap": "20m"}]
+  }
+  `
+
+const pipe_flows = """
+  time,outlet,kg_per_hour
+  2027-01-08T06:00:00Z,pipe,6
+  2027-01-08T08:00:00Z,pipe,6
+
+  """
+
+const pipe_windings = """
+  spool,outlet,start,end
+  S1,pipe,2027-01-08T06:30:00Z,2027-01-08T07:00:00Z
+  S2,pipe,2027-01-08T07:00:00Z,2027-01-08T07:30:00Z
+
+  """
+
+const early_readings = """
+  time,sensor,value
+  2027-01-08T06:30:00Z,pressure,120
+  2027-01-08T06:45:00Z,pressure,122
+  2027-01-08T07:00:00Z,pressure,118
+
+  """
+
+const late_rows = """
+  2027-01-08T07:15:00Z,pressure,116
+  2027-01-08T07:30:00Z,pressure,119
+
+  """
+
+// One pipe winds two spools. The tests of damaged logs each spoil one of these files.
+fn with_pipe(scene: fn()) {
+  scenarios.run(main, autostart: false, () => {
+    write_file("line.json", pipe_json)
+    write_file("flows.csv", pipe_flows)
+    write_file("windings.csv", pipe_windings)
+    write_file("readings.csv", early_readings + late_rows)
+    scene()
+  })
+}
+
+test "ditto marks are refused, and don't turn a spool into waste" with scenarios {
+  with_pipe(() => {
+    write_file(
+      "windings.csv",
+      pipe_windings.replace("end\n", "end,note\n").replace("Z\n", "Z,\"\n"),
+    )
+    expect run_command(inputs) == CommandResult {
+      exit_code: 1,
+      stderr: "spooltrace: windings.csv:2: a quote isn't closed, and a cell can't have a line break\n",
+    }
   })
 }
