@@ -33,3 +33,48 @@ test "a damaged row is refused, with its line" {
   )
   expect read("time,name\n{row}\n") fails Problem { line_number: 2, .. }
 }
+
+table Piece | text: Str {
+  word      | "soft"
+  comma     | ","
+  quote     | "\""
+  lf        | "\n"
+  crlf      | "\r\n"
+  cr        | "\r"
+}
+
+fn joined(pieces: [Piece]) -> Text { pieces.map(piece => piece.text).join("") }
+
+// The first line is the header, and each later one has its own number as a name.
+fn log_with_notes(notes: [Text], ending: Str) -> Text {
+  var text = ""
+  for at, note in notes {
+    text.add(if at == 0 { "time,name," } else { "{samples.clock(0)},{at + 1}," })
+    text.add("{note}{ending}")
+  }
+
+  text
+}
+
+fn rows_of_log(lines: Int) -> List<(Int, Text, Int)> {
+  List.filled_by(lines - 1, at => (0, "{at + 2}", at + 2))
+}
+
+test "no row is swallowed, whatever is typed as a note" (typed: List<(Piece?, Piece?)>) {
+  notes = typed.map(((first, second)) => joined([first, second].filter_map(piece => piece)))
+  found = read(log_with_notes(["note"] + notes, each("\n", "\r\n"))) catch _ { return }
+  expect found.map(row => row.1) == rows_of_log(1 + notes.size).map(row => row.1)
+}
+
+test "a quoted cell is refused just if it has a line break" (
+  heading: List<Piece>,
+  cells: List<List<Piece>>,
+) {
+  notes = ([heading] + cells).map(cell => "\"{joined(cell).replace("\"", "\"\"")}\"")
+  text = log_with_notes(notes, each("\n", "\r\n"))
+  if notes.find_where(note => note.has('\n') or note.has('\r')) is some(at) {
+    expect read(text) fails Problem(problem) and problem.line_number == at + 1
+  } else {
+    expect read(text) == rows_of_log(notes.size)
+  }
+}
