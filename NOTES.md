@@ -17,9 +17,6 @@ Each has the answer that the program gives today.
 - **Can a log be read while it's still being written?** A last row with no line break is taken as
   whole, since some exports end that way. If a reading of 118 was cut to 11, a spool can get 11 as
   its `min`, with no warning. The other choice is to refuse such a file.
-- **May a cell have line breaks?** It may, in quotes, as in any CSV. So if two rows of a hand-kept
-  log have a lone `"` as a note, the second row becomes part of the first one's note, and its spool
-  is waste, with no warning. The other choice is to refuse a cell that has a line break.
 
 ## Rules that must always hold
 1. Every gram that leaves the line belongs to exactly one spool, or to waste.
@@ -29,8 +26,10 @@ Each has the answer that the program gives today.
 4. Tracing a spool back loses none of it. What can't be traced is reported, and never guessed.
 5. A sensor gap beyond the allowed length is unknown, and is never filled with the last reading.
 6. A spool's averages and extremes come from just the times when its own material was at the sensor.
+7. No row of a log is ever swallowed by a cell of another row.
 
 ## Other rules
+- A CR with no LF after it is refused. In a quoted cell, it counts as a line break.
 - A rate is from 0 to 1,000,000 kg an hour, and is rounded to a milligram an hour. A capacity is a
   whole number of grams above 0. A reading is from -1e100 to 1e100. Anything else is refused.
 - Every outlet needs a row in the flow log. Nothing is traced through a stage until every outlet

@@ -42,6 +42,12 @@ order. Times need an offset, as in `2027-01-08T06:00:00Z` or `2027-01-08 07:00:0
 - **`--readings`** has `time,sensor,value`, with an empty `value` for a failed reading. Repeat the
   option for more files. A reading holds until the next, if that comes within `max_gap`.
 
+## Damaged logs
+- **A cell can't have a line break,** even in the header or in a column that isn't used. Otherwise
+  two stray quotes, such as ditto marks, would swallow the rows between them. The run exits with 1,
+  writes no records, and names the line where the row begins, as in `windings.csv:3`. A quoted cell
+  may have commas and doubled quotes. This can't catch a row that's missing altogether.
+
 ## Records
 Each line is a JSON object with a `type`, an `outlet`, a `start`, an `end` and `grams`. Spools and
 waste come in the order that they started, and then the totals. What's unknown is `null`.

@@ -37,7 +37,7 @@ pub fn each_row<E>(
   var lines = streams.LineReader.new(system.no_limit), reader = csv.line_reader(',')
   var header: Header? = none
   while lines.next(() => next_chunk()) catch streams.LineTooLong(_) { panic("there's no limit") } {
-    if not has_row(reader.add_line(lines.line_with_ending()), reader) { continue }
+    if not read_row(edit reader, lines) { continue }
     if reader.row.all(cell => cell.is_blank()) { continue }
 
     if header is some(known) {
@@ -52,7 +52,6 @@ pub fn each_row<E>(
     }
   }
 
-  _ = has_row(reader.end(), reader)
   if header is none {
     fail Problem { message: "expected the header {columns.join(",")}" }
   }
@@ -77,10 +76,20 @@ fn read_header(reader: csv.LineReader, columns: [Str]) -> Header {
   Header { positions, width: reader.row.size }
 }
 
-fn has_row(outcome: csv.LineResult, reader: csv.LineReader) -> Bool {
-  match outcome {
-    :row => true
-    :need_input => false
-    :invalid(kind) => fail Problem { message: "{kind.message()}", line_number: reader.error_line() }
+// Returns false for an empty line. CSV would let a quoted cell go on to later lines, but then two
+// stray quotes could swallow the rows between them.
+fn read_row(edit reader: csv.LineReader, lines: streams.LineReader) -> Bool {
+  outcome = reader.add_line(lines.line_with_ending())
+  if outcome is :invalid(kind) {
+    fail Problem { message: "{kind.message()}", line_number: lines.number }
   }
+
+  if reader.is_mid_row() or lines.line().has('\r') {
+    fail Problem {
+      message: "a quote isn't closed, and a cell can't have a line break",
+      line_number: lines.number,
+    }
+  }
+
+  outcome is :row
 }
