@@ -259,3 +259,112 @@ test "ditto marks are refused, and don't turn a spool into waste" with scenarios
     }
   })
 }
+
+const first_spool = """
+  Waste from pipe: 3,000 g, 2027-01-08T06:00:00Z to 2027-01-08T06:30:00Z
+
+  Spool S1 from pipe: 3,000 g, 2027-01-08T06:30:00Z to 2027-01-08T07:00:00Z
+    stage   traced  first in              last out              min stay  average      max
+    pipe   100.00%  2027-01-08T06:20:00Z  2027-01-08T07:00:00Z   0:10:00  0:10:00  0:10:00
+    sensor      known  min  average  max
+    pressure  100.00%  120      121  122
+
+  """
+
+const second_spool = """
+  Spool S2 from pipe: 3,000 g, 2027-01-08T07:00:00Z to 2027-01-08T07:30:00Z
+    stage   traced  first in              last out              min stay  average      max
+    pipe   100.00%  2027-01-08T06:50:00Z  2027-01-08T07:30:00Z   0:10:00  0:10:00  0:10:00
+
+  """
+
+const late_pressure = """
+    sensor      known  min  average  max
+    pressure  100.00%  116      117  118
+
+  """
+
+const last_waste = """
+  Waste from pipe: 3,000 g, 2027-01-08T07:30:00Z to 2027-01-08T08:00:00Z
+  Total from pipe: 12,000 g = 6,000 g on spools + 6,000 g of waste
+
+  """
+
+const pipe_report = "{first_spool}\n\n{second_spool}{late_pressure}\n{last_waste}"
+
+fn cut_warning(place: Str, fate: Str) -> Text {
+  "spooltrace: warning: {place}: the last row has no line break, so it may be cut short. {fate}\n"
+}
+
+test "a reading that was cut short is left out, with a warning" with scenarios {
+  with_pipe(() => {
+    write_file("readings.csv", early_readings + "2027-01-08T07:15:00Z,pressure,11")
+    pressure = """
+        sensor    known  min  average  max
+        pressure  0.00%  118  unknown  118
+        Gap: pressure is unknown after 2027-01-08T07:00:00Z
+
+      """
+    expect run_command("{inputs} --text") == CommandResult {
+      stdout: "{first_spool}\n\n{second_spool}{pressure}\n{last_waste}",
+      stderr: cut_warning("readings.csv:5", "It's left out"),
+    }
+  })
+}
+
+test "any of the readings files may be cut, even in a quoted cell" with scenarios {
+  with_pipe(() => {
+    write_file("readings.csv", early_readings + "\"2027-01-08T07:1")
+    write_file("later.csv", "time,sensor,value\n{late_rows}")
+    warning = cut_warning("readings.csv:5", "It's left out")
+    expect run_command("{inputs} --readings later.csv --text")
+      == CommandResult { stdout: pipe_report, stderr: warning }
+
+    write_file("later.csv", "time,sensor,value\n{late_rows}2027-01-08T07:20:00Z,pressure,1")
+    expect run_command("{inputs} --readings later.csv --text") == CommandResult {
+      stdout: pipe_report,
+      stderr: warning + cut_warning("later.csv:4", "It's left out"),
+    }
+  })
+}
+
+test "the last row of the windings is read without its line break, with a warning" with scenarios {
+  with_pipe(() => {
+    write_file(
+      "windings.csv",
+      "spool,outlet,note,start,end\r\n"
+        + "S1,pipe,\"soft, 6\"\" tube\",2027-01-08T06:30:00Z,2027-01-08T07:00:00Z\r\n"
+        + "S2,pipe,,2027-01-08T07:00:00Z,2027-01-08T07:30:00Z",
+    )
+    expect run_command("{inputs} --text") == CommandResult {
+      stdout: pipe_report,
+      stderr: cut_warning("windings.csv:3", "It's read as it is"),
+    }
+  })
+}
+
+test "the last row of the flows gets its warning, whether or not it can be read" with scenarios {
+  with_pipe(() => {
+    warning = cut_warning("flows.csv:3", "It's read as it is")
+    write_file("flows.csv", pipe_flows.trim_suffix("\n"))
+    expect run_command("{inputs} --text") == CommandResult { stdout: pipe_report, stderr: warning }
+
+    write_file("flows.csv", pipe_flows.trim_suffix(",6\n"))
+    expect run_command(inputs) == CommandResult {
+      exit_code: 1,
+      stderr: warning + "spooltrace: flows.csv:3: the header has 3 cells, but this row has 2\n",
+    }
+  })
+}
+
+test "a header with no rows, or a blank last line, gets no warning" with scenarios {
+  with_pipe(() => {
+    blank = each("\n", "\r\n", " ", "\u{a0}")
+    write_file("flows.csv", pipe_flows + blank)
+    write_file("windings.csv", pipe_windings + blank)
+    write_file("readings.csv", early_readings + late_rows + blank)
+    write_file("empty.csv", "time,sensor,value")
+    expect run_command("{inputs} --readings empty.csv --text")
+      == CommandResult { stdout: pipe_report }
+  })
+}
