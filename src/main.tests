@@ -368,3 +368,48 @@ test "a header with no rows, or a blank last line, gets no warning" with scenari
       == CommandResult { stdout: pipe_report }
   })
 }
+
+// Each column comes last in one of these. They have quoted cells, a wide character and blank rows.
+const uncut_readings: [[Str; 4]; 3] = [
+  [
+    "time,note,sensor,value",
+    "2027-01-08T06:30:00Z,\"5 °C, 6\"\"\",pressure,120.5",
+    "",
+    "\"2027-01-08T06:45:00Z\",,pressure,\"-1e2\"",
+  ],
+  [
+    "value,time,sensor",
+    "120,2027-01-08T06:30:00Z,pressure",
+    ",,",
+    "122,2027-01-08T06:45:00Z,pressure²",
+  ],
+  [
+    "\u{feff}sensor,value,time",
+    "pressure,120,2027-01-08 07:30:00+01:00",
+    " pressure ,,2027-01-08T06:40:00Z",
+    "pressure,122,2027-01-08T06:45:00Z",
+  ],
+]
+
+test "readings that are cut at any byte give just the records of their whole rows" with scenarios {
+  ending = each("\n", "\r\n")
+  lines = uncut_readings[each(0..uncut_readings.size)].map(each => each + ending)
+  with_pipe(() => {
+    for whole in 1..lines.size {
+      whole_rows = lines[..whole].join("")
+      write_file("readings.csv", whole_rows)
+      uncut = run_command(inputs)
+      expect uncut.exit_code == 0
+
+      for kept in 1..lines[whole].size {
+        part = lines[whole].bytes[..kept]
+        write_file("readings.csv", concat([whole_rows, part]))
+        warning = cut_warning("readings.csv:{whole + 1}", "It's left out")
+        expect run_command(inputs) == CommandResult {
+          stdout: uncut.stdout,
+          stderr: if part.trim().is_empty() { uncut.stderr } else { warning + uncut.stderr },
+        }
+      }
+    }
+  })
+}
