@@ -14,9 +14,6 @@ Each has the answer that the program gives today.
   longest allowed silence would catch both.
 - **Is the start of a long gap known?** No. If two readings are further apart than allowed, all the
   time between them is unknown, and not just the part beyond the allowed length.
-- **Can a log be read while it's still being written?** A last row with no line break is taken as
-  whole, since some exports end that way. If a reading of 118 was cut to 11, a spool can get 11 as
-  its `min`, with no warning. The other choice is to refuse such a file.
 
 ## Rules that must always hold
 1. Every gram that leaves the line belongs to exactly one spool, or to waste.
@@ -27,9 +24,14 @@ Each has the answer that the program gives today.
 5. A sensor gap beyond the allowed length is unknown, and is never filled with the last reading.
 6. A spool's averages and extremes come from just the times when its own material was at the sensor.
 7. No row of a log is ever swallowed by a cell of another row.
+8. A readings file that's cut at any byte after its header line gives just the records that its
+   whole rows give.
 
 ## Other rules
-- A CR with no LF after it is refused. In a quoted cell, it counts as a line break.
+- A CR with no LF after it is refused. In a quoted cell, it counts as a line break. But a readings
+  file may end in one, since it may have been cut between a CR and its LF.
+- A row of empty cells, such as `,,`, is skipped. It isn't a blank line, so if it comes last with no
+  line break, it gets the warning. That warning is given even if the run is then refused.
 - A rate is from 0 to 1,000,000 kg an hour, and is rounded to a milligram an hour. A capacity is a
   whole number of grams above 0. A reading is from -1e100 to 1e100. Anything else is refused.
 - Every outlet needs a row in the flow log. Nothing is traced through a stage until every outlet

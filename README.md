@@ -47,6 +47,12 @@ order. Times need an offset, as in `2027-01-08T06:00:00Z` or `2027-01-08 07:00:0
   two stray quotes, such as ditto marks, would swallow the rows between them. The run exits with 1,
   writes no records, and names the line where the row begins, as in `windings.csv:3`. A quoted cell
   may have commas and doubled quotes. This can't catch a row that's missing altogether.
+- **A last row with no line break (LF or CRLF) after it may be cut short,** so it gets a warning that
+  names the file. In a readings file it's left out, whatever it holds, even if it was whole. In the
+  flows and the windings it's read, so a rate that was cut from 15 to 1 counts as 1, and a spool whose
+  `end` was cut off counts as still being wound. A header with no rows, or a blank last line, gets no
+  warning. This can't catch a file that's cut just after a line break, or a cut row that has since
+  had a line break added.
 
 ## Records
 Each line is a JSON object with a `type`, an `outlet`, a `start`, an `end` and `grams`. Spools and

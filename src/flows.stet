@@ -12,12 +12,12 @@ pub data Flows { meters: List<Frozen<Meter>>, end: Tick }
 // Far above any real line. It keeps the sum of all the outlets' rates in range.
 const max_kg_per_hour = 1_000_000
 
-pub fn read<E>(line: Line, next_chunk: fn() -> List<u8>? fails E) -> Flows {
+pub fn read<E>(line: Line, next_chunk: fn() -> List<u8>? fails E, warn: fn(Problem)) -> Flows {
   claim if succeeds { is_balanced(line, result.meters) }
 
   outlets = line.outlets()
   var logs = List.filled(line.stages.size, List<Entry<Rate>>())
-  rows.each_row(() => next_chunk(), ["time", "outlet", "kg_per_hour"], row => {
+  rows.each_row(() => next_chunk(), ["time", "outlet", "kg_per_hour"], :keep, warn, row => {
     logs[row.outlet(1, outlets)].push(Entry { time: row.time(0), value: read_rate(row, 2) })
   })
 

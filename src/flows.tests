@@ -58,5 +58,5 @@ test "a rate just outside the range is refused" {
 // Reads a log in which outlet a runs at this rate for a second.
 fn forked_read(rate: Str) -> Flows {
   var chunks = samples.chunks("time,outlet,kg_per_hour\n{clock(0)},a,{rate}\n{clock(1)},b,0\n")
-  read(samples.forked_line(), () => chunks.pop_front())
+  read(samples.forked_line(), () => chunks.pop_front(), _ => {})
 }

@@ -30,6 +30,12 @@ table Trouble  | exit_code: u8 {
 
 data Failure { trouble: Trouble, message: Text }
 
+fn warn(message: Str) {
+  Log.line("spooltrace: warning: {system.unquoted_line(message)}")
+}
+
+fn warn_about(file: cli.File, problem: Problem) { warn(problem.in_file(file.text())) }
+
 // Opens a file for `read`, and names the file in whatever goes wrong.
 fn read_file<T: Owned>(
   file: cli.File,
@@ -45,13 +51,24 @@ fn read_file<T: Owned>(
 
 fn read_history(options: Options) -> History {
   layout = read_file(options.line, (take reader) => line.parse(reader.read_all()))
-  flow = read_file(options.flows, (take reader) => flows.read(layout, () => reader.next()))
-  wound =
-    read_file(options.windings, (take reader) => windings.read(layout, flow, () => reader.next()))
+  flow = read_file(options.flows, (take reader) => {
+    flows.read(layout, () => reader.next(), problem => warn_about(options.flows, problem))
+  })
+
+  wound = read_file(options.windings, (take reader) => {
+    windings.read(
+      layout,
+      flow,
+      () => reader.next(),
+      problem => warn_about(options.windings, problem),
+    )
+  })
 
   var collector = Collector(layout)
   for file in options.readings {
-    read_file(file, (take reader) => collector.read(() => reader.next()))
+    read_file(file, (take reader) => {
+      collector.read(() => reader.next(), problem => warn_about(file, problem))
+    })
   }
 
   logged = collector.finish(layout) catch e {
@@ -77,9 +94,7 @@ fn refuse_overwriting(options: Options) {
 fn run(options: Options) {
   refuse_overwriting(options)
   history = read_history(options)
-  for warning in history.warnings() {
-    Log.line("spooltrace: warning: {system.unquoted_line(warning)}")
-  }
+  for warning in history.warnings() { warn(warning) }
 
   io.save_or_print(options.out?.path(), add => {
     records.each_record(

@@ -1,5 +1,6 @@
 // Collects the sensors' readings from any number of logs.
 import ./line { Line }
+import ./problem { Problem }
 import ./rows { Row }
 import ./series { Series }
 import ./timeline { Entry }
@@ -27,8 +28,8 @@ pub fn Collector.new(line: Line) -> Collector {
   }
 }
 
-pub fn Collector.read<E>(edit self, next_chunk: fn() -> List<u8>? fails E) {
-  rows.each_row(() => next_chunk(), ["time", "sensor", "value"], row => {
+pub fn Collector.read<E>(edit self, next_chunk: fn() -> List<u8>? fails E, warn: fn(Problem)) {
+  rows.each_row(() => next_chunk(), ["time", "sensor", "value"], :leave_out, warn, row => {
     if edit @sensors.get(row.text(1)) is some(log) {
       time = row.time(0)
       if read_value(row, 2) is some(value) { log.push(Entry { time, value }) }

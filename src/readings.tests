@@ -1,11 +1,10 @@
-import ./problem { Problem }
 import ./samples { readings_csv, tick }
 
 fn collect(files: [Text]) -> Readings {
   var collector = Collector(samples.forked_line())
   for file in files {
     var chunks = samples.chunks(file)
-    collector.read(() => chunks.pop_front())
+    collector.read(() => chunks.pop_front(), _ => {})
   }
 
   collector.finish(samples.forked_line())

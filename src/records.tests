@@ -52,12 +52,12 @@ fn history_of(plant: Plant) -> History {
 fn read_history(line_file: Str, flow_log: Str, winding_log: Str, reading_log: Str) -> History {
   layout = line.parse(line_file)
   var chunks = samples.chunks(flow_log)
-  flow = flows.read(layout, () => chunks.pop_front())
+  flow = flows.read(layout, () => chunks.pop_front(), _ => {})
   chunks = samples.chunks(winding_log)
-  wound = windings.read(layout, flow, () => chunks.pop_front())
+  wound = windings.read(layout, flow, () => chunks.pop_front(), _ => {})
   chunks = samples.chunks(reading_log)
   var collector = readings.Collector(layout)
-  collector.read(() => chunks.pop_front())
+  collector.read(() => chunks.pop_front(), _ => {})
   History(layout, flow, wound, collector.finish(layout))
 }
 

@@ -28,15 +28,35 @@ pub fn Row.problem(self, take message: Text) -> Problem {
   Problem { message, line_number: @line_number }
 }
 
+// What becomes of a last row with no line break after it. Nothing can tell whether it's whole.
+pub table CutRow | fate: Str {
+  leave_out      | "It's left out"
+  keep           | "It's read as it is"
+}
+
 // Passes `handle` each row after the header. Other columns, and rows of empty cells, are skipped.
 pub fn each_row<E>(
   next_chunk: fn() -> List<u8>? fails E,
   columns: [Str],
+  cut_row: CutRow,
+  warn: fn(Problem),
   handle: fn(Row) fails Problem,
 ) {
   var lines = streams.LineReader.new(system.no_limit), reader = csv.line_reader(',')
   var header: Header? = none
   while lines.next(() => next_chunk()) catch streams.LineTooLong(_) { panic("there's no limit") } {
+    // This comes before any parsing, since a cut can fall inside a quoted cell or a character.
+    if header is not none and not lines.line_with_ending().ends_with("\n") {
+      if not lines.line().utf8_lossy().is_blank() {
+        warn(Problem {
+          message: "the last row has no line break, so it may be cut short. {cut_row.fate}",
+          line_number: lines.number,
+        })
+      }
+
+      if cut_row is :leave_out { break }
+    }
+
     if not read_row(edit reader, lines) { continue }
     if reader.row.all(cell => cell.is_blank()) { continue }
 

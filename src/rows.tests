@@ -2,9 +2,13 @@ import ./samples
 
 fn read(text: Str) -> List<(Int, Text, Int)> {
   var chunks = samples.chunks(text), found = List<(Int, Text, Int)>()
-  each_row(() => chunks.pop_front(), ["time", "name"], row => {
-    found.push((row.time(0), row.text(1), row.line_number))
-  })
+  each_row(
+    () => chunks.pop_front(),
+    ["time", "name"],
+    :keep,
+    _ => {},
+    row => { found.push((row.time(0), row.text(1), row.line_number)) },
+  )
 
   found
 }

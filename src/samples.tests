@@ -42,7 +42,7 @@ pub fn flows_csv(changes: [(Int, Str, Int)]) -> Text {
 
 pub fn forked_flows(changes: [(Int, Str, Int)]) -> Flows {
   var left = chunks(flows_csv(changes))
-  flows.read(forked_line(), () => left.pop_front())
+  flows.read(forked_line(), () => left.pop_front(), _ => {})
 }
 
 // Each winding is a spool, an outlet, a start and an end.

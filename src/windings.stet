@@ -16,10 +16,15 @@ pub data Windings {
 // A spool that's still being wound has no end.
 data Logged { id: Text, start: Tick, end: Tick?, line_number: Int }
 
-pub fn read<E>(line: Line, flows: Flows, next_chunk: fn() -> List<u8>? fails E) -> Windings {
+pub fn read<E>(
+  line: Line,
+  flows: Flows,
+  next_chunk: fn() -> List<u8>? fails E,
+  warn: fn(Problem),
+) -> Windings {
   outlets = line.outlets()
   var logs = List.filled(line.stages.size, List<Logged>()), ids = Set<Text>()
-  rows.each_row(() => next_chunk(), ["spool", "outlet", "start", "end"], row => {
+  rows.each_row(() => next_chunk(), ["spool", "outlet", "start", "end"], :keep, warn, row => {
     logged = read_row(row)
     if ids.has(logged.id) { fail row.problem("spool {logged.id} is listed twice") }
     ids.add(logged.id)

@@ -4,7 +4,7 @@ import ./samples { tick }
 fn read_log(log: [(Str, Str, Int, Int?)]) -> Windings {
   flows = samples.forked_flows([(100, "a", 1), (100, "b", 1), (200, "a", 1)])
   var chunks = samples.chunks(samples.windings_csv(log))
-  read(samples.forked_line(), flows, () => chunks.pop_front())
+  read(samples.forked_line(), flows, () => chunks.pop_front(), _ => {})
 }
 
 fn wound(id: Str, from: Int, to: Int, is_whole: Bool) -> Winding {
@@ -53,7 +53,7 @@ test "a spool needs its own name, an outlet, and time to be wound" {
 test "a spool is cut to its own outlet's log" {
   flows = samples.forked_flows([(100, "a", 1), (150, "b", 1), (200, "a", 1)])
   var chunks = samples.chunks(samples.windings_csv([("X", "a", 110, 160), ("Y", "b", 110, 160)]))
-  windings = read(samples.forked_line(), flows, () => chunks.pop_front())
+  windings = read(samples.forked_line(), flows, () => chunks.pop_front(), _ => {})
   expect windings.by_stage == [[], [wound("X", 110, 160, true)], [wound("Y", 150, 160, false)]]
 }
 
@@ -62,7 +62,7 @@ test "an overlap of a microsecond is refused, wherever it is in the log" {
   log = samples.windings_csv([("W", "a", 0, 10), ("X", "b", 0, 10), ("Y", "b", 10, 20)])
     + "Z,b,1970-01-01T00:00:19.999999Z,\n"
   var chunks = samples.chunks(log)
-  expect read(samples.forked_line(), flows, () => chunks.pop_front()) fails Problem {
+  expect read(samples.forked_line(), flows, () => chunks.pop_front(), _ => {}) fails Problem {
     message: "spool Z starts before spool Y ends, on the same outlet",
     line_number: 5,
   }
