@@ -413,3 +413,19 @@ test "readings that are cut at any byte give just the records of their whole row
     }
   })
 }
+
+fn silence_refusal(from: Str, to: Str, limit: Str) -> CommandResult {
+  CommandResult {
+    exit_code: 1,
+    stderr: "spooltrace: flows.csv: no outlet has a row between {from} and {to}, which is longer than the line's max_flow_gap of {limit}\n",
+  }
+}
+
+test "a mistyped year is refused, and doesn't invent weight" with scenarios {
+  with_pipe(() => {
+    write_file("flows.csv", pipe_flows.replace("2027-01-08T08", "2072-01-08T08"))
+    expect run_command("{inputs}{each("", " --out records")}")
+      == silence_refusal("2027-01-08T06:00:00Z", "2072-01-08T08:00:00Z", "744h0m0s")
+    expect scenarios.read_file("records") is none
+  })
+}
