@@ -6,7 +6,11 @@ import ./units { Mass, mass_per_gram }
 
 // Stages and sensors refer to a stage by its index. A stage comes after the one that feeds it, so
 // a walk upstream always ends.
-pub type Line { pub readonly stages: List<Stage>, pub readonly sensors: List<Sensor> }
+pub type Line {
+  pub readonly stages: List<Stage>,
+  pub readonly sensors: List<Sensor>,
+  pub readonly max_flow_gap: Duration,  // the longest that the whole flow log may be silent
+}
   claim every stage in @stages { stage.capacity > 0 }
   claim every index, stage in @stages {
     if stage.feed is some(feed) { feed < index }
@@ -20,7 +24,12 @@ pub data Sensor { name: Text, stage: Size, place: Place, max_gap: Duration }
 // stay.
 pub type Place = inlet | inside | outlet
 
-data LineFile { stages: List<StageEntry>, sensors: List<SensorEntry> = [] }
+data LineFile {
+  stages: List<StageEntry>,
+  sensors: List<SensorEntry> = [],
+  max_flow_gap: Text = "31d",
+}
+
 data StageEntry { name: Name, from: Name?, capacity_kg: Kilograms }
 data SensorEntry { name: Name, stage: Name, at: Place, max_gap: Text }
 LineFile is Json
@@ -35,7 +44,10 @@ pub fn parse(source: [u8]) -> Line {
   file = json.decode_strict<LineFile>(source) catch e { fail Problem { message: "{e}" } }
   if file.stages.is_empty() { fail Problem { message: "the line has no stages" } }
 
-  var line = Line { stages: [], sensors: [] }
+  max_flow_gap = parse_gap(file.max_flow_gap)
+    else fail Problem { message: "max_flow_gap has to be above 0, such as \"12h\" or \"45d\"" }
+
+  var line = Line { stages: [], sensors: [], max_flow_gap }
   for entry in file.stages { line.add_stage(entry) }
   for entry in file.sensors { line.add_sensor(entry) }
   line
@@ -65,12 +77,16 @@ fn Line.add_sensor(edit self, entry: SensorEntry) {
 
   stage = @find_stage(entry.stage)
     else fail Problem { message: "sensor {name} is in {entry.stage}, which isn't a stage" }
-  max_gap = time.parse_duration(entry.max_gap) else 0s
-  if max_gap <= 0s {
-    fail Problem { message: "sensor {name} needs a max_gap above 0, such as \"90s\" or \"5m\"" }
+  max_gap = parse_gap(entry.max_gap) else fail Problem {
+    message: "sensor {name} needs a max_gap above 0, such as \"90s\" or \"5m\"",
   }
 
   @sensors.push(Sensor { name, stage, place: entry.at, max_gap })
+}
+
+fn parse_gap(text: Str) -> Duration? {
+  gap = try time.parse_duration(text)
+  if gap > 0s { gap } else { none }
 }
 
 fn Line.find_stage(self, name: Str) -> Size? { @stages.find_where(stage => stage.name == name) }

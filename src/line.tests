@@ -46,3 +46,15 @@ test "a capacity and a limit are kept as they were written" {
   expect line.stages[0].capacity == i128(12_345_678_901) * mass_per_gram
   expect line.sensors[0].max_gap == 1500ms
 }
+
+test "max_flow_gap is written like a sensor's limit, and is 31 days if it's absent" {
+  expect parse(forked).max_flow_gap == 24h * 31
+  (text, gap) = each(("45d", 24h * 45), ("1h30m", 90m), ("1us", 1us))
+  expect parse(forked.replace(`"stages"`, "\"max_flow_gap\": \"{text}\", \"stages\"")).max_flow_gap
+    == gap
+}
+
+test "a mistake in max_flow_gap is refused" {
+  value = each(`"0s"`, `"-5m"`, `"5"`, `"soon"`, `""`, "5", "null")
+  expect refusal(`"stages"`, "\"max_flow_gap\": {value}, \"stages\"").contains("max_flow_gap")
+}
