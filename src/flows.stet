@@ -35,6 +35,13 @@ pub fn read<E>(line: Line, next_chunk: fn() -> List<u8>? fails E, warn: fn(Probl
 }
 
 fn meters_of(line: Line, logs: [List<Entry<Rate>>], end: Tick) -> List<Frozen<Meter>> {
+  // An outlet is weighed from its first row until `end`. None of that time is in a long silence.
+  proved require every log in logs {
+    every row in log {
+      every time in row.time..end { is_between_close_rows(logs, time, line.max_flow_gap) }
+    }
+  }
+
   claim is_balanced(line, result)
   claim every stage in 0..result.size {
     if line.fed_by(stage).size == 0 { follows_log(result[stage], logs[stage], end) }
@@ -60,6 +67,23 @@ fn meters_of(line: Line, logs: [List<Entry<Rate>>], end: Tick) -> List<Frozen<Me
   }
 
   meters
+}
+
+spec fn has_row_at(logs: [List<Entry<Rate>>], time: Int) -> Bool {
+  any log in logs {
+    any row in log { row.time == time }
+  }
+}
+
+spec fn is_between_close_rows(logs: [List<Entry<Rate>>], time: Int, max_gap: Duration) -> Bool {
+  any before: Int {
+    any after: Int {
+      has_row_at(logs, before)
+        and has_row_at(logs, after)
+        and before <= time < after
+        and after - before <= max_gap.micros()
+    }
+  }
 }
 
 // Each stage has a meter, and supplies the stages that it feeds.

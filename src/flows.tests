@@ -60,3 +60,38 @@ fn forked_read(rate: Str) -> Flows {
   var chunks = samples.chunks("time,outlet,kg_per_hour\n{clock(0)},a,{rate}\n{clock(1)},b,0\n")
   read(samples.forked_line(), () => chunks.pop_front(), _ => {})
 }
+
+type Second = Int where 0 <= it <= 30
+type Outlet = a | b
+
+// The rows come in any order. Outlet a stands still, and b never changes its rate.
+test "a log is refused just for its first silence that's longer than allowed" (
+  first_a: Second,
+  first_b: Second,
+  others: List<(Second, Outlet)>,
+) {
+  limit = each(1, 4, 10)
+  logged = [(first_a, Outlet.a), (first_b, Outlet.b)] + others
+  layout = line.parse(
+    samples.forked_json.replace(`"stages"`, "\"max_flow_gap\": \"{limit}s\", \"stages\"")
+  )
+  var chunks = samples.chunks(
+    samples.flows_csv(logged.map(((second, outlet)) => (second, outlet.name, Int(outlet))))
+  )
+
+  // This counts the seconds on a clock, where the program sorts the rows.
+  var last_heard: Int? = none
+  for second in 0..=30 {
+    if not logged.any(row => row.0 == second) { continue }
+    if last_heard is some(heard) and second - heard > limit {
+      expect read(layout, () => chunks.pop_front(), _ => {}) fails Problem(problem)
+        and problem.message.contains("between {clock(heard)} and {clock(second)},")
+      return
+    }
+
+    last_heard = second
+  }
+
+  expect read(layout, () => chunks.pop_front(), _ => {}).end
+    == last_heard.map(second => tick(second))
+}
