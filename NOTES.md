@@ -7,11 +7,6 @@ Each has the answer that the program gives today.
   feed. A line may split any number of times.
 - **Is a stage always full?** It's taken to be, so it passes on as much as it takes in. A dryer that
   is run at a changing level, or a line that is drained and refilled, would need a log of levels.
-- **Is the flow log a sensor, with gaps of its own?** It's taken as a log of changes to the metering
-  pumps, so a rate holds until the outlet's next row, however long that is. Nothing is assumed
-  before an outlet's first row, or after the log's last. So if the logger stops, or one row has a
-  mistyped year, every outlet runs on at its last rate, and the weights grow with no warning. A
-  longest allowed silence would catch both.
 - **Is the start of a long gap known?** No. If two readings are further apart than allowed, all the
   time between them is unknown, and not just the part beyond the allowed length.
 
@@ -26,6 +21,7 @@ Each has the answer that the program gives today.
 7. No row of a log is ever swallowed by a cell of another row.
 8. A readings file that's cut at any byte after its header line gives just the records that its
    whole rows give.
+9. No weight rests on a silence in the flow log that's longer than allowed.
 
 ## Other rules
 - A CR with no LF after it is refused. In a quoted cell, it counts as a line break. But a readings
@@ -34,6 +30,8 @@ Each has the answer that the program gives today.
   line break, it gets the warning. That warning is given even if the run is then refused.
 - A rate is from 0 to 1,000,000 kg an hour, and is rounded to a milligram an hour. A capacity is a
   whole number of grams above 0. A reading is from -1e100 to 1e100. Anything else is refused.
+- The flow log is a log of changes. Nothing is assumed before an outlet's first row, or after the
+  log's last.
 - Every outlet needs a row in the flow log. Nothing is traced through a stage until every outlet
   below it has had its first.
 - A repeated rate or reading counts once. Two different ones for the same moment are refused, and so

@@ -33,7 +33,9 @@ order. Times need an offset, as in `2027-01-08T06:00:00Z` or `2027-01-08 07:00:0
 - **`--line`** is JSON. Each of its `stages` has a `name`, a `capacity_kg` and, unless it starts a
   line, the earlier stage that it's fed `from`. A stage that feeds no other is an *outlet*, such as
   a winder's pipe or a drain. Each of its `sensors` has a `name`, a `stage`, a `max_gap` such as
-  `"90s"`, and is `at` the stage's `inlet`, its `outlet`, or `inside` it.
+  `"90s"`, and is `at` the stage's `inlet`, its `outlet`, or `inside` it. Beside `stages` and
+  `sensors`, it may have a `max_flow_gap`, which is written like a `max_gap`, has to be above 0, and
+  is 31 days if it's absent.
 - **`--flows`** has `time,outlet,kg_per_hour`. A rate holds until that outlet's next row, and 0 is a
   stoppage. The run covers this file's period, so give it a row at the end. Start it early enough
   for the line to fill before the first spool that you care about.
@@ -53,6 +55,12 @@ order. Times need an offset, as in `2027-01-08T06:00:00Z` or `2027-01-08 07:00:0
   `end` was cut off counts as still being wound. A header with no rows, or a blank last line, gets no
   warning. This can't catch a file that's cut just after a line break, or a cut row that has since
   had a line break added.
+- **The flow log can't be silent for longer than `max_flow_gap`,** whatever the rates. The rows of all
+  the outlets count together, in order of time, and exactly the limit is allowed. Otherwise the run
+  exits with 1, writes no records, and names the two times around the earliest such silence. This
+  can't catch a mistyped date or a stopped logger within the limit, so set it as low as your logger
+  allows. Nor can it catch one outlet's rows going missing while others have rows, or a wrong date in
+  the windings or the readings.
 
 ## Records
 Each line is a JSON object with a `type`, an `outlet`, a `start`, an `end` and `grams`. Spools and
@@ -79,6 +87,8 @@ stage or one sensor. They're about runs that finish, and don't rule out a crash.
 **Flows and weights**
 - An outlet flows at the rates in its log. Any other stage carries just what its branches draw, from
   when the last of their logs begins.
+- If a flow log is accepted, each moment from its first row to its last lies between two rows that
+  are at most `max_flow_gap` apart.
 - A spool gets all of its winding time that its own outlet's flow log covers, and no time before its
   start or after its end.
 - Each moment at an outlet belongs to exactly one spool or to waste. Each weighs what flowed in its
@@ -115,7 +125,9 @@ stage or one sensor. They're about runs that finish, and don't rule out a crash.
   it, though the extremes limit its rounding. A spool that only met gaps has none.
 
 **Only tested**
-- Reading the files, sorting their rows, and matching them to outlets and sensors.
+- Reading the files, sorting their rows, and matching them to outlets and sensors. That includes
+  refusing a line break in a cell, and what becomes of a last row that may be cut short.
+- That a flow log with no long silence is accepted, and which times a refusal names.
 - That a sensor inside a stage counts for all of the stay, and that each part of a spool gets its
   full time. Traced times are rounded inward, so the proofs mainly rule out times that are wrong.
 - The weights in an average, its rounding, and any percentage below 100.

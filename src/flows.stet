@@ -1,10 +1,11 @@
 // Reads the log of the outlets' flow rates, and works out the flow through every stage.
+import time { format_duration }
 import ./line { Line }
 import ./meter { Meter }
 import ./problem { Problem }
 import ./rows { Row }
 import ./timeline { Entry }
-import ./units { Rate, Span, Tick }
+import ./units { Rate, Span, Tick, timestamp }
 
 // There's a meter for each stage. They all stop at `end`, the time of the log's last row.
 pub data Flows { meters: List<Frozen<Meter>>, end: Tick }
@@ -21,17 +22,52 @@ pub fn read<E>(line: Line, next_chunk: fn() -> List<u8>? fails E, warn: fn(Probl
     logs[row.outlet(1, outlets)].push(Entry { time: row.time(0), value: read_rate(row, 2) })
   })
 
-  var end: Tick = -(1 << 59)
   for name, outlet in outlets {
     timeline.put_in_order(name, edit logs[outlet])
-    last = logs[outlet].last() else fail Problem {
-      message: "outlet {name} has no rows. If it was idle, give it one with a rate of 0",
+    if logs[outlet].is_empty() {
+      fail Problem {
+        message: "outlet {name} has no rows. If it was idle, give it one with a rate of 0",
+      }
     }
+  }
 
-    end = max(end, last.time)
+  times = row_times(logs)
+  refuse_silence(times, line.max_flow_gap)
+  end = times.last() else panic("a line has an outlet, and each has a row")
+  prove every time in times[0]..end { is_between_close_rows(logs, time, line.max_flow_gap) } by {
+    between_neighbors(logs, times, time, line.max_flow_gap)
   }
 
   Flows { meters: meters_of(line, logs, end), end }
+}
+
+// Returns the times of all the outlets' rows, in order.
+fn row_times(logs: [List<Entry<Rate>>]) -> List<Tick> {
+  claim every time in result { has_row_at(logs, time) }
+  claim every log in logs {
+    every row in log { result.has(row.time) }
+  }
+
+  var times = List<Tick>()
+  for log in logs {
+    for row in log { times.push(row.time) }
+  }
+
+  times.sort_by_int(time => time)
+  times
+}
+
+// A rate holds until the next row, so a mistyped date or a logger that stopped would invent weight.
+fn refuse_silence(times: [Tick], max_gap: Duration) {
+  claim succeeds == every i in 1..times.size { times[i] - times[i - 1] <= max_gap.micros() }
+
+  for at in 1..times.size {
+    if times[at] - times[at - 1] > max_gap.micros() {
+      fail Problem {
+        message: "no outlet has a row between {timestamp(times[at - 1])} and {timestamp(times[at])}, which is longer than the line's max_flow_gap of {format_duration(max_gap)}",
+      }
+    }
+  }
 }
 
 fn meters_of(line: Line, logs: [List<Entry<Rate>>], end: Tick) -> List<Frozen<Meter>> {
@@ -83,6 +119,24 @@ spec fn is_between_close_rows(logs: [List<Entry<Rate>>], time: Int, max_gap: Dur
         and before <= time < after
         and after - before <= max_gap.micros()
     }
+  }
+}
+
+proof fn between_neighbors(
+  logs: [List<Entry<Rate>>],
+  times: [Tick],
+  time: Tick,
+  max_gap: Duration,
+) {
+  require every each in times { has_row_at(logs, each) }
+  require every i in 1..times.size { times[i] - times[i - 1] <= max_gap.micros() }
+  require times.size > 0 and times[0] <= time < times[times.size - 1]
+  claim is_between_close_rows(logs, time, max_gap)
+
+  if times[1] <= time {
+    between_neighbors(logs, times[1..], time, max_gap)
+  } else {
+    prove has_row_at(logs, times[0]) and has_row_at(logs, times[1])
   }
 }
 

@@ -72,9 +72,7 @@ test "a log is refused just for its first silence that's longer than allowed" (
 ) {
   limit = each(1, 4, 10)
   logged = [(first_a, Outlet.a), (first_b, Outlet.b)] + others
-  layout = line.parse(
-    samples.forked_json.replace(`"stages"`, "\"max_flow_gap\": \"{limit}s\", \"stages\"")
-  )
+  layout = line.parse(samples.with_max_flow_gap(samples.forked_json, "{limit}s"))
   var chunks = samples.chunks(
     samples.flows_csv(logged.map(((second, outlet)) => (second, outlet.name, Int(outlet))))
   )

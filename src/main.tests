@@ -429,3 +429,62 @@ test "a mistyped year is refused, and doesn't invent weight" with scenarios {
     expect scenarios.read_file("records") is none
   })
 }
+
+test "the rows of all the outlets count together, and exactly max_flow_gap is allowed"
+    with scenarios {
+  with_pipe(() => {
+    write_file(
+      "line.json",
+      `
+        {
+          "stages": [
+            {"name": "melter", "capacity_kg": 2},
+            {"name": "pipe", "from": "melter", "capacity_kg": 1},
+            {"name": "drain", "from": "melter", "capacity_kg": 1}
+          ],
+          "sensors": [],
+          "max_flow_gap": "1h"
+        }
+        `,
+    )
+    write_file(
+      "windings.csv",
+      "spool,outlet,start,end\nS1,pipe,2027-01-08T06:30:00Z,2027-01-08T07:30:00Z\n",
+    )
+    write_file("readings.csv", "time,sensor,value\n")
+    flow_log = pipe_flows + "2027-01-08T06:00:00Z,drain,6\n2027-01-08T07:00:00Z,drain,6\n"
+    write_file("flows.csv", flow_log)
+    report = """
+      Waste from pipe: 3,000 g, 2027-01-08T06:00:00Z to 2027-01-08T06:30:00Z
+      Waste from drain: 12,000 g, 2027-01-08T06:00:00Z to 2027-01-08T08:00:00Z
+
+      Spool S1 from pipe: 6,000 g, 2027-01-08T06:30:00Z to 2027-01-08T07:30:00Z
+        stage    traced  first in              last out              min stay  average      max
+        melter  100.00%  2027-01-08T06:10:00Z  2027-01-08T07:20:00Z   0:10:00  0:10:00  0:10:00
+        pipe    100.00%  2027-01-08T06:20:00Z  2027-01-08T07:30:00Z   0:10:00  0:10:00  0:10:00
+
+      Waste from pipe: 3,000 g, 2027-01-08T07:30:00Z to 2027-01-08T08:00:00Z
+      Total from pipe: 12,000 g = 6,000 g on spools + 6,000 g of waste
+      Total from drain: 12,000 g = 0 g on spools + 12,000 g of waste
+
+      """
+    expect run_command("{inputs} --text") == CommandResult { stdout: report }
+
+    write_file("flows.csv", flow_log.replace("07:00:00Z", each("07:00:01Z", "08:00:01+01:00")))
+    expect run_command(inputs)
+      == silence_refusal("2027-01-08T06:00:00Z", "2027-01-08T07:00:01Z", "1h0m0s")
+  })
+}
+
+test "a long shutdown needs a max_flow_gap to match" with scenarios {
+  with_pipe(() => {
+    write_file("flows.csv", pipe_flows.trim_suffix("6\n") + "0\n2027-02-17T08:00:00Z,pipe,0\n")
+    expect run_command(inputs)
+      == silence_refusal("2027-01-08T08:00:00Z", "2027-02-17T08:00:00Z", "744h0m0s")
+
+    write_file("line.json", samples.with_max_flow_gap(pipe_json, "45d"))
+    expect run_command("{inputs} --text") == CommandResult {
+      stdout: pipe_report.replace("2027-01-08T08:00:00Z", "2027-02-17T08:00:00Z"),
+    }
+  })
+}

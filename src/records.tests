@@ -255,7 +255,8 @@ fn check_sound(steps: [OddStep]) {
     now += step.pause.length
   }
 
-  each_record(read_history(samples.forked_json, flow_log, winding_log, reading_log), record => {
+  line_file = samples.with_max_flow_gap(samples.forked_json, "{OddPause.century.length}")
+  each_record(read_history(line_file, flow_log, winding_log, reading_log), record => {
     :spool(spool) = record else return
     for stage in spool.stages {
       expect 0 <= stage.traced_percent <= 100

@@ -31,6 +31,10 @@ pub const forked_json = `
   }
   `
 
+pub fn with_max_flow_gap(line_json: Str, gap: Str) -> Text {
+  line_json.replace(`"stages"`, "\"max_flow_gap\": \"{gap}\", \"stages\"")
+}
+
 pub fn forked_line() -> Line { line.parse(forked_json) }
 
 // Each change is a time, an outlet and a rate in grams per second.
