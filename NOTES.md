@@ -1,14 +1,7 @@
 # Notes
 
 ## Open questions about the spec
-Each has the answer that the program gives today.
-
-- **Do branches ever join again?** The spec doesn't say how two streams would mix, so a stage has one
-  feed. A line may split any number of times.
-- **Is a stage always full?** It's taken to be, so it passes on as much as it takes in. A dryer that
-  is run at a changing level, or a line that is drained and refilled, would need a log of levels.
-- **Is the start of a long gap known?** No. If two readings are further apart than allowed, all the
-  time between them is unknown, and not just the part beyond the allowed length.
+None.
 
 ## Rules that must always hold
 1. Every gram that leaves the line belongs to exactly one spool, or to waste.
@@ -24,6 +17,11 @@ Each has the answer that the program gives today.
 9. No weight rests on a silence in the flow log that's longer than allowed.
 
 ## Other rules
+- Branches never rejoin. A stage has one feed, and a line may split any number of times.
+- A stage is always full, so it passes on as much as it takes in.
+- If two readings are further apart than allowed, all the time between them is unknown, and not just
+  the part beyond the allowed length.
+- An option that's given twice is refused with exit code 2, apart from `--readings`.
 - A CR with no LF after it is refused. In a quoted cell, it counts as a line break. But a readings
   file may end in one, since it may have been cut between a CR and its LF.
 - A row of empty cells, such as `,,`, is skipped. It isn't a blank line, so if it comes last with no
