@@ -133,11 +133,7 @@ proof fn between_neighbors(
   require times.size > 0 and times[0] <= time < times[times.size - 1]
   claim is_between_close_rows(logs, time, max_gap)
 
-  if times[1] <= time {
-    between_neighbors(logs, times[1..], time, max_gap)
-  } else {
-    prove has_row_at(logs, times[0]) and has_row_at(logs, times[1])
-  }
+  if times[1] <= time { between_neighbors(logs, times[1..], time, max_gap) }
 }
 
 // Each stage has a meter, and supplies the stages that it feeds.
