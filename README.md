@@ -49,18 +49,18 @@ order. Times need an offset, as in `2027-01-08T06:00:00Z` or `2027-01-08 07:00:0
   two stray quotes, such as ditto marks, would swallow the rows between them. The run exits with 1,
   writes no records, and names the line where the row begins, as in `windings.csv:3`. A quoted cell
   may have commas and doubled quotes. This can't catch a row that's missing altogether.
-- **A last row with no line break (LF or CRLF) after it may be cut short,** so it gets a warning that
-  names the file. In a readings file it's left out, whatever it holds, even if it was whole. In the
-  flows and the windings it's read, so a rate that was cut from 15 to 1 counts as 1, and a spool whose
-  `end` was cut off counts as still being wound. A header with no rows, or a blank last line, gets no
-  warning. This can't catch a file that's cut just after a line break, or a cut row that has since
-  had a line break added.
-- **The flow log can't be silent for longer than `max_flow_gap`,** whatever the rates. The rows of all
-  the outlets count together, in order of time, and exactly the limit is allowed. Otherwise the run
-  exits with 1, writes no records, and names the two times around the earliest such silence. This
-  can't catch a mistyped date or a stopped logger within the limit, so set it as low as your logger
-  allows. Nor can it catch one outlet's rows going missing while others have rows, or a wrong date in
-  the windings or the readings.
+- **A last row with no line break (LF or CRLF) after it may be cut short,** so it gets a warning
+  that names the file. In a readings file it's left out, whatever it holds, even if it was whole. In
+  the flows and the windings it's read, so a rate that was cut from 15 to 1 counts as 1, and a spool
+  whose `end` was cut off counts as still being wound. A header with no rows, or a blank last line,
+  gets no warning. This can't catch a file that's cut just after a line break, or a cut row that has
+  since had a line break added.
+- **The flow log can't be silent for longer than `max_flow_gap`,** whatever the rates. The rows of
+  all the outlets count together, in order of time, and exactly the limit is allowed. Otherwise the
+  run exits with 1, writes no records, and names the two times around the earliest such silence.
+  This can't catch a mistyped date or a stopped logger within the limit, so set it as low as your
+  logger allows. Nor can it catch one outlet's rows going missing while others have rows, or a wrong
+  date in the windings or the readings.
 
 ## Records
 Each line is a JSON object with a `type`, an `outlet`, a `start`, an `end` and `grams`. Spools and
@@ -87,8 +87,8 @@ stage or one sensor. They're about runs that finish, and don't rule out a crash.
 **Flows and weights**
 - An outlet flows at the rates in its log. Any other stage carries just what its branches draw, from
   when the last of their logs begins.
-- If a flow log is accepted, each moment from its first row to its last lies between two rows that
-  are at most `max_flow_gap` apart.
+- From an outlet's first row to the end of the run, each moment lies between two rows of the flow
+  log that are at most `max_flow_gap` apart.
 - A spool gets all of its winding time that its own outlet's flow log covers, and no time before its
   start or after its end.
 - Each moment at an outlet belongs to exactly one spool or to waste. Each weighs what flowed in its
@@ -127,7 +127,8 @@ stage or one sensor. They're about runs that finish, and don't rule out a crash.
 **Only tested**
 - Reading the files, sorting their rows, and matching them to outlets and sensors. That includes
   refusing a line break in a cell, and what becomes of a last row that may be cut short.
-- That a flow log with no long silence is accepted, and which times a refusal names.
+- That a flow log with no long silence is accepted, that the run ends at its last row, and which
+  times a refusal names.
 - That a sensor inside a stage counts for all of the stay, and that each part of a spool gets its
   full time. Traced times are rounded inward, so the proofs mainly rule out times that are wrong.
 - The weights in an average, its rounding, and any percentage below 100.
