@@ -1,7 +1,9 @@
 # Notes
 
 ## Open questions about the spec
-None.
+- Material that was already in a stage when the flow log began is untraced there. If a sensor inside
+  reads beyond a limit before it has left, is it out? For now it's only `unknown`, since that reading
+  isn't in the spool's `min` or `max` either. The spool can't pass either way.
 
 ## Rules that must always hold
 1. Every gram that leaves the line belongs to exactly one spool, or to waste.
@@ -15,6 +17,10 @@ None.
 8. A readings file that's cut at any byte after its header line gives just the records that its
    whole rows give.
 9. No weight rests on a silence in the flow log that's longer than allowed.
+10. Every gram of a judged spool is exactly one of good, out and unknown.
+11. A gram is good only if it's known to have kept every limit on its path, and a spool passes only
+    if all of it is good.
+12. Limits never change a weight, a time, or any other figure in a record.
 
 ## Other rules
 - Branches never rejoin. A stage has one feed, and a line may split any number of times.
@@ -51,3 +57,11 @@ None.
   there their times can overlap.
 - Times are written in UTC to the millisecond, or in `--text` to the second. An average is rounded
   to seven digits, but never past the extremes. A percentage is 100 only if nothing is missing.
+- A limit of `null` is refused, and isn't the same as none. A lower limit may equal its upper one.
+- A stay and its limit are both rounded to the nearest millisecond, and a half rounds up.
+- A problem has to touch some of a spool's material. So a spool that only begins to enter a stage as
+  the last reading before a gap is taken there has it in its extremes, but is just `unknown`.
+- Findings don't rest on the traced times. They're exact to a third of a picogram at each branch, and
+  round outward. So a spool can have a finding of 1 g for less than a microsecond that its other
+  figures leave out. Below two branches, or below one for a stay, a problem that ends exactly at a
+  spool's edge can cost it 1 g.
