@@ -1,5 +1,5 @@
 // The layout of the production line: its stages, how they branch, and where the sensors are.
-import json { Json }
+import json { Json, RawJson }
 import time
 import ./problem { Problem }
 import ./units { Mass, mass_per_gram }
@@ -16,9 +16,22 @@ pub type Line {
     if stage.feed is some(feed) { feed < index }
   }
 
-pub data Stage { name: Text, feed: Size?, capacity: Mass }
+pub data Stage {
+  name: Text,
+  feed: Size?,
+  capacity: Mass,
+  min_stay: Duration? = none,
+  max_stay: Duration? = none,
+}
 
-pub data Sensor { name: Text, stage: Size, place: Place, max_gap: Duration }
+pub data Sensor {
+  name: Text,
+  stage: Size,
+  place: Place,
+  max_gap: Duration,
+  low: F64? = none,
+  high: F64? = none,
+}
 
 // Material meets a sensor at the inlet or the outlet for an instant, and one inside for its whole
 // stay.
@@ -30,8 +43,24 @@ data LineFile {
   max_flow_gap: Text = "31d",
 }
 
-data StageEntry { name: Name, from: Name?, capacity_kg: Kilograms }
-data SensorEntry { name: Name, stage: Name, at: Place, max_gap: Text }
+// Limits are decoded later, so that a mistake in one can name its stage or its sensor.
+data StageEntry {
+  name: Name,
+  from: Name?,
+  capacity_kg: Kilograms,
+  min_stay: RawJson?,
+  max_stay: RawJson?,
+}
+
+data SensorEntry {
+  name: Name,
+  stage: Name,
+  at: Place,
+  max_gap: Text,
+  low: RawJson?,
+  high: RawJson?,
+}
+
 LineFile is Json
 
 // Spaces around a CSV cell are dropped, so no cell could match a name that had them.
@@ -66,7 +95,14 @@ fn Line.add_stage(edit self, entry: StageEntry) {
       else fail Problem { message: "stage {name} is fed from {from}, which isn't listed before it" }
   }
 
-  @stages.push(Stage { name, feed, capacity: i128(entry.capacity_kg.units) * mass_per_gram })
+  min_stay = stay_limit(name, "min_stay", entry.min_stay)
+  max_stay = stay_limit(name, "max_stay", entry.max_stay)
+  if min_stay is some(shortest) and max_stay is some(longest) and shortest > longest {
+    fail Problem { message: "stage {name} has a min_stay above its max_stay" }
+  }
+
+  capacity = i128(entry.capacity_kg.units) * mass_per_gram
+  @stages.push(Stage { name, feed, capacity, min_stay, max_stay })
 }
 
 fn Line.add_sensor(edit self, entry: SensorEntry) {
@@ -81,7 +117,28 @@ fn Line.add_sensor(edit self, entry: SensorEntry) {
     message: "sensor {name} needs a max_gap above 0, such as \"90s\" or \"5m\"",
   }
 
-  @sensors.push(Sensor { name, stage, place: entry.at, max_gap })
+  low = reading_limit(name, "low", entry.low)
+  high = reading_limit(name, "high", entry.high)
+  if low is some(lowest) and high is some(highest) and lowest > highest {
+    fail Problem { message: "sensor {name} has a low above its high" }
+  }
+
+  @sensors.push(Sensor { name, stage, place: entry.at, max_gap, low, high })
+}
+
+fn stay_limit(stage: Str, key: Str, written: RawJson?) -> Duration? {
+  raw = try written
+  if json.try_decode<Text>(raw.text()) is some(text) and parse_gap(text) is some(stay) {
+    return stay
+  }
+
+  fail Problem { message: "stage {stage} needs a {key} above 0, such as \"90s\" or \"5m\"" }
+}
+
+fn reading_limit(sensor: Str, key: Str, written: RawJson?) -> F64? {
+  raw = try written
+  if raw.text().to_float() is some(limit) and limit.is_finite() { return limit }
+  fail Problem { message: "sensor {sensor} needs a number as its {key}" }
 }
 
 fn parse_gap(text: Str) -> Duration? {

@@ -58,3 +58,51 @@ test "a mistake in max_flow_gap is refused" {
   value = each(`"0s"`, `"-5m"`, `"5"`, `"soon"`, `""`, "5", "null")
   expect refusal(`"stages"`, "\"max_flow_gap\": {value}, \"stages\"").contains("max_flow_gap")
 }
+
+fn with_sensor_limits(limits: Str) -> Text { forked.replace(`"5m"`, "\"5m\", {limits}") }
+
+fn with_stage_limits(limits: Str) -> Text { forked.replace("0.5", "0.5, {limits}") }
+
+test "a sensor may have either limit, or both" {
+  (limits, low, high): (Str, F64?, F64?) = each(
+    (`"low": -5`, some(-5.0), none),
+    (`"high" :  1.301e2 `, none, some(130.1)),
+    (`"low": 0, "high": 0`, some(0.0), some(0.0)),
+  )
+  sensor = parse(with_sensor_limits(limits)).sensors[0]
+  expect (sensor.low, sensor.high) == (low, high)
+}
+
+test "a stage may have either limit, or both" {
+  (limits, min_stay, max_stay): (Str, Duration?, Duration?) = each(
+    (`"min_stay": "1us"`, some(1us), none),
+    (`"max_stay": "1h30m"`, none, some(90m)),
+    (`"min_stay": "60s", "max_stay": "1m"`, some(1m), some(1m)),
+  )
+  stage = parse(with_stage_limits(limits)).stages[1]
+  expect (stage.min_stay, stage.max_stay) == (min_stay, max_stay)
+}
+
+test "a bad limit is refused, and names its sensor" {
+  key = each("low", "high")
+  value = each(`"5"`, `"NaN"`, "null", "true", "[5]", "\{}", "1e999", "-1e999")
+  expect refusal(`"5m"`, "\"5m\", \"{key}\": {value}") == "sensor heat needs a number as its {key}"
+}
+
+test "a bad limit is refused, and names its stage" {
+  key = each("min_stay", "max_stay")
+  value = each(`"0s"`, `"-5m"`, `"5"`, `"soon"`, `""`, "5", "null", `["5m"]`)
+  expect refusal("0.5", "0.5, \"{key}\": {value}").starts_with("stage a needs a {key} above 0")
+}
+
+test "a lower limit above its upper one is refused" {
+  expect parse(with_sensor_limits(`"low": 130.1, "high": 130`)) fails Problem {
+    message: "sensor heat has a low above its high",
+    ..,
+  }
+
+  expect parse(with_stage_limits(`"min_stay": "61s", "max_stay": "1m"`)) fails Problem {
+    message: "stage a has a min_stay above its max_stay",
+    ..,
+  }
+}
