@@ -1,0 +1,27 @@
+// Parts of a stream of material, or of a spool, as lists of intervals.
+
+// The whole numbers from `low` up to, but not including, `high`.
+pub data Interval { low: i128, high: i128 } where low < high
+
+pub fn Interval.between(low: i128, high: i128) -> Interval? {
+  if low < high { Interval { low, high } } else { none }
+}
+
+// Puts the intervals in order, and joins those that touch or overlap.
+pub fn joined(intervals: [Interval]) -> List<Interval> {
+  var found = List<Interval>()
+  for next in intervals.sorted_by(each => each.low) {
+    if found.last() is some(last) and next.low <= last.high {
+      found[found.size - 1] = Interval { low: last.low, high: max(last.high, next.high) }
+    } else {
+      found.push(next)
+    }
+  }
+
+  found
+}
+
+// Returns how many numbers are in at least one of the intervals.
+pub fn count_covered(intervals: [Interval]) -> i128 {
+  joined(intervals).sum(each => each.high - each.low)
+}
