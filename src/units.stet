@@ -4,6 +4,9 @@ import time
 // A microsecond, counted from the start of 1970.
 pub type Tick = Int where -(1 << 59) <= it <= 1 << 59
 
+pub const first_tick = -(1 << 59)
+pub const last_tick = 1 << 59
+
 // Milligrams per hour.
 pub type Rate = Int where it >= 0
 

@@ -1,0 +1,76 @@
+// Finds the material that broke a sensor's limits, or isn't known to have kept them.
+import ./intervals { Interval, joined }
+import ./line { Place, Sensor }
+import ./meter { Meter }
+import ./quality { Fault, Mark }
+import ./series { Series }
+import ./units { Mass, Tick, first_tick, last_tick }
+
+// A time when a sensor had a problem. That of the last reading before a gap has no length.
+data Spell { from: Tick, to: Tick }
+
+// Marks the positions that leave a stage, for a sensor that's at `place` in it.
+pub fn marks(
+  sensor: Sensor,
+  series: Series,
+  place: Place,
+  flow: Meter,
+  capacity: Mass,
+) -> List<Mark> {
+  if sensor.low is none and sensor.high is none { return [] }
+
+  problems: [Fault; 3] = [:low, :high, :unknown]
+  problems.map(problem => {
+    var positions =
+      spells_of(problem, sensor, series).filter_map(spell => present(spell, place, flow, capacity))
+    if problem == :unknown and place != :outlet {
+      positions.push(Interval { low: 0, high: capacity })
+    }
+
+    Mark { name: sensor.name, problem, positions: joined(positions) }
+  })
+}
+
+fn spells_of(problem: Fault, sensor: Sensor, series: Series) -> List<Spell> {
+  var spells = List<Spell>()
+  for stretch in 0..series.readings.size + 1 {
+    next = spell_in(stretch, problem, sensor, series) else continue
+    if spells.last() is some(last) and last.to == next.from {
+      spells[spells.size - 1].to = next.to
+    } else {
+      spells.push(next)
+    }
+  }
+
+  spells
+}
+
+fn spell_in(stretch: Size, problem: Fault, sensor: Sensor, series: Series) -> Spell? {
+  from = series.reading_before(stretch)?.time else first_tick
+  to = series.reading_after(stretch)?.time else last_tick
+  is_gap = series.value_during(stretch) is none
+  if problem == :unknown {
+    return if is_gap { Spell { from, to } } else { none }
+  }
+
+  reading = try series.reading_before(stretch)
+  if breach(sensor, reading.value) != problem { return none }
+  Spell { from, to: if is_gap { from } else { to } }
+}
+
+fn breach(sensor: Sensor, value: F64) -> Fault? {
+  if sensor.low is some(low) and value < low { return :low }
+  if sensor.high is some(high) and value > high { :high } else { none }
+}
+
+// Returns the positions at which the material that was at `place` during a spell leaves the stage.
+// Those below `capacity` entered before the flow log began, and are only traced to the outlet.
+fn present(spell: Spell, place: Place, flow: Meter, capacity: Mass) -> Interval? {
+  low = flow.position_at(spell.from)
+  high = flow.position_at(spell.to)
+  match place {
+    :inlet => Interval.between(low + capacity, high + capacity)
+    :inside => Interval.between(max(low, capacity), high + capacity)
+    :outlet => Interval.between(low, high)
+  }
+}
