@@ -7,6 +7,10 @@ pub fn Interval.between(low: i128, high: i128) -> Interval? {
   if low < high { Interval { low, high } } else { none }
 }
 
+pub fn Interval.cut_to(self, low: i128, high: i128) -> Interval? {
+  Interval.between(max(@low, low), min(@high, high))
+}
+
 // Puts the intervals in order, and joins those that touch or overlap.
 pub fn joined(intervals: [Interval]) -> List<Interval> {
   var found = List<Interval>()
@@ -24,4 +28,14 @@ pub fn joined(intervals: [Interval]) -> List<Interval> {
 // Returns how many numbers are in at least one of the intervals.
 pub fn count_covered(intervals: [Interval]) -> i128 {
   joined(intervals).sum(each => each.high - each.low)
+}
+
+// Returns what's inside `wanted`, of intervals that have been joined.
+pub fn within(intervals: [Interval], wanted: Interval) -> List<Interval> {
+  first = intervals.partition_point(each => each.high <= wanted.low)
+  end = intervals.partition_point(each => each.low < wanted.high)
+  intervals[first..end].map(each => Interval {
+    low: max(each.low, wanted.low),
+    high: min(each.high, wanted.high),
+  })
 }

@@ -54,7 +54,7 @@ pub fn Meter.add(edit self, span: Span, rate: Rate) {
   @runs.push(Run { span, rate, low, high: low + i128(rate) * span.length() })
 }
 
-fn Meter.total(self) -> Mass {
+pub fn Meter.total(self) -> Mass {
   if @runs.last() is some(run) { run.high } else { 0 }
 }
 
