@@ -5,8 +5,11 @@ import time { Timestamp }
 import ./conditions { SensorRecord }
 import ./exposure { Exposure }
 import ./flows { Flows, is_balanced }
+import ./intervals { Interval }
 import ./ledger { Lot, Spool }
 import ./line { Line, Place }
+import ./marks { Marks }
+import ./quality { Quality }
 import ./readings { Readings }
 import ./stays { StageRecord }
 import ./trace { Crossing }
@@ -67,6 +70,7 @@ pub data SpoolRecord {
   is_whole: Bool,
   stages: List<StageRecord>,    // in the order that the material crossed them
   sensors: List<SensorRecord>,  // those in these stages
+  quality: Quality?,            // none if nothing on its path has a limit
 }
 
 pub data WasteRecord { outlet: Text, start: Timestamp, end: Timestamp, grams: Int }
@@ -100,9 +104,10 @@ pub fn each_record<E>(history: History, handle: fn(Record) fails E) {
     for lot in lots { all_lots.push((outlet, lot)) }
   }
 
+  marked = Marks(history.line, history.flows, history.readings)
   all_lots.sort_by_int(((_, lot)) => lot.span.from)
   for batch in all_lots.chunks(lots_per_batch) {
-    for made in parallel.map(batch, ((outlet, lot)) => lot_record(history, outlet, lot)) {
+    for made in parallel.map(batch, ((outlet, lot)) => lot_record(history, marked, outlet, lot)) {
       if made is some(record) { handle(record) }
     }
   }
@@ -111,12 +116,21 @@ pub fn each_record<E>(history: History, handle: fn(Record) fails E) {
 }
 
 // Waste of no weight, as during a stoppage, has no record.
-fn lot_record(history: History, outlet: Size, lot: Lot) -> Record? {
-  if lot.spool is some(spool) { return :spool(spool_record(history, outlet, spool, lot)) }
+fn lot_record(history: History, marked: Marks, outlet: Size, lot: Lot) -> Record? {
+  if lot.spool is some(spool) {
+    return :spool(spool_record(history, marked, outlet, spool, lot))
+  }
+
   if lot.grams > 0 { :waste(waste_record(history, outlet, lot)) } else { none }
 }
 
-fn spool_record(history: History, outlet: Size, spool: Spool, lot: Lot) -> SpoolRecord {
+fn spool_record(
+  history: History,
+  marked: Marks,
+  outlet: Size,
+  spool: Spool,
+  lot: Lot,
+) -> SpoolRecord {
   crossings = trace.trace(history.line, history.flows, outlet, lot.span).reversed()
   SpoolRecord {
     spool: spool.id,
@@ -129,7 +143,18 @@ fn spool_record(history: History, outlet: Size, spool: Spool, lot: Lot) -> Spool
       crossing => stays.describe(history.line.stages[crossing.stage].name, crossing)
     ),
     sensors: crossings.flat_map(crossing => sensor_records(history, crossing)),
+    quality: quality_of(history, marked, outlet, spool, lot),
   }
+}
+
+fn quality_of(history: History, marked: Marks, outlet: Size, spool: Spool, lot: Lot) -> Quality? {
+  start = history.flows.meters[outlet].position_at(lot.span.from)
+  end = history.flows.meters[outlet].position_at(lot.span.to)
+
+  // An interval can't be empty. A spool with no material has 0 g, so it gets no findings.
+  wound = Interval { low: start, high: max(end, start + 1) }
+  found = marked.leaving(history.line, history.flows, outlet, wound)
+  if found.is_empty() { none } else { quality.judge(found, start, Int(lot.grams), spool.is_whole) }
 }
 
 fn sensor_records(history: History, crossing: Crossing) -> List<SensorRecord> {

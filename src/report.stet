@@ -3,6 +3,7 @@ import printf
 import time { Timestamp }
 import unicode
 import ./conditions { Gap, SensorRecord }
+import ./quality { Quality }
 import ./records { Record, SpoolRecord }
 import ./stays { Period, Seconds, StageRecord }
 
@@ -30,6 +31,8 @@ fn spool_text(spool: SpoolRecord) -> Text {
       body.add(line("Gap: {sensor.sensor} is unknown {gap_text(gap)}"))
     }
   }
+
+  if spool.quality is some(judged) { body.add(quality_text(judged)) }
 
   title = "Spool {spool.spool} from {spool.outlet}: {grams(spool.grams)}, {between(spool.start, spool.end)}"
   indented = body.lines().map(row => "  {row}\n").join("")
@@ -67,6 +70,21 @@ fn sensor_row(sensor: SensorRecord) -> List<Text> {
     value(sensor.average),
     value(sensor.max),
   ]
+}
+
+fn quality_text(judged: Quality) -> Text {
+  var lines = line(
+    "Verdict: {judged.verdict}, {grams(judged.good_grams)} good + {grams(judged.out_grams)} out + {grams(judged.unknown_grams)} unknown"
+  )
+  for finding in judged.findings {
+    lines.add(
+      line(
+        "Finding: {finding.name} {finding.problem} from {grams(finding.from_gram)} to {grams(finding.to_gram)}"
+      )
+    )
+  }
+
+  lines
 }
 
 fn gap_text(gap: Gap) -> Text {
