@@ -14,15 +14,17 @@ pub fn Interval.cut_to(self, low: i128, high: i128) -> Interval? {
 // Puts the intervals in order, and joins those that touch or overlap.
 pub fn joined(intervals: [Interval]) -> List<Interval> {
   var found = List<Interval>()
-  for next in intervals.sorted_by(each => each.low) {
-    if found.last() is some(last) and next.low <= last.high {
-      found[found.size - 1] = Interval { low: last.low, high: max(last.high, next.high) }
-    } else {
-      found.push(next)
-    }
-  }
-
+  for next in intervals.sorted_by(each => each.low) { add(edit found, next) }
   found
+}
+
+// Adds an interval that starts no earlier than the last, and joins the two if they touch.
+pub fn add(edit intervals: List<Interval>, next: Interval) {
+  if intervals.last() is some(last) and next.low <= last.high {
+    intervals[intervals.size - 1] = Interval { low: last.low, high: max(last.high, next.high) }
+  } else {
+    intervals.push(next)
+  }
 }
 
 // Returns how many numbers are in at least one of the intervals.

@@ -825,3 +825,103 @@ test "a brief problem costs a whole gram, and findings that touch are joined" wi
   expect run_on(line_file, flow_log, winding_log, reading_log, "{inputs} --text")
     == CommandResult { stdout: report }
 }
+
+test "a stoppage only harms what's inside a stage" with scenarios {
+  line_file = `
+    {
+      "stages": [
+        {"name": "melter", "capacity_kg": 2.0, "max_stay": "1800s"},
+        {"name": "pipe", "capacity_kg": 1.0, "from": "melter"}
+      ],
+      "sensors": [
+        {"name": "temp", "stage": "pipe", "at": "inside", "max_gap": "3600s", "low": 280.0},
+        {"name": "pressure", "stage": "pipe", "at": "outlet", "max_gap": "3600s", "low": 100.0}
+      ]
+    }
+    `
+  flow_log = """
+    time,outlet,kg_per_hour
+    2027-01-08T06:00:00Z,pipe,6.0
+    2027-01-08T07:00:00Z,pipe,0.0
+    2027-01-08T07:30:00Z,pipe,6.0
+    2027-01-08T09:00:00Z,pipe,6.0
+
+    """
+  winding_log = """
+    spool,outlet,start,end
+    S1,pipe,2027-01-08T06:40:00Z,2027-01-08T08:10:00Z
+
+    """
+  reading_log = """
+    time,sensor,value
+    2027-01-08T06:00:00Z,temp,285.0
+    2027-01-08T07:00:00Z,temp,285.0
+    2027-01-08T07:10:00Z,temp,260.0
+    2027-01-08T07:20:00Z,temp,285.0
+    2027-01-08T08:20:00Z,temp,285.0
+    2027-01-08T06:00:00Z,pressure,120.0
+    2027-01-08T07:00:00Z,pressure,0.0
+    2027-01-08T07:30:00Z,pressure,120.0
+    2027-01-08T08:30:00Z,pressure,120.0
+
+    """
+  report = """
+    Waste from pipe: 4,000 g, 2027-01-08T06:00:00Z to 2027-01-08T06:40:00Z
+
+    Spool S1 from pipe: 6,000 g, 2027-01-08T06:40:00Z to 2027-01-08T08:10:00Z
+      stage    traced  first in              last out              min stay  average      max
+      melter  100.00%  2027-01-08T06:10:00Z  2027-01-08T08:00:00Z   0:20:00  0:30:00  0:50:00
+      pipe    100.00%  2027-01-08T06:30:00Z  2027-01-08T08:10:00Z   0:10:00  0:15:00  0:40:00
+      sensor      known  min   average  max
+      temp      100.00%  260  282.2222  285
+      pressure  100.00%  120       120  120
+      Verdict: fail, 3,000 g good + 3,000 g out + 0 g unknown
+      Finding: temp low from 2,000 g to 3,000 g
+      Finding: melter long_stay from 3,000 g to 5,000 g
+
+    Waste from pipe: 5,000 g, 2027-01-08T08:10:00Z to 2027-01-08T09:00:00Z
+    Total from pipe: 15,000 g = 6,000 g on spools + 9,000 g of waste
+
+    """
+  expect run_on(line_file, flow_log, winding_log, reading_log, "{inputs} --text")
+    == CommandResult { stdout: report }
+}
+
+test "a stay that's too short is found, and so is one that's untraced" with scenarios {
+  line_file = `
+    {
+      "stages": [
+        {"name": "dryer", "capacity_kg": 6.0, "min_stay": "2700s", "max_stay": "3600s"}
+      ],
+      "sensors": []
+    }
+    `
+  flow_log = """
+    time,outlet,kg_per_hour
+    2027-01-08T06:00:00Z,dryer,6.0
+    2027-01-08T08:00:00Z,dryer,12.0
+    2027-01-08T09:00:00Z,dryer,12.0
+
+    """
+  winding_log = """
+    spool,outlet,start,end
+    S1,dryer,2027-01-08T06:30:00Z,2027-01-08T07:30:00Z
+    S2,dryer,2027-01-08T07:30:00Z,2027-01-08T08:00:00Z
+    S3,dryer,2027-01-08T08:00:00Z,2027-01-08T08:45:00Z
+
+    """
+  reading_log = """
+    time,sensor,value
+
+    """
+  written: [Str; 6] = [
+    `{"type":"waste","outlet":"dryer","start":"2027-01-08T06:00:00Z","end":"2027-01-08T06:30:00Z","grams":3000}`,
+    `{"type":"spool","spool":"S1","outlet":"dryer","start":"2027-01-08T06:30:00Z","end":"2027-01-08T07:30:00Z","grams":6000,"is_whole":true,"stages":[{"stage":"dryer","traced_percent":50.00,"entered":{"first":"2027-01-08T06:00:00Z","last":"2027-01-08T06:30:00Z"},"left":{"first":"2027-01-08T06:30:00Z","last":"2027-01-08T07:30:00Z"},"stay_seconds":{"min":3600.000,"average":3600.000,"max":3600.000}}],"sensors":[],"quality":{"verdict":"unknown","good_grams":3000,"out_grams":0,"unknown_grams":3000,"findings":[{"name":"dryer","problem":"unknown_stay","from_gram":0,"to_gram":3000}]}}`,
+    `{"type":"spool","spool":"S2","outlet":"dryer","start":"2027-01-08T07:30:00Z","end":"2027-01-08T08:00:00Z","grams":3000,"is_whole":true,"stages":[{"stage":"dryer","traced_percent":100.00,"entered":{"first":"2027-01-08T06:30:00Z","last":"2027-01-08T07:00:00Z"},"left":{"first":"2027-01-08T07:30:00Z","last":"2027-01-08T08:00:00Z"},"stay_seconds":{"min":3600.000,"average":3600.000,"max":3600.000}}],"sensors":[],"quality":{"verdict":"pass","good_grams":3000,"out_grams":0,"unknown_grams":0,"findings":[]}}`,
+    `{"type":"spool","spool":"S3","outlet":"dryer","start":"2027-01-08T08:00:00Z","end":"2027-01-08T08:45:00Z","grams":9000,"is_whole":true,"stages":[{"stage":"dryer","traced_percent":100.00,"entered":{"first":"2027-01-08T07:00:00Z","last":"2027-01-08T08:15:00Z"},"left":{"first":"2027-01-08T08:00:00Z","last":"2027-01-08T08:45:00Z"},"stay_seconds":{"min":1800.000,"average":2400.000,"max":3600.000}}],"sensors":[],"quality":{"verdict":"fail","good_grams":3000,"out_grams":6000,"unknown_grams":0,"findings":[{"name":"dryer","problem":"short_stay","from_gram":3000,"to_gram":9000}]}}`,
+    `{"type":"waste","outlet":"dryer","start":"2027-01-08T08:45:00Z","end":"2027-01-08T09:00:00Z","grams":3000}`,
+    `{"type":"total","outlet":"dryer","start":"2027-01-08T06:00:00Z","end":"2027-01-08T09:00:00Z","grams":24000,"spool_grams":18000,"waste_grams":6000}`,
+  ]
+  expect run_on(line_file, flow_log, winding_log, reading_log, inputs)
+    == CommandResult { stdout: written.join("\n") + "\n" }
+}

@@ -10,6 +10,7 @@ import ./meter { Meter }
 import ./quality { Mark }
 import ./readings { Readings }
 import ./sensor_limits
+import ./stay_limits
 import ./units { Mass }
 
 // For each stage, the problems that arise there, at the positions where they leave it.
@@ -25,7 +26,7 @@ pub fn Marks.new(line: Line, flows: Flows, readings: Readings) -> Marks {
 }
 
 fn arising_in(line: Line, flow: Meter, readings: Readings, stage: Size) -> List<Mark> {
-  var found = List<Mark>()
+  var found = stay_limits.marks(line.stages[stage], flow)
   for index, sensor in line.sensors {
     place = place_in(line, stage, sensor) else continue
     series = readings.by_sensor[index]

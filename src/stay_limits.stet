@@ -1,0 +1,73 @@
+// Finds the material that broke a stage's limits on its stay, or isn't known to have kept them.
+import ./intervals { Interval, joined }
+import ./line { Stage }
+import ./meter { Meter, Run }
+import ./quality { Mark }
+import ./units { Mass, nearest_ms }
+
+// The stays that break a limit: those below `ticks`, or if `is_upper`, those from there on.
+data Bound { ticks: i128, is_upper: Bool }
+
+// Marks the positions that leave the stage. Stays are compared to the nearest millisecond.
+pub fn marks(stage: Stage, flow: Meter) -> List<Mark> {
+  if stage.min_stay is none and stage.max_stay is none { return [] }
+
+  name = stage.name
+  var found: List<Mark> = [
+    Mark { name, problem: :unknown_stay, positions: [Interval { low: 0, high: stage.capacity }] },
+  ]
+  if stage.min_stay is some(limit) {
+    bound = Bound { ticks: i128(nearest_ms(limit.micros())) * 1000 - 500, is_upper: false }
+    found.push(Mark { name, problem: :short_stay, positions: beyond(bound, flow, stage.capacity) })
+  }
+
+  if stage.max_stay is some(limit) {
+    bound = Bound { ticks: i128(nearest_ms(limit.micros())) * 1000 + 500, is_upper: true }
+    found.push(Mark { name, problem: :long_stay, positions: beyond(bound, flow, stage.capacity) })
+  }
+
+  found
+}
+
+fn beyond(bound: Bound, flow: Meter, capacity: Mass) -> List<Interval> {
+  var found = List<Interval>(), low = capacity
+  while low < flow.total() {
+    exit = flow.run_carrying(low)
+    entry = flow.run_carrying(low - capacity)
+    steady = Interval { low, high: min(exit.high, entry.high + capacity) }
+    if part_beyond(bound, steady, entry, exit, capacity) is some(broken) {
+      intervals.add(edit found, broken)
+    }
+
+    low = steady.high
+  }
+
+  joined(found)
+}
+
+// All of `steady` enters in one run and leaves in one, so its stay changes evenly, and crosses the
+// bound at most once. It may change by just a tick in many grams, so no time here is rounded.
+fn part_beyond(bound: Bound, steady: Interval, entry: Run, exit: Run, capacity: Mass) -> Interval? {
+  // How much longer than the bound the stay is, times the entry's rate. It's `excess` as the exit's
+  // run starts, and grows by `growth` in each tick of that run.
+  excess = (exit.span.from - entry.span.from - bound.ticks) * entry.rate
+    - (exit.low - capacity - entry.low)
+  growth = entry.rate - exit.rate
+  if growth == 0 {
+    return if (excess >= 0) == bound.is_upper { steady } else { none }
+  }
+
+  to_go = if growth > 0 { -excess } else { excess }
+  if (growth > 0) == bound.is_upper {
+    steady.cut_to(position_after(exit, to_go, growth.abs(), :floor), steady.high)
+  } else {
+    steady.cut_to(steady.low, position_after(exit, to_go, growth.abs(), :ceiling))
+  }
+}
+
+// Returns the position that passes `to_go / per_tick` ticks into a run, or else its nearer end.
+fn position_after(run: Run, to_go: i128, per_tick: Int, rounding: Round) -> Mass {
+  if to_go <= 0 { return run.low }
+  if to_go >= i128(per_tick) * run.span.length() { return run.high }
+  run.low + (to_go.mul_div(run.rate, per_tick, rounding) else panic("that's within the run"))
+}
