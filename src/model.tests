@@ -16,14 +16,23 @@ const layouts: [[Int?; 5]; 3] = [
 pub data Plant {
   feeds: [Int?; 5],
   outlets: List<Int>,
-  logged_from: List<Int>,    // by stage: the first second in which all of its flow is logged
-  capacities: List<Int>,     // by stage
-  rates: List<List<Int>>,    // by stage and second
-  spools: List<List<Int?>>,  // by stage and second: when the spool that's being wound started
-  sensors: List<Sensor>,     // one at each place in each stage, in no order
+  logged_from: List<Int>,     // by stage: the first second in which all of its flow is logged
+  capacities: List<Int>,      // by stage
+  rates: List<List<Int>>,     // by stage and second
+  spools: List<List<Int?>>,   // by stage and second: when the spool that's being wound started
+  sensors: List<Sensor>,      // one at each place in each stage, in no order
+  stay_limits: List<Limits>,  // by stage, in milliseconds
 }
 
-pub data Sensor { stage: Int, place: Text, max_gap: Int, readings: List<Int?> }
+pub data Sensor {
+  stage: Int,
+  place: Text,
+  max_gap: Int,
+  readings: List<Int?>,
+  limits: Limits = Limits {},
+}
+
+pub data Limits { low: Int? = none, high: Int? = none }
 
 pub fn random_plant(seed: u32) -> Plant {
   var rng = random.new(seed)
@@ -61,7 +70,21 @@ pub fn random_plant(seed: u32) -> Plant {
   }
 
   rng.shuffle(edit sensors)
-  Plant { feeds, outlets, logged_from, capacities, rates, spools, sensors }
+
+  // Where limits are rare, some spools pass and some aren't judged.
+  rarity = 1 + rng.below(12)
+  for edit sensor in sensors {
+    if rng.below(rarity) == 0 { sensor.limits.low = rng.below(30) - 20 }
+    if rng.below(rarity) == 0 { sensor.limits.high = rng.below(30) + 50 }
+  }
+
+  var stay_limits = List.filled(feeds.size, Limits {})
+  for edit limits in stay_limits {
+    if rng.below(rarity) == 0 { limits.low = 250 * (1 + rng.below(6)) }
+    if rng.below(rarity) == 0 { limits.high = 250 * (6 + rng.below(12)) }
+  }
+
+  Plant { feeds, outlets, logged_from, capacities, rates, spools, sensors, stay_limits }
 }
 
 fn random_sensor(edit rng: random.Rng, stage: Int, place: Str) -> Sensor {
@@ -176,4 +199,41 @@ pub fn Plant.lots(self) -> List<Lot> {
   }
 
   lots
+}
+
+// Returns a speck's problems at a sensor on its path.
+pub fn Sensor.problems(self, speck: Speck) -> List<Text> {
+  if @limits == Limits {} { return [] }
+  visit = speck.visits.first_where(each => each.stage == @stage) else return ["unknown"]
+  from = if @place == "outlet" { visit.left } else { visit.entered else return ["unknown"] }
+  to = if @place == "inside" { visit.left } else { from }
+
+  var found = List<Text>()
+  for second in Int(from)..=Int(to) {
+    if @value(second) is none { found.push("unknown") }
+    taken_inside = if from < F64(second) { @readings[second] } else { none }
+    value = @value(second) else taken_inside else continue
+    if @limits.low is some(low) and value < low { found.push("low") }
+    if @limits.high is some(high) and value > high { found.push("high") }
+  }
+
+  found
+}
+
+// Returns a speck's problem in a stage on its path.
+pub fn Plant.stay_problem(self, stage: Int, speck: Speck) -> Text? {
+  limits = @stay_limits[stage]
+  if limits == Limits {} { return none }
+  visit = speck.visits.first_where(each => each.stage == stage) else return "unknown_stay"
+  entered = visit.entered else return "unknown_stay"
+  stay = Int(((visit.left - entered) * 1000.0).round())
+  if limits.low is some(low) and stay < low { return "short_stay" }
+  if limits.high is some(high) and stay > high { "long_stay" } else { none }
+}
+
+// Returns which gram of a lot this speck is in, counting from 0.
+pub fn Plant.gram_of(self, lot: Lot, speck: Speck) -> Int {
+  left = speck.visits[speck.visits.size - 1].left
+  rates = @rates[lot.outlet]
+  rates[lot.from..Int(left)].sum() + Int(F64(rates[Int(left)]) * (left - left.floor()))
 }

@@ -1,21 +1,29 @@
 // Compares every figure in the records with the model's.
-import ./model { Plant, Sensor, Speck, Visit, duration }
+import ./model { Limits, Plant, Sensor, Speck, Visit, duration }
 import ./samples { clock }
 
 const names: [Str; 5] = ["a", "b", "c", "d", "e"]
 
 fn name_of(sensor: Sensor) -> Text { "{names[sensor.stage]} {sensor.place}" }
 
+fn member(key: Str, value: Text?) -> Text { value.map(given => ", \"{key}\": {given}") else "" }
+
 fn line_json(plant: Plant) -> Text {
   var stages = List<Text>(), sensors = List<Text>()
   for stage, name in names {
     from = plant.feeds[stage].map(feed => ", \"from\": \"{names[feed]}\"") else ""
-    stages.push("\{\"name\": \"{name}\", \"capacity_kg\": 0.00{plant.capacities[stage]}{from}}")
+    limits = member("min_stay", plant.stay_limits[stage].low.map(ms => "\"{ms}ms\""))
+      + member("max_stay", plant.stay_limits[stage].high.map(ms => "\"{ms}ms\""))
+    stages.push(
+      "\{\"name\": \"{name}\", \"capacity_kg\": 0.00{plant.capacities[stage]}{from}{limits}}"
+    )
   }
 
   for sensor in plant.sensors {
+    limits = member("low", sensor.limits.low.map(value => "{value}"))
+      + member("high", sensor.limits.high.map(value => "{value}"))
     sensors.push(
-      "\{\"name\": \"{name_of(sensor)}\", \"stage\": \"{names[sensor.stage]}\", \"at\": \"{sensor.place}\", \"max_gap\": \"{sensor.max_gap}s\"}"
+      "\{\"name\": \"{name_of(sensor)}\", \"stage\": \"{names[sensor.stage]}\", \"at\": \"{sensor.place}\", \"max_gap\": \"{sensor.max_gap}s\"{limits}}"
     )
   }
 
@@ -172,6 +180,58 @@ fn check_spool(record: SpoolRecord, plant: Plant, lot: model.Lot, started: Int, 
   sensors = path.flat_map(stage => plant.sensors.filter(sensor => sensor.stage == stage))
   expect record.sensors.size == sensors.size
   for at, sensor in sensors { check_sensor(record.sensors[at], sensor, own) }
+
+  is_judged = sensors.any(sensor => sensor.limits != Limits {})
+    or path.any(stage => plant.stay_limits[stage] != Limits {})
+  expect (record.quality is not none) == is_judged
+  if record.quality is some(judged) {
+    check_quality(judged, record, flaws_of(plant, lot, sensors, own))
+  }
+}
+
+// Returns each gram of a spool that has a problem, with the name and the problem.
+fn flaws_of(
+  plant: Plant,
+  lot: model.Lot,
+  sensors: [Sensor],
+  own: [Speck],
+) -> Set<(Int, Text, Text)> {
+  var flaws = Set<(Int, Text, Text)>()
+  path = plant.path_to(lot.outlet)
+  for speck in own {
+    gram = plant.gram_of(lot, speck)
+    for sensor in sensors {
+      for problem in sensor.problems(speck) { flaws.add((gram, name_of(sensor), problem)) }
+    }
+
+    for stage in path {
+      if plant.stay_problem(stage, speck) is some(problem) {
+        flaws.add((gram, Text(names[stage]), problem))
+      }
+    }
+  }
+
+  flaws
+}
+
+fn check_quality(judged: Quality, record: SpoolRecord, flaws: Set<(Int, Text, Text)>) {
+  var findings = List<(Int, Text, Text, Int)>(), out = Set<Int>(), flawed = Set<Int>()
+  for (gram, name, problem) in flaws {
+    flawed.add(gram)
+    if not problem.starts_with("unknown") { out.add(gram) }
+    if flaws.has((gram - 1, name, problem)) { continue }
+
+    var end = gram
+    while flaws.has((end, name, problem)) { end += 1 }
+    findings.push((gram, name, problem, end))
+  }
+
+  expect findings.sorted()
+    == judged.findings.map(each => (each.from_gram, each.name, "{each.problem}", each.to_gram))
+  expect (judged.good_grams, judged.out_grams, judged.unknown_grams)
+    == (record.grams - flawed.size, out.size, flawed.size - out.size)
+  expect (judged.verdict == :fail) == not out.is_empty()
+  expect (judged.verdict == :pass) == (flawed.is_empty() and record.is_whole and record.grams > 0)
 }
 
 test "the records agree with material that flows forward" (seed: u32) {
@@ -210,6 +270,19 @@ test "the records agree with material that flows forward" (seed: u32) {
   }
 
   expect written.is_empty()
+}
+
+test "limits change nothing in the records but a spool's quality" (seed: u32) {
+  var plant = model.random_plant(seed), judged = List<Record>(), unjudged = List<Record>()
+  each_record(history_of(plant), record => judged.push(record))
+  for edit record in judged {
+    if edit record is :spool(spool) { spool.quality = none }
+  }
+
+  for edit sensor in plant.sensors { sensor.limits = Limits {} }
+  for edit limits in plant.stay_limits { limits = Limits {} }
+  each_record(history_of(plant), record => unjudged.push(record))
+  expect judged == unjudged
 }
 
 // The model's rates and times are all alike. These are as far apart as the files allow, so that a
@@ -256,6 +329,8 @@ fn check_sound(steps: [OddStep]) {
   }
 
   line_file = samples.with_max_flow_gap(samples.forked_json, "{OddPause.century.length}")
+    .replace(`"max_gap"`, `"low": -50, "high": 50, "max_gap"`)
+    .replace(`"capacity_kg"`, `"min_stay": "1ms", "max_stay": "1h", "capacity_kg"`)
   each_record(read_history(line_file, flow_log, winding_log, reading_log), record => {
     :spool(spool) = record else return
     for stage in spool.stages {
@@ -269,5 +344,10 @@ fn check_sound(steps: [OddStep]) {
         expect sensor.min is some(low) and sensor.max is some(high) and low <= average <= high
       }
     }
+
+    judged = spool.quality else panic("everything has a limit")
+    parts = [judged.good_grams, judged.out_grams, judged.unknown_grams]
+    expect parts.sum() == spool.grams and parts.all(grams => grams >= 0)
+    expect judged.findings.all(each => 0 <= each.from_gram < each.to_gram <= spool.grams)
   })
 }
