@@ -1,7 +1,8 @@
 #!/usr/bin/env python3
 # Runs a week of a line with 48 winders through the built program: 2,688 spools, 480,000 flow rows
-# and a million readings. It checks the weights against its own sums.
-import json, os, random, subprocess, time
+# and a million readings. It checks the weights against its own sums, and then that limits on
+# everything change no other figure, and at most double the CPU time.
+import json, os, random, resource, subprocess, time
 
 WEEK = 7 * 24 * 3600
 random.seed(1)
@@ -23,8 +24,6 @@ sensors = [
     {"name": stage["name"], "stage": stage["name"], "at": "inside", "max_gap": "1m"}
     for stage in stages
 ]
-with open("line.json", "w") as file:
-    json.dump({"stages": stages, "sensors": sensors}, file)
 
 weights, total = {}, 0
 with open("flows.csv", "w") as flows, open("windings.csv", "w") as windings:
@@ -45,9 +44,19 @@ with open("readings.csv", "w") as file:
         now = clock(second)
         file.writelines(f"{now},{each['name']},{280 + random.random():.2f}\n" for each in sensors)
 
-options = "--line line.json --flows flows.csv --windings windings.csv --readings readings.csv"
-output = subprocess.check_output([os.environ["PROGRAM"], *options.split()])
-records = [json.loads(line) for line in output.splitlines()]
+
+# Returns the CPU time and the records.
+def run():
+    with open("line.json", "w") as file:
+        json.dump({"stages": stages, "sensors": sensors}, file)
+    options = "--line line.json --flows flows.csv --windings windings.csv --readings readings.csv"
+    before = resource.getrusage(resource.RUSAGE_CHILDREN).ru_utime
+    output = subprocess.check_output([os.environ["PROGRAM"], *options.split()])
+    seconds = resource.getrusage(resource.RUSAGE_CHILDREN).ru_utime - before
+    return seconds, [json.loads(line) for line in output.splitlines()]
+
+
+plain_time, records = run()
 lots = [record for record in records if record["type"] != "total"]
 spools = [lot for lot in lots if lot["type"] == "spool"]
 assert [lot["start"] for lot in lots] == sorted(lot["start"] for lot in lots)
@@ -58,3 +67,16 @@ assert sum(lot["grams"] for lot in lots) == total
 for spool in spools[2 * len(winders) :]:
     assert [sensor["coverage"] for sensor in spool["sensors"]] == ["complete"] * 3, spool
     assert all(280.4 < sensor["average"] < 280.6 for sensor in spool["sensors"]), spool
+
+for stage in stages:
+    stage.update(min_stay="370s", max_stay="440s" if stage["name"] in winders else "5h")
+for sensor in sensors:
+    sensor.update(low=280.01, high=280.99)
+judged_time, judged = run()
+for spool in (record for record in judged if record["type"] == "spool"):
+    quality = spool.pop("quality")
+    assert quality["good_grams"] + quality["out_grams"] + quality["unknown_grams"] == spool["grams"]
+    is_low = any(sensor["min"] is not None and sensor["min"] < 280.01 for sensor in spool["sensors"])
+    assert is_low == any(finding["problem"] == "low" for finding in quality["findings"]), spool
+assert judged == records
+assert judged_time < 2 * plain_time, f"limits took {judged_time:.1f} s, and none {plain_time:.1f} s"
