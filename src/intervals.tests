@@ -15,7 +15,7 @@ test "a number counts once, however many intervals have it" (ends: List<(u8, u8)
     if ends.any(((low, high)) => low <= number < high) { count += 1 }
   }
 
-  expect count_covered(intervals_of(ends)) == count
+  expect count_covered(intervals_of(ends), 256) == count
 }
 
 test "only the part that's wanted is kept" {

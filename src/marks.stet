@@ -4,7 +4,7 @@
 // a gram good that had a sliver of a problem.
 import parallel
 import ./flows { Flows }
-import ./intervals { Interval, within }
+import ./intervals { Interval, are_joined, within }
 import ./line { Line, Place, Sensor }
 import ./meter { Meter }
 import ./quality { Mark }
@@ -15,6 +15,9 @@ import ./units { Mass }
 
 // For each stage, the problems that arise there, at the positions where they leave it.
 pub type Marks { by_stage: List<List<Mark>> }
+  claim every marks in @by_stage {
+    every mark in marks { are_joined(mark.positions) }
+  }
 
 pub fn Marks.new(line: Line, flows: Flows, readings: Readings) -> Marks {
   Marks {
@@ -26,6 +29,8 @@ pub fn Marks.new(line: Line, flows: Flows, readings: Readings) -> Marks {
 }
 
 fn arising_in(line: Line, flow: Meter, readings: Readings, stage: Size) -> List<Mark> {
+  claim every mark in result { are_joined(mark.positions) }
+
   var found = stay_limits.marks(line.stages[stage], flow)
   for index, sensor in line.sensors {
     place = place_in(line, stage, sensor) else continue
@@ -38,11 +43,9 @@ fn arising_in(line: Line, flow: Meter, readings: Readings, stage: Size) -> List<
 
 // A feed's outlet is judged as the inlet of each branch, whose flow may be known before the feed's.
 fn place_in(line: Line, stage: Size, sensor: Sensor) -> Place? {
-  if sensor.place == :outlet and not line.branches(sensor.stage).is_empty() {
-    return if line.stages[stage].feed == sensor.stage { :inlet } else { none }
-  }
-
-  if sensor.stage == stage { sensor.place } else { none }
+  if sensor.place == :outlet and line.stages[stage].feed == sensor.stage { return :inlet }
+  if sensor.stage != stage { return none }
+  if sensor.place == :outlet and not line.branches(stage).is_empty() { none } else { sensor.place }
 }
 
 // Returns the problems of the material that leaves a stage at these positions, wherever they arose.

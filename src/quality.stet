@@ -1,6 +1,6 @@
 // Turns the problems in a spool's material into its findings and its verdict.
 import json { Json }
-import ./intervals { Interval, count_covered, joined }
+import ./intervals { Interval, count_covered, covers, joined }
 import ./units { Mass, mass_per_gram }
 
 pub table Fault | is_out: Bool {
@@ -31,11 +31,42 @@ pub data Finding { name: Text, problem: Fault, from_gram: Int, to_gram: Int }
 
 // Judges a spool that starts at position `start`. The marks have only its own positions.
 pub fn judge(marks: [Mark], start: Mass, grams: Int, is_whole: Bool) -> Quality {
+  require grams >= 0
+
+  // Each marked bit is in a finding of its name and problem, and each finding is on the spool.
+  claim every mark in marks {
+    every position: Mass {
+      if grams > 0 and position >= start and covers(mark.positions, position) {
+        is_found(result.findings, mark.name, mark.problem, gram_at(position, start, grams))
+      }
+    }
+  }
+
+  claim every finding in result.findings { 0 <= finding.from_gram < finding.to_gram <= grams }
+
+  // Each gram counts as exactly one of good, out and unknown.
+  spec each_gram = range_list(0, grams)
+  claim result.good_grams == each_gram.count(gram => not is_flawed(result.findings, gram))
+  claim result.out_grams == each_gram.count(gram => is_out(result.findings, gram))
+  claim result.unknown_grams == each_gram.count(
+    gram => is_flawed(result.findings, gram) and not is_out(result.findings, gram)
+  )
+  claim result.good_grams + result.out_grams + result.unknown_grams == grams
+
+  claim (result.verdict == :fail) == (result.out_grams > 0)
+  claim (result.verdict == :pass) == (is_whole and grams > 0 and result.good_grams == grams)
+
   var findings = marks.flat_map(mark => findings_of(mark, start, grams))
   findings.sort_by(each => (each.from_gram, each.name[..], each.problem.name))
 
-  out_grams = grams_in(findings.filter(each => each.problem.is_out))
-  good_grams = grams - grams_in(findings)
+  out = findings.filter(each => each.problem.is_out)
+  prove every gram: Int { is_flawed(out, gram) == is_out(findings, gram) }
+  prove every gram: Int {
+    if is_out(findings, gram) { is_flawed(findings, gram) }
+  }
+
+  out_grams = grams_in(out, grams)
+  good_grams = grams - grams_in(findings, grams)
   unknown_grams = grams - good_grams - out_grams
   verdict: Verdict = if out_grams > 0 {
     :fail
@@ -49,9 +80,19 @@ pub fn judge(marks: [Mark], start: Mass, grams: Int, is_whole: Bool) -> Quality 
 }
 
 fn findings_of(mark: Mark, start: Mass, grams: Int) -> List<Finding> {
+  require grams >= 0
+  claim every finding in result { 0 <= finding.from_gram < finding.to_gram <= grams }
+  claim every position: Mass {
+    if grams > 0 and position >= start and covers(mark.positions, position) {
+      is_found(result, mark.name, mark.problem, gram_at(position, start, grams))
+    }
+  }
+
   if grams == 0 { return [] }
 
-  joined(mark.positions.map(positions => to_grams(positions, start, grams))).map(length => Finding {
+  lengths = mark.positions.map(positions => to_grams(positions, start, grams))
+  proof intervals.keeps_bounds(lengths, joined(lengths), 0, grams)
+  joined(lengths).map(length => Finding {
     name: mark.name,
     problem: mark.problem,
     from_gram: Int(length.low),
@@ -61,12 +102,46 @@ fn findings_of(mark: Mark, start: Mass, grams: Int) -> List<Finding> {
 
 // A spool may have a part of a gram more than its record says, which counts as its last gram.
 fn to_grams(positions: Interval, start: Mass, grams: Int) -> Interval {
+  require positions.low >= start and grams > 0
+  claim 0 <= result.low and result.high <= grams
+  claim every position: Mass {
+    if positions.has(position) { result.has(gram_at(position, start, grams)) }
+  }
+
   Interval {
     low: min((positions.low - start) / mass_per_gram, grams - 1),
     high: min((positions.high - 1 - start) / mass_per_gram + 1, grams),
   }
 }
 
-fn grams_in(findings: [Finding]) -> Int {
-  Int(count_covered(findings.map(each => Interval { low: each.from_gram, high: each.to_gram })))
+fn grams_in(findings: [Finding], grams: Int) -> Int {
+  proved require grams >= 0
+    and every each in findings { 0 <= each.from_gram < each.to_gram <= grams }
+  claim result == range_list(0, grams).count(gram => is_flawed(findings, gram))
+
+  lengths = findings.map(each => Interval { low: each.from_gram, high: each.to_gram })
+  prove every gram: Int { covers(lengths, gram) == is_flawed(findings, gram) }
+  Int(count_covered(lengths, grams))
+}
+
+pub spec fn gram_at(position: Int, start: Int, grams: Int) -> Int {
+  min((position - start) / mass_per_gram, grams - 1)
+}
+
+spec fn Finding.has(self, gram: Int) -> Bool { @from_gram <= gram < @to_gram }
+
+pub spec fn is_found(findings: [Finding], name: Text, problem: Fault, gram: Int) -> Bool {
+  any finding in findings {
+    finding.name == name and finding.problem == problem and finding.has(gram)
+  }
+}
+
+spec fn is_flawed(findings: [Finding], gram: Int) -> Bool {
+  any finding in findings { finding.has(gram) }
+}
+
+spec fn is_out(findings: [Finding], gram: Int) -> Bool {
+  any finding in findings {
+    finding.has(gram) and finding.problem is :low | :high | :short_stay | :long_stay
+  }
 }

@@ -1,5 +1,5 @@
 // Finds the material that broke a sensor's limits, or isn't known to have kept them.
-import ./intervals { Interval, joined }
+import ./intervals { Interval, are_joined, joined }
 import ./line { Place, Sensor }
 import ./meter { Meter }
 import ./quality { Fault, Mark }
@@ -17,6 +17,8 @@ pub fn marks(
   flow: Meter,
   capacity: Mass,
 ) -> List<Mark> {
+  claim every mark in result { are_joined(mark.positions) }
+
   if sensor.low is none and sensor.high is none { return [] }
 
   problems: [Fault; 3] = [:low, :high, :unknown]

@@ -1,5 +1,5 @@
 // Finds the material that broke a stage's limits on its stay, or isn't known to have kept them.
-import ./intervals { Interval, joined }
+import ./intervals { Interval, are_joined }
 import ./line { Stage }
 import ./meter { Meter, Run }
 import ./quality { Mark }
@@ -10,6 +10,8 @@ data Bound { ticks: i128, is_upper: Bool }
 
 // Marks the positions that leave the stage. Stays are compared to the nearest millisecond.
 pub fn marks(stage: Stage, flow: Meter) -> List<Mark> {
+  claim every mark in result { are_joined(mark.positions) }
+
   if stage.min_stay is none and stage.max_stay is none { return [] }
 
   name = stage.name
@@ -30,8 +32,12 @@ pub fn marks(stage: Stage, flow: Meter) -> List<Mark> {
 }
 
 fn beyond(bound: Bound, flow: Meter, capacity: Mass) -> List<Interval> {
+  claim are_joined(result)
+
   var found = List<Interval>(), low = capacity
   while low < flow.total() {
+    invariant are_joined(found) and every done in found { done.low <= low }
+
     exit = flow.run_carrying(low)
     entry = flow.run_carrying(low - capacity)
     steady = Interval { low, high: min(exit.high, entry.high + capacity) }
@@ -42,7 +48,7 @@ fn beyond(bound: Bound, flow: Meter, capacity: Mass) -> List<Interval> {
     low = steady.high
   }
 
-  joined(found)
+  found
 }
 
 // All of `steady` enters in one run and leaves in one, so its stay changes evenly, and crosses the
