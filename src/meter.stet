@@ -33,6 +33,11 @@ pub spec fn Meter.flowed(self, time: Int) -> Int { @runs.sum(run => run.carried_
 // What flows in the tick that starts at `time`.
 pub spec fn Meter.rate_at(self, time: Int) -> Int { @flowed(time + 1) - @flowed(time) }
 
+// The bit at this position passes in the tick that starts at `time`.
+pub spec fn Meter.passes(self, position: Int, time: Int) -> Bool {
+  @flowed(time) <= position < @flowed(time + 1)
+}
+
 pub fn Meter.new(start: Tick) -> Meter { Meter { start, runs: [] } }
 
 // Records a steady flow, later than all that's recorded so far.

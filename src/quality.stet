@@ -15,6 +15,12 @@ pub table Fault | is_out: Bool {
 // All the positions in a stream that have one problem at one sensor or stage.
 pub data Mark { name: Text, problem: Fault, positions: List<Interval> }
 
+pub spec fn is_marked(marks: [Mark], name: Text, problem: Fault, position: Int) -> Bool {
+  any mark in marks {
+    mark.name == name and mark.problem == problem and covers(mark.positions, position)
+  }
+}
+
 pub data Quality {
   verdict: Verdict,
   good_grams: Int,

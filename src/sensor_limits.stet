@@ -1,13 +1,15 @@
 // Finds the material that broke a sensor's limits, or isn't known to have kept them.
-import ./intervals { Interval, are_joined, joined }
+part sensor_limits_rules
+
+import ./intervals { Interval, are_joined, covers, joined }
 import ./line { Place, Sensor }
 import ./meter { Meter }
-import ./quality { Fault, Mark }
+import ./quality { Fault, Mark, is_marked }
 import ./series { Series }
 import ./units { Mass, Tick, first_tick, last_tick }
 
 // A time when a sensor had a problem. That of the last reading before a gap has no length.
-data Spell { from: Tick, to: Tick }
+data Spell { from: Tick, to: Tick } where from <= to
 
 // Marks the positions that leave a stage, for a sensor that's at `place` in it.
 pub fn marks(
@@ -18,24 +20,75 @@ pub fn marks(
   capacity: Mass,
 ) -> List<Mark> {
   claim every mark in result { are_joined(mark.positions) }
+  claim every problem: Fault {
+    every position: Mass {
+      if has_problem(problem, sensor, series, place, flow, capacity, position) {
+        is_marked(result, sensor.name, problem, position)
+      }
+    }
+  }
 
   if sensor.low is none and sensor.high is none { return [] }
 
   problems: [Fault; 3] = [:low, :high, :unknown]
-  problems.map(problem => {
-    var positions =
-      spells_of(problem, sensor, series).filter_map(spell => present(spell, place, flow, capacity))
-    if problem == :unknown and place != :outlet {
-      positions.push(Interval { low: 0, high: capacity })
-    }
-
-    Mark { name: sensor.name, problem, positions: joined(positions) }
+  problems.map(problem => Mark {
+    name: sensor.name,
+    problem,
+    positions: positions_with(problem, sensor, series, place, flow, capacity),
   })
 }
 
+fn positions_with(
+  problem: Fault,
+  sensor: Sensor,
+  series: Series,
+  place: Place,
+  flow: Meter,
+  capacity: Mass,
+) -> List<Interval> {
+  claim are_joined(result)
+  claim every position: Mass {
+    if has_problem(problem, sensor, series, place, flow, capacity, position) {
+      covers(result, position)
+    }
+  }
+
+  spells = spells_of(problem, sensor, series)
+  var positions = spells.filter_map(spell => present(spell, place, flow, capacity))
+  prove every spell in spells {
+    every position: Mass {
+      if spell.reaches(place, flow, capacity, position) { covers(positions, position) }
+    }
+  }
+
+  prove every stretch: Size {
+    every position: Mass {
+      if meets(problem, sensor, series, place, flow, capacity, position, stretch) {
+        covers(positions, position)
+      }
+    }
+  } by {
+    if meets(problem, sensor, series, place, flow, capacity, position, stretch) {
+      in_a_spell(problem, sensor, series, place, flow, capacity, position, stretch, spells)
+    }
+  }
+
+  if problem == :unknown and place != :outlet {
+    positions.push(Interval { low: 0, high: capacity })
+  }
+
+  joined(positions)
+}
+
 fn spells_of(problem: Fault, sensor: Sensor, series: Series) -> List<Spell> {
+  claim every stretch in 0..series.readings.size + 1 {
+    is_in_spells(result, problem, sensor, series, stretch)
+  }
+
   var spells = List<Spell>()
   for stretch in 0..series.readings.size + 1 {
+    invariant every done in 0..stretch { is_in_spells(spells, problem, sensor, series, done) }
+
     next = spell_in(stretch, problem, sensor, series) else continue
     if spells.last() is some(last) and last.to == next.from {
       spells[spells.size - 1].to = next.to
@@ -56,18 +109,23 @@ fn spell_in(stretch: Size, problem: Fault, sensor: Sensor, series: Series) -> Sp
   }
 
   reading = try series.reading_before(stretch)
-  if breach(sensor, reading.value) != problem { return none }
+  if not breaks(problem, sensor, reading.value) { return none }
   Spell { from, to: if is_gap { from } else { to } }
 }
 
-fn breach(sensor: Sensor, value: F64) -> Fault? {
-  if sensor.low is some(low) and value < low { return :low }
-  if sensor.high is some(high) and value > high { :high } else { none }
+fn breaks(problem: Fault, sensor: Sensor, value: F64) -> Bool {
+  problem == :low and sensor.low is some(low) and value < low
+    or problem == :high and sensor.high is some(high) and value > high
 }
 
 // Returns the positions at which the material that was at `place` during a spell leaves the stage.
 // Those below `capacity` entered before the flow log began, and are only traced to the outlet.
 fn present(spell: Spell, place: Place, flow: Meter, capacity: Mass) -> Interval? {
+  claim every position: Mass {
+    spell.reaches(place, flow, capacity, position)
+      == (result is some(found) and found.has(position))
+  }
+
   low = flow.position_at(spell.from)
   high = flow.position_at(spell.to)
   match place {
