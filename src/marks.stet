@@ -2,16 +2,18 @@
 //
 // This works in positions, and not in a trace's times. Those are rounded inward, so they could call
 // a gram good that had a sliver of a problem.
+part marks_rules
+
 import parallel
 import ./flows { Flows }
-import ./intervals { Interval, are_joined, within }
-import ./line { Line, Place, Sensor }
-import ./meter { Meter }
-import ./quality { Mark }
+import ./intervals { Interval, are_joined, covers, within }
+import ./line { Line, Place, Sensor, Stage }
+import ./meter { Meter, flowed_in_run, flowed_is_bounded, flowed_never_falls, passes_at }
+import ./quality { Fault, Mark, is_marked }
 import ./readings { Readings }
 import ./sensor_limits
 import ./stay_limits
-import ./units { Mass }
+import ./units { Mass, Tick }
 
 // For each stage, the problems that arise there, at the positions where they leave it.
 pub type Marks { by_stage: List<List<Mark>> }
@@ -20,6 +22,11 @@ pub type Marks { by_stage: List<List<Mark>> }
   }
 
 pub fn Marks.new(line: Line, flows: Flows, readings: Readings) -> Marks {
+  claim result.by_stage.size == line.stages.size
+  claim every stage, marks in result.by_stage {
+    stage < flows.meters.size and misses_nothing(marks, line, flows.meters[stage], readings, stage)
+  }
+
   Marks {
     by_stage: parallel.filled_by(
       line.stages.size,
@@ -30,9 +37,13 @@ pub fn Marks.new(line: Line, flows: Flows, readings: Readings) -> Marks {
 
 fn arising_in(line: Line, flow: Meter, readings: Readings, stage: Size) -> List<Mark> {
   claim every mark in result { are_joined(mark.positions) }
+  claim misses_nothing(result, line, flow, readings, stage)
 
   var found = stay_limits.marks(line.stages[stage], flow)
   for index, sensor in line.sensors {
+    invariant has_stays(found, line.stages[stage], flow)
+    invariant every done in 0..index { has_sensor(found, line, flow, readings, stage, done) }
+
     place = place_in(line, stage, sensor) else continue
     series = readings.by_sensor[index]
     found.append(sensor_limits.marks(sensor, series, place, flow, line.stages[stage].capacity))
@@ -43,6 +54,9 @@ fn arising_in(line: Line, flow: Meter, readings: Readings, stage: Size) -> List<
 
 // A feed's outlet is judged as the inlet of each branch, whose flow may be known before the feed's.
 fn place_in(line: Line, stage: Size, sensor: Sensor) -> Place? {
+  proved require stage < line.stages.size
+  claim every place: Place { (result == place) == is_placed(line, stage, sensor, place) }
+
   if sensor.place == :outlet and line.stages[stage].feed == sensor.stage { return :inlet }
   if sensor.stage != stage { return none }
   if sensor.place == :outlet and not line.branches(stage).is_empty() { none } else { sensor.place }
@@ -51,6 +65,22 @@ fn place_in(line: Line, stage: Size, sensor: Sensor) -> Place? {
 // Returns the problems of the material that leaves a stage at these positions, wherever they arose.
 // Each limit on the way has its marks, even if they have no positions.
 pub fn Marks.leaving(self, line: Line, flows: Flows, stage: Size, wanted: Interval) -> List<Mark> {
+  claim every name: Text {
+    every problem: Fault {
+      if @is_on_path(line, stage, name, problem) { has_mark(result, name, problem) }
+    }
+  }
+
+  claim every name: Text {
+    every problem: Fault {
+      every position: Mass {
+        if wanted.has(position) and @reach(line, flows, stage, name, problem, position) {
+          is_marked(result, name, problem, position)
+        }
+      }
+    }
+  }
+
   own = @by_stage[stage].map(mark => Mark {
     name: mark.name,
     problem: mark.problem,
@@ -65,8 +95,38 @@ pub fn Marks.leaving(self, line: Line, flows: Flows, stage: Size, wanted: Interv
     capacity: line.stages[stage].capacity,
   }
 
-  own
-    + @leaving(line, flows, feed, branch.sources(wanted)).map(mark => branch.inherit(mark, wanted))
+  sources = branch.sources(wanted)
+  upstream = @leaving(line, flows, feed, sources)
+  inherited = upstream.map(mark => branch.inherit(mark, wanted))
+  prove every name: Text {
+    every problem: Fault {
+      every position: Mass {
+        if wanted.has(position) and @reach(line, flows, stage, name, problem, position) {
+          is_marked(own, name, problem, position) or is_marked(inherited, name, problem, position)
+        }
+      }
+    }
+  } by {
+    prove if wanted.has(position) and is_marked(@by_stage[stage], name, problem, position) {
+      is_marked(own, name, problem, position)
+    }
+
+    prove if wanted.has(position)
+        and is_untraced(problem, branch.feed, branch.flow, branch.capacity, position)
+        and has_mark(upstream, name, problem) {
+      is_marked(inherited, name, problem, position)
+    }
+
+    prove every source: Mass {
+      if wanted.has(position)
+          and comes_from(branch.feed, branch.flow, branch.capacity, source, position)
+          and is_marked(upstream, name, problem, source) {
+        is_marked(inherited, name, problem, position)
+      }
+    }
+  }
+
+  own + inherited
 }
 
 // A stage's flow and capacity, and the flow of the stage that feeds it.
@@ -74,20 +134,50 @@ data Branch { feed: Frozen<Meter>, flow: Frozen<Meter>, capacity: Mass }
 
 // Returns positions of the feed that include all those that these came from.
 fn Branch.sources(self, leaving: Interval) -> Interval {
-  Interval {
-    low: alongside(@flow, max(leaving.low - @capacity, 0), @feed, :floor),
-    high: alongside(@flow, max(leaving.high - @capacity, 0), @feed, :floor) + 1,
+  claim every position: Mass {
+    every source: Mass {
+      if leaving.has(position) and comes_from(@feed, @flow, @capacity, source, position) {
+        result.has(source)
+      }
+    }
   }
+
+  first = alongside(@flow, max(leaving.low - @capacity, 0), @feed, :floor)
+  last = alongside(@flow, max(leaving.high - @capacity, 0), @feed, :floor)
+  prove every entered: Mass {
+    every source: Mass {
+      if leaving.has(Int(entered) + Int(@capacity))
+          and pass_together(@feed, source, @flow, entered) {
+        first <= source <= last
+      }
+    }
+  } by {
+    together_is_mutual(@feed, source, @flow, entered)
+  }
+
+  Interval { low: first, high: last + 1 }
 }
 
 // Returns where a mark of the feed's leaves the branch, as far as that's wanted.
 fn Branch.inherit(self, mark: Mark, wanted: Interval) -> Mark {
-  var positions = mark.positions.filter_map(
-    fed => wanted.cut_to(
-      alongside(@feed, fed.low, @flow, :floor) + @capacity,
-      alongside(@feed, fed.high, @flow, :ceiling) + @capacity,
-    )
-  )
+  claim result.name == mark.name and result.problem == mark.problem
+  claim every position: Mass {
+    every source: Mass {
+      if wanted.has(position)
+          and covers(mark.positions, source)
+          and comes_from(@feed, @flow, @capacity, source, position) {
+        covers(result.positions, position)
+      }
+    }
+  }
+
+  claim every position: Mass {
+    if wanted.has(position) and is_untraced(mark.problem, @feed, @flow, @capacity, position) {
+      covers(result.positions, position)
+    }
+  }
+
+  var positions = mark.positions.filter_map(fed => @take_in(fed, wanted))
 
   // What was in the branch by the time that the feed's flow was known can't be traced any further.
   untraced = wanted.cut_to(0, @flow.position_at(@feed.start) + @capacity)
@@ -95,16 +185,92 @@ fn Branch.inherit(self, mark: Mark, wanted: Interval) -> Mark {
   Mark { name: mark.name, problem: mark.problem, positions }
 }
 
+fn Branch.take_in(self, fed: Interval, wanted: Interval) -> Interval? {
+  claim every position: Mass {
+    every source: Mass {
+      if wanted.has(position)
+          and fed.has(source)
+          and comes_from(@feed, @flow, @capacity, source, position) {
+        result is some(found) and found.has(position)
+      }
+    }
+  }
+
+  low = alongside(@feed, fed.low, @flow, :floor)
+  high = alongside(@feed, fed.high, @flow, :ceiling)
+  prove every entered: Mass {
+    every source: Mass {
+      if fed.has(source) and pass_together(@feed, source, @flow, entered) { low <= entered < high }
+    }
+  }
+
+  wanted.cut_to(low + @capacity, high + @capacity)
+}
+
 // Returns the position of `other` at the very moment, even within a tick, when `meter` passes
 // `position`.
 fn alongside(meter: Meter, position: Mass, other: Meter, rounding: Round) -> Mass {
-  if position >= meter.total() { return other.total() }
+  claim every ours: Mass {
+    every theirs: Mass {
+      if pass_together(meter, ours, other, theirs) {
+        is_on_same_side(ours, position, theirs, result, rounding)
+      }
+    }
+  }
+
+  if position >= meter.total() {
+    prove every time: Int {
+      meter.flowed(time) <= meter.total() and other.flowed(time) <= other.total()
+    } by {
+      flowed_is_bounded(meter, time)
+      flowed_is_bounded(other, time)
+    }
+
+    return other.total()
+  }
 
   run = meter.run_carrying(position)
   time = run.time_at(position)
   before = other.position_at(time)
   in_tick = other.position_at(time + 1) - before
-  before
-    + (in_tick.mul_div(position - run.position_at(time), run.rate, rounding)
-      else panic("that's a part of it"))
+  part = share_of(in_tick, position - run.position_at(time), run.rate, rounding)
+  proof flowed_in_run(meter, run, time)
+  proof flowed_in_run(meter, run, time + 1)
+  proof flowed_never_falls(other, time, time + 1)
+  proof passes_at(meter, run, position)
+  prove run.span.has(time)
+  prove meter.flowed(time) == run.position_at(time) and meter.rate_at(time) == run.rate
+  prove other.rate_at(time) == in_tick
+  spec exact = other.rate_at(time) * (Int(position) - meter.flowed(time))
+  prove if rounding == :floor {
+    Int(part) * meter.rate_at(time) <= exact < (Int(part) + 1) * meter.rate_at(time)
+  }
+
+  prove if rounding == :ceiling {
+    (Int(part) - 1) * meter.rate_at(time) < exact <= Int(part) * meter.rate_at(time)
+  }
+
+  prove every ours: Mass {
+    every theirs: Mass {
+      every tick: Tick {
+        if share_tick(meter, ours, other, theirs, tick) {
+          is_on_same_side(ours, position, theirs, before + part, rounding)
+        }
+      }
+    }
+  } by {
+    if share_tick(meter, ours, other, theirs, tick) {
+      keeps_side(meter, ours, other, theirs, tick, position, time, part, rounding)
+    }
+  }
+
+  before + part
+}
+
+fn share_of(amount: Mass, part: Mass, whole: Mass, rounding: Round) -> Mass {
+  require whole > 0
+  claim if rounding == :floor { result * whole <= amount * part < (result + 1) * whole }
+  claim if rounding == :ceiling { (result - 1) * whole < amount * part <= result * whole }
+
+  amount.mul_div(part, whole, rounding) else panic("a part is no more than the whole")
 }

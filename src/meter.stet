@@ -193,6 +193,14 @@ pub proof fn flowed_never_falls(meter: Meter, earlier: Int, later: Int) {
   claim 0 <= meter.flowed(earlier) <= meter.flowed(later)
 }
 
+pub proof fn flowed_is_bounded(meter: Meter, time: Int) {
+  claim meter.flowed(time) <= meter.total()
+
+  later = max(time, meter.runs.last()?.span.to else time)
+  flowed_near(meter, meter.runs.size, later)
+  flowed_never_falls(meter, time, later)
+}
+
 pub proof fn rate_is_of_runs(meter: Meter, time: Int) {
   claim meter.rate_at(time) == meter.runs.sum(run => run.rate_at(time))
   claim meter.rate_at(time) >= 0

@@ -9,11 +9,11 @@ import ./intervals { Interval }
 import ./ledger { Lot, Spool }
 import ./line { Line, Place }
 import ./marks { Marks }
-import ./quality { Quality }
+import ./quality { Fault, Quality }
 import ./readings { Readings }
 import ./stays { StageRecord }
 import ./trace { Crossing }
-import ./units { timestamp }
+import ./units { Mass, timestamp }
 import ./windings { Windings }
 
 // All that the input files say.
@@ -148,6 +148,31 @@ fn spool_record(
 }
 
 fn quality_of(history: History, marked: Marks, outlet: Size, spool: Spool, lot: Lot) -> Quality? {
+  // Each problem that reaches a bit of the spool is in a finding, so that gram isn't good.
+  spec flow = history.flows.meters[outlet]
+  claim every name: Text {
+    every problem: Fault {
+      every position: Mass {
+        if lot.grams > 0
+            and flow.flowed(lot.span.from) <= position < flow.flowed(lot.span.to)
+            and marked.reach(history.line, history.flows, outlet, name, problem, position) {
+          result is some(judged)
+            and quality.is_found(
+              judged.findings,
+              name,
+              problem,
+              quality.gram_at(position, flow.flowed(lot.span.from), lot.grams),
+            )
+        }
+      }
+    }
+  }
+
+  claim if result is some(judged) {
+    judged.good_grams + judged.out_grams + judged.unknown_grams == lot.grams
+      and if judged.verdict == :pass { spool.is_whole and judged.good_grams == lot.grams }
+  }
+
   start = history.flows.meters[outlet].position_at(lot.span.from)
   end = history.flows.meters[outlet].position_at(lot.span.to)
 
