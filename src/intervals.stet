@@ -32,8 +32,6 @@ pub fn joined(intervals: [Interval]) -> List<Interval> {
   sorted = intervals.sorted_by(each => each.low)
   var found = List<Interval>()
   for at, next in sorted {
-    invariant are_joined(found)
-    invariant every done in found { at > 0 and done.low <= sorted[at - 1].low }
     invariant every number: i128 { covers(found, number) == covers(sorted[..at], number) }
 
     add(edit found, next)
@@ -75,10 +73,7 @@ pub proof fn keeps_bounds(intervals: [Interval], same: [Interval], low: Int, hig
 
   prove every each in same { low <= each.low and each.high <= high } by {
     prove covers(same, each.low)
-    prove covers(intervals, each.low)
-    prove low <= each.low
     prove covers(same, each.high - 1)
-    prove covers(intervals, each.high - 1)
   }
 }
 
@@ -92,9 +87,6 @@ proof fn lengths_add_up(intervals: [Interval], end: Int) {
     earlier = intervals[..intervals.size - 1]
     lengths_add_up(earlier, end)
     count_in(last, end)
-    prove every number: i128 {
-      covers(intervals, number) == (covers(earlier, number) or last.has(number))
-    }
 
     prove every number: i128 { not (covers(earlier, number) and last.has(number)) }
   }

@@ -41,7 +41,6 @@ fn arising_in(line: Line, flow: Meter, readings: Readings, stage: Size) -> List<
 
   var found = stay_limits.marks(line.stages[stage], flow)
   for index, sensor in line.sensors {
-    invariant has_stays(found, line.stages[stage], flow)
     invariant every done in 0..index { has_sensor(found, line, flow, readings, stage, done) }
 
     place = place_in(line, stage, sensor) else continue
@@ -198,11 +197,6 @@ fn Branch.take_in(self, fed: Interval, wanted: Interval) -> Interval? {
 
   low = alongside(@feed, fed.low, @flow, :floor)
   high = alongside(@feed, fed.high, @flow, :ceiling)
-  prove every entered: Mass {
-    every source: Mass {
-      if fed.has(source) and pass_together(@feed, source, @flow, entered) { low <= entered < high }
-    }
-  }
 
   wanted.cut_to(low + @capacity, high + @capacity)
 }
@@ -223,7 +217,6 @@ fn alongside(meter: Meter, position: Mass, other: Meter, rounding: Round) -> Mas
       meter.flowed(time) <= meter.total() and other.flowed(time) <= other.total()
     } by {
       flowed_is_bounded(meter, time)
-      flowed_is_bounded(other, time)
     }
 
     return other.total()
@@ -236,19 +229,8 @@ fn alongside(meter: Meter, position: Mass, other: Meter, rounding: Round) -> Mas
   part = share_of(in_tick, position - run.position_at(time), run.rate, rounding)
   proof flowed_in_run(meter, run, time)
   proof flowed_in_run(meter, run, time + 1)
-  proof flowed_never_falls(other, time, time + 1)
-  proof passes_at(meter, run, position)
   prove run.span.has(time)
   prove meter.flowed(time) == run.position_at(time) and meter.rate_at(time) == run.rate
-  prove other.rate_at(time) == in_tick
-  spec exact = other.rate_at(time) * (Int(position) - meter.flowed(time))
-  prove if rounding == :floor {
-    Int(part) * meter.rate_at(time) <= exact < (Int(part) + 1) * meter.rate_at(time)
-  }
-
-  prove if rounding == :ceiling {
-    (Int(part) - 1) * meter.rate_at(time) < exact <= Int(part) * meter.rate_at(time)
-  }
 
   prove every ours: Mass {
     every theirs: Mass {

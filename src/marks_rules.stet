@@ -189,12 +189,4 @@ proof fn together_is_mutual(meter: Meter, ours: Int, other: Meter, theirs: Int) 
   claim if pass_together(meter, ours, other, theirs) {
     pass_together(other, theirs, meter, ours) and theirs >= 0
   }
-
-  prove every tick: Tick {
-    if share_tick(meter, ours, other, theirs, tick) {
-      share_tick(other, theirs, meter, ours, tick) and theirs >= 0
-    }
-  } by {
-    flowed_never_falls(other, tick, tick)
-  }
 }

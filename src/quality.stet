@@ -67,9 +67,6 @@ pub fn judge(marks: [Mark], start: Mass, grams: Int, is_whole: Bool) -> Quality 
 
   out = findings.filter(each => each.problem.is_out)
   prove every gram: Int { is_flawed(out, gram) == is_out(findings, gram) }
-  prove every gram: Int {
-    if is_out(findings, gram) { is_flawed(findings, gram) }
-  }
 
   out_grams = grams_in(out, grams)
   good_grams = grams - grams_in(findings, grams)

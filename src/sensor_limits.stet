@@ -55,11 +55,6 @@ fn positions_with(
 
   spells = spells_of(problem, sensor, series)
   var positions = spells.filter_map(spell => present(spell, place, flow, capacity))
-  prove every spell in spells {
-    every position: Mass {
-      if spell.reaches(place, flow, capacity, position) { covers(positions, position) }
-    }
-  }
 
   prove every stretch: Size {
     every position: Mass {
@@ -87,8 +82,6 @@ fn spells_of(problem: Fault, sensor: Sensor, series: Series) -> List<Spell> {
 
   var spells = List<Spell>()
   for stretch in 0..series.readings.size + 1 {
-    invariant every done in 0..stretch { is_in_spells(spells, problem, sensor, series, done) }
-
     next = spell_in(stretch, problem, sensor, series) else continue
     if spells.last() is some(last) and last.to == next.from {
       spells[spells.size - 1].to = next.to

@@ -98,11 +98,6 @@ proof fn in_a_spell(
       and spells.first_where(each => each.from <= own.from and own.to <= each.to) is some(spell) {
     prove every time in own.from..=own.to {
       flow.flowed(spell.from) <= flow.flowed(time) <= flow.flowed(spell.to)
-    } by {
-      meter.flowed_never_falls(flow, spell.from, time)
-      meter.flowed_never_falls(flow, time, spell.to)
     }
-
-    prove spell.reaches(place, flow, capacity, position)
   }
 }

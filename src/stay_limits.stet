@@ -56,19 +56,6 @@ fn beyond(bound: Bound, flow: Meter, capacity: Mass) -> List<Interval> {
     exit = flow.run_carrying(low)
     entry = flow.run_carrying(low - capacity)
     steady = Interval { low, high: min(exit.high, entry.high + capacity) }
-    prove every position: Mass {
-      if steady.has(position) and bound.is_broken(flow, capacity, position) {
-        bound.is_broken_by(stay_of(entry, exit, capacity, position))
-      }
-    } by {
-      prove every run in flow.runs {
-        if steady.has(position) and run.low <= position < run.high { run == exit }
-      }
-
-      prove every run in flow.runs {
-        if steady.has(position) and run.low <= position - capacity < run.high { run == entry }
-      }
-    }
 
     if part_beyond(bound, steady, entry, exit, capacity) is some(broken) {
       intervals.add(edit found, broken)
@@ -77,7 +64,6 @@ fn beyond(bound: Bound, flow: Meter, capacity: Mass) -> List<Interval> {
     low = steady.high
   }
 
-  prove every run in flow.runs { run.high <= low }
   found
 }
 
@@ -103,8 +89,6 @@ fn part_beyond(bound: Bound, steady: Interval, entry: Run, exit: Run, capacity: 
   prove every position: Mass {
     (stay_of(entry, exit, capacity, position) >= bound.ticks)
       == (2 * excess * exit.rate + (2 * (position - exit.low) + 1) * growth >= 0)
-  } by {
-    stay_is_even(bound.ticks, entry, exit, capacity, position)
   }
 
   if growth == 0 {

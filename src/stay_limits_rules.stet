@@ -49,13 +49,3 @@ spec fn Bound.is_broken(self, flow: Meter, capacity: Int, position: Int) -> Bool
     }
   }
 }
-
-proof fn stay_is_even(ticks: Int, entry: Run, exit: Run, capacity: Int, position: Int) {
-  require entry.rate > 0 and exit.rate > 0
-
-  spec excess = (exit.span.from - entry.span.from - ticks) * entry.rate
-    - (Int(exit.low) - capacity - Int(entry.low))
-  claim (stay_of(entry, exit, capacity, position) >= ticks)
-    == (2 * excess * exit.rate + (2 * (position - Int(exit.low)) + 1) * (entry.rate - exit.rate)
-      >= 0)
-}
