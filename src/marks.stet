@@ -6,7 +6,7 @@ part marks_rules
 
 import parallel
 import ./flows { Flows }
-import ./intervals { Interval, are_joined, covers, within }
+import ./intervals { Interval, are_joined, covers, joined, within }
 import ./line { Line, Place, Sensor, Stage }
 import ./meter { Meter, flowed_in_run, flowed_is_bounded, flowed_never_falls, passes_at }
 import ./quality { Fault, Mark, is_marked }
@@ -180,7 +180,11 @@ fn Branch.inherit(self, mark: Mark, wanted: Interval) -> Mark {
 
   // What was in the branch by the time that the feed's flow was known can't be traced any further.
   untraced = wanted.cut_to(0, @flow.position_at(@feed.start) + @capacity)
-  if not mark.problem.is_out and untraced is some(early) { positions.push(early) }
+  if not mark.problem.is_out and untraced is some(early) {
+    // Unless they're joined, a mark gains an interval in every stage that it crosses.
+    positions = joined(positions + [early])
+  }
+
   Mark { name: mark.name, problem: mark.problem, positions }
 }
 

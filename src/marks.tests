@@ -60,3 +60,17 @@ test "a time that isn't a whole tick doesn't move a position" {
     [(0, "10"), (9, "5"), (999, "5")],
   ) == ["high 60 123", "unknown 0 60"]
 }
+
+test "what's untraced stays one interval, however many stages it crosses" {
+  var stages = `{"name": "s0", "capacity_kg": 0.001, "max_stay": "1h"}`
+  for at in 1..20 {
+    stages.add(", \{\"name\": \"s{at}\", \"from\": \"s{at - 1}\", \"capacity_kg\": 0.001}")
+  }
+
+  layout = line.parse("\{\"stages\": [{stages}]}")
+  var chunks = samples.chunks(samples.flows_csv([(0, "s19", 1), (99, "s19", 1)]))
+  flow = flows.read(layout, () => chunks.pop_front(), _ => {})
+  found = Marks(layout, flow, readings.Collector(layout).finish(layout))
+    .leaving(layout, flow, 19, Interval { low: 0, high: 99 * mass_per_gram })
+  expect found.flat_map(mark => mark.positions) == [Interval { low: 0, high: 20 * mass_per_gram }]
+}
