@@ -61,7 +61,7 @@
 - A stay and its limit are both rounded to the nearest millisecond, and a half rounds up.
 - A problem has to touch some of a spool's material. So a spool that only begins to enter a stage as
   the last reading before a gap is taken there has it in its extremes, but is just `unknown`.
-- Findings don't rest on the traced times. They're exact to a third of a picogram at each branch, and
-  round outward. So a spool can have a finding of 1 g for less than a microsecond that its other
-  figures leave out. Below two branches, or below one for a stay, a problem that ends exactly at a
-  spool's edge can cost it 1 g.
+- Findings don't rest on the traced times, so a spool can have a finding of 1 g for less than a
+  microsecond that its other figures leave out. They round outward by a third of a picogram at each
+  split, and where a stay crosses a limit. After two such roundings, a problem that ends exactly at a
+  spool's edge can cost that spool 1 g.

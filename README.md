@@ -3,7 +3,7 @@
 Turns a fiber plant's sensor history, which is logged by clock time, into a record for each spool.
 It traces a spool's material backward from the winder, first in, first out, through branches and
 stoppages. Then it reports what each sensor read while that material was there, where the readings
-have gaps, and what went to waste.
+have gaps, and what went to waste. If you give it limits, it also says which grams broke them.
 
     stet build
     tmp/main --line example/line.json --flows example/flows.csv \
@@ -35,7 +35,7 @@ order. Times need an offset, as in `2027-01-08T06:00:00Z` or `2027-01-08 07:00:0
   a winder's pipe or a drain. Each of its `sensors` has a `name`, a `stage`, a `max_gap` such as
   `"90s"`, and is `at` the stage's `inlet`, its `outlet`, or `inside` it. Beside `stages` and
   `sensors`, it may have a `max_flow_gap`, which is written like a `max_gap`, has to be above 0, and
-  is 31 days if it's absent.
+  is 31 days if it's absent. Stages and sensors may also have [limits](#limits).
 - **`--flows`** has `time,outlet,kg_per_hour`. A rate holds until that outlet's next row, and 0 is a
   stoppage. The run covers this file's period, so give it a row at the end. Start it early enough
   for the line to fill before the first spool that you care about.
@@ -68,7 +68,7 @@ waste come in the order that they started, and then the totals. What's unknown i
 
 | `type` | Also has |
 |-|-|
-| `spool` | `spool`, `stages`, `sensors`, and `is_whole`, which is false if the flow log covers only part of its winding |
+| `spool` | `spool`, `stages`, `sensors`, and `is_whole`, which is false if the flow log covers only part of its winding. Last comes `quality`, if anything on its path has a limit |
 | `waste` | nothing more |
 | `total` | `spool_grams` and `waste_grams`, for one outlet |
 
@@ -80,9 +80,55 @@ waste come in the order that they started, and then the totals. What's unknown i
   `known_percent` says how much the average covers. At an inlet or an outlet, each gram counts
   equally. Inside a stage, each gram counts for as long as it stays.
 
+## Limits
+In the line file, a sensor may have `low`, `high` or both, as numbers. A stage may have `min_stay`,
+`max_stay` or both, which are written like `max_gap` and have to be above 0. Exactly a limit is
+within it, and stays are compared to the nearest millisecond. A bad limit, or a lower one above its
+upper one, is refused with exit code 1 and the name of its sensor or stage.
+
+example/limits.json is the example's line with some limits, such as these:
+
+    {"name": "melter", "from": "dryer", "capacity_kg": 4, "max_stay": "18m"}
+    {"name": "melt-pressure", "stage": "melter", "at": "outlet", "max_gap": "20m", "low": 110, "high": 130}
+
+With `--line example/limits.json`, the record of spool A2 above ends with:
+
+      Verdict: fail, 10,200 g good + 6,400 g out + 1,000 g unknown
+      Finding: melt-pressure high from 7,600 g to 13,600 g
+      Finding: melter long_stay from 10,800 g to 14,000 g
+      Finding: melt-pressure unknown from 16,600 g to 17,600 g
+
+In JSON, that's its last member:
+
+    "quality":{"verdict":"fail","good_grams":10200,"out_grams":6400,"unknown_grams":1000,"findings":[
+      {"name":"melt-pressure","problem":"high","from_gram":7600,"to_gram":13600}, …]}
+
+Each bit of a spool's material is judged by the limits on its own path, and may have several
+problems:
+
+| Problem | Means that |
+|-|-|
+| `low`, `high` | a reading beyond the limit held as it passed an inlet or an outlet, or at any time in its stay for a sensor inside. The last reading before a gap holds for no time, so it only counts inside, against what was there as it was taken |
+| `unknown` | it met a gap of a sensor that has a limit, or is untraced for that sensor |
+| `short_stay`, `long_stay` | its stay broke the stage's limit |
+| `unknown_stay` | it's untraced in a stage that has a limit |
+
+- A **finding** is an unbroken length of the spool with one problem at one sensor or stage. Its ends
+  are in grams wound since the record's `start`. They're rounded outward and kept within its `grams`,
+  so a finding is at least 1 g long. Where a time isn't a whole microsecond, an end may rarely be one
+  gram further out. Findings with the same name and problem are joined if they then touch. They're
+  in order of first gram, name and problem, with text compared by code point.
+- A gram is **out** if a `low`, `high`, `short_stay` or `long_stay` finding covers it. Otherwise it's
+  **unknown** if any finding covers it, and else **good**.
+- The **verdict** is `fail` if any gram is out. Otherwise it's `unknown` if any gram is unknown, if
+  `is_whole` is false, or if the spool has 0 g, and so no findings. Otherwise it's `pass`.
+
+A failed spool is still a spool, and doesn't change the exit code. Limits change no other figure, and
+a spool with none on its path isn't judged.
+
 ## What's proved, and what's tested
 The proofs start from the rows as they've been read and sorted, and stop at the figures for one
-stage or one sensor. They're about runs that finish, and don't rule out a crash.
+stage, one sensor or one spool's quality. They're about runs that finish, and don't rule out a crash.
 
 **Flows and weights**
 - An outlet flows at the rates in its log. Any other stage carries just what its branches draw, from
@@ -124,6 +170,20 @@ stage or one sensor. They're about runs that finish, and don't rule out a crash.
 - The average is a weighted mean of the readings that held in those times. No other reading adds to
   it, though the extremes limit its rounding. A spool that only met gaps has none.
 
+**Limits**
+
+These follow each *bit* of material, which is about a third of a picogram.
+- Each bit that has one of the problems above is marked where it has it. A bit's stay is that of its
+  middle.
+- Each bit of a spool that came, even in part, from a marked one is in a finding with that name and
+  problem. What can't be traced into a stage gets the `unknown` and `unknown_stay` of the limits from
+  there on upstream. So no such gram is good. This leaves out a spool of 0 g, and a part of a gram
+  beyond a record's `grams` counts as its last gram.
+- Each finding is at least 1 g long, and within the spool's `grams`.
+- The good, out and unknown grams are just those that the findings make so, and add up to `grams`.
+- A spool fails just if a gram is out. It passes just if it's whole, weighs something and is all
+  good.
+
 **Only tested**
 - Reading the files, sorting their rows, and matching them to outlets and sensors. That includes
   refusing a line break in a cell, and what becomes of a last row that may be cut short.
@@ -133,11 +193,15 @@ stage or one sensor. They're about runs that finish, and don't rule out a crash.
   full time. Traced times are rounded inward, so the proofs mainly rule out times that are wrong.
 - The weights in an average, its rounding, and any percentage below 100.
 - The first and last times and the stays that are worked out from a trace.
+- Reading and refusing limits. That a finding covers nothing but its problem, so that good material
+  is called good. How findings are joined and ordered, that a spool with no limits isn't judged, and
+  that limits change no other figure.
 - Putting the right figures in each record, rounding their times, and writing them.
 
 The main test compares every record, on random plants, with a separate model in which material flows
 forward. Its plants have three layouts, logs that start at different times, and sensors with their
-own limits. That rates, windings and readings are in order is checked as the program runs.
+own limits. Findings are also compared with a trace in exact fractions, on plants with awkward rates
+and times. That rates, windings and readings are in order is checked as the program runs.
 
 ## Speed
 These are for a month of 48 winders on four cores, with 11,500 spools, each rate changing every
@@ -151,3 +215,7 @@ minute, and 5 or 6 million readings. None takes more than 600 MB.
 
 Each spool is traced through every change of flow in the stages that it shares. So the time grows
 with the number of winders times the number of moments at which any rate changes.
+
+Limits on every sensor and stage add up to about 15% when one reading in a hundred breaks them. Past
+that, the time grows with the number of findings. With half of all readings out at random, 18 shared
+sensors give 1.3 GB of records, and take about 2.5 times as long as with no limits.

@@ -56,6 +56,34 @@ test "the example has a report for a person" with scenarios {
   })
 }
 
+test "the example's limits add only verdicts and findings to its report" with scenarios {
+  with_example(() => {
+    report = run_command("{inputs.replace("line.json", "limits.json")} --text").stdout
+    lines = report.lines()
+    expect lines.filter(row => not is_of_quality(row)) == example_report.utf8_lossy().lines()
+    expect lines.filter(row => is_of_quality(row)).map(row => row.trim()) == [
+      "Verdict: unknown, 14,000 g good + 0 g out + 4,000 g unknown",
+      "Finding: dryer unknown_stay from 0 g to 4,000 g",
+      "Finding: dryer-temp unknown from 0 g to 4,000 g",
+      "Verdict: pass, 18,000 g good + 0 g out + 0 g unknown",
+      "Verdict: fail, 10,200 g good + 6,400 g out + 1,000 g unknown",
+      "Finding: melt-pressure high from 7,600 g to 13,600 g",
+      "Finding: melter long_stay from 10,800 g to 14,000 g",
+      "Finding: melt-pressure unknown from 16,600 g to 17,600 g",
+      "Verdict: fail, 7,600 g good + 400 g out + 9,000 g unknown",
+      "Finding: melter long_stay from 2,000 g to 2,400 g",
+      "Finding: melt-pressure unknown from 5,000 g to 14,000 g",
+      "Verdict: fail, 4,722 g good + 778 g out + 9,000 g unknown",
+      "Finding: melt-pressure unknown from 0 g to 9,000 g",
+      "Finding: dryer short_stay from 13,722 g to 14,500 g",
+    ]
+  })
+}
+
+fn is_of_quality(row: Str) -> Bool {
+  row.starts_with("  Verdict: ") or row.starts_with("  Finding: ")
+}
+
 test "the report marks what's unknown, and a name can't steer the terminal" with scenarios {
   with_plant(() => {
     write_file("windings.csv", samples.windings_csv([("S\u{1b}[2J", "a", 0, 5)]))
