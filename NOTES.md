@@ -1,9 +1,11 @@
 # Notes
 
 ## Open questions about the spec
-- Material that was already in a stage when the flow log began is untraced there. If a sensor inside
-  reads beyond a limit before it has left, is it out? For now it's only `unknown`, since that reading
-  isn't in the spool's `min` or `max` either. The spool can't pass either way.
+- Is an excursion forgiven if it borders on a gap, where nobody knows how long it went on? For now
+  it's forgiven only if it would be within its `grace` even had it filled the gap, since rules 11 and
+  13 could break otherwise. If not, its readings are `low` or `high`, as with no `grace`. So one that
+  includes a sensor's first or last reading is never forgiven. The other choices are to count only
+  the time that's known, or to call its material `unknown`.
 
 ## Rules that must always hold
 1. Every gram that leaves the line belongs to exactly one spool, or to waste.
@@ -19,8 +21,12 @@
 9. No weight rests on a silence in the flow log that's longer than allowed.
 10. Every gram of a judged spool is exactly one of good, out and unknown.
 11. A gram is good only if it's known to have kept every limit on its path, and a spool passes only
-    if all of it is good.
+    if all of it is good. An excursion that's known to be within its `grace` counts as keeping them.
 12. Limits never change a weight, a time, or any other figure in a record.
+13. An excursion that lasts longer than its sensor's `grace` is reported in full, on every spool that
+    it touches.
+14. A `grace` changes nothing in a record but `quality`, and never turns a good gram into anything
+    else.
 
 ## Other rules
 - Branches never rejoin. A stage has one feed, and a line may split any number of times.
@@ -47,7 +53,8 @@
 - A part of a gram carries over to the outlet's next spool or waste.
 - At a branch, each outlet takes its share of all the material that's passing at that moment.
 - Material that entered a stage before the flow log began counts as unknown for the sensors at that
-  stage's inlet and inside it, and for all that are upstream.
+  stage's inlet and inside it, and for all that are upstream. It's never out for a sensor inside,
+  even if that reads beyond a limit before it has left.
 - A failed reading is the same as none, so it only makes a gap if the good ones are too far apart.
   All the time before a sensor's first reading, and after its last, is a gap.
 - The last reading before a gap counts toward the extremes of a spool that was there as it was
@@ -57,7 +64,10 @@
   there their times can overlap.
 - Times are written in UTC to the millisecond, or in `--text` to the second. An average is rounded
   to seven digits, but never past the extremes. A percentage is 100 only if nothing is missing.
-- A limit of `null` is refused, and isn't the same as none. A lower limit may equal its upper one.
+- A limit or a `grace` of `null` is refused, and isn't the same as none. A lower limit may equal its
+  upper one.
+- An excursion is timed to the microsecond, even outside the flow log's period. Any reading within
+  the limits ends it, even the last before a gap. A `grace` never forgives a gap.
 - A stay and its limit are both rounded to the nearest millisecond, and a half rounds up.
 - A problem has to touch some of a spool's material. So a spool that only begins to enter a stage as
   the last reading before a gap is taken there has it in its extremes, but is just `unknown`.
