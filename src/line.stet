@@ -31,6 +31,7 @@ pub data Sensor {
   max_gap: Duration,
   low: F64? = none,
   high: F64? = none,
+  grace: Duration? = none,  // the longest excursion beyond those limits that's forgiven
 }
 
 // Material meets a sensor at the inlet or the outlet for an instant, and one inside for its whole
@@ -59,6 +60,7 @@ data SensorEntry {
   max_gap: Text,
   low: RawJson?,
   high: RawJson?,
+  grace: RawJson?,
 }
 
 LineFile is Json
@@ -95,8 +97,8 @@ fn Line.add_stage(edit self, entry: StageEntry) {
       else fail Problem { message: "stage {name} is fed from {from}, which isn't listed before it" }
   }
 
-  min_stay = stay_limit(name, "min_stay", entry.min_stay)
-  max_stay = stay_limit(name, "max_stay", entry.max_stay)
+  min_stay = time_limit("stage {name}", "min_stay", entry.min_stay)
+  max_stay = time_limit("stage {name}", "max_stay", entry.max_stay)
   if min_stay is some(shortest) and max_stay is some(longest) and shortest > longest {
     fail Problem { message: "stage {name} has a min_stay above its max_stay" }
   }
@@ -123,16 +125,21 @@ fn Line.add_sensor(edit self, entry: SensorEntry) {
     fail Problem { message: "sensor {name} has a low above its high" }
   }
 
-  @sensors.push(Sensor { name, stage, place: entry.at, max_gap, low, high })
-}
-
-fn stay_limit(stage: Str, key: Str, written: RawJson?) -> Duration? {
-  raw = try written
-  if json.try_decode<Text>(raw.text()) is some(text) and parse_gap(text) is some(stay) {
-    return stay
+  grace = time_limit("sensor {name}", "grace", entry.grace)
+  if grace is not none and low is none and high is none {
+    fail Problem { message: "sensor {name} has a grace, but no low or high" }
   }
 
-  fail Problem { message: "stage {stage} needs a {key} above 0, such as \"90s\" or \"5m\"" }
+  @sensors.push(Sensor { name, stage, place: entry.at, max_gap, low, high, grace })
+}
+
+fn time_limit(owner: Str, key: Str, written: RawJson?) -> Duration? {
+  raw = try written
+  if json.try_decode<Text>(raw.text()) is some(text) and parse_gap(text) is some(limit) {
+    return limit
+  }
+
+  fail Problem { message: "{owner} needs a {key} above 0, such as \"90s\" or \"5m\"" }
 }
 
 fn reading_limit(sensor: Str, key: Str, written: RawJson?) -> F64? {

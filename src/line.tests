@@ -106,3 +106,21 @@ test "a lower limit above its upper one is refused" {
     ..,
   }
 }
+
+test "a sensor with either limit may have a grace" {
+  limit = each(`"low": 1`, `"high": 9`, `"low": 1, "high": 9`)
+  (text, grace) = each(("1us", 1us), ("120s", 2m), ("1h30m", 90m))
+  expect parse(with_sensor_limits("{limit}, \"grace\": \"{text}\"")).sensors[0].grace == grace
+  expect parse(with_sensor_limits(limit)).sensors[0].grace is none
+}
+
+test "a bad grace is refused, and names its sensor" {
+  value = each(`"0s"`, `"-5m"`, `"5"`, `"soon"`, `""`, "5", "null", `["5m"]`)
+  expect refusal(`"5m"`, "\"5m\", \"low\": 1, \"grace\": {value}")
+    .starts_with("sensor heat needs a grace above 0")
+}
+
+test "a grace is refused on a sensor with no limit, and on a stage" {
+  expect refusal(`"5m"`, `"5m", "grace": "1m"`) == "sensor heat has a grace, but no low or high"
+  expect refusal("0.5", `0.5, "max_stay": "1h", "grace": "1m"`).contains("isn't allowed here")
+}
