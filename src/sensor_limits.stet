@@ -30,18 +30,43 @@ pub fn marks(
 
   if sensor.low is none and sensor.high is none { return [] }
 
+  forgiven = forgiven_readings(sensor, series)
   problems: [Fault; 3] = [:low, :high, :unknown]
   problems.map(problem => Mark {
     name: sensor.name,
     problem,
-    positions: positions_with(problem, sensor, series, place, flow, capacity),
+    positions: positions_with(problem, sensor, series, forgiven, place, flow, capacity),
   })
+}
+
+// Says of each reading whether it's in an excursion that's known to be within the sensor's grace.
+// One that borders on a gap may have filled it, so only a reading within the limits bounds it.
+fn forgiven_readings(sensor: Sensor, series: Series) -> List<Bool> {
+  var forgiven = List.filled(series.readings.size, false)
+  grace = sensor.grace else return forgiven
+
+  var last_within: Size? = none
+  for at, reading in series.readings {
+    if breaks(:low, sensor, reading.value) or breaks(:high, sensor, reading.value) { continue }
+    if last_within is some(before) and before + 1 < at {
+      is_gap = series.value_during(before + 1) is none
+      earliest_start = series.readings[if is_gap { before } else { before + 1 }].time
+      if reading.time - earliest_start <= grace.micros() {
+        for beyond in before + 1..at { forgiven[beyond] = true }
+      }
+    }
+
+    last_within = at
+  }
+
+  forgiven
 }
 
 fn positions_with(
   problem: Fault,
   sensor: Sensor,
   series: Series,
+  forgiven: [Bool],
   place: Place,
   flow: Meter,
   capacity: Mass,
@@ -53,7 +78,7 @@ fn positions_with(
     }
   }
 
-  spells = spells_of(problem, sensor, series)
+  spells = spells_of(problem, sensor, series, forgiven)
   var positions = spells.filter_map(spell => present(spell, place, flow, capacity))
 
   prove every stretch: Size {
@@ -75,14 +100,16 @@ fn positions_with(
   joined(positions)
 }
 
-fn spells_of(problem: Fault, sensor: Sensor, series: Series) -> List<Spell> {
+fn spells_of(problem: Fault, sensor: Sensor, series: Series, forgiven: [Bool]) -> List<Spell> {
   claim every stretch in 0..series.readings.size + 1 {
-    is_in_spells(result, problem, sensor, series, stretch)
+    problem != :unknown and stretch > 0 and forgiven[stretch - 1]
+      or is_in_spells(result, problem, sensor, series, stretch)
   }
 
   var spells = List<Spell>()
   for stretch in 0..series.readings.size + 1 {
     next = spell_in(stretch, problem, sensor, series) else continue
+    if problem != :unknown and forgiven[stretch - 1] { continue }
     if spells.last() is some(last) and last.to == next.from {
       spells[spells.size - 1].to = next.to
     } else {

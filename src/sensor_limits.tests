@@ -4,9 +4,15 @@ import ./units { mass_per_gram }
 
 // A stage of 10 g flows at 1 g a second from 0 to 200, but for a stoppage from 100 to 150.
 // The last 10 g are still inside at 200, so they meet the gap after a last reading there.
-fn marked(place: Place, readings: [(Int, F64)], low: F64? = 1.0, high: F64? = 9.0) -> List<Text> {
+fn marked(
+  place: Place,
+  readings: [(Int, F64)],
+  low: F64? = 1.0,
+  high: F64? = 9.0,
+  grace: Duration? = none,
+) -> List<Text> {
   flows = forked_flows([(0, "a", 1), (0, "b", 0), (100, "a", 0), (150, "a", 1), (200, "b", 0)])
-  sensor = Sensor { name: "s", stage: 1, place, max_gap: 100s, low, high }
+  sensor = Sensor { name: "s", stage: 1, place, max_gap: 100s, low, high, grace }
   series = Series {
     readings: readings.map(((second, value)) => Entry { time: tick(second), value }),
     max_gap: sensor.max_gap,
@@ -61,4 +67,49 @@ test "a gap only matters to a sensor that has a limit" {
   expect marked(:outlet, []) == ["unknown 0 150"]
   expect marked(:outlet, [(20, 5.0), (30, 5.0)]) == ["unknown 0 20", "unknown 30 150"]
   expect marked(each(Place.all), [], low: none, high: none).is_empty()
+}
+
+test "an excursion of exactly the grace is forgiven, and a longer one is marked from its start" {
+  place = each(Place.all)
+  steady = [(0, 5.0), (100, 5.0), (200, 5.0)]
+  readings = [(0, 5.0), (30, 9.5), (32, 0.5), (35, 9.0), (100, 5.0), (200, 5.0)]
+  expect marked(place, readings, grace: 5s) == marked(place, steady)
+  expect marked(place, readings, grace: 5s - 1us) == marked(place, readings)
+}
+
+test "separate excursions don't add up" {
+  readings = [(0, 5.0), (30, 10.0), (35, 9.0), (36, 10.0), (41, 1.0), (42, 0.0), (48, 5.0)]
+  expect marked(:outlet, readings, grace: 5s) == ["low 42 48", "unknown 48 150"]
+}
+
+test "an excursion is timed by the clock, through a stoppage and from before the flow log" {
+  readings = [(-9, 5.0), (-4, 10.0), (2, 5.0), (99, 0.0), (151, 5.0), (200, 5.0)]
+  expect marked(:outlet, readings, grace: 5s) == ["low 99 101", "high 0 2"]
+  expect marked(:outlet, readings, grace: 6s) == ["low 99 101"]
+  expect marked(:outlet, readings, grace: 52s).is_empty()
+}
+
+// Each of these may have lasted for 110 s, of which 101 s is a gap.
+test "an excursion by a gap is timed as if it filled the gap, which is still unknown" {
+  readings: List<(Int, F64)> = each(
+    [(0, 5.0), (20, 5.0), (121, 10.0), (130, 5.0), (200, 5.0)],
+    [(0, 5.0), (11, 10.0), (20, 10.0), (121, 5.0), (200, 5.0)],
+    [(0, 5.0), (15, 10.0), (20, 10.0), (121, 0.0), (125, 5.0), (200, 5.0)],
+  )
+  expect marked(:inside, readings).any(mark => mark.starts_with("high"))
+  expect marked(:inside, readings, grace: 110s - 1us) == marked(:inside, readings)
+  expect marked(:inside, readings, grace: 110s)
+    == ["unknown 0 10", "unknown 20 110", "unknown 150 160"]
+}
+
+test "a reading within the limits ends an excursion, even if a gap follows" {
+  expect marked(:outlet, [(0, 5.0), (30, 10.0), (35, 5.0), (160, 5.0), (200, 5.0)], grace: 5s)
+    == ["unknown 35 110"]
+}
+
+test "an excursion with a sensor's first or last reading is never forgiven" {
+  readings = [(20, 10.0), (21, 5.0), (30, 0.0), (31, 0.0)]
+  expect marked(:outlet, readings, grace: each(5s, Duration.from_ms(Int.max_value())))
+    == ["low 30 31", "high 20 21", "unknown 0 20", "unknown 31 150"]
+  expect marked(:outlet, [], grace: 5s) == ["unknown 0 150"]
 }
