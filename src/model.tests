@@ -30,6 +30,7 @@ pub data Sensor {
   max_gap: Int,
   readings: List<Int?>,
   limits: Limits = Limits {},
+  grace: Int? = none,
 }
 
 pub data Limits { low: Int? = none, high: Int? = none }
@@ -82,6 +83,10 @@ pub fn random_plant(seed: u32) -> Plant {
   for edit limits in stay_limits {
     if rng.below(rarity) == 0 { limits.low = 250 * (1 + rng.below(6)) }
     if rng.below(rarity) == 0 { limits.high = 250 * (6 + rng.below(12)) }
+  }
+
+  for edit sensor in sensors {
+    if sensor.limits != Limits {} and rng.below(2) == 0 { sensor.grace = 1 + rng.below(5) }
   }
 
   Plant { feeds, outlets, logged_from, capacities, rates, spools, sensors, stay_limits }
@@ -213,11 +218,31 @@ pub fn Sensor.problems(self, speck: Speck) -> List<Text> {
     if @value(second) is none { found.push("unknown") }
     taken_inside = if from < F64(second) { @readings[second] } else { none }
     value = @value(second) else taken_inside else continue
+    if @grace is some(grace) and @longest_excursion(second) is some(length) and length <= grace {
+      continue
+    }
+
     if @limits.low is some(low) and value < low { found.push("low") }
     if @limits.high is some(high) and value > high { found.push("high") }
   }
 
   found
+}
+
+// Returns how long an excursion in this second can have lasted, or none if nothing bounds it.
+fn Sensor.longest_excursion(self, second: Int) -> Int? {
+  var from = second, to = second + 1
+  while not @is_within(try @readings.get(from)) {
+    if from > 0 and @is_within(@value(from - 1)) { break }
+    from -= 1
+  }
+
+  while not @is_within(try @readings.get(to)) { to += 1 }
+  to - from
+}
+
+fn Sensor.is_within(self, reading: Int?) -> Bool {
+  reading is some(value) and (@limits.low else value) <= value <= (@limits.high else value)
 }
 
 // Returns a speck's problem in a stage on its path.

@@ -22,6 +22,7 @@ fn line_json(plant: Plant) -> Text {
   for sensor in plant.sensors {
     limits = member("low", sensor.limits.low.map(value => "{value}"))
       + member("high", sensor.limits.high.map(value => "{value}"))
+      + member("grace", sensor.grace.map(seconds => "\"{seconds}s\""))
     sensors.push(
       "\{\"name\": \"{name_of(sensor)}\", \"stage\": \"{names[sensor.stage]}\", \"at\": \"{sensor.place}\", \"max_gap\": \"{sensor.max_gap}s\"{limits}}"
     )
@@ -279,10 +280,44 @@ test "limits change nothing in the records but a spool's quality" (seed: u32) {
     if edit record is :spool(spool) { spool.quality = none }
   }
 
-  for edit sensor in plant.sensors { sensor.limits = Limits {} }
+  for edit sensor in plant.sensors { sensor = Sensor { ..sensor, limits: Limits {}, grace: none } }
   for edit limits in plant.stay_limits { limits = Limits {} }
   each_record(history_of(plant), record => unjudged.push(record))
   expect judged == unjudged
+}
+
+test "a grace changes nothing but a spool's quality, and only takes problems away" (seed: u32) {
+  var plant = model.random_plant(seed), lenient = List<Record>(), strict = List<Record>()
+  each_record(history_of(plant), record => lenient.push(record))
+  for edit sensor in plant.sensors { sensor.grace = none }
+  each_record(history_of(plant), record => strict.push(record))
+
+  expect lenient.size == strict.size
+  for at, edit record in lenient {
+    if edit record is :spool(spool) and strict[at] is :spool(before) {
+      expect (spool.quality is none) == (before.quality is none)
+      if spool.quality is some(now) and before.quality is some(was) { check_no_worse(now, was) }
+      spool.quality = before.quality
+    }
+  }
+
+  expect lenient == strict
+}
+
+fn check_no_worse(now: Quality, was: Quality) {
+  expect now.good_grams >= was.good_grams and now.out_grams <= was.out_grams
+  for finding in now.findings {
+    expect was.findings.any(
+      each => (each.name, each.problem) == (finding.name, finding.problem)
+        and each.from_gram <= finding.from_gram
+        and finding.to_gram <= each.to_gram
+    )
+  }
+
+  // Gaps and stays have no grace.
+  for finding in was.findings {
+    expect finding.problem is :low | :high or now.findings.has(finding)
+  }
 }
 
 // The model's rates and times are all alike. These are as far apart as the files allow, so that a
