@@ -68,6 +68,15 @@ def cross(leaving, runs, capacity):
     ]
 
 
+# Returns the longest that the excursion with this reading in it can have lasted.
+def longest_excursion(sensor, readings, time):
+    within = [each for each in readings if sensor["low"] <= readings[each] <= sensor["high"]]
+    before = max((each for each in within if each < time), default=-math.inf)
+    after = min((each for each in within if each > time), default=math.inf)
+    first = min(each for each in readings if each > before)
+    return after - (before if first - before > int(sensor["max_gap"][:-2]) else first)
+
+
 # Returns the problems that a sensor had, as (problem, from, to).
 def spells(sensor, readings):
     times = [-math.inf, *readings, math.inf]
@@ -76,6 +85,8 @@ def spells(sensor, readings):
             yield "unknown", since, until
             until = since
         if since in readings and not sensor["low"] <= readings[since] <= sensor["high"]:
+            if "grace" in sensor and longest_excursion(sensor, readings, since) <= int(sensor["grace"][:-2]):
+                continue
             yield "low" if readings[since] < sensor["low"] else "high", since, until
 
 
@@ -127,7 +138,7 @@ def write(name, header, rows):
         file.writelines(f"{row}\n" for row in [header, *rows])
 
 
-def check(seed):
+def check(seed, has_grace):
     random.seed(seed)
     size = random.choice([1, 7, 1000, 30_000])  # at the largest, a tick carries a part of a gram
     step = random.choice([1, 1000])
@@ -165,6 +176,13 @@ def check(seed):
         for start, end in zip(times, times[1:])
     }
 
+    # A grace is as long as one of the sensor's excursions, or a tick shorter.
+    for sensor in line["sensors"] if has_grace else []:
+        log = readings[sensor["name"]]
+        lengths = [longest_excursion(sensor, log, time) for time in log if not 1 <= log[time] <= 8]
+        length = min(random.choice(lengths or [END]), END)
+        sensor["grace"] = f"{max(length - random.randrange(2), 1)}us"
+
     write("line.json", json.dumps(line), [])
     write("flows.csv", f"time,outlet,kg_per_hour\n{clock(END)},a,0", (
         f"{clock(time)},{outlet},{rate / 1e6:.6f}" for outlet in rates for time, rate in rates[outlet].items()
@@ -186,9 +204,10 @@ def check(seed):
                 for each in record["quality"]["findings"]
             ]
             wanted = expected_findings(line, runs, readings, *spools[record["spool"]], record["grams"])
-            assert found == wanted, (seed, record["spool"], set(found) ^ set(wanted))
+            assert found == wanted, (seed, has_grace, record["spool"], set(found) ^ set(wanted))
             count += len(found)
     return count
 
 
-assert sum(check(seed) for seed in range(40)) > 4000
+strict, lenient = (sum(check(seed, has_grace) for seed in range(40)) for has_grace in [False, True])
+assert strict > lenient > 4000, (strict, lenient)

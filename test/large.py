@@ -1,7 +1,7 @@
 #!/usr/bin/env python3
 # Runs a week of a line with 48 winders through the built program: 2,688 spools, 480,000 flow rows
 # and a million readings. It checks the weights against its own sums, and then that limits on
-# everything change no other figure, and at most double the CPU time.
+# everything change no other figure, and at most double the CPU time, with or without a grace.
 import json, os, random, resource, subprocess, time
 
 WEEK = 7 * 24 * 3600
@@ -73,6 +73,7 @@ for stage in stages:
 for sensor in sensors:
     sensor.update(low=280.01, high=280.99)
 judged_time, judged = run()
+strict = [record["quality"] for record in judged if record["type"] == "spool"]
 for spool in (record for record in judged if record["type"] == "spool"):
     quality = spool.pop("quality")
     assert quality["good_grams"] + quality["out_grams"] + quality["unknown_grams"] == spool["grams"]
@@ -80,3 +81,13 @@ for spool in (record for record in judged if record["type"] == "spool"):
     assert is_low == any(finding["problem"] == "low" for finding in quality["findings"]), spool
 assert judged == records
 assert judged_time < 2 * plain_time, f"limits took {judged_time:.1f} s, and none {plain_time:.1f} s"
+
+# A reading comes every 30 s, so this forgives one stray reading, but not two in a row.
+for sensor in sensors:
+    sensor.update(grace="30s")
+lenient_time, judged = run()
+lenient = [record.pop("quality") for record in judged if record["type"] == "spool"]
+assert judged == records
+assert all(now["good_grams"] >= was["good_grams"] for now, was in zip(lenient, strict))
+assert 0 < sum(now["out_grams"] for now in lenient) < sum(was["out_grams"] for was in strict)
+assert lenient_time < 2 * plain_time, f"a grace took {lenient_time:.1f} s, and no limits {plain_time:.1f} s"
