@@ -6,7 +6,7 @@ import ./line { Place, Sensor }
 import ./meter { Meter }
 import ./quality { Fault, Mark, is_marked }
 import ./series { Series }
-import ./units { Mass, Tick, first_tick, last_tick }
+import ./units { Mass, Span, Tick, first_tick, last_tick }
 
 // A time when a sensor had a problem. That of the last reading before a gap has no length.
 data Spell { from: Tick, to: Tick } where from <= to
@@ -42,11 +42,20 @@ pub fn marks(
 // Says of each reading whether it's in an excursion that's known to be within the sensor's grace.
 // One that borders on a gap may have filled it, so only a reading within the limits bounds it.
 fn forgiven_readings(sensor: Sensor, series: Series) -> List<Bool> {
+  claim says_forgiven(result, sensor, series)
+
   var forgiven = List.filled(series.readings.size, false)
   grace = sensor.grace else return forgiven
 
   var last_within: Size? = none
   for at, reading in series.readings {
+    invariant forgiven.size == series.readings.size
+    invariant if last_within is some(last) { last < at and is_within(sensor, series, last) }
+    invariant every later in (last_within else -1) + 1..at { not is_within(sensor, series, later) }
+    invariant every each, is_set in forgiven {
+      is_set == (each < (last_within else 0) and is_forgiven(sensor, series, each))
+    }
+
     if breaks(:low, sensor, reading.value) or breaks(:high, sensor, reading.value) { continue }
     if last_within is some(before) and before + 1 < at {
       is_gap = series.value_during(before + 1) is none
@@ -71,6 +80,7 @@ fn positions_with(
   flow: Meter,
   capacity: Mass,
 ) -> List<Interval> {
+  proved require says_forgiven(forgiven, sensor, series)
   claim are_joined(result)
   claim every position: Mass {
     if has_problem(problem, sensor, series, place, flow, capacity, position) {
@@ -101,6 +111,7 @@ fn positions_with(
 }
 
 fn spells_of(problem: Fault, sensor: Sensor, series: Series, forgiven: [Bool]) -> List<Spell> {
+  proved require forgiven.size == series.readings.size
   claim every stretch in 0..series.readings.size + 1 {
     problem != :unknown and stretch > 0 and forgiven[stretch - 1]
       or is_in_spells(result, problem, sensor, series, stretch)

@@ -34,7 +34,7 @@ spec fn meets(
   }
 
   if problem == :unknown { return was_there and not series.is_known(stretch) }
-  if stretch == 0 { return false }
+  if stretch == 0 or is_forgiven(sensor, series, stretch - 1) { return false }
 
   reading = series.readings[stretch - 1]
   was_inside = position >= capacity and position - capacity < flow.flowed(reading.time) <= position
@@ -47,6 +47,69 @@ spec fn is_beyond(problem: Fault, sensor: Sensor, value: F64) -> Bool {
     :low => sensor.low is some(limit) and limit > value
     :high => sensor.high is some(limit) and limit < value
     else => false
+  }
+}
+
+spec fn is_within(sensor: Sensor, series: Series, at: Int) -> Bool {
+  series.readings.get(at) is some(reading)
+    and not is_beyond(:low, sensor, reading.value)
+    and not is_beyond(:high, sensor, reading.value)
+}
+
+spec fn is_forgiven(sensor: Sensor, series: Series, at: Int) -> Bool {
+  any before in 0..at {
+    any after in at + 1..series.readings.size { is_brief(sensor, series, before, after) }
+  }
+}
+
+spec fn says_forgiven(flags: [Bool], sensor: Sensor, series: Series) -> Bool {
+  flags.size == series.readings.size
+    and every at, is_set in flags { is_set == is_forgiven(sensor, series, at) }
+}
+
+// One excursion lies between these two readings, and it can't have lasted longer than the grace.
+spec fn is_brief(sensor: Sensor, series: Series, before: Int, after: Int) -> Bool {
+  grace = sensor.grace else return false
+  if not (0 <= before < after < series.readings.size) { return false }
+
+  start = series.readings[if series.is_known(before + 1) { before + 1 } else { before }].time
+  series.readings[after].time - start <= grace.micros()
+    and is_within(sensor, series, before)
+    and is_within(sensor, series, after)
+    and every between in before + 1..after { not is_within(sensor, series, between) }
+}
+
+// A reading within the limits was taken at this time, or held then.
+spec fn is_known_within(sensor: Sensor, series: Series, time: Tick) -> Bool {
+  any at, reading in series.readings {
+    is_within(sensor, series, at)
+      and (reading.time == time or series.is_known(at + 1) and series.is_in_stretch(time, at + 1))
+  }
+}
+
+// If the sensor may have been beyond its limits for longer than any grace that it has, no reading
+// in that time is forgiven, whatever happened in its gaps.
+pub proof fn long_excursion_is_never_forgiven(
+  sensor: Sensor,
+  series: Series,
+  span: Span,
+  at: Size,
+) {
+  require if sensor.grace is some(grace) { span.to - span.from > grace.micros() }
+  require every time in span.from..span.to { not is_known_within(sensor, series, time) }
+  require at < series.readings.size and span.has(series.readings[at].time)
+  claim not is_forgiven(sensor, series, at)
+
+  prove every before in 0..at {
+    every after in at + 1..series.readings.size { not is_brief(sensor, series, before, after) }
+  } by {
+    if is_brief(sensor, series, before, after) {
+      prove is_known_within(sensor, series, series.readings[before].time)
+      prove is_known_within(sensor, series, series.readings[after].time)
+      prove series.readings[before].time < span.from and span.to <= series.readings[after].time
+      prove not is_known_within(sensor, series, span.from)
+      prove if series.is_known(before + 1) { series.readings[before + 1].time <= span.from }
+    }
   }
 }
 
