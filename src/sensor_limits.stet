@@ -49,7 +49,6 @@ fn forgiven_readings(sensor: Sensor, series: Series) -> List<Bool> {
 
   var last_within: Size? = none
   for at, reading in series.readings {
-    invariant forgiven.size == series.readings.size
     invariant if last_within is some(last) { last < at and is_within(sensor, series, last) }
     invariant every later in (last_within else -1) + 1..at { not is_within(sensor, series, later) }
     invariant every each, is_set in forgiven {

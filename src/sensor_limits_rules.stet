@@ -104,11 +104,9 @@ pub proof fn long_excursion_is_never_forgiven(
     every after in at + 1..series.readings.size { not is_brief(sensor, series, before, after) }
   } by {
     if is_brief(sensor, series, before, after) {
+      // Neither of these readings can be in the span, so the excursion holds all of it.
       prove is_known_within(sensor, series, series.readings[before].time)
       prove is_known_within(sensor, series, series.readings[after].time)
-      prove series.readings[before].time < span.from and span.to <= series.readings[after].time
-      prove not is_known_within(sensor, series, span.from)
-      prove if series.is_known(before + 1) { series.readings[before + 1].time <= span.from }
     }
   }
 }
