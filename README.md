@@ -108,7 +108,7 @@ problems:
 
 | Problem | Means that |
 |-|-|
-| `low`, `high` | a reading beyond the limit held as it passed an inlet or an outlet, or at any time in its stay for a sensor inside. The last reading before a gap holds for no time, so it only counts inside, against what was there as it was taken |
+| `low`, `high` | a reading beyond the limit held as it passed an inlet or an outlet, or at any time in its stay for a sensor inside. The last reading before a gap holds for no time, so it only counts inside, against what was there as it was taken. A [grace](#grace) may forgive a reading |
 | `unknown` | it met a gap of a sensor that has a limit, or is untraced for that sensor |
 | `short_stay`, `long_stay` | its stay broke the stage's limit |
 | `unknown_stay` | it's untraced in a stage that has a limit |
@@ -125,6 +125,27 @@ problems:
 
 A failed spool is still a spool, and doesn't change the exit code. Limits change no other figure, and
 a spool with none on its path isn't judged.
+
+### Grace
+A sensor that has `low` or `high` may also have a `grace`, so that one noisy reading doesn't fail
+everything that's there. It's written like `max_gap`, and has to be above 0. A bad one, or one on a
+sensor with neither limit, is refused with exit code 1 and the sensor's name. Stays have no grace.
+
+- An **excursion** is an unbroken time for which a sensor is beyond its limits, whether low, high,
+  or first one and then the other. It lasts from its first reading to the next one that's within
+  them, by the clock, whatever flows meanwhile and whichever spools it touches. So a single stray
+  reading needs a `grace` as long as the time between readings. Separate excursions don't add up.
+- One that lasts no longer than `grace` is **forgiven**. It counts as keeping the limits, and gives
+  no finding on any spool, though its readings still count in `min`, `max` and `average`. A longer
+  one is judged in full, from its very start. That's the same at an inlet, at an outlet and inside.
+- One that borders on a gap, or has one in it, is timed as if it filled the gap, since it may have.
+  So one with a sensor's first or last reading in it is never forgiven. A gap itself is still
+  `unknown`, whatever the `grace`.
+
+In the example, melt-pressure is high from 09:00 to 09:30. So this takes away A2's `high` finding,
+and `"29m"` leaves all of it:
+
+    {"name": "melt-pressure", …, "low": 110, "high": 130, "grace": "30m"}
 
 ## What's proved, and what's tested
 The proofs start from the rows as they've been read and sorted, and stop at the figures for one
@@ -173,8 +194,11 @@ stage, one sensor or one spool's quality. They're about runs that finish, and do
 **Limits**
 
 These follow each *bit* of material, which is about a third of a picogram.
-- Each bit that has one of the problems above is marked where it has it. A bit's stay is that of its
-  middle.
+- Each bit that has one of the problems above is marked where it has it, unless that comes from a
+  forgiven reading. A bit's stay is that of its middle.
+- The forgiven readings are just those of the excursions that are known to be within their sensor's
+  `grace`. If a sensor may have been beyond its limits for longer than that, none of its readings in
+  that time is forgiven. Nor is any gap.
 - Each bit of a spool that came, even in part, from a marked one is in a finding with that name and
   problem. What can't be traced into a stage gets the `unknown` and `unknown_stay` of the limits from
   there on upstream. So no such gram is good. This leaves out a spool of 0 g, and a part of a gram
@@ -193,15 +217,18 @@ These follow each *bit* of material, which is about a third of a picogram.
   full time. Traced times are rounded inward, so the proofs mainly rule out times that are wrong.
 - The weights in an average, its rounding, and any percentage below 100.
 - The first and last times and the stays that are worked out from a trace.
-- Reading and refusing limits. That a finding covers nothing but its problem, so that good material
+- Reading and refusing limits and graces. That a finding covers nothing but its problem, so that good material
   is called good. How findings are joined and ordered, that a spool with no limits isn't judged, and
   that limits change no other figure.
+- That a forgiven reading gives no finding. That a `grace` changes nothing but `quality`, and never
+  turns a good gram into anything else.
 - Putting the right figures in each record, rounding their times, and writing them.
 
 The main test compares every record, on random plants, with a separate model in which material flows
 forward. Its plants have three layouts, logs that start at different times, and sensors with their
-own limits. Findings are also compared with a trace in exact fractions, on plants with awkward rates
-and times. That rates, windings and readings are in order is checked as the program runs.
+own limits and graces. Findings are also compared with a trace in exact fractions, on plants with
+awkward rates and times. That rates, windings and readings are in order is checked as the program
+runs.
 
 ## Speed
 These are for a month of 48 winders on four cores, with 11,500 spools, each rate changing every
@@ -218,4 +245,5 @@ with the number of winders times the number of moments at which any rate changes
 
 Limits on every sensor and stage add up to about 15% when one reading in a hundred breaks them. Past
 that, the time grows with the number of findings. With half of all readings out at random, 18 shared
-sensors give 1.3 GB of records, and take about 2.5 times as long as with no limits.
+sensors give 1.3 GB of records, and take about 2.5 times as long as with no limits. A `grace` adds
+no time that can be measured.

@@ -80,6 +80,21 @@ test "the example's limits add only verdicts and findings to its report" with sc
   })
 }
 
+test "a grace of 30m forgives the example's high pressure, and one of 29m doesn't" with scenarios {
+  with_example(() => {
+    limits = scenarios.read_file("limits.json") else panic("the example has limits")
+    strict = run_command("{inputs.replace("line.json", "limits.json")} --text")
+    write_file("line.json", limits.replace(`"high": 130`, `"high": 130, "grace": "29m"`))
+    expect run_command("{inputs} --text") == strict
+
+    write_file("line.json", limits.replace(`"high": 130`, `"high": 130, "grace": "30m"`))
+    expect run_command("{inputs} --text").stdout
+      == strict.stdout
+        .replace("  Finding: melt-pressure high from 7,600 g to 13,600 g\n", "")
+        .replace("10,200 g good + 6,400 g out", "13,400 g good + 3,200 g out")
+  })
+}
+
 fn is_of_quality(row: Str) -> Bool {
   row.starts_with("  Verdict: ") or row.starts_with("  Finding: ")
 }
