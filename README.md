@@ -158,9 +158,9 @@ stage, one sensor or one spool's quality. They're about runs that finish, and do
   log that are at most `max_flow_gap` apart.
 - A spool gets all of its winding time that its own outlet's flow log covers, and no time before its
   start or after its end.
-- Each moment at an outlet belongs to exactly one spool or to waste. Each weighs what flowed in its
-  time, to within a gram, and together they weigh exactly the whole grams that left. An outlet's
-  totals are their sums.
+- Each moment at an outlet belongs to exactly one spool or to waste. Each spool or waste record
+  weighs what flowed in its time, to within a gram, and together they weigh exactly the whole grams
+  that left. An outlet's totals are their sums.
 
 **Tracing**
 - A trace starts from just what was wound, and crosses each stage from the spool's outlet back to
@@ -170,22 +170,20 @@ stage, one sensor or one spool's quality. They're about runs that finish, and do
   only if there's none.
 - Traced material stays in a stage until the stage's capacity has flowed, however long a stoppage
   makes that, and never overtakes earlier material there. Both hold to within 2 µs.
-- Of two spools from one outlet, what's traced of the earlier passes every inlet and outlet on the
-  line first. So does that of any spool that left a shared stage wholly before another, upstream of
-  there. This stops at a stage that some of both entered in the very same microsecond.
-- In each microsecond that's traced to an inlet or an outlet, material for that spool passed there.
-  This follows material from stage to stage in whole microseconds, so it takes what passes in one of
-  them as mixed.
+- If one spool left a stage wholly before another, it's also traced as the earlier one at every
+  inlet and outlet upstream. That holds as far back as a stage that some of both entered in the very
+  same microsecond.
+- Whenever a spool is traced to an inlet or an outlet, some of its material was passing there. What
+  passes in the same microsecond counts as mixed.
 
 **Sensors**
 - A sensor at an inlet or an outlet counts for just the traced times. One inside a stage counts only
-  while some of the spool has entered and not yet left.
+  while some of the spool has entered and not yet left. It's only tested that it counts for the whole
+  stay, so that no gap or extreme is missed.
 - Each sensor is judged at its own place in its own stage, and by its own `max_gap`. It has no value
   at any moment of a longer gap, and has the last reading in any shorter one.
 - `gaps` has just the gaps that fall in the times that count. `coverage` is `complete`, and
-  `known_percent` is 100, only if there are none and nothing there is untraced. For a sensor inside
-  a stage, it's only tested that those times are the whole stay, so that no gap or extreme is
-  missed.
+  `known_percent` is 100, only if there are none and nothing there is untraced.
 - `min` and `max` are the extremes of the readings that held in those times, and of any last reading
   before a gap that was taken in them, or less than half a millisecond before.
 - The average is a weighted mean of the readings that held in those times. No other reading adds to
@@ -193,36 +191,38 @@ stage, one sensor or one spool's quality. They're about runs that finish, and do
 
 **Limits**
 
-These follow each *bit* of material, which is about a third of a picogram.
-- Each bit that has one of the problems above is marked where it has it, unless that comes from a
-  forgiven reading. A bit's stay is that of its middle.
+It's proved that no problem is missed, but not that every finding is real. In rare cases, rounding
+does give a good spool a finding of 1 g, so that it doesn't pass. REVIEWS.md has an example.
+- Any of a spool's material that had one of the [problems](#limits) is in a finding with that name
+  and problem, unless a `grace` forgave the reading. So its gram isn't good. That includes untraced
+  material, and holds down to about a third of a picogram. A spool of 0 g has no findings, and a
+  part of a gram beyond a record's `grams` counts as its last gram.
 - The forgiven readings are just those of the excursions that are known to be within their sensor's
   `grace`. If a sensor may have been beyond its limits for longer than that, none of its readings in
   that time is forgiven. Nor is any gap.
-- Each bit of a spool that came, even in part, from a marked one is in a finding with that name and
-  problem. What can't be traced into a stage gets the `unknown` and `unknown_stay` of the limits from
-  there on upstream. So no such gram is good. This leaves out a spool of 0 g, and a part of a gram
-  beyond a record's `grams` counts as its last gram.
 - Each finding is at least 1 g long, and within the spool's `grams`.
 - The good, out and unknown grams are just those that the findings make so, and add up to `grams`.
-- A spool fails just if a gram is out. It passes just if it's whole, weighs something and is all
-  good.
+- A spool fails just if a gram is out. It passes just if `is_whole` is true, it weighs something and
+  it's all good.
 
 **Only tested**
-- Reading the files, sorting their rows, and matching them to outlets and sensors. That includes
-  refusing a line break in a cell, and what becomes of a last row that may be cut short.
+- Reading the files, converting their units, sorting their rows, and matching them to outlets and
+  sensors. That includes refusing a line break in a cell, and what becomes of a last row that may be
+  cut short.
 - That a flow log with no long silence is accepted, that the run ends at its last row, and which
   times a refusal names.
-- That a sensor inside a stage counts for all of the stay, and that each part of a spool gets its
-  full time. Traced times are rounded inward, so the proofs mainly rule out times that are wrong.
+- That `is_whole` is right, so that a spool can't pass if the flow log covers only part of it.
+- That each part of a spool gets its full time. Traced times are rounded inward, so the proofs mainly
+  rule out times that are wrong.
 - The weights in an average, its rounding, and any percentage below 100.
 - The first and last times and the stays that are worked out from a trace.
-- Reading and refusing limits and graces. That a finding covers nothing but its problem, so that good material
-  is called good. How findings are joined and ordered, that a spool with no limits isn't judged, and
-  that limits change no other figure.
+- That good material is called good, apart from the rounding above.
+- Reading and refusing limits and graces, and how findings are joined and ordered. That a spool with
+  no limits isn't judged, and that limits change no other figure.
 - That a forgiven reading gives no finding. That a `grace` changes nothing but `quality`, and never
   turns a good gram into anything else.
-- Putting the right figures in each record, rounding their times, and writing them.
+- That each spool gets a record, with every sensor on its path, and is judged by the problems that
+  were found for its line. Putting the right figures in the record, rounding its times, and writing it.
 
 The main test compares every record, on random plants, with a separate model in which material flows
 forward. Its plants have three layouts, logs that start at different times, and sensors with their
