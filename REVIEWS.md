@@ -89,3 +89,91 @@ with limits.json. All but the last exit with 0 and no warning.
   output as its input.
 - A month of 5.2 million readings from two shared sensors, with rates that change hourly, with and
   without limits and a `grace`. It took 1 to 7 s, for 48 or 200 winders.
+
+## 2027-01-09, a second review, of 7647904
+The code is the same as in the review above, so its bug and its eight gaps are still open.
+
+### Bug: a line with a dozen stages takes minutes, since the time grows as their square
+This writes a month of 48 winders behind a chain of shared stages, such as a dryer, a melter's zones
+and lengths of pipe. As in README.md's table, each rate changes every minute, at different seconds.
+There are no sensors, readings or limits.
+
+    import json, random, time
+    STAGES, DAYS = 12, 30
+    clock = lambda s: time.strftime("%FT%TZ", time.gmtime(1798761600 + s))
+    random.seed(1)
+    f, w = open("flows.csv", "w"), open("windings.csv", "w")
+    print("time,outlet,kg_per_hour", file=f)
+    print("spool,outlet,start,end", file=w)
+    line = [{"name": "s0", "capacity_kg": 1200}]
+    for j in range(1, STAGES):
+        line.append({"name": f"s{j}", "from": f"s{j-1}", "capacity_kg": round(3 + j * .713, 3)})
+    for i in range(48):
+        line.append({"name": f"w{i}", "from": f"s{STAGES-1}", "capacity_kg": .6})
+        for s in range(i, DAYS * 86400 + 1, 60):
+            print(f"{clock(s)},w{i},{random.randint(480, 600) / 100}", file=f)
+        for s in range(60 + 37 * i, DAYS * 86400 - 10800, 10800):
+            print(f"w{i}-{s},w{i},{clock(s)},{clock(s + 10740)}", file=w)
+    print(json.dumps({"stages": line}), file=open("line.json", "w"))
+
+Run it as `tmp/main --line line.json --flows flows.csv --windings windings.csv`.
+
+**The right answer** is well under a minute on four cores. A throwaway C program, given the rates
+already parsed and summed, worked out the shared stages' times and stays for the 11,376 fully traced
+spools in 32 s on one core. They matched the records to the millisecond. For three days and 24
+stages, it took 6 s.
+
+**The program** gives the right records, but takes 11 minutes on four cores, or 39 minutes of CPU
+time. Twice the stages take nearly four times as long:
+
+| `STAGES` | 1 | 3 | 6 | 12 | 24 |
+|-|-|-|-|-|-|
+| `DAYS = 3` | 0.8 s | 4 s | 14 s | 49 s | 181 s, 1.8 GB |
+| `DAYS = 30` | 10 s | 56 s | | 685 s, 820 MB | |
+
+The owner has said that the speed will do. But README.md's table stops at three stages, and it says
+only that the time grows with the winders and the changes of rate. If all the rates change at the same
+moments, the growth is the same but matters less: three days and 24 stages take 3 s.
+
+### More for the owner to decide
+README.md or NOTES.md allows each of these, and each could hurt a user. They were tried on example/,
+with limits.json. All but the last exit with 0 and no warning.
+
+9. **A row that's turned into zero bytes, as a power cut can leave it, joins the next spool's name.**
+   Replace B1's 52 bytes in the windings, line break and all, with NULs. B1's 18,000 g become waste,
+   and A2's record is named with 52 `\u0000` and then `A2`. README.md says that a missing row can't be
+   caught, but this one leaves a trace, and it comes close to breaking rule 7. NULs before a reading's
+   time are refused.
+10. **A sensor that's nearly always beyond its limit can pass.** Give melt-pressure `"grace": "5m"`,
+    and a reading each minute from 06:00: one of 120, five of 200, and so on. B1 passes with an
+    `average` of 186.6667 against a `high` of 130. The ticket asks that excursions don't add up.
+11. **A spike just before a gap doesn't fail a spool, at an inlet or an outlet.** Make melt-pressure
+    999 at 07:15, and failed at 07:30. B1 has a `max` of 999 against a `high` of 130, but is `unknown`,
+    with 0 g out and no `high` finding.
+12. **A stay that's known to be too long is only `unknown`, if it began before the flow log.** Stop
+    both pipes from 06:00, start pipe-a at 12 kg an hour at 10:00, and wind a spool from 10:10 to
+    10:30. All of it sat for at least four hours in the melter, whose `max_stay` is 18 minutes. It has
+    0 g out. The owner settled the like case for a sensor inside, but not this one.
+13. **A mistyped day in the windings turns waste into a spool.** With B1's start dated the 7th, it
+    weighs 36,000 g and not 18,000 g, though it's marked as not whole.
+14. **A winding whose `end` is cut off runs to the end of the flow log,** with a warning. Cut there,
+    A2 weighs 32,600 g and not 17,600 g.
+
+NOTES.md says that a readings file may end in a CR, but one that's just a header and a CR is refused,
+with exit code 1. The ticket on damaged logs left a header with no rows as it was, so this is only the
+note's wording.
+
+### What else was tried, with no bug found
+- 6,000 random plants, with 149,051 spools, each run twice. The second run cut each stage into up to
+  ten with the same total capacity, shuffled the rows and columns, mixed time offsets, and spread the
+  readings over three overlapping files. Weights, findings, and the figures of inlet and outlet
+  sensors agreed. So did the times, but for two plants with rates from 0.002 to 600 kg an hour, where
+  some differed by milliseconds. No finding lacked the extreme or the gap that goes with it.
+- 3,000 readings files, odd file names, standard input, a pipe that gives a byte at a time, and an
+  input that's overwritten during the run.
+- `--out` from two runs at once, past a limit on file size, onto a private file, onto a hard link to an
+  input, and stopped by a signal. A stopped run keeps the old file, and leaves a hidden one that the
+  next run removes. Also a full or closed standard output.
+- Quoted files with a byte order mark, decimal commas, Ctrl-Z, joined files with their columns in
+  different orders, durations such as `18M` and `P18M`, readings from 5e-324 to 1e100, and a sensor
+  with its stage's name.
