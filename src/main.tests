@@ -1292,3 +1292,51 @@ test "a grace of 0, or one with no limit, is refused, and nothing is written" wi
   expect run_on(line_file, grace_flows, grace_windings, grace_readings, inputs)
     == CommandResult { exit_code: 1, stderr: "spooltrace: line.json: sensor pressure {reason}\n" }
 }
+
+// A power cut can leave zero bytes in place of a row and its line break.
+fn zeroed(log: Str, row: Str) -> Text { log.replace(row, "\u{0}".repeat(row.size)) }
+
+fn zero_refusal(place: Str) -> CommandResult {
+  CommandResult {
+    exit_code: 1,
+    stderr: "spooltrace: {place}: this line has a zero byte, so the file is damaged or isn't UTF-8\n",
+  }
+}
+
+test "zero bytes are refused, and don't turn a spool into waste" with scenarios {
+  with_example(() => {
+    winding_log = scenarios.read_file("windings.csv") else panic("the example has windings")
+    write_file(
+      "windings.csv",
+      zeroed(winding_log, "B1,pipe-b,2027-01-08T07:30:00Z,2027-01-08T09:00:00Z\n"),
+    )
+    expect run_command(inputs) == zero_refusal("windings.csv:3")
+  })
+}
+
+test "zero bytes in an unused column are refused, and don't hide a stoppage" with scenarios {
+  flow_log = """
+    note,time,outlet,kg_per_hour
+    ok,2027-01-08T06:00:00Z,pipe,6.0
+    ok,2027-01-08T07:00:00Z,pipe,0.0
+    ok,2027-01-08T07:10:00Z,pipe,6.0
+    ok,2027-01-08T09:00:00Z,pipe,6.0
+
+    """
+  damaged = zeroed(flow_log, "ok,2027-01-08T07:00:00Z,pipe,0.0\n")
+  expect run_on(pipe_json, damaged, pipe_windings, early_readings, inputs)
+    == zero_refusal("flows.csv:3")
+}
+
+test "zero bytes in the readings are refused, unless they're in a cut last row" with scenarios {
+  with_pipe(() => {
+    write_file("readings.csv", early_readings + late_rows + "\u{0}".repeat(30))
+    expect run_command("{inputs} --text") == CommandResult {
+      stdout: pipe_report,
+      stderr: cut_warning("readings.csv:7", "It's left out"),
+    }
+
+    write_file("readings.csv", early_readings + zeroed(late_rows, "pressure"))
+    expect run_command(inputs) == zero_refusal("readings.csv:5")
+  })
+}
