@@ -82,3 +82,31 @@ test "a quoted cell is refused just if it has a line break" (
     expect read(text) == rows_of_log(notes.size)
   }
 }
+
+// An unused column comes first, where nothing that's parsed could notice the damage.
+test "whichever bytes of a log are zeroed, only the rows before them are read" {
+  ending = each("\n", "\r\n")
+  cut_row = each(CutRow.all)
+  lines = ["note,time,name", "\"a, b\",{samples.clock(0)},2", ",,", "", "c,{samples.clock(0)},5"]
+  whole = lines.join(ending) + ending
+  for from in 0..whole.size {
+    for to in from + 1..=whole.size {
+      damaged = whole[..from] + "\u{0}".repeat(to - from) + whole[to..]
+      line_number = whole[..from].count("\n") + 1
+      var chunks = samples.chunks(damaged), names = List<Text>(), refused_at: Int? = none
+      each_row(
+        () => chunks.pop_front(),
+        ["name"],
+        cut_row,
+        _ => {},
+        row => { names.push(row.text(0)) },
+      ) catch problem {
+        refused_at = problem.line_number
+      }
+
+      is_left_out = cut_row == :leave_out and line_number > 1 and not whole[to..].has('\n')
+      expect refused_at == if is_left_out { none } else { line_number }
+      expect names == if line_number > 2 { ["2"] } else { [] }
+    }
+  }
+}
