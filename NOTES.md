@@ -27,6 +27,7 @@
     it touches.
 14. A `grace` changes nothing in a record but `quality`, and never turns a good gram into anything
     else.
+15. No record rests on a row that has a zero byte in it.
 
 ## Other rules
 - Branches never rejoin. A stage has one feed, and a line may split any number of times.

@@ -49,6 +49,9 @@ order. Times need an offset, as in `2027-01-08T06:00:00Z` or `2027-01-08 07:00:0
   two stray quotes, such as ditto marks, would swallow the rows between them. The run exits with 1,
   writes no records, and names the line where the row begins, as in `windings.csv:3`. A quoted cell
   may have commas and doubled quotes. This can't catch a row that's missing altogether.
+- **A CSV file can't have a zero byte,** even in the header or in a column that isn't used, since a
+  power cut can leave those in place of whole rows. The run exits with 1, writes no records, and names
+  the line of the first one. Only a readings file's last row may have some, if it's left out as below.
 - **A last row with no line break (LF or CRLF) after it may be cut short,** so it gets a warning
   that names the file. In a readings file it's left out, whatever it holds, even if it was whole. In
   the flows and the windings it's read, so a rate that was cut from 15 to 1 counts as 1, and a spool
@@ -207,8 +210,8 @@ does give a good spool a finding of 1 g, so that it doesn't pass. REVIEWS.md has
 
 **Only tested**
 - Reading the files, converting their units, sorting their rows, and matching them to outlets and
-  sensors. That includes refusing a line break in a cell, and what becomes of a last row that may be
-  cut short.
+  sensors. That includes refusing a zero byte or a line break in a cell, and what becomes of a last row
+  that may be cut short.
 - That a flow log with no long silence is accepted, that the run ends at its last row, and which
   times a refusal names.
 - That `is_whole` is right, so that a spool can't pass if the flow log covers only part of it.

@@ -57,6 +57,14 @@ pub fn each_row<E>(
       if cut_row is :leave_out { break }
     }
 
+    // A power cut can leave zero bytes in place of whole rows, which would join the next one.
+    if lines.line().has(0) {
+      fail Problem {
+        message: "this line has a zero byte, so the file is damaged or isn't UTF-8",
+        line_number: lines.number,
+      }
+    }
+
     if not read_row(edit reader, lines) { continue }
     if reader.row.all(cell => cell.is_blank()) { continue }
 
