@@ -28,6 +28,7 @@
 14. A `grace` changes nothing in a record but `quality`, and never turns a good gram into anything
     else.
 15. No record rests on a row that has a zero byte in it.
+16. A spool has a finding only if some of its own material had that problem, and no problem is missed.
 
 ## Other rules
 - Branches never rejoin. A stage has one feed, and a line may split any number of times.
@@ -73,6 +74,5 @@
 - A problem has to touch some of a spool's material. So a spool that only begins to enter a stage as
   the last reading before a gap is taken there has it in its extremes, but is just `unknown`.
 - Findings don't rest on the traced times, so a spool can have a finding of 1 g for less than a
-  microsecond that its other figures leave out. They round outward by a third of a picogram at each
-  split, and where a stay crosses a limit. After two such roundings, a problem that ends exactly at a
-  spool's edge can cost that spool 1 g.
+  microsecond that its other figures leave out. A stay that breaks a limit at just one instant, with
+  no material on either side that does, gives none.

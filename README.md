@@ -118,9 +118,9 @@ problems:
 
 - A **finding** is an unbroken length of the spool with one problem at one sensor or stage. Its ends
   are in grams wound since the record's `start`. They're rounded outward and kept within its `grams`,
-  so a finding is at least 1 g long. Where a time isn't a whole microsecond, an end may rarely be one
-  gram further out. Findings with the same name and problem are joined if they then touch. They're
-  in order of first gram, name and problem, with text compared by code point.
+  so a finding is at least 1 g long. Nothing is rounded before that, so a problem that ends exactly
+  where a spool begins isn't on that spool. Findings with the same name and problem are joined if they
+  then touch. They're in order of first gram, name and problem, with text compared by code point.
 - A gram is **out** if a `low`, `high`, `short_stay` or `long_stay` finding covers it. Otherwise it's
   **unknown** if any finding covers it, and else **good**.
 - The **verdict** is `fail` if any gram is out. Otherwise it's `unknown` if any gram is unknown, if
@@ -193,12 +193,9 @@ stage, one sensor or one spool's quality. They're about runs that finish, and do
   it, though the extremes limit its rounding. A spool that only met gaps has none.
 
 **Limits**
-
-It's proved that no problem is missed, but not that every finding is real. In rare cases, rounding
-does give a good spool a finding of 1 g, so that it doesn't pass. REVIEWS.md has an example.
 - Any of a spool's material that had one of the [problems](#limits) is in a finding with that name
   and problem, unless a `grace` forgave the reading. So its gram isn't good. That includes untraced
-  material, and holds down to about a third of a picogram. A spool of 0 g has no findings, and a
+  material, and holds however little had the problem. A spool of 0 g has no findings, and a
   part of a gram beyond a record's `grams` counts as its last gram.
 - The forgiven readings are just those of the excursions that are known to be within their sensor's
   `grace`. If a sensor may have been beyond its limits for longer than that, none of its readings in
@@ -219,7 +216,7 @@ does give a good spool a finding of 1 g, so that it doesn't pass. REVIEWS.md has
   rule out times that are wrong.
 - The weights in an average, its rounding, and any percentage below 100.
 - The first and last times and the stays that are worked out from a trace.
-- That good material is called good, apart from the rounding above.
+- That good material is called good.
 - Reading and refusing limits and graces, and how findings are joined and ordered. That a spool with
   no limits isn't judged, and that limits change no other figure.
 - That a forgiven reading gives no finding. That a `grace` changes nothing but `quality`, and never
@@ -230,7 +227,7 @@ does give a good spool a finding of 1 g, so that it doesn't pass. REVIEWS.md has
 The main test compares every record, on random plants, with a separate model in which material flows
 forward. Its plants have three layouts, logs that start at different times, and sensors with their
 own limits and graces. Findings are also compared with a trace in exact fractions, on plants with
-awkward rates and times. That rates, windings and readings are in order is checked as the program
+awkward rates and times, and where spools and stoppages begin just at a problem's ends. That rates, windings and readings are in order is checked as the program
 runs.
 
 ## Speed

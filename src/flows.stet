@@ -304,3 +304,22 @@ pub proof fn feed_runs(line: Line, meters: [Frozen<Meter>], branch: Int, feed: I
     prove every each in branches { each.rate_at(time) >= 0 }
   }
 }
+
+pub spec fn runs_for(feed: Meter, branch: Meter) -> Bool {
+  every time: Tick {
+    if time >= feed.start { feed.rate_at(time) >= branch.rate_at(time) }
+  }
+}
+
+pub proof fn feed_keeps_up(line: Line, meters: [Frozen<Meter>], branch: Int, feed: Int) {
+  require is_balanced(line, meters) and line.is_fed_by(branch, feed)
+  claim runs_for(meters[feed], meters[branch])
+
+  spec branches = branch_meters(line, meters, feed)
+  prove range_list(0, line.stages.size)[branch] == branch
+  prove every time: Tick {
+    branches.sum(each => each.rate_at(time)) >= meters[branch].rate_at(time)
+  } by {
+    prove every each in branches { each.rate_at(time) >= 0 }
+  }
+}

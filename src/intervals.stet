@@ -41,7 +41,7 @@ pub fn joined(intervals: [Interval]) -> List<Interval> {
 }
 
 // Adds an interval that starts no earlier than the last, and joins the two if they touch.
-pub fn add(edit intervals: List<Interval>, next: Interval) {
+fn add(edit intervals: List<Interval>, next: Interval) {
   proved require are_joined(intervals) and every done in intervals { done.low <= next.low }
   claim are_joined(intervals) and every done in intervals { done.low <= next.low }
   claim every number: i128 {
@@ -99,19 +99,4 @@ proof fn count_in(interval: Interval, end: Int) {
     == max(min(interval.high, end) - interval.low, 0)
 
   if end > 0 { count_in(interval, end - 1) }
-}
-
-// Returns what's inside `wanted`, of intervals that have been joined.
-pub fn within(intervals: [Interval], wanted: Interval) -> List<Interval> {
-  proved require are_joined(intervals)
-  claim every number: i128 {
-    covers(result, number) == (covers(intervals, number) and wanted.has(number))
-  }
-
-  first = intervals.partition_point(each => each.high <= wanted.low)
-  end = intervals.partition_point(each => each.low < wanted.high)
-  intervals[first..end].map(each => Interval {
-    low: max(each.low, wanted.low),
-    high: min(each.high, wanted.high),
-  })
 }

@@ -17,10 +17,3 @@ test "a number counts once, however many intervals have it" (ends: List<(u8, u8)
 
   expect count_covered(intervals_of(ends), 256) == count
 }
-
-test "only the part that's wanted is kept" {
-  all_three = intervals_of([(1, 3), (5, 8), (9, 12)])
-  expect within(all_three, Interval { low: 2, high: 10 }) == intervals_of([(2, 3), (5, 8), (9, 10)])
-  expect within(all_three, Interval { low: 3, high: 9 }) == intervals_of([(5, 8)])
-  expect within(all_three, Interval { low: 3, high: 5 }).is_empty()
-}

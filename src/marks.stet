@@ -1,14 +1,15 @@
 // Follows the material that has a problem down the line, to the spools that it ends up on.
 //
-// This works in positions, and not in a trace's times. Those are rounded inward, so they could call
-// a gram good that had a sliver of a problem.
+// This works in exact positions, and not in a trace's times. Rounding inward could call a gram good
+// that had a sliver of a problem, and rounding outward could fail the spool next to it.
 part marks_rules
 
 import parallel
-import ./flows { Flows }
-import ./intervals { Interval, are_joined, covers, joined, within }
+import ./flows { Flows, feed_keeps_up, is_balanced, runs_for }
+import ./intervals { Interval }
 import ./line { Line, Place, Sensor, Stage }
-import ./meter { Meter, flowed_in_run, flowed_is_bounded, flowed_never_falls, passes_at }
+import ./meter { Meter, flowed_in_run, flowed_is_bounded, flowed_never_falls }
+import ./pieces { Piece, Point, Spot, are_in_order, compare, hold, holds, same_sign, within }
 import ./quality { Fault, Mark, is_marked }
 import ./readings { Readings }
 import ./sensor_limits
@@ -18,7 +19,7 @@ import ./units { Mass, Tick }
 // For each stage, the problems that arise there, at the positions where they leave it.
 pub type Marks { by_stage: List<List<Mark>> }
   claim every marks in @by_stage {
-    every mark in marks { are_joined(mark.positions) }
+    every mark in marks { are_in_order(mark.pieces) }
   }
 
 pub fn Marks.new(line: Line, flows: Flows, readings: Readings) -> Marks {
@@ -36,7 +37,7 @@ pub fn Marks.new(line: Line, flows: Flows, readings: Readings) -> Marks {
 }
 
 fn arising_in(line: Line, flow: Meter, readings: Readings, stage: Size) -> List<Mark> {
-  claim every mark in result { are_joined(mark.positions) }
+  claim every mark in result { are_in_order(mark.pieces) }
   claim misses_nothing(result, line, flow, readings, stage)
 
   var found = stay_limits.marks(line.stages[stage], flow)
@@ -62,19 +63,32 @@ fn place_in(line: Line, stage: Size, sensor: Sensor) -> Place? {
 }
 
 // Returns the problems of the material that leaves a stage at these positions, wherever they arose.
-// Each limit on the way has its marks, even if they have no positions.
+// Each limit on the way has its marks, even if they have no pieces.
 pub fn Marks.leaving(self, line: Line, flows: Flows, stage: Size, wanted: Interval) -> List<Mark> {
+  proved require is_balanced(line, flows.meters)
   claim every name: Text {
     every problem: Fault {
-      if @is_on_path(line, stage, name, problem) { has_mark(result, name, problem) }
+      has_mark(result, name, problem) == @is_on_path(line, stage, name, problem)
     }
   }
 
+  // No problem is missed.
   claim every name: Text {
     every problem: Fault {
-      every position: Mass {
-        if wanted.has(position) and @reach(line, flows, stage, name, problem, position) {
-          is_marked(result, name, problem, position)
+      every spot: Spot {
+        if wanted.has(spot.bit) and @reach(line, flows, stage, name, problem, spot) {
+          is_marked(result, name, problem, spot)
+        }
+      }
+    }
+  }
+
+  // Nothing else that leaves is marked, however little of it.
+  claim every name: Text {
+    every problem: Fault {
+      every spot: Spot {
+        if is_marked(result, name, problem, spot) and spot.bit < flows.meters[stage].total() {
+          wanted.has(spot.bit) and @reach(line, flows, stage, name, problem, spot)
         }
       }
     }
@@ -83,7 +97,7 @@ pub fn Marks.leaving(self, line: Line, flows: Flows, stage: Size, wanted: Interv
   own = @by_stage[stage].map(mark => Mark {
     name: mark.name,
     problem: mark.problem,
-    positions: within(mark.positions, wanted),
+    pieces: within(mark.pieces, wanted),
   })
 
   feed = line.stages[stage].feed else return own
@@ -97,31 +111,32 @@ pub fn Marks.leaving(self, line: Line, flows: Flows, stage: Size, wanted: Interv
   sources = branch.sources(wanted)
   upstream = @leaving(line, flows, feed, sources)
   inherited = upstream.map(mark => branch.inherit(mark, wanted))
+  proof feed_keeps_up(line, flows.meters, stage, feed)
   prove every name: Text {
     every problem: Fault {
-      every position: Mass {
-        if wanted.has(position) and @reach(line, flows, stage, name, problem, position) {
-          is_marked(own, name, problem, position) or is_marked(inherited, name, problem, position)
-        }
+      every spot: Spot {
+        (if wanted.has(spot.bit) and @reach(line, flows, stage, name, problem, spot) {
+          is_marked(own, name, problem, spot) or is_marked(inherited, name, problem, spot)
+        })
+          and if is_marked(inherited, name, problem, spot) and spot.bit < branch.flow.total() {
+            wanted.has(spot.bit) and @reach(line, flows, stage, name, problem, spot)
+          }
       }
     }
   } by {
-    prove if wanted.has(position) and is_marked(@by_stage[stage], name, problem, position) {
-      is_marked(own, name, problem, position)
+    prove is_marked(own, name, problem, spot)
+      == (wanted.has(spot.bit) and is_marked(@by_stage[stage], name, problem, spot))
+    prove if spot.bit < branch.flow.flowed(branch.feed.start) + branch.capacity {
+      is_marked(inherited, name, problem, spot)
+        == (wanted.has(spot.bit)
+          and is_untraced(problem, branch.feed, branch.flow, branch.capacity, spot.bit)
+          and has_mark(upstream, name, problem))
     }
 
-    prove if wanted.has(position)
-        and is_untraced(problem, branch.feed, branch.flow, branch.capacity, position)
-        and has_mark(upstream, name, problem) {
-      is_marked(inherited, name, problem, position)
-    }
-
-    prove every source: Mass {
-      if wanted.has(position)
-          and comes_from(branch.feed, branch.flow, branch.capacity, source, position)
-          and is_marked(upstream, name, problem, source) {
-        is_marked(inherited, name, problem, position)
-      }
+    if source_of(branch.feed, branch.flow, branch.capacity, spot) is some(source) {
+      source_has_left(branch.feed, branch.flow, branch.capacity, source, spot)
+      prove is_marked(inherited, name, problem, spot)
+        == (wanted.has(spot.bit) and is_marked(upstream, name, problem, source))
     }
   }
 
@@ -133,130 +148,174 @@ data Branch { feed: Frozen<Meter>, flow: Frozen<Meter>, capacity: Mass }
 
 // Returns positions of the feed that include all those that these came from.
 fn Branch.sources(self, leaving: Interval) -> Interval {
-  claim every position: Mass {
-    every source: Mass {
-      if leaving.has(position) and comes_from(@feed, @flow, @capacity, source, position) {
-        result.has(source)
+  claim every spot: Spot {
+    every source: Spot {
+      if leaving.has(spot.bit) and comes_from(@feed, @flow, @capacity, source, spot) {
+        result.has(source.bit)
       }
     }
   }
 
-  first = alongside(@flow, max(leaving.low - @capacity, 0), @feed, :floor)
-  last = alongside(@flow, max(leaving.high - @capacity, 0), @feed, :floor)
-  prove every entered: Mass {
-    every source: Mass {
-      if leaving.has(Int(entered) + Int(@capacity))
+  (first, _) = alongside(@flow, Point { bit: max(leaving.low - @capacity, 0) }, @feed)
+  (last, _) = alongside(@flow, Point { bit: max(leaving.high - @capacity, 0) }, @feed)
+  prove every entered: Spot {
+    every source: Spot {
+      if leaving.has(Int(entered.bit) + Int(@capacity))
           and pass_together(@feed, source, @flow, entered) {
-        first <= source <= last
+        first.bit <= source.bit <= last.bit
       }
     }
   } by {
     together_is_mutual(@feed, source, @flow, entered)
   }
 
-  Interval { low: first, high: last + 1 }
+  Interval { low: first.bit, high: last.bit + 1 }
 }
 
 // Returns where a mark of the feed's leaves the branch, as far as that's wanted.
 fn Branch.inherit(self, mark: Mark, wanted: Interval) -> Mark {
   claim result.name == mark.name and result.problem == mark.problem
-  claim every position: Mass {
-    every source: Mass {
-      if wanted.has(position)
-          and covers(mark.positions, source)
-          and comes_from(@feed, @flow, @capacity, source, position) {
-        covers(result.positions, position)
+  claim every spot: Spot {
+    every source: Spot {
+      if comes_from(@feed, @flow, @capacity, source, spot) {
+        hold(result.pieces, spot) == (wanted.has(spot.bit) and hold(mark.pieces, source))
       }
     }
   }
 
-  claim every position: Mass {
-    if wanted.has(position) and is_untraced(mark.problem, @feed, @flow, @capacity, position) {
-      covers(result.positions, position)
+  claim every spot: Spot {
+    if spot.bit < @flow.flowed(@feed.start) + @capacity {
+      hold(result.pieces, spot)
+        == (wanted.has(spot.bit) and is_untraced(mark.problem, @feed, @flow, @capacity, spot.bit))
     }
   }
-
-  var positions = mark.positions.filter_map(fed => @take_in(fed, wanted))
 
   // What was in the branch by the time that the feed's flow was known can't be traced any further.
+  var found = List<Piece>()
   untraced = wanted.cut_to(0, @flow.position_at(@feed.start) + @capacity)
-  if not mark.problem.is_out and untraced is some(early) {
-    // Unless they're joined, a mark gains an interval in every stage that it crosses.
-    positions = joined(positions + [early])
+  if not mark.problem.is_out and untraced is some(early) { found.push(Piece.of(early)) }
+
+  prove every spot: Spot {
+    every source: Spot {
+      if comes_from(@feed, @flow, @capacity, source, spot) { not hold(found, spot) }
+    }
+  } by {
+    source_has_left(@feed, @flow, @capacity, source, spot)
   }
 
-  Mark { name: mark.name, problem: mark.problem, positions }
+  // Unless they're joined, a mark gains a piece in every stage that it crosses.
+  for at, fed in mark.pieces {
+    invariant every spot: Spot {
+      every source: Spot {
+        if comes_from(@feed, @flow, @capacity, source, spot) {
+          hold(found, spot) == (wanted.has(spot.bit) and hold(mark.pieces[..at], source))
+        }
+      }
+    }
+
+    invariant every spot: Spot {
+      if spot.bit < @flow.flowed(@feed.start) + @capacity {
+        hold(found, spot)
+          == (wanted.has(spot.bit) and is_untraced(mark.problem, @feed, @flow, @capacity, spot.bit))
+      }
+    }
+
+    if @take_in(fed)?.cut_to(wanted) is some(piece) { pieces.add(edit found, piece) }
+  }
+
+  Mark { name: mark.name, problem: mark.problem, pieces: found }
 }
 
-fn Branch.take_in(self, fed: Interval, wanted: Interval) -> Interval? {
-  claim every position: Mass {
-    every source: Mass {
-      if wanted.has(position)
-          and fed.has(source)
-          and comes_from(@feed, @flow, @capacity, source, position) {
-        result is some(found) and found.has(position)
+// Returns where the branch's share of a piece leaves it, if it draws any.
+fn Branch.take_in(self, fed: Piece) -> Piece? {
+  claim every spot: Spot {
+    every source: Spot {
+      if comes_from(@feed, @flow, @capacity, source, spot) {
+        holds(result, spot) == fed.has(source)
       }
     }
   }
 
-  low = alongside(@feed, fed.low, @flow, :floor)
-  high = alongside(@feed, fed.high, @flow, :ceiling)
+  claim if result is some(found) { found.low.bit >= @flow.flowed(@feed.start) + @capacity }
 
-  wanted.cut_to(low + @capacity, high + @capacity)
+  (low, is_drawing) = alongside(@feed, fed.low, @flow)
+  (high, _) = alongside(@feed, fed.high, @flow)
+  if is_drawing {
+    Piece { low: low.plus(@capacity), high: high.plus(@capacity) }
+  } else {
+    Piece.between(low.bit + @capacity, high.plus(@capacity))
+  }
 }
 
-// Returns the position of `other` at the very moment, even within a tick, when `meter` passes
-// `position`.
-fn alongside(meter: Meter, position: Mass, other: Meter, rounding: Round) -> Mass {
-  claim every ours: Mass {
-    every theirs: Mass {
+// Returns where `other` is at the very moment, even within a tick, when `meter` passes `point`, and
+// whether it's flowing then.
+fn alongside(meter: Meter, point: Point, other: Meter) -> (Point, Bool) {
+  claim every ours: Spot {
+    every theirs: Spot {
       if pass_together(meter, ours, other, theirs) {
-        is_on_same_side(ours, position, theirs, result, rounding)
+        is_on_same_side(ours, point, theirs, result.0, result.1)
       }
     }
   }
 
-  if position >= meter.total() {
+  claim result.0.bit >= other.flowed(meter.start) and (result.1 or result.0.into is none)
+
+  if point.bit >= meter.total() {
     prove every time: Int {
       meter.flowed(time) <= meter.total() and other.flowed(time) <= other.total()
     } by {
       flowed_is_bounded(meter, time)
+      flowed_is_bounded(other, time)
     }
 
-    return other.total()
+    return (Point { bit: other.total() }, false)
   }
 
-  run = meter.run_carrying(position)
-  time = run.time_at(position)
+  run = meter.run_carrying(point.bit)
+  time = run.time_at(point.bit)
   before = other.position_at(time)
-  in_tick = other.position_at(time + 1) - before
-  part = share_of(in_tick, position - run.position_at(time), run.rate, rounding)
+  rate = Int(other.position_at(time + 1) - before)
+  ahead = point.plus(-run.position_at(time))
+  share = ahead.scaled(rate, run.rate)
+  found = share.plus(before)
   proof flowed_in_run(meter, run, time)
   proof flowed_in_run(meter, run, time + 1)
+  proof flowed_never_falls(other, time, time + 1)
   prove run.span.has(time)
+  proof flowed_never_falls(other, meter.start, time)
   prove meter.flowed(time) == run.position_at(time) and meter.rate_at(time) == run.rate
+  proof share_is_in_tick(ahead, share, rate, run.rate)
 
-  prove every ours: Mass {
-    every theirs: Mass {
+  prove every ours: Spot {
+    every theirs: Spot {
       every tick: Tick {
         if share_tick(meter, ours, other, theirs, tick) {
-          is_on_same_side(ours, position, theirs, before + part, rounding)
+          is_on_same_side(ours, point, theirs, found, rate > 0)
         }
       }
     }
   } by {
     if share_tick(meter, ours, other, theirs, tick) {
-      keeps_side(meter, ours, other, theirs, tick, position, time, part, rounding)
+      if tick == time {
+        prove rate == other.rate_at(tick) and rate > 0
+        keeps_side(
+          ours,
+          theirs,
+          ahead,
+          share,
+          point,
+          found,
+          meter.flowed(time),
+          before,
+          run.rate,
+          rate,
+        )
+      } else {
+        flowed_never_falls(meter, min(tick, time) + 1, max(tick, time))
+        flowed_never_falls(other, min(tick, time) + 1, max(tick, time))
+      }
     }
   }
 
-  before + part
-}
-
-fn share_of(amount: Mass, part: Mass, whole: Mass, rounding: Round) -> Mass {
-  require whole > 0
-  claim if rounding == :floor { result * whole <= amount * part < (result + 1) * whole }
-  claim if rounding == :ceiling { (result - 1) * whole < amount * part <= result * whole }
-
-  amount.mul_div(part, whole, rounding) else panic("a part is no more than the whole")
+  (found, rate > 0)
 }

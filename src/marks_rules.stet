@@ -1,7 +1,7 @@
 // The terms that the claims about marks use.
 part of marks
 
-// A stage's marks have every bit with a problem at the stage itself, or at one of its sensors.
+// A stage's marks have every spot with a problem at the stage itself, or at one of its sensors.
 pub spec fn misses_nothing(
   marks: [Mark],
   line: Line,
@@ -18,9 +18,9 @@ pub spec fn misses_nothing(
 
 spec fn has_stays(marks: [Mark], stage: Stage, flow: Meter) -> Bool {
   every problem: Fault {
-    every position: Mass {
-      if stay_limits.has_problem(problem, stage, flow, position) {
-        is_marked(marks, stage.name, problem, position)
+    every spot: Spot {
+      if stay_limits.has_problem(problem, stage, flow, spot) {
+        is_marked(marks, stage.name, problem, spot)
       }
     }
   }
@@ -38,13 +38,13 @@ spec fn has_sensor(
   capacity = line.stages.get(stage)?.capacity else return false
   every place: Place {
     every problem: Fault {
-      every position: Mass {
+      every spot: Spot {
         if is_placed(line, stage, sensor, place) {
           readings.by_sensor.get(index) is some(series)
             and if sensor_limits.has_problem(
-              problem, sensor, series, place, flow, capacity, position,
+              problem, sensor, series, place, flow, capacity, spot.bit,
             ) {
-              is_marked(marks, sensor.name, problem, position)
+              is_marked(marks, sensor.name, problem, spot)
             }
         }
       }
@@ -61,9 +61,8 @@ spec fn is_placed(line: Line, stage: Int, sensor: Sensor, place: Place) -> Bool 
   }
 }
 
-// The bit that leaves a stage at `position` is marked there, or some of it came from a bit that a
-// mark reaches in the feed. If it can't be traced into the feed, it's unknown for all the limits
-// upstream.
+// The spot is marked where it leaves a stage, or it came from one that a mark reaches in the feed.
+// If it can't be traced into the feed, it's unknown for all the limits upstream.
 pub spec fn Marks.reach(
   self,
   line: Line,
@@ -71,31 +70,50 @@ pub spec fn Marks.reach(
   stage: Size,
   name: Text,
   problem: Fault,
-  position: Mass,
+  spot: Spot,
 ) -> Bool {
   decreases stage
 
   if stage >= @by_stage.size or stage >= line.stages.size { return false }
-  if is_marked(@by_stage[stage], name, problem, position) { return true }
+  if is_marked(@by_stage[stage], name, problem, spot) { return true }
   feed = line.stages[stage].feed else return false
   if stage >= flows.meters.size { return false }
 
   capacity = Int(line.stages[stage].capacity)
-  is_untraced(problem, flows.meters[feed], flows.meters[stage], capacity, position)
+  is_untraced(problem, flows.meters[feed], flows.meters[stage], capacity, spot.bit)
       and @is_on_path(line, feed, name, problem)
-    or any source: Mass {
-      comes_from(flows.meters[feed], flows.meters[stage], capacity, source, position)
-        and @reach(line, flows, feed, name, problem, source)
-    }
+    or source_of(flows.meters[feed], flows.meters[stage], capacity, spot) is some(source)
+      and @reach(line, flows, feed, name, problem, source)
 }
 
-// Some of the bit that leaves the feed at `source` leaves the branch at `position`.
-spec fn comes_from(feed: Meter, flow: Meter, capacity: Int, source: Int, position: Int) -> Bool {
+// Where what leaves a branch at `spot` left its feed. The claims say all that matters about it.
+spec fn source_of(feed: Meter, flow: Meter, capacity: Int, spot: Spot) -> Spot? {
   opaque
 
-  any entered: Mass {
-    Int(entered) + capacity == position and pass_together(feed, source, flow, entered)
+  claim if result is some(source) { comes_from(feed, flow, capacity, source, spot) }
+  claim if runs_for(feed, flow)
+      and capacity >= 0
+      and flow.flowed(feed.start) <= spot.bit - capacity < flow.total() {
+    result is not none
   }
+
+  if capacity < 0 or not (0 <= spot.bit - capacity < flow.total()) { return none }
+  entered = Spot { ..spot, bit: spot.bit - capacity }
+  tick = flow.tick_of(entered.bit)
+  proof meter.in_order(flow, feed.start, tick + 1)
+  if feed.rate_at(tick) <= 0 { return none }
+
+  turn = entered.top() - flow.flowed(tick) * spot.below
+  above = turn * feed.rate_at(tick)
+  below = spot.below * flow.rate_at(tick)
+  prove 0 <= turn < below
+  prove 0 <= above / below < feed.rate_at(tick)
+  proof flowed_is_bounded(feed, tick + 1)
+  proof flowed_never_falls(feed, tick, tick + 1)
+  source = Spot { bit: feed.flowed(tick) + above / below, above: above % below, below }
+  prove source.top() - feed.flowed(tick) * below == above
+  prove share_tick(feed, source, flow, entered, tick)
+  source
 }
 
 spec fn is_untraced(
@@ -121,72 +139,120 @@ spec fn has_mark(marks: [Mark], name: Text, problem: Fault) -> Bool {
   any mark in marks { mark.name == name and mark.problem == problem }
 }
 
-// A bit of each stream is passing at the same moment.
-spec fn pass_together(meter: Meter, ours: Int, other: Meter, theirs: Int) -> Bool {
+// What leaves the feed at `source` leaves the branch at `spot`.
+spec fn comes_from(feed: Meter, flow: Meter, capacity: Int, source: Spot, spot: Spot) -> Bool {
+  0 <= capacity <= spot.bit
+    and pass_together(feed, source, flow, Spot { ..spot, bit: spot.bit - capacity })
+}
+
+// A spot of each stream is passing at the very same moment.
+spec fn pass_together(meter: Meter, ours: Spot, other: Meter, theirs: Spot) -> Bool {
   opaque
 
   any tick: Tick { share_tick(meter, ours, other, theirs, tick) }
 }
 
-// The bits of a tick pass evenly, and each of these two starts before the other ends.
-spec fn share_tick(meter: Meter, ours: Int, other: Meter, theirs: Int, tick: Int) -> Bool {
-  our_turn = ours - meter.flowed(tick)
-  their_turn = theirs - other.flowed(tick)
-  meter.passes(ours, tick)
-    and other.passes(theirs, tick)
-    and our_turn * other.rate_at(tick) < (their_turn + 1) * meter.rate_at(tick)
-    and their_turn * meter.rate_at(tick) < (our_turn + 1) * other.rate_at(tick)
+// A tick's material passes evenly, and the same share of each stream's is ahead of these two.
+spec fn share_tick(meter: Meter, ours: Spot, other: Meter, theirs: Spot, tick: Int) -> Bool {
+  our_turn = ours.top() - meter.flowed(tick) * ours.below
+  their_turn = theirs.top() - other.flowed(tick) * theirs.below
+  meter.passes(ours.bit, tick)
+    and other.passes(theirs.bit, tick)
+    and our_turn * theirs.below * other.rate_at(tick)
+      == their_turn * ours.below * meter.rate_at(tick)
 }
 
+// Our spot is before our point just if theirs is before their point. If their stream has stopped
+// there, what's at their point only comes later.
 spec fn is_on_same_side(
-  ours: Int,
-  our_mark: Int,
-  theirs: Int,
-  their_mark: Int,
-  rounding: Round,
+  ours: Spot,
+  our_point: Point,
+  theirs: Spot,
+  their_point: Point,
+  is_flowing: Bool,
 ) -> Bool {
-  match rounding {
-    :floor => if ours >= our_mark { theirs >= their_mark } else { theirs <= their_mark }
-    :ceiling => if ours < our_mark { theirs < their_mark }
-    else => true
+  ours.is_before(our_point) == theirs.is_before(their_point)
+    and ours.is_at(our_point) == (is_flowing and theirs.is_at(their_point))
+}
+
+proof fn share_is_in_tick(ahead: Point, share: Point, times: Int, per: Int) {
+  require 0 <= ahead.bit < per
+    and times >= 0
+    and share.is_ratio(ahead.top() * times, ahead.below() * per)
+  claim if times > 0 { 0 <= share.bit < times } else { share.bit == 0 and share.into is none }
+
+  prove 0 <= ahead.top() < ahead.below() * per
+
+  same_sign(share.top(), ahead.below() * per, ahead.top() * times, share.below())
+  if times > 0 {
+    same_sign(
+      share.top() - times * share.below(),
+      ahead.below() * per,
+      ahead.top() - ahead.below() * per,
+      times * share.below(),
+    )
   }
 }
 
 proof fn keeps_side(
-  meter: Meter,
-  ours: Int,
-  other: Meter,
-  theirs: Int,
-  tick: Int,
-  position: Int,
-  time: Int,
-  part: Int,
-  rounding: Round,
+  ours: Spot,
+  theirs: Spot,
+  ahead: Point,
+  share: Point,
+  point: Point,
+  found: Point,
+  our_start: Int,
+  their_start: Int,
+  our_rate: Int,
+  their_rate: Int,
 ) {
-  require share_tick(meter, ours, other, theirs, tick) and meter.passes(position, time)
+  require our_rate > 0 and their_rate > 0
+  require point.bit == ahead.bit + our_start
+    and point.above() == ahead.above()
+    and point.below() == ahead.below()
+  require found.bit == share.bit + their_start
+    and found.above() == share.above()
+    and found.below() == share.below()
+  require share.is_ratio(ahead.top() * their_rate, ahead.below() * our_rate)
 
-  spec exact = other.rate_at(time) * (position - meter.flowed(time))
+  spec our_turn = ours.top() - our_start * ours.below
+  spec their_turn = theirs.top() - their_start * theirs.below
 
-  require if rounding == :floor {
-    part * meter.rate_at(time) <= exact < (part + 1) * meter.rate_at(time)
-  }
+  require our_turn * theirs.below * their_rate == their_turn * ours.below * our_rate
 
-  require if rounding == :ceiling {
-    (part - 1) * meter.rate_at(time) < exact <= part * meter.rate_at(time)
-  }
+  claim is_on_same_side(ours, point, theirs, found, true)
 
-  claim is_on_same_side(ours, position, theirs, other.flowed(time) + part, rounding)
+  spec below = ahead.below() * our_rate
+  compare(ours, point, ahead.top() + our_start * ahead.below(), ahead.below())
+  compare(theirs, found, ahead.top() * their_rate + their_start * below, below)
+  same_sign(
+    our_turn * ahead.below() - ahead.top() * ours.below,
+    theirs.below * their_rate,
+    their_turn * below - ahead.top() * their_rate * theirs.below,
+    ours.below,
+  )
+}
 
-  flowed_never_falls(other, time, time + 1)
-  if tick != time {
-    flowed_never_falls(meter, min(tick, time) + 1, max(tick, time))
-    flowed_never_falls(other, min(tick, time) + 1, max(tick, time))
-    prove if rounding is :floor | :ceiling { 0 <= part <= other.rate_at(time) }
+proof fn together_is_mutual(meter: Meter, ours: Spot, other: Meter, theirs: Spot) {
+  claim if pass_together(meter, ours, other, theirs) {
+    pass_together(other, theirs, meter, ours) and theirs.bit >= 0
   }
 }
 
-proof fn together_is_mutual(meter: Meter, ours: Int, other: Meter, theirs: Int) {
-  claim if pass_together(meter, ours, other, theirs) {
-    pass_together(other, theirs, meter, ours) and theirs >= 0
+proof fn source_has_left(feed: Meter, flow: Meter, capacity: Int, source: Spot, spot: Spot) {
+  claim if comes_from(feed, flow, capacity, source, spot) {
+    source.bit < feed.total() and spot.bit >= flow.flowed(feed.start) + capacity
+  }
+
+  prove every tick: Tick {
+    if feed.passes(source.bit, tick) {
+      source.bit < feed.total() and flow.flowed(feed.start) <= flow.flowed(tick)
+    }
+  } by {
+    flowed_is_bounded(feed, tick + 1)
+    meter.flowed_near(feed, 0, feed.start)
+    flowed_never_falls(feed, tick, tick + 1)
+    meter.in_order(feed, feed.start, tick + 1)
+    flowed_never_falls(flow, feed.start, tick)
   }
 }

@@ -2,7 +2,7 @@
 //
 // A meter gives each bit of material a *position* in the stage's stream, which is the mass that
 // went by before it.
-import ./units { Mass, Rate, Span, Tick }
+import ./units { Mass, Rate, Span, Tick, last_tick }
 
 // A time of steady flow, which carries the positions from `low` up to `high`.
 pub data Run { span: Span, rate: Rate, low: Mass, high: Mass }
@@ -222,4 +222,28 @@ pub proof fn passes_at(meter: Meter, run: Run, position: Mass) {
 // What has a lower position passes earlier.
 pub proof fn in_order(meter: Meter, first: Int, second: Int) {
   claim if meter.flowed(first) < meter.flowed(second) { first < second }
+}
+
+// The tick in which a position passes.
+pub spec fn Meter.tick_of(self, position: Mass) -> Tick {
+  opaque
+
+  require 0 <= position < @total()
+  claim @passes(position, result) and @start <= result < last_tick
+
+  proof some_run_carries(self, position, @runs.size)
+
+  run = @runs.first_where(each => each.low <= position < each.high) else never
+  time = run.span.from + Int(position - run.low) / run.rate
+  prove run.span.has(time)
+  proof flowed_in_run(self, run, time)
+  proof flowed_in_run(self, run, time + 1)
+  time
+}
+
+proof fn some_run_carries(meter: Meter, position: Int, count: Int) {
+  require 0 < count <= meter.runs.size and 0 <= position < meter.runs[count - 1].high
+  claim any run in meter.runs { run.low <= position < run.high }
+
+  if position < meter.runs[count - 1].low { some_run_carries(meter, position, count - 1) }
 }

@@ -1,6 +1,7 @@
 // Turns the problems in a spool's material into its findings and its verdict.
 import json { Json }
 import ./intervals { Interval, count_covered, covers, joined }
+import ./pieces { Piece, Spot, hold }
 import ./units { Mass, mass_per_gram }
 
 pub table Fault | is_out: Bool {
@@ -12,12 +13,12 @@ pub table Fault | is_out: Bool {
   unknown_stay  | false
 }
 
-// All the positions in a stream that have one problem at one sensor or stage.
-pub data Mark { name: Text, problem: Fault, positions: List<Interval> }
+// All the material in a stream that has one problem at one sensor or stage.
+pub data Mark { name: Text, problem: Fault, pieces: List<Piece> }
 
-pub spec fn is_marked(marks: [Mark], name: Text, problem: Fault, position: Int) -> Bool {
+pub spec fn is_marked(marks: [Mark], name: Text, problem: Fault, spot: Spot) -> Bool {
   any mark in marks {
-    mark.name == name and mark.problem == problem and covers(mark.positions, position)
+    mark.name == name and mark.problem == problem and hold(mark.pieces, spot)
   }
 }
 
@@ -35,15 +36,15 @@ pub type Verdict = pass | unknown | fail
 
 pub data Finding { name: Text, problem: Fault, from_gram: Int, to_gram: Int }
 
-// Judges a spool that starts at position `start`. The marks have only its own positions.
+// Judges a spool that starts at position `start`. The marks have only its own material.
 pub fn judge(marks: [Mark], start: Mass, grams: Int, is_whole: Bool) -> Quality {
   require grams >= 0
 
-  // Each marked bit is in a finding of its name and problem, and each finding is on the spool.
+  // Each marked spot is in a finding of its name and problem, and each finding is on the spool.
   claim every mark in marks {
-    every position: Mass {
-      if grams > 0 and position >= start and covers(mark.positions, position) {
-        is_found(result.findings, mark.name, mark.problem, gram_at(position, start, grams))
+    every spot: Spot {
+      if grams > 0 and spot.bit >= start and hold(mark.pieces, spot) {
+        is_found(result.findings, mark.name, mark.problem, gram_at(spot.bit, start, grams))
       }
     }
   }
@@ -85,15 +86,15 @@ pub fn judge(marks: [Mark], start: Mass, grams: Int, is_whole: Bool) -> Quality 
 fn findings_of(mark: Mark, start: Mass, grams: Int) -> List<Finding> {
   require grams >= 0
   claim every finding in result { 0 <= finding.from_gram < finding.to_gram <= grams }
-  claim every position: Mass {
-    if grams > 0 and position >= start and covers(mark.positions, position) {
-      is_found(result, mark.name, mark.problem, gram_at(position, start, grams))
+  claim every spot: Spot {
+    if grams > 0 and spot.bit >= start and hold(mark.pieces, spot) {
+      is_found(result, mark.name, mark.problem, gram_at(spot.bit, start, grams))
     }
   }
 
   if grams == 0 { return [] }
 
-  lengths = mark.positions.map(positions => to_grams(positions, start, grams))
+  lengths = mark.pieces.map(piece => to_grams(piece.bits(), start, grams))
   proof intervals.keeps_bounds(lengths, joined(lengths), 0, grams)
   joined(lengths).map(length => Finding {
     name: mark.name,

@@ -6,7 +6,7 @@ fn mark(name: Str, problem: Fault, lengths: [(Int, Int)]) -> Mark {
   tenth: Mass = mass_per_gram / 10
   positions =
     lengths.map(((low, high)) => Interval { low: start + tenth * low, high: start + tenth * high })
-  Mark { name, problem, positions }
+  Mark { name, problem, pieces: positions.map(each => Piece.of(each)) }
 }
 
 fn listed(marks: [Mark]) -> List<Text> {

@@ -9,6 +9,7 @@ import ./intervals { Interval }
 import ./ledger { Lot, Spool }
 import ./line { Line, Place }
 import ./marks { Marks }
+import ./pieces { Spot }
 import ./quality { Fault, Quality }
 import ./readings { Readings }
 import ./stays { StageRecord }
@@ -148,20 +149,20 @@ fn spool_record(
 }
 
 fn quality_of(history: History, marked: Marks, outlet: Size, spool: Spool, lot: Lot) -> Quality? {
-  // Each problem that reaches a bit of the spool is in a finding, so that gram isn't good.
+  // Each problem that reaches a spot of the spool is in a finding, so that gram isn't good.
   spec flow = history.flows.meters[outlet]
   claim every name: Text {
     every problem: Fault {
-      every position: Mass {
+      every spot: Spot {
         if lot.grams > 0
-            and flow.flowed(lot.span.from) <= position < flow.flowed(lot.span.to)
-            and marked.reach(history.line, history.flows, outlet, name, problem, position) {
+            and flow.flowed(lot.span.from) <= spot.bit < flow.flowed(lot.span.to)
+            and marked.reach(history.line, history.flows, outlet, name, problem, spot) {
           result is some(judged)
             and quality.is_found(
               judged.findings,
               name,
               problem,
-              quality.gram_at(position, flow.flowed(lot.span.from), lot.grams),
+              quality.gram_at(spot.bit, flow.flowed(lot.span.from), lot.grams),
             )
         }
       }

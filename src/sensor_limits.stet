@@ -4,6 +4,7 @@ part sensor_limits_rules
 import ./intervals { Interval, are_joined, covers, joined }
 import ./line { Place, Sensor }
 import ./meter { Meter }
+import ./pieces { Piece, Spot, are_in_order }
 import ./quality { Fault, Mark, is_marked }
 import ./series { Series }
 import ./units { Mass, Span, Tick, first_tick, last_tick }
@@ -19,11 +20,11 @@ pub fn marks(
   flow: Meter,
   capacity: Mass,
 ) -> List<Mark> {
-  claim every mark in result { are_joined(mark.positions) }
+  claim every mark in result { are_in_order(mark.pieces) }
   claim every problem: Fault {
-    every position: Mass {
-      if has_problem(problem, sensor, series, place, flow, capacity, position) {
-        is_marked(result, sensor.name, problem, position)
+    every spot: Spot {
+      if has_problem(problem, sensor, series, place, flow, capacity, spot.bit) {
+        is_marked(result, sensor.name, problem, spot)
       }
     }
   }
@@ -35,7 +36,8 @@ pub fn marks(
   problems.map(problem => Mark {
     name: sensor.name,
     problem,
-    positions: positions_with(problem, sensor, series, forgiven, place, flow, capacity),
+    pieces: positions_with(problem, sensor, series, forgiven, place, flow, capacity)
+      .map(each => Piece.of(each)),
   })
 }
 

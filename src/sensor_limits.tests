@@ -19,8 +19,8 @@ fn marked(
   }
 
   marks(sensor, series, place, flows.meters[1], 10 * mass_per_gram).flat_map(
-    mark => mark.positions.map(
-      each => "{mark.problem} {each.low / mass_per_gram} {each.high / mass_per_gram}"
+    mark => mark.pieces.map(
+      each => "{mark.problem} {each.low.bit / mass_per_gram} {each.high.bit / mass_per_gram}"
     )
   )
 }

@@ -15,7 +15,9 @@ fn marked(rates: [Int], min_stay: Duration? = none, max_stay: Duration? = none) 
   marks(stage, flow)
     .filter(mark => mark.problem.is_out)
     .flat_map(
-      mark => mark.positions.map(each => "{mark.problem} {grams(each.low)} {grams(each.high)}")
+      mark => mark.pieces.map(
+        each => "{mark.problem} {grams(each.bits().low)} {grams(each.bits().high)}"
+      )
     )
 }
 

@@ -1,0 +1,105 @@
+// Exact parts of a stream of material. A split scales positions by the ratio of two rates, so they
+// aren't whole numbers for long, and any rounding could put a problem on a spool that never had it.
+part pieces_rules
+
+import big { Integer }
+import ./intervals { Interval }
+import ./units { Mass }
+
+// A place in a stream. The *bit* at a whole position is the material from there to the next one.
+pub data Point { bit: Mass, into: Frozen<Fraction>? = none }
+
+// Each split can make these numbers longer, so they have no limit.
+pub type Fraction { above: Integer, below: Integer }
+  claim 0 < @above.value() < @below.value()
+
+pub fn Point.plus(self, mass: Mass) -> Point { Point { bit: @bit + mass, into: @into } }
+
+// Multiplies the point's position by `times / per`.
+pub fn Point.scaled(self, times: Int, per: Int) -> Point {
+  require per > 0
+  claim result.is_ratio(@top() * times, @below() * per)
+
+  if times == per { return self }
+
+  var above = Integer.from_i128(@bit), below = Integer.from_int(per)
+  if @into is some(part) {
+    above = above.mul(part.below).add(part.above)
+    below = below.mul(part.below)
+  }
+
+  division = above.mul_int(times).div_rem_floor(below) else panic("the divisor is above 0")
+  bit = division.quotient.to_i128() else panic("the point is in the stream")
+  if division.remainder.is_zero() { return Point { bit } }
+  Point { bit, into: Frozen.of(Fraction { above: division.remainder, below }) }
+}
+
+// The material at `low`, and any from there up to, but not including, `high`. So it's never empty.
+pub data Piece { low: Point, high: Point } where low.bit <= high.bit
+
+pub fn Piece.of(bits: Interval) -> Piece {
+  Piece { low: Point { bit: bits.low }, high: Point { bit: bits.high } }
+}
+
+pub fn Piece.between(low: Mass, take high: Point) -> Piece? {
+  claim every spot: Spot {
+    holds(result, spot) == (low <= spot.bit and spot.is_before(old high))
+  }
+
+  if low < high.bit or low == high.bit and high.into is not none {
+    Piece { low: Point { bit: low }, high }
+  } else {
+    none
+  }
+}
+
+pub fn Piece.cut_to(self, wanted: Interval) -> Piece? {
+  claim every spot: Spot { holds(result, spot) == (@has(spot) and wanted.has(spot.bit)) }
+
+  if @low.bit >= wanted.high { return none }
+  high = if @high.bit < wanted.high { @high } else { Point { bit: wanted.high } }
+  if @low.bit < wanted.low { Piece.between(wanted.low, high) } else { Piece { low: @low, high } }
+}
+
+// Returns the bits that have any of the piece.
+pub fn Piece.bits(self) -> Interval {
+  claim every spot: Spot {
+    if @has(spot) { result.has(spot.bit) }
+  }
+
+  end = if @high.into is none { @high.bit } else { @high.bit + 1 }
+  Interval { low: @low.bit, high: max(end, @low.bit + 1) }
+}
+
+// Adds a piece, and joins it to the last if it carries on from there.
+pub fn add(edit pieces: List<Piece>, take next: Piece) {
+  claim every spot: Spot {
+    hold(pieces, spot) == (hold(old pieces, spot) or (old next).has(spot))
+  }
+
+  if pieces.last() is some(last) and last.leads_into(next) {
+    pieces[pieces.size - 1].high = next.high
+  } else {
+    pieces.push(next)
+  }
+}
+
+fn Piece.leads_into(self, next: Piece) -> Bool {
+  @high.into is none
+    and next.low.into is none
+    and @low.bit < @high.bit
+    and @high.bit == next.low.bit
+    and next.low.bit < next.high.bit
+}
+
+// Returns what's inside `wanted`, of pieces that are in order.
+pub fn within(pieces: [Piece], wanted: Interval) -> List<Piece> {
+  proved require are_in_order(pieces)
+  claim every spot: Spot {
+    hold(result, spot) == (hold(pieces, spot) and wanted.has(spot.bit))
+  }
+
+  first = pieces.partition_point(each => each.high.bit < wanted.low)
+  end = pieces.partition_point(each => each.low.bit < wanted.high)
+  pieces[first..end].filter_map(each => each.cut_to(wanted))
+}

@@ -1,0 +1,71 @@
+// The terms that the claims about pieces use.
+part of pieces
+
+// The material at one exact place, which is `above / below` of the way into a bit.
+pub spec data Spot { bit: Mass, above: Int, below: Int } where 0 <= above < below
+
+// Its position, times `below`.
+pub spec fn Spot.top(self) -> Int { @bit * @below + @above }
+
+pub spec fn Point.above(self) -> Int {
+  if @into is some(part) { part.above.value() } else { 0 }
+}
+
+pub spec fn Point.below(self) -> Int {
+  if @into is some(part) { part.below.value() } else { 1 }
+}
+
+pub spec fn Point.top(self) -> Int { @bit * @below() + @above() }
+
+pub spec fn Point.is_ratio(self, above: Int, below: Int) -> Bool {
+  @top() * below == above * @below()
+}
+
+pub spec fn Spot.is_before(self, point: Point) -> Bool {
+  @bit < point.bit
+    or @bit == point.bit
+      and point.into is some(part)
+      and @above * part.below.value() < part.above.value() * @below
+}
+
+pub spec fn Spot.is_at(self, point: Point) -> Bool {
+  @bit == point.bit
+    and if point.into is some(part) {
+      @above * part.below.value() == part.above.value() * @below
+    } else {
+      @above == 0
+    }
+}
+
+pub spec fn Piece.has(self, spot: Spot) -> Bool {
+  spot.is_at(@low) or not spot.is_before(@low) and spot.is_before(@high)
+}
+
+pub spec fn holds(piece: Piece?, spot: Spot) -> Bool { piece is some(found) and found.has(spot) }
+
+pub spec fn hold(pieces: [Piece], spot: Spot) -> Bool {
+  any piece in pieces { piece.has(spot) }
+}
+
+// None starts in an earlier bit than the one in which an earlier piece ends.
+pub spec fn are_in_order(pieces: [Piece]) -> Bool {
+  every i in 0..pieces.size {
+    every j in i + 1..pieces.size { pieces[i].high.bit <= pieces[j].low.bit }
+  }
+}
+
+// A spot compares with a point as it does with any fraction that equals the point.
+pub proof fn compare(spot: Spot, point: Point, above: Int, below: Int) {
+  require below > 0 and point.is_ratio(above, below)
+  claim spot.is_before(point) == (spot.top() * below < above * spot.below)
+  claim spot.is_at(point) == (spot.top() * below == above * spot.below)
+
+  spec lead = spot.top() * point.below() - point.top() * spot.below
+  prove spot.is_before(point) == (lead < 0) and spot.is_at(point) == (lead == 0)
+  same_sign(lead, below, spot.top() * below - above * spot.below, point.below())
+}
+
+pub proof fn same_sign(first: Int, factor: Int, second: Int, other_factor: Int) {
+  require factor > 0 and other_factor > 0 and first * factor == second * other_factor
+  claim (first < 0) == (second < 0) and (first == 0) == (second == 0)
+}
