@@ -197,6 +197,8 @@ stage, one sensor or one spool's quality. They're about runs that finish, and do
   and problem, unless a `grace` forgave the reading. So its gram isn't good. That includes untraced
   material, and holds however little had the problem. A spool of 0 g has no findings, and a
   part of a gram beyond a record's `grams` counts as its last gram.
+- Every gram of a finding has some of the spool's own material that had that problem, at that sensor
+  or stage, however the line splits. A forgiven reading gives none.
 - The forgiven readings are just those of the excursions that are known to be within their sensor's
   `grace`. If a sensor may have been beyond its limits for longer than that, none of its readings in
   that time is forgiven. Nor is any gap.
@@ -216,11 +218,9 @@ stage, one sensor or one spool's quality. They're about runs that finish, and do
   rule out times that are wrong.
 - The weights in an average, its rounding, and any percentage below 100.
 - The first and last times and the stays that are worked out from a trace.
-- That good material is called good.
 - Reading and refusing limits and graces, and how findings are joined and ordered. That a spool with
   no limits isn't judged, and that limits change no other figure.
-- That a forgiven reading gives no finding. That a `grace` changes nothing but `quality`, and never
-  turns a good gram into anything else.
+- That a `grace` changes nothing but `quality`, and never turns a good gram into anything else.
 - That each spool gets a record, with every sensor on its path, and is judged by the problems that
   were found for its line. Putting the right figures in the record, rounding its times, and writing it.
 

@@ -25,7 +25,9 @@ pub type Marks { by_stage: List<List<Mark>> }
 pub fn Marks.new(line: Line, flows: Flows, readings: Readings) -> Marks {
   claim result.by_stage.size == line.stages.size
   claim every stage, marks in result.by_stage {
-    stage < flows.meters.size and misses_nothing(marks, line, flows.meters[stage], readings, stage)
+    stage < flows.meters.size
+      and misses_nothing(marks, line, flows.meters[stage], readings, stage)
+      and invents_nothing(marks, line, flows.meters[stage], readings, stage)
   }
 
   Marks {
@@ -39,10 +41,12 @@ pub fn Marks.new(line: Line, flows: Flows, readings: Readings) -> Marks {
 fn arising_in(line: Line, flow: Meter, readings: Readings, stage: Size) -> List<Mark> {
   claim every mark in result { are_in_order(mark.pieces) }
   claim misses_nothing(result, line, flow, readings, stage)
+  claim invents_nothing(result, line, flow, readings, stage)
 
   var found = stay_limits.marks(line.stages[stage], flow)
   for index, sensor in line.sensors {
     invariant every done in 0..index { has_sensor(found, line, flow, readings, stage, done) }
+    invariant invents_nothing(found, line, flow, readings, stage)
 
     place = place_in(line, stage, sensor) else continue
     series = readings.by_sensor[index]
@@ -83,12 +87,18 @@ pub fn Marks.leaving(self, line: Line, flows: Flows, stage: Size, wanted: Interv
     }
   }
 
-  // Nothing else that leaves is marked, however little of it.
+  // Nothing else is marked, however little of it.
+  claim every mark in result {
+    every spot: Spot {
+      if hold(mark.pieces, spot) { wanted.has(spot.bit) }
+    }
+  }
+
   claim every name: Text {
     every problem: Fault {
       every spot: Spot {
         if is_marked(result, name, problem, spot) and spot.bit < flows.meters[stage].total() {
-          wanted.has(spot.bit) and @reach(line, flows, stage, name, problem, spot)
+          @reach(line, flows, stage, name, problem, spot)
         }
       }
     }
@@ -176,6 +186,10 @@ fn Branch.sources(self, leaving: Interval) -> Interval {
 fn Branch.inherit(self, mark: Mark, wanted: Interval) -> Mark {
   claim result.name == mark.name and result.problem == mark.problem
   claim every spot: Spot {
+    if hold(result.pieces, spot) { wanted.has(spot.bit) }
+  }
+
+  claim every spot: Spot {
     every source: Spot {
       if comes_from(@feed, @flow, @capacity, source, spot) {
         hold(result.pieces, spot) == (wanted.has(spot.bit) and hold(mark.pieces, source))
@@ -205,6 +219,10 @@ fn Branch.inherit(self, mark: Mark, wanted: Interval) -> Mark {
 
   // Unless they're joined, a mark gains a piece in every stage that it crosses.
   for at, fed in mark.pieces {
+    invariant every spot: Spot {
+      if hold(found, spot) { wanted.has(spot.bit) }
+    }
+
     invariant every spot: Spot {
       every source: Spot {
         if comes_from(@feed, @flow, @capacity, source, spot) {

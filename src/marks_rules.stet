@@ -16,6 +16,46 @@ pub spec fn misses_nothing(
     }
 }
 
+// Whatever a stage's marks have did have that problem, at the stage or the sensor that they name.
+pub spec fn invents_nothing(
+  marks: [Mark],
+  line: Line,
+  flow: Meter,
+  readings: Readings,
+  stage: Int,
+) -> Bool {
+  every mark in marks {
+    every spot: Spot {
+      if hold(mark.pieces, spot) {
+        arises(mark.name, mark.problem, spot, line, flow, readings, stage)
+      }
+    }
+  }
+}
+
+spec fn arises(
+  name: Text,
+  problem: Fault,
+  spot: Spot,
+  line: Line,
+  flow: Meter,
+  readings: Readings,
+  stage: Int,
+) -> Bool {
+  own = line.stages.get(stage) else return false
+  own.name == name and stay_limits.has_problem(problem, own, flow, spot)
+    or any index, sensor in line.sensors {
+      any place: Place {
+        sensor.name == name
+          and is_placed(line, stage, sensor, place)
+          and readings.by_sensor.get(index) is some(series)
+          and sensor_limits.has_problem(
+            problem, sensor, series, place, flow, own.capacity, spot.bit,
+          )
+      }
+    }
+}
+
 spec fn has_stays(marks: [Mark], stage: Stage, flow: Meter) -> Bool {
   every problem: Fault {
     every spot: Spot {

@@ -63,6 +63,10 @@ pub fn Piece.cut_to(self, wanted: Interval) -> Piece? {
 
 // Returns the bits that have any of the piece.
 pub fn Piece.bits(self) -> Interval {
+  claim every bit: Mass {
+    if result.has(bit) { @has(@first_in(bit)) and @first_in(bit).bit == bit }
+  }
+
   claim every spot: Spot {
     if @has(spot) { result.has(spot.bit) }
   }

@@ -41,6 +41,15 @@ pub spec fn Piece.has(self, spot: Spot) -> Bool {
   spot.is_at(@low) or not spot.is_before(@low) and spot.is_before(@high)
 }
 
+// Where the piece would begin in this bit.
+pub spec fn Piece.first_in(self, bit: Mass) -> Spot {
+  if bit == @low.bit {
+    Spot { bit, above: @low.above(), below: @low.below() }
+  } else {
+    Spot { bit, above: 0, below: 1 }
+  }
+}
+
 pub spec fn holds(piece: Piece?, spot: Spot) -> Bool { piece is some(found) and found.has(spot) }
 
 pub spec fn hold(pieces: [Piece], spot: Spot) -> Bool {

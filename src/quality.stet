@@ -49,6 +49,15 @@ pub fn judge(marks: [Mark], start: Mass, grams: Int, is_whole: Bool) -> Quality 
     }
   }
 
+  // Every gram of a finding has some material with that mark.
+  claim every finding in result.findings {
+    any mark in marks {
+      mark.name == finding.name
+        and mark.problem == finding.problem
+        and is_backed(finding, mark, start, grams)
+    }
+  }
+
   claim every finding in result.findings { 0 <= finding.from_gram < finding.to_gram <= grams }
 
   // Each gram counts as exactly one of good, out and unknown.
@@ -86,6 +95,12 @@ pub fn judge(marks: [Mark], start: Mass, grams: Int, is_whole: Bool) -> Quality 
 fn findings_of(mark: Mark, start: Mass, grams: Int) -> List<Finding> {
   require grams >= 0
   claim every finding in result { 0 <= finding.from_gram < finding.to_gram <= grams }
+  claim every finding in result {
+    finding.name == mark.name
+      and finding.problem == mark.problem
+      and is_backed(finding, mark, start, grams)
+  }
+
   claim every spot: Spot {
     if grams > 0 and spot.bit >= start and hold(mark.pieces, spot) {
       is_found(result, mark.name, mark.problem, gram_at(spot.bit, start, grams))
@@ -95,6 +110,22 @@ fn findings_of(mark: Mark, start: Mass, grams: Int) -> List<Finding> {
   if grams == 0 { return [] }
 
   lengths = mark.pieces.map(piece => to_grams(piece.bits(), start, grams))
+  prove every piece in mark.pieces {
+    every gram: i128 {
+      if to_grams(piece.bits(), start, grams).has(gram) { has_gram(mark, start, grams, gram) }
+    }
+  } by {
+    if to_grams(piece.bits(), start, grams).has(gram) {
+      spec bit = max(piece.bits().low, start + gram * mass_per_gram)
+      prove piece.bits().has(bit) and gram_at(bit, start, grams) == gram
+      prove hold(mark.pieces, piece.first_in(bit))
+    }
+  }
+
+  prove every gram: i128 {
+    if covers(joined(lengths), gram) { has_gram(mark, start, grams, gram) }
+  }
+
   proof intervals.keeps_bounds(lengths, joined(lengths), 0, grams)
   joined(lengths).map(length => Finding {
     name: mark.name,
@@ -130,6 +161,16 @@ fn grams_in(findings: [Finding], grams: Int) -> Int {
 
 pub spec fn gram_at(position: Int, start: Int, grams: Int) -> Int {
   min((position - start) / mass_per_gram, grams - 1)
+}
+
+pub spec fn is_backed(finding: Finding, mark: Mark, start: Int, grams: Int) -> Bool {
+  every gram in finding.from_gram..finding.to_gram { has_gram(mark, start, grams, gram) }
+}
+
+spec fn has_gram(mark: Mark, start: Int, grams: Int, gram: Int) -> Bool {
+  any spot: Spot {
+    hold(mark.pieces, spot) and gram_at(spot.bit, start, grams) == gram
+  }
 }
 
 spec fn Finding.has(self, gram: Int) -> Bool { @from_gram <= gram < @to_gram }

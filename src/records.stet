@@ -9,6 +9,7 @@ import ./intervals { Interval }
 import ./ledger { Lot, Spool }
 import ./line { Line, Place }
 import ./marks { Marks }
+import ./meter
 import ./pieces { Spot }
 import ./quality { Fault, Quality }
 import ./readings { Readings }
@@ -169,6 +170,21 @@ fn quality_of(history: History, marked: Marks, outlet: Size, spool: Spool, lot: 
     }
   }
 
+  // Each gram of a finding has some of the spool's own material, which that problem reaches.
+  claim if result is some(judged) and flow.flowed(lot.span.from) < flow.flowed(lot.span.to) {
+    every finding in judged.findings {
+      every gram in finding.from_gram..finding.to_gram {
+        any spot: Spot {
+          flow.flowed(lot.span.from) <= spot.bit < flow.flowed(lot.span.to)
+            and quality.gram_at(spot.bit, flow.flowed(lot.span.from), lot.grams) == gram
+            and marked.reach(
+              history.line, history.flows, outlet, finding.name, finding.problem, spot,
+            )
+        }
+      }
+    }
+  }
+
   claim if result is some(judged) {
     judged.good_grams + judged.out_grams + judged.unknown_grams == lot.grams
       and if judged.verdict == :pass { spool.is_whole and judged.good_grams == lot.grams }
@@ -177,9 +193,24 @@ fn quality_of(history: History, marked: Marks, outlet: Size, spool: Spool, lot: 
   start = history.flows.meters[outlet].position_at(lot.span.from)
   end = history.flows.meters[outlet].position_at(lot.span.to)
 
+  proof meter.flowed_is_bounded(flow, lot.span.to)
+
   // An interval can't be empty. A spool with no material has 0 g, so it gets no findings.
   wound = Interval { low: start, high: max(end, start + 1) }
   found = marked.leaving(history.line, history.flows, outlet, wound)
+  prove every mark in found {
+    every spot: Spot {
+      if start < end and pieces.hold(mark.pieces, spot) {
+        start <= spot.bit < end
+          and marked.reach(history.line, history.flows, outlet, mark.name, mark.problem, spot)
+      }
+    }
+  } by {
+    prove if pieces.hold(mark.pieces, spot) {
+      quality.is_marked(found, mark.name, mark.problem, spot)
+    }
+  }
+
   if found.is_empty() { none } else { quality.judge(found, start, Int(lot.grams), spool.is_whole) }
 }
 

@@ -20,12 +20,12 @@ pub fn marks(
   flow: Meter,
   capacity: Mass,
 ) -> List<Mark> {
-  claim every mark in result { are_in_order(mark.pieces) }
+  proved require capacity > 0
+  claim every mark in result { mark.name == sensor.name and are_in_order(mark.pieces) }
   claim every problem: Fault {
     every spot: Spot {
-      if has_problem(problem, sensor, series, place, flow, capacity, spot.bit) {
-        is_marked(result, sensor.name, problem, spot)
-      }
+      is_marked(result, sensor.name, problem, spot)
+        == has_problem(problem, sensor, series, place, flow, capacity, spot.bit)
     }
   }
 
@@ -81,12 +81,12 @@ fn positions_with(
   flow: Meter,
   capacity: Mass,
 ) -> List<Interval> {
-  proved require says_forgiven(forgiven, sensor, series)
+  proved require says_forgiven(forgiven, sensor, series) and capacity > 0
+  proved require sensor.low is not none or sensor.high is not none
   claim are_joined(result)
   claim every position: Mass {
-    if has_problem(problem, sensor, series, place, flow, capacity, position) {
-      covers(result, position)
-    }
+    covers(result, position)
+      == has_problem(problem, sensor, series, place, flow, capacity, position)
   }
 
   spells = spells_of(problem, sensor, series, forgiven)
@@ -104,6 +104,18 @@ fn positions_with(
     }
   }
 
+  prove every spell in spells {
+    every position: Mass {
+      if spell.reaches(place, flow, capacity, position) {
+        any stretch: Size {
+          meets(problem, sensor, series, place, flow, capacity, position, stretch)
+        }
+      }
+    }
+  } by {
+    spell_was_met(problem, sensor, series, place, flow, capacity, position, spell)
+  }
+
   if problem == :unknown and place != :outlet {
     positions.push(Interval { low: 0, high: capacity })
   }
@@ -112,7 +124,8 @@ fn positions_with(
 }
 
 fn spells_of(problem: Fault, sensor: Sensor, series: Series, forgiven: [Bool]) -> List<Spell> {
-  proved require forgiven.size == series.readings.size
+  proved require says_forgiven(forgiven, sensor, series)
+  claim every spell in result { spell.is_real(problem, sensor, series) }
   claim every stretch in 0..series.readings.size + 1 {
     problem != :unknown and stretch > 0 and forgiven[stretch - 1]
       or is_in_spells(result, problem, sensor, series, stretch)
@@ -120,8 +133,11 @@ fn spells_of(problem: Fault, sensor: Sensor, series: Series, forgiven: [Bool]) -
 
   var spells = List<Spell>()
   for stretch in 0..series.readings.size + 1 {
+    invariant every spell in spells { spell.is_real(problem, sensor, series) }
+
     next = spell_in(stretch, problem, sensor, series) else continue
     if problem != :unknown and forgiven[stretch - 1] { continue }
+    prove unforgiven_spell(problem, sensor, series, stretch) == next
     if spells.last() is some(last) and last.to == next.from {
       spells[spells.size - 1].to = next.to
     } else {

@@ -29,7 +29,7 @@ spec fn meets(
   stretch: Size,
 ) -> Bool {
   if stretch > series.readings.size { return false }
-  was_there = any time in first_tick..last_tick {
+  was_there = any time: Tick {
     series.is_in_stretch(time, stretch) and is_at(place, flow, capacity, position, time)
   }
 
@@ -155,10 +155,67 @@ proof fn in_a_spell(
   require is_in_spells(spells, problem, sensor, series, stretch)
   claim any spell in spells { spell.reaches(place, flow, capacity, position) }
 
+  meter.flowed_near(flow, flow.runs.size, last_tick)
+  meter.flowed_near(flow, flow.runs.size, last_tick + 1)
   if spell_in(stretch, problem, sensor, series) is some(own)
       and spells.first_where(each => each.from <= own.from and own.to <= each.to) is some(spell) {
     prove every time in own.from..=own.to {
       flow.flowed(spell.from) <= flow.flowed(time) <= flow.flowed(spell.to)
+    }
+  }
+}
+
+spec fn unforgiven_spell(problem: Fault, sensor: Sensor, series: Series, stretch: Size) -> Spell? {
+  if stretch > series.readings.size
+      or problem != :unknown and is_forgiven(sensor, series, stretch - 1) {
+    return none
+  }
+
+  spell_in(stretch, problem, sensor, series)
+}
+
+// The spell is that of one stretch, or each of its ticks is in that of some stretch.
+spec fn Spell.is_real(self, problem: Fault, sensor: Sensor, series: Series) -> Bool {
+  (@from < @to or any stretch: Size { unforgiven_spell(problem, sensor, series, stretch) == self })
+    and every time in @from..@to {
+      any stretch: Size {
+        unforgiven_spell(problem, sensor, series, stretch) is some(own)
+          and own.from <= time < own.to
+      }
+    }
+}
+
+proof fn spell_was_met(
+  problem: Fault,
+  sensor: Sensor,
+  series: Series,
+  place: Place,
+  flow: Meter,
+  capacity: Mass,
+  position: Mass,
+  spell: Spell,
+) {
+  require spell.is_real(problem, sensor, series) and capacity > 0
+  claim if spell.reaches(place, flow, capacity, position) {
+    any stretch: Size {
+      meets(problem, sensor, series, place, flow, capacity, position, stretch)
+    }
+  }
+
+  if spell.reaches(place, flow, capacity, position) {
+    meter.flowed_is_bounded(flow, spell.to)
+    meter.flowed_never_falls(flow, spell.from, spell.to)
+    spec arrival = flow.tick_of(if place == :outlet { position } else { position - capacity })
+    spec time = max(arrival, spell.from)
+    meter.in_order(flow, arrival, spell.to)
+    meter.in_order(flow, spell.from, arrival + 1)
+    meter.flowed_never_falls(flow, arrival + 1, time + 1)
+    prove is_at(place, flow, capacity, position, time)
+    prove every stretch: Size {
+      if unforgiven_spell(problem, sensor, series, stretch) is some(own)
+          and (own.from <= time < own.to or own == spell) {
+        meets(problem, sensor, series, place, flow, capacity, position, stretch)
+      }
     }
   }
 }

@@ -13,10 +13,10 @@ data Bound { ticks: i128, is_upper: Bool }
 
 // Marks the material as it leaves the stage. Stays are compared to the nearest millisecond.
 pub fn marks(stage: Stage, flow: Meter) -> List<Mark> {
-  claim every mark in result { are_in_order(mark.pieces) }
+  claim every mark in result { mark.name == stage.name and are_in_order(mark.pieces) }
   claim every problem: Fault {
     every spot: Spot {
-      if has_problem(problem, stage, flow, spot) { is_marked(result, stage.name, problem, spot) }
+      is_marked(result, stage.name, problem, spot) == has_problem(problem, stage, flow, spot)
     }
   }
 
