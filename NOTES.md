@@ -1,11 +1,7 @@
 # Notes
 
 ## Open questions about the spec
-- Is an excursion forgiven if it borders on a gap, where nobody knows how long it went on? For now
-  it's forgiven only if it would be within its `grace` even had it filled the gap, since rules 11 and
-  13 could break otherwise. If not, its readings are `low` or `high`, as with no `grace`. So one that
-  includes a sensor's first or last reading is never forgiven. The other choices are to count only
-  the time that's known, or to call its material `unknown`.
+None.
 
 ## Rules that must always hold
 1. Every gram that leaves the line belongs to exactly one spool, or to waste.
@@ -29,6 +25,8 @@
     else.
 15. No record rests on a row that has a zero byte in it.
 16. A spool has a finding only if some of its own material had that problem, and no problem is missed.
+17. An unforgiven reading beyond a limit, taken as a spool's traced material passes an inlet or an
+    outlet, fails that spool, unless it has 0 g.
 
 ## Other rules
 - Branches never rejoin. A stage has one feed, and a line may split any number of times.
@@ -72,7 +70,10 @@
   the limits ends it, even the last before a gap. A `grace` never forgives a gap.
 - A stay and its limit are both rounded to the nearest millisecond, and a half rounds up.
 - A problem has to touch some of a spool's material. So a spool that only begins to enter a stage as
-  the last reading before a gap is taken there has it in its extremes, but is just `unknown`.
+  the last reading before a gap is taken inside it has that in its extremes, but is just `unknown`.
+- At an inlet or an outlet, such a reading counts against what's just starting to pass. So it counts
+  if the flow starts at that very moment, and not if it stops then. The same goes for each branch
+  that the material comes to later.
 - Findings don't rest on the traced times, so a spool can have a finding of 1 g for less than a
   microsecond that its other figures leave out. A stay that breaks a limit at just one instant, with
   no material on either side that does, gives none.

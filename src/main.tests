@@ -737,7 +737,8 @@ test "each branch gets its own grams of a problem upstream" with scenarios {
     == CommandResult { stdout: report }
 }
 
-test "the last reading before a gap only counts inside a stage" with scenarios {
+test "the last reading before a gap counts for all that's inside, or a gram at an outlet"
+    with scenarios {
   line_file = `
     {
       "stages": [
@@ -802,7 +803,8 @@ test "the last reading before a gap only counts inside a stage" with scenarios {
       temp      100.00%  285      285  285
       pressure   58.33%  120      120  160
       Gap: pressure is unknown from 2027-01-08T07:50:00Z to 2027-01-08T08:15:00Z
-      Verdict: unknown, 3,500 g good + 0 g out + 2,500 g unknown
+      Verdict: fail, 3,500 g good + 1 g out + 2,499 g unknown
+      Finding: pressure high from 2,000 g to 2,001 g
       Finding: pressure unknown from 2,000 g to 4,500 g
 
     Waste from pipe: 3,000 g, 2027-01-08T08:30:00Z to 2027-01-08T09:00:00Z
@@ -1487,5 +1489,249 @@ test "a gap that starts exactly as a spool ends doesn't touch it, but a millisec
 
     """
   expect run_on(line_file, twice_split_flows, twice_split_windings, reading_log, "{inputs} --text")
+    == CommandResult { stdout: report }
+}
+
+test "a spike just before a gap fails the example's spools that were passing" with scenarios {
+  with_example(() => {
+    reading_log = scenarios.read_file("readings.csv") else panic("the example has readings")
+    kept = reading_log.lines().filter(
+      row => not row.contains("07:15:00Z,melt-pressure")
+        and not row.contains("07:30:00Z,melt-pressure")
+    )
+    spike = "2027-01-08T07:15:00Z,melt-pressure,999\n2027-01-08T07:30:00Z,melt-pressure,\n"
+    write_file("readings.csv", "{kept.join("\n")}\n{spike}")
+    report = run_command("{inputs.replace("line.json", "limits.json")} --text").stdout
+    expect report.lines().filter(row => is_of_quality(row)).map(row => row.trim()).first_items(8)
+      == [
+        "Verdict: fail, 8,000 g good + 1 g out + 9,999 g unknown",
+        "Finding: dryer unknown_stay from 0 g to 4,000 g",
+        "Finding: dryer-temp unknown from 0 g to 4,000 g",
+        "Finding: melt-pressure high from 5,000 g to 5,001 g",
+        "Finding: melt-pressure unknown from 5,000 g to 11,000 g",
+        "Verdict: fail, 12,000 g good + 1 g out + 5,999 g unknown",
+        "Finding: melt-pressure high from 0 g to 1 g",
+        "Finding: melt-pressure unknown from 0 g to 6,000 g",
+      ]
+  })
+}
+
+test "a spike before a gap fails a gram in each branch, and between two spools the later"
+    with scenarios {
+  line_file = `
+    {
+      "stages": [
+        {"name": "melter", "capacity_kg": 2.0},
+        {"name": "a", "capacity_kg": 1.0, "from": "melter"},
+        {"name": "b", "capacity_kg": 2.0, "from": "melter"}
+      ],
+      "sensors": [
+        {"name": "pressure", "stage": "melter", "at": "outlet", "max_gap": "1200s", "low": 110.0, "high": 130.0}
+      ]
+    }
+    `
+  flow_log = """
+    time,outlet,kg_per_hour
+    2027-01-08T06:00:00Z,a,6.0
+    2027-01-08T09:00:00Z,a,6.0
+    2027-01-08T06:00:00Z,b,6.0
+
+    """
+  winding_log = """
+    spool,outlet,start,end
+    A1,a,2027-01-08T07:00:00Z,2027-01-08T08:00:00Z
+    B1,b,2027-01-08T07:00:00Z,2027-01-08T07:30:00Z
+    B2,b,2027-01-08T07:30:00Z,2027-01-08T08:30:00Z
+
+    """
+  reading_log = """
+    time,sensor,value
+    2027-01-08T06:30:00Z,pressure,120.0
+    2027-01-08T06:50:00Z,pressure,120.0
+    2027-01-08T07:10:00Z,pressure,999.0
+    2027-01-08T07:40:00Z,pressure,120.0
+    2027-01-08T08:00:00Z,pressure,120.0
+    2027-01-08T08:20:00Z,pressure,120.0
+
+    """
+  report = """
+    Waste from a: 6,000 g, 2027-01-08T06:00:00Z to 2027-01-08T07:00:00Z
+    Waste from b: 6,000 g, 2027-01-08T06:00:00Z to 2027-01-08T07:00:00Z
+
+    Spool A1 from a: 6,000 g, 2027-01-08T07:00:00Z to 2027-01-08T08:00:00Z
+      stage    traced  first in              last out              min stay  average      max
+      melter  100.00%  2027-01-08T06:40:00Z  2027-01-08T07:50:00Z   0:10:00  0:10:00  0:10:00
+      a       100.00%  2027-01-08T06:50:00Z  2027-01-08T08:00:00Z   0:10:00  0:10:00  0:10:00
+      sensor     known  min  average  max
+      pressure  50.00%  120      120  999
+      Gap: pressure is unknown from 2027-01-08T07:10:00Z to 2027-01-08T07:40:00Z
+      Verdict: fail, 3,000 g good + 1 g out + 2,999 g unknown
+      Finding: pressure high from 2,000 g to 2,001 g
+      Finding: pressure unknown from 2,000 g to 5,000 g
+
+
+    Spool B1 from b: 3,000 g, 2027-01-08T07:00:00Z to 2027-01-08T07:30:00Z
+      stage    traced  first in              last out              min stay  average      max
+      melter  100.00%  2027-01-08T06:30:00Z  2027-01-08T07:10:00Z   0:10:00  0:10:00  0:10:00
+      b       100.00%  2027-01-08T06:40:00Z  2027-01-08T07:30:00Z   0:20:00  0:20:00  0:20:00
+      sensor      known  min  average  max
+      pressure  100.00%  120      120  120
+      Verdict: pass, 3,000 g good + 0 g out + 0 g unknown
+
+
+    Spool B2 from b: 6,000 g, 2027-01-08T07:30:00Z to 2027-01-08T08:30:00Z
+      stage    traced  first in              last out              min stay  average      max
+      melter  100.00%  2027-01-08T07:00:00Z  2027-01-08T08:10:00Z   0:10:00  0:10:00  0:10:00
+      b       100.00%  2027-01-08T07:10:00Z  2027-01-08T08:30:00Z   0:20:00  0:20:00  0:20:00
+      sensor     known  min  average  max
+      pressure  50.00%  120      120  999
+      Gap: pressure is unknown from 2027-01-08T07:10:00Z to 2027-01-08T07:40:00Z
+      Verdict: fail, 3,000 g good + 1 g out + 2,999 g unknown
+      Finding: pressure high from 0 g to 1 g
+      Finding: pressure unknown from 0 g to 3,000 g
+
+    Waste from a: 6,000 g, 2027-01-08T08:00:00Z to 2027-01-08T09:00:00Z
+    Waste from b: 3,000 g, 2027-01-08T08:30:00Z to 2027-01-08T09:00:00Z
+    Total from a: 18,000 g = 6,000 g on spools + 12,000 g of waste
+    Total from b: 18,000 g = 9,000 g on spools + 9,000 g of waste
+
+    """
+  expect run_on(line_file, flow_log, winding_log, reading_log, "{inputs} --text")
+    == CommandResult { stdout: report }
+}
+
+test "a spike counts for nothing in a stoppage, and a sensor's very last reading counts"
+    with scenarios {
+  line_file = `
+    {
+      "stages": [
+        {"name": "pipe", "capacity_kg": 1.0}
+      ],
+      "sensors": [
+        {"name": "pressure", "stage": "pipe", "at": "inlet", "max_gap": "1200s", "low": 110.0, "high": 130.0}
+      ]
+    }
+    `
+  flow_log = """
+    time,outlet,kg_per_hour
+    2027-01-08T06:00:00Z,pipe,6.0
+    2027-01-08T07:00:00Z,pipe,0.0
+    2027-01-08T07:30:00Z,pipe,6.0
+    2027-01-08T09:00:00Z,pipe,6.0
+
+    """
+  winding_log = """
+    spool,outlet,start,end
+    S1,pipe,2027-01-08T06:30:00Z,2027-01-08T07:50:00Z
+    S2,pipe,2027-01-08T07:50:00Z,2027-01-08T08:30:00Z
+
+    """
+  reading_log = """
+    time,sensor,value
+    2027-01-08T06:10:00Z,pressure,120.0
+    2027-01-08T06:30:00Z,pressure,120.0
+    2027-01-08T06:50:00Z,pressure,120.0
+    2027-01-08T07:00:00Z,pressure,999.0
+    2027-01-08T07:30:00Z,pressure,120.0
+    2027-01-08T07:50:00Z,pressure,120.0
+    2027-01-08T08:10:00Z,pressure,50.0
+
+    """
+  report = """
+    Waste from pipe: 3,000 g, 2027-01-08T06:00:00Z to 2027-01-08T06:30:00Z
+
+    Spool S1 from pipe: 5,000 g, 2027-01-08T06:30:00Z to 2027-01-08T07:50:00Z
+      stage   traced  first in              last out              min stay  average      max
+      pipe   100.00%  2027-01-08T06:20:00Z  2027-01-08T07:50:00Z   0:10:00  0:16:00  0:40:00
+      sensor      known  min  average  max
+      pressure  100.00%  120      120  120
+      Verdict: pass, 5,000 g good + 0 g out + 0 g unknown
+
+
+    Spool S2 from pipe: 4,000 g, 2027-01-08T07:50:00Z to 2027-01-08T08:30:00Z
+      stage   traced  first in              last out              min stay  average      max
+      pipe   100.00%  2027-01-08T07:40:00Z  2027-01-08T08:30:00Z   0:10:00  0:10:00  0:10:00
+      sensor     known  min  average  max
+      pressure  75.00%   50      120  120
+      Gap: pressure is unknown after 2027-01-08T08:10:00Z
+      Verdict: fail, 3,000 g good + 1 g out + 999 g unknown
+      Finding: pressure low from 3,000 g to 3,001 g
+      Finding: pressure unknown from 3,000 g to 4,000 g
+
+    Waste from pipe: 3,000 g, 2027-01-08T08:30:00Z to 2027-01-08T09:00:00Z
+    Total from pipe: 15,000 g = 9,000 g on spools + 6,000 g of waste
+
+    """
+  expect run_on(
+    line_file,
+    flow_log,
+    winding_log,
+    reading_log + "\u{0}".repeat(30),
+    "{inputs} --text",
+  ) == CommandResult { stdout: report, stderr: cut_warning("readings.csv:9", "It's left out") }
+}
+
+test "a spike before a gap is forgiven just if the gap is within the grace" with scenarios {
+  line_file = `
+    {
+      "stages": [
+        {"name": "pipe", "capacity_kg": 1.0}
+      ],
+      "sensors": [
+        {"name": "pressure", "stage": "pipe", "at": "outlet", "max_gap": "1200s", "high": 130.0, "grace": "1800s"}
+      ]
+    }
+    `
+  flow_log = """
+    time,outlet,kg_per_hour
+    2027-01-08T06:00:00Z,pipe,6.0
+    2027-01-08T09:00:00Z,pipe,6.0
+
+    """
+  winding_log = """
+    spool,outlet,start,end
+    S1,pipe,2027-01-08T06:30:00Z,2027-01-08T07:30:00Z
+    S2,pipe,2027-01-08T07:30:00Z,2027-01-08T08:30:00Z
+
+    """
+  reading_log = """
+    time,sensor,value
+    2027-01-08T06:20:00Z,pressure,120.0
+    2027-01-08T06:40:00Z,pressure,999.0
+    2027-01-08T07:10:00Z,pressure,120.0
+    2027-01-08T07:20:00Z,pressure,120.0
+    2027-01-08T07:40:00Z,pressure,999.0
+    2027-01-08T08:20:00Z,pressure,120.0
+    2027-01-08T08:40:00Z,pressure,120.0
+
+    """
+  report = """
+    Waste from pipe: 3,000 g, 2027-01-08T06:00:00Z to 2027-01-08T06:30:00Z
+
+    Spool S1 from pipe: 6,000 g, 2027-01-08T06:30:00Z to 2027-01-08T07:30:00Z
+      stage   traced  first in              last out              min stay  average      max
+      pipe   100.00%  2027-01-08T06:20:00Z  2027-01-08T07:30:00Z   0:10:00  0:10:00  0:10:00
+      sensor     known  min  average  max
+      pressure  50.00%  120      120  999
+      Gap: pressure is unknown from 2027-01-08T06:40:00Z to 2027-01-08T07:10:00Z
+      Verdict: unknown, 3,000 g good + 0 g out + 3,000 g unknown
+      Finding: pressure unknown from 1,000 g to 4,000 g
+
+
+    Spool S2 from pipe: 6,000 g, 2027-01-08T07:30:00Z to 2027-01-08T08:30:00Z
+      stage   traced  first in              last out              min stay  average      max
+      pipe   100.00%  2027-01-08T07:20:00Z  2027-01-08T08:30:00Z   0:10:00  0:10:00  0:10:00
+      sensor     known  min  average  max
+      pressure  33.33%  120      120  999
+      Gap: pressure is unknown from 2027-01-08T07:40:00Z to 2027-01-08T08:20:00Z
+      Verdict: fail, 2,000 g good + 1 g out + 3,999 g unknown
+      Finding: pressure high from 1,000 g to 1,001 g
+      Finding: pressure unknown from 1,000 g to 5,000 g
+
+    Waste from pipe: 3,000 g, 2027-01-08T08:30:00Z to 2027-01-08T09:00:00Z
+    Total from pipe: 18,000 g = 12,000 g on spools + 6,000 g of waste
+
+    """
+  expect run_on(line_file, flow_log, winding_log, reading_log, "{inputs} --text")
     == CommandResult { stdout: report }
 }
