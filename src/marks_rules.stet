@@ -49,9 +49,7 @@ spec fn arises(
         sensor.name == name
           and is_placed(line, stage, sensor, place)
           and readings.by_sensor.get(index) is some(series)
-          and sensor_limits.has_problem(
-            problem, sensor, series, place, flow, own.capacity, spot.bit,
-          )
+          and sensor_limits.has_problem(problem, sensor, series, place, flow, own.capacity, spot)
       }
     }
 }
@@ -81,9 +79,7 @@ spec fn has_sensor(
       every spot: Spot {
         if is_placed(line, stage, sensor, place) {
           readings.by_sensor.get(index) is some(series)
-            and if sensor_limits.has_problem(
-              problem, sensor, series, place, flow, capacity, spot.bit,
-            ) {
+            and if sensor_limits.has_problem(problem, sensor, series, place, flow, capacity, spot) {
               is_marked(marks, sensor.name, problem, spot)
             }
         }

@@ -216,8 +216,11 @@ pub fn Sensor.problems(self, speck: Speck) -> List<Text> {
   var found = List<Text>()
   for second in Int(from)..=Int(to) {
     if @value(second) is none { found.push("unknown") }
-    taken_inside = if from < F64(second) { @readings[second] } else { none }
-    value = @value(second) else taken_inside else continue
+
+    // Only the first speck to pass a point in a second does so within a millisecond of its start.
+    was_there = from < F64(second) + if @place == "inside" { 0.0 } else { 0.001 }
+    taken = if was_there { @readings[second] } else { none }
+    value = @value(second) else taken else continue
     if @grace is some(grace) and @longest_excursion(second) is some(length) and length <= grace {
       continue
     }

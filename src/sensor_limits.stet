@@ -25,7 +25,7 @@ pub fn marks(
   claim every problem: Fault {
     every spot: Spot {
       is_marked(result, sensor.name, problem, spot)
-        == has_problem(problem, sensor, series, place, flow, capacity, spot.bit)
+        == has_problem(problem, sensor, series, place, flow, capacity, spot)
     }
   }
 
@@ -86,7 +86,7 @@ fn positions_with(
   claim are_joined(result)
   claim every position: Mass {
     covers(result, position)
-      == has_problem(problem, sensor, series, place, flow, capacity, position)
+      == is_in_whole_bit(problem, sensor, series, place, flow, capacity, position)
   }
 
   spells = spells_of(problem, sensor, series, forgiven)

@@ -1,8 +1,44 @@
 // The terms that the claims about a sensor's limits use.
 part of sensor_limits
 
-// The bit that leaves a stage at `position` has this problem at the sensor.
+// The spot has this problem at the sensor. Its position is where it leaves the stage.
 pub spec fn has_problem(
+  problem: Fault,
+  sensor: Sensor,
+  series: Series,
+  place: Place,
+  flow: Meter,
+  capacity: Int,
+  spot: Spot,
+) -> Bool {
+  is_in_whole_bit(problem, sensor, series, place, flow, capacity, spot.bit)
+    or spot.above == 0 and any at in 0..series.readings.size {
+      is_read_beyond(problem, sensor, series, place, flow, capacity, spot.bit, at)
+    }
+}
+
+// The bit starts to pass an inlet or an outlet just as a reading beyond the limit is taken there.
+// That counts unless it's forgiven, whatever comes after it.
+spec fn is_read_beyond(
+  problem: Fault,
+  sensor: Sensor,
+  series: Series,
+  place: Place,
+  flow: Meter,
+  capacity: Int,
+  position: Int,
+  at: Int,
+) -> Bool {
+  reading = series.readings.get(at) else return false
+  place != :inside
+    and is_at(place, flow, capacity, position, reading.time)
+    and not is_at(place, flow, capacity, position - 1, reading.time)
+    and is_beyond(problem, sensor, reading.value)
+    and not is_forgiven(sensor, series, at)
+}
+
+// All of the bit that leaves a stage at `position` has this problem at the sensor.
+spec fn is_in_whole_bit(
   problem: Fault,
   sensor: Sensor,
   series: Series,

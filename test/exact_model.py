@@ -51,6 +51,11 @@ def cut(piece, index, low, high):
     return [points] if ends[0] != ends[1] else []
 
 
+# Returns the one point of a piece at which a rising value is `exactly`, as a piece with no length.
+def point_of(piece, index, exactly):
+    return [(first, first) for first, _ in cut(piece, index, exactly, math.inf) if first[index] == exactly]
+
+
 def scale(value, low, high, new_low, new_high):
     return new_low + Fraction(value - low) * (new_high - new_low) / (high - low)
 
@@ -123,7 +128,8 @@ def problems(line, runs, readings, outlet, start, end):
                     if sensor["at"] == "inside":
                         found = [both for one in cut(piece, 1, since, END) for both in cut(one, 2, 0, until)]
                     else:
-                        found = cut(piece, 1 if sensor["at"] == "outlet" else 2, since, until)
+                        index = 1 if sensor["at"] == "outlet" else 2
+                        found = cut(piece, index, since, until) if since < until else point_of(piece, index, since)
                     note(sensor["name"], problem, found)
         leaving = [[(point[0], point[2]) for point in passage] for passage in passages]
     return lengths
@@ -132,7 +138,7 @@ def problems(line, runs, readings, outlet, start, end):
 def expected_findings(lengths, grams):
     findings = []
     for name, problem, low, high in sorted(lengths) if grams > 0 else []:
-        low, high = min(math.floor(low), grams - 1), min(math.ceil(high), grams)
+        low, high = min(math.floor(low), grams - 1), min(max(math.ceil(high), math.floor(low) + 1), grams)
         if findings and findings[-1][1:3] == (name, problem) and low <= findings[-1][3]:
             low, high = findings[-1][0], max(high, findings.pop()[3])
         findings.append((low, name, problem, high))
