@@ -111,7 +111,7 @@ problems:
 
 | Problem | Means that |
 |-|-|
-| `low`, `high` | a reading beyond the limit held as it passed an inlet or an outlet, or at any time in its stay for a sensor inside. The last reading before a gap holds for no time, so it only counts inside, against what was there as it was taken. A [grace](#grace) may forgive a reading |
+| `low`, `high` | a reading beyond the limit held as it passed an inlet or an outlet, or at any time in its stay for a sensor inside. The last reading before a gap, or a sensor's very last, holds for no time. So it only counts against what was there as it was taken: all that was inside, or the one gram that was passing, if any was. Exactly between two grams or spools, that's the later. A [grace](#grace) may forgive a reading |
 | `unknown` | it met a gap of a sensor that has a limit, or is untraced for that sensor |
 | `short_stay`, `long_stay` | its stay broke the stage's limit |
 | `unknown_stay` | it's untraced in a stage that has a limit |
@@ -197,6 +197,8 @@ stage, one sensor or one spool's quality. They're about runs that finish, and do
   and problem, unless a `grace` forgave the reading. So its gram isn't good. That includes untraced
   material, and holds however little had the problem. A spool of 0 g has no findings, and a
   part of a gram beyond a record's `grams` counts as its last gram.
+- That covers any reading beyond a limit that's taken as traced material passes an inlet or an outlet,
+  even if a gap follows. Unless it's forgiven, it fails that spool, if the spool weighs anything.
 - Every gram of a finding has some of the spool's own material that had that problem, at that sensor
   or stage, however the line splits. A forgiven reading gives none.
 - The forgiven readings are just those of the excursions that are known to be within their sensor's

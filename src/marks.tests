@@ -75,3 +75,12 @@ test "what's untraced stays one interval, however many stages it crosses" {
   expect found.flat_map(mark => mark.pieces)
     == [Piece.of(Interval { low: 0, high: 20 * mass_per_gram })]
 }
+
+test "a spike goes to the branches that are drawing as it comes to them" {
+  // It enters the dryer at 100, and leaves it at 150.
+  logged = [(100, "10")]
+  starts = [(0, "a", 0), (0, "b", 2), (150, "a", 7), (999, "b", 2)]
+  stops = [(0, "a", 1), (0, "b", 1), (150, "a", 0), (151, "a", 1), (999, "b", 1)]
+  expect problems(:inlet, starts, logged)[0].starts_with("high 10 10.0000")
+  expect problems(:inlet, stops, logged) == ["unknown 0 500"]
+}

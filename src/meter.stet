@@ -81,6 +81,15 @@ pub fn Meter.position_at(self, time: Tick) -> Mass {
   run.position_at(max(time, run.span.from))
 }
 
+pub fn Meter.rate_during(self, tick: Tick) -> Rate {
+  claim result == @rate_at(tick)
+
+  at = @find_time(tick)
+  proof flowed_near(self, at, tick)
+  proof flowed_near(self, at, tick + 1)
+  if @runs.get(at) is some(run) and run.span.from <= tick { run.rate } else { 0 }
+}
+
 // Returns the run in which this position passes.
 pub fn Meter.run_carrying(self, position: Mass) -> Run {
   require 0 <= position < @total()

@@ -3,7 +3,7 @@
 part pieces_rules
 
 import big { Integer }
-import ./intervals { Interval }
+import ./intervals { Interval, are_joined, covers }
 import ./units { Mass }
 
 // A place in a stream. The *bit* at a whole position is the material from there to the next one.
@@ -73,6 +73,20 @@ pub fn Piece.bits(self) -> Interval {
 
   end = if @high.into is none { @high.bit } else { @high.bit + 1 }
   Interval { low: @low.bit, high: max(end, @low.bit + 1) }
+}
+
+// Returns a piece for each interval, and one with no length for each of the points between them.
+pub fn with_points(lengths: [Interval], points: [Mass]) -> List<Piece> {
+  proved require are_joined(lengths) and every bit in points { not covers(lengths, bit) }
+  claim are_in_order(result)
+  claim every spot: Spot {
+    hold(result, spot) == (covers(lengths, spot.bit) or spot.above == 0 and points.has(spot.bit))
+  }
+
+  var found = lengths.map(each => Piece.of(each))
+    + points.map(bit => Piece { low: Point { bit }, high: Point { bit } })
+  found.sort_by(each => each.low.bit)
+  found
 }
 
 // Adds a piece, and joins it to the last if it carries on from there.

@@ -4,7 +4,7 @@ part sensor_limits_rules
 import ./intervals { Interval, are_joined, covers, joined }
 import ./line { Place, Sensor }
 import ./meter { Meter }
-import ./pieces { Piece, Spot, are_in_order }
+import ./pieces { Piece, Point, Spot, are_in_order, hold }
 import ./quality { Fault, Mark, is_marked }
 import ./series { Series }
 import ./units { Mass, Span, Tick, first_tick, last_tick }
@@ -36,8 +36,7 @@ pub fn marks(
   problems.map(problem => Mark {
     name: sensor.name,
     problem,
-    pieces: positions_with(problem, sensor, series, forgiven, place, flow, capacity)
-      .map(each => Piece.of(each)),
+    pieces: pieces_with(problem, sensor, series, forgiven, place, flow, capacity),
   })
 }
 
@@ -70,6 +69,78 @@ fn forgiven_readings(sensor: Sensor, series: Series) -> List<Bool> {
   }
 
   forgiven
+}
+
+fn pieces_with(
+  problem: Fault,
+  sensor: Sensor,
+  series: Series,
+  forgiven: [Bool],
+  place: Place,
+  flow: Meter,
+  capacity: Mass,
+) -> List<Piece> {
+  proved require says_forgiven(forgiven, sensor, series) and capacity > 0
+  proved require sensor.low is not none or sensor.high is not none
+  claim are_in_order(result)
+  claim every spot: Spot {
+    hold(result, spot) == has_problem(problem, sensor, series, place, flow, capacity, spot)
+  }
+
+  held = positions_with(problem, sensor, series, forgiven, place, flow, capacity)
+  spikes = spikes_of(problem, sensor, series, forgiven, place, flow, capacity)
+  prove every position: Mass {
+    every at in 0..series.readings.size {
+      if is_read_beyond(problem, sensor, series, place, flow, capacity, position, at) {
+        covers(held, position) == series.is_known(at + 1)
+      }
+    }
+  } by {
+    if is_read_beyond(problem, sensor, series, place, flow, capacity, position, at) {
+      held_unless_a_gap_follows(problem, sensor, series, place, flow, capacity, position, at)
+    }
+  }
+
+  pieces.with_points(held, spikes)
+}
+
+// The last reading before a gap holds for no time. So at an inlet or an outlet, it only meets the
+// one point that's passing as it's taken, if any is.
+fn spikes_of(
+  problem: Fault,
+  sensor: Sensor,
+  series: Series,
+  forgiven: [Bool],
+  place: Place,
+  flow: Meter,
+  capacity: Mass,
+) -> List<Mass> {
+  proved require says_forgiven(forgiven, sensor, series)
+  claim every position: Mass {
+    result.has(position) == any at in 0..series.readings.size {
+      not series.is_known(at + 1)
+        and is_read_beyond(problem, sensor, series, place, flow, capacity, position, at)
+    }
+  }
+
+  var spikes = List<Mass>()
+  if place == :inside { return spikes }
+
+  for at, reading in series.readings {
+    invariant every position: Mass {
+      spikes.has(position) == any done in 0..at {
+        not series.is_known(done + 1)
+          and is_read_beyond(problem, sensor, series, place, flow, capacity, position, done)
+      }
+    }
+
+    is_spike = series.value_during(at + 1) is none and breaks(problem, sensor, reading.value)
+    if is_spike and not forgiven[at] and flow.rate_during(reading.time) > 0 {
+      spikes.push(flow.position_at(reading.time) + if place == :inlet { capacity } else { 0 })
+    }
+  }
+
+  spikes
 }
 
 fn positions_with(

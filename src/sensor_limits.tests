@@ -50,12 +50,18 @@ test "a reading or a gap during a stoppage only counts inside the stage" {
   expect marked(:inside, readings) == ["low 100 110", "unknown 0 10", "unknown 150 160"]
 }
 
-test "the last reading before a gap only counts against what's inside as it's taken" {
+test "the last reading before a gap only counts against what's there as it's taken" {
   readings = [(0, 5.0), (50, 99.0), (160, 5.0), (200, 5.0)]
-  expect marked(:outlet, readings) == ["unknown 50 110"]
-  expect marked(:inlet, readings) == ["unknown 0 10", "unknown 60 120"]
+  expect marked(:outlet, readings) == ["high 50 50", "unknown 50 110"]
+  expect marked(:inlet, readings) == ["high 60 60", "unknown 0 10", "unknown 60 120"]
   expect marked(:inside, readings)
     == ["high 50 60", "unknown 0 10", "unknown 50 120", "unknown 150 160"]
+}
+
+test "at an inlet or an outlet, a spike counts as the flow starts, and not as it stops" {
+  expect marked(:outlet, [(150, 99.0)]) == ["high 100 100", "unknown 0 150"]
+  expect marked(:inlet, [(0, 99.0)]) == ["high 10 10", "unknown 0 160"]
+  expect marked(:outlet, [(each(-1, 100, 149, 200), 99.0)]) == ["unknown 0 150"]
 }
 
 test "what was inside when the flow log began is only unknown" {
@@ -110,6 +116,6 @@ test "a reading within the limits ends an excursion, even if a gap follows" {
 test "an excursion with a sensor's first or last reading is never forgiven" {
   readings = [(20, 10.0), (21, 5.0), (30, 0.0), (31, 0.0)]
   expect marked(:outlet, readings, grace: each(5s, Duration.from_ms(Int.max_value())))
-    == ["low 30 31", "high 20 21", "unknown 0 20", "unknown 31 150"]
+    == ["low 30 31", "low 31 31", "high 20 21", "unknown 0 20", "unknown 31 150"]
   expect marked(:outlet, [], grace: 5s) == ["unknown 0 150"]
 }

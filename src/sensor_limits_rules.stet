@@ -255,3 +255,45 @@ proof fn spell_was_met(
     }
   }
 }
+
+proof fn held_unless_a_gap_follows(
+  problem: Fault,
+  sensor: Sensor,
+  series: Series,
+  place: Place,
+  flow: Meter,
+  capacity: Int,
+  position: Int,
+  at: Size,
+) {
+  require is_read_beyond(problem, sensor, series, place, flow, capacity, position, at)
+  claim is_in_whole_bit(problem, sensor, series, place, flow, capacity, position)
+    == series.is_known(at + 1)
+
+  spec taken = series.readings[at].time
+  prove series.is_in_stretch(taken, at + 1)
+  prove if series.is_known(at + 1) {
+    meets(problem, sensor, series, place, flow, capacity, position, at + 1)
+  }
+
+  prove every time: Tick {
+    if is_at(place, flow, capacity, position, time) { time == taken }
+  } by {
+    meter.in_order(flow, time, taken + 1)
+    meter.in_order(flow, taken, time + 1)
+  }
+
+  prove every stretch: Size {
+    if series.is_in_stretch(taken, stretch) { stretch == at + 1 }
+  } by {
+    times_rise(series, min(stretch, at + 1), max(stretch, at + 1) - 1)
+  }
+}
+
+proof fn times_rise(series: Series, first: Int, last: Int) {
+  claim if 0 <= first <= last < series.readings.size {
+    series.readings[first].time <= series.readings[last].time
+  }
+
+  if 0 <= first < last < series.readings.size { times_rise(series, first, last - 1) }
+}
