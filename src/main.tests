@@ -1735,3 +1735,57 @@ test "a spike before a gap is forgiven just if the gap is within the grace" with
   expect run_on(line_file, flow_log, winding_log, reading_log, "{inputs} --text")
     == CommandResult { stdout: report }
 }
+
+fn late_warning(outlet: Str, time: Str) -> Text {
+  "spooltrace: warning: outlet {outlet} has no flow row until {time}, so nothing is traced through the stages that it shares before then\n"
+}
+
+test "an outlet whose first row comes late gets a warning, and changes no record" with scenarios {
+  line_file = `
+    {
+      "stages": [
+        {"name": "melter", "capacity_kg": 2.0},
+        {"name": "pipe", "capacity_kg": 1.0, "from": "melter"},
+        {"name": "drain", "capacity_kg": 1.0, "from": "melter"}
+      ],
+      "sensors": [
+        {"name": "temp", "stage": "melter", "at": "inside", "max_gap": "10800s"}
+      ]
+    }
+    `
+  flow_log = """
+    time,outlet,kg_per_hour
+    2027-01-08T06:00:00Z,pipe,6.0
+    2027-01-08T09:00:00Z,pipe,6.0
+    2027-01-08T10:00:00+01:00,drain,0.0
+
+    """
+  winding_log = """
+    spool,outlet,start,end
+    S1,pipe,2027-01-08T07:00:00Z,2027-01-08T08:00:00Z
+
+    """
+  reading_log = """
+    time,sensor,value
+    2027-01-08T06:00:00Z,temp,285.0
+    2027-01-08T09:00:00Z,temp,285.0
+
+    """
+  report = """
+    Waste from pipe: 6,000 g, 2027-01-08T06:00:00Z to 2027-01-08T07:00:00Z
+
+    Spool S1 from pipe: 6,000 g, 2027-01-08T07:00:00Z to 2027-01-08T08:00:00Z
+      stage    traced  first in              last out              min stay  average      max
+      melter    0.00%  unknown               2027-01-08T07:50:00Z   unknown  unknown  unknown
+      pipe    100.00%  2027-01-08T06:50:00Z  2027-01-08T08:00:00Z   0:10:00  0:10:00  0:10:00
+      sensor  known      min  average      max
+      temp    0.00%  unknown  unknown  unknown
+
+    Waste from pipe: 6,000 g, 2027-01-08T08:00:00Z to 2027-01-08T09:00:00Z
+    Total from pipe: 18,000 g = 6,000 g on spools + 12,000 g of waste
+    Total from drain: 0 g = 0 g on spools + 0 g of waste
+
+    """
+  expect run_on(line_file, flow_log, winding_log, reading_log, "{inputs} --text")
+    == CommandResult { stdout: report, stderr: late_warning("drain", "2027-01-08T09:00:00Z") }
+}
