@@ -42,8 +42,8 @@ None.
   whole number of grams above 0. A reading is from -1e100 to 1e100. Anything else is refused.
 - The flow log is a log of changes. Nothing is assumed before an outlet's first row, or after the
   log's last.
-- Every outlet needs a row in the flow log. Nothing is traced through a stage until every outlet
-  below it has had its first.
+- Every outlet needs a row in the flow log. Each late one gets one warning, however many stages it
+  shares, and whether or not a spool is affected.
 - A repeated rate or reading counts once. Two different ones for the same moment are refused, and so
   are a spool that's listed twice, and two spools that overlap on one outlet.
 - A spool that was wound wholly outside the flow log gets a warning, and no record. So do readings

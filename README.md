@@ -38,7 +38,9 @@ order. Times need an offset, as in `2027-01-08T06:00:00Z` or `2027-01-08 07:00:0
   is 31 days if it's absent. Stages and sensors may also have [limits](#limits).
 - **`--flows`** has `time,outlet,kg_per_hour`. A rate holds until that outlet's next row, and 0 is a
   stoppage. The run covers this file's period, so give it a row at the end. Start it early enough
-  for the line to fill before the first spool that you care about.
+  for the line to fill before the first spool that you care about. Nothing is traced through a stage
+  until every outlet below it has had a row. So an outlet gets a warning if its first row comes more
+  than an hour after that of another outlet that shares a stage with it.
 - **`--windings`** has `spool,outlet,start,end`, with an empty `end` for a spool that's still being
   wound. List every spool in the flow log's period, since all else that leaves an outlet is waste.
 - **`--readings`** has `time,sensor,value`, with an empty `value` for a failed reading. Repeat the
@@ -214,7 +216,7 @@ stage, one sensor or one spool's quality. They're about runs that finish, and do
   sensors. That includes refusing a zero byte or a line break in a cell, and what becomes of a last row
   that may be cut short.
 - That a flow log with no long silence is accepted, that the run ends at its last row, and which
-  times a refusal names.
+  times a refusal names. Which outlets get a warning for starting late.
 - That `is_whole` is right, so that a spool can't pass if the flow log covers only part of it.
 - That each part of a spool gets its full time. Traced times are rounded inward, so the proofs mainly
   rule out times that are wrong.

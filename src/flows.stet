@@ -41,6 +41,23 @@ pub fn read<E>(line: Line, next_chunk: fn() -> List<u8>? fails E, warn: fn(Probl
   Flows { meters: meters_of(line, logs, end), end }
 }
 
+// Outlets are often logged a little apart, but one that's later than this may have been forgotten.
+const max_late_start = 1h
+
+// Returns the outlets whose first rows come long after that of another outlet on the same line.
+pub fn Flows.late_outlets(self, line: Line) -> List<Size> {
+  outlets = line.outlets().values()
+  var earliest = List.filled(line.stages.size, @end)
+  for outlet in outlets {
+    edit first = earliest[line.head_of(outlet)]
+    first = min(first, @meters[outlet].start)
+  }
+
+  outlets.filter(
+    outlet => @meters[outlet].start - earliest[line.head_of(outlet)] > max_late_start.micros()
+  )
+}
+
 // Returns the times of all the outlets' rows, in order.
 fn row_times(logs: [List<Entry<Rate>>]) -> List<Tick> {
   claim every time in result { has_row_at(logs, time) }

@@ -184,3 +184,10 @@ pub fn Line.outlets(self) -> Map<Text, Size> {
 
   found
 }
+
+// Returns the stage that starts this one's line. Two outlets share a stage just if they share that.
+pub fn Line.head_of(self, stage: Size) -> Size {
+  var head = stage
+  while @stages[head].feed is some(feed) { head = feed }
+  head
+}

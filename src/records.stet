@@ -36,6 +36,12 @@ pub fn History.new(
 // Describes what the files don't have in common, which may be a mistake in one of them.
 pub fn History.warnings(self) -> List<Text> {
   var warnings = List<Text>()
+  for outlet in @flows.late_outlets(@line) {
+    warnings.push(
+      "outlet {@line.stages[outlet].name} has no flow row until {timestamp(@flows.meters[outlet].start)}, so nothing is traced through the stages that it shares before then"
+    )
+  }
+
   if not @windings.left_out.is_empty() {
     warnings.push(
       "no record for spools wound outside the flow log: {first_few(@windings.left_out)}"
