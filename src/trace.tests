@@ -1,3 +1,4 @@
+import random
 import ./samples { forked_flows, forked_line, tick }
 import ./units { mass_per_gram }
 
@@ -79,4 +80,37 @@ test "spools that entered a stage within one tick are both given that tick" {
   crossings = trace(forked_line(), flows, 1, Span { from, to: from + 100_000 })
   expect crossings[0].entering().map(portion => portion.span)
     == [Span { from: tick(1) - 50, to: tick(1) - 49 }]
+}
+
+// A passage ends where the flow changes as it enters, as it leaves, or as it comes to the winder's
+// stage. Each stage above the last may also have a drain that never runs.
+test "a stage has few passages for each change of flow, however many stages follow it" (seed: u32) {
+  var rng = random.new(seed), stages = List<Text>(), changes = List<(Int, Text, Int)>()
+  length = 1 + rng.below(30)
+  for at in 0..length {
+    feed: Text = if at == 0 { "null" } else { "\"s{at - 1}\"" }
+    stages.push("\"name\": \"s{at}\", \"from\": {feed}, \"capacity_kg\": 0.0{10 + rng.below(90)}")
+  }
+
+  for at in 0..length - 1 {
+    if rng.below(2) == 0 { continue }
+    stages.push("\"name\": \"drain{at}\", \"from\": \"s{at}\", \"capacity_kg\": 1")
+    changes.push((0, "drain{at}", 0))
+  }
+
+  for name in ["b", "a"] {
+    stages.push("\"name\": \"{name}\", \"from\": \"s{length - 1}\", \"capacity_kg\": 0.01")
+    for second in 0..=400 by 20 { changes.push((second, name, rng.below(100))) }
+  }
+
+  layout = line.parse("\{\"stages\": [\{{stages.join("}, \{")}}]}")
+  var chunks = samples.chunks(
+    samples.flows_csv(changes.map(((second, name, rate)) => (second, name[..], rate)))
+  )
+  flow = flows.read(layout, () => chunks.pop_front(), _ => {})
+  crossings = trace(layout, flow, stages.size - 1, seconds(100, 400))
+  for crossing in crossings {
+    expect crossing.passages.size
+      <= crossings[0].passages.size + 3 * flow.meters[crossing.stage].runs.size
+  }
 }
