@@ -5,7 +5,7 @@ import ./meter { Meter }
 import ./problem { Problem }
 import ./rows { Row }
 import ./timeline { Entry }
-import ./units { Rate, Span, Tick, timestamp }
+import ./units { Rate, Span, Tick, last_tick, timestamp }
 
 // There's a meter for each stage. They all stop at `end`, the time of the log's last row.
 pub data Flows { meters: List<Frozen<Meter>>, end: Tick }
@@ -338,5 +338,53 @@ pub proof fn feed_keeps_up(line: Line, meters: [Frozen<Meter>], branch: Int, fee
     branches.sum(each => each.rate_at(time)) >= meters[branch].rate_at(time)
   } by {
     prove every each in branches { each.rate_at(time) >= 0 }
+  }
+}
+
+// Returns true if a branch draws all that its feed ever carries, as when it's the only one.
+pub fn has_one_flow(feed: Meter, branch: Meter) -> Bool {
+  proved require runs_for(feed, branch)
+  claim result == is_same_flow(feed, branch)
+
+  prove if feed.start == branch.start and feed.total() == branch.total() {
+    is_same_flow(feed, branch)
+  } by {
+    prove every time: Int { feed.flowed(time) == branch.flowed(time) } by {
+      draws_it_all(feed, branch, time)
+    }
+  }
+
+  proof meter.flowed_near(feed, feed.runs.size, last_tick)
+  proof meter.flowed_near(branch, branch.runs.size, last_tick)
+  feed.start == branch.start and feed.total() == branch.total()
+}
+
+pub spec fn is_same_flow(feed: Meter, branch: Meter) -> Bool {
+  feed.start == branch.start and every time: Int { feed.flowed(time) == branch.flowed(time) }
+}
+
+// A branch can never catch up with its feed, so it can't have fallen behind.
+proof fn draws_it_all(feed: Meter, branch: Meter, time: Int) {
+  require runs_for(feed, branch) and feed.start == branch.start and feed.total() == branch.total()
+  claim feed.flowed(time) == branch.flowed(time)
+
+  meter.flowed_near(feed, 0, min(time, feed.start))
+  meter.flowed_near(branch, 0, min(time, feed.start))
+  meter.flowed_near(feed, feed.runs.size, max(time, last_tick))
+  meter.flowed_near(branch, branch.runs.size, max(time, last_tick))
+  if feed.start <= time <= last_tick {
+    lead_never_falls(feed, branch, feed.start, time)
+    lead_never_falls(feed, branch, time, last_tick)
+  }
+}
+
+proof fn lead_never_falls(feed: Meter, branch: Meter, from: Tick, to: Tick) {
+  require runs_for(feed, branch) and feed.start <= from <= to
+  decreases to - from
+  claim feed.flowed(from) - branch.flowed(from) <= feed.flowed(to) - branch.flowed(to)
+
+  if from < to {
+    lead_never_falls(feed, branch, from, to - 1)
+    prove feed.rate_at(to - 1) >= branch.rate_at(to - 1)
   }
 }

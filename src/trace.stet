@@ -1,7 +1,7 @@
 // Traces a spool's material backward from its outlet, first in, first out.
 part trace_rules, trace_order, trace_own, trace_lemmas
 
-import ./flows { Flows, feed_runs, is_balanced }
+import ./flows { Flows, feed_keeps_up, feed_runs, has_one_flow, is_balanced, is_same_flow }
 import ./line { Line }
 import ./meter { Meter, Run, in_order }
 import ./units { Mass, Span, Tick }
@@ -15,7 +15,21 @@ pub data Passage { mass: Mass, entered: Span, left: Span } where mass > 0
 
 // A spool's way through a stage. Material that entered before the flow log began is `untraced`, and
 // has no passage. `leaving` still has it, if it's known when it left.
-pub data Crossing { stage: Size, leaving: List<Portion>, passages: List<Passage>, untraced: Mass }
+pub data Crossing {
+  stage: Size,
+  leaving: List<Portion>,
+  passages: List<Passage>,
+  untraced: Mass,
+  origin: ProofOnly<Origin> = proof_only(Origin { portions: [], lost: 0, ahead: 0 }),
+}
+
+// What a stage's passages are worked out from: the spool as it left the last of a chain of stages
+// that all have the same flow. `lost` is what couldn't be traced that far, and `ahead` is what the
+// chain holds after this stage.
+//
+// Each stage cuts portions wherever the flow changes. If it passed those on, the next would cut
+// them again, and the work would grow as the square of the stages.
+pub data Origin { portions: List<Portion>, lost: Mass, ahead: Mass } where ahead >= 0
 
 pub fn Crossing.entering(self) -> List<Portion> {
   @passages.map(passage => Portion { mass: passage.mass, span: passage.entered })
@@ -38,7 +52,7 @@ pub fn trace(line: Line, flows: Flows, outlet: Size, span: Span) -> List<Crossin
   proved require is_balanced(line, flows.meters)
 
   // It goes from the outlet to the start of the line, and what leaves each stage enters the next.
-  claim result.size > 0 and result[0].stage == outlet and is_way_back(result, line)
+  claim result.size > 0 and result[0].stage == outlet and is_way_back(result, line, flows)
 
   // It starts from just what was wound.
   claim are_wound(result[0].leaving, flows.meters[outlet], span)
@@ -51,72 +65,80 @@ pub fn trace(line: Line, flows: Flows, outlet: Size, span: Span) -> List<Crossin
   claim every crossing in result { crossing.follows_flow(line, flows) }
 
   // Each passage is of the spool's own material, and has the mass that left in its time.
+  claim result[0].origin.is_just(result[0].leaving, 0)
   claim every crossing in result { crossing.is_own(line, flows) }
 
   // What's untraced is just what left this stage, or a later one, before that stage had filled.
-  claim every i, crossing in result {
-    crossing.untraced
-      == (if i == 0 { 0 } else { result[i - 1].untraced }) + crossing.left_unfilled(line, flows)
+  claim every crossing in result {
+    crossing.untraced == crossing.origin.lost + crossing.left_unfilled(line, flows)
   }
 
   var crossings = List<Crossing>(), leaving = wound(flows.meters[outlet], span)
-  var next: Size? = outlet, untraced: Mass = 0
-  while next is some(stage) {
-    invariant untraced
-      == if crossings.size == 0 { 0 } else { crossings[crossings.size - 1].untraced }
-
+  var stage = outlet, origin = Origin { portions: leaving, lost: 0, ahead: 0 }
+  loop {
+    invariant stage < line.stages.size
+    invariant origin.portions.sum(portion => portion.mass) + origin.lost == whole
+    invariant every portion in origin.portions { flows.meters[stage].never_stops(portion.span) }
+    invariant is_linked(crossings, line, flows)
     invariant if crossings.size == 0 {
-      next == outlet and are_wound(leaving, flows.meters[outlet], span)
+      stage == outlet
+        and are_wound(leaving, flows.meters[outlet], span)
+        and origin.is_just(leaving, 0)
     } else {
       crossings[0].stage == outlet
+        and crossings[0].origin.is_just(crossings[0].leaving, 0)
         and are_wound(crossings[0].leaving, flows.meters[outlet], span)
-        and next == line.stages[crossings[crossings.size - 1].stage].feed
-        and enters(leaving, crossings[crossings.size - 1])
+        and crossings[crossings.size - 1].is_fed_by(stage, leaving, origin, line, flows)
     }
 
-    invariant leaving.sum(portion => portion.mass) + untraced == whole
-
-    crossing = cross_stage(line, flows, stage, leaving, untraced)
+    crossing = cross_stage(line, flows, stage, leaving, origin)
     untraced = crossing.untraced
     leaving = crossing.entering()
     crossings.push(crossing)
-    next = line.stages[stage].feed
-    prove every portion in leaving {
-      if next is some(feed) { flows.meters[feed].never_stops(portion.span) }
-    } by {
-      if next is some(feed) { feed_runs(line, flows.meters, stage, feed, portion.span) }
-    }
-  }
+    feed = line.stages[stage].feed else return crossings
 
-  crossings
+    proof feed_keeps_up(line, flows.meters, stage, feed)
+    if has_one_flow(flows.meters[feed], flows.meters[stage]) {
+      origin.ahead += line.stages[stage].capacity
+    } else {
+      prove every portion in leaving { flows.meters[feed].never_stops(portion.span) } by {
+        feed_runs(line, flows.meters, stage, feed, portion.span)
+      }
+
+      origin = Origin { portions: leaving, lost: untraced, ahead: 0 }
+    }
+
+    stage = feed
+  }
 }
 
-// Follows all that left a stage back to its inlet. `lost` is what couldn't be traced that far.
+// Follows all that left a stage back to its inlet.
 fn cross_stage(
   line: Line,
   flows: Flows,
   stage: Size,
   take leaving: List<Portion>,
-  lost: Mass,
+  origin: Origin,
 ) -> Crossing {
   require stage < line.stages.size and stage < flows.meters.size
-  proved require every portion in leaving { flows.meters[stage].never_stops(portion.span) }
-  claim result.stage == stage and result.leaving == old leaving
-  claim result.traced() + result.untraced == result.leaving.sum(portion => portion.mass) + lost
-  claim result.untraced == lost + result.left_unfilled(line, flows)
+  proved require every portion in origin.portions { flows.meters[stage].never_stops(portion.span) }
+  claim result.stage == stage and result.leaving == old leaving and result.origin == origin
+  claim result.traced() + result.untraced
+    == origin.portions.sum(portion => portion.mass) + origin.lost
+  claim result.untraced == origin.lost + result.left_unfilled(line, flows)
   claim result.follows_flow(line, flows) and result.is_own(line, flows)
 
   flow = flows.meters[stage]
   capacity = line.stages[stage].capacity
-  var passages = List<Passage>(), untraced = lost
-  for at, portion in leaving {
+  var passages = List<Passage>(), untraced = origin.lost
+  for at, portion in origin.portions {
     invariant passages.sum(passage => passage.mass) + untraced
-      == leaving[..at].sum(each => each.mass) + lost
+      == origin.portions[..at].sum(each => each.mass) + origin.lost
 
-    untraced += cross(flow, capacity, portion, edit passages)
+    untraced += cross(flow, origin.ahead, capacity, portion, edit passages)
   }
 
-  Crossing { stage, leaving, passages, untraced }
+  Crossing { stage, leaving, passages, untraced, origin: proof_only(origin) }
 }
 
 // Returns what left an outlet during `span`, as a portion for each steady flow.
@@ -150,16 +172,23 @@ fn wound(outlet: Meter, span: Span) -> List<Portion> {
   portions
 }
 
-// Adds the passages of a portion that left a stage, and returns the mass that can't be traced.
+// Adds a stage's passages for a portion of its origin, and returns the mass that can't be traced.
 //
-// What leaves at a position entered when the meter was one capacity short of it. So the first
-// capacity's worth to leave was already inside when the meter started.
-fn cross(flow: Meter, capacity: Mass, portion: Portion, edit passages: List<Passage>) -> Mass {
-  proved require capacity > 0 and flow.never_stops(portion.span)
-  claim result == portion.ahead_of(flow, capacity)
+// What leaves the origin at a position left this stage when the meter was `ahead` short of it, and
+// entered when it was one more capacity short. So the first to leave was already inside when the
+// meter started.
+fn cross(
+  flow: Meter,
+  ahead: Mass,
+  capacity: Mass,
+  portion: Portion,
+  edit passages: List<Passage>,
+) -> Mass {
+  proved require ahead >= 0 and capacity > 0 and flow.never_stops(portion.span)
+  claim result == portion.ahead_of(flow, ahead + capacity)
   claim (old passages).is_prefix_of(passages)
   claim every i in old passages.size..passages.size {
-    passages[i].is_part_of(portion, flow, capacity)
+    passages[i].is_part_of(portion, flow, ahead, capacity)
   }
 
   claim passages.sum(passage => passage.mass) + result
@@ -169,12 +198,15 @@ fn cross(flow: Meter, capacity: Mass, portion: Portion, edit passages: List<Pass
   }
 
   // Nothing is given up on once the stage has been filled.
-  claim if capacity <= flow.flowed(portion.span.from) < flow.flowed(portion.span.to) { result == 0 }
+  claim if ahead + capacity <= flow.flowed(portion.span.from) < flow.flowed(portion.span.to) {
+    result == 0
+  }
 
   first = flow.position_at(portion.span.from)
   high = flow.position_at(portion.span.to)
-  var low = max(first, capacity)
-  proof ahead_of_ends(portion, flow, capacity)
+  held = ahead + capacity
+  var low = max(first, held)
+  proof ahead_of_ends(portion, flow, held)
   proof ahead_of_ends(portion, flow, low)
   if low >= high { return portion.mass }
 
@@ -187,27 +219,28 @@ fn cross(flow: Meter, capacity: Mass, portion: Portion, edit passages: List<Pass
 
   var done = untraced
   while low < high {
-    invariant max(first, capacity) <= low <= high and done == portion.ahead_of(flow, low)
+    invariant max(first, held) <= low <= high and done == portion.ahead_of(flow, low)
     invariant passages.sum(passage => passage.mass) + untraced
       == (old passages).sum(passage => passage.mass) + done
     invariant every i in old passages.size..passages.size {
-      passages[i].is_part_of(portion, flow, capacity)
+      passages[i].is_part_of(portion, flow, ahead, capacity)
     }
 
-    exit = flow.run_carrying(low)
-    entry = flow.run_carrying(low - capacity)
-    next = min(high, min(exit.high, entry.high + capacity))
-    gone = if next == high { portion.mass } else { portion.gone_by(exit.time_at(next)) }
+    at_origin = flow.run_carrying(low)
+    exit = flow.run_carrying(low - ahead)
+    entry = flow.run_carrying(low - held)
+    next = min(min(high, at_origin.high), min(exit.high + ahead, entry.high + held))
+    gone = if next == high { portion.mass } else { portion.gone_by(at_origin.time_at(next)) }
     prove gone == portion.ahead_of(flow, next) and gone >= done by {
       ahead_of_ends(portion, flow, next)
-      ahead_in_run(portion, flow, exit, next)
+      ahead_in_run(portion, flow, at_origin, next)
       ahead_never_falls(portion, flow, low, next)
     }
 
     if gone > done {
-      entered = flow.span_of(entry, low - capacity, next - capacity)
-      left = flow.span_of(exit, low, next)
-      proof share_of_time(portion, flow, low, next, left)
+      entered = flow.span_of(entry, low - held, next - held)
+      left = flow.span_of(exit, low - ahead, next - ahead)
+      proof share_of_time(portion, flow, ahead, low, next, left)
       passages.push(Passage { mass: gone - done, entered, left })
       done = gone
     }

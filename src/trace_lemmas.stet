@@ -48,43 +48,19 @@ proof fn ahead_never_falls(portion: Portion, flow: Meter, low: Int, high: Int) {
 
 // The positions from `low` up to `high` left in `left`, so their share of the portion is that
 // time's.
-proof fn share_of_time(portion: Portion, flow: Meter, low: Int, high: Int, left: Span) {
-  require low > 0 and flow.never_stops(portion.span) and flow.carries(left, low, high)
-  require flow.flowed(portion.span.from) <= low < high <= flow.flowed(portion.span.to)
-  claim portion.has_share(left, portion.ahead_of(flow, high) - portion.ahead_of(flow, low))
+proof fn share_of_time(portion: Portion, flow: Meter, ahead: Int, low: Int, high: Int, left: Span) {
+  require flow.carries(left, low - ahead, high - ahead)
+  claim portion.has_share(
+    flow,
+    ahead,
+    left,
+    portion.ahead_of(flow, high) - portion.ahead_of(flow, low),
+  )
 
-  spec span = portion.span
-  in_order(flow, span.from, left.from + 1)
-  in_order(flow, left.to - 1, span.to)
-  spec from = span.from + ticks_ahead_of(flow, low, span)
-  spec to = span.from + ticks_ahead_of(flow, high, span)
-  tick_of(flow, low, span)
-  tick_of(flow, high, span)
-  in_order(flow, from, left.from + 1)
-  in_order(flow, left.from - 1, from + 1)
-  in_order(flow, left.to - 1, to + 1)
-  in_order(flow, to - 1, left.to + 1)
-  prove left.to - 1 <= to <= left.to + 1
-  gone_never_falls(portion, left.from - 1, from)
-  gone_never_falls(portion, left.to - 1, to)
-}
-
-// Counting the ticks ahead of a position finds the one in which it passes.
-proof fn tick_of(flow: Meter, position: Int, span: Span) {
-  spec time = span.from + ticks_ahead_of(flow, position, span)
-
-  decreases span.to - span.from
-
-  claim time == span.from or flow.flowed(time) <= position
-  claim time == span.to or position < flow.flowed(time + 1)
-
-  if span.to - 1 > span.from { tick_of(flow, position, Span { ..span, to: span.to - 1 }) }
-  in_order(flow, span.to, time)
-}
-
-proof fn gone_never_falls(portion: Portion, earlier: Int, later: Int) {
-  require earlier <= later
-  claim portion.gone(earlier) <= portion.gone(later)
+  ahead_never_falls(portion, flow, flow.flowed(left.from - 1) + ahead, low)
+  ahead_never_falls(portion, flow, low, flow.flowed(left.from + 1) - 1 + ahead)
+  ahead_never_falls(portion, flow, flow.flowed(left.to - 1) + ahead, high)
+  ahead_never_falls(portion, flow, high, flow.flowed(left.to + 1) + ahead)
 }
 
 proof fn count_ticks(flow: Meter, position: Int, span: Span, time: Int) {

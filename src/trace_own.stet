@@ -15,8 +15,12 @@ pub proof fn times_are_own(line: Line, flows: Flows, outlet: Size, span: Span, b
   }
 
   if trace(line, flows, outlet, span) returns way and 0 <= back < way.size {
-    leaving_is_own(line, flows, way, span, back)
-    entering_is_own(line, flows, way, span, back)
+    origin_is_own(line, flows, way, span, back)
+    passages_are_own(line, flows, way, span, back)
+    if back > 0 {
+      origin_is_own(line, flows, way, span, back - 1)
+      passages_are_own(line, flows, way, span, back - 1)
+    }
   }
 }
 
@@ -57,46 +61,134 @@ spec fn goes_through(flow: Meter, capacity: Int, entered: Int, left: Int) -> Boo
     < min(flow.flowed(entered + 1) + capacity, flow.flowed(left + 1))
 }
 
-proof fn leaving_is_own(line: Line, flows: Flows, way: [Crossing], wound: Span, back: Int) {
-  require is_way_back(way, line) and every crossing in way { crossing.is_own(line, flows) }
-  require every portion in way[0].leaving { wound.holds(portion.span) }
-  require 0 <= back < way.size
-  claim every portion in way[back].leaving {
-    is_for_spool(line, flows, way, wound, back, portion.span)
-  }
+// Some of the origin's material is passing in this tick, at a point that has `ahead` between it and
+// the origin.
+spec fn is_passing(origin: Origin, flow: Meter, ahead: Int, time: Int) -> Bool {
+  any portion in origin.portions { portion.is_passing(flow, ahead, time) }
+}
 
-  if back > 0 {
-    leaving_is_own(line, flows, way, wound, back - 1)
-    entering_is_own(line, flows, way, wound, back - 1)
+spec fn Portion.is_passing(self, flow: Meter, ahead: Int, time: Int) -> Bool {
+  max(flow.flowed(@span.from), flow.flowed(time) + ahead)
+    < min(flow.flowed(@span.to), flow.flowed(time + 1) + ahead)
+}
+
+// Whenever some of a crossing's origin is leaving its stage, that's material for the spool.
+spec fn has_own_origin(line: Line, flows: Flows, way: [Crossing], wound: Span, back: Int) -> Bool {
+  crossing = way.get(back) else return false
+  flow = flows.meters.get(crossing.stage) else return false
+  every time: Tick {
+    if is_passing(crossing.origin, flow, crossing.origin.ahead, time) {
+      reaches_spool(line, flows, way, wound, back, time)
+    }
   }
 }
 
-proof fn entering_is_own(line: Line, flows: Flows, way: [Crossing], wound: Span, back: Int) {
-  require 0 <= back < way.size and way[back].is_own(line, flows)
-  require every portion in way[back].leaving {
-    is_for_spool(line, flows, way, wound, back, portion.span)
+proof fn origin_is_own(line: Line, flows: Flows, way: [Crossing], wound: Span, back: Int) {
+  require is_way_back(way, line, flows) and every crossing in way { crossing.is_own(line, flows) }
+  require way[0].origin.is_just(way[0].leaving, 0)
+  require every portion in way[0].leaving { wound.holds(portion.span) }
+  require 0 <= back < way.size
+  claim has_own_origin(line, flows, way, wound, back)
+
+  spec flow = flows.meters[way[back].stage]
+  if back > 0 {
+    origin_is_own(line, flows, way, wound, back - 1)
+    passages_are_own(line, flows, way, wound, back - 1)
   }
 
+  if back > 0 and is_same_flow(flow, flows.meters[way[back - 1].stage]) {
+    prove every time: Tick {
+      if is_passing(way[back].origin, flow, way[back].origin.ahead, time) {
+        reaches_spool(line, flows, way, wound, back, time)
+      }
+    } by {
+      entering_is_own(line, flows, way, wound, back - 1, time)
+    }
+  } else {
+    prove way[back].origin.portions == way[back].leaving and way[back].origin.ahead == 0
+    prove every portion in way[back].leaving {
+      is_for_spool(line, flows, way, wound, back, portion.span)
+    }
+
+    prove every portion in way[back].leaving {
+      every time: Tick {
+        if portion.is_passing(flow, 0, time) { portion.span.has(time) }
+      }
+    } by {
+      in_order(flow, portion.span.from, time + 1)
+      in_order(flow, time, portion.span.to)
+    }
+  }
+}
+
+proof fn entering_is_own(
+  line: Line,
+  flows: Flows,
+  way: [Crossing],
+  wound: Span,
+  back: Int,
+  time: Tick,
+) {
+  require has_own_origin(line, flows, way, wound, back) and way[back].stage < line.stages.size
+
+  spec origin = way[back].origin
+  spec flow = flows.meters[way[back].stage]
+  spec capacity = line.stages[way[back].stage].capacity
+
+  claim if is_passing(origin, flow, origin.ahead + capacity, time) {
+    reaches_spool(line, flows, way, wound, back + 1, time)
+  }
+
+  if origin.portions.first_where(each => each.is_passing(flow, origin.ahead + capacity, time))
+      is some(portion) {
+    meter.flowed_never_falls(flow, time, time + 1)
+    meter.flowed_is_bounded(flow, portion.span.to)
+    spec left =
+      flow.tick_of(max(flow.flowed(time) + capacity, flow.flowed(portion.span.from) - origin.ahead))
+    prove goes_through(flow, capacity, time, left) and portion.is_passing(flow, origin.ahead, left)
+    prove is_passing(origin, flow, origin.ahead, left)
+    prove reaches_spool(line, flows, way, wound, back, left)
+  }
+}
+
+proof fn passages_are_own(line: Line, flows: Flows, way: [Crossing], wound: Span, back: Int) {
+  require has_own_origin(line, flows, way, wound, back) and way[back].is_own(line, flows)
   claim every passage in way[back].passages {
-    is_for_spool(line, flows, way, wound, back + 1, passage.entered)
+    is_for_spool(line, flows, way, wound, back, passage.left)
+      and is_for_spool(line, flows, way, wound, back + 1, passage.entered)
   }
 
+  spec origin = way[back].origin
   spec flow = flows.meters[way[back].stage]
   spec capacity = line.stages[way[back].stage].capacity
   prove every passage in way[back].passages {
-    every time in passage.entered.from..passage.entered.to {
-      reaches_spool(line, flows, way, wound, back + 1, time)
+    every time: Tick {
+      (if passage.left.has(time) { reaches_spool(line, flows, way, wound, back, time) })
+        and if passage.entered.has(time) { reaches_spool(line, flows, way, wound, back + 1, time) }
     }
   } by {
-    if way[back].leaving.first_where(each => passage.is_part_of(each, flow, capacity))
+    if origin.portions.first_where(each => passage.is_part_of(each, flow, origin.ahead, capacity))
         is some(portion) {
-      spec position = max(flow.flowed(time) + capacity, flow.flowed(portion.span.from))
-      meter.flowed_never_falls(flow, passage.entered.from + 1, time + 1)
-      meter.flowed_never_falls(flow, time, passage.entered.to - 1)
-      meter.flowed_never_falls(flow, portion.span.from, passage.left.from)
-      meter.flowed_never_falls(flow, passage.left.from + 1, portion.span.to)
-      tick_of(flow, position, portion.span)
-      prove flow.rate_at(time) > 0
+      passes_throughout(portion, flow, origin.ahead, passage.left, time)
+      passes_throughout(portion, flow, origin.ahead + capacity, passage.entered, time)
+      prove if passage.left.has(time) { is_passing(origin, flow, origin.ahead, time) }
+      entering_is_own(line, flows, way, wound, back, time)
     }
+  }
+}
+
+proof fn passes_throughout(portion: Portion, flow: Meter, ahead: Int, span: Span, time: Tick) {
+  require flow.flowed(portion.span.from) < flow.flowed(portion.span.to)
+  require flow.is_inside(
+    span,
+    flow.flowed(portion.span.from) - ahead,
+    flow.flowed(portion.span.to) - ahead,
+  )
+  claim if span.has(time) { portion.is_passing(flow, ahead, time) }
+
+  if span.has(time) {
+    meter.flowed_never_falls(flow, span.from + 1, time + 1)
+    meter.flowed_never_falls(flow, time, span.to - 1)
+    prove flow.rate_at(time) > 0
   }
 }

@@ -2,18 +2,49 @@
 part of trace
 
 // Each crossing is of the stage that feeds the one before, and the last is of a stage with no feed.
-pub spec fn is_way_back(crossings: [Crossing], line: Line) -> Bool {
+pub spec fn is_way_back(crossings: [Crossing], line: Line, flows: Flows) -> Bool {
   crossings.size > 0
-    and is_linked(crossings, line)
+    and is_linked(crossings, line, flows)
     and line.stages[crossings[crossings.size - 1].stage].feed is none
 }
 
-spec fn is_linked(crossings: [Crossing], line: Line) -> Bool {
+spec fn is_linked(crossings: [Crossing], line: Line, flows: Flows) -> Bool {
   (every crossing in crossings { crossing.stage < line.stages.size })
     and every i in 1..crossings.size {
-      line.stages[crossings[i - 1].stage].feed == crossings[i].stage
-        and enters(crossings[i].leaving, crossings[i - 1])
+      crossings[i - 1].is_fed_by(
+        crossings[i].stage,
+        crossings[i].leaving,
+        crossings[i].origin,
+        line,
+        flows,
+      )
     }
+}
+
+// What leaves the feed is what enters on this crossing. It has the same origin, a stage further
+// ahead, if the two have the same flow. Otherwise it's an origin itself.
+spec fn Crossing.is_fed_by(
+  self,
+  feed: Size,
+  leaving: [Portion],
+  origin: Origin,
+  line: Line,
+  flows: Flows,
+) -> Bool {
+  @stage < flows.meters.size
+    and line.is_fed_by(@stage, feed)
+    and enters(leaving, self)
+    and if is_same_flow(flows.meters[feed], flows.meters[@stage]) {
+      origin.portions == @origin.portions
+        and origin.lost == @origin.lost
+        and origin.ahead == @origin.ahead + line.stages[@stage].capacity
+    } else {
+      origin.is_just(leaving, @untraced)
+    }
+}
+
+pub spec fn Origin.is_just(self, leaving: [Portion], lost: Int) -> Bool {
+  @portions == leaving and @lost == lost and @ahead == 0
 }
 
 // These portions are just what entered on this crossing, and at the same times.
@@ -47,37 +78,48 @@ spec fn ticks_ahead_of(flow: Meter, position: Int, span: Span) -> Int {
   range_list(span.from, span.to).count(time => flow.flowed(time + 1) <= position)
 }
 
-// What left before one capacity had flowed, and so entered before the flow log began.
+// What left the origin before this stage and those ahead of it had been emptied once. It entered
+// one of them before the flow log began.
 pub spec fn Crossing.left_unfilled(self, line: Line, flows: Flows) -> Int {
   if @stage >= flows.meters.size or @stage >= line.stages.size { return 0 }
-  @leaving.sum(portion => portion.ahead_of(flows.meters[@stage], line.stages[@stage].capacity))
+  @origin.portions.sum(
+    portion => portion.ahead_of(flows.meters[@stage], @origin.ahead + line.stages[@stage].capacity)
+  )
 }
 
 pub spec fn Crossing.is_own(self, line: Line, flows: Flows) -> Bool {
   @stage < flows.meters.size and @stage < line.stages.size and every passage in @passages {
-    any portion in @leaving {
-      passage.is_part_of(portion, flows.meters[@stage], line.stages[@stage].capacity)
+    any portion in @origin.portions {
+      passage.is_part_of(portion, flows.meters[@stage], @origin.ahead, line.stages[@stage].capacity)
     }
   }
 }
 
-// The portion was passing throughout `span`, and this much of it passed, to within a tick at each
-// end.
-pub spec fn Portion.has_share(self, span: Span, mass: Int) -> Bool {
-  @span.holds(span)
-    and @gone(span.to - 1) - @gone(span.from) <= mass <= @gone(span.to + 1) - @gone(span.from - 1)
+// This much of the portion passed during `span`, to within a tick at each end, at a point that has
+// `ahead` between it and the portion's own.
+pub spec fn Portion.has_share(self, flow: Meter, ahead: Int, span: Span, mass: Int) -> Bool {
+  @ahead_of(flow, flow.flowed(span.to - 1) + ahead)
+      - @ahead_of(flow, flow.flowed(span.from + 1) - 1 + ahead)
+    <= mass
+    <= @ahead_of(flow, flow.flowed(span.to + 1) + ahead)
+      - @ahead_of(flow, flow.flowed(span.from - 1) + ahead)
 }
 
-// The passage is the part of the portion that left in its time, and it entered while the portion's
-// material did.
-pub spec fn Passage.is_part_of(self, portion: Portion, flow: Meter, capacity: Int) -> Bool {
-  portion.has_share(@left, @mass)
-    and flow.runs_during(@left)
-    and flow.is_inside(
-      @entered,
-      flow.flowed(portion.span.from) - capacity,
-      flow.flowed(portion.span.to) - capacity,
-    )
+// The passage is the part of the portion that left in its time, and it entered and left while the
+// portion's material did.
+pub spec fn Passage.is_part_of(
+  self,
+  portion: Portion,
+  flow: Meter,
+  ahead: Int,
+  capacity: Int,
+) -> Bool {
+  low = flow.flowed(portion.span.from) - ahead
+  high = flow.flowed(portion.span.to) - ahead
+  low < high
+    and portion.has_share(flow, ahead, @left, @mass)
+    and flow.is_inside(@left, low, high)
+    and flow.is_inside(@entered, low - capacity, high - capacity)
 }
 
 pub spec fn Crossing.traced(self) -> Int { @passages.sum(passage => passage.mass) }
