@@ -98,6 +98,23 @@ pub fn Meter.run_carrying(self, position: Mass) -> Run {
   @runs[@runs.partition_point(run => run.high <= position)]
 }
 
+// Where the last search of a meter ended. The next is usually in the same run or the one after, and
+// then it needs no search.
+pub data Bookmark { at: Size = 0 }
+
+// The same as `run_carrying`.
+pub inline fn Meter.run_near(self, position: Mass, edit near: Bookmark) -> Run {
+  require 0 <= position < @total()
+  claim @runs.has(result) and result.low <= position < result.high
+
+  if @runs.get(near.at) is some(run) and run.high <= position { near.at += 1 }
+  if not (@runs.get(near.at) is some(run) and run.low <= position < run.high) {
+    near.at = @runs.partition_point(each => each.high <= position)
+  }
+
+  @runs[near.at]
+}
+
 // Returns the tick in which a position passes, or the run's end for its `high`.
 pub fn Run.time_at(self, position: Mass) -> Tick { @span.from + Int((position - @low) / @rate) }
 

@@ -20,3 +20,11 @@ test "times are rounded inward, but never to nothing" {
   expect meter.span_of(meter.runs[0], 11, 59) == Span { from: 2, to: 5 }
   expect meter.span_of(meter.runs[0], 95, 100) == Span { from: 9, to: 10 }
 }
+
+test "a bookmark never changes what's found" (positions: List<u8>) {
+  var meter = Meter.new(0), near = Bookmark {}
+  for at in 0..32 { meter.add(Span { from: 10 * at, to: 10 * at + 4 }, 2) }
+  for position in positions {
+    expect meter.run_near(position, edit near) == meter.run_carrying(position)
+  }
+}

@@ -139,7 +139,8 @@ fn spool_record(
   spool: Spool,
   lot: Lot,
 ) -> SpoolRecord {
-  crossings = trace.trace(history.line, history.flows, outlet, lot.span).reversed()
+  var crossings = trace.trace(history.line, history.flows, outlet, lot.span)
+  crossings.reverse()
   SpoolRecord {
     spool: spool.id,
     outlet: history.line.stages[outlet].name,

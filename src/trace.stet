@@ -3,7 +3,7 @@ part trace_rules, trace_order, trace_own, trace_lemmas
 
 import ./flows { Flows, feed_keeps_up, feed_runs, has_one_flow, is_balanced, is_same_flow }
 import ./line { Line }
-import ./meter { Meter, Run, in_order }
+import ./meter { Bookmark, Meter, Run, in_order }
 import ./units { Mass, Span, Tick }
 
 // Some of a spool's material, which passes a point evenly during `span`. Above a branch, it shares
@@ -217,7 +217,7 @@ fn cross(
     portion.gone_by(flow.run_carrying(low).time_at(low))
   }
 
-  var done = untraced
+  var done = untraced, near_origin = Bookmark {}, near_exit = Bookmark {}, near_entry = Bookmark {}
   while low < high {
     invariant max(first, held) <= low <= high and done == portion.ahead_of(flow, low)
     invariant passages.sum(passage => passage.mass) + untraced
@@ -226,9 +226,9 @@ fn cross(
       passages[i].is_part_of(portion, flow, ahead, capacity)
     }
 
-    at_origin = flow.run_carrying(low)
-    exit = flow.run_carrying(low - ahead)
-    entry = flow.run_carrying(low - held)
+    at_origin = flow.run_near(low, edit near_origin)
+    exit = flow.run_near(low - ahead, edit near_exit)
+    entry = flow.run_near(low - held, edit near_entry)
     next = min(min(high, at_origin.high), min(exit.high + ahead, entry.high + held))
     gone = if next == high { portion.mass } else { portion.gone_by(at_origin.time_at(next)) }
     prove gone == portion.ahead_of(flow, next) and gone >= done by {
