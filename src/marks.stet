@@ -8,7 +8,7 @@ import parallel
 import ./flows { Flows, feed_keeps_up, is_balanced, runs_for }
 import ./intervals { Interval }
 import ./line { Line, Place, Sensor, Stage }
-import ./meter { Meter, flowed_in_run, flowed_is_bounded, flowed_never_falls }
+import ./meter { Bookmark, Meter, flowed_in_run, flowed_is_bounded, flowed_never_falls }
 import ./pieces { Piece, Point, Spot, are_in_order, compare, hold, holds, same_sign, within }
 import ./quality { Fault, Mark, is_marked }
 import ./readings { Readings }
@@ -156,6 +156,9 @@ pub fn Marks.leaving(self, line: Line, flows: Flows, stage: Size, wanted: Interv
 // A stage's flow and capacity, and the flow of the stage that feeds it.
 data Branch { feed: Frozen<Meter>, flow: Frozen<Meter>, capacity: Mass }
 
+// One for each of the meters that `alongside` compares.
+data Bookmarks { ours: Bookmark = Bookmark {}, theirs: Bookmark = Bookmark {} }
+
 // Returns positions of the feed that include all those that these came from.
 fn Branch.sources(self, leaving: Interval) -> Interval {
   claim every spot: Spot {
@@ -166,8 +169,9 @@ fn Branch.sources(self, leaving: Interval) -> Interval {
     }
   }
 
-  (first, _) = alongside(@flow, Point { bit: max(leaving.low - @capacity, 0) }, @feed)
-  (last, _) = alongside(@flow, Point { bit: max(leaving.high - @capacity, 0) }, @feed)
+  var near = Bookmarks {}
+  (first, _) = alongside(@flow, Point { bit: max(leaving.low - @capacity, 0) }, @feed, edit near)
+  (last, _) = alongside(@flow, Point { bit: max(leaving.high - @capacity, 0) }, @feed, edit near)
   prove every entered: Spot {
     every source: Spot {
       if leaving.has(Int(entered.bit) + Int(@capacity))
@@ -205,7 +209,7 @@ fn Branch.inherit(self, mark: Mark, wanted: Interval) -> Mark {
   }
 
   // What was in the branch by the time that the feed's flow was known can't be traced any further.
-  var found = List<Piece>()
+  var found = List<Piece>(), near = Bookmarks {}
   untraced = wanted.cut_to(0, @flow.position_at(@feed.start) + @capacity)
   if not mark.problem.is_out and untraced is some(early) { found.push(Piece.of(early)) }
 
@@ -238,14 +242,14 @@ fn Branch.inherit(self, mark: Mark, wanted: Interval) -> Mark {
       }
     }
 
-    if @take_in(fed)?.cut_to(wanted) is some(piece) { pieces.add(edit found, piece) }
+    if @take_in(fed, edit near)?.cut_to(wanted) is some(piece) { pieces.add(edit found, piece) }
   }
 
   Mark { name: mark.name, problem: mark.problem, pieces: found }
 }
 
 // Returns where the branch's share of a piece leaves it, if it draws any.
-fn Branch.take_in(self, fed: Piece) -> Piece? {
+fn Branch.take_in(self, fed: Piece, edit near: Bookmarks) -> Piece? {
   claim every spot: Spot {
     every source: Spot {
       if comes_from(@feed, @flow, @capacity, source, spot) {
@@ -256,8 +260,8 @@ fn Branch.take_in(self, fed: Piece) -> Piece? {
 
   claim if result is some(found) { found.low.bit >= @flow.flowed(@feed.start) + @capacity }
 
-  (low, is_drawing) = alongside(@feed, fed.low, @flow)
-  (high, _) = alongside(@feed, fed.high, @flow)
+  (low, is_drawing) = alongside(@feed, fed.low, @flow, edit near)
+  (high, _) = alongside(@feed, fed.high, @flow, edit near)
   if is_drawing {
     Piece { low: low.plus(@capacity), high: high.plus(@capacity) }
   } else {
@@ -267,7 +271,7 @@ fn Branch.take_in(self, fed: Piece) -> Piece? {
 
 // Returns where `other` is at the very moment, even within a tick, when `meter` passes `point`, and
 // whether it's flowing then.
-fn alongside(meter: Meter, point: Point, other: Meter) -> (Point, Bool) {
+fn alongside(meter: Meter, point: Point, other: Meter, edit near: Bookmarks) -> (Point, Bool) {
   claim every ours: Spot {
     every theirs: Spot {
       if pass_together(meter, ours, other, theirs) {
@@ -289,10 +293,9 @@ fn alongside(meter: Meter, point: Point, other: Meter) -> (Point, Bool) {
     return (Point { bit: other.total() }, false)
   }
 
-  run = meter.run_carrying(point.bit)
+  run = meter.run_near(point.bit, edit near.ours)
   time = run.time_at(point.bit)
-  before = other.position_at(time)
-  rate = Int(other.position_at(time + 1) - before)
+  (before, rate) = other.flow_near(time, edit near.theirs)
   ahead = point.plus(-run.position_at(time))
   share = ahead.scaled(rate, run.rate)
   found = share.plus(before)

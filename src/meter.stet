@@ -81,13 +81,18 @@ pub fn Meter.position_at(self, time: Tick) -> Mass {
   run.position_at(max(time, run.span.from))
 }
 
-pub fn Meter.rate_during(self, tick: Tick) -> Rate {
-  claim result == @rate_at(tick)
+// Returns all that has flowed before a tick, and what flows in it.
+pub fn Meter.flow_near(self, tick: Tick, edit near: Bookmark) -> (Mass, Rate) {
+  claim result.0 == @flowed(tick) and result.1 == @rate_at(tick)
 
-  at = @find_time(tick)
-  proof flowed_near(self, at, tick)
-  proof flowed_near(self, at, tick + 1)
-  if @runs.get(at) is some(run) and run.span.from <= tick { run.rate } else { 0 }
+  if not (@runs.get(near.at) is some(run) and run.span.from <= tick < run.span.to) {
+    near.at = @find_time(tick)
+  }
+
+  proof flowed_near(self, near.at, tick)
+  proof flowed_near(self, near.at, tick + 1)
+  run = @runs.get(near.at) else return (@total(), 0)
+  if tick < run.span.from { (run.low, 0) } else { (run.position_at(tick), run.rate) }
 }
 
 // Returns the run in which this position passes.

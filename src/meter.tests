@@ -26,5 +26,9 @@ test "a bookmark never changes what's found" (positions: List<u8>) {
   for at in 0..32 { meter.add(Span { from: 10 * at, to: 10 * at + 4 }, 2) }
   for position in positions {
     expect meter.run_near(position, edit near) == meter.run_carrying(position)
+
+    time = 255 - position
+    before = meter.position_at(time)
+    expect meter.flow_near(time, edit near) == (before, Int(meter.position_at(time + 1) - before))
   }
 }

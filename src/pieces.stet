@@ -9,9 +9,12 @@ import ./units { Mass }
 // A place in a stream. The *bit* at a whole position is the material from there to the next one.
 pub data Point { bit: Mass, into: Frozen<Fraction>? = none }
 
-// Each split can make these numbers longer, so they have no limit.
-pub type Fraction { above: Integer, below: Integer }
-  claim 0 < @above.value() < @below.value()
+pub type Fraction { ratio: Ratio }
+  claim 0 < @ratio.above() < @ratio.below()
+
+// Each split can make these numbers longer, so they have no limit. But the short ones are far
+// quicker.
+type Ratio = short(i128, i128) | long(Integer, Integer)
 
 pub fn Point.plus(self, mass: Mass) -> Point { Point { bit: @bit + mass, into: @into } }
 
@@ -22,16 +25,42 @@ pub fn Point.scaled(self, times: Int, per: Int) -> Point {
 
   if times == per { return self }
 
-  var above = Integer.from_i128(@bit), below = Integer.from_int(per)
-  if @into is some(part) {
-    above = above.mul(part.below).add(part.above)
-    below = below.mul(part.below)
+  whole: Ratio = :short(0, 1)
+  ratio = if @into is some(part) { part.ratio } else { whole }
+  match ratio {
+    :short(above, below) => scaled_short(@bit, above, below, times, per)
+      else scaled_long(@bit, Integer.from_i128(above), Integer.from_i128(below), times, per)
+    :long(above, below) => scaled_long(@bit, above, below, times, per)
   }
+}
 
-  division = above.mul_int(times).div_rem_floor(below) else panic("the divisor is above 0")
+// Returns `(whole + above / below) * times / per`.
+fn scaled_long(whole: i128, above: Integer, below: Integer, times: Int, per: Int) -> Point {
+  proved require below.value() > 0 and per > 0
+  claim result.is_ratio((whole * below.value() + above.value()) * times, below.value() * per)
+
+  divisor = below.mul_int(per)
+  division = Integer.from_i128(whole).mul(below).add(above).mul_int(times).div_rem_floor(divisor)
+    else panic("the divisor is above 0")
   bit = division.quotient.to_i128() else panic("the point is in the stream")
   if division.remainder.is_zero() { return Point { bit } }
-  Point { bit, into: Frozen.of(Fraction { above: division.remainder, below }) }
+  Point { bit, into: Frozen.of(Fraction { ratio: :long(division.remainder, divisor) }) }
+}
+
+// The same, or none if the numbers are too long.
+fn scaled_short(whole: i128, above: i128, below: i128, times: Int, per: Int) -> Point? {
+  proved require below > 0 and per > 0
+  claim if result is some(point) { point.is_ratio((whole * below + above) * times, below * per) }
+
+  divisor = try below.checked_mul(per)
+  top = try whole.checked_mul(below)?.checked_add(above)?.checked_mul(times)
+  bit = top.floor_div(divisor)
+  rest = top - bit * divisor
+  if rest == 0 {
+    Point { bit }
+  } else {
+    Point { bit, into: Frozen.of(Fraction { ratio: :short(rest, divisor) }) }
+  }
 }
 
 // The material at `low`, and any from there up to, but not including, `high`. So it's never empty.

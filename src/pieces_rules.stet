@@ -7,12 +7,26 @@ pub spec data Spot { bit: Mass, above: Int, below: Int } where 0 <= above < belo
 // Its position, times `below`.
 pub spec fn Spot.top(self) -> Int { @bit * @below + @above }
 
+spec fn Ratio.above(self) -> Int {
+  match self {
+    :short(above, _) => above
+    :long(above, _) => above.value()
+  }
+}
+
+spec fn Ratio.below(self) -> Int {
+  match self {
+    :short(_, below) => below
+    :long(_, below) => below.value()
+  }
+}
+
 pub spec fn Point.above(self) -> Int {
-  if @into is some(part) { part.above.value() } else { 0 }
+  if @into is some(part) { part.ratio.above() } else { 0 }
 }
 
 pub spec fn Point.below(self) -> Int {
-  if @into is some(part) { part.below.value() } else { 1 }
+  if @into is some(part) { part.ratio.below() } else { 1 }
 }
 
 pub spec fn Point.top(self) -> Int { @bit * @below() + @above() }
@@ -25,13 +39,13 @@ pub spec fn Spot.is_before(self, point: Point) -> Bool {
   @bit < point.bit
     or @bit == point.bit
       and point.into is some(part)
-      and @above * part.below.value() < part.above.value() * @below
+      and @above * part.ratio.below() < part.ratio.above() * @below
 }
 
 pub spec fn Spot.is_at(self, point: Point) -> Bool {
   @bit == point.bit
     and if point.into is some(part) {
-      @above * part.below.value() == part.above.value() * @below
+      @above * part.ratio.below() == part.ratio.above() * @below
     } else {
       @above == 0
     }

@@ -3,7 +3,7 @@ part sensor_limits_rules
 
 import ./intervals { Interval, are_joined, covers, joined }
 import ./line { Place, Sensor }
-import ./meter { Meter }
+import ./meter { Bookmark, Meter }
 import ./pieces { Piece, Point, Spot, are_in_order, hold }
 import ./quality { Fault, Mark, is_marked }
 import ./series { Series }
@@ -123,7 +123,7 @@ fn spikes_of(
     }
   }
 
-  var spikes = List<Mass>()
+  var spikes = List<Mass>(), near = Bookmark {}
   if place == :inside { return spikes }
 
   for at, reading in series.readings {
@@ -135,8 +135,10 @@ fn spikes_of(
     }
 
     is_spike = series.value_during(at + 1) is none and breaks(problem, sensor, reading.value)
-    if is_spike and not forgiven[at] and flow.rate_during(reading.time) > 0 {
-      spikes.push(flow.position_at(reading.time) + if place == :inlet { capacity } else { 0 })
+    if not is_spike or forgiven[at] { continue }
+    (position, rate) = flow.flow_near(reading.time, edit near)
+    if rate > 0 {
+      spikes.push(position + if place == :inlet { capacity } else { 0 })
     }
   }
 
