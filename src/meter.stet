@@ -85,6 +85,7 @@ pub fn Meter.position_at(self, time: Tick) -> Mass {
 pub fn Meter.flow_near(self, tick: Tick, edit near: Bookmark) -> (Mass, Rate) {
   claim result.0 == @flowed(tick) and result.1 == @rate_at(tick)
 
+  if @runs.get(near.at) is some(run) and run.span.to <= tick { near.at += 1 }
   if not (@runs.get(near.at) is some(run) and run.span.from <= tick < run.span.to) {
     near.at = @find_time(tick)
   }

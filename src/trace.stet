@@ -130,12 +130,12 @@ fn cross_stage(
 
   flow = flows.meters[stage]
   capacity = line.stages[stage].capacity
-  var passages = List<Passage>(), untraced = origin.lost
+  var passages = List<Passage>(), untraced = origin.lost, near = Bookmarks {}
   for at, portion in origin.portions {
     invariant passages.sum(passage => passage.mass) + untraced
       == origin.portions[..at].sum(each => each.mass) + origin.lost
 
-    untraced += cross(flow, origin.ahead, capacity, portion, edit passages)
+    untraced += cross(flow, origin.ahead, capacity, portion, edit passages, edit near)
   }
 
   Crossing { stage, leaving, passages, untraced, origin: proof_only(origin) }
@@ -172,6 +172,14 @@ fn wound(outlet: Meter, span: Span) -> List<Portion> {
   portions
 }
 
+// One for each of the places where `cross` looks at a meter.
+data Bookmarks {
+  ends: Bookmark = Bookmark {},
+  origin: Bookmark = Bookmark {},
+  exit: Bookmark = Bookmark {},
+  entry: Bookmark = Bookmark {},
+}
+
 // Adds a stage's passages for a portion of its origin, and returns the mass that can't be traced.
 //
 // What leaves the origin at a position left this stage when the meter was `ahead` short of it, and
@@ -183,6 +191,7 @@ fn cross(
   capacity: Mass,
   portion: Portion,
   edit passages: List<Passage>,
+  edit near: Bookmarks,
 ) -> Mass {
   proved require ahead >= 0 and capacity > 0 and flow.never_stops(portion.span)
   claim result == portion.ahead_of(flow, ahead + capacity)
@@ -202,8 +211,8 @@ fn cross(
     result == 0
   }
 
-  first = flow.position_at(portion.span.from)
-  high = flow.position_at(portion.span.to)
+  (first, _) = flow.flow_near(portion.span.from, edit near.ends)
+  (high, _) = flow.flow_near(portion.span.to, edit near.ends)
   held = ahead + capacity
   var low = max(first, held)
   proof ahead_of_ends(portion, flow, held)
@@ -217,7 +226,7 @@ fn cross(
     portion.gone_by(flow.run_carrying(low).time_at(low))
   }
 
-  var done = untraced, near_origin = Bookmark {}, near_exit = Bookmark {}, near_entry = Bookmark {}
+  var done = untraced
   while low < high {
     invariant max(first, held) <= low <= high and done == portion.ahead_of(flow, low)
     invariant passages.sum(passage => passage.mass) + untraced
@@ -226,9 +235,9 @@ fn cross(
       passages[i].is_part_of(portion, flow, ahead, capacity)
     }
 
-    at_origin = flow.run_near(low, edit near_origin)
-    exit = flow.run_near(low - ahead, edit near_exit)
-    entry = flow.run_near(low - held, edit near_entry)
+    at_origin = flow.run_near(low, edit near.origin)
+    exit = flow.run_near(low - ahead, edit near.exit)
+    entry = flow.run_near(low - held, edit near.entry)
     next = min(min(high, at_origin.high), min(exit.high + ahead, entry.high + held))
     gone = if next == high { portion.mass } else { portion.gone_by(at_origin.time_at(next)) }
     prove gone == portion.ahead_of(flow, next) and gone >= done by {
