@@ -5,7 +5,7 @@
 part marks_rules
 
 import parallel
-import ./flows { Flows, feed_keeps_up, is_balanced, runs_for }
+import ./flows { Flows, feed_keeps_up, has_one_flow, is_balanced, is_same_flow, runs_for }
 import ./intervals { Interval }
 import ./line { Line, Place, Sensor, Stage }
 import ./meter { Bookmark, Meter, flowed_in_run, flowed_is_bounded, flowed_never_falls }
@@ -112,6 +112,7 @@ pub fn Marks.leaving(self, line: Line, flows: Flows, stage: Size, wanted: Interv
 
   feed = line.stages[stage].feed else return own
 
+  proof feed_keeps_up(line, flows.meters, stage, feed)
   branch = Branch {
     feed: flows.meters[feed],
     flow: flows.meters[stage],
@@ -121,7 +122,6 @@ pub fn Marks.leaving(self, line: Line, flows: Flows, stage: Size, wanted: Interv
   sources = branch.sources(wanted)
   upstream = @leaving(line, flows, feed, sources)
   inherited = upstream.map(mark => branch.inherit(mark, wanted))
-  proof feed_keeps_up(line, flows.meters, stage, feed)
   prove every name: Text {
     every problem: Fault {
       every spot: Spot {
@@ -154,7 +154,8 @@ pub fn Marks.leaving(self, line: Line, flows: Flows, stage: Size, wanted: Interv
 }
 
 // A stage's flow and capacity, and the flow of the stage that feeds it.
-data Branch { feed: Frozen<Meter>, flow: Frozen<Meter>, capacity: Mass }
+type Branch { feed: Frozen<Meter>, flow: Frozen<Meter>, capacity: Mass }
+  claim runs_for(@feed, @flow)
 
 // One for each of the meters that `alongside` compares.
 data Bookmarks { ours: Bookmark = Bookmark {}, theirs: Bookmark = Bookmark {} }
@@ -250,6 +251,7 @@ fn Branch.inherit(self, mark: Mark, wanted: Interval) -> Mark {
 
 // Returns where the branch's share of a piece leaves it, if it draws any.
 fn Branch.take_in(self, fed: Piece, edit near: Bookmarks) -> Piece? {
+  require fed.low.bit >= 0
   claim every spot: Spot {
     every source: Spot {
       if comes_from(@feed, @flow, @capacity, source, spot) {
@@ -259,6 +261,22 @@ fn Branch.take_in(self, fed: Piece, edit near: Bookmarks) -> Piece? {
   }
 
   claim if result is some(found) { found.low.bit >= @flow.flowed(@feed.start) + @capacity }
+
+  // A mark may cross many stages of a chain, where it needs no search.
+  if has_one_flow(@feed, @flow) and fed.high.bit < @feed.total() {
+    found = Piece { low: fed.low.plus(@capacity), high: fed.high.plus(@capacity) }
+    proof meter.flowed_near(@flow, 0, @feed.start)
+    prove every spot: Spot {
+      every source: Spot {
+        if comes_from(@feed, @flow, @capacity, source, spot) { found.has(spot) == fed.has(source) }
+      }
+    } by {
+      keeps_its_place(@feed, @flow, @capacity, source, spot, fed.low, found.low)
+      keeps_its_place(@feed, @flow, @capacity, source, spot, fed.high, found.high)
+    }
+
+    return found
+  }
 
   (low, is_drawing) = alongside(@feed, fed.low, @flow, edit near)
   (high, _) = alongside(@feed, fed.high, @flow, edit near)

@@ -292,3 +292,41 @@ proof fn source_has_left(feed: Meter, flow: Meter, capacity: Int, source: Spot, 
     flowed_never_falls(flow, feed.start, tick)
   }
 }
+
+proof fn keeps_its_place(
+  feed: Meter,
+  flow: Meter,
+  capacity: Int,
+  source: Spot,
+  spot: Spot,
+  point: Point,
+  moved: Point,
+) {
+  require is_same_flow(feed, flow)
+  require moved.bit == point.bit + capacity
+    and moved.above() == point.above()
+    and moved.below() == point.below()
+  claim if comes_from(feed, flow, capacity, source, spot) {
+    is_on_same_side(source, point, spot, moved, true)
+  }
+
+  if comes_from(feed, flow, capacity, source, spot) {
+    spec entered = Spot { ..spot, bit: spot.bit - capacity }
+    spec lag = source.top() * spot.below - entered.top() * source.below
+    prove every tick: Tick {
+      if share_tick(feed, source, flow, entered, tick) { lag == 0 }
+    } by {
+      if share_tick(feed, source, flow, entered, tick) { same_sign(lag, feed.rate_at(tick), 0, 1) }
+    }
+
+    prove lag == 0
+    compare(source, point, point.top(), point.below())
+    compare(spot, moved, point.top() + capacity * point.below(), point.below())
+    same_sign(
+      source.top() * point.below() - point.top() * source.below,
+      spot.below,
+      entered.top() * point.below() - point.top() * spot.below,
+      source.below,
+    )
+  }
+}
