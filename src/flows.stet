@@ -313,15 +313,10 @@ pub proof fn feed_runs(line: Line, meters: [Frozen<Meter>], branch: Int, feed: I
   require meters[branch].runs_during(span)
   claim meters[feed].never_stops(span)
 
-  spec branches = branch_meters(line, meters, feed)
-  prove range_list(0, line.stages.size)[branch] == branch
-  prove every time in span.from..span.to {
-    branches.sum(each => each.rate_at(time)) >= meters[branch].rate_at(time)
-  } by {
-    prove every each in branches { each.rate_at(time) >= 0 }
-  }
+  feed_keeps_up(line, meters, branch, feed)
 }
 
+// Once the feed's flow is known, it's never less than the branch's.
 pub spec fn runs_for(feed: Meter, branch: Meter) -> Bool {
   every time: Tick {
     if time >= feed.start { feed.rate_at(time) >= branch.rate_at(time) }
