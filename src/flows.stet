@@ -378,8 +378,5 @@ proof fn lead_never_falls(feed: Meter, branch: Meter, from: Tick, to: Tick) {
   decreases to - from
   claim feed.flowed(from) - branch.flowed(from) <= feed.flowed(to) - branch.flowed(to)
 
-  if from < to {
-    lead_never_falls(feed, branch, from, to - 1)
-    prove feed.rate_at(to - 1) >= branch.rate_at(to - 1)
-  }
+  if from < to { lead_never_falls(feed, branch, from, to - 1) }
 }

@@ -46,7 +46,6 @@ fn arising_in(line: Line, flow: Meter, readings: Readings, stage: Size) -> List<
   var found = stay_limits.marks(line.stages[stage], flow)
   for index, sensor in line.sensors {
     invariant every done in 0..index { has_sensor(found, line, flow, readings, stage, done) }
-    invariant invents_nothing(found, line, flow, readings, stage)
 
     place = place_in(line, stage, sensor) else continue
     series = readings.by_sensor[index]
@@ -225,21 +224,10 @@ fn Branch.inherit(self, mark: Mark, wanted: Interval) -> Mark {
   // Unless they're joined, a mark gains a piece in every stage that it crosses.
   for at, fed in mark.pieces {
     invariant every spot: Spot {
-      if hold(found, spot) { wanted.has(spot.bit) }
-    }
-
-    invariant every spot: Spot {
       every source: Spot {
         if comes_from(@feed, @flow, @capacity, source, spot) {
           hold(found, spot) == (wanted.has(spot.bit) and hold(mark.pieces[..at], source))
         }
-      }
-    }
-
-    invariant every spot: Spot {
-      if spot.bit < @flow.flowed(@feed.start) + @capacity {
-        hold(found, spot)
-          == (wanted.has(spot.bit) and is_untraced(mark.problem, @feed, @flow, @capacity, spot.bit))
       }
     }
 
@@ -265,7 +253,6 @@ fn Branch.take_in(self, fed: Piece, edit near: Bookmarks) -> Piece? {
   // A mark may cross many stages of a chain, where it needs no search.
   if has_one_flow(@feed, @flow) and fed.high.bit < @feed.total() {
     found = Piece { low: fed.low.plus(@capacity), high: fed.high.plus(@capacity) }
-    proof meter.flowed_near(@flow, 0, @feed.start)
     prove every spot: Spot {
       every source: Spot {
         if comes_from(@feed, @flow, @capacity, source, spot) { found.has(spot) == fed.has(source) }
@@ -305,7 +292,6 @@ fn alongside(meter: Meter, point: Point, other: Meter, edit near: Bookmarks) -> 
       meter.flowed(time) <= meter.total() and other.flowed(time) <= other.total()
     } by {
       flowed_is_bounded(meter, time)
-      flowed_is_bounded(other, time)
     }
 
     return (Point { bit: other.total() }, false)
@@ -319,7 +305,6 @@ fn alongside(meter: Meter, point: Point, other: Meter, edit near: Bookmarks) -> 
   found = share.plus(before)
   proof flowed_in_run(meter, run, time)
   proof flowed_in_run(meter, run, time + 1)
-  proof flowed_never_falls(other, time, time + 1)
   prove run.span.has(time)
   proof flowed_never_falls(other, meter.start, time)
   prove meter.flowed(time) == run.position_at(time) and meter.rate_at(time) == run.rate

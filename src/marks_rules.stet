@@ -217,9 +217,6 @@ proof fn share_is_in_tick(ahead: Point, share: Point, times: Int, per: Int) {
     and share.is_ratio(ahead.top() * times, ahead.below() * per)
   claim if times > 0 { 0 <= share.bit < times } else { share.bit == 0 and share.into is none }
 
-  prove 0 <= ahead.top() < ahead.below() * per
-
-  same_sign(share.top(), ahead.below() * per, ahead.top() * times, share.below())
   if times > 0 {
     same_sign(
       share.top() - times * share.below(),
@@ -286,10 +283,8 @@ proof fn source_has_left(feed: Meter, flow: Meter, capacity: Int, source: Spot, 
     }
   } by {
     flowed_is_bounded(feed, tick + 1)
-    meter.flowed_near(feed, 0, feed.start)
     flowed_never_falls(feed, tick, tick + 1)
     meter.in_order(feed, feed.start, tick + 1)
-    flowed_never_falls(flow, feed.start, tick)
   }
 }
 

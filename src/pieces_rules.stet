@@ -85,6 +85,8 @@ pub proof fn compare(spot: Spot, point: Point, above: Int, below: Int) {
 
   spec lead = spot.top() * point.below() - point.top() * spot.below
   prove spot.is_before(point) == (lead < 0) and spot.is_at(point) == (lead == 0)
+
+  // The lead over the point and that over the fraction only differ by their divisors.
   same_sign(lead, below, spot.top() * below - above * spot.below, point.below())
 }
 

@@ -206,11 +206,8 @@ fn spells_of(problem: Fault, sensor: Sensor, series: Series, forgiven: [Bool]) -
 
   var spells = List<Spell>()
   for stretch in 0..series.readings.size + 1 {
-    invariant every spell in spells { spell.is_real(problem, sensor, series) }
-
     next = spell_in(stretch, problem, sensor, series) else continue
     if problem != :unknown and forgiven[stretch - 1] { continue }
-    prove unforgiven_spell(problem, sensor, series, stretch) == next
     if spells.last() is some(last) and last.to == next.from {
       spells[spells.size - 1].to = next.to
     } else {

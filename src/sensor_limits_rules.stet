@@ -244,9 +244,7 @@ proof fn spell_was_met(
     spec arrival = flow.tick_of(if place == :outlet { position } else { position - capacity })
     spec time = max(arrival, spell.from)
     meter.in_order(flow, arrival, spell.to)
-    meter.in_order(flow, spell.from, arrival + 1)
     meter.flowed_never_falls(flow, arrival + 1, time + 1)
-    prove is_at(place, flow, capacity, position, time)
     prove every stretch: Size {
       if unforgiven_spell(problem, sensor, series, stretch) is some(own)
           and (own.from <= time < own.to or own == spell) {
@@ -271,7 +269,6 @@ proof fn held_unless_a_gap_follows(
     == series.is_known(at + 1)
 
   spec taken = series.readings[at].time
-  prove series.is_in_stretch(taken, at + 1)
   prove if series.is_known(at + 1) {
     meets(problem, sensor, series, place, flow, capacity, position, at + 1)
   }
@@ -280,20 +277,9 @@ proof fn held_unless_a_gap_follows(
     if is_at(place, flow, capacity, position, time) { time == taken }
   } by {
     meter.in_order(flow, time, taken + 1)
-    meter.in_order(flow, taken, time + 1)
   }
 
   prove every stretch: Size {
     if series.is_in_stretch(taken, stretch) { stretch == at + 1 }
-  } by {
-    times_rise(series, min(stretch, at + 1), max(stretch, at + 1) - 1)
   }
-}
-
-proof fn times_rise(series: Series, first: Int, last: Int) {
-  claim if 0 <= first <= last < series.readings.size {
-    series.readings[first].time <= series.readings[last].time
-  }
-
-  if 0 <= first < last < series.readings.size { times_rise(series, first, last - 1) }
 }

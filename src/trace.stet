@@ -76,10 +76,7 @@ pub fn trace(line: Line, flows: Flows, outlet: Size, span: Span) -> List<Crossin
   var crossings = List<Crossing>(), leaving = wound(flows.meters[outlet], span)
   var stage = outlet, origin = Origin { portions: leaving, lost: 0, ahead: 0 }
   loop {
-    invariant stage < line.stages.size
     invariant origin.portions.sum(portion => portion.mass) + origin.lost == whole
-    invariant every portion in origin.portions { flows.meters[stage].never_stops(portion.span) }
-    invariant is_linked(crossings, line, flows)
     invariant if crossings.size == 0 {
       stage == outlet
         and are_wound(leaving, flows.meters[outlet], span)
@@ -231,9 +228,6 @@ fn cross(
     invariant max(first, held) <= low <= high and done == portion.ahead_of(flow, low)
     invariant passages.sum(passage => passage.mass) + untraced
       == (old passages).sum(passage => passage.mass) + done
-    invariant every i in old passages.size..passages.size {
-      passages[i].is_part_of(portion, flow, ahead, capacity)
-    }
 
     at_origin = flow.run_near(low, edit near.origin)
     exit = flow.run_near(low - ahead, edit near.exit)

@@ -36,10 +36,6 @@ pub proof fn lead_is_kept(line: Line, flows: Flows, first: [Crossing], second: [
   lead_in_stage(line, flows, first[0], second[0])
   if first.size > 1 and not is_tied(first[0], second[0]) {
     origins_in_order(flows, first[1], second[1])
-    prove is_really_before(flows, first[1], second[1]) by {
-      cases is_same_flow(flows.meters[first[1].stage], flows.meters[first[0].stage])
-    }
-
     lead_is_kept(line, flows, first[1..], second[1..])
   }
 }
@@ -82,8 +78,6 @@ pub proof fn origins_in_order(flows: Flows, first: Crossing, second: Crossing) {
   spec flow = flows.meters[first.stage]
   prove every a in first.leaving {
     every b in second.leaving { flow.flowed(a.span.to) <= flow.flowed(b.span.from) }
-  } by {
-    meter.flowed_never_falls(flow, a.span.to, b.span.from)
   }
 }
 
@@ -123,11 +117,7 @@ proof fn lead_in_stage(line: Line, flows: Flows, first: Crossing, second: Crossi
         ) is some(behind) {
       meter.flowed_never_falls(flow, a.entered.to - 1, a.entered.to)
       meter.flowed_never_falls(flow, b.entered.to - 1, b.entered.to)
-      prove flow.flowed(ahead.span.to) - first.origin.ahead
-        <= flow.flowed(behind.span.from) - second.origin.ahead
       in_order(flow, a.entered.to - 1, b.entered.from + 1)
-      in_order(flow, a.entered.to - 1, b.entered.from)
-      in_order(flow, a.entered.to, b.entered.from + 1)
     }
   }
 }

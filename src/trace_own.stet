@@ -105,7 +105,6 @@ proof fn origin_is_own(line: Line, flows: Flows, way: [Crossing], wound: Span, b
       entering_is_own(line, flows, way, wound, back - 1, time)
     }
   } else {
-    prove way[back].origin.portions == way[back].leaving and way[back].origin.ahead == 0
     prove every portion in way[back].leaving {
       is_for_spool(line, flows, way, wound, back, portion.span)
     }
@@ -115,7 +114,6 @@ proof fn origin_is_own(line: Line, flows: Flows, way: [Crossing], wound: Span, b
         if portion.is_passing(flow, 0, time) { portion.span.has(time) }
       }
     } by {
-      in_order(flow, portion.span.from, time + 1)
       in_order(flow, time, portion.span.to)
     }
   }
@@ -146,8 +144,6 @@ proof fn entering_is_own(
     spec left =
       flow.tick_of(max(flow.flowed(time) + capacity, flow.flowed(portion.span.from) - origin.ahead))
     prove goes_through(flow, capacity, time, left) and portion.is_passing(flow, origin.ahead, left)
-    prove is_passing(origin, flow, origin.ahead, left)
-    prove reaches_spool(line, flows, way, wound, back, left)
   }
 }
 
@@ -170,8 +166,9 @@ proof fn passages_are_own(line: Line, flows: Flows, way: [Crossing], wound: Span
     if origin.portions.first_where(each => passage.is_part_of(each, flow, origin.ahead, capacity))
         is some(portion) {
       passes_throughout(portion, flow, origin.ahead, passage.left, time)
+
+      // At the inlet, the stage's own capacity is ahead too.
       passes_throughout(portion, flow, origin.ahead + capacity, passage.entered, time)
-      prove if passage.left.has(time) { is_passing(origin, flow, origin.ahead, time) }
       entering_is_own(line, flows, way, wound, back, time)
     }
   }
@@ -189,6 +186,5 @@ proof fn passes_throughout(portion: Portion, flow: Meter, ahead: Int, span: Span
   if span.has(time) {
     meter.flowed_never_falls(flow, span.from + 1, time + 1)
     meter.flowed_never_falls(flow, time, span.to - 1)
-    prove flow.rate_at(time) > 0
   }
 }
