@@ -24,7 +24,8 @@ None.
 14. A `grace` changes nothing in a record but `quality`, and never turns a good gram into anything
     else.
 15. No record rests on a row that has a zero byte in it.
-16. A spool has a finding only if some of its own material had that problem, and no problem is missed.
+16. A spool has a finding only if some of its own material had that problem, and no problem is
+    missed.
 17. An unforgiven reading beyond a limit, taken as a spool's traced material passes an inlet or an
     outlet, fails that spool, unless it has 0 g.
 

@@ -231,23 +231,29 @@ stage, one sensor or one spool's quality. They're about runs that finish, and do
 The main test compares every record, on random plants, with a separate model in which material flows
 forward. Its plants have three layouts, logs that start at different times, and sensors with their
 own limits and graces. Findings are also compared with a trace in exact fractions, on plants with
-awkward rates and times, and where spools and stoppages begin just at a problem's ends. That rates, windings and readings are in order is checked as the program
-runs.
+awkward rates and times, and where spools and stoppages begin just at a problem's ends. That rates,
+windings and readings are in order is checked as the program runs.
 
 ## Speed
-These are for a month of 48 winders on four cores, with 11,500 spools, each rate changing every
-minute, and 5 or 6 million readings. None takes more than 600 MB.
+These are for a month of 48 winders on four cores, with 11,500 spools and each rate changing every
+minute. Those with sensors have 5 or 6 million readings. None takes more than 600 MB.
 
 | The winders' rates change | What all the winders share | Time |
 |-|-|-|
-| at the same moment | one stage, with one sensor | 5 s |
-| at different seconds | one stage, with one sensor | 30 s |
-| at different seconds | three stages, with six sensors each | 160 s |
+| at the same moment | one stage, with one sensor | 3 s |
+| at different seconds | one stage, with one sensor | 20 s |
+| at different seconds | three stages, with six sensors each | 110 s |
+| at different seconds | 12 stages, with no sensors | 110 s |
+| at different seconds | 12 stages, with a sensor inside each | 400 s |
 
 Each spool is traced through every change of flow in the stages that it shares. So the time grows
-with the number of winders times the number of moments at which any rate changes.
+with the number of winders, times the number of those stages, times the number of moments at which
+any rate changes. But each split passes its changes on to all the stages above it, so the time grows
+as the square of the splits on a spool's way. A drain that never runs doesn't count as one, unless
+its first row comes after all the others below its stage.
 
 Limits on every sensor and stage add up to about 15% when one reading in a hundred breaks them. Past
 that, the time grows with the number of findings. With half of all readings out at random, 18 shared
-sensors give 1.3 GB of records, and take about 2.5 times as long as with no limits. A `grace` adds
-no time that can be measured.
+sensors give 1.3 GB of records, and take about 2.5 times as long as with no limits. Each split adds
+to that, since findings are followed through it in exact fractions. A `grace` adds no time that can
+be measured.
