@@ -1,6 +1,9 @@
 // These tests run the real main on a simulated machine.
-import server/scenarios { CommandResult, check_all_or_nothing, run_command, write_file }
+import server/scenarios { CommandResult, run_command, write_file }
 import ./samples
+
+// Plays a scene on a simulated machine, where `run_command` runs the real main.
+pub fn with_command(scene: fn()) { scenarios.run(main, autostart: false, scene) }
 
 const inputs = "--line line.json --flows flows.csv --windings windings.csv --readings readings.csv"
 
@@ -30,29 +33,13 @@ fn with_plant(scene: fn()) {
   })
 }
 
-const expected: [u8] = embed "../test/forked.jsonl"
-
-test "the records go to standard output, or to a file" with scenarios {
-  with_plant(() => {
-    expect run_command(inputs) == CommandResult { stdout: expected.utf8_lossy() }
-    expect run_command("{inputs} --out records") == CommandResult {}
-    expect scenarios.read_file("records") == expected.utf8_lossy()
-  })
-}
-
 const example_files = embed "../example/"
-const example_report: [u8] = embed "../test/example.txt"
+const example_report: [u8] = embed "../test/expected/example.txt"
 
 fn with_example(scene: fn()) {
   scenarios.run(main, autostart: false, () => {
     for (name, contents) in example_files { write_file(name, contents) }
     scene()
-  })
-}
-
-test "the example has a report for a person" with scenarios {
-  with_example(() => {
-    expect run_command("{inputs} --text") == CommandResult { stdout: example_report.utf8_lossy() }
   })
 }
 
@@ -99,44 +86,6 @@ fn is_of_quality(row: Str) -> Bool {
   row.starts_with("  Verdict: ") or row.starts_with("  Finding: ")
 }
 
-test "the report marks what's unknown, and a name can't steer the terminal" with scenarios {
-  with_plant(() => {
-    write_file("windings.csv", samples.windings_csv([("S\u{1b}[2J", "a", 0, 5)]))
-    report = run_command("{inputs} --text").stdout
-    expect report.contains("Spool S\u{fffd}[2J from a: 5 g")
-    expect report.contains("heat      0.00%  unknown  unknown  unknown")
-    expect report.contains("Gap: pressure is unknown before 1970-01-01T00:01:10Z")
-  })
-}
-
-test "the report has gaps with no end, and marks a spool that isn't whole" with scenarios {
-  with_plant(() => {
-    write_file("windings.csv", samples.windings_csv([("S1", "a", 70, none)]))
-    write_file("readings.csv", samples.readings_csv([(0, "heat", "170")]))
-    report = run_command("{inputs} --text").stdout
-    expect report.contains("This is only the part that was wound during the flow log.")
-    expect report.contains("Gap: heat is unknown after 1970-01-01T00:00:00Z")
-    expect report.contains("Gap: pressure is unknown throughout")
-  })
-}
-
-test "whatever fails, the output file is the old one or the new one" with scenarios {
-  with_plant(() => {
-    write_file("records", "old")
-    check_all_or_nothing("{inputs} --out records")
-  })
-}
-
-test "a mistake in a file is reported with its line, and nothing is written" with scenarios {
-  with_plant(() => {
-    write_file("windings.csv", samples.windings_csv([("S1", "c", 70, 100)]))
-    expect run_command(inputs) == CommandResult {
-      exit_code: 1,
-      stderr: "spooltrace: windings.csv:2: \"c\" isn't an outlet, which is a stage that feeds no other\n",
-    }
-  })
-}
-
 test "a spool with no record gets a warning" with scenarios {
   with_plant(() => {
     write_file("windings.csv", samples.windings_csv([("S1", "a", 500, 600)]))
@@ -165,81 +114,6 @@ test "a misspelled sensor gets two warnings" with scenarios {
     expect run_command(inputs).stderr.lines() == [
       "spooltrace: warning: skipped sensors that the line doesn't have: haet",
       "spooltrace: warning: sensor heat has no readings",
-    ]
-  })
-}
-
-test "a file that can't be read or written has its own exit code" with scenarios {
-  with_plant(() => {
-    expect run_command(inputs.replace("flows.csv", "x"))
-      == CommandResult { exit_code: 2, stderr: "spooltrace: \"x\": no such file or folder\n" }
-    expect run_command(
-      "{inputs} --out ./{each("line.json", "flows.csv", "windings.csv", "readings.csv")}"
-    ) == CommandResult { exit_code: 2, stderr: "spooltrace: --out is one of the inputs\n" }
-    expect run_command("{inputs} --out missing/records").exit_code == 3
-  })
-}
-
-test "readings are taken from every file" with scenarios {
-  with_plant(() => {
-    write_file("readings.csv", samples.readings_csv(sample_readings[..2]))
-    write_file("second.csv", samples.readings_csv(sample_readings[2..6]))
-    write_file("third.csv", samples.readings_csv(sample_readings[6..]))
-    expect run_command("{inputs} --readings second.csv --readings third.csv")
-      == CommandResult { stdout: expected.utf8_lossy() }
-  })
-}
-
-test "a second file for an option that takes one is refused, and not dropped" with scenarios {
-  (option, file) = each(
-    ("--line", "line.json"),
-    ("--flows", "flows.csv"),
-    ("--windings", "windings.csv"),
-    ("--out", "other"),
-  )
-  with_plant(() => {
-    expect run_command("{inputs} --out records {option} {file}") == CommandResult {
-      exit_code: 2,
-      stderr: "spooltrace: {option} was given twice (see --help)\n",
-    }
-
-    expect scenarios.read_file("records") is none
-  })
-}
-
-test "files of readings that disagree are refused, and nothing is written" with scenarios {
-  with_plant(() => {
-    write_file("second.csv", samples.readings_csv([(20, "moisture", "61")]))
-    expect run_command("{inputs} --readings second.csv") == CommandResult {
-      exit_code: 1,
-      stderr: "spooltrace: sensor moisture has two different values at 1970-01-01T00:00:20Z\n",
-    }
-  })
-}
-
-test "each sensor's gaps are judged by its own limit" with scenarios {
-  with_plant(() => {
-    // The pressure's readings are 6 s apart, and the moisture's 10 s.
-    write_file(
-      "line.json",
-      samples.forked_json.replace(`"outlet", "max_gap": "10s"`, `"outlet", "max_gap": "5s"`),
-    )
-    records = run_command(inputs).stdout
-    expect records.contains(`"moisture","coverage":"complete","known_percent":100.00,"average":45,`)
-    expect records.contains(`"pressure","coverage":"unknown","known_percent":0.00,"average":null,`)
-  })
-}
-
-test "an outlet's records begin with its own first rate, and not with another's" with scenarios {
-  with_plant(() => {
-    write_file("flows.csv", samples.flows_csv([(0, "a", 1), (80, "b", 1), (100, "a", 0)]))
-    records = run_command(inputs).stdout.lines().map(record => Text(record))
-    expect records[1].starts_with(
-      `{"type":"spool","spool":"S1","outlet":"a","start":"1970-01-01T00:01:10Z","end":"1970-01-01T00:01:40Z","grams":30,"is_whole":true,`
-    )
-    expect records.last_items(2) == [
-      `{"type":"total","outlet":"a","start":"1970-01-01T00:00:00Z","end":"1970-01-01T00:01:40Z","grams":100,"spool_grams":30,"waste_grams":70}`,
-      `{"type":"total","outlet":"b","start":"1970-01-01T00:01:20Z","end":"1970-01-01T00:01:40Z","grams":20,"spool_grams":0,"waste_grams":20}`,
     ]
   })
 }

@@ -1,0 +1,85 @@
+// What the tests of the whole command share: a run's input files, and the way to run it on them.
+import server/scenarios { CommandResult, run_command, write_file }
+import ../main
+import ../samples
+
+pub data Inputs {
+  line: Text,
+  flows: Text,
+  windings: Text,
+  readings: Text = "time,sensor,value\n",
+  later_readings: Text? = none,  // a second file, later.csv
+}
+
+// The options that name the first four files.
+pub const files =
+  "--line line.json --flows flows.csv --windings windings.csv --readings readings.csv"
+
+// Plays a scene on a simulated machine that has the real command, and these files.
+pub fn with_inputs(inputs: Inputs, scene: fn()) {
+  main.with_command(() => {
+    write_file("line.json", inputs.line)
+    write_file("flows.csv", inputs.flows)
+    write_file("windings.csv", inputs.windings)
+    write_file("readings.csv", inputs.readings)
+    if inputs.later_readings is some(log) { write_file("later.csv", log) }
+    scene()
+  })
+}
+
+// The usual scene, which just runs the command once on all the files.
+pub fn Inputs.run(self, options: Str = "") -> CommandResult {
+  later = if @later_readings is none { "" } else { "--readings later.csv" }
+  var outcome = CommandResult {}
+  with_inputs(self, () => { outcome = run_command("{files} {later} {options}") })
+  outcome
+}
+
+fn text_of(folder: [(Str, [u8])], name: Str) -> Text {
+  file = folder.first_where(each => each.0 == name) else panic("there's no {name}")
+  file.1.utf8_lossy()
+}
+
+const expected_files = embed "../../test/expected/"
+
+// A run that succeeds, and prints just this file of test/expected/.
+pub fn prints(name: Str, stderr: Str = "") -> CommandResult {
+  CommandResult { stdout: text_of(expected_files, name), stderr }
+}
+
+// A run that prints no records, because of a mistake in an input.
+pub fn refusal(message: Str) -> CommandResult {
+  CommandResult { exit_code: 1, stderr: "spooltrace: {message}\n" }
+}
+
+const example_files = embed "../../example/"
+
+// README.md's example.
+pub fn example(line_name: Str = "line.json") -> Inputs {
+  Inputs {
+    line: text_of(example_files, line_name),
+    flows: text_of(example_files, "flows.csv"),
+    windings: text_of(example_files, "windings.csv"),
+    readings: text_of(example_files, "readings.csv"),
+  }
+}
+
+pub const forked_readings: List<(Int, Str, Str)> = [
+  (10, "moisture", "30"),
+  (20, "moisture", "60"),
+  (30, "moisture", "45"),
+  (40, "moisture", "99"),
+  (0, "heat", "170"),
+  (70, "pressure", "8"),
+  (76, "pressure", "9"),
+]
+
+// Both outlets draw 1 g a second. Outlet a winds one spool, and b is a drain.
+pub fn forked() -> Inputs {
+  Inputs {
+    line: samples.forked_json,
+    flows: samples.flows_csv([(0, "a", 1), (0, "b", 1), (100, "a", 0), (120, "b", 1)]),
+    windings: samples.windings_csv([("S1", "a", 70, 100)]),
+    readings: samples.readings_csv(forked_readings),
+  }
+}
