@@ -164,19 +164,6 @@ fn with_pipe(scene: fn()) {
   })
 }
 
-test "ditto marks are refused, and don't turn a spool into waste" with scenarios {
-  with_pipe(() => {
-    write_file(
-      "windings.csv",
-      pipe_windings.replace("end\n", "end,note\n").replace("Z\n", "Z,\"\n"),
-    )
-    expect run_command(inputs) == CommandResult {
-      exit_code: 1,
-      stderr: "spooltrace: windings.csv:2: a quote isn't closed, and a cell can't have a line break\n",
-    }
-  })
-}
-
 const first_spool = """
   Waste from pipe: 3,000 g, 2027-01-08T06:00:00Z to 2027-01-08T06:30:00Z
 
@@ -211,124 +198,6 @@ const pipe_report = "{first_spool}\n\n{second_spool}{late_pressure}\n{last_waste
 
 fn cut_warning(place: Str, fate: Str) -> Text {
   "spooltrace: warning: {place}: the last row has no line break, so it may be cut short. {fate}\n"
-}
-
-test "a reading that was cut short is left out, with a warning" with scenarios {
-  with_pipe(() => {
-    write_file("readings.csv", early_readings + "2027-01-08T07:15:00Z,pressure,11")
-    pressure = """
-        sensor    known  min  average  max
-        pressure  0.00%  118  unknown  118
-        Gap: pressure is unknown after 2027-01-08T07:00:00Z
-
-      """
-    expect run_command("{inputs} --text") == CommandResult {
-      stdout: "{first_spool}\n\n{second_spool}{pressure}\n{last_waste}",
-      stderr: cut_warning("readings.csv:5", "It's left out"),
-    }
-  })
-}
-
-test "any of the readings files may be cut, even in a quoted cell" with scenarios {
-  with_pipe(() => {
-    write_file("readings.csv", early_readings + "\"2027-01-08T07:1")
-    write_file("later.csv", "time,sensor,value\n{late_rows}")
-    warning = cut_warning("readings.csv:5", "It's left out")
-    expect run_command("{inputs} --readings later.csv --text")
-      == CommandResult { stdout: pipe_report, stderr: warning }
-
-    write_file("later.csv", "time,sensor,value\n{late_rows}2027-01-08T07:20:00Z,pressure,1")
-    expect run_command("{inputs} --readings later.csv --text") == CommandResult {
-      stdout: pipe_report,
-      stderr: warning + cut_warning("later.csv:4", "It's left out"),
-    }
-  })
-}
-
-test "the last row of the windings is read without its line break, with a warning" with scenarios {
-  with_pipe(() => {
-    write_file(
-      "windings.csv",
-      "spool,outlet,note,start,end\r\n"
-        + "S1,pipe,\"soft, 6\"\" tube\",2027-01-08T06:30:00Z,2027-01-08T07:00:00Z\r\n"
-        + "S2,pipe,,2027-01-08T07:00:00Z,2027-01-08T07:30:00Z",
-    )
-    expect run_command("{inputs} --text") == CommandResult {
-      stdout: pipe_report,
-      stderr: cut_warning("windings.csv:3", "It's read as it is"),
-    }
-  })
-}
-
-test "the last row of the flows gets its warning, whether or not it can be read" with scenarios {
-  with_pipe(() => {
-    warning = cut_warning("flows.csv:3", "It's read as it is")
-    write_file("flows.csv", pipe_flows.trim_suffix("\n"))
-    expect run_command("{inputs} --text") == CommandResult { stdout: pipe_report, stderr: warning }
-
-    write_file("flows.csv", pipe_flows.trim_suffix(",6\n"))
-    expect run_command(inputs) == CommandResult {
-      exit_code: 1,
-      stderr: warning + "spooltrace: flows.csv:3: the header has 3 cells, but this row has 2\n",
-    }
-  })
-}
-
-test "a header with no rows, or a blank last line, gets no warning" with scenarios {
-  with_pipe(() => {
-    blank = each("\n", "\r\n", " ", "\u{a0}")
-    write_file("flows.csv", pipe_flows + blank)
-    write_file("windings.csv", pipe_windings + blank)
-    write_file("readings.csv", early_readings + late_rows + blank)
-    write_file("empty.csv", "time,sensor,value")
-    expect run_command("{inputs} --readings empty.csv --text")
-      == CommandResult { stdout: pipe_report }
-  })
-}
-
-// Each column comes last in one of these. They have quoted cells, a wide character and blank rows.
-const uncut_readings: [[Str; 4]; 3] = [
-  [
-    "time,note,sensor,value",
-    "2027-01-08T06:30:00Z,\"5 °C, 6\"\"\",pressure,120.5",
-    "",
-    "\"2027-01-08T06:45:00Z\",,pressure,\"-1e2\"",
-  ],
-  [
-    "value,time,sensor",
-    "120,2027-01-08T06:30:00Z,pressure",
-    ",,",
-    "122,2027-01-08T06:45:00Z,pressure²",
-  ],
-  [
-    "\u{feff}sensor,value,time",
-    "pressure,120,2027-01-08 07:30:00+01:00",
-    " pressure ,,2027-01-08T06:40:00Z",
-    "pressure,122,2027-01-08T06:45:00Z",
-  ],
-]
-
-test "readings that are cut at any byte give just the records of their whole rows" with scenarios {
-  ending = each("\n", "\r\n")
-  lines = uncut_readings[each(0..uncut_readings.size)].map(each => each + ending)
-  with_pipe(() => {
-    for whole in 1..lines.size {
-      whole_rows = lines[..whole].join("")
-      write_file("readings.csv", whole_rows)
-      uncut = run_command(inputs)
-      expect uncut.exit_code == 0
-
-      for kept in 1..lines[whole].size {
-        part = lines[whole].bytes[..kept]
-        write_file("readings.csv", concat([whole_rows, part]))
-        warning = cut_warning("readings.csv:{whole + 1}", "It's left out")
-        expect run_command(inputs) == CommandResult {
-          stdout: uncut.stdout,
-          stderr: if part.trim().is_empty() { uncut.stderr } else { warning + uncut.stderr },
-        }
-      }
-    }
-  })
 }
 
 fn silence_refusal(from: Str, to: Str, limit: Str) -> CommandResult {
@@ -1167,54 +1036,6 @@ test "a grace of 0, or one with no limit, is refused, and nothing is written" wi
   )
   expect run_on(line_file, grace_flows, grace_windings, grace_readings, inputs)
     == CommandResult { exit_code: 1, stderr: "spooltrace: line.json: sensor pressure {reason}\n" }
-}
-
-// A power cut can leave zero bytes in place of a row and its line break.
-fn zeroed(log: Str, row: Str) -> Text { log.replace(row, "\u{0}".repeat(row.size)) }
-
-fn zero_refusal(place: Str) -> CommandResult {
-  CommandResult {
-    exit_code: 1,
-    stderr: "spooltrace: {place}: this line has a zero byte, so the file is damaged or isn't UTF-8\n",
-  }
-}
-
-test "zero bytes are refused, and don't turn a spool into waste" with scenarios {
-  with_example(() => {
-    winding_log = scenarios.read_file("windings.csv") else panic("the example has windings")
-    write_file(
-      "windings.csv",
-      zeroed(winding_log, "B1,pipe-b,2027-01-08T07:30:00Z,2027-01-08T09:00:00Z\n"),
-    )
-    expect run_command(inputs) == zero_refusal("windings.csv:3")
-  })
-}
-
-test "zero bytes in an unused column are refused, and don't hide a stoppage" with scenarios {
-  flow_log = """
-    note,time,outlet,kg_per_hour
-    ok,2027-01-08T06:00:00Z,pipe,6.0
-    ok,2027-01-08T07:00:00Z,pipe,0.0
-    ok,2027-01-08T07:10:00Z,pipe,6.0
-    ok,2027-01-08T09:00:00Z,pipe,6.0
-
-    """
-  damaged = zeroed(flow_log, "ok,2027-01-08T07:00:00Z,pipe,0.0\n")
-  expect run_on(pipe_json, damaged, pipe_windings, early_readings, inputs)
-    == zero_refusal("flows.csv:3")
-}
-
-test "zero bytes in the readings are refused, unless they're in a cut last row" with scenarios {
-  with_pipe(() => {
-    write_file("readings.csv", early_readings + late_rows + "\u{0}".repeat(30))
-    expect run_command("{inputs} --text") == CommandResult {
-      stdout: pipe_report,
-      stderr: cut_warning("readings.csv:7", "It's left out"),
-    }
-
-    write_file("readings.csv", early_readings + zeroed(late_rows, "pressure"))
-    expect run_command(inputs) == zero_refusal("readings.csv:5")
-  })
 }
 
 // The way from the sensor to outlet a takes 5/14 + 2/8 + 1/7 of an hour, which is just 45 minutes.

@@ -65,3 +65,41 @@ pub fn readings_csv(readings: [(Int, Str, Str)]) -> Text {
   for (second, sensor, value) in readings { text.add("{clock(second)},{sensor},{value}\n") }
   text
 }
+
+// A line file, made of the entries that `stage` and `sensor` return.
+pub fn line_json(stages: [Text], sensors: [Text] = []) -> Text {
+  "\{\"stages\": [{stages.join(", ")}], \"sensors\": [{sensors.join(", ")}]}"
+}
+
+pub fn stage(
+  name: Str,
+  kg: F64,
+  from: Str? = none,
+  min_stay: Duration? = none,
+  max_stay: Duration? = none,
+) -> Text {
+  feed = from.map(other => ", \"from\": \"{other}\"") else ""
+  limits = duration_member("min_stay", min_stay) + duration_member("max_stay", max_stay)
+  "\{\"name\": \"{name}\", \"capacity_kg\": {kg}{feed}{limits}}"
+}
+
+pub fn sensor(
+  name: Str,
+  stage_name: Str,
+  at: Str,
+  max_gap: Duration,
+  low: F64? = none,
+  high: F64? = none,
+  grace: Duration? = none,
+) -> Text {
+  limits = number_member("low", low) + number_member("high", high) + duration_member("grace", grace)
+  "\{\"name\": \"{name}\", \"stage\": \"{stage_name}\", \"at\": \"{at}\", \"max_gap\": \"{max_gap}\"{limits}}"
+}
+
+fn number_member(key: Str, value: F64?) -> Text {
+  value.map(given => ", \"{key}\": {given}") else ""
+}
+
+fn duration_member(key: Str, value: Duration?) -> Text {
+  value.map(given => ", \"{key}\": \"{given}\"") else ""
+}

@@ -1,7 +1,7 @@
 // What the tests of the whole command share: a run's input files, and the way to run it on them.
 import server/scenarios { CommandResult, run_command, write_file }
 import ../main
-import ../samples
+import ../samples { line_json, sensor, stage }
 
 pub data Inputs {
   line: Text,
@@ -82,4 +82,54 @@ pub fn forked() -> Inputs {
     windings: samples.windings_csv([("S1", "a", 70, 100)]),
     readings: samples.readings_csv(forked_readings),
   }
+}
+
+// A pipe of 1 kg runs at 6 kg an hour, so material stays for 10 minutes, and 100 g is a minute. It
+// winds two spools. Most tests change just a file or two of these.
+pub fn pipe() -> Inputs {
+  Inputs {
+    line: pipe_line([sensor("pressure", "pipe", "outlet", max_gap: 20m)]),
+    flows: flow_log([("pipe", "06:00=6 08:00=6")]),
+    windings: winding_log([("S1", "pipe", "06:30", "07:00"), ("S2", "pipe", "07:00", "07:30")]),
+    readings: reading_log([("pressure", "06:30=120 06:45=122 07:00=118 07:15=116 07:30=119")]),
+  }
+}
+
+pub fn pipe_line(sensors: [Text]) -> Text { line_json([stage("pipe", kg: 1.0)], sensors) }
+
+// These logs are all of one day. Each outlet's rates, or sensor's readings, are words such as
+// 06:30=120 or 06:30:15.5=120.
+pub fn flow_log(outlets: [(Str, Str)]) -> Text { "time,outlet,kg_per_hour\n{timed_rows(outlets)}" }
+
+pub fn reading_log(sensors: [(Str, Str)]) -> Text { "time,sensor,value\n{timed_rows(sensors)}" }
+
+fn timed_rows(logs: [(Str, Str)]) -> Text {
+  var text = ""
+  for (name, entries) in logs {
+    for entry in entries.words() {
+      (time, some(value)) = entry.cut('=') else panic("{entry} has no =")
+      text.add("{on_the_day(time)},{name},{value}\n")
+    }
+  }
+
+  text
+}
+
+// Each winding is a spool, an outlet, a start and an end, which may be empty.
+pub fn winding_log(windings: [(Str, Str, Str, Str)]) -> Text {
+  var text = "spool,outlet,start,end\n"
+  for (spool, outlet, start, end) in windings {
+    text.add("{spool},{outlet},{on_the_day(start)},{on_the_day(end)}\n")
+  }
+
+  text
+}
+
+fn on_the_day(time: Str) -> Text {
+  if time.is_empty() { return "" }
+  "2027-01-08T{time}{if time.count(":") == 1 { ":00" } else { "" }}Z"
+}
+
+pub fn cut_warning(place: Str, fate: Str) -> Text {
+  "spooltrace: warning: {place}: the last row has no line break, so it may be cut short. {fate}\n"
 }
