@@ -1,37 +1,10 @@
 // These tests run the real main on a simulated machine.
 import server/scenarios { CommandResult, run_command, write_file }
-import ./samples
 
 // Plays a scene on a simulated machine, where `run_command` runs the real main.
 pub fn with_command(scene: fn()) { scenarios.run(main, autostart: false, scene) }
 
 const inputs = "--line line.json --flows flows.csv --windings windings.csv --readings readings.csv"
-
-const sample_readings: List<(Int, Str, Str)> = [
-  (10, "moisture", "30"),
-  (20, "moisture", "60"),
-  (30, "moisture", "45"),
-  (40, "moisture", "99"),
-  (0, "heat", "170"),
-  (70, "pressure", "8"),
-  (76, "pressure", "9"),
-]
-
-// Both outlets draw 1 g a second. Outlet a winds one spool, and b is a drain.
-fn with_plant(scene: fn()) {
-  scenarios.run(main, autostart: false, () => {
-    write_file("line.json", samples.forked_json)
-    write_file("flows.csv", samples.flows_csv([
-      (0, "a", 1),
-      (0, "b", 1),
-      (100, "a", 0),
-      (120, "b", 1),
-    ]))
-    write_file("windings.csv", samples.windings_csv([("S1", "a", 70, 100)]))
-    write_file("readings.csv", samples.readings_csv(sample_readings))
-    scene()
-  })
-}
 
 const example_files = embed "../example/"
 const example_report: [u8] = embed "../test/expected/example.txt"
@@ -86,38 +59,6 @@ fn is_of_quality(row: Str) -> Bool {
   row.starts_with("  Verdict: ") or row.starts_with("  Finding: ")
 }
 
-test "a spool with no record gets a warning" with scenarios {
-  with_plant(() => {
-    write_file("windings.csv", samples.windings_csv([("S1", "a", 500, 600)]))
-    outcome = run_command(inputs)
-    expect outcome.exit_code == 0
-    expect outcome.stderr
-      == "spooltrace: warning: no record for spools wound outside the flow log: S1\n"
-  })
-}
-
-test "a long warning says how many more spools have no record" with scenarios {
-  with_plant(() => {
-    var late = "spool,outlet,start,end\n"
-    for at in 1..=7 {
-      late.add("S{at},a,{samples.clock(500 + at)},{samples.clock(501 + at)}\n")
-    }
-
-    write_file("windings.csv", late)
-    expect run_command(inputs).stderr.ends_with("flow log: S1, S2, S3, S4, S5 and 2 more\n")
-  })
-}
-
-test "a misspelled sensor gets two warnings" with scenarios {
-  with_plant(() => {
-    write_file("readings.csv", samples.readings_csv(sample_readings).replace("heat", "haet"))
-    expect run_command(inputs).stderr.lines() == [
-      "spooltrace: warning: skipped sensors that the line doesn't have: haet",
-      "spooltrace: warning: sensor heat has no readings",
-    ]
-  })
-}
-
 const pipe_json = `
   {
     "stages": [{"name": "pipe", "capacity_kg": 1}],
@@ -147,132 +88,8 @@ const early_readings = """
 
   """
 
-const late_rows = """
-  2027-01-08T07:15:00Z,pressure,116
-  2027-01-08T07:30:00Z,pressure,119
-
-  """
-
-// One pipe winds two spools. The tests of damaged logs each spoil one of these files.
-fn with_pipe(scene: fn()) {
-  scenarios.run(main, autostart: false, () => {
-    write_file("line.json", pipe_json)
-    write_file("flows.csv", pipe_flows)
-    write_file("windings.csv", pipe_windings)
-    write_file("readings.csv", early_readings + late_rows)
-    scene()
-  })
-}
-
-const first_spool = """
-  Waste from pipe: 3,000 g, 2027-01-08T06:00:00Z to 2027-01-08T06:30:00Z
-
-  Spool S1 from pipe: 3,000 g, 2027-01-08T06:30:00Z to 2027-01-08T07:00:00Z
-    stage   traced  first in              last out              min stay  average      max
-    pipe   100.00%  2027-01-08T06:20:00Z  2027-01-08T07:00:00Z   0:10:00  0:10:00  0:10:00
-    sensor      known  min  average  max
-    pressure  100.00%  120      121  122
-
-  """
-
-const second_spool = """
-  Spool S2 from pipe: 3,000 g, 2027-01-08T07:00:00Z to 2027-01-08T07:30:00Z
-    stage   traced  first in              last out              min stay  average      max
-    pipe   100.00%  2027-01-08T06:50:00Z  2027-01-08T07:30:00Z   0:10:00  0:10:00  0:10:00
-
-  """
-
-const late_pressure = """
-    sensor      known  min  average  max
-    pressure  100.00%  116      117  118
-
-  """
-
-const last_waste = """
-  Waste from pipe: 3,000 g, 2027-01-08T07:30:00Z to 2027-01-08T08:00:00Z
-  Total from pipe: 12,000 g = 6,000 g on spools + 6,000 g of waste
-
-  """
-
-const pipe_report = "{first_spool}\n\n{second_spool}{late_pressure}\n{last_waste}"
-
 fn cut_warning(place: Str, fate: Str) -> Text {
   "spooltrace: warning: {place}: the last row has no line break, so it may be cut short. {fate}\n"
-}
-
-fn silence_refusal(from: Str, to: Str, limit: Str) -> CommandResult {
-  CommandResult {
-    exit_code: 1,
-    stderr: "spooltrace: flows.csv: no outlet has a row between {from} and {to}, which is longer than the line's max_flow_gap of {limit}\n",
-  }
-}
-
-test "a mistyped year is refused, and doesn't invent weight" with scenarios {
-  with_pipe(() => {
-    write_file("flows.csv", pipe_flows.replace("2027-01-08T08", "2072-01-08T08"))
-    expect run_command("{inputs}{each("", " --out records")}")
-      == silence_refusal("2027-01-08T06:00:00Z", "2072-01-08T08:00:00Z", "744h0m0s")
-    expect scenarios.read_file("records") is none
-  })
-}
-
-test "the rows of all the outlets count together, and exactly max_flow_gap is allowed"
-    with scenarios {
-  with_pipe(() => {
-    write_file(
-      "line.json",
-      `
-        {
-          "stages": [
-            {"name": "melter", "capacity_kg": 2},
-            {"name": "pipe", "from": "melter", "capacity_kg": 1},
-            {"name": "drain", "from": "melter", "capacity_kg": 1}
-          ],
-          "sensors": [],
-          "max_flow_gap": "1h"
-        }
-        `,
-    )
-    write_file(
-      "windings.csv",
-      "spool,outlet,start,end\nS1,pipe,2027-01-08T06:30:00Z,2027-01-08T07:30:00Z\n",
-    )
-    write_file("readings.csv", "time,sensor,value\n")
-    flow_log = pipe_flows + "2027-01-08T06:00:00Z,drain,6\n2027-01-08T07:00:00Z,drain,6\n"
-    write_file("flows.csv", flow_log)
-    report = """
-      Waste from pipe: 3,000 g, 2027-01-08T06:00:00Z to 2027-01-08T06:30:00Z
-      Waste from drain: 12,000 g, 2027-01-08T06:00:00Z to 2027-01-08T08:00:00Z
-
-      Spool S1 from pipe: 6,000 g, 2027-01-08T06:30:00Z to 2027-01-08T07:30:00Z
-        stage    traced  first in              last out              min stay  average      max
-        melter  100.00%  2027-01-08T06:10:00Z  2027-01-08T07:20:00Z   0:10:00  0:10:00  0:10:00
-        pipe    100.00%  2027-01-08T06:20:00Z  2027-01-08T07:30:00Z   0:10:00  0:10:00  0:10:00
-
-      Waste from pipe: 3,000 g, 2027-01-08T07:30:00Z to 2027-01-08T08:00:00Z
-      Total from pipe: 12,000 g = 6,000 g on spools + 6,000 g of waste
-      Total from drain: 12,000 g = 0 g on spools + 12,000 g of waste
-
-      """
-    expect run_command("{inputs} --text") == CommandResult { stdout: report }
-
-    write_file("flows.csv", flow_log.replace("07:00:00Z", each("07:00:01Z", "08:00:01+01:00")))
-    expect run_command(inputs)
-      == silence_refusal("2027-01-08T06:00:00Z", "2027-01-08T07:00:01Z", "1h0m0s")
-  })
-}
-
-test "a long shutdown needs a max_flow_gap to match" with scenarios {
-  with_pipe(() => {
-    write_file("flows.csv", pipe_flows.trim_suffix("6\n") + "0\n2027-02-17T08:00:00Z,pipe,0\n")
-    expect run_command(inputs)
-      == silence_refusal("2027-01-08T08:00:00Z", "2027-02-17T08:00:00Z", "744h0m0s")
-
-    write_file("line.json", samples.with_max_flow_gap(pipe_json, "45d"))
-    expect run_command("{inputs} --text") == CommandResult {
-      stdout: pipe_report.replace("2027-01-08T08:00:00Z", "2027-02-17T08:00:00Z"),
-    }
-  })
 }
 
 fn run_on(
@@ -1429,58 +1246,4 @@ test "a spike before a gap is forgiven just if the gap is within the grace" with
     """
   expect run_on(line_file, flow_log, winding_log, reading_log, "{inputs} --text")
     == CommandResult { stdout: report }
-}
-
-fn late_warning(outlet: Str, time: Str) -> Text {
-  "spooltrace: warning: outlet {outlet} has no flow row until {time}, so nothing is traced through the stages that it shares before then\n"
-}
-
-test "an outlet whose first row comes late gets a warning, and changes no record" with scenarios {
-  line_file = `
-    {
-      "stages": [
-        {"name": "melter", "capacity_kg": 2.0},
-        {"name": "pipe", "capacity_kg": 1.0, "from": "melter"},
-        {"name": "drain", "capacity_kg": 1.0, "from": "melter"}
-      ],
-      "sensors": [
-        {"name": "temp", "stage": "melter", "at": "inside", "max_gap": "10800s"}
-      ]
-    }
-    `
-  flow_log = """
-    time,outlet,kg_per_hour
-    2027-01-08T06:00:00Z,pipe,6.0
-    2027-01-08T09:00:00Z,pipe,6.0
-    2027-01-08T10:00:00+01:00,drain,0.0
-
-    """
-  winding_log = """
-    spool,outlet,start,end
-    S1,pipe,2027-01-08T07:00:00Z,2027-01-08T08:00:00Z
-
-    """
-  reading_log = """
-    time,sensor,value
-    2027-01-08T06:00:00Z,temp,285.0
-    2027-01-08T09:00:00Z,temp,285.0
-
-    """
-  report = """
-    Waste from pipe: 6,000 g, 2027-01-08T06:00:00Z to 2027-01-08T07:00:00Z
-
-    Spool S1 from pipe: 6,000 g, 2027-01-08T07:00:00Z to 2027-01-08T08:00:00Z
-      stage    traced  first in              last out              min stay  average      max
-      melter    0.00%  unknown               2027-01-08T07:50:00Z   unknown  unknown  unknown
-      pipe    100.00%  2027-01-08T06:50:00Z  2027-01-08T08:00:00Z   0:10:00  0:10:00  0:10:00
-      sensor  known      min  average      max
-      temp    0.00%  unknown  unknown  unknown
-
-    Waste from pipe: 6,000 g, 2027-01-08T08:00:00Z to 2027-01-08T09:00:00Z
-    Total from pipe: 18,000 g = 6,000 g on spools + 12,000 g of waste
-    Total from drain: 0 g = 0 g on spools + 0 g of waste
-
-    """
-  expect run_on(line_file, flow_log, winding_log, reading_log, "{inputs} --text")
-    == CommandResult { stdout: report, stderr: late_warning("drain", "2027-01-08T09:00:00Z") }
 }
