@@ -7,36 +7,11 @@ pub fn with_command(scene: fn()) { scenarios.run(main, autostart: false, scene) 
 const inputs = "--line line.json --flows flows.csv --windings windings.csv --readings readings.csv"
 
 const example_files = embed "../example/"
-const example_report: [u8] = embed "../test/expected/example.txt"
 
 fn with_example(scene: fn()) {
   scenarios.run(main, autostart: false, () => {
     for (name, contents) in example_files { write_file(name, contents) }
     scene()
-  })
-}
-
-test "the example's limits add only verdicts and findings to its report" with scenarios {
-  with_example(() => {
-    report = run_command("{inputs.replace("line.json", "limits.json")} --text").stdout
-    lines = report.lines()
-    expect lines.filter(row => not is_of_quality(row)) == example_report.utf8_lossy().lines()
-    expect lines.filter(row => is_of_quality(row)).map(row => row.trim()) == [
-      "Verdict: unknown, 14,000 g good + 0 g out + 4,000 g unknown",
-      "Finding: dryer unknown_stay from 0 g to 4,000 g",
-      "Finding: dryer-temp unknown from 0 g to 4,000 g",
-      "Verdict: pass, 18,000 g good + 0 g out + 0 g unknown",
-      "Verdict: fail, 10,200 g good + 6,400 g out + 1,000 g unknown",
-      "Finding: melt-pressure high from 7,600 g to 13,600 g",
-      "Finding: melter long_stay from 10,800 g to 14,000 g",
-      "Finding: melt-pressure unknown from 16,600 g to 17,600 g",
-      "Verdict: fail, 7,600 g good + 400 g out + 9,000 g unknown",
-      "Finding: melter long_stay from 2,000 g to 2,400 g",
-      "Finding: melt-pressure unknown from 5,000 g to 14,000 g",
-      "Verdict: fail, 4,722 g good + 778 g out + 9,000 g unknown",
-      "Finding: melt-pressure unknown from 0 g to 9,000 g",
-      "Finding: dryer short_stay from 13,722 g to 14,500 g",
-    ]
   })
 }
 
@@ -59,35 +34,6 @@ fn is_of_quality(row: Str) -> Bool {
   row.starts_with("  Verdict: ") or row.starts_with("  Finding: ")
 }
 
-const pipe_json = `
-  {
-    "stages": [{"name": "pipe", "capacity_kg": 1}],
-    "sensors": [{"name": "pressure", "stage": "pipe", "at": "outlet", "max_gap": "20m"}]
-  }
-  `
-
-const pipe_flows = """
-  time,outlet,kg_per_hour
-  2027-01-08T06:00:00Z,pipe,6
-  2027-01-08T08:00:00Z,pipe,6
-
-  """
-
-const pipe_windings = """
-  spool,outlet,start,end
-  S1,pipe,2027-01-08T06:30:00Z,2027-01-08T07:00:00Z
-  S2,pipe,2027-01-08T07:00:00Z,2027-01-08T07:30:00Z
-
-  """
-
-const early_readings = """
-  time,sensor,value
-  2027-01-08T06:30:00Z,pressure,120
-  2027-01-08T06:45:00Z,pressure,122
-  2027-01-08T07:00:00Z,pressure,118
-
-  """
-
 fn cut_warning(place: Str, fate: Str) -> Text {
   "spooltrace: warning: {place}: the last row has no line break, so it may be cut short. {fate}\n"
 }
@@ -109,109 +55,6 @@ fn run_on(
   })
 
   outcome
-}
-
-test "a low above its high is refused, and nothing is written" with scenarios {
-  line_file = pipe_json.replace(`"20m"`, `"20m", "low": 130.0, "high": 110.0`)
-  expect run_on(line_file, pipe_flows, pipe_windings, early_readings, inputs) == CommandResult {
-    exit_code: 1,
-    stderr: "spooltrace: line.json: sensor pressure has a low above its high\n",
-  }
-}
-
-test "exactly a limit is within it, and a sensor with no limit isn't judged" with scenarios {
-  line_file = `
-    {
-      "stages": [
-        {"name": "pipe", "capacity_kg": 1.0}
-      ],
-      "sensors": [
-        {"name": "pressure", "stage": "pipe", "at": "outlet", "max_gap": "1200s", "low": 110.1, "high": 130.1},
-        {"name": "spare", "stage": "pipe", "at": "inlet", "max_gap": "1200s"}
-      ]
-    }
-    `
-  flow_log = """
-    time,outlet,kg_per_hour
-    2027-01-08T06:00:00Z,pipe,6.0
-    2027-01-08T08:00:00Z,pipe,6.0
-
-    """
-  winding_log = """
-    spool,outlet,start,end
-    S1,pipe,2027-01-08T06:30:00Z,2027-01-08T07:00:00Z
-    S2,pipe,2027-01-08T07:00:00Z,2027-01-08T07:30:00Z
-
-    """
-  reading_log = """
-    time,sensor,value
-    2027-01-08T06:30:00Z,pressure,110.1
-    2027-01-08T06:45:00Z,pressure,130.1
-    2027-01-08T07:00:00Z,pressure,130.2
-    2027-01-08T07:05:00Z,pressure,140.0
-    2027-01-08T07:10:00Z,pressure,120.0
-    2027-01-08T07:20:00Z,pressure,110.0
-    2027-01-08T07:25:00Z,pressure,120.0
-    2027-01-08T07:30:00Z,pressure,120.0
-    2027-01-08T06:00:00Z,spare,1.0
-
-    """
-  written: [Str; 5] = [
-    `{"type":"waste","outlet":"pipe","start":"2027-01-08T06:00:00Z","end":"2027-01-08T06:30:00Z","grams":3000}`,
-    `{"type":"spool","spool":"S1","outlet":"pipe","start":"2027-01-08T06:30:00Z","end":"2027-01-08T07:00:00Z","grams":3000,"is_whole":true,"stages":[{"stage":"pipe","traced_percent":100.00,"entered":{"first":"2027-01-08T06:20:00Z","last":"2027-01-08T06:50:00Z"},"left":{"first":"2027-01-08T06:30:00Z","last":"2027-01-08T07:00:00Z"},"stay_seconds":{"min":600.000,"average":600.000,"max":600.000}}],"sensors":[{"sensor":"pressure","coverage":"complete","known_percent":100.00,"average":120.1,"min":110.1,"max":130.1,"gaps":[]},{"sensor":"spare","coverage":"unknown","known_percent":0.00,"average":null,"min":null,"max":null,"gaps":[{"last_reading":"2027-01-08T06:00:00Z","next_reading":null}]}],"quality":{"verdict":"pass","good_grams":3000,"out_grams":0,"unknown_grams":0,"findings":[]}}`,
-    `{"type":"spool","spool":"S2","outlet":"pipe","start":"2027-01-08T07:00:00Z","end":"2027-01-08T07:30:00Z","grams":3000,"is_whole":true,"stages":[{"stage":"pipe","traced_percent":100.00,"entered":{"first":"2027-01-08T06:50:00Z","last":"2027-01-08T07:20:00Z"},"left":{"first":"2027-01-08T07:00:00Z","last":"2027-01-08T07:30:00Z"},"stay_seconds":{"min":600.000,"average":600.000,"max":600.000}}],"sensors":[{"sensor":"pressure","coverage":"complete","known_percent":100.00,"average":123.3667,"min":110,"max":140,"gaps":[]},{"sensor":"spare","coverage":"unknown","known_percent":0.00,"average":null,"min":null,"max":null,"gaps":[{"last_reading":"2027-01-08T06:00:00Z","next_reading":null}]}],"quality":{"verdict":"fail","good_grams":1500,"out_grams":1500,"unknown_grams":0,"findings":[{"name":"pressure","problem":"high","from_gram":0,"to_gram":1000},{"name":"pressure","problem":"low","from_gram":2000,"to_gram":2500}]}}`,
-    `{"type":"waste","outlet":"pipe","start":"2027-01-08T07:30:00Z","end":"2027-01-08T08:00:00Z","grams":3000}`,
-    `{"type":"total","outlet":"pipe","start":"2027-01-08T06:00:00Z","end":"2027-01-08T08:00:00Z","grams":12000,"spool_grams":6000,"waste_grams":6000}`,
-  ]
-  expect run_on(line_file, flow_log, winding_log, reading_log, inputs)
-    == CommandResult { stdout: written.join("\n") + "\n" }
-}
-
-test "an empty or unfinished spool can't pass, and one with no limits isn't judged" with scenarios {
-  line_file = `
-    {
-      "stages": [
-        {"name": "a", "capacity_kg": 1.0},
-        {"name": "b", "capacity_kg": 1.0}
-      ],
-      "sensors": [
-        {"name": "pressure", "stage": "a", "at": "outlet", "max_gap": "7200s", "low": 100.0, "high": 130.0}
-      ]
-    }
-    `
-  flow_log = """
-    time,outlet,kg_per_hour
-    2027-01-08T06:00:00Z,a,6.0
-    2027-01-08T06:30:00Z,a,0.0
-    2027-01-08T07:00:00Z,a,6.0
-    2027-01-08T08:00:00Z,a,6.0
-    2027-01-08T06:00:00Z,b,6.0
-
-    """
-  winding_log = """
-    spool,outlet,start,end
-    A1,a,2027-01-08T06:30:00Z,2027-01-08T07:00:00Z
-    A2,a,2027-01-08T07:00:00Z,
-    B1,b,2027-01-08T07:10:00Z,2027-01-08T08:00:00Z
-
-    """
-  reading_log = """
-    time,sensor,value
-    2027-01-08T06:00:00Z,pressure,120.0
-    2027-01-08T08:00:00Z,pressure,120.0
-
-    """
-  written: [Str; 7] = [
-    `{"type":"waste","outlet":"a","start":"2027-01-08T06:00:00Z","end":"2027-01-08T06:30:00Z","grams":3000}`,
-    `{"type":"waste","outlet":"b","start":"2027-01-08T06:00:00Z","end":"2027-01-08T07:10:00Z","grams":7000}`,
-    `{"type":"spool","spool":"A1","outlet":"a","start":"2027-01-08T06:30:00Z","end":"2027-01-08T07:00:00Z","grams":0,"is_whole":true,"stages":[{"stage":"a","traced_percent":0.00,"entered":null,"left":null,"stay_seconds":null}],"sensors":[{"sensor":"pressure","coverage":"unknown","known_percent":0.00,"average":null,"min":null,"max":null,"gaps":[]}],"quality":{"verdict":"unknown","good_grams":0,"out_grams":0,"unknown_grams":0,"findings":[]}}`,
-    `{"type":"spool","spool":"A2","outlet":"a","start":"2027-01-08T07:00:00Z","end":"2027-01-08T08:00:00Z","grams":6000,"is_whole":false,"stages":[{"stage":"a","traced_percent":100.00,"entered":{"first":"2027-01-08T06:20:00Z","last":"2027-01-08T07:50:00Z"},"left":{"first":"2027-01-08T07:00:00Z","last":"2027-01-08T08:00:00Z"},"stay_seconds":{"min":600.000,"average":900.000,"max":2400.000}}],"sensors":[{"sensor":"pressure","coverage":"complete","known_percent":100.00,"average":120,"min":120,"max":120,"gaps":[]}],"quality":{"verdict":"unknown","good_grams":6000,"out_grams":0,"unknown_grams":0,"findings":[]}}`,
-    `{"type":"spool","spool":"B1","outlet":"b","start":"2027-01-08T07:10:00Z","end":"2027-01-08T08:00:00Z","grams":5000,"is_whole":true,"stages":[{"stage":"b","traced_percent":100.00,"entered":{"first":"2027-01-08T07:00:00Z","last":"2027-01-08T07:50:00Z"},"left":{"first":"2027-01-08T07:10:00Z","last":"2027-01-08T08:00:00Z"},"stay_seconds":{"min":600.000,"average":600.000,"max":600.000}}],"sensors":[]}`,
-    `{"type":"total","outlet":"a","start":"2027-01-08T06:00:00Z","end":"2027-01-08T08:00:00Z","grams":9000,"spool_grams":6000,"waste_grams":3000}`,
-    `{"type":"total","outlet":"b","start":"2027-01-08T06:00:00Z","end":"2027-01-08T08:00:00Z","grams":12000,"spool_grams":5000,"waste_grams":7000}`,
-  ]
-  expect run_on(line_file, flow_log, winding_log, reading_log, inputs)
-    == CommandResult { stdout: written.join("\n") + "\n" }
 }
 
 test "each branch gets its own grams of a problem upstream" with scenarios {
@@ -373,162 +216,6 @@ test "the last reading before a gap counts for all that's inside, or a gram at a
     """
   expect run_on(line_file, flow_log, winding_log, reading_log, "{inputs} --text")
     == CommandResult { stdout: report }
-}
-
-test "a brief problem costs a whole gram, and findings that touch are joined" with scenarios {
-  line_file = `
-    {
-      "stages": [
-        {"name": "pipe", "capacity_kg": 1.0}
-      ],
-      "sensors": [
-        {"name": "pressure", "stage": "pipe", "at": "outlet", "max_gap": "3600s", "low": 100.0, "high": 130.0}
-      ]
-    }
-    `
-  flow_log = """
-    time,outlet,kg_per_hour
-    2027-01-08T06:00:00Z,pipe,3.6
-    2027-01-08T08:00:00Z,pipe,3.6
-
-    """
-  winding_log = """
-    spool,outlet,start,end
-    S1,pipe,2027-01-08T06:30:00Z,2027-01-08T07:00:00.750000Z
-
-    """
-  reading_log = """
-    time,sensor,value
-    2027-01-08T06:30:00Z,pressure,120.0
-    2027-01-08T06:31:00.250000Z,pressure,140.0
-    2027-01-08T06:31:00.500000Z,pressure,120.0
-    2027-01-08T06:40:00.500000Z,pressure,140.0
-    2027-01-08T06:40:02.250000Z,pressure,120.0
-    2027-01-08T06:40:03.500000Z,pressure,140.0
-    2027-01-08T06:40:04.500000Z,pressure,120.0
-    2027-01-08T07:00:00.250000Z,pressure,90.0
-    2027-01-08T07:10:00Z,pressure,120.0
-
-    """
-  report = """
-    Waste from pipe: 1,800 g, 2027-01-08T06:00:00Z to 2027-01-08T06:30:00Z
-
-    Spool S1 from pipe: 1,800 g, 2027-01-08T06:30:00Z to 2027-01-08T07:00:00Z
-      stage   traced  first in              last out              min stay  average      max
-      pipe   100.00%  2027-01-08T06:13:20Z  2027-01-08T07:00:00Z   0:16:40  0:16:40  0:16:40
-      sensor      known  min  average  max
-      pressure  100.00%   90  120.025  140
-      Verdict: fail, 1,793 g good + 7 g out + 0 g unknown
-      Finding: pressure high from 60 g to 61 g
-      Finding: pressure high from 600 g to 605 g
-      Finding: pressure low from 1,799 g to 1,800 g
-
-    Waste from pipe: 3,600 g, 2027-01-08T07:00:00Z to 2027-01-08T08:00:00Z
-    Total from pipe: 7,200 g = 1,800 g on spools + 5,400 g of waste
-
-    """
-  expect run_on(line_file, flow_log, winding_log, reading_log, "{inputs} --text")
-    == CommandResult { stdout: report }
-}
-
-test "a stoppage only harms what's inside a stage" with scenarios {
-  line_file = `
-    {
-      "stages": [
-        {"name": "melter", "capacity_kg": 2.0, "max_stay": "1800s"},
-        {"name": "pipe", "capacity_kg": 1.0, "from": "melter"}
-      ],
-      "sensors": [
-        {"name": "temp", "stage": "pipe", "at": "inside", "max_gap": "3600s", "low": 280.0},
-        {"name": "pressure", "stage": "pipe", "at": "outlet", "max_gap": "3600s", "low": 100.0}
-      ]
-    }
-    `
-  flow_log = """
-    time,outlet,kg_per_hour
-    2027-01-08T06:00:00Z,pipe,6.0
-    2027-01-08T07:00:00Z,pipe,0.0
-    2027-01-08T07:30:00Z,pipe,6.0
-    2027-01-08T09:00:00Z,pipe,6.0
-
-    """
-  winding_log = """
-    spool,outlet,start,end
-    S1,pipe,2027-01-08T06:40:00Z,2027-01-08T08:10:00Z
-
-    """
-  reading_log = """
-    time,sensor,value
-    2027-01-08T06:00:00Z,temp,285.0
-    2027-01-08T07:00:00Z,temp,285.0
-    2027-01-08T07:10:00Z,temp,260.0
-    2027-01-08T07:20:00Z,temp,285.0
-    2027-01-08T08:20:00Z,temp,285.0
-    2027-01-08T06:00:00Z,pressure,120.0
-    2027-01-08T07:00:00Z,pressure,0.0
-    2027-01-08T07:30:00Z,pressure,120.0
-    2027-01-08T08:30:00Z,pressure,120.0
-
-    """
-  report = """
-    Waste from pipe: 4,000 g, 2027-01-08T06:00:00Z to 2027-01-08T06:40:00Z
-
-    Spool S1 from pipe: 6,000 g, 2027-01-08T06:40:00Z to 2027-01-08T08:10:00Z
-      stage    traced  first in              last out              min stay  average      max
-      melter  100.00%  2027-01-08T06:10:00Z  2027-01-08T08:00:00Z   0:20:00  0:30:00  0:50:00
-      pipe    100.00%  2027-01-08T06:30:00Z  2027-01-08T08:10:00Z   0:10:00  0:15:00  0:40:00
-      sensor      known  min   average  max
-      temp      100.00%  260  282.2222  285
-      pressure  100.00%  120       120  120
-      Verdict: fail, 3,000 g good + 3,000 g out + 0 g unknown
-      Finding: temp low from 2,000 g to 3,000 g
-      Finding: melter long_stay from 3,000 g to 5,000 g
-
-    Waste from pipe: 5,000 g, 2027-01-08T08:10:00Z to 2027-01-08T09:00:00Z
-    Total from pipe: 15,000 g = 6,000 g on spools + 9,000 g of waste
-
-    """
-  expect run_on(line_file, flow_log, winding_log, reading_log, "{inputs} --text")
-    == CommandResult { stdout: report }
-}
-
-test "a stay that's too short is found, and so is one that's untraced" with scenarios {
-  line_file = `
-    {
-      "stages": [
-        {"name": "dryer", "capacity_kg": 6.0, "min_stay": "2700s", "max_stay": "3600s"}
-      ],
-      "sensors": []
-    }
-    `
-  flow_log = """
-    time,outlet,kg_per_hour
-    2027-01-08T06:00:00Z,dryer,6.0
-    2027-01-08T08:00:00Z,dryer,12.0
-    2027-01-08T09:00:00Z,dryer,12.0
-
-    """
-  winding_log = """
-    spool,outlet,start,end
-    S1,dryer,2027-01-08T06:30:00Z,2027-01-08T07:30:00Z
-    S2,dryer,2027-01-08T07:30:00Z,2027-01-08T08:00:00Z
-    S3,dryer,2027-01-08T08:00:00Z,2027-01-08T08:45:00Z
-
-    """
-  reading_log = """
-    time,sensor,value
-
-    """
-  written: [Str; 6] = [
-    `{"type":"waste","outlet":"dryer","start":"2027-01-08T06:00:00Z","end":"2027-01-08T06:30:00Z","grams":3000}`,
-    `{"type":"spool","spool":"S1","outlet":"dryer","start":"2027-01-08T06:30:00Z","end":"2027-01-08T07:30:00Z","grams":6000,"is_whole":true,"stages":[{"stage":"dryer","traced_percent":50.00,"entered":{"first":"2027-01-08T06:00:00Z","last":"2027-01-08T06:30:00Z"},"left":{"first":"2027-01-08T06:30:00Z","last":"2027-01-08T07:30:00Z"},"stay_seconds":{"min":3600.000,"average":3600.000,"max":3600.000}}],"sensors":[],"quality":{"verdict":"unknown","good_grams":3000,"out_grams":0,"unknown_grams":3000,"findings":[{"name":"dryer","problem":"unknown_stay","from_gram":0,"to_gram":3000}]}}`,
-    `{"type":"spool","spool":"S2","outlet":"dryer","start":"2027-01-08T07:30:00Z","end":"2027-01-08T08:00:00Z","grams":3000,"is_whole":true,"stages":[{"stage":"dryer","traced_percent":100.00,"entered":{"first":"2027-01-08T06:30:00Z","last":"2027-01-08T07:00:00Z"},"left":{"first":"2027-01-08T07:30:00Z","last":"2027-01-08T08:00:00Z"},"stay_seconds":{"min":3600.000,"average":3600.000,"max":3600.000}}],"sensors":[],"quality":{"verdict":"pass","good_grams":3000,"out_grams":0,"unknown_grams":0,"findings":[]}}`,
-    `{"type":"spool","spool":"S3","outlet":"dryer","start":"2027-01-08T08:00:00Z","end":"2027-01-08T08:45:00Z","grams":9000,"is_whole":true,"stages":[{"stage":"dryer","traced_percent":100.00,"entered":{"first":"2027-01-08T07:00:00Z","last":"2027-01-08T08:15:00Z"},"left":{"first":"2027-01-08T08:00:00Z","last":"2027-01-08T08:45:00Z"},"stay_seconds":{"min":1800.000,"average":2400.000,"max":3600.000}}],"sensors":[],"quality":{"verdict":"fail","good_grams":3000,"out_grams":6000,"unknown_grams":0,"findings":[{"name":"dryer","problem":"short_stay","from_gram":3000,"to_gram":9000}]}}`,
-    `{"type":"waste","outlet":"dryer","start":"2027-01-08T08:45:00Z","end":"2027-01-08T09:00:00Z","grams":3000}`,
-    `{"type":"total","outlet":"dryer","start":"2027-01-08T06:00:00Z","end":"2027-01-08T09:00:00Z","grams":24000,"spool_grams":18000,"waste_grams":6000}`,
-  ]
-  expect run_on(line_file, flow_log, winding_log, reading_log, inputs)
-    == CommandResult { stdout: written.join("\n") + "\n" }
 }
 
 const grace_json = `

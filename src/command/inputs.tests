@@ -133,3 +133,16 @@ fn on_the_day(time: Str) -> Text {
 pub fn cut_warning(place: Str, fate: Str) -> Text {
   "spooltrace: warning: {place}: the last row has no line break, so it may be cut short. {fate}\n"
 }
+
+// Returns just what the report says of each spool's quality: its name and any verdict, and then its
+// findings.
+pub fn Inputs.verdicts(self) -> List<Text> {
+  var found = List<Text>()
+  for row in @run("--text").stdout.lines() {
+    if row.strip_prefix("Spool ") is some(title) { found.push(title.cut(' ').0) }
+    if row.strip_prefix("  Verdict") is some(verdict) { found[found.size - 1].add(verdict) }
+    if row.strip_prefix("  Finding: ") is some(finding) { found.push(finding) }
+  }
+
+  found
+}
