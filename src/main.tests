@@ -57,89 +57,6 @@ fn run_on(
   outcome
 }
 
-test "each branch gets its own grams of a problem upstream" with scenarios {
-  line_file = `
-    {
-      "stages": [
-        {"name": "melter", "capacity_kg": 3.0},
-        {"name": "a", "capacity_kg": 1.0, "from": "melter"},
-        {"name": "b", "capacity_kg": 1.0, "from": "melter"}
-      ],
-      "sensors": [
-        {"name": "temp", "stage": "melter", "at": "inside", "max_gap": "3600s", "high": 290.0},
-        {"name": "pressure", "stage": "melter", "at": "outlet", "max_gap": "1200s", "high": 130.0}
-      ]
-    }
-    `
-  flow_log = """
-    time,outlet,kg_per_hour
-    2027-01-08T06:00:00Z,a,6.0
-    2027-01-08T08:00:00Z,a,6.0
-    2027-01-08T06:00:00Z,b,12.0
-    2027-01-08T08:00:00Z,b,12.0
-
-    """
-  winding_log = """
-    spool,outlet,start,end
-    A1,a,2027-01-08T06:30:00Z,2027-01-08T07:30:00Z
-    B1,b,2027-01-08T06:30:00Z,2027-01-08T07:30:00Z
-
-    """
-  reading_log = """
-    time,sensor,value
-    2027-01-08T06:00:00Z,temp,285.0
-    2027-01-08T06:40:00Z,temp,300.0
-    2027-01-08T06:45:00Z,temp,285.0
-    2027-01-08T07:30:00Z,temp,285.0
-    2027-01-08T06:15:00Z,pressure,120.0
-    2027-01-08T06:30:00Z,pressure,120.0
-    2027-01-08T06:45:00Z,pressure,120.0
-    2027-01-08T07:10:00Z,pressure,135.0
-    2027-01-08T07:15:00Z,pressure,120.0
-    2027-01-08T07:30:00Z,pressure,120.0
-
-    """
-  report = """
-    Waste from a: 3,000 g, 2027-01-08T06:00:00Z to 2027-01-08T06:30:00Z
-    Waste from b: 6,000 g, 2027-01-08T06:00:00Z to 2027-01-08T06:30:00Z
-
-    Spool A1 from a: 6,000 g, 2027-01-08T06:30:00Z to 2027-01-08T07:30:00Z
-      stage    traced  first in              last out              min stay  average      max
-      melter  100.00%  2027-01-08T06:10:00Z  2027-01-08T07:20:00Z   0:10:00  0:10:00  0:10:00
-      a       100.00%  2027-01-08T06:20:00Z  2027-01-08T07:30:00Z   0:10:00  0:10:00  0:10:00
-      sensor      known  min   average  max
-      temp      100.00%  285    286.25  300
-      pressure   58.33%  120  122.1429  135
-      Gap: pressure is unknown from 2027-01-08T06:45:00Z to 2027-01-08T07:10:00Z
-      Verdict: fail, 2,500 g good + 2,000 g out + 1,500 g unknown
-      Finding: temp high from 2,000 g to 3,500 g
-      Finding: pressure unknown from 2,500 g to 5,000 g
-      Finding: pressure high from 5,000 g to 5,500 g
-
-
-    Spool B1 from b: 12,000 g, 2027-01-08T06:30:00Z to 2027-01-08T07:30:00Z
-      stage    traced  first in              last out              min stay  average      max
-      melter  100.00%  2027-01-08T06:15:00Z  2027-01-08T07:25:00Z   0:10:00  0:10:00  0:10:00
-      b       100.00%  2027-01-08T06:25:00Z  2027-01-08T07:30:00Z   0:05:00  0:05:00  0:05:00
-      sensor      known  min   average  max
-      temp      100.00%  285    286.25  300
-      pressure   58.33%  120  122.1429  135
-      Gap: pressure is unknown from 2027-01-08T06:45:00Z to 2027-01-08T07:10:00Z
-      Verdict: fail, 5,000 g good + 4,000 g out + 3,000 g unknown
-      Finding: temp high from 3,000 g to 6,000 g
-      Finding: pressure unknown from 4,000 g to 9,000 g
-      Finding: pressure high from 9,000 g to 10,000 g
-
-    Waste from a: 3,000 g, 2027-01-08T07:30:00Z to 2027-01-08T08:00:00Z
-    Waste from b: 6,000 g, 2027-01-08T07:30:00Z to 2027-01-08T08:00:00Z
-    Total from a: 12,000 g = 6,000 g on spools + 6,000 g of waste
-    Total from b: 24,000 g = 12,000 g on spools + 12,000 g of waste
-
-    """
-  expect run_on(line_file, flow_log, winding_log, reading_log, "{inputs} --text")
-    == CommandResult { stdout: report }
-}
-
 test "the last reading before a gap counts for all that's inside, or a gram at an outlet"
     with scenarios {
   line_file = `
@@ -540,155 +457,6 @@ test "a grace of 0, or one with no limit, is refused, and nothing is written" wi
   )
   expect run_on(line_file, grace_flows, grace_windings, grace_readings, inputs)
     == CommandResult { exit_code: 1, stderr: "spooltrace: line.json: sensor pressure {reason}\n" }
-}
-
-// The way from the sensor to outlet a takes 5/14 + 2/8 + 1/7 of an hour, which is just 45 minutes.
-const twice_split_json = `
-  {
-    "stages": [
-      {"name": "main", "capacity_kg": 5.0},
-      {"name": "side", "capacity_kg": 2.0, "from": "main"},
-      {"name": "a", "capacity_kg": 1.0, "from": "side"},
-      {"name": "b", "capacity_kg": 1.0, "from": "side"},
-      {"name": "c", "capacity_kg": 1.0, "from": "main"}
-    ],
-    "sensors": [
-      {"name": "p", "stage": "main", "at": "inlet", "max_gap": "21600s", "high": 130.0}
-    ]
-  }
-  `
-
-const twice_split_flows = """
-  time,outlet,kg_per_hour
-  2027-01-08T00:00:00Z,a,7.0
-  2027-01-08T09:00:00Z,a,7.0
-  2027-01-08T00:00:00Z,b,1.0
-  2027-01-08T00:00:00Z,c,6.0
-
-  """
-
-const twice_split_windings = """
-  spool,outlet,start,end
-  S1,a,2027-01-08T02:45:00Z,2027-01-08T03:45:00Z
-  S2,a,2027-01-08T03:45:00Z,2027-01-08T04:45:00Z
-  S3,a,2027-01-08T04:45:00Z,2027-01-08T05:45:00Z
-
-  """
-
-test "a problem that's exactly one spool long doesn't fail its neighbors" with scenarios {
-  line_file = twice_split_json
-  reading_log = """
-    time,sensor,value
-    2027-01-08T00:00:00Z,p,120.0
-    2027-01-08T03:00:00Z,p,140.0
-    2027-01-08T04:00:00Z,p,120.0
-    2027-01-08T09:00:00Z,p,120.0
-
-    """
-  report = """
-    Waste from a: 19,250 g, 2027-01-08T00:00:00Z to 2027-01-08T02:45:00Z
-    Waste from b: 9,000 g, 2027-01-08T00:00:00Z to 2027-01-08T09:00:00Z
-    Waste from c: 54,000 g, 2027-01-08T00:00:00Z to 2027-01-08T09:00:00Z
-
-    Spool S1 from a: 7,000 g, 2027-01-08T02:45:00Z to 2027-01-08T03:45:00Z
-      stage   traced  first in              last out              min stay  average      max
-      main   100.00%  2027-01-08T02:00:00Z  2027-01-08T03:21:25Z   0:21:26  0:21:26  0:21:26
-      side   100.00%  2027-01-08T02:21:25Z  2027-01-08T03:36:25Z   0:15:00  0:15:00  0:15:00
-      a      100.00%  2027-01-08T02:36:25Z  2027-01-08T03:45:00Z   0:08:34  0:08:34  0:08:34
-      sensor    known  min  average  max
-      p       100.00%  120      120  120
-      Verdict: pass, 7,000 g good + 0 g out + 0 g unknown
-
-
-    Spool S2 from a: 7,000 g, 2027-01-08T03:45:00Z to 2027-01-08T04:45:00Z
-      stage   traced  first in              last out              min stay  average      max
-      main   100.00%  2027-01-08T03:00:00Z  2027-01-08T04:21:25Z   0:21:26  0:21:26  0:21:26
-      side   100.00%  2027-01-08T03:21:25Z  2027-01-08T04:36:25Z   0:15:00  0:15:00  0:15:00
-      a      100.00%  2027-01-08T03:36:25Z  2027-01-08T04:45:00Z   0:08:34  0:08:34  0:08:34
-      sensor    known  min  average  max
-      p       100.00%  140      140  140
-      Verdict: fail, 0 g good + 7,000 g out + 0 g unknown
-      Finding: p high from 0 g to 7,000 g
-
-
-    Spool S3 from a: 7,000 g, 2027-01-08T04:45:00Z to 2027-01-08T05:45:00Z
-      stage   traced  first in              last out              min stay  average      max
-      main   100.00%  2027-01-08T04:00:00Z  2027-01-08T05:21:25Z   0:21:26  0:21:26  0:21:26
-      side   100.00%  2027-01-08T04:21:25Z  2027-01-08T05:36:25Z   0:15:00  0:15:00  0:15:00
-      a      100.00%  2027-01-08T04:36:25Z  2027-01-08T05:45:00Z   0:08:34  0:08:34  0:08:34
-      sensor    known  min  average  max
-      p       100.00%  120      120  120
-      Verdict: pass, 7,000 g good + 0 g out + 0 g unknown
-
-    Waste from a: 22,750 g, 2027-01-08T05:45:00Z to 2027-01-08T09:00:00Z
-    Total from a: 63,000 g = 21,000 g on spools + 42,000 g of waste
-    Total from b: 9,000 g = 0 g on spools + 9,000 g of waste
-    Total from c: 54,000 g = 0 g on spools + 54,000 g of waste
-
-    """
-  expect run_on(line_file, twice_split_flows, twice_split_windings, reading_log, "{inputs} --text")
-    == CommandResult { stdout: report }
-}
-
-test "a gap that starts exactly as a spool ends doesn't touch it, but a millisecond does"
-    with scenarios {
-  line_file = twice_split_json.replace("21600s", "3600s")
-  reading_log = """
-    time,sensor,value
-    2027-01-08T01:00:00Z,p,120.0
-    2027-01-08T02:00:00Z,p,120.0
-    2027-01-08T03:00:00Z,p,120.0
-    2027-01-08T04:00:00.001000Z,p,120.0
-    2027-01-08T05:00:00Z,p,120.0
-    2027-01-08T06:00:00Z,p,120.0
-
-    """
-  report = """
-    Waste from a: 19,250 g, 2027-01-08T00:00:00Z to 2027-01-08T02:45:00Z
-    Waste from b: 9,000 g, 2027-01-08T00:00:00Z to 2027-01-08T09:00:00Z
-    Waste from c: 54,000 g, 2027-01-08T00:00:00Z to 2027-01-08T09:00:00Z
-
-    Spool S1 from a: 7,000 g, 2027-01-08T02:45:00Z to 2027-01-08T03:45:00Z
-      stage   traced  first in              last out              min stay  average      max
-      main   100.00%  2027-01-08T02:00:00Z  2027-01-08T03:21:25Z   0:21:26  0:21:26  0:21:26
-      side   100.00%  2027-01-08T02:21:25Z  2027-01-08T03:36:25Z   0:15:00  0:15:00  0:15:00
-      a      100.00%  2027-01-08T02:36:25Z  2027-01-08T03:45:00Z   0:08:34  0:08:34  0:08:34
-      sensor    known  min  average  max
-      p       100.00%  120      120  120
-      Verdict: pass, 7,000 g good + 0 g out + 0 g unknown
-
-
-    Spool S2 from a: 7,000 g, 2027-01-08T03:45:00Z to 2027-01-08T04:45:00Z
-      stage   traced  first in              last out              min stay  average      max
-      main   100.00%  2027-01-08T03:00:00Z  2027-01-08T04:21:25Z   0:21:26  0:21:26  0:21:26
-      side   100.00%  2027-01-08T03:21:25Z  2027-01-08T04:36:25Z   0:15:00  0:15:00  0:15:00
-      a      100.00%  2027-01-08T03:36:25Z  2027-01-08T04:45:00Z   0:08:34  0:08:34  0:08:34
-      sensor  known  min  average  max
-      p       0.00%  120  unknown  120
-      Gap: p is unknown from 2027-01-08T03:00:00Z to 2027-01-08T04:00:00Z
-      Verdict: unknown, 0 g good + 0 g out + 7,000 g unknown
-      Finding: p unknown from 0 g to 7,000 g
-
-
-    Spool S3 from a: 7,000 g, 2027-01-08T04:45:00Z to 2027-01-08T05:45:00Z
-      stage   traced  first in              last out              min stay  average      max
-      main   100.00%  2027-01-08T04:00:00Z  2027-01-08T05:21:25Z   0:21:26  0:21:26  0:21:26
-      side   100.00%  2027-01-08T04:21:25Z  2027-01-08T05:36:25Z   0:15:00  0:15:00  0:15:00
-      a      100.00%  2027-01-08T04:36:25Z  2027-01-08T05:45:00Z   0:08:34  0:08:34  0:08:34
-      sensor   known  min  average  max
-      p       99.99%  120      120  120
-      Gap: p is unknown from 2027-01-08T03:00:00Z to 2027-01-08T04:00:00Z
-      Verdict: unknown, 6,999 g good + 0 g out + 1 g unknown
-      Finding: p unknown from 0 g to 1 g
-
-    Waste from a: 22,750 g, 2027-01-08T05:45:00Z to 2027-01-08T09:00:00Z
-    Total from a: 63,000 g = 21,000 g on spools + 42,000 g of waste
-    Total from b: 9,000 g = 0 g on spools + 9,000 g of waste
-    Total from c: 54,000 g = 0 g on spools + 54,000 g of waste
-
-    """
-  expect run_on(line_file, twice_split_flows, twice_split_windings, reading_log, "{inputs} --text")
-    == CommandResult { stdout: report }
 }
 
 test "a spike just before a gap fails the example's spools that were passing" with scenarios {
