@@ -1,7 +1,7 @@
 // Logs with stray quotes, zero bytes or a last row that's cut short.
 import server/scenarios { CommandResult, run_command, write_file }
 import ./inputs {
-  Inputs, cut_warning, example, files, pipe, prints, reading_log, refusal, with_inputs,
+  Inputs, cut_warning, example, files, pipe, prints, reading_log, refusal, winding_log, with_inputs,
 }
 
 test "ditto marks are refused, and don't turn a spool into waste" with scenarios {
@@ -149,4 +149,25 @@ test "a header with no rows, or a blank last line, gets no warning" with scenari
   }
 
   expect padded.run("--text") == prints("pipe.txt")
+}
+
+test "untidy exports are read, and readings may be cut between a row's CR and its LF"
+    with scenarios {
+  plant = Inputs {
+    line: pipe().line,
+    flows: "\u{feff}outlet,kg_per_hour,time\r\npipe,6,2027-01-08 09:00:00+01:00\r\n,,\r\n"
+      + " pipe ,6,2027-01-08T06:00:00Z\r\npipe,6.0,2027-01-08 07:00:00+01:00\r\n",
+    windings: winding_log([("S1", "pipe", "06:30", "07:00")]),
+    readings: reading_log([("pressure", "06:30=120.0 06:45=124.0 07:00=118.0")]),
+    later_readings: "time,sensor,value\r\n2027-01-08 07:45:00+01:00,pressure,124\r\n"
+      + "2027-01-08T06:50:00Z,pressure,999\r",
+  }
+
+  expect plant.run("--text")
+    == prints("untidy_exports.txt", stderr: cut_warning("later.csv:3", "It's left out"))
+}
+
+test "a readings file that's just a header and a CR is refused" with scenarios {
+  expect Inputs { ..pipe(), later_readings: "time,sensor,value\r" }.run()
+    == refusal("later.csv:1: a CR isn't followed by an LF")
 }

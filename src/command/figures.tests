@@ -1,7 +1,7 @@
 // What the records say, in JSON and in the report for a person.
 import server/scenarios
-import ../samples { flows_csv, forked_json, readings_csv, windings_csv }
-import ./inputs { Inputs, example, forked, prints }
+import ../samples { flows_csv, forked_json, line_json, readings_csv, stage, windings_csv }
+import ./inputs { Inputs, example, flow_log, forked, prints, winding_log }
 
 test "the example has a report for a person" with scenarios {
   expect example().run("--text") == prints("example.txt")
@@ -42,4 +42,21 @@ test "an outlet's records begin with its own first rate, and not with another's"
     `{"type":"total","outlet":"a","start":"1970-01-01T00:00:00Z","end":"1970-01-01T00:01:40Z","grams":100,"spool_grams":30,"waste_grams":70}`,
     `{"type":"total","outlet":"b","start":"1970-01-01T00:01:20Z","end":"1970-01-01T00:01:40Z","grams":20,"spool_grams":0,"waste_grams":20}`,
   ]
+}
+
+test "parts of a gram carry over, and only what's in the flow log's period counts" with scenarios {
+  // Each 20 minutes is 33⅓ g.
+  plant = Inputs {
+    line: line_json([stage("pipe", kg: 0.01)]),
+    flows: flow_log([("pipe", "06:00=0.1 07:00=0.1")]),
+    windings: winding_log([
+      ("S0", "pipe", "05:00", "05:30"),
+      ("S1", "pipe", "05:30", "06:20"),
+      ("S2", "pipe", "06:20", "06:40"),
+      ("S3", "pipe", "06:40", "07:00"),
+    ]),
+  }
+
+  warning = "spooltrace: warning: no record for spools wound outside the flow log: S0\n"
+  expect plant.run() == prints("parts_of_a_gram.jsonl", stderr: warning)
 }

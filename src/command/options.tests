@@ -1,7 +1,9 @@
 // The command's options, where its records go, and its exit codes.
 import server/scenarios { CommandResult, check_all_or_nothing, run_command, write_file }
 import ../samples { readings_csv, windings_csv }
-import ./inputs { Inputs, files, forked, forked_readings, prints, refusal, with_inputs }
+import ./inputs {
+  Inputs, files, forked, forked_readings, pipe, prints, refusal, winding_log, with_inputs,
+}
 
 test "the records go to standard output, or to a file" with scenarios {
   with_inputs(forked(), () => {
@@ -63,4 +65,16 @@ test "a mistake in a file is reported with its line, and nothing is written" wit
 test "files of readings that disagree are refused, and nothing is written" with scenarios {
   expect Inputs { ..forked(), later_readings: readings_csv([(20, "moisture", "61")]) }.run()
     == refusal("sensor moisture has two different values at 1970-01-01T00:00:20Z")
+}
+
+test "readings for one moment disagree, even if their times have different offsets" with scenarios {
+  later_readings = "time,sensor,value\n2027-01-08 07:45:00+01:00,pressure,125\n"
+  expect Inputs { ..pipe(), later_readings }.run()
+    == refusal("sensor pressure has two different values at 2027-01-08T06:45:00Z")
+}
+
+test "spools that overlap are refused, with the line of the one that starts later" with scenarios {
+  windings = winding_log([("S2", "pipe", "06:59:59", "07:30"), ("S1", "pipe", "06:30", "07:00")])
+  expect Inputs { ..pipe(), windings }.run()
+    == refusal("windings.csv:2: spool S2 starts before spool S1 ends, on the same outlet")
 }

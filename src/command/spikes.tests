@@ -126,3 +126,31 @@ test "a spike just before a gap fails the example's spools that were passing" wi
     "melt-pressure unknown from 0 g to 6,000 g",
   ]
 }
+
+test "a spike counts as the flow starts, but not for a spool that only begins to enter"
+    with scenarios {
+  plant = Inputs {
+    line: pipe_line([
+      sensor("pressure", "pipe", "outlet", max_gap: 20m, high: 130.0),
+      sensor("temp", "pipe", "inside", max_gap: 30m, high: 290.0),
+    ]),
+    flows: flow_log([("pipe", "06:00=6 06:40=0 06:50=6 09:00=6")]),
+    windings: winding_log([
+      ("S1", "pipe", "06:30", "07:30"),
+      ("S2", "pipe", "08:00", "08:30"),  // It begins to enter at 07:50.
+    ]),
+    readings: reading_log([
+      ("pressure", "06:30=120 06:50=999 07:20=120 07:40=120 08:00=120 08:20=120 08:40=120"),
+      ("temp", "06:00=285 06:30=285 07:00=285 07:30=285 07:50=300 08:25=285 08:40=285"),
+    ]),
+  }
+
+  expect plant.verdicts() == [
+    "S1: fail, 2,000 g good + 1 g out + 2,999 g unknown",
+    "pressure high from 1,000 g to 1,001 g",
+    "pressure unknown from 1,000 g to 4,000 g",
+    "S2: unknown, 0 g good + 0 g out + 3,000 g unknown",
+    "temp unknown from 0 g to 3,000 g",
+  ]
+  expect plant.run("--text") == prints("spike_as_flow_starts.txt")
+}

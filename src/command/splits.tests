@@ -87,3 +87,32 @@ test "a gap that starts exactly as a spool ends doesn't touch it, but a millisec
   ]
   expect plant.run("--text") == prints("gap_at_a_spools_end.txt")
 }
+
+test "a stoppage is followed along a chain of stages, past a drain that never runs" with scenarios {
+  stages = [
+    stage("dryer", kg: 6.0),
+    stage("zone1", kg: 2.0, from: "dryer"),
+    stage("zone2", kg: 1.0, from: "zone1", max_stay: 10m),
+    stage("a", kg: 1.0, from: "zone2"),
+    stage("b", kg: 1.0, from: "zone2"),
+    stage("drain", kg: 0.5, from: "zone1"),
+  ]
+  plant = Inputs {
+    line: line_json(stages, [sensor("zone-temp", "zone1", "inside", max_gap: 2h, high: 290.0)]),
+    flows: flow_log([
+      ("a", "06:00=6 08:00=0 08:20=6 10:00=6"),
+      ("b", "06:00=6 08:00=0 08:20=6"),
+      ("drain", "06:00=0"),
+    ]),
+    windings: winding_log([("A1", "a", "07:30", "09:20")]),
+    readings: reading_log([("zone-temp", "06:00=285 08:05=300 08:15=285 10:00=285")]),
+  }
+
+  expect plant.verdicts() == [
+    "A1: fail, 3,500 g good + 1,500 g out + 4,000 g unknown",
+    "zone-temp unknown from 0 g to 5,500 g",
+    "zone2 long_stay from 4,000 g to 4,500 g",
+    "zone-temp high from 4,500 g to 5,500 g",
+  ]
+  expect plant.run("--text") == prints("stoppage_in_a_chain.txt")
+}
