@@ -2,7 +2,7 @@
 import time { format_duration }
 import ./line { Line }
 import ./meter { Meter }
-import ./problem { Problem }
+import ./mistake { Mistake }
 import ./rows { Row }
 import ./timeline { Entry }
 import ./units { Rate, Span, Tick, last_tick, timestamp }
@@ -13,7 +13,7 @@ pub data Flows { meters: List<Frozen<Meter>>, end: Tick }
 // Far above any real line. It keeps the sum of all the outlets' rates in range.
 const max_kg_per_hour = 1_000_000
 
-pub fn read<E>(line: Line, next_chunk: fn() -> List<u8>? fails E, warn: fn(Problem)) -> Flows {
+pub fn read<E>(line: Line, next_chunk: fn() -> List<u8>? fails E, warn: fn(Mistake)) -> Flows {
   claim if succeeds { is_balanced(line, result.meters) }
 
   outlets = line.outlets()
@@ -25,7 +25,7 @@ pub fn read<E>(line: Line, next_chunk: fn() -> List<u8>? fails E, warn: fn(Probl
   for name, outlet in outlets {
     timeline.put_in_order(name, edit logs[outlet])
     if logs[outlet].is_empty() {
-      fail Problem {
+      fail Mistake {
         message: "outlet {name} has no rows. If it was idle, give it one with a rate of 0",
       }
     }
@@ -80,7 +80,7 @@ fn refuse_silence(times: [Tick], max_gap: Duration) {
 
   for at in 1..times.size {
     if times[at] - times[at - 1] > max_gap.micros() {
-      fail Problem {
+      fail Mistake {
         message: "no outlet has a row between {timestamp(times[at - 1])} and {timestamp(times[at])}, which is longer than the line's max_flow_gap of {format_duration(max_gap)}",
       }
     }
@@ -181,7 +181,7 @@ fn read_rate(row: Row, column: Size) -> Rate {
     return Int((kg * 1e6).round())
   }
 
-  fail row.problem("\"{row.text(column)}\" isn't a rate from 0 to {max_kg_per_hour} kg per hour")
+  fail row.mistake("\"{row.text(column)}\" isn't a rate from 0 to {max_kg_per_hour} kg per hour")
 }
 
 fn outlet_meter(log: [Entry<Rate>], end: Tick) -> Meter {

@@ -20,20 +20,20 @@ test "a stage's flow is unknown until each branch has a row" {
 
 test "a repeated row counts once, and rows that disagree are refused" {
   expect grams_by(forked_flows([(0, "a", 1), (0, "a", 1), (5, "b", 0)]), 5) == [0, 5, 0]
-  expect forked_flows([(0, "a", 1), (0, "a", 2), (5, "b", 0)]) fails Problem {
+  expect forked_flows([(0, "a", 1), (0, "a", 2), (5, "b", 0)]) fails Mistake {
     message: "a has two different values at 1970-01-01T00:00:00Z",
     ..,
   }
 }
 
 test "every outlet needs a rate, and nothing else may have one" {
-  expect forked_flows([(0, "a", 1)]) fails Problem {
+  expect forked_flows([(0, "a", 1)]) fails Mistake {
     message: "outlet b has no rows. If it was idle, give it one with a rate of 0",
     ..,
   }
 
-  expect forked_flows([(0, each("dryer", "c"), 1)]) fails Problem { line_number: 2, .. }
-  expect forked_flows([(0, "a", each(-1, 300_000))]) fails Problem { line_number: 2, .. }
+  expect forked_flows([(0, each("dryer", "c"), 1)]) fails Mistake { line_number: 2, .. }
+  expect forked_flows([(0, "a", each(-1, 300_000))]) fails Mistake { line_number: 2, .. }
 }
 
 test "a rate is rounded to a milligram an hour, and no further" {
@@ -49,7 +49,7 @@ test "a rate is rounded to a milligram an hour, and no further" {
 }
 
 test "a rate just outside the range is refused" {
-  expect forked_read(each("1000000.000001", "-0.000001", "NaN", "inf", "")) fails Problem {
+  expect forked_read(each("1000000.000001", "-0.000001", "NaN", "inf", "")) fails Mistake {
     line_number: 2,
     ..,
   }
@@ -82,8 +82,8 @@ test "a log is refused just for its first silence that's longer than allowed" (
   for second in 0..=30 {
     if not logged.any(row => row.0 == second) { continue }
     if last_heard is some(heard) and second - heard > limit {
-      expect read(layout, () => chunks.pop_front(), _ => {}) fails Problem(problem)
-        and problem.message.contains("between {clock(heard)} and {clock(second)},")
+      expect read(layout, () => chunks.pop_front(), _ => {}) fails Mistake(mistake)
+        and mistake.message.contains("between {clock(heard)} and {clock(second)},")
       return
     }
 

@@ -1,7 +1,7 @@
 // The layout of the production line: its stages, how they branch, and where the sensors are.
 import json { Json, RawJson }
 import time
-import ./problem { Problem }
+import ./mistake { Mistake }
 import ./units { Mass, mass_per_gram }
 
 // Stages and sensors refer to a stage by its index. A stage comes after the one that feeds it, so
@@ -72,11 +72,11 @@ type Name = Text
 type Kilograms = Decimal(3)
 
 pub fn parse(source: [u8]) -> Line {
-  file = json.decode_strict<LineFile>(source) catch e { fail Problem { message: "{e}" } }
-  if file.stages.is_empty() { fail Problem { message: "the line has no stages" } }
+  file = json.decode_strict<LineFile>(source) catch e { fail Mistake { message: "{e}" } }
+  if file.stages.is_empty() { fail Mistake { message: "the line has no stages" } }
 
   max_flow_gap = parse_gap(file.max_flow_gap)
-    else fail Problem { message: "max_flow_gap has to be above 0, such as \"12h\" or \"45d\"" }
+    else fail Mistake { message: "max_flow_gap has to be above 0, such as \"12h\" or \"45d\"" }
 
   var line = Line { stages: [], sensors: [], max_flow_gap }
   for entry in file.stages { line.add_stage(entry) }
@@ -86,21 +86,21 @@ pub fn parse(source: [u8]) -> Line {
 
 fn Line.add_stage(edit self, entry: StageEntry) {
   name = entry.name
-  if @find_stage(name) is not none { fail Problem { message: "stage {name} is listed twice" } }
+  if @find_stage(name) is not none { fail Mistake { message: "stage {name} is listed twice" } }
   if entry.capacity_kg <= 0 {
-    fail Problem { message: "stage {name} needs a capacity above 0" }
+    fail Mistake { message: "stage {name} needs a capacity above 0" }
   }
 
   var feed: Size? = none
   if entry.from is some(from) {
     feed = @find_stage(from)
-      else fail Problem { message: "stage {name} is fed from {from}, which isn't listed before it" }
+      else fail Mistake { message: "stage {name} is fed from {from}, which isn't listed before it" }
   }
 
   min_stay = time_limit("stage {name}", "min_stay", entry.min_stay)
   max_stay = time_limit("stage {name}", "max_stay", entry.max_stay)
   if min_stay is some(shortest) and max_stay is some(longest) and shortest > longest {
-    fail Problem { message: "stage {name} has a min_stay above its max_stay" }
+    fail Mistake { message: "stage {name} has a min_stay above its max_stay" }
   }
 
   capacity = i128(entry.capacity_kg.units) * mass_per_gram
@@ -110,24 +110,24 @@ fn Line.add_stage(edit self, entry: StageEntry) {
 fn Line.add_sensor(edit self, entry: SensorEntry) {
   name = entry.name
   if @sensors.any(sensor => sensor.name == name) {
-    fail Problem { message: "sensor {name} is listed twice" }
+    fail Mistake { message: "sensor {name} is listed twice" }
   }
 
   stage = @find_stage(entry.stage)
-    else fail Problem { message: "sensor {name} is in {entry.stage}, which isn't a stage" }
-  max_gap = parse_gap(entry.max_gap) else fail Problem {
+    else fail Mistake { message: "sensor {name} is in {entry.stage}, which isn't a stage" }
+  max_gap = parse_gap(entry.max_gap) else fail Mistake {
     message: "sensor {name} needs a max_gap above 0, such as \"90s\" or \"5m\"",
   }
 
   low = reading_limit(name, "low", entry.low)
   high = reading_limit(name, "high", entry.high)
   if low is some(lowest) and high is some(highest) and lowest > highest {
-    fail Problem { message: "sensor {name} has a low above its high" }
+    fail Mistake { message: "sensor {name} has a low above its high" }
   }
 
   grace = time_limit("sensor {name}", "grace", entry.grace)
   if grace is not none and low is none and high is none {
-    fail Problem { message: "sensor {name} has a grace, but no low or high" }
+    fail Mistake { message: "sensor {name} has a grace, but no low or high" }
   }
 
   @sensors.push(Sensor { name, stage, place: entry.at, max_gap, low, high, grace })
@@ -139,13 +139,13 @@ fn time_limit(owner: Str, key: Str, written: RawJson?) -> Duration? {
     return limit
   }
 
-  fail Problem { message: "{owner} needs a {key} above 0, such as \"90s\" or \"5m\"" }
+  fail Mistake { message: "{owner} needs a {key} above 0, such as \"90s\" or \"5m\"" }
 }
 
 fn reading_limit(sensor: Str, key: Str, written: RawJson?) -> F64? {
   raw = try written
   if raw.text().to_float() is some(limit) and limit.is_finite() { return limit }
-  fail Problem { message: "sensor {sensor} needs a number as its {key}" }
+  fail Mistake { message: "sensor {sensor} needs a number as its {key}" }
 }
 
 fn parse_gap(text: Str) -> Duration? {

@@ -23,7 +23,7 @@ test "a line has stages, branches and sensors" {
 }
 
 test "a mistake in the stages is refused" {
-  expect parse(`{"stages": []}`) fails Problem { message: "the line has no stages", .. }
+  expect parse(`{"stages": []}`) fails Mistake { message: "the line has no stages", .. }
   expect refusal(`"b"`, `"a"`) == "stage a is listed twice"
   expect refusal("0.5", each("0", "-1")) == "stage a needs a capacity above 0"
   expect refusal(`"a", "from": "dryer"`, `"a", "from": "a"`)
@@ -96,12 +96,12 @@ test "a bad limit is refused, and names its stage" {
 }
 
 test "a lower limit above its upper one is refused" {
-  expect parse(with_sensor_limits(`"low": 130.1, "high": 130`)) fails Problem {
+  expect parse(with_sensor_limits(`"low": 130.1, "high": 130`)) fails Mistake {
     message: "sensor heat has a low above its high",
     ..,
   }
 
-  expect parse(with_stage_limits(`"min_stay": "61s", "max_stay": "1m"`)) fails Problem {
+  expect parse(with_stage_limits(`"min_stay": "61s", "max_stay": "1m"`)) fails Mistake {
     message: "stage a has a min_stay above its max_stay",
     ..,
   }

@@ -4,7 +4,7 @@ import io
 import system
 import ./flows
 import ./line
-import ./problem { Problem }
+import ./mistake { Mistake }
 import ./readings { Collector }
 import ./records { History }
 import ./report
@@ -34,16 +34,16 @@ fn warn(message: Str) {
   Log.line("spooltrace: warning: {system.unquoted_line(message)}")
 }
 
-fn warn_about(file: cli.File, problem: Problem) { warn(problem.in_file(file.text())) }
+fn warn_about(file: cli.File, mistake: Mistake) { warn(mistake.in_file(file.text())) }
 
 // Opens a file for `read`, and names the file in whatever goes wrong.
 fn read_file<T: Owned>(
   file: cli.File,
-  read: fn(take io.Reader) -> T fails Problem | io.Error,
+  read: fn(take io.Reader) -> T fails Mistake | io.Error,
 ) -> T {
   read(io.reader(file.path())) catch e {
     fail match e {
-      Problem(problem) => Failure { trouble: :bad_input, message: problem.in_file(file.text()) }
+      Mistake(mistake) => Failure { trouble: :bad_input, message: mistake.in_file(file.text()) }
       io.Error(error) => Failure { trouble: :cannot_start, message: "{error}" }
     }
   }
@@ -52,7 +52,7 @@ fn read_file<T: Owned>(
 fn read_history(options: Options) -> History {
   layout = read_file(options.line, (take reader) => line.parse(reader.read_all()))
   flow = read_file(options.flows, (take reader) => {
-    flows.read(layout, () => reader.next(), problem => warn_about(options.flows, problem))
+    flows.read(layout, () => reader.next(), mistake => warn_about(options.flows, mistake))
   })
 
   wound = read_file(options.windings, (take reader) => {
@@ -60,14 +60,14 @@ fn read_history(options: Options) -> History {
       layout,
       flow,
       () => reader.next(),
-      problem => warn_about(options.windings, problem),
+      mistake => warn_about(options.windings, mistake),
     )
   })
 
   var collector = Collector(layout)
   for file in options.readings {
     read_file(file, (take reader) => {
-      collector.read(() => reader.next(), problem => warn_about(file, problem))
+      collector.read(() => reader.next(), mistake => warn_about(file, mistake))
     })
   }
 

@@ -1,6 +1,6 @@
 // Collects the sensors' readings from any number of logs.
 import ./line { Line }
-import ./problem { Problem }
+import ./mistake { Mistake }
 import ./rows { Row }
 import ./series { Series }
 import ./timeline { Entry }
@@ -28,7 +28,7 @@ pub fn Collector.new(line: Line) -> Collector {
   }
 }
 
-pub fn Collector.read<E>(edit self, next_chunk: fn() -> List<u8>? fails E, warn: fn(Problem)) {
+pub fn Collector.read<E>(edit self, next_chunk: fn() -> List<u8>? fails E, warn: fn(Mistake)) {
   rows.each_row(() => next_chunk(), ["time", "sensor", "value"], :leave_out, warn, row => {
     if edit @sensors.get(row.text(1)) is some(log) {
       time = row.time(0)
@@ -44,7 +44,7 @@ fn read_value(row: Row, column: Size) -> F64? {
   text = row.text(column)
   if text.is_empty() { return none }
   if text.to_float() is some(value) and value.abs() <= max_value { return value }
-  fail row.problem("\"{text}\" isn't a number from -1e100 to 1e100. Leave a failed reading empty")
+  fail row.mistake("\"{text}\" isn't a number from -1e100 to 1e100. Leave a failed reading empty")
 }
 
 pub fn Collector.finish(take self, line: Line) -> Readings {

@@ -25,13 +25,13 @@ test "readings that disagree are refused" {
   expect collect([
     readings_csv([(1, "heat", "1")]),
     readings_csv([(1, "heat", "2")]),
-  ]) fails Problem { message: "sensor heat has two different values at 1970-01-01T00:00:01Z", .. }
+  ]) fails Mistake { message: "sensor heat has two different values at 1970-01-01T00:00:01Z", .. }
 }
 
 test "a value has to be a number" {
   expect collect([
     readings_csv([(1, "heat", each("hot", "NaN", "inf", "1e101", "-1e101"))]),
-  ]) fails Problem { line_number: 2, .. }
+  ]) fails Mistake { line_number: 2, .. }
 }
 
 test "a value is kept as it was logged, up to the limits" {

@@ -3,7 +3,7 @@ import csv
 import streams
 import system
 import time
-import ./problem { Problem }
+import ./mistake { Mistake }
 import ./units { Tick }
 
 // A row's cells, in the order of the columns that were asked for.
@@ -13,7 +13,7 @@ pub fn Row.text(self, column: Size) -> Str { @cells[@positions[column]].trim() }
 
 // A time has to have an offset, since a local time is ambiguous when the clocks go back.
 pub fn Row.time(self, column: Size) -> Tick {
-  moment = time.parse(@text(column)) else fail @problem(
+  moment = time.parse(@text(column)) else fail @mistake(
     "\"{@text(column)}\" isn't a time such as 2027-01-08T06:00:00Z or 2027-01-08T07:00:00+01:00"
   )
   moment.micros()
@@ -21,11 +21,11 @@ pub fn Row.time(self, column: Size) -> Tick {
 
 pub fn Row.outlet(self, column: Size, outlets: Map<Text, Size>) -> Size {
   outlets.get(@text(column))
-    else fail @problem("\"{@text(column)}\" isn't an outlet, which is a stage that feeds no other")
+    else fail @mistake("\"{@text(column)}\" isn't an outlet, which is a stage that feeds no other")
 }
 
-pub fn Row.problem(self, take message: Text) -> Problem {
-  Problem { message, line_number: @line_number }
+pub fn Row.mistake(self, take message: Text) -> Mistake {
+  Mistake { message, line_number: @line_number }
 }
 
 // What becomes of a last row with no line break after it. Nothing can tell whether it's whole.
@@ -39,8 +39,8 @@ pub fn each_row<E>(
   next_chunk: fn() -> List<u8>? fails E,
   columns: [Str],
   cut_row: CutRow,
-  warn: fn(Problem),
-  handle: fn(Row) fails Problem,
+  warn: fn(Mistake),
+  handle: fn(Row) fails Mistake,
 ) {
   var lines = streams.LineReader.new(system.no_limit), reader = csv.line_reader(',')
   var header: Header? = none
@@ -48,7 +48,7 @@ pub fn each_row<E>(
     // This comes before any parsing, since a cut can fall inside a quoted cell or a character.
     if header is not none and not lines.line_with_ending().ends_with("\n") {
       if not lines.line().utf8_lossy().is_blank() {
-        warn(Problem {
+        warn(Mistake {
           message: "the last row has no line break, so it may be cut short. {cut_row.fate}",
           line_number: lines.number,
         })
@@ -59,7 +59,7 @@ pub fn each_row<E>(
 
     // A power cut can leave zero bytes in place of whole rows, which would join the next one.
     if lines.line().has(0) {
-      fail Problem {
+      fail Mistake {
         message: "this line has a zero byte, so the file is damaged or isn't UTF-8",
         line_number: lines.number,
       }
@@ -71,7 +71,7 @@ pub fn each_row<E>(
     if header is some(known) {
       row = Row { cells: reader.row, positions: known.positions, line_number: reader.line }
       if reader.row.size != known.width {
-        fail row.problem("the header has {known.width} cells, but this row has {reader.row.size}")
+        fail row.mistake("the header has {known.width} cells, but this row has {reader.row.size}")
       }
 
       handle(row)
@@ -81,7 +81,7 @@ pub fn each_row<E>(
   }
 
   if header is none {
-    fail Problem { message: "expected the header {columns.join(",")}" }
+    fail Mistake { message: "expected the header {columns.join(",")}" }
   }
 }
 
@@ -94,7 +94,7 @@ fn read_header(reader: csv.LineReader, columns: [Str]) -> Header {
     if position is some(found) and reader.row.count(name => name.trim() == column) == 1 {
       positions.push(found)
     } else {
-      fail Problem {
+      fail Mistake {
         message: "the header needs one column named {column}",
         line_number: reader.line,
       }
@@ -109,11 +109,11 @@ fn read_header(reader: csv.LineReader, columns: [Str]) -> Header {
 fn read_row(edit reader: csv.LineReader, lines: streams.LineReader) -> Bool {
   outcome = reader.add_line(lines.line_with_ending())
   if outcome is :invalid(kind) {
-    fail Problem { message: "{kind.message()}", line_number: lines.number }
+    fail Mistake { message: "{kind.message()}", line_number: lines.number }
   }
 
   if reader.is_mid_row() or lines.line().has('\r') {
-    fail Problem {
+    fail Mistake {
       message: "a quote isn't closed, and a cell can't have a line break",
       line_number: lines.number,
     }

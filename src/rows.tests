@@ -20,8 +20,8 @@ test "columns are found by name, in a spreadsheet's export" {
 }
 
 test "a header with each column is needed" {
-  expect read("") fails Problem { message: "expected the header time,name", .. }
-  expect read(each("time\n", "time,name,name\n")) fails Problem {
+  expect read("") fails Mistake { message: "expected the header time,name", .. }
+  expect read(each("time\n", "time,name,name\n")) fails Mistake {
     message: "the header needs one column named name",
     line_number: 1,
   }
@@ -35,7 +35,7 @@ test "a damaged row is refused, with its line" {
     "1970-01-01T00:00:01,a",
     "yesterday,a",
   )
-  expect read("time,name\n{row}\n") fails Problem { line_number: 2, .. }
+  expect read("time,name\n{row}\n") fails Mistake { line_number: 2, .. }
 }
 
 table Piece | text: Str {
@@ -77,7 +77,7 @@ test "a quoted cell is refused just if it has a line break" (
   notes = ([heading] + cells).map(cell => "\"{joined(cell).replace("\"", "\"\"")}\"")
   text = log_with_notes(notes, each("\n", "\r\n"))
   if notes.find_where(note => note.has('\n') or note.has('\r')) is some(at) {
-    expect read(text) fails Problem(problem) and problem.line_number == at + 1
+    expect read(text) fails Mistake(mistake) and mistake.line_number == at + 1
   } else {
     expect read(text) == rows_of_log(notes.size)
   }
@@ -100,8 +100,8 @@ test "whichever bytes of a log are zeroed, only the rows before them are read" {
         cut_row,
         _ => {},
         row => { names.push(row.text(0)) },
-      ) catch problem {
-        refused_at = problem.line_number
+      ) catch mistake {
+        refused_at = mistake.line_number
       }
 
       is_left_out = cut_row == :leave_out and line_number > 1 and not whole[to..].has('\n')

@@ -1,5 +1,5 @@
 // The values that were logged for one sensor or one outlet.
-import ./problem { Problem }
+import ./mistake { Mistake }
 import ./units { Tick, timestamp }
 
 pub data Entry<T> { time: Tick, value: T }
@@ -10,7 +10,7 @@ pub fn put_in_order<T: Equal + Plain>(name: Str, edit entries: List<Entry<T>>) {
   entries.sort_by_int(entry => entry.time)
   for at in 1..entries.size {
     if entries[at].time == entries[at - 1].time and entries[at].value != entries[at - 1].value {
-      fail Problem { message: "{name} has two different values at {timestamp(entries[at].time)}" }
+      fail Mistake { message: "{name} has two different values at {timestamp(entries[at].time)}" }
     }
   }
 

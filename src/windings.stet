@@ -2,7 +2,7 @@
 import ./flows { Flows }
 import ./ledger { Spool, Winding }
 import ./line { Line }
-import ./problem { Problem }
+import ./mistake { Mistake }
 import ./rows { Row }
 import ./units { Span, Tick }
 
@@ -20,13 +20,13 @@ pub fn read<E>(
   line: Line,
   flows: Flows,
   next_chunk: fn() -> List<u8>? fails E,
-  warn: fn(Problem),
+  warn: fn(Mistake),
 ) -> Windings {
   outlets = line.outlets()
   var logs = List.filled(line.stages.size, List<Logged>()), ids = Set<Text>()
   rows.each_row(() => next_chunk(), ["spool", "outlet", "start", "end"], :keep, warn, row => {
     logged = read_row(row)
-    if ids.has(logged.id) { fail row.problem("spool {logged.id} is listed twice") }
+    if ids.has(logged.id) { fail row.mistake("spool {logged.id} is listed twice") }
     ids.add(logged.id)
     logs[row.outlet(1, outlets)].push(logged)
   })
@@ -97,12 +97,12 @@ spec fn Logged.is_winding(self, time: Int) -> Bool {
 
 fn read_row(row: Row) -> Logged {
   id = row.text(0)
-  if id.is_empty() { fail row.problem("the spool has no name") }
+  if id.is_empty() { fail row.mistake("the spool has no name") }
 
   start = row.time(2)
   end: Tick? = if row.text(3).is_empty() { none } else { row.time(3) }
   if end is some(time) and time <= start {
-    fail row.problem("spool {id} has to end after it starts")
+    fail row.mistake("spool {id} has to end after it starts")
   }
 
   Logged { id, start, end, line_number: row.line_number }
@@ -114,7 +114,7 @@ fn refuse_overlaps(log: [Logged]) {
     earlier = log[at - 1]
     later = log[at]
     if earlier.end is some(end) and end <= later.start { continue }
-    fail Problem {
+    fail Mistake {
       message: "spool {later.id} starts before spool {earlier.id} ends, on the same outlet",
       line_number: later.line_number,
     }

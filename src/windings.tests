@@ -33,18 +33,18 @@ test "two spools can't claim the same material" {
   expect read_log([
     ("X", "a", 100, each(151, 200, none)),
     ("Y", "a", each(100, 150), 160),
-  ]) fails Problem { message: "spool Y starts before spool X ends, on the same outlet", .. }
+  ]) fails Mistake { message: "spool Y starts before spool X ends, on the same outlet", .. }
 }
 
 test "a spool needs its own name, an outlet, and time to be wound" {
-  expect read_log([("X", "a", 100, 110), ("X", "b", 100, 110)]) fails Problem {
+  expect read_log([("X", "a", 100, 110), ("X", "b", 100, 110)]) fails Mistake {
     message: "spool X is listed twice",
     line_number: 3,
   }
 
-  expect read_log([("", "a", 100, 110)]) fails Problem { message: "the spool has no name", .. }
-  expect read_log([("X", "dryer", 100, 110)]) fails Problem { line_number: 2, .. }
-  expect read_log([("X", "a", 110, each(100, 110))]) fails Problem {
+  expect read_log([("", "a", 100, 110)]) fails Mistake { message: "the spool has no name", .. }
+  expect read_log([("X", "dryer", 100, 110)]) fails Mistake { line_number: 2, .. }
+  expect read_log([("X", "a", 110, each(100, 110))]) fails Mistake {
     message: "spool X has to end after it starts",
     ..,
   }
@@ -62,7 +62,7 @@ test "an overlap of a microsecond is refused, wherever it is in the log" {
   log = samples.windings_csv([("W", "a", 0, 10), ("X", "b", 0, 10), ("Y", "b", 10, 20)])
     + "Z,b,1970-01-01T00:00:19.999999Z,\n"
   var chunks = samples.chunks(log)
-  expect read(samples.forked_line(), flows, () => chunks.pop_front(), _ => {}) fails Problem {
+  expect read(samples.forked_line(), flows, () => chunks.pop_front(), _ => {}) fails Mistake {
     message: "spool Z starts before spool Y ends, on the same outlet",
     line_number: 5,
   }

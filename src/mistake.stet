@@ -1,6 +1,6 @@
 // A mistake in an input file, in words for whoever has to mend it.
-pub data Problem { message: Text, line_number: Int? = none }
+pub data Mistake { message: Text, line_number: Int? = none }
 
-pub fn Problem.in_file(self, file: Str) -> Text {
+pub fn Mistake.in_file(self, file: Str) -> Text {
   if @line_number is some(number) { "{file}:{number}: {@message}" } else { "{file}: {@message}" }
 }
