@@ -10,7 +10,7 @@ import ./intervals { Interval }
 import ./line { Line, Place, Sensor, Stage }
 import ./meter { Bookmark, Meter, flowed_in_run, flowed_is_bounded, flowed_never_falls }
 import ./pieces { Piece, Point, Spot, are_in_order, compare, hold, holds, same_sign, within }
-import ./quality { Fault, Mark, is_marked }
+import ./quality { Problem, Mark, is_marked }
 import ./readings { Readings }
 import ./sensor_limits
 import ./stay_limits
@@ -70,14 +70,14 @@ fn place_in(line: Line, stage: Size, sensor: Sensor) -> Place? {
 pub fn Marks.leaving(self, line: Line, flows: Flows, stage: Size, wanted: Interval) -> List<Mark> {
   proved require is_balanced(line, flows.meters)
   claim every name: Text {
-    every problem: Fault {
+    every problem: Problem {
       has_mark(result, name, problem) == @is_on_path(line, stage, name, problem)
     }
   }
 
   // No problem is missed.
   claim every name: Text {
-    every problem: Fault {
+    every problem: Problem {
       every spot: Spot {
         if wanted.has(spot.bit) and @reach(line, flows, stage, name, problem, spot) {
           is_marked(result, name, problem, spot)
@@ -94,7 +94,7 @@ pub fn Marks.leaving(self, line: Line, flows: Flows, stage: Size, wanted: Interv
   }
 
   claim every name: Text {
-    every problem: Fault {
+    every problem: Problem {
       every spot: Spot {
         if is_marked(result, name, problem, spot) and spot.bit < flows.meters[stage].total() {
           @reach(line, flows, stage, name, problem, spot)
@@ -122,7 +122,7 @@ pub fn Marks.leaving(self, line: Line, flows: Flows, stage: Size, wanted: Interv
   upstream = @leaving(line, flows, feed, sources)
   inherited = upstream.map(mark => branch.inherit(mark, wanted))
   prove every name: Text {
-    every problem: Fault {
+    every problem: Problem {
       every spot: Spot {
         (if wanted.has(spot.bit) and @reach(line, flows, stage, name, problem, spot) {
           is_marked(own, name, problem, spot) or is_marked(inherited, name, problem, spot)

@@ -35,7 +35,7 @@ pub spec fn invents_nothing(
 
 spec fn arises(
   name: Text,
-  problem: Fault,
+  problem: Problem,
   spot: Spot,
   line: Line,
   flow: Meter,
@@ -55,7 +55,7 @@ spec fn arises(
 }
 
 spec fn has_stays(marks: [Mark], stage: Stage, flow: Meter) -> Bool {
-  every problem: Fault {
+  every problem: Problem {
     every spot: Spot {
       if stay_limits.has_problem(problem, stage, flow, spot) {
         is_marked(marks, stage.name, problem, spot)
@@ -75,7 +75,7 @@ spec fn has_sensor(
   sensor = line.sensors.get(index) else return false
   capacity = line.stages.get(stage)?.capacity else return false
   every place: Place {
-    every problem: Fault {
+    every problem: Problem {
       every spot: Spot {
         if is_placed(line, stage, sensor, place) {
           readings.by_sensor.get(index) is some(series)
@@ -105,7 +105,7 @@ pub spec fn Marks.reach(
   flows: Flows,
   stage: Size,
   name: Text,
-  problem: Fault,
+  problem: Problem,
   spot: Spot,
 ) -> Bool {
   decreases stage
@@ -153,7 +153,7 @@ spec fn source_of(feed: Meter, flow: Meter, capacity: Int, spot: Spot) -> Spot? 
 }
 
 spec fn is_untraced(
-  problem: Fault,
+  problem: Problem,
   feed: Meter,
   flow: Meter,
   capacity: Int,
@@ -162,7 +162,7 @@ spec fn is_untraced(
   problem is :unknown | :unknown_stay and 0 <= position < flow.flowed(feed.start) + capacity
 }
 
-pub spec fn Marks.is_on_path(self, line: Line, stage: Size, name: Text, problem: Fault) -> Bool {
+pub spec fn Marks.is_on_path(self, line: Line, stage: Size, name: Text, problem: Problem) -> Bool {
   decreases stage
 
   stage < @by_stage.size
@@ -171,7 +171,7 @@ pub spec fn Marks.is_on_path(self, line: Line, stage: Size, name: Text, problem:
       or line.stages[stage].feed is some(feed) and @is_on_path(line, feed, name, problem))
 }
 
-spec fn has_mark(marks: [Mark], name: Text, problem: Fault) -> Bool {
+spec fn has_mark(marks: [Mark], name: Text, problem: Problem) -> Bool {
   any mark in marks { mark.name == name and mark.problem == problem }
 }
 

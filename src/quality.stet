@@ -4,19 +4,19 @@ import ./intervals { Interval, count_covered, covers, joined }
 import ./pieces { Piece, Spot, hold }
 import ./units { Mass, mass_per_gram }
 
-pub table Fault | is_out: Bool {
-  low           | true
-  high          | true
-  unknown       | false
-  short_stay    | true
-  long_stay     | true
-  unknown_stay  | false
+pub table Problem | is_out: Bool {
+  low             | true
+  high            | true
+  unknown         | false
+  short_stay      | true
+  long_stay       | true
+  unknown_stay    | false
 }
 
 // All the material in a stream that has one problem at one sensor or stage.
-pub data Mark { name: Text, problem: Fault, pieces: List<Piece> }
+pub data Mark { name: Text, problem: Problem, pieces: List<Piece> }
 
-pub spec fn is_marked(marks: [Mark], name: Text, problem: Fault, spot: Spot) -> Bool {
+pub spec fn is_marked(marks: [Mark], name: Text, problem: Problem, spot: Spot) -> Bool {
   any mark in marks {
     mark.name == name and mark.problem == problem and hold(mark.pieces, spot)
   }
@@ -34,7 +34,7 @@ pub Quality is Json
 
 pub type Verdict = pass | unknown | fail
 
-pub data Finding { name: Text, problem: Fault, from_gram: Int, to_gram: Int }
+pub data Finding { name: Text, problem: Problem, from_gram: Int, to_gram: Int }
 
 // Judges a spool that starts at position `start`. The marks have only its own material.
 pub fn judge(marks: [Mark], start: Mass, grams: Int, is_whole: Bool) -> Quality {
@@ -175,7 +175,7 @@ spec fn has_gram(mark: Mark, start: Int, grams: Int, gram: Int) -> Bool {
 
 spec fn Finding.has(self, gram: Int) -> Bool { @from_gram <= gram < @to_gram }
 
-pub spec fn is_found(findings: [Finding], name: Text, problem: Fault, gram: Int) -> Bool {
+pub spec fn is_found(findings: [Finding], name: Text, problem: Problem, gram: Int) -> Bool {
   any finding in findings {
     finding.name == name and finding.problem == problem and finding.has(gram)
   }

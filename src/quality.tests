@@ -2,7 +2,7 @@
 const start = 12_345_678_901_234
 
 // Each length is in tenths of a gram from the spool's start.
-fn mark(name: Str, problem: Fault, lengths: [(Int, Int)]) -> Mark {
+fn mark(name: Str, problem: Problem, lengths: [(Int, Int)]) -> Mark {
   tenth: Mass = mass_per_gram / 10
   positions =
     lengths.map(((low, high)) => Interval { low: start + tenth * low, high: start + tenth * high })
@@ -31,13 +31,13 @@ test "findings are in order of first gram, name and problem, by code point" {
   names: [Str; 5] = ["😀", "～", "é", "a", "Z"]
   expect listed(names.map(name => mark(name, :low, [(0, 1)])) + [mark("A", :low, [(10, 11)])])
     == names.reversed().map(name => "{name} low 0 1") + ["A low 1 2"]
-  expect judge(Fault.all.map(fault => mark("s", fault, [(0, 1)])), start, 10, true).findings
+  expect judge(Problem.all.map(problem => mark("s", problem, [(0, 1)])), start, 10, true).findings
       .map(each => each.problem)
     == [:high, :long_stay, :low, :short_stay, :unknown, :unknown_stay]
 }
 
 test "a gram that's both out and unknown is just out" {
-  out: Fault = each(:low, :high, :short_stay, :long_stay)
+  out: Problem = each(:low, :high, :short_stay, :long_stay)
   marks = [
     mark("s", out, [(10, 40)]),
     mark("t", :high, [(20, 30)]),

@@ -11,7 +11,7 @@ import ./line { Line, Place }
 import ./marks { Marks }
 import ./meter
 import ./pieces { Spot }
-import ./quality { Fault, Quality }
+import ./quality { Problem, Quality }
 import ./readings { Readings }
 import ./stays { StageRecord }
 import ./trace { Crossing }
@@ -160,7 +160,7 @@ fn quality_of(history: History, marked: Marks, outlet: Size, spool: Spool, lot: 
   // Each problem that reaches a spot of the spool is in a finding, so that gram isn't good.
   spec flow = history.flows.meters[outlet]
   claim every name: Text {
-    every problem: Fault {
+    every problem: Problem {
       every spot: Spot {
         if lot.grams > 0
             and flow.flowed(lot.span.from) <= spot.bit < flow.flowed(lot.span.to)

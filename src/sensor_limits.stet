@@ -5,7 +5,7 @@ import ./intervals { Interval, are_joined, covers, joined }
 import ./line { Place, Sensor }
 import ./meter { Bookmark, Meter }
 import ./pieces { Piece, Point, Spot, are_in_order, hold }
-import ./quality { Fault, Mark, is_marked }
+import ./quality { Problem, Mark, is_marked }
 import ./series { Series }
 import ./units { Mass, Span, Tick, first_tick, last_tick }
 
@@ -22,7 +22,7 @@ pub fn marks(
 ) -> List<Mark> {
   proved require capacity > 0
   claim every mark in result { mark.name == sensor.name and are_in_order(mark.pieces) }
-  claim every problem: Fault {
+  claim every problem: Problem {
     every spot: Spot {
       is_marked(result, sensor.name, problem, spot)
         == has_problem(problem, sensor, series, place, flow, capacity, spot)
@@ -32,7 +32,7 @@ pub fn marks(
   if sensor.low is none and sensor.high is none { return [] }
 
   forgiven = forgiven_readings(sensor, series)
-  problems: [Fault; 3] = [:low, :high, :unknown]
+  problems: [Problem; 3] = [:low, :high, :unknown]
   problems.map(problem => Mark {
     name: sensor.name,
     problem,
@@ -72,7 +72,7 @@ fn forgiven_readings(sensor: Sensor, series: Series) -> List<Bool> {
 }
 
 fn pieces_with(
-  problem: Fault,
+  problem: Problem,
   sensor: Sensor,
   series: Series,
   forgiven: [Bool],
@@ -107,7 +107,7 @@ fn pieces_with(
 // The last reading before a gap holds for no time. So at an inlet or an outlet, it only meets the
 // one point that's passing as it's taken, if any is.
 fn spikes_of(
-  problem: Fault,
+  problem: Problem,
   sensor: Sensor,
   series: Series,
   forgiven: [Bool],
@@ -146,7 +146,7 @@ fn spikes_of(
 }
 
 fn positions_with(
-  problem: Fault,
+  problem: Problem,
   sensor: Sensor,
   series: Series,
   forgiven: [Bool],
@@ -196,7 +196,7 @@ fn positions_with(
   joined(positions)
 }
 
-fn spells_of(problem: Fault, sensor: Sensor, series: Series, forgiven: [Bool]) -> List<Spell> {
+fn spells_of(problem: Problem, sensor: Sensor, series: Series, forgiven: [Bool]) -> List<Spell> {
   proved require says_forgiven(forgiven, sensor, series)
   claim every spell in result { spell.is_real(problem, sensor, series) }
   claim every stretch in 0..series.readings.size + 1 {
@@ -218,7 +218,7 @@ fn spells_of(problem: Fault, sensor: Sensor, series: Series, forgiven: [Bool]) -
   spells
 }
 
-fn spell_in(stretch: Size, problem: Fault, sensor: Sensor, series: Series) -> Spell? {
+fn spell_in(stretch: Size, problem: Problem, sensor: Sensor, series: Series) -> Spell? {
   from = series.reading_before(stretch)?.time else first_tick
   to = series.reading_after(stretch)?.time else last_tick
   is_gap = series.value_during(stretch) is none
@@ -231,7 +231,7 @@ fn spell_in(stretch: Size, problem: Fault, sensor: Sensor, series: Series) -> Sp
   Spell { from, to: if is_gap { from } else { to } }
 }
 
-fn breaks(problem: Fault, sensor: Sensor, value: F64) -> Bool {
+fn breaks(problem: Problem, sensor: Sensor, value: F64) -> Bool {
   problem == :low and sensor.low is some(low) and value < low
     or problem == :high and sensor.high is some(high) and value > high
 }

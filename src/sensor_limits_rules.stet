@@ -3,7 +3,7 @@ part of sensor_limits
 
 // The spot has this problem at the sensor. Its position is where it leaves the stage.
 pub spec fn has_problem(
-  problem: Fault,
+  problem: Problem,
   sensor: Sensor,
   series: Series,
   place: Place,
@@ -20,7 +20,7 @@ pub spec fn has_problem(
 // The bit starts to pass an inlet or an outlet just as a reading beyond the limit is taken there.
 // That counts unless it's forgiven, whatever comes after it.
 spec fn is_read_beyond(
-  problem: Fault,
+  problem: Problem,
   sensor: Sensor,
   series: Series,
   place: Place,
@@ -39,7 +39,7 @@ spec fn is_read_beyond(
 
 // All of the bit that leaves a stage at `position` has this problem at the sensor.
 spec fn is_in_whole_bit(
-  problem: Fault,
+  problem: Problem,
   sensor: Sensor,
   series: Series,
   place: Place,
@@ -55,7 +55,7 @@ spec fn is_in_whole_bit(
 }
 
 spec fn meets(
-  problem: Fault,
+  problem: Problem,
   sensor: Sensor,
   series: Series,
   place: Place,
@@ -78,7 +78,7 @@ spec fn meets(
     and if series.is_known(stretch) { was_there } else { place == :inside and was_inside }
 }
 
-spec fn is_beyond(problem: Fault, sensor: Sensor, value: F64) -> Bool {
+spec fn is_beyond(problem: Problem, sensor: Sensor, value: F64) -> Bool {
   match problem {
     :low => sensor.low is some(limit) and limit > value
     :high => sensor.high is some(limit) and limit < value
@@ -166,7 +166,7 @@ spec fn Spell.reaches(self, place: Place, flow: Meter, capacity: Int, position: 
 
 spec fn is_in_spells(
   spells: [Spell],
-  problem: Fault,
+  problem: Problem,
   sensor: Sensor,
   series: Series,
   stretch: Size,
@@ -177,7 +177,7 @@ spec fn is_in_spells(
 }
 
 proof fn in_a_spell(
-  problem: Fault,
+  problem: Problem,
   sensor: Sensor,
   series: Series,
   place: Place,
@@ -201,7 +201,12 @@ proof fn in_a_spell(
   }
 }
 
-spec fn unforgiven_spell(problem: Fault, sensor: Sensor, series: Series, stretch: Size) -> Spell? {
+spec fn unforgiven_spell(
+  problem: Problem,
+  sensor: Sensor,
+  series: Series,
+  stretch: Size,
+) -> Spell? {
   if stretch > series.readings.size
       or problem != :unknown and is_forgiven(sensor, series, stretch - 1) {
     return none
@@ -211,7 +216,7 @@ spec fn unforgiven_spell(problem: Fault, sensor: Sensor, series: Series, stretch
 }
 
 // The spell is that of one stretch, or each of its ticks is in that of some stretch.
-spec fn Spell.is_real(self, problem: Fault, sensor: Sensor, series: Series) -> Bool {
+spec fn Spell.is_real(self, problem: Problem, sensor: Sensor, series: Series) -> Bool {
   (@from < @to or any stretch: Size { unforgiven_spell(problem, sensor, series, stretch) == self })
     and every time in @from..@to {
       any stretch: Size {
@@ -222,7 +227,7 @@ spec fn Spell.is_real(self, problem: Fault, sensor: Sensor, series: Series) -> B
 }
 
 proof fn spell_was_met(
-  problem: Fault,
+  problem: Problem,
   sensor: Sensor,
   series: Series,
   place: Place,
@@ -255,7 +260,7 @@ proof fn spell_was_met(
 }
 
 proof fn held_unless_a_gap_follows(
-  problem: Fault,
+  problem: Problem,
   sensor: Sensor,
   series: Series,
   place: Place,

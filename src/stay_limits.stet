@@ -5,7 +5,7 @@ import ./intervals { Interval }
 import ./line { Stage }
 import ./meter { Meter, Run }
 import ./pieces { Piece, Point, Spot, are_in_order, hold, holds }
-import ./quality { Fault, Mark, is_marked }
+import ./quality { Problem, Mark, is_marked }
 import ./units { Mass, nearest_ms }
 
 // The stays that break a limit: those below `ticks`, or if `is_upper`, those from there on.
@@ -14,7 +14,7 @@ data Bound { ticks: i128, is_upper: Bool }
 // Marks the material as it leaves the stage. Stays are compared to the nearest millisecond.
 pub fn marks(stage: Stage, flow: Meter) -> List<Mark> {
   claim every mark in result { mark.name == stage.name and are_in_order(mark.pieces) }
-  claim every problem: Fault {
+  claim every problem: Problem {
     every spot: Spot {
       is_marked(result, stage.name, problem, spot) == has_problem(problem, stage, flow, spot)
     }

@@ -2,7 +2,7 @@
 part of stay_limits
 
 // The spot has this problem with its stay. Its position is where it leaves the stage.
-pub spec fn has_problem(problem: Fault, stage: Stage, flow: Meter, spot: Spot) -> Bool {
+pub spec fn has_problem(problem: Problem, stage: Stage, flow: Meter, spot: Spot) -> Bool {
   if problem == :unknown_stay {
     return 0 <= spot.bit < stage.capacity
       and (stage.min_stay is not none or stage.max_stay is not none)
@@ -31,7 +31,7 @@ spec fn stay_of(entry: Run, exit: Run, capacity: Int, spot: Spot) -> Int {
   (left * entry.rate - entered * exit.rate - falling).floor_div(spot.below * entry.rate * exit.rate)
 }
 
-spec fn breaks(problem: Fault, stage: Stage, stay: Int) -> Bool {
+spec fn breaks(problem: Problem, stage: Stage, stay: Int) -> Bool {
   match problem {
     :short_stay => stage.min_stay is some(limit) and in_ms(stay) < in_ms(limit.micros())
     :long_stay => stage.max_stay is some(limit) and in_ms(stay) > in_ms(limit.micros())
