@@ -1,26 +1,9 @@
 // Turns the problems in a spool's material into its findings and its verdict.
 import json { Json }
 import ./intervals { Interval, count_covered, covers, joined }
-import ./pieces { Piece, Spot, hold }
+import ./marks { Mark, Problem }
+import ./pieces { Spot, hold }
 import ./units { Mass, mass_per_gram }
-
-pub table Problem | is_out: Bool {
-  low             | true
-  high            | true
-  unknown         | false
-  short_stay      | true
-  long_stay       | true
-  unknown_stay    | false
-}
-
-// All the material in a stream that has one problem at one sensor or stage.
-pub data Mark { name: Text, problem: Problem, pieces: List<Piece> }
-
-pub spec fn is_marked(marks: [Mark], name: Text, problem: Problem, spot: Spot) -> Bool {
-  any mark in marks {
-    mark.name == name and mark.problem == problem and hold(mark.pieces, spot)
-  }
-}
 
 pub data Quality {
   verdict: Verdict,

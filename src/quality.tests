@@ -1,3 +1,5 @@
+import ./pieces { Piece }
+
 // The spool starts part way through a gram of its outlet's stream.
 const start = 12_345_678_901_234
 

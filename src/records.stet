@@ -8,10 +8,11 @@ import ./flows { Flows, is_balanced }
 import ./intervals { Interval }
 import ./ledger { Lot, Spool }
 import ./line { Line, Place }
-import ./marks { Marks }
+import ./marked_line { MarkedLine }
+import ./marks { Problem, is_marked }
 import ./meter
 import ./pieces { Spot }
-import ./quality { Problem, Quality }
+import ./quality { Quality }
 import ./readings { Readings }
 import ./stays { StageRecord }
 import ./trace { Crossing }
@@ -112,7 +113,7 @@ pub fn each_record<E>(history: History, handle: fn(Record) fails E) {
     for lot in lots { all_lots.push((outlet, lot)) }
   }
 
-  marked = Marks(history.line, history.flows, history.readings)
+  marked = MarkedLine(history.line, history.flows, history.readings)
   all_lots.sort_by_int(((_, lot)) => lot.span.from)
   for batch in all_lots.chunks(lots_per_batch) {
     for made in parallel.map(batch, ((outlet, lot)) => lot_record(history, marked, outlet, lot)) {
@@ -124,7 +125,7 @@ pub fn each_record<E>(history: History, handle: fn(Record) fails E) {
 }
 
 // Waste of no weight, as during a stoppage, has no record.
-fn lot_record(history: History, marked: Marks, outlet: Size, lot: Lot) -> Record? {
+fn lot_record(history: History, marked: MarkedLine, outlet: Size, lot: Lot) -> Record? {
   if lot.spool is some(spool) {
     return :spool(spool_record(history, marked, outlet, spool, lot))
   }
@@ -134,7 +135,7 @@ fn lot_record(history: History, marked: Marks, outlet: Size, lot: Lot) -> Record
 
 fn spool_record(
   history: History,
-  marked: Marks,
+  marked: MarkedLine,
   outlet: Size,
   spool: Spool,
   lot: Lot,
@@ -156,7 +157,13 @@ fn spool_record(
   }
 }
 
-fn quality_of(history: History, marked: Marks, outlet: Size, spool: Spool, lot: Lot) -> Quality? {
+fn quality_of(
+  history: History,
+  marked: MarkedLine,
+  outlet: Size,
+  spool: Spool,
+  lot: Lot,
+) -> Quality? {
   // Each problem that reaches a spot of the spool is in a finding, so that gram isn't good.
   spec flow = history.flows.meters[outlet]
   claim every name: Text {
@@ -213,9 +220,7 @@ fn quality_of(history: History, marked: Marks, outlet: Size, spool: Spool, lot: 
       }
     }
   } by {
-    prove if pieces.hold(mark.pieces, spot) {
-      quality.is_marked(found, mark.name, mark.problem, spot)
-    }
+    prove if pieces.hold(mark.pieces, spot) { is_marked(found, mark.name, mark.problem, spot) }
   }
 
   if found.is_empty() { none } else { quality.judge(found, start, Int(lot.grams), spool.is_whole) }

@@ -3,9 +3,9 @@ part sensor_limits_rules
 
 import ./intervals { Interval, are_joined, covers, joined }
 import ./line { Place, Sensor }
+import ./marks { Mark, Problem, is_marked }
 import ./meter { Bookmark, Meter }
 import ./pieces { Piece, Point, Spot, are_in_order, hold }
-import ./quality { Problem, Mark, is_marked }
 import ./series { Series }
 import ./units { Mass, Span, Tick, first_tick, last_tick }
 

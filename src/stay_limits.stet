@@ -3,9 +3,9 @@ part stay_limits_rules
 
 import ./intervals { Interval }
 import ./line { Stage }
+import ./marks { Mark, Problem, is_marked }
 import ./meter { Meter, Run }
 import ./pieces { Piece, Point, Spot, are_in_order, hold, holds }
-import ./quality { Problem, Mark, is_marked }
 import ./units { Mass, nearest_ms }
 
 // The stays that break a limit: those below `ticks`, or if `is_upper`, those from there on.

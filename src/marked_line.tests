@@ -15,8 +15,8 @@ fn problems(place: Place, changes: [(Int, Str, Int)], logged: [(Int, Str)]) -> L
   var collector = readings.Collector(layout)
   collector.read(() => chunks.pop_front(), _ => {})
   flows = forked_flows(changes)
-  marks = Marks(layout, flows, collector.finish(layout))
-  marks.leaving(layout, flows, 1, Interval { low: 0, high: 500 * mass_per_gram }).flat_map(
+  marked = MarkedLine(layout, flows, collector.finish(layout))
+  marked.leaving(layout, flows, 1, Interval { low: 0, high: 500 * mass_per_gram }).flat_map(
     mark => intervals.joined(mark.pieces.map(piece => piece.bits())).map(
       each => "{mark.problem} {F64(each.low) / F64(mass_per_gram)} {F64(each.high) / F64(mass_per_gram)}"
     )
@@ -70,7 +70,7 @@ test "what's untraced stays one interval, however many stages it crosses" {
   layout = line.parse("\{\"stages\": [{stages}]}")
   var chunks = samples.chunks(samples.flows_csv([(0, "s19", 1), (99, "s19", 1)]))
   flow = flows.read(layout, () => chunks.pop_front(), _ => {})
-  found = Marks(layout, flow, readings.Collector(layout).finish(layout))
+  found = MarkedLine(layout, flow, readings.Collector(layout).finish(layout))
     .leaving(layout, flow, 19, Interval { low: 0, high: 99 * mass_per_gram })
   expect found.flat_map(mark => mark.pieces)
     == [Piece.of(Interval { low: 0, high: 20 * mass_per_gram })]

@@ -1,5 +1,5 @@
 // The terms that the claims about marks use.
-part of marks
+part of marked_line
 
 // A stage's marks have every spot with a problem at the stage itself, or at one of its sensors.
 pub spec fn misses_nothing(
@@ -99,7 +99,7 @@ spec fn is_placed(line: Line, stage: Int, sensor: Sensor, place: Place) -> Bool 
 
 // The spot is marked where it leaves a stage, or it came from one that a mark reaches in the feed.
 // If it can't be traced into the feed, it's unknown for all the limits upstream.
-pub spec fn Marks.reach(
+pub spec fn MarkedLine.reach(
   self,
   line: Line,
   flows: Flows,
@@ -162,7 +162,13 @@ spec fn is_untraced(
   problem is :unknown | :unknown_stay and 0 <= position < flow.flowed(feed.start) + capacity
 }
 
-pub spec fn Marks.is_on_path(self, line: Line, stage: Size, name: Text, problem: Problem) -> Bool {
+pub spec fn MarkedLine.is_on_path(
+  self,
+  line: Line,
+  stage: Size,
+  name: Text,
+  problem: Problem,
+) -> Bool {
   decreases stage
 
   stage < @by_stage.size
