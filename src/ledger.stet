@@ -16,7 +16,7 @@ pub fn divide(outlet: Meter, end: Tick, windings: [Winding]) -> List<Lot> {
   require every i in 1..windings.size { windings[i - 1].span.to <= windings[i].span.from }
 
   // Each moment is in exactly one lot.
-  claim covers(result, outlet.start, end)
+  claim are_back_to_back(result, outlet.start, end)
 
   // The spools' lots are exactly the windings, so the rest is waste.
   claim result.filter_map(lot => lot.winding()) == windings
@@ -29,7 +29,7 @@ pub fn divide(outlet: Meter, end: Tick, windings: [Winding]) -> List<Lot> {
   var lots = List<Lot>(), done = outlet.start
   for at, winding in windings {
     invariant done == if at == 0 { outlet.start } else { windings[at - 1].span.to }
-    invariant covers(lots, outlet.start, done)
+    invariant are_back_to_back(lots, outlet.start, done)
     invariant lots.filter_map(lot => lot.winding()) == windings[..at]
     invariant lots.sum(lot => lot.grams) == outlet.flowed(done) / mass_per_gram
     invariant every lot in lots { is_weighed(lot, outlet) }
@@ -63,7 +63,7 @@ spec fn Lot.winding(self) -> Winding? {
 }
 
 // The lots follow one another from `start` to `end`, with no gap and no overlap.
-spec fn covers(lots: [Lot], start: Int, end: Int) -> Bool {
+spec fn are_back_to_back(lots: [Lot], start: Int, end: Int) -> Bool {
   if lots.size == 0 { return start == end }
   lots[0].span.from == start
     and lots[lots.size - 1].span.to == end

@@ -10,7 +10,7 @@ import ./intervals { Interval }
 import ./line { Line, Place, Sensor, Stage }
 import ./marks { Mark, Problem, is_marked }
 import ./meter { Bookmark, Meter, flowed_in_run, flowed_is_bounded, flowed_never_falls }
-import ./pieces { Piece, Point, Spot, are_in_order, compare, hold, holds, same_sign, within }
+import ./pieces { Piece, Point, Spot, are_in_order, compare, same_sign, within }
 import ./readings { Readings }
 import ./sensor_limits
 import ./stay_limits
@@ -95,7 +95,7 @@ pub fn MarkedLine.leaving(
   // Nothing else is marked, however little of it.
   claim every mark in result {
     every spot: Spot {
-      if hold(mark.pieces, spot) { wanted.has(spot.bit) }
+      if spot.is_in_any(mark.pieces) { wanted.has(spot.bit) }
     }
   }
 
@@ -163,7 +163,7 @@ type Branch { feed: Frozen<Meter>, flow: Frozen<Meter>, capacity: Mass }
   claim runs_for(@feed, @flow)
 
 // One for each of the meters that `alongside` compares.
-data Bookmarks { ours: Bookmark = Bookmark {}, theirs: Bookmark = Bookmark {} }
+data BookmarkPair { ours: Bookmark = Bookmark {}, theirs: Bookmark = Bookmark {} }
 
 // Returns positions of the feed that include all those that these came from.
 fn Branch.sources(self, leaving: Interval) -> Interval {
@@ -175,7 +175,7 @@ fn Branch.sources(self, leaving: Interval) -> Interval {
     }
   }
 
-  var near = Bookmarks {}
+  var near = BookmarkPair {}
   (first, _) = alongside(@flow, Point { bit: max(leaving.low - @capacity, 0) }, @feed, edit near)
   (last, _) = alongside(@flow, Point { bit: max(leaving.high - @capacity, 0) }, @feed, edit near)
   prove every entered: Spot {
@@ -196,32 +196,32 @@ fn Branch.sources(self, leaving: Interval) -> Interval {
 fn Branch.inherit(self, mark: Mark, wanted: Interval) -> Mark {
   claim result.name == mark.name and result.problem == mark.problem
   claim every spot: Spot {
-    if hold(result.pieces, spot) { wanted.has(spot.bit) }
+    if spot.is_in_any(result.pieces) { wanted.has(spot.bit) }
   }
 
   claim every spot: Spot {
     every source: Spot {
       if comes_from(@feed, @flow, @capacity, source, spot) {
-        hold(result.pieces, spot) == (wanted.has(spot.bit) and hold(mark.pieces, source))
+        spot.is_in_any(result.pieces) == (wanted.has(spot.bit) and source.is_in_any(mark.pieces))
       }
     }
   }
 
   claim every spot: Spot {
     if spot.bit < @flow.flowed(@feed.start) + @capacity {
-      hold(result.pieces, spot)
+      spot.is_in_any(result.pieces)
         == (wanted.has(spot.bit) and is_untraced(mark.problem, @feed, @flow, @capacity, spot.bit))
     }
   }
 
   // What was in the branch by the time that the feed's flow was known can't be traced any further.
-  var found = List<Piece>(), near = Bookmarks {}
+  var found = List<Piece>(), near = BookmarkPair {}
   untraced = wanted.cut_to(0, @flow.position_at(@feed.start) + @capacity)
   if not mark.problem.is_out and untraced is some(early) { found.push(Piece.of(early)) }
 
   prove every spot: Spot {
     every source: Spot {
-      if comes_from(@feed, @flow, @capacity, source, spot) { not hold(found, spot) }
+      if comes_from(@feed, @flow, @capacity, source, spot) { not spot.is_in_any(found) }
     }
   } by {
     source_has_left(@feed, @flow, @capacity, source, spot)
@@ -232,7 +232,7 @@ fn Branch.inherit(self, mark: Mark, wanted: Interval) -> Mark {
     invariant every spot: Spot {
       every source: Spot {
         if comes_from(@feed, @flow, @capacity, source, spot) {
-          hold(found, spot) == (wanted.has(spot.bit) and hold(mark.pieces[..at], source))
+          spot.is_in_any(found) == (wanted.has(spot.bit) and source.is_in_any(mark.pieces[..at]))
         }
       }
     }
@@ -244,13 +244,11 @@ fn Branch.inherit(self, mark: Mark, wanted: Interval) -> Mark {
 }
 
 // Returns where the branch's share of a piece leaves it, if it draws any.
-fn Branch.take_in(self, fed: Piece, edit near: Bookmarks) -> Piece? {
+fn Branch.take_in(self, fed: Piece, edit near: BookmarkPair) -> Piece? {
   require fed.low.bit >= 0
   claim every spot: Spot {
     every source: Spot {
-      if comes_from(@feed, @flow, @capacity, source, spot) {
-        holds(result, spot) == fed.has(source)
-      }
+      if comes_from(@feed, @flow, @capacity, source, spot) { spot.is_in(result) == fed.has(source) }
     }
   }
 
@@ -282,7 +280,7 @@ fn Branch.take_in(self, fed: Piece, edit near: Bookmarks) -> Piece? {
 
 // Returns where `other` is at the very moment, even within a tick, when `meter` passes `point`, and
 // whether it's flowing then.
-fn alongside(meter: Meter, point: Point, other: Meter, edit near: Bookmarks) -> (Point, Bool) {
+fn alongside(meter: Meter, point: Point, other: Meter, edit near: BookmarkPair) -> (Point, Bool) {
   claim every ours: Spot {
     every theirs: Spot {
       if pass_together(meter, ours, other, theirs) {

@@ -26,7 +26,7 @@ pub spec fn invents_nothing(
 ) -> Bool {
   every mark in marks {
     every spot: Spot {
-      if hold(mark.pieces, spot) {
+      if spot.is_in_any(mark.pieces) {
         arises(mark.name, mark.problem, spot, line, flow, readings, stage)
       }
     }

@@ -1,5 +1,5 @@
 // The problems that material can have, and which material has each.
-import ./pieces { Piece, Spot, hold }
+import ./pieces { Piece, Spot }
 
 pub table Problem | is_out: Bool {
   low             | true
@@ -15,6 +15,6 @@ pub data Mark { name: Text, problem: Problem, pieces: List<Piece> }
 
 pub spec fn is_marked(marks: [Mark], name: Text, problem: Problem, spot: Spot) -> Bool {
   any mark in marks {
-    mark.name == name and mark.problem == problem and hold(mark.pieces, spot)
+    mark.name == name and mark.problem == problem and spot.is_in_any(mark.pieces)
   }
 }

@@ -72,7 +72,7 @@ pub fn Piece.of(bits: Interval) -> Piece {
 
 pub fn Piece.between(low: Mass, take high: Point) -> Piece? {
   claim every spot: Spot {
-    holds(result, spot) == (low <= spot.bit and spot.is_before(old high))
+    spot.is_in(result) == (low <= spot.bit and spot.is_before(old high))
   }
 
   if low < high.bit or low == high.bit and high.into is not none {
@@ -83,7 +83,7 @@ pub fn Piece.between(low: Mass, take high: Point) -> Piece? {
 }
 
 pub fn Piece.cut_to(self, wanted: Interval) -> Piece? {
-  claim every spot: Spot { holds(result, spot) == (@has(spot) and wanted.has(spot.bit)) }
+  claim every spot: Spot { spot.is_in(result) == (@has(spot) and wanted.has(spot.bit)) }
 
   if @low.bit >= wanted.high { return none }
   high = if @high.bit < wanted.high { @high } else { Point { bit: wanted.high } }
@@ -109,7 +109,8 @@ pub fn with_points(lengths: [Interval], points: [Mass]) -> List<Piece> {
   proved require are_joined(lengths) and every bit in points { not covers(lengths, bit) }
   claim are_in_order(result)
   claim every spot: Spot {
-    hold(result, spot) == (covers(lengths, spot.bit) or spot.above == 0 and points.has(spot.bit))
+    spot.is_in_any(result)
+      == (covers(lengths, spot.bit) or spot.above == 0 and points.has(spot.bit))
   }
 
   var found = lengths.map(each => Piece.of(each))
@@ -121,7 +122,7 @@ pub fn with_points(lengths: [Interval], points: [Mass]) -> List<Piece> {
 // Adds a piece, and joins it to the last if it carries on from there.
 pub fn add(edit pieces: List<Piece>, take next: Piece) {
   claim every spot: Spot {
-    hold(pieces, spot) == (hold(old pieces, spot) or (old next).has(spot))
+    spot.is_in_any(pieces) == (spot.is_in_any(old pieces) or (old next).has(spot))
   }
 
   if pieces.last() is some(last) and last.leads_into(next) {
@@ -143,7 +144,7 @@ fn Piece.leads_into(self, next: Piece) -> Bool {
 pub fn within(pieces: [Piece], wanted: Interval) -> List<Piece> {
   proved require are_in_order(pieces)
   claim every spot: Spot {
-    hold(result, spot) == (hold(pieces, spot) and wanted.has(spot.bit))
+    spot.is_in_any(result) == (spot.is_in_any(pieces) and wanted.has(spot.bit))
   }
 
   first = pieces.partition_point(each => each.high.bit < wanted.low)

@@ -64,10 +64,10 @@ pub spec fn Piece.first_in(self, bit: Mass) -> Spot {
   }
 }
 
-pub spec fn holds(piece: Piece?, spot: Spot) -> Bool { piece is some(found) and found.has(spot) }
+pub spec fn Spot.is_in(self, piece: Piece?) -> Bool { piece is some(found) and found.has(self) }
 
-pub spec fn hold(pieces: [Piece], spot: Spot) -> Bool {
-  any piece in pieces { piece.has(spot) }
+pub spec fn Spot.is_in_any(self, pieces: [Piece]) -> Bool {
+  any piece in pieces { piece.has(self) }
 }
 
 // None starts in an earlier bit than the one in which an earlier piece ends.

@@ -2,7 +2,7 @@
 import json { Json }
 import ./intervals { Interval, count_covered, covers, joined }
 import ./marks { Mark, Problem }
-import ./pieces { Spot, hold }
+import ./pieces { Spot }
 import ./units { Mass, mass_per_gram }
 
 pub data Quality {
@@ -26,7 +26,7 @@ pub fn judge(marks: [Mark], start: Mass, grams: Int, is_whole: Bool) -> Quality 
   // Each marked spot is in a finding of its name and problem, and each finding is on the spool.
   claim every mark in marks {
     every spot: Spot {
-      if grams > 0 and spot.bit >= start and hold(mark.pieces, spot) {
+      if grams > 0 and spot.bit >= start and spot.is_in_any(mark.pieces) {
         is_found(result.findings, mark.name, mark.problem, gram_at(spot.bit, start, grams))
       }
     }
@@ -85,7 +85,7 @@ fn findings_of(mark: Mark, start: Mass, grams: Int) -> List<Finding> {
   }
 
   claim every spot: Spot {
-    if grams > 0 and spot.bit >= start and hold(mark.pieces, spot) {
+    if grams > 0 and spot.bit >= start and spot.is_in_any(mark.pieces) {
       is_found(result, mark.name, mark.problem, gram_at(spot.bit, start, grams))
     }
   }
@@ -101,7 +101,7 @@ fn findings_of(mark: Mark, start: Mass, grams: Int) -> List<Finding> {
     if to_grams(piece.bits(), start, grams).has(gram) {
       spec bit = max(piece.bits().low, start + gram * mass_per_gram)
       prove piece.bits().has(bit) and gram_at(bit, start, grams) == gram
-      prove hold(mark.pieces, piece.first_in(bit))
+      prove piece.first_in(bit).is_in_any(mark.pieces)
     }
   }
 
@@ -152,7 +152,7 @@ pub spec fn is_backed(finding: Finding, mark: Mark, start: Int, grams: Int) -> B
 
 spec fn has_gram(mark: Mark, start: Int, grams: Int, gram: Int) -> Bool {
   any spot: Spot {
-    hold(mark.pieces, spot) and gram_at(spot.bit, start, grams) == gram
+    spot.is_in_any(mark.pieces) and gram_at(spot.bit, start, grams) == gram
   }
 }
 

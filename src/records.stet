@@ -214,13 +214,13 @@ fn quality_of(
   found = marked.leaving(history.line, history.flows, outlet, wound)
   prove every mark in found {
     every spot: Spot {
-      if start < end and pieces.hold(mark.pieces, spot) {
+      if start < end and spot.is_in_any(mark.pieces) {
         start <= spot.bit < end
           and marked.reach(history.line, history.flows, outlet, mark.name, mark.problem, spot)
       }
     }
   } by {
-    prove if pieces.hold(mark.pieces, spot) { is_marked(found, mark.name, mark.problem, spot) }
+    prove if spot.is_in_any(mark.pieces) { is_marked(found, mark.name, mark.problem, spot) }
   }
 
   if found.is_empty() { none } else { quality.judge(found, start, Int(lot.grams), spool.is_whole) }

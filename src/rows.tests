@@ -38,16 +38,16 @@ test "a damaged row is refused, with its line" {
   expect read("time,name\n{row}\n") fails Mistake { line_number: 2, .. }
 }
 
-table Piece | text: Str {
-  word      | "soft"
-  comma     | ","
-  quote     | "\""
-  lf        | "\n"
-  crlf      | "\r\n"
-  cr        | "\r"
+table Fragment | text: Str {
+  word         | "soft"
+  comma        | ","
+  quote        | "\""
+  lf           | "\n"
+  crlf         | "\r\n"
+  cr           | "\r"
 }
 
-fn joined(pieces: [Piece]) -> Text { pieces.map(piece => piece.text).join("") }
+fn joined(fragments: [Fragment]) -> Text { fragments.map(fragment => fragment.text).join("") }
 
 // The first line is the header, and each later one has its own number as a name.
 fn log_with_notes(notes: [Text], ending: Str) -> Text {
@@ -64,15 +64,15 @@ fn rows_of_log(lines: Int) -> List<(Int, Text, Int)> {
   List.filled_by(lines - 1, at => (0, "{at + 2}", at + 2))
 }
 
-test "no row is swallowed, whatever is typed as a note" (typed: List<(Piece?, Piece?)>) {
-  notes = typed.map(((first, second)) => joined([first, second].filter_map(piece => piece)))
+test "no row is swallowed, whatever is typed as a note" (typed: List<(Fragment?, Fragment?)>) {
+  notes = typed.map(((first, second)) => joined([first, second].filter_map(fragment => fragment)))
   found = read(log_with_notes(["note"] + notes, each("\n", "\r\n"))) catch _ { return }
   expect found.map(row => row.1) == rows_of_log(1 + notes.size).map(row => row.1)
 }
 
 test "a quoted cell is refused just if it has a line break" (
-  heading: List<Piece>,
-  cells: List<List<Piece>>,
+  heading: List<Fragment>,
+  cells: List<List<Fragment>>,
 ) {
   notes = ([heading] + cells).map(cell => "\"{joined(cell).replace("\"", "\"\"")}\"")
   text = log_with_notes(notes, each("\n", "\r\n"))

@@ -5,7 +5,7 @@ import ./intervals { Interval, are_joined, covers, joined }
 import ./line { Place, Sensor }
 import ./marks { Mark, Problem, is_marked }
 import ./meter { Bookmark, Meter }
-import ./pieces { Piece, Point, Spot, are_in_order, hold }
+import ./pieces { Piece, Point, Spot, are_in_order }
 import ./series { Series }
 import ./units { Mass, Span, Tick, first_tick, last_tick }
 
@@ -84,7 +84,7 @@ fn pieces_with(
   proved require sensor.low is not none or sensor.high is not none
   claim are_in_order(result)
   claim every spot: Spot {
-    hold(result, spot) == has_problem(problem, sensor, series, place, flow, capacity, spot)
+    spot.is_in_any(result) == has_problem(problem, sensor, series, place, flow, capacity, spot)
   }
 
   held = positions_with(problem, sensor, series, forgiven, place, flow, capacity)

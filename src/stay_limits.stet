@@ -5,7 +5,7 @@ import ./intervals { Interval }
 import ./line { Stage }
 import ./marks { Mark, Problem, is_marked }
 import ./meter { Meter, Run }
-import ./pieces { Piece, Point, Spot, are_in_order, hold, holds }
+import ./pieces { Piece, Point, Spot, are_in_order }
 import ./units { Mass, nearest_ms }
 
 // The stays that break a limit: those below `ticks`, or if `is_upper`, those from there on.
@@ -40,13 +40,15 @@ pub fn marks(stage: Stage, flow: Meter) -> List<Mark> {
 
 fn beyond(bound: Bound, flow: Meter, capacity: Mass) -> List<Piece> {
   claim are_in_order(result)
-  claim every spot: Spot { hold(result, spot) == bound.is_broken(flow, capacity, spot) }
+  claim every spot: Spot {
+    spot.is_in_any(result) == bound.is_broken(flow, capacity, spot)
+  }
 
   var found = List<Piece>(), low = capacity
   while low < flow.total() {
     invariant are_in_order(found) and every done in found { done.high.bit <= low }
     invariant every spot: Spot {
-      hold(found, spot) == (spot.bit < low and bound.is_broken(flow, capacity, spot))
+      spot.is_in_any(found) == (spot.bit < low and bound.is_broken(flow, capacity, spot))
     }
 
     exit = flow.run_carrying(low)
@@ -75,7 +77,7 @@ fn part_beyond(bound: Bound, steady: Interval, entry: Run, exit: Run, capacity: 
   }
 
   claim every spot: Spot {
-    holds(result, spot)
+    spot.is_in(result)
       == (steady.has(spot.bit) and bound.is_broken_by(stay_of(entry, exit, capacity, spot)))
   }
 
@@ -94,20 +96,20 @@ fn part_beyond(bound: Bound, steady: Interval, entry: Run, exit: Run, capacity: 
     return if (excess >= 0) == bound.is_upper { Piece.of(steady) } else { none }
   }
 
-  crossing = point_after(exit, if growth > 0 { -excess } else { excess }, growth.abs())
+  threshold = point_after(exit, if growth > 0 { -excess } else { excess }, growth.abs())
   prove every spot: Spot {
     if steady.has(spot.bit) {
       (stay_of(entry, exit, capacity, spot) >= bound.ticks)
-        == (spot.is_before(crossing) == (growth < 0))
+        == (spot.is_before(threshold) == (growth < 0))
     }
   } by {
     cases growth > 0
   }
 
   broken = if (growth > 0) == bound.is_upper {
-    Piece { low: crossing, high: Point { bit: exit.high } }
+    Piece { low: threshold, high: Point { bit: exit.high } }
   } else {
-    try Piece.between(exit.low, crossing)
+    try Piece.between(exit.low, threshold)
   }
 
   broken.cut_to(steady)

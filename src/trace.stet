@@ -127,7 +127,7 @@ fn cross_stage(
 
   flow = flows.meters[stage]
   capacity = line.stages[stage].capacity
-  var passages = List<Passage>(), untraced = origin.lost, near = Bookmarks {}
+  var passages = List<Passage>(), untraced = origin.lost, near = CrossingBookmarks {}
   for at, portion in origin.portions {
     invariant passages.sum(passage => passage.mass) + untraced
       == origin.portions[..at].sum(each => each.mass) + origin.lost
@@ -170,7 +170,7 @@ fn wound(outlet: Meter, span: Span) -> List<Portion> {
 }
 
 // One for each of the places where `cross` looks at a meter.
-data Bookmarks {
+data CrossingBookmarks {
   ends: Bookmark = Bookmark {},
   origin: Bookmark = Bookmark {},
   exit: Bookmark = Bookmark {},
@@ -188,7 +188,7 @@ fn cross(
   capacity: Mass,
   portion: Portion,
   edit passages: List<Passage>,
-  edit near: Bookmarks,
+  edit near: CrossingBookmarks,
 ) -> Mass {
   proved require ahead >= 0 and capacity > 0 and flow.never_stops(portion.span)
   claim result == portion.ahead_of(flow, ahead + capacity)

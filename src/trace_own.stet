@@ -86,7 +86,7 @@ spec fn has_own_origin(line: Line, flows: Flows, way: [Crossing], wound: Span, b
 proof fn origin_is_own(line: Line, flows: Flows, way: [Crossing], wound: Span, back: Int) {
   require is_way_back(way, line, flows) and every crossing in way { crossing.is_own(line, flows) }
   require way[0].origin.is_just(way[0].leaving, 0)
-  require every portion in way[0].leaving { wound.holds(portion.span) }
+  require every portion in way[0].leaving { wound.encloses(portion.span) }
   require 0 <= back < way.size
   claim has_own_origin(line, flows, way, wound, back)
 

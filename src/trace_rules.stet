@@ -57,7 +57,7 @@ pub spec fn enters(portions: [Portion], crossing: Crossing) -> Bool {
 // Each portion is all that left the outlet in its own part of `span`, with no stoppage.
 pub spec fn are_wound(portions: [Portion], outlet: Meter, span: Span) -> Bool {
   every i, portion in portions {
-    span.holds(portion.span)
+    span.encloses(portion.span)
       and (i == 0 or portions[i - 1].span.to <= portion.span.from)
       and outlet.runs_during(portion.span)
       and portion.mass == outlet.flowed(portion.span.to) - outlet.flowed(portion.span.from)

@@ -22,7 +22,7 @@ pub fn Span.length(self) -> Int { @to - @from }
 
 pub spec fn Span.has(self, time: Int) -> Bool { @from <= time < @to }
 
-pub spec fn Span.holds(self, part: Span) -> Bool { @from <= part.from and part.to <= @to }
+pub spec fn Span.encloses(self, part: Span) -> Bool { @from <= part.from and part.to <= @to }
 
 // No time is written more finely than this, which hides the ticks that tracing rounds away.
 pub fn nearest_ms(ticks: Int) -> Int { (ticks + 500).floor_div(1000) }
