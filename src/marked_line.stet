@@ -304,15 +304,15 @@ fn alongside(meter: Meter, point: Point, other: Meter, edit near: BookmarkPair) 
   run = meter.run_near(point.bit, edit near.ours)
   time = run.time_at(point.bit)
   (before, rate) = other.flow_near(time, edit near.theirs)
-  ahead = point.plus(-run.position_at(time))
-  share = ahead.scaled(rate, run.rate)
+  into_tick = point.plus(-run.position_at(time))
+  share = into_tick.scaled(rate, run.rate)
   found = share.plus(before)
   proof flowed_in_run(meter, run, time)
   proof flowed_in_run(meter, run, time + 1)
   prove run.span.has(time)
   proof flowed_never_falls(other, meter.start, time)
   prove meter.flowed(time) == run.position_at(time) and meter.rate_at(time) == run.rate
-  proof share_is_in_tick(ahead, share, rate, run.rate)
+  proof share_is_in_tick(into_tick, share, rate, run.rate)
 
   prove every ours: Spot {
     every theirs: Spot {
@@ -329,7 +329,7 @@ fn alongside(meter: Meter, point: Point, other: Meter, edit near: BookmarkPair) 
         keeps_side(
           ours,
           theirs,
-          ahead,
+          into_tick,
           share,
           point,
           found,

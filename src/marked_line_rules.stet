@@ -194,7 +194,7 @@ spec fn pass_together(meter: Meter, ours: Spot, other: Meter, theirs: Spot) -> B
   any tick: Tick { share_tick(meter, ours, other, theirs, tick) }
 }
 
-// A tick's material passes evenly, and the same share of each stream's is ahead of these two.
+// A tick's material passes evenly, and the same share of each stream's passes before these two.
 spec fn share_tick(meter: Meter, ours: Spot, other: Meter, theirs: Spot, tick: Int) -> Bool {
   our_turn = ours.top() - meter.flowed(tick) * ours.below
   their_turn = theirs.top() - other.flowed(tick) * theirs.below
@@ -217,17 +217,17 @@ spec fn is_on_same_side(
     and ours.is_at(our_point) == (is_flowing and theirs.is_at(their_point))
 }
 
-proof fn share_is_in_tick(ahead: Point, share: Point, times: Int, per: Int) {
-  require 0 <= ahead.bit < per
+proof fn share_is_in_tick(into_tick: Point, share: Point, times: Int, per: Int) {
+  require 0 <= into_tick.bit < per
     and times >= 0
-    and share.is_ratio(ahead.top() * times, ahead.below() * per)
+    and share.is_ratio(into_tick.top() * times, into_tick.below() * per)
   claim if times > 0 { 0 <= share.bit < times } else { share.bit == 0 and share.into is none }
 
   if times > 0 {
     same_sign(
       share.top() - times * share.below(),
-      ahead.below() * per,
-      ahead.top() - ahead.below() * per,
+      into_tick.below() * per,
+      into_tick.top() - into_tick.below() * per,
       times * share.below(),
     )
   }
@@ -236,7 +236,7 @@ proof fn share_is_in_tick(ahead: Point, share: Point, times: Int, per: Int) {
 proof fn keeps_side(
   ours: Spot,
   theirs: Spot,
-  ahead: Point,
+  into_tick: Point,
   share: Point,
   point: Point,
   found: Point,
@@ -246,13 +246,13 @@ proof fn keeps_side(
   their_rate: Int,
 ) {
   require our_rate > 0 and their_rate > 0
-  require point.bit == ahead.bit + our_start
-    and point.above() == ahead.above()
-    and point.below() == ahead.below()
+  require point.bit == into_tick.bit + our_start
+    and point.above() == into_tick.above()
+    and point.below() == into_tick.below()
   require found.bit == share.bit + their_start
     and found.above() == share.above()
     and found.below() == share.below()
-  require share.is_ratio(ahead.top() * their_rate, ahead.below() * our_rate)
+  require share.is_ratio(into_tick.top() * their_rate, into_tick.below() * our_rate)
 
   spec our_turn = ours.top() - our_start * ours.below
   spec their_turn = theirs.top() - their_start * theirs.below
@@ -261,13 +261,13 @@ proof fn keeps_side(
 
   claim is_on_same_side(ours, point, theirs, found, true)
 
-  spec below = ahead.below() * our_rate
-  compare(ours, point, ahead.top() + our_start * ahead.below(), ahead.below())
-  compare(theirs, found, ahead.top() * their_rate + their_start * below, below)
+  spec below = into_tick.below() * our_rate
+  compare(ours, point, into_tick.top() + our_start * into_tick.below(), into_tick.below())
+  compare(theirs, found, into_tick.top() * their_rate + their_start * below, below)
   same_sign(
-    our_turn * ahead.below() - ahead.top() * ours.below,
+    our_turn * into_tick.below() - into_tick.top() * ours.below,
     theirs.below * their_rate,
-    their_turn * below - ahead.top() * their_rate * theirs.below,
+    their_turn * below - into_tick.top() * their_rate * theirs.below,
     ours.below,
   )
 }

@@ -20,16 +20,16 @@ pub data Crossing {
   leaving: List<Portion>,
   passages: List<Passage>,
   untraced: Mass,
-  origin: ProofOnly<Origin> = proof_only(Origin { portions: [], lost: 0, ahead: 0 }),
+  origin: ProofOnly<Origin> = proof_only(Origin { portions: [], lost: 0, offset: 0 }),
 }
 
 // What a stage's passages are worked out from: the spool as it left the last of a chain of stages
-// that all have the same flow. `lost` is what couldn't be traced that far, and `ahead` is what the
+// that all have the same flow. `lost` is what couldn't be traced that far, and `offset` is what the
 // chain holds after this stage.
 //
 // Each stage cuts portions wherever the flow changes. If it passed those on, the next would cut
 // them again, and the work would grow as the square of the stages.
-pub data Origin { portions: List<Portion>, lost: Mass, ahead: Mass } where ahead >= 0
+pub data Origin { portions: List<Portion>, lost: Mass, offset: Mass } where offset >= 0
 
 pub fn Crossing.entering(self) -> List<Portion> {
   @passages.map(passage => Portion { mass: passage.mass, span: passage.entered })
@@ -74,7 +74,7 @@ pub fn trace(line: Line, flows: Flows, outlet: Size, span: Span) -> List<Crossin
   }
 
   var crossings = List<Crossing>(), leaving = wound(flows.meters[outlet], span)
-  var stage = outlet, origin = Origin { portions: leaving, lost: 0, ahead: 0 }
+  var stage = outlet, origin = Origin { portions: leaving, lost: 0, offset: 0 }
   loop {
     invariant origin.portions.sum(portion => portion.mass) + origin.lost == whole
     invariant if crossings.size == 0 {
@@ -96,13 +96,13 @@ pub fn trace(line: Line, flows: Flows, outlet: Size, span: Span) -> List<Crossin
 
     proof feed_keeps_up(line, flows.meters, stage, feed)
     if has_one_flow(flows.meters[feed], flows.meters[stage]) {
-      origin.ahead += line.stages[stage].capacity
+      origin.offset += line.stages[stage].capacity
     } else {
       prove every portion in leaving { flows.meters[feed].never_stops(portion.span) } by {
         feed_runs(line, flows.meters, stage, feed, portion.span)
       }
 
-      origin = Origin { portions: leaving, lost: untraced, ahead: 0 }
+      origin = Origin { portions: leaving, lost: untraced, offset: 0 }
     }
 
     stage = feed
@@ -132,7 +132,7 @@ fn cross_stage(
     invariant passages.sum(passage => passage.mass) + untraced
       == origin.portions[..at].sum(each => each.mass) + origin.lost
 
-    untraced += cross(flow, origin.ahead, capacity, portion, edit passages, edit near)
+    untraced += cross(flow, origin.offset, capacity, portion, edit passages, edit near)
   }
 
   Crossing { stage, leaving, passages, untraced, origin: proof_only(origin) }
@@ -179,22 +179,22 @@ data CrossingBookmarks {
 
 // Adds a stage's passages for a portion of its origin, and returns the mass that can't be traced.
 //
-// What leaves the origin at a position left this stage when the meter was `ahead` short of it, and
+// What leaves the origin at a position left this stage when the meter was `offset` short of it, and
 // entered when it was one more capacity short. So the first to leave was already inside when the
 // meter started.
 fn cross(
   flow: Meter,
-  ahead: Mass,
+  offset: Mass,
   capacity: Mass,
   portion: Portion,
   edit passages: List<Passage>,
   edit near: CrossingBookmarks,
 ) -> Mass {
-  proved require ahead >= 0 and capacity > 0 and flow.never_stops(portion.span)
-  claim result == portion.ahead_of(flow, ahead + capacity)
+  proved require offset >= 0 and capacity > 0 and flow.never_stops(portion.span)
+  claim result == portion.mass_before(flow, offset + capacity)
   claim (old passages).is_prefix_of(passages)
   claim every i in old passages.size..passages.size {
-    passages[i].is_part_of(portion, flow, ahead, capacity)
+    passages[i].is_part_of(portion, flow, offset, capacity)
   }
 
   claim passages.sum(passage => passage.mass) + result
@@ -204,19 +204,19 @@ fn cross(
   }
 
   // Nothing is given up on once the stage has been filled.
-  claim if ahead + capacity <= flow.flowed(portion.span.from) < flow.flowed(portion.span.to) {
+  claim if offset + capacity <= flow.flowed(portion.span.from) < flow.flowed(portion.span.to) {
     result == 0
   }
 
   (first, _) = flow.flow_near(portion.span.from, edit near.ends)
   (high, _) = flow.flow_near(portion.span.to, edit near.ends)
-  held = ahead + capacity
+  held = offset + capacity
   var low = max(first, held)
-  proof ahead_of_ends(portion, flow, held)
-  proof ahead_of_ends(portion, flow, low)
+  proof mass_before_ends(portion, flow, held)
+  proof mass_before_ends(portion, flow, low)
   if low >= high { return portion.mass }
 
-  proof ahead_in_run(portion, flow, flow.run_carrying(low), low)
+  proof mass_before_in_run(portion, flow, flow.run_carrying(low), low)
   untraced: Mass = if low == first {
     0
   } else {
@@ -225,25 +225,25 @@ fn cross(
 
   var done = untraced
   while low < high {
-    invariant max(first, held) <= low <= high and done == portion.ahead_of(flow, low)
+    invariant max(first, held) <= low <= high and done == portion.mass_before(flow, low)
     invariant passages.sum(passage => passage.mass) + untraced
       == (old passages).sum(passage => passage.mass) + done
 
     at_origin = flow.run_near(low, edit near.origin)
-    exit = flow.run_near(low - ahead, edit near.exit)
+    exit = flow.run_near(low - offset, edit near.exit)
     entry = flow.run_near(low - held, edit near.entry)
-    next = min(min(high, at_origin.high), min(exit.high + ahead, entry.high + held))
+    next = min(min(high, at_origin.high), min(exit.high + offset, entry.high + held))
     gone = if next == high { portion.mass } else { portion.gone_by(at_origin.time_at(next)) }
-    prove gone == portion.ahead_of(flow, next) and gone >= done by {
-      ahead_of_ends(portion, flow, next)
-      ahead_in_run(portion, flow, at_origin, next)
-      ahead_never_falls(portion, flow, low, next)
+    prove gone == portion.mass_before(flow, next) and gone >= done by {
+      mass_before_ends(portion, flow, next)
+      mass_before_in_run(portion, flow, at_origin, next)
+      mass_before_never_falls(portion, flow, low, next)
     }
 
     if gone > done {
       entered = flow.span_of(entry, low - held, next - held)
-      left = flow.span_of(exit, low - ahead, next - ahead)
-      proof share_of_time(portion, flow, ahead, low, next, left)
+      left = flow.span_of(exit, low - offset, next - offset)
+      proof share_of_time(portion, flow, offset, low, next, left)
       passages.push(Passage { mass: gone - done, entered, left })
       done = gone
     }
@@ -251,7 +251,7 @@ fn cross(
     low = next
   }
 
-  proof ahead_of_ends(portion, flow, high)
+  proof mass_before_ends(portion, flow, high)
   untraced
 }
 

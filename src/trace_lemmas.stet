@@ -1,17 +1,17 @@
 // Steps in the proof of `cross`.
 part of trace
 
-// Nothing of a portion is ahead of its first position, and all of it is ahead of its last.
-proof fn ahead_of_ends(portion: Portion, flow: Meter, position: Int) {
+// Nothing of a portion is before its first position, and all of it is before its last.
+proof fn mass_before_ends(portion: Portion, flow: Meter, position: Int) {
   require position > 0 and flow.never_stops(portion.span)
   claim if position <= flow.flowed(portion.span.from) {
-    portion.ahead_of(flow, position) == 0
+    portion.mass_before(flow, position) == 0
       and position < flow.flowed(portion.span.to)
       and flow.flowed(portion.span.from) < flow.flowed(portion.span.to)
   }
 
   claim if position >= flow.flowed(portion.span.to) {
-    portion.ahead_of(flow, position) == portion.mass
+    portion.mass_before(flow, position) == portion.mass
   }
 
   spec span = portion.span
@@ -21,12 +21,12 @@ proof fn ahead_of_ends(portion: Portion, flow: Meter, position: Int) {
   if position >= flow.flowed(span.to) { count_ticks(flow, position, span, span.to) }
 }
 
-// What's ahead of a position is what had gone by the tick in which it passes.
-proof fn ahead_in_run(portion: Portion, flow: Meter, run: Run, position: Mass) {
+// What's before a position is what had gone by the tick in which it passes.
+proof fn mass_before_in_run(portion: Portion, flow: Meter, run: Run, position: Mass) {
   require position > 0 and flow.never_stops(portion.span)
   require flow.runs.has(run) and run.low <= position <= run.high
   claim if flow.flowed(portion.span.from) <= position < flow.flowed(portion.span.to) {
-    portion.ahead_of(flow, position) == portion.gone(run.time_at(position))
+    portion.mass_before(flow, position) == portion.gone(run.time_at(position))
   }
 
   spec time = run.time_at(position)
@@ -41,26 +41,33 @@ proof fn ahead_in_run(portion: Portion, flow: Meter, run: Run, position: Mass) {
   }
 }
 
-proof fn ahead_never_falls(portion: Portion, flow: Meter, low: Int, high: Int) {
+proof fn mass_before_never_falls(portion: Portion, flow: Meter, low: Int, high: Int) {
   require low <= high
-  claim portion.ahead_of(flow, low) <= portion.ahead_of(flow, high)
+  claim portion.mass_before(flow, low) <= portion.mass_before(flow, high)
 }
 
 // The positions from `low` up to `high` left in `left`, so their share of the portion is that
 // time's.
-proof fn share_of_time(portion: Portion, flow: Meter, ahead: Int, low: Int, high: Int, left: Span) {
-  require flow.carries(left, low - ahead, high - ahead)
+proof fn share_of_time(
+  portion: Portion,
+  flow: Meter,
+  offset: Int,
+  low: Int,
+  high: Int,
+  left: Span,
+) {
+  require flow.carries(left, low - offset, high - offset)
   claim portion.has_share(
     flow,
-    ahead,
+    offset,
     left,
-    portion.ahead_of(flow, high) - portion.ahead_of(flow, low),
+    portion.mass_before(flow, high) - portion.mass_before(flow, low),
   )
 
-  ahead_never_falls(portion, flow, flow.flowed(left.from - 1) + ahead, low)
-  ahead_never_falls(portion, flow, low, flow.flowed(left.from + 1) - 1 + ahead)
-  ahead_never_falls(portion, flow, flow.flowed(left.to - 1) + ahead, high)
-  ahead_never_falls(portion, flow, high, flow.flowed(left.to + 1) + ahead)
+  mass_before_never_falls(portion, flow, flow.flowed(left.from - 1) + offset, low)
+  mass_before_never_falls(portion, flow, low, flow.flowed(left.from + 1) - 1 + offset)
+  mass_before_never_falls(portion, flow, flow.flowed(left.to - 1) + offset, high)
+  mass_before_never_falls(portion, flow, high, flow.flowed(left.to + 1) + offset)
 }
 
 proof fn count_ticks(flow: Meter, position: Int, span: Span, time: Int) {
@@ -68,7 +75,7 @@ proof fn count_ticks(flow: Meter, position: Int, span: Span, time: Int) {
   require time == span.from or flow.flowed(time) <= position
   require time == span.to or position < flow.flowed(time + 1)
   decreases span.to - span.from
-  claim ticks_ahead_of(flow, position, span) == time - span.from
+  claim ticks_before(flow, position, span) == time - span.from
 
   if span.to - 1 > span.from {
     count_ticks(flow, position, Span { ..span, to: span.to - 1 }, min(time, span.to - 1))

@@ -60,9 +60,9 @@ pub spec fn is_really_before(flows: Flows, first: Crossing, second: Crossing) ->
   flow = flows.meters.get(first.stage) else return false
   every a in first.origin.portions {
     every b in second.origin.portions {
-      flow.flowed(b.span.to) <= second.origin.ahead
-        or flow.flowed(a.span.to) - first.origin.ahead
-          <= max(flow.flowed(b.span.from) - second.origin.ahead, 0)
+      flow.flowed(b.span.to) <= second.origin.offset
+        or flow.flowed(a.span.to) - first.origin.offset
+          <= max(flow.flowed(b.span.from) - second.origin.offset, 0)
     }
   }
 }
@@ -110,11 +110,11 @@ proof fn lead_in_stage(line: Line, flows: Flows, first: Crossing, second: Crossi
     }
   } by {
     if first.origin.portions.first_where(
-      each => a.is_part_of(each, flow, first.origin.ahead, capacity)
-    ) is some(ahead)
+      each => a.is_part_of(each, flow, first.origin.offset, capacity)
+    ) is some(leader)
         and second.origin.portions.first_where(
-          each => b.is_part_of(each, flow, second.origin.ahead, capacity)
-        ) is some(behind) {
+          each => b.is_part_of(each, flow, second.origin.offset, capacity)
+        ) is some(follower) {
       meter.flowed_never_falls(flow, a.entered.to - 1, a.entered.to)
       meter.flowed_never_falls(flow, b.entered.to - 1, b.entered.to)
       in_order(flow, a.entered.to - 1, b.entered.from + 1)

@@ -61,15 +61,15 @@ spec fn goes_through(flow: Meter, capacity: Int, entered: Int, left: Int) -> Boo
     < min(flow.flowed(entered + 1) + capacity, flow.flowed(left + 1))
 }
 
-// Some of the origin's material is passing in this tick, at a point that has `ahead` between it and
-// the origin.
-spec fn is_passing(origin: Origin, flow: Meter, ahead: Int, time: Int) -> Bool {
-  any portion in origin.portions { portion.is_passing(flow, ahead, time) }
+// Some of the origin's material is passing in this tick, at a point that has `offset` between it
+// and the origin.
+spec fn is_passing(origin: Origin, flow: Meter, offset: Int, time: Int) -> Bool {
+  any portion in origin.portions { portion.is_passing(flow, offset, time) }
 }
 
-spec fn Portion.is_passing(self, flow: Meter, ahead: Int, time: Int) -> Bool {
-  max(flow.flowed(@span.from), flow.flowed(time) + ahead)
-    < min(flow.flowed(@span.to), flow.flowed(time + 1) + ahead)
+spec fn Portion.is_passing(self, flow: Meter, offset: Int, time: Int) -> Bool {
+  max(flow.flowed(@span.from), flow.flowed(time) + offset)
+    < min(flow.flowed(@span.to), flow.flowed(time + 1) + offset)
 }
 
 // Whenever some of a crossing's origin is leaving its stage, that's material for the spool.
@@ -77,7 +77,7 @@ spec fn has_own_origin(line: Line, flows: Flows, way: [Crossing], wound: Span, b
   crossing = way.get(back) else return false
   flow = flows.meters.get(crossing.stage) else return false
   every time: Tick {
-    if is_passing(crossing.origin, flow, crossing.origin.ahead, time) {
+    if is_passing(crossing.origin, flow, crossing.origin.offset, time) {
       reaches_spool(line, flows, way, wound, back, time)
     }
   }
@@ -98,7 +98,7 @@ proof fn origin_is_own(line: Line, flows: Flows, way: [Crossing], wound: Span, b
 
   if back > 0 and is_same_flow(flow, flows.meters[way[back - 1].stage]) {
     prove every time: Tick {
-      if is_passing(way[back].origin, flow, way[back].origin.ahead, time) {
+      if is_passing(way[back].origin, flow, way[back].origin.offset, time) {
         reaches_spool(line, flows, way, wound, back, time)
       }
     } by {
@@ -133,17 +133,18 @@ proof fn entering_is_own(
   spec flow = flows.meters[way[back].stage]
   spec capacity = line.stages[way[back].stage].capacity
 
-  claim if is_passing(origin, flow, origin.ahead + capacity, time) {
+  claim if is_passing(origin, flow, origin.offset + capacity, time) {
     reaches_spool(line, flows, way, wound, back + 1, time)
   }
 
-  if origin.portions.first_where(each => each.is_passing(flow, origin.ahead + capacity, time))
+  if origin.portions.first_where(each => each.is_passing(flow, origin.offset + capacity, time))
       is some(portion) {
     meter.flowed_never_falls(flow, time, time + 1)
     meter.flowed_is_bounded(flow, portion.span.to)
-    spec left =
-      flow.tick_of(max(flow.flowed(time) + capacity, flow.flowed(portion.span.from) - origin.ahead))
-    prove goes_through(flow, capacity, time, left) and portion.is_passing(flow, origin.ahead, left)
+    spec left = flow.tick_of(
+      max(flow.flowed(time) + capacity, flow.flowed(portion.span.from) - origin.offset)
+    )
+    prove goes_through(flow, capacity, time, left) and portion.is_passing(flow, origin.offset, left)
   }
 }
 
@@ -163,25 +164,25 @@ proof fn passages_are_own(line: Line, flows: Flows, way: [Crossing], wound: Span
         and if passage.entered.has(time) { reaches_spool(line, flows, way, wound, back + 1, time) }
     }
   } by {
-    if origin.portions.first_where(each => passage.is_part_of(each, flow, origin.ahead, capacity))
+    if origin.portions.first_where(each => passage.is_part_of(each, flow, origin.offset, capacity))
         is some(portion) {
-      passes_throughout(portion, flow, origin.ahead, passage.left, time)
+      passes_throughout(portion, flow, origin.offset, passage.left, time)
 
-      // At the inlet, the stage's own capacity is ahead too.
-      passes_throughout(portion, flow, origin.ahead + capacity, passage.entered, time)
+      // At the inlet, the stage's own capacity is part of the offset.
+      passes_throughout(portion, flow, origin.offset + capacity, passage.entered, time)
       entering_is_own(line, flows, way, wound, back, time)
     }
   }
 }
 
-proof fn passes_throughout(portion: Portion, flow: Meter, ahead: Int, span: Span, time: Tick) {
+proof fn passes_throughout(portion: Portion, flow: Meter, offset: Int, span: Span, time: Tick) {
   require flow.flowed(portion.span.from) < flow.flowed(portion.span.to)
   require flow.is_inside(
     span,
-    flow.flowed(portion.span.from) - ahead,
-    flow.flowed(portion.span.to) - ahead,
+    flow.flowed(portion.span.from) - offset,
+    flow.flowed(portion.span.to) - offset,
   )
-  claim if span.has(time) { portion.is_passing(flow, ahead, time) }
+  claim if span.has(time) { portion.is_passing(flow, offset, time) }
 
   if span.has(time) {
     meter.flowed_never_falls(flow, span.from + 1, time + 1)

@@ -21,8 +21,8 @@ spec fn is_linked(crossings: [Crossing], line: Line, flows: Flows) -> Bool {
     }
 }
 
-// What leaves the feed is what enters on this crossing. It has the same origin, a stage further
-// ahead, if the two have the same flow. Otherwise it's an origin itself.
+// What leaves the feed is what enters on this crossing. If the two have the same flow, it has the
+// same origin, with one more stage in the offset. Otherwise it's an origin itself.
 spec fn Crossing.is_fed_by(
   self,
   feed: Size,
@@ -37,14 +37,14 @@ spec fn Crossing.is_fed_by(
     and if is_same_flow(flows.meters[feed], flows.meters[@stage]) {
       origin.portions == @origin.portions
         and origin.lost == @origin.lost
-        and origin.ahead == @origin.ahead + line.stages[@stage].capacity
+        and origin.offset == @origin.offset + line.stages[@stage].capacity
     } else {
       origin.is_just(leaving, @untraced)
     }
 }
 
 pub spec fn Origin.is_just(self, leaving: [Portion], lost: Int) -> Bool {
-  @portions == leaving and @lost == lost and @ahead == 0
+  @portions == leaving and @lost == lost and @offset == 0
 }
 
 // These portions are just what entered on this crossing, and at the same times.
@@ -70,39 +70,47 @@ pub spec fn Portion.gone(self, time: Int) -> Int {
 }
 
 // How much of the portion passed in ticks that were over before the meter went past `position`.
-pub spec fn Portion.ahead_of(self, flow: Meter, position: Int) -> Int {
-  @gone(@span.from + ticks_ahead_of(flow, position, @span))
+pub spec fn Portion.mass_before(self, flow: Meter, position: Int) -> Int {
+  @gone(@span.from + ticks_before(flow, position, @span))
 }
 
-spec fn ticks_ahead_of(flow: Meter, position: Int, span: Span) -> Int {
+spec fn ticks_before(flow: Meter, position: Int, span: Span) -> Int {
   range_list(span.from, span.to).count(time => flow.flowed(time + 1) <= position)
 }
 
-// What left the origin before this stage and those ahead of it had been emptied once. It entered
-// one of them before the flow log began.
+// What left the origin before this stage and the rest of its chain had been emptied once. It
+// entered one of them before the flow log began.
 pub spec fn Crossing.left_unfilled(self, line: Line, flows: Flows) -> Int {
   if @stage >= flows.meters.size or @stage >= line.stages.size { return 0 }
   @origin.portions.sum(
-    portion => portion.ahead_of(flows.meters[@stage], @origin.ahead + line.stages[@stage].capacity)
+    portion => portion.mass_before(
+      flows.meters[@stage],
+      @origin.offset + line.stages[@stage].capacity,
+    )
   )
 }
 
 pub spec fn Crossing.is_own(self, line: Line, flows: Flows) -> Bool {
   @stage < flows.meters.size and @stage < line.stages.size and every passage in @passages {
     any portion in @origin.portions {
-      passage.is_part_of(portion, flows.meters[@stage], @origin.ahead, line.stages[@stage].capacity)
+      passage.is_part_of(
+        portion,
+        flows.meters[@stage],
+        @origin.offset,
+        line.stages[@stage].capacity,
+      )
     }
   }
 }
 
 // This much of the portion passed during `span`, to within a tick at each end, at a point that has
-// `ahead` between it and the portion's own.
-pub spec fn Portion.has_share(self, flow: Meter, ahead: Int, span: Span, mass: Int) -> Bool {
-  @ahead_of(flow, flow.flowed(span.to - 1) + ahead)
-      - @ahead_of(flow, flow.flowed(span.from + 1) - 1 + ahead)
+// `offset` between it and the portion's own.
+pub spec fn Portion.has_share(self, flow: Meter, offset: Int, span: Span, mass: Int) -> Bool {
+  @mass_before(flow, flow.flowed(span.to - 1) + offset)
+      - @mass_before(flow, flow.flowed(span.from + 1) - 1 + offset)
     <= mass
-    <= @ahead_of(flow, flow.flowed(span.to + 1) + ahead)
-      - @ahead_of(flow, flow.flowed(span.from - 1) + ahead)
+    <= @mass_before(flow, flow.flowed(span.to + 1) + offset)
+      - @mass_before(flow, flow.flowed(span.from - 1) + offset)
 }
 
 // The passage is the part of the portion that left in its time, and it entered and left while the
@@ -111,13 +119,13 @@ pub spec fn Passage.is_part_of(
   self,
   portion: Portion,
   flow: Meter,
-  ahead: Int,
+  offset: Int,
   capacity: Int,
 ) -> Bool {
-  low = flow.flowed(portion.span.from) - ahead
-  high = flow.flowed(portion.span.to) - ahead
+  low = flow.flowed(portion.span.from) - offset
+  high = flow.flowed(portion.span.to) - offset
   low < high
-    and portion.has_share(flow, ahead, @left, @mass)
+    and portion.has_share(flow, offset, @left, @mass)
     and flow.is_inside(@left, low, high)
     and flow.is_inside(@entered, low - capacity, high - capacity)
 }
