@@ -5,7 +5,7 @@ import ./meter { Meter }
 import ./mistake { Mistake }
 import ./rows { Row }
 import ./timeline { Entry }
-import ./units { Rate, Span, Tick, last_tick, timestamp }
+import ./units { Rate, Span, Tick, timestamp }
 
 // There's a meter for each stage. They all stop at `end`, the time of the log's last row.
 pub data Flows { meters: List<Frozen<Meter>>, end: Tick }
@@ -160,7 +160,7 @@ pub spec fn is_balanced(line: Line, meters: [Frozen<Meter>]) -> Bool {
   }
 }
 
-spec fn branch_meters(line: Line, meters: [Frozen<Meter>], stage: Int) -> [Frozen<Meter>] {
+pub spec fn branch_meters(line: Line, meters: [Frozen<Meter>], stage: Int) -> [Frozen<Meter>] {
   line.fed_by(stage).filter_map(branch => meters.get(branch))
 }
 
@@ -305,78 +305,4 @@ proof fn level_between(changes: [Entry<Int>], done: Int, time: Int) {
   require 0 <= done <= changes.size
   require every i, change in changes { (i < done) == (change.time <= time) }
   claim level(changes, time) == changes[..done].sum(change => change.value)
-}
-
-// While a branch draws, its feed runs, if the feed's flow is known.
-pub proof fn feed_runs(line: Line, meters: [Frozen<Meter>], branch: Int, feed: Int, span: Span) {
-  require is_balanced(line, meters) and line.is_fed_by(branch, feed)
-  require meters[branch].runs_during(span)
-  claim meters[feed].never_stops(span)
-
-  feed_keeps_up(line, meters, branch, feed)
-}
-
-// Once the feed's flow is known, it's never less than the branch's.
-pub spec fn runs_for(feed: Meter, branch: Meter) -> Bool {
-  every time: Tick {
-    if time >= feed.start { feed.rate_at(time) >= branch.rate_at(time) }
-  }
-}
-
-pub proof fn feed_keeps_up(line: Line, meters: [Frozen<Meter>], branch: Int, feed: Int) {
-  require is_balanced(line, meters) and line.is_fed_by(branch, feed)
-  claim runs_for(meters[feed], meters[branch])
-
-  spec branches = branch_meters(line, meters, feed)
-  prove range_list(0, line.stages.size)[branch] == branch
-  prove every time: Tick {
-    branches.sum(each => each.rate_at(time)) >= meters[branch].rate_at(time)
-  } by {
-    prove every each in branches { each.rate_at(time) >= 0 }
-  }
-}
-
-// Returns true if a branch draws all that its feed ever carries, as when it's the only one.
-pub fn has_one_flow(feed: Meter, branch: Meter) -> Bool {
-  proved require runs_for(feed, branch)
-  claim result == is_same_flow(feed, branch)
-
-  prove if feed.start == branch.start and feed.total() == branch.total() {
-    is_same_flow(feed, branch)
-  } by {
-    prove every time: Int { feed.flowed(time) == branch.flowed(time) } by {
-      draws_it_all(feed, branch, time)
-    }
-  }
-
-  proof meter.flowed_near(feed, feed.runs.size, last_tick)
-  proof meter.flowed_near(branch, branch.runs.size, last_tick)
-  feed.start == branch.start and feed.total() == branch.total()
-}
-
-pub spec fn is_same_flow(feed: Meter, branch: Meter) -> Bool {
-  feed.start == branch.start and every time: Int { feed.flowed(time) == branch.flowed(time) }
-}
-
-// A branch can never catch up with its feed, so it can't have fallen behind.
-proof fn draws_it_all(feed: Meter, branch: Meter, time: Int) {
-  require runs_for(feed, branch) and feed.start == branch.start and feed.total() == branch.total()
-  claim feed.flowed(time) == branch.flowed(time)
-
-  meter.flowed_near(feed, 0, min(time, feed.start))
-  meter.flowed_near(branch, 0, min(time, feed.start))
-  meter.flowed_near(feed, feed.runs.size, max(time, last_tick))
-  meter.flowed_near(branch, branch.runs.size, max(time, last_tick))
-  if feed.start <= time <= last_tick {
-    lead_never_falls(feed, branch, feed.start, time)
-    lead_never_falls(feed, branch, time, last_tick)
-  }
-}
-
-proof fn lead_never_falls(feed: Meter, branch: Meter, from: Tick, to: Tick) {
-  require runs_for(feed, branch) and feed.start <= from <= to
-  decreases to - from
-  claim feed.flowed(from) - branch.flowed(from) <= feed.flowed(to) - branch.flowed(to)
-
-  if from < to { lead_never_falls(feed, branch, from, to - 1) }
 }

@@ -5,7 +5,8 @@
 part marked_line_rules
 
 import parallel
-import ./flows { Flows, feed_keeps_up, has_one_flow, is_balanced, is_same_flow, runs_for }
+import ./feeds { feed_keeps_up, has_one_flow, is_same_flow, runs_for }
+import ./flows { Flows, is_balanced }
 import ./intervals { Interval }
 import ./line { Line, Place, Sensor, Stage }
 import ./marks { Mark, Problem, is_marked }
