@@ -2,7 +2,7 @@
 import cli
 import io
 import system
-import ./flows
+import ./flow_log
 import ./line
 import ./mistake { Mistake }
 import ./readings { Collector }
@@ -52,7 +52,7 @@ fn read_file<T: Owned>(
 fn read_history(options: Options) -> History {
   layout = read_file(options.line, (take reader) => line.parse(reader.read_all()))
   flow = read_file(options.flows, (take reader) => {
-    flows.read(layout, () => reader.next(), mistake => warn_about(options.flows, mistake))
+    flow_log.read(layout, () => reader.next(), mistake => warn_about(options.flows, mistake))
   })
 
   wound = read_file(options.windings, (take reader) => {

@@ -1,3 +1,4 @@
+import ./flow_log
 import ./samples { forked_flows, forked_json }
 import ./units { mass_per_gram }
 
@@ -69,7 +70,7 @@ test "what's untraced stays one interval, however many stages it crosses" {
 
   layout = line.parse("\{\"stages\": [{stages}]}")
   var chunks = samples.chunks(samples.flows_csv([(0, "s19", 1), (99, "s19", 1)]))
-  flow = flows.read(layout, () => chunks.pop_front(), _ => {})
+  flow = flow_log.read(layout, () => chunks.pop_front(), _ => {})
   found = MarkedLine(layout, flow, readings.Collector(layout).finish(layout))
     .leaving(layout, flow, 19, Interval { low: 0, high: 99 * mass_per_gram })
   expect found.flat_map(mark => mark.pieces)

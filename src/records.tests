@@ -1,4 +1,5 @@
 // Compares every figure in the records with the model's.
+import ./flow_log
 import ./model { Limits, Plant, Sensor, Speck, Visit, duration }
 import ./samples { clock }
 
@@ -32,17 +33,17 @@ fn line_json(plant: Plant) -> Text {
 }
 
 fn history_of(plant: Plant) -> History {
-  var flow_log = "time,outlet,kg_per_hour\n{clock(duration)},e,0\n"
-  var winding_log = "spool,outlet,start,end\n", reading_log = "time,sensor,value\n"
+  var flows_csv = "time,outlet,kg_per_hour\n{clock(duration)},e,0\n"
+  var windings_csv = "spool,outlet,start,end\n", readings_csv = "time,sensor,value\n"
   for outlet in plant.outlets {
     for second, rate in plant.rates[outlet] {
       if second >= plant.logged_from[outlet] {
-        flow_log.add("{clock(second)},{names[outlet]},{F64(rate) * 3.6}\n")
+        flows_csv.add("{clock(second)},{names[outlet]},{F64(rate) * 3.6}\n")
       }
 
       seconds = plant.spools[outlet].count(spool => spool == second)
       if seconds > 0 {
-        winding_log.add(
+        windings_csv.add(
           "{names[outlet]}{second},{names[outlet]},{clock(second)},{clock(second + seconds)}\n"
         )
       }
@@ -51,20 +52,22 @@ fn history_of(plant: Plant) -> History {
 
   for sensor in plant.sensors {
     for second, value in sensor.readings {
-      reading_log.add("{clock(second)},{name_of(sensor)},{value.map(known => "{known}") else ""}\n")
+      readings_csv.add(
+        "{clock(second)},{name_of(sensor)},{value.map(known => "{known}") else ""}\n"
+      )
     }
   }
 
-  read_history(line_json(plant), flow_log, winding_log, reading_log)
+  read_history(line_json(plant), flows_csv, windings_csv, readings_csv)
 }
 
-fn read_history(line_file: Str, flow_log: Str, winding_log: Str, reading_log: Str) -> History {
+fn read_history(line_file: Str, flows_csv: Str, windings_csv: Str, readings_csv: Str) -> History {
   layout = line.parse(line_file)
-  var chunks = samples.chunks(flow_log)
-  flow = flows.read(layout, () => chunks.pop_front(), _ => {})
-  chunks = samples.chunks(winding_log)
+  var chunks = samples.chunks(flows_csv)
+  flow = flow_log.read(layout, () => chunks.pop_front(), _ => {})
+  chunks = samples.chunks(windings_csv)
   wound = windings.read(layout, flow, () => chunks.pop_front(), _ => {})
-  chunks = samples.chunks(reading_log)
+  chunks = samples.chunks(readings_csv)
   var collector = readings.Collector(layout)
   collector.read(() => chunks.pop_front(), _ => {})
   History(layout, flow, wound, collector.finish(layout))
@@ -351,13 +354,13 @@ test "a burst between two long trickles leaves no residue in what a stage holds"
 }
 
 fn check_sound(steps: [OddStep]) {
-  var now = Moment.epoch(), flow_log = "time,outlet,kg_per_hour\n"
-  var winding_log = "spool,outlet,start,end\n", reading_log = "time,sensor,value\n"
+  var now = Moment.epoch(), flows_csv = "time,outlet,kg_per_hour\n"
+  var windings_csv = "spool,outlet,start,end\n", readings_csv = "time,sensor,value\n"
   for index, step in steps {
-    flow_log.add("{now},a,{step.a.text}\n{now},b,{step.b.text}\n")
-    winding_log.add("S{index},a,{now},{now + step.pause.length}\n")
+    flows_csv.add("{now},a,{step.a.text}\n{now},b,{step.b.text}\n")
+    windings_csv.add("S{index},a,{now},{now + step.pause.length}\n")
     if step.reading is some(value) {
-      for name in ["moisture", "heat", "pressure"] { reading_log.add("{now},{name},{value}\n") }
+      for name in ["moisture", "heat", "pressure"] { readings_csv.add("{now},{name},{value}\n") }
     }
 
     now += step.pause.length
@@ -366,7 +369,7 @@ fn check_sound(steps: [OddStep]) {
   line_file = samples.with_max_flow_gap(samples.forked_json, "{OddPause.century.length}")
     .replace(`"max_gap"`, `"low": -50, "high": 50, "max_gap"`)
     .replace(`"capacity_kg"`, `"min_stay": "1ms", "max_stay": "1h", "capacity_kg"`)
-  each_record(read_history(line_file, flow_log, winding_log, reading_log), record => {
+  each_record(read_history(line_file, flows_csv, windings_csv, readings_csv), record => {
     :spool(spool) = record else return
     for stage in spool.stages {
       expect 0 <= stage.traced_percent <= 100
@@ -394,10 +397,10 @@ test "an outlet is warned of just if it starts over an hour after one that share
 ) {
   plant = model.random_plant(seed)
   firsts = starts.map(((hours, is_later)) => samples.tick(3600 * Int(hours % 3)) + Int(is_later))
-  var flow_log = "time,outlet,kg_per_hour\n", expected = List<Text>()
+  var flows_csv = "time,outlet,kg_per_hour\n", expected = List<Text>()
   for outlet in plant.outlets {
     name = names[outlet]
-    flow_log.add("{clock(9000)},{name},1\n{Moment.epoch() + 1us * firsts[outlet]},{name},0\n")
+    flows_csv.add("{clock(9000)},{name},1\n{Moment.epoch() + 1us * firsts[outlet]},{name},0\n")
     is_late = plant.outlets.any(
       other => firsts[outlet] - firsts[other] > samples.tick(3600)
         and plant.path_to(other).any(stage => plant.path_to(outlet).has(stage))
@@ -408,6 +411,6 @@ test "an outlet is warned of just if it starts over an hour after one that share
   }
 
   line_file = line_json(Plant { ..plant, sensors: [] })
-  history = read_history(line_file, flow_log, "spool,outlet,start,end\n", "time,sensor,value\n")
+  history = read_history(line_file, flows_csv, "spool,outlet,start,end\n", "time,sensor,value\n")
   expect history.warnings().map(warning => Text(warning.cut(',').0)) == expected
 }

@@ -1,4 +1,5 @@
 // Helpers that build the inputs of several modules' tests.
+import ./flow_log
 import ./flows { Flows }
 import ./line { Line }
 import ./units { Tick, timestamp }
@@ -46,7 +47,7 @@ pub fn flows_csv(changes: [(Int, Str, Int)]) -> Text {
 
 pub fn forked_flows(changes: [(Int, Str, Int)]) -> Flows {
   var left = chunks(flows_csv(changes))
-  flows.read(forked_line(), () => left.pop_front(), _ => {})
+  flow_log.read(forked_line(), () => left.pop_front(), _ => {})
 }
 
 // Each winding is a spool, an outlet, a start and an end.

@@ -1,4 +1,5 @@
 import random
+import ./flow_log
 import ./samples { forked_flows, forked_line, tick }
 import ./units { mass_per_gram }
 
@@ -107,7 +108,7 @@ test "a stage has few passages for each change of flow, however many stages foll
   var chunks = samples.chunks(
     samples.flows_csv(changes.map(((second, name, rate)) => (second, name[..], rate)))
   )
-  flow = flows.read(layout, () => chunks.pop_front(), _ => {})
+  flow = flow_log.read(layout, () => chunks.pop_front(), _ => {})
   crossings = trace(layout, flow, stages.size - 1, seconds(100, 400))
   for crossing in crossings {
     expect crossing.passages.size
