@@ -1,9 +1,7 @@
 import ./line { Place }
-import ./samples { tick }
+import ./samples { seconds, tick }
 import ./timeline { Entry }
 import ./trace { Passage, Portion }
-
-fn seconds(from: Int, to: Int) -> Span { Span { from: tick(from), to: tick(to) } }
 
 // A quarter of the spool enters from 10 to 20, and the rest from 20 to 30. It all stays for 40 s.
 fn measure(

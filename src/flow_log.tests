@@ -1,4 +1,4 @@
-import ./samples { clock, forked_flows, tick }
+import ./samples { clock, forked_flows, read_flows, tick }
 
 fn grams_by(flows: Flows, second: Int) -> List<Int> {
   flows.meters.map(each => Int(each.position_at(tick(second)) / units.mass_per_gram))
@@ -57,8 +57,10 @@ test "a rate just outside the range is refused" {
 
 // Reads a log in which outlet a runs at this rate for a second.
 fn forked_read(rate: Str) -> Flows {
-  var chunks = samples.chunks("time,outlet,kg_per_hour\n{clock(0)},a,{rate}\n{clock(1)},b,0\n")
-  read(samples.forked_line(), () => chunks.pop_front(), _ => {})
+  read_flows(
+    samples.forked_line(),
+    "time,outlet,kg_per_hour\n{clock(0)},a,{rate}\n{clock(1)},b,0\n",
+  )
 }
 
 type Second = Int where 0 <= it <= 30
@@ -73,16 +75,14 @@ test "a log is refused just for its first silence that's longer than allowed" (
   limit = each(1, 4, 10)
   logged = [(first_a, Outlet.a), (first_b, Outlet.b)] + others
   layout = line.parse(samples.with_max_flow_gap(samples.forked_json, "{limit}s"))
-  var chunks = samples.chunks(
-    samples.flows_csv(logged.map(((second, outlet)) => (second, outlet.name, Int(outlet))))
-  )
+  log = samples.flows_csv(logged.map(((second, outlet)) => (second, outlet.name, Int(outlet))))
 
   // This counts the seconds on a clock, where the program sorts the rows.
   var last_heard: Int? = none
   for second in 0..=30 {
     if not logged.any(row => row.0 == second) { continue }
     if last_heard is some(heard) and second - heard > limit {
-      expect read(layout, () => chunks.pop_front(), _ => {}) fails Mistake(mistake)
+      expect read_flows(layout, log) fails Mistake(mistake)
         and mistake.message.contains("between {clock(heard)} and {clock(second)},")
       return
     }
@@ -90,6 +90,5 @@ test "a log is refused just for its first silence that's longer than allowed" (
     last_heard = second
   }
 
-  expect read(layout, () => chunks.pop_front(), _ => {}).end
-    == last_heard.map(second => tick(second))
+  expect read_flows(layout, log).end == last_heard.map(second => tick(second))
 }

@@ -1,4 +1,3 @@
-import ./flow_log
 import ./samples { forked_flows, forked_json }
 import ./units { mass_per_gram }
 
@@ -11,12 +10,9 @@ fn problems(place: Place, changes: [(Int, Str, Int)], logged: [(Int, Str)]) -> L
       "\"{place}\", \"max_gap\": \"1h\", \"high\": 9",
     )
   )
-  var chunks =
-    samples.chunks(samples.readings_csv(logged.map(((second, value)) => (second, "heat", value))))
-  var collector = readings.Collector(layout)
-  collector.read(() => chunks.pop_front(), _ => {})
+  log = samples.readings_csv(logged.map(((second, value)) => (second, "heat", value)))
   flows = forked_flows(changes)
-  marked = MarkedLine(layout, flows, collector.finish(layout))
+  marked = MarkedLine(layout, flows, samples.read_readings(layout, [log]))
   marked.leaving(layout, flows, 1, Interval { low: 0, high: 500 * mass_per_gram }).flat_map(
     mark => intervals.joined(mark.pieces.map(piece => piece.bits())).map(
       each => "{mark.problem} {F64(each.low) / F64(mass_per_gram)} {F64(each.high) / F64(mass_per_gram)}"
@@ -63,15 +59,11 @@ test "a time that isn't a whole tick doesn't move a position" {
 }
 
 test "what's untraced stays one interval, however many stages it crosses" {
-  var stages = `{"name": "s0", "capacity_kg": 0.001, "max_stay": "1h"}`
-  for at in 1..20 {
-    stages.add(", \{\"name\": \"s{at}\", \"from\": \"s{at - 1}\", \"capacity_kg\": 0.001}")
-  }
-
-  layout = line.parse("\{\"stages\": [{stages}]}")
-  var chunks = samples.chunks(samples.flows_csv([(0, "s19", 1), (99, "s19", 1)]))
-  flow = flow_log.read(layout, () => chunks.pop_front(), _ => {})
-  found = MarkedLine(layout, flow, readings.Collector(layout).finish(layout))
+  var stages = samples.chain(List.filled(20, 0.001))
+  stages[0] = samples.stage("s0", kg: 0.001, max_stay: 1h)
+  layout = line.parse(samples.line_json(stages))
+  flow = samples.read_flows(layout, samples.flows_csv([(0, "s19", 1), (99, "s19", 1)]))
+  found = MarkedLine(layout, flow, samples.read_readings(layout, []))
     .leaving(layout, flow, 19, Interval { low: 0, high: 99 * mass_per_gram })
   expect found.flat_map(mark => mark.pieces)
     == [Piece.of(Interval { low: 0, high: 20 * mass_per_gram })]

@@ -1,14 +1,6 @@
 import ./samples { readings_csv, tick }
 
-fn collect(files: [Text]) -> Readings {
-  var collector = Collector(samples.forked_line())
-  for file in files {
-    var chunks = samples.chunks(file)
-    collector.read(() => chunks.pop_front(), _ => {})
-  }
-
-  collector.finish(samples.forked_line())
-}
+fn collect(files: [Text]) -> Readings { samples.read_readings(samples.forked_line(), files) }
 
 test "overlapping logs are merged, without their failed readings" {
   readings = collect([

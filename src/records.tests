@@ -1,5 +1,4 @@
 // Compares every figure in the records with the model's.
-import ./flow_log
 import ./model { Limits, Plant, Sensor, Speck, Visit, duration }
 import ./samples { clock }
 
@@ -7,33 +6,35 @@ const names: [Str; 5] = ["a", "b", "c", "d", "e"]
 
 fn name_of(sensor: Sensor) -> Text { "{names[sensor.stage]} {sensor.place}" }
 
-fn member(key: Str, value: Text?) -> Text { value.map(given => ", \"{key}\": {given}") else "" }
-
 fn line_json(plant: Plant) -> Text {
-  var stages = List<Text>(), sensors = List<Text>()
-  for stage, name in names {
-    from = plant.feeds[stage].map(feed => ", \"from\": \"{names[feed]}\"") else ""
-    limits = member("min_stay", plant.stay_limits[stage].low.map(ms => "\"{ms}ms\""))
-      + member("max_stay", plant.stay_limits[stage].high.map(ms => "\"{ms}ms\""))
-    stages.push(
-      "\{\"name\": \"{name}\", \"capacity_kg\": 0.00{plant.capacities[stage]}{from}{limits}}"
+  stages = List.filled_by(
+    names.size,
+    stage => samples.stage(
+      names[stage],
+      kg: F64(plant.capacities[stage]) / 1000.0,
+      from: plant.feeds[stage].map(feed => names[feed]),
+      min_stay: plant.stay_limits[stage].low.map(ms => 1ms * ms),
+      max_stay: plant.stay_limits[stage].high.map(ms => 1ms * ms),
+    ),
+  )
+  sensors = plant.sensors.map(
+    sensor => samples.sensor(
+      name_of(sensor),
+      names[sensor.stage],
+      sensor.place,
+      max_gap: 1s * sensor.max_gap,
+      low: sensor.limits.low.map(value => F64(value)),
+      high: sensor.limits.high.map(value => F64(value)),
+      grace: sensor.grace.map(seconds => 1s * seconds),
     )
-  }
-
-  for sensor in plant.sensors {
-    limits = member("low", sensor.limits.low.map(value => "{value}"))
-      + member("high", sensor.limits.high.map(value => "{value}"))
-      + member("grace", sensor.grace.map(seconds => "\"{seconds}s\""))
-    sensors.push(
-      "\{\"name\": \"{name_of(sensor)}\", \"stage\": \"{names[sensor.stage]}\", \"at\": \"{sensor.place}\", \"max_gap\": \"{sensor.max_gap}s\"{limits}}"
-    )
-  }
-
-  "\{\"stages\": [{stages.join(",")}], \"sensors\": [{sensors.join(",")}]}"
+  )
+  samples.line_json(stages, sensors)
 }
 
 fn history_of(plant: Plant) -> History {
-  var flows_csv = "time,outlet,kg_per_hour\n{clock(duration)},e,0\n"
+  // A run ends at the flow log's last row, and the model's last rates start a second before its
+  // end. So this adds a row there, for which any outlet and any rate would do.
+  var flows_csv = "time,outlet,kg_per_hour\n{clock(duration)},{names[plant.outlets[0]]},0\n"
   var windings_csv = "spool,outlet,start,end\n", readings_csv = "time,sensor,value\n"
   for outlet in plant.outlets {
     for second, rate in plant.rates[outlet] {
@@ -63,14 +64,9 @@ fn history_of(plant: Plant) -> History {
 
 fn read_history(line_file: Str, flows_csv: Str, windings_csv: Str, readings_csv: Str) -> History {
   layout = line.parse(line_file)
-  var chunks = samples.chunks(flows_csv)
-  flow = flow_log.read(layout, () => chunks.pop_front(), _ => {})
-  chunks = samples.chunks(windings_csv)
-  wound = windings.read(layout, flow, () => chunks.pop_front(), _ => {})
-  chunks = samples.chunks(readings_csv)
-  var collector = readings.Collector(layout)
-  collector.read(() => chunks.pop_front(), _ => {})
-  History(layout, flow, wound, collector.finish(layout))
+  flow = samples.read_flows(layout, flows_csv)
+  wound = samples.read_windings(layout, flow, windings_csv)
+  History(layout, flow, wound, samples.read_readings(layout, [readings_csv]))
 }
 
 fn stage_named(name: Str) -> Int { names.find(name) else panic("that's a stage") }

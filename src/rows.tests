@@ -1,14 +1,10 @@
 import ./samples
 
 fn read(text: Str) -> List<(Int, Text, Int)> {
-  var chunks = samples.chunks(text), found = List<(Int, Text, Int)>()
-  each_row(
-    () => chunks.pop_front(),
-    ["time", "name"],
-    :keep,
-    _ => {},
-    row => { found.push((row.time(0), row.text(1), row.line_number)) },
-  )
+  var found = List<(Int, Text, Int)>()
+  samples.read_rows(text, ["time", "name"], :keep, row => {
+    found.push((row.time(0), row.text(1), row.line_number))
+  })
 
   found
 }
@@ -93,14 +89,10 @@ test "whichever bytes of a log are zeroed, only the rows before them are read" {
     for to in from + 1..=whole.size {
       damaged = whole[..from] + "\u{0}".repeat(to - from) + whole[to..]
       line_number = whole[..from].count("\n") + 1
-      var chunks = samples.chunks(damaged), names = List<Text>(), refused_at: Int? = none
-      each_row(
-        () => chunks.pop_front(),
-        ["name"],
-        cut_row,
-        _ => {},
-        row => { names.push(row.text(0)) },
-      ) catch mistake {
+      var names = List<Text>(), refused_at: Int? = none
+      samples.read_rows(damaged, ["name"], cut_row, row => {
+        names.push(row.text(0))
+      }) catch mistake {
         refused_at = mistake.line_number
       }
 

@@ -2,19 +2,51 @@
 import ./flow_log
 import ./flows { Flows }
 import ./line { Line }
-import ./units { Tick, timestamp }
+import ./mistake { Mistake }
+import ./readings { Collector, Readings }
+import ./rows { CutRow, Row }
+import ./units { Span, Tick, timestamp }
+import ./windings { Windings }
 
 // Splits a file into small chunks, so that rows and cells cross their ends.
-pub fn chunks(text: Str) -> Deque<List<u8>> {
+fn chunks(text: Str) -> Deque<List<u8>> {
   var found = Deque<List<u8>>()
   for chunk in text.bytes.chunks(50) { found.push_back(copy chunk) }
   found
 }
 
-// The samples' times are seconds from the start of 1970.
-pub fn tick(seconds: Int) -> Tick { seconds * 1_000_000 }
+// These four pass a file's text to its reader, and ignore any warnings.
+pub fn read_rows(text: Str, columns: [Str], cut_row: CutRow, handle: fn(Row) fails Mistake) {
+  var left = chunks(text)
+  rows.each_row(() => left.pop_front(), columns, cut_row, _ => {}, handle)
+}
 
-pub fn clock(seconds: Int) -> Text { "{timestamp(tick(seconds))}" }
+pub fn read_flows(layout: Line, text: Str) -> Flows {
+  var left = chunks(text)
+  flow_log.read(layout, () => left.pop_front(), _ => {})
+}
+
+pub fn read_windings(layout: Line, flow: Flows, text: Str) -> Windings {
+  var left = chunks(text)
+  windings.read(layout, flow, () => left.pop_front(), _ => {})
+}
+
+pub fn read_readings(layout: Line, files: [Text]) -> Readings {
+  var collector = Collector(layout)
+  for file in files {
+    var left = chunks(file)
+    collector.read(() => left.pop_front(), _ => {})
+  }
+
+  collector.finish(layout)
+}
+
+// The samples' times are seconds from the start of 1970.
+pub fn tick(second: Int) -> Tick { second * 1_000_000 }
+
+pub fn clock(second: Int) -> Text { "{timestamp(tick(second))}" }
+
+pub fn seconds(from: Int, to: Int) -> Span { Span { from: tick(from), to: tick(to) } }
 
 // A dryer of 100 g, which feeds two outlets of 10 g each.
 pub const forked_json = `
@@ -46,14 +78,13 @@ pub fn flows_csv(changes: [(Int, Str, Int)]) -> Text {
 }
 
 pub fn forked_flows(changes: [(Int, Str, Int)]) -> Flows {
-  var left = chunks(flows_csv(changes))
-  flow_log.read(forked_line(), () => left.pop_front(), _ => {})
+  read_flows(forked_line(), flows_csv(changes))
 }
 
 // Each winding is a spool, an outlet, a start and an end.
-pub fn windings_csv(windings: [(Str, Str, Int, Int?)]) -> Text {
+pub fn windings_csv(log: [(Str, Str, Int, Int?)]) -> Text {
   var text = "spool,outlet,start,end\n"
-  for (spool, outlet, start, end) in windings {
+  for (spool, outlet, start, end) in log {
     text.add("{spool},{outlet},{clock(start)},{end.map(second => clock(second)) else ""}\n")
   }
 
@@ -61,9 +92,9 @@ pub fn windings_csv(windings: [(Str, Str, Int, Int?)]) -> Text {
 }
 
 // Each reading is a time, a sensor and a value.
-pub fn readings_csv(readings: [(Int, Str, Str)]) -> Text {
+pub fn readings_csv(log: [(Int, Str, Str)]) -> Text {
   var text = "time,sensor,value\n"
-  for (second, sensor, value) in readings { text.add("{clock(second)},{sensor},{value}\n") }
+  for (second, sensor, value) in log { text.add("{clock(second)},{sensor},{value}\n") }
   text
 }
 
@@ -82,6 +113,13 @@ pub fn stage(
   feed = from.map(other => ", \"from\": \"{other}\"") else ""
   limits = duration_member("min_stay", min_stay) + duration_member("max_stay", max_stay)
   "\{\"name\": \"{name}\", \"capacity_kg\": {kg}{feed}{limits}}"
+}
+
+// Stages s0, s1 and so on, each fed from the one before.
+pub fn chain(kgs: [F64]) -> List<Text> {
+  List.filled_by(kgs.size, at => {
+    if at == 0 { stage("s0", kgs[0]) } else { stage("s{at}", kgs[at], from: "s{at - 1}") }
+  })
 }
 
 pub fn sensor(

@@ -1,5 +1,5 @@
-import ./samples { tick }
-import ./units { Span, mass_per_gram }
+import ./samples { seconds }
+import ./units { mass_per_gram }
 
 // At this rate, a gram passes in a second.
 const usual = 3_600_000
@@ -7,9 +7,7 @@ const usual = 3_600_000
 // A stage holds 10 g, and flows at each rate for 100 s. Returns its stays' problems, in grams.
 fn marked(rates: [Int], min_stay: Duration? = none, max_stay: Duration? = none) -> List<Text> {
   var flow = Meter.new(0)
-  for at, rate in rates {
-    flow.add(Span { from: tick(100 * at), to: tick(100 * at + 100) }, rate)
-  }
+  for at, rate in rates { flow.add(seconds(100 * at, 100 * at + 100), rate) }
 
   stage = Stage { name: "s", feed: none, capacity: 10 * mass_per_gram, min_stay, max_stay }
   marks(stage, flow)

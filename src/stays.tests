@@ -1,10 +1,9 @@
 import ./samples { forked_flows, forked_line, tick }
-import ./units { Span }
 
 // Describes the pipe of outlet a, which holds 10 g, and stops from 200 to 900.
 fn pipe_record(from: Int, to: Int) -> StageRecord {
   flows = forked_flows([(0, "a", 1), (0, "b", 0), (200, "a", 0), (900, "a", 1), (999, "b", 0)])
-  describe("a", trace.trace(forked_line(), flows, 1, Span { from: tick(from), to: tick(to) })[0])
+  describe("a", trace.trace(forked_line(), flows, 1, samples.seconds(from, to))[0])
 }
 
 fn between(first: Int, last: Int) -> Period {

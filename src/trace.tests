@@ -1,14 +1,11 @@
 import random
-import ./flow_log
-import ./samples { forked_flows, forked_line, tick }
+import ./samples { forked_flows, forked_line, seconds, stage, tick }
 import ./units { mass_per_gram }
 
 // Traces what outlet a wound between two times.
 fn trace_a(changes: [(Int, Str, Int)], from: Int, to: Int) -> List<Crossing> {
   trace(forked_line(), forked_flows(changes), 1, seconds(from, to))
 }
-
-fn seconds(from: Int, to: Int) -> Span { Span { from: tick(from), to: tick(to) } }
 
 fn passage(grams: Int, entered: (Int, Int), left: (Int, Int)) -> Passage {
   Passage {
@@ -86,29 +83,25 @@ test "spools that entered a stage within one tick are both given that tick" {
 // A passage ends where the flow changes as it enters, as it leaves, or as it comes to the winder's
 // stage. Each stage above the last may also have a drain that never runs.
 test "a stage has few passages for each change of flow, however many stages follow it" (seed: u32) {
-  var rng = random.new(seed), stages = List<Text>(), changes = List<(Int, Text, Int)>()
+  var rng = random.new(seed), kgs = List<F64>(), changes = List<(Int, Text, Int)>()
   length = 1 + rng.below(30)
-  for at in 0..length {
-    feed: Text = if at == 0 { "null" } else { "\"s{at - 1}\"" }
-    stages.push("\"name\": \"s{at}\", \"from\": {feed}, \"capacity_kg\": 0.0{10 + rng.below(90)}")
-  }
+  for _ in 0..length { kgs.push(F64(10 + rng.below(90)) / 1000.0) }
 
+  var stages = samples.chain(kgs)
   for at in 0..length - 1 {
     if rng.below(2) == 0 { continue }
-    stages.push("\"name\": \"drain{at}\", \"from\": \"s{at}\", \"capacity_kg\": 1")
+    stages.push(stage("drain{at}", kg: 1.0, from: "s{at}"))
     changes.push((0, "drain{at}", 0))
   }
 
   for name in ["b", "a"] {
-    stages.push("\"name\": \"{name}\", \"from\": \"s{length - 1}\", \"capacity_kg\": 0.01")
+    stages.push(stage(name, kg: 0.01, from: "s{length - 1}"))
     for second in 0..=400 by 20 { changes.push((second, name, rng.below(100))) }
   }
 
-  layout = line.parse("\{\"stages\": [\{{stages.join("}, \{")}}]}")
-  var chunks = samples.chunks(
-    samples.flows_csv(changes.map(((second, name, rate)) => (second, name[..], rate)))
-  )
-  flow = flow_log.read(layout, () => chunks.pop_front(), _ => {})
+  layout = line.parse(samples.line_json(stages))
+  log = samples.flows_csv(changes.map(((second, name, rate)) => (second, name[..], rate)))
+  flow = samples.read_flows(layout, log)
   crossings = trace(layout, flow, stages.size - 1, seconds(100, 400))
   for crossing in crossings {
     expect crossing.passages.size

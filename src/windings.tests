@@ -1,14 +1,13 @@
-import ./samples { tick }
+import ./samples { forked_line, read_windings, seconds }
 
 // The flow log runs from 100 to 200.
 fn read_log(log: [(Str, Str, Int, Int?)]) -> Windings {
   flows = samples.forked_flows([(100, "a", 1), (100, "b", 1), (200, "a", 1)])
-  var chunks = samples.chunks(samples.windings_csv(log))
-  read(samples.forked_line(), flows, () => chunks.pop_front(), _ => {})
+  read_windings(forked_line(), flows, samples.windings_csv(log))
 }
 
 fn wound(id: Str, from: Int, to: Int, is_whole: Bool) -> Winding {
-  Winding { spool: Spool { id, is_whole }, span: Span { from: tick(from), to: tick(to) } }
+  Winding { spool: Spool { id, is_whole }, span: seconds(from, to) }
 }
 
 test "each outlet's spools are put in order" {
@@ -52,8 +51,8 @@ test "a spool needs its own name, an outlet, and time to be wound" {
 
 test "a spool is cut to its own outlet's log" {
   flows = samples.forked_flows([(100, "a", 1), (150, "b", 1), (200, "a", 1)])
-  var chunks = samples.chunks(samples.windings_csv([("X", "a", 110, 160), ("Y", "b", 110, 160)]))
-  windings = read(samples.forked_line(), flows, () => chunks.pop_front(), _ => {})
+  log = samples.windings_csv([("X", "a", 110, 160), ("Y", "b", 110, 160)])
+  windings = read_windings(forked_line(), flows, log)
   expect windings.by_stage == [[], [wound("X", 110, 160, true)], [wound("Y", 150, 160, false)]]
 }
 
@@ -61,8 +60,7 @@ test "an overlap of a microsecond is refused, wherever it is in the log" {
   flows = samples.forked_flows([(0, "a", 1), (0, "b", 1), (50, "a", 1)])
   log = samples.windings_csv([("W", "a", 0, 10), ("X", "b", 0, 10), ("Y", "b", 10, 20)])
     + "Z,b,1970-01-01T00:00:19.999999Z,\n"
-  var chunks = samples.chunks(log)
-  expect read(samples.forked_line(), flows, () => chunks.pop_front(), _ => {}) fails Mistake {
+  expect read_windings(forked_line(), flows, log) fails Mistake {
     message: "spool Z starts before spool Y ends, on the same outlet",
     line_number: 5,
   }
