@@ -10,23 +10,6 @@ import ./units { Rate, Span, Tick }
 // There's a meter for each stage. They all stop at `end`, the time of the log's last row.
 pub data Flows { meters: List<Frozen<Meter>>, end: Tick }
 
-// Outlets are often logged a little apart, but one that's later than this may have been forgotten.
-const max_late_start = 1h
-
-// Returns the outlets whose first rows come long after that of another outlet on the same line.
-pub fn Flows.late_outlets(self, line: Line) -> List<Size> {
-  outlets = line.outlets().values()
-  var earliest = List.filled(line.stages.size, @end)
-  for outlet in outlets {
-    edit first = earliest[line.head_of(outlet)]
-    first = min(first, @meters[outlet].start)
-  }
-
-  outlets.filter(
-    outlet => @meters[outlet].start - earliest[line.head_of(outlet)] > max_late_start.micros()
-  )
-}
-
 pub fn meters_of(line: Line, logs: [List<Entry<Rate>>], end: Tick) -> List<Frozen<Meter>> {
   // An outlet is weighed from its first row until `end`. None of that time is in a long silence.
   proved require has_no_silence(logs, end, line.max_flow_gap)

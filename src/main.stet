@@ -3,11 +3,13 @@ import cli
 import io
 import system
 import ./flow_log
+import ./history { History }
 import ./line
 import ./mistake { Mistake }
 import ./readings { Collector }
-import ./records { History }
+import ./records
 import ./report
+import ./warnings
 import ./windings
 
 // Turns a fiber plant's sensor history into a record for each spool.
@@ -94,7 +96,7 @@ fn refuse_overwriting(options: Options) {
 fn run(options: Options) {
   refuse_overwriting(options)
   history = read_history(options)
-  for warning in history.warnings() { warn(warning) }
+  for warning in warnings.about(history) { warn(warning) }
 
   io.save_or_print(options.out?.path(), add => {
     records.each_record(

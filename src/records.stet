@@ -4,69 +4,18 @@ import parallel
 import time { Timestamp }
 import ./conditions { SensorRecord }
 import ./exposure { Exposure }
-import ./flows { Flows, is_balanced }
+import ./history { History }
 import ./intervals { Interval }
 import ./ledger { Lot, Spool }
-import ./line { Line, Place }
+import ./line { Place }
 import ./marked_line { MarkedLine }
 import ./marks { Problem, is_marked }
 import ./meter
 import ./pieces { Spot }
 import ./quality { Quality }
-import ./readings { Readings }
 import ./stays { StageRecord }
 import ./trace { Crossing }
 import ./units { Mass, timestamp }
-import ./windings { Windings }
-
-// All that the input files say.
-pub type History { line: Line, flows: Flows, windings: Windings, readings: Readings }
-  claim is_balanced(@line, @flows.meters) and @readings.fits(@line)
-
-pub fn History.new(
-  take line: Line,
-  take flows: Flows,
-  take windings: Windings,
-  take readings: Readings,
-) -> History {
-  proved require is_balanced(line, flows.meters) and readings.fits(line)
-
-  History { line, flows, windings, readings }
-}
-
-// Describes what the files don't have in common, which may be a mistake in one of them.
-pub fn History.warnings(self) -> List<Text> {
-  var warnings = List<Text>()
-  for outlet in @flows.late_outlets(@line) {
-    warnings.push(
-      "outlet {@line.stages[outlet].name} has no flow row until {timestamp(@flows.meters[outlet].start)}, so nothing is traced through the stages that it shares before then"
-    )
-  }
-
-  if not @windings.left_out.is_empty() {
-    warnings.push(
-      "no record for spools wound outside the flow log: {first_few(@windings.left_out)}"
-    )
-  }
-
-  if not @readings.strangers.is_empty() {
-    warnings.push("skipped sensors that the line doesn't have: {first_few(@readings.strangers)}")
-  }
-
-  for index, sensor in @line.sensors {
-    if @readings.by_sensor[index].readings.is_empty() {
-      warnings.push("sensor {sensor.name} has no readings")
-    }
-  }
-
-  warnings
-}
-
-fn first_few(names: [Text]) -> Text {
-  shown = names.first_items(5)
-  shown.join(", ")
-    + if shown.size < names.size { " and {names.size - shown.size} more" } else { "" }
-}
 
 pub type Record = spool(SpoolRecord) | waste(WasteRecord) | total(TotalRecord)
 

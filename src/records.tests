@@ -1,73 +1,7 @@
 // Compares every figure in the records with the model's.
 import ./model { Limits, Plant, Sensor, Speck, Visit, duration }
-import ./samples { clock }
-
-const names: [Str; 5] = ["a", "b", "c", "d", "e"]
-
-fn name_of(sensor: Sensor) -> Text { "{names[sensor.stage]} {sensor.place}" }
-
-fn line_json(plant: Plant) -> Text {
-  stages = List.filled_by(
-    names.size,
-    stage => samples.stage(
-      names[stage],
-      kg: F64(plant.capacities[stage]) / 1000.0,
-      from: plant.feeds[stage].map(feed => names[feed]),
-      min_stay: plant.stay_limits[stage].low.map(ms => 1ms * ms),
-      max_stay: plant.stay_limits[stage].high.map(ms => 1ms * ms),
-    ),
-  )
-  sensors = plant.sensors.map(
-    sensor => samples.sensor(
-      name_of(sensor),
-      names[sensor.stage],
-      sensor.place,
-      max_gap: 1s * sensor.max_gap,
-      low: sensor.limits.low.map(value => F64(value)),
-      high: sensor.limits.high.map(value => F64(value)),
-      grace: sensor.grace.map(seconds => 1s * seconds),
-    )
-  )
-  samples.line_json(stages, sensors)
-}
-
-fn history_of(plant: Plant) -> History {
-  // A run ends at the flow log's last row, and the model's last rates start a second before its
-  // end. So this adds a row there, for which any outlet and any rate would do.
-  var flows_csv = "time,outlet,kg_per_hour\n{clock(duration)},{names[plant.outlets[0]]},0\n"
-  var windings_csv = "spool,outlet,start,end\n", readings_csv = "time,sensor,value\n"
-  for outlet in plant.outlets {
-    for second, rate in plant.rates[outlet] {
-      if second >= plant.logged_from[outlet] {
-        flows_csv.add("{clock(second)},{names[outlet]},{F64(rate) * 3.6}\n")
-      }
-
-      seconds = plant.spools[outlet].count(spool => spool == second)
-      if seconds > 0 {
-        windings_csv.add(
-          "{names[outlet]}{second},{names[outlet]},{clock(second)},{clock(second + seconds)}\n"
-        )
-      }
-    }
-  }
-
-  for sensor in plant.sensors {
-    for second, value in sensor.readings {
-      readings_csv.add(
-        "{clock(second)},{name_of(sensor)},{value.map(known => "{known}") else ""}\n"
-      )
-    }
-  }
-
-  read_history(line_json(plant), flows_csv, windings_csv, readings_csv)
-}
-
-fn read_history(line_file: Str, flows_csv: Str, windings_csv: Str, readings_csv: Str) -> History {
-  layout = line.parse(line_file)
-  flow = samples.read_flows(layout, flows_csv)
-  wound = samples.read_windings(layout, flow, windings_csv)
-  History(layout, flow, wound, samples.read_readings(layout, [readings_csv]))
-}
+import ./model_files { history_of, name_of, names }
+import ./samples { read_history }
 
 fn stage_named(name: Str) -> Int { names.find(name) else panic("that's a stage") }
 
@@ -384,29 +318,4 @@ fn check_sound(steps: [OddStep]) {
     expect parts.sum() == spool.grams and parts.all(grams => grams >= 0)
     expect judged.findings.all(each => 0 <= each.from_gram < each.to_gram <= spool.grams)
   })
-}
-
-// Each outlet's first row is on the hour, or a tick later. It has another row at the end.
-test "an outlet is warned of just if it starts over an hour after one that shares a stage" (
-  seed: u32,
-  starts: [(u8, Bool); 5],
-) {
-  plant = model.random_plant(seed)
-  firsts = starts.map(((hours, is_later)) => samples.tick(3600 * Int(hours % 3)) + Int(is_later))
-  var flows_csv = "time,outlet,kg_per_hour\n", expected = List<Text>()
-  for outlet in plant.outlets {
-    name = names[outlet]
-    flows_csv.add("{clock(9000)},{name},1\n{Moment.epoch() + 1us * firsts[outlet]},{name},0\n")
-    is_late = plant.outlets.any(
-      other => firsts[outlet] - firsts[other] > samples.tick(3600)
-        and plant.path_to(other).any(stage => plant.path_to(outlet).has(stage))
-    )
-    if is_late {
-      expected.push("outlet {name} has no flow row until {timestamp(firsts[outlet])}")
-    }
-  }
-
-  line_file = line_json(Plant { ..plant, sensors: [] })
-  history = read_history(line_file, flows_csv, "spool,outlet,start,end\n", "time,sensor,value\n")
-  expect history.warnings().map(warning => Text(warning.cut(',').0)) == expected
 }

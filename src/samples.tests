@@ -1,6 +1,7 @@
 // Helpers that build the inputs of several modules' tests.
 import ./flow_log
 import ./flows { Flows }
+import ./history { History }
 import ./line { Line }
 import ./mistake { Mistake }
 import ./readings { Collector, Readings }
@@ -39,6 +40,18 @@ pub fn read_readings(layout: Line, files: [Text]) -> Readings {
   }
 
   collector.finish(layout)
+}
+
+pub fn read_history(
+  line_file: Str,
+  flows_file: Str,
+  windings_file: Str,
+  readings_file: Str,
+) -> History {
+  layout = line.parse(line_file)
+  flow = read_flows(layout, flows_file)
+  wound = read_windings(layout, flow, windings_file)
+  History(layout, flow, wound, read_readings(layout, [readings_file]))
 }
 
 // The samples' times are seconds from the start of 1970.
