@@ -2,12 +2,12 @@
 import cli
 import io
 import system
+import ./assembly
 import ./flow_log
 import ./history { History }
 import ./line
 import ./mistake { Mistake }
 import ./readings { Collector }
-import ./records
 import ./report
 import ./warnings
 import ./windings
@@ -99,7 +99,7 @@ fn run(options: Options) {
   for warning in warnings.about(history) { warn(warning) }
 
   io.save_or_print(options.out?.path(), add => {
-    records.each_record(
+    assembly.each_record(
       history,
       record => add(if options.text { report.text(record) } else { record.json_line() }),
     )

@@ -1,7 +1,10 @@
 // Compares every figure in the records with the model's.
+import time { Timestamp }
 import ./model { Limits, Plant, Sensor, Speck, Visit, duration }
 import ./model_files { history_of, name_of, names }
+import ./quality { Quality }
 import ./samples { read_history }
+import ./stays { StageRecord }
 
 fn stage_named(name: Str) -> Int { names.find(name) else panic("that's a stage") }
 
