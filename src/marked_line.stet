@@ -302,9 +302,9 @@ fn alongside(meter: Meter, point: Point, other: Meter, edit near: BookmarkPair) 
     return (Point { bit: other.total() }, false)
   }
 
-  run = meter.run_near(point.bit, edit near.ours)
+  run = meter.run_carrying(point.bit, edit near.ours)
   time = run.time_at(point.bit)
-  (before, rate) = other.flow_near(time, edit near.theirs)
+  (before, rate) = other.flow_at(time, edit near.theirs)
   into_tick = point.plus(-run.position_at(time))
   share = into_tick.scaled(rate, run.rate)
   found = share.plus(before)

@@ -63,31 +63,20 @@ pub fn Meter.total(self) -> Mass {
   if @runs.last() is some(run) { run.high } else { 0 }
 }
 
-// Returns the index of the first run that isn't over by `time`.
-pub fn Meter.find_time(self, time: Tick) -> Int {
-  @runs.partition_point(run => run.span.to <= time)
-}
-
 // Returns the position that passes at `time`, which is in this run or at its end.
 pub fn Run.position_at(self, time: Tick) -> Mass { @low + i128(@rate) * (time - @span.from) }
 
-// Returns all that has flowed before `time`.
-pub fn Meter.position_at(self, time: Tick) -> Mass {
-  claim result == @flowed(time)
-
-  at = @find_time(time)
-  proof flowed_near(self, at, time)
-  run = @runs.get(at) else return @total()
-  run.position_at(max(time, run.span.from))
-}
+// Where the last search of a meter ended. The next is usually in the same run or the one after, and
+// then it needs no search. A bookmark never changes what's found.
+pub data Bookmark { at: Size = 0 }
 
 // Returns all that has flowed before a tick, and what flows in it.
-pub fn Meter.flow_near(self, tick: Tick, edit near: Bookmark) -> (Mass, Rate) {
+pub fn Meter.flow_at(self, tick: Tick, edit near: Bookmark) -> (Mass, Rate) {
   claim result.0 == @flowed(tick) and result.1 == @rate_at(tick)
 
   if @runs.get(near.at) is some(run) and run.span.to <= tick { near.at += 1 }
   if not (@runs.get(near.at) is some(run) and run.span.from <= tick < run.span.to) {
-    near.at = @find_time(tick)
+    near.at = @runs.partition_point(each => each.span.to <= tick)
   }
 
   proof flowed_near(self, near.at, tick)
@@ -96,20 +85,16 @@ pub fn Meter.flow_near(self, tick: Tick, edit near: Bookmark) -> (Mass, Rate) {
   if tick < run.span.from { (run.low, 0) } else { (run.position_at(tick), run.rate) }
 }
 
-// Returns the run in which this position passes.
-pub fn Meter.run_carrying(self, position: Mass) -> Run {
-  require 0 <= position < @total()
-  claim @runs.has(result) and result.low <= position < result.high
+// The first half of `flow_at`, for a caller that has no bookmark to keep.
+pub fn Meter.position_at(self, time: Tick) -> Mass {
+  claim result == @flowed(time)
 
-  @runs[@runs.partition_point(run => run.high <= position)]
+  var near = Bookmark {}
+  @flow_at(time, edit near).0
 }
 
-// Where the last search of a meter ended. The next is usually in the same run or the one after, and
-// then it needs no search.
-pub data Bookmark { at: Size = 0 }
-
-// The same as `run_carrying`.
-pub inline fn Meter.run_near(self, position: Mass, edit near: Bookmark) -> Run {
+// Returns the run in which this position passes.
+pub inline fn Meter.run_carrying(self, position: Mass, edit near: Bookmark) -> Run {
   require 0 <= position < @total()
   claim @runs.has(result) and result.low <= position < result.high
 

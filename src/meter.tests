@@ -25,10 +25,12 @@ test "a bookmark never changes what's found" (positions: List<u8>) {
   var meter = Meter.new(0), near = Bookmark {}
   for at in 0..32 { meter.add(Span { from: 10 * at, to: 10 * at + 4 }, 2) }
   for position in positions {
-    expect meter.run_near(position, edit near) == meter.run_carrying(position)
+    // Each run carries 8, in the first 4 ticks of every 10.
+    expect meter.run_carrying(position, edit near) == meter.runs[position / 8]
 
-    time = 255 - position
-    before = meter.position_at(time)
-    expect meter.flow_near(time, edit near) == (before, Int(meter.position_at(time + 1) - before))
+    time = 255 - Int(position)
+    before = 8 * (time / 10) + 2 * min(time % 10, 4)
+    expect meter.flow_at(time, edit near) == (i128(before), if time % 10 < 4 { 2 } else { 0 })
+    expect meter.position_at(time) == before
   }
 }

@@ -136,7 +136,7 @@ fn spikes_of(
 
     is_spike = series.value_during(at + 1) is none and breaks(problem, sensor, reading.value)
     if not is_spike or forgiven[at] { continue }
-    (position, rate) = flow.flow_near(reading.time, edit near)
+    (position, rate) = flow.flow_at(reading.time, edit near)
     if rate > 0 {
       spikes.push(position + if place == :inlet { capacity } else { 0 })
     }

@@ -4,7 +4,7 @@ part stay_limits_rules
 import ./intervals { Interval }
 import ./line { Stage }
 import ./marks { Mark, Problem, is_marked }
-import ./meter { Meter, Run }
+import ./meter { Bookmark, Meter, Run }
 import ./pieces { Piece, Point, Spot, are_in_order }
 import ./units { Mass, nearest_ms }
 
@@ -44,15 +44,15 @@ fn beyond(bound: Bound, flow: Meter, capacity: Mass) -> List<Piece> {
     spot.is_in_any(result) == bound.is_broken(flow, capacity, spot)
   }
 
-  var found = List<Piece>(), low = capacity
+  var found = List<Piece>(), low = capacity, near_exit = Bookmark {}, near_entry = Bookmark {}
   while low < flow.total() {
     invariant are_in_order(found) and every done in found { done.high.bit <= low }
     invariant every spot: Spot {
       spot.is_in_any(found) == (spot.bit < low and bound.is_broken(flow, capacity, spot))
     }
 
-    exit = flow.run_carrying(low)
-    entry = flow.run_carrying(low - capacity)
+    exit = flow.run_carrying(low, edit near_exit)
+    entry = flow.run_carrying(low - capacity, edit near_entry)
     steady = Interval { low, high: min(exit.high, entry.high + capacity) }
 
     if part_beyond(bound, steady, entry, exit, capacity) is some(broken) {

@@ -144,7 +144,7 @@ fn wound(outlet: Meter, span: Span) -> List<Portion> {
   claim result.sum(portion => portion.mass) == outlet.flowed(span.to) - outlet.flowed(span.from)
   claim are_wound(result, outlet, span)
 
-  var portions = List<Portion>(), low = outlet.position_at(span.from)
+  var portions = List<Portion>(), low = outlet.position_at(span.from), near = Bookmark {}
   high = outlet.position_at(span.to)
   spec var since: Int = span.from
   while low < high {
@@ -154,7 +154,7 @@ fn wound(outlet: Meter, span: Span) -> List<Portion> {
     invariant low == outlet.flowed(since) and span.from <= since
     invariant every portion in portions { portion.span.to <= since }
 
-    run = outlet.run_carrying(low)
+    run = outlet.run_carrying(low, edit near)
     next = min(high, run.high)
     passing = outlet.span_of(run, low, next)
     proof meter.flowed_in_run(outlet, run, since)
@@ -209,30 +209,26 @@ fn cross(
     result == 0
   }
 
-  (first, _) = flow.flow_near(portion.span.from, edit near.ends)
-  (high, _) = flow.flow_near(portion.span.to, edit near.ends)
+  (first, _) = flow.flow_at(portion.span.from, edit near.ends)
+  (high, _) = flow.flow_at(portion.span.to, edit near.ends)
   held = offset + capacity
   var low = max(first, held)
   proof mass_before_ends(portion, flow, held)
   proof mass_before_ends(portion, flow, low)
   if low >= high { return portion.mass }
 
-  proof mass_before_in_run(portion, flow, flow.run_carrying(low), low)
-  untraced: Mass = if low == first {
-    0
-  } else {
-    portion.gone_by(flow.run_carrying(low).time_at(low))
-  }
-
+  first_run = flow.run_carrying(low, edit near.origin)
+  proof mass_before_in_run(portion, flow, first_run, low)
+  untraced: Mass = if low == first { 0 } else { portion.gone_by(first_run.time_at(low)) }
   var done = untraced
   while low < high {
     invariant max(first, held) <= low <= high and done == portion.mass_before(flow, low)
     invariant passages.sum(passage => passage.mass) + untraced
       == (old passages).sum(passage => passage.mass) + done
 
-    at_origin = flow.run_near(low, edit near.origin)
-    exit = flow.run_near(low - offset, edit near.exit)
-    entry = flow.run_near(low - held, edit near.entry)
+    at_origin = flow.run_carrying(low, edit near.origin)
+    exit = flow.run_carrying(low - offset, edit near.exit)
+    entry = flow.run_carrying(low - held, edit near.entry)
     next = min(min(high, at_origin.high), min(exit.high + offset, entry.high + held))
     gone = if next == high { portion.mass } else { portion.gone_by(at_origin.time_at(next)) }
     prove gone == portion.mass_before(flow, next) and gone >= done by {
