@@ -1,7 +1,7 @@
 import ./line { Place }
 import ./samples { seconds, tick }
 import ./timeline { Entry }
-import ./trace { Passage, Portion }
+import ./trace { Passage }
 
 // A quarter of the spool enters from 10 to 20, and the rest from 20 to 30. It all stays for 40 s.
 fn measure(
@@ -14,14 +14,13 @@ fn measure(
     Passage { mass: 100, entered: seconds(10, 20), left: seconds(50, 60) },
     Passage { mass: 300, entered: seconds(20, 30), left: seconds(60, 70) },
   ]
-  leaving = passages.map(each => Portion { mass: each.mass, span: each.left })
   series = Series {
     readings: readings.map(((second, value)) => Entry { time: tick(second), value }),
     max_gap,
   }
 
   sensor = Sensor { name: "s", stage: 0, place, max_gap }
-  crossing = Crossing { stage: 0, leaving, passages, untraced }
+  crossing = samples.crossing(passages, untraced)
   describe(sensor, series, crossing, exposure.at_place(crossing, place))
 }
 

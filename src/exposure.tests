@@ -1,3 +1,5 @@
+import ./samples
+
 fn span(from: Tick, to: Tick) -> Span { Span { from, to } }
 
 fn ramp(from: Tick, to: Tick, start: F64, end: F64) -> Ramp {
@@ -10,8 +12,7 @@ fn ramps_at(place: Place) -> List<Ramp> {
     Passage { mass: 20, entered: span(0, 10), left: span(30, 35) },
     Passage { mass: 30, entered: span(50, 80), left: span(60, 90) },
   ]
-  leaving = passages.map(each => Portion { mass: each.mass, span: each.left })
-  at_place(Crossing { stage: 0, leaving, passages, untraced: 0 }, place).ramps
+  at_place(samples.crossing(passages), place).ramps
 }
 
 test "an inlet or an outlet sees the material as it passes" {

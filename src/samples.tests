@@ -6,7 +6,8 @@ import ./line { Line }
 import ./mistake { Mistake }
 import ./readings { Collector, Readings }
 import ./rows { CutRow, Row }
-import ./units { Span, Tick, timestamp }
+import ./trace { Crossing, Origin, Passage, Portion }
+import ./units { Mass, Span, Tick, timestamp }
 import ./windings { Windings }
 
 // Splits a file into small chunks, so that rows and cells cross their ends.
@@ -154,4 +155,11 @@ fn number_member(key: Str, value: F64?) -> Text {
 
 fn duration_member(key: Str, value: Duration?) -> Text {
   value.map(given => ", \"{key}\": \"{given}\"") else ""
+}
+
+// A spool's way through stage 0, which is its outlet.
+pub fn crossing(passages: [Passage], untraced: Mass = 0) -> Crossing {
+  leaving = passages.map(each => Portion { mass: each.mass, span: each.left })
+  origin = Origin { portions: leaving, lost: untraced, offset: 0 }
+  Crossing { stage: 0, leaving, passages, untraced, origin: proof_only(origin) }
 }

@@ -21,7 +21,7 @@ pub data Crossing {
   leaving: List<Portion>,
   passages: List<Passage>,
   untraced: Mass,
-  origin: ProofOnly<Origin> = proof_only(Origin { portions: [], lost: 0, offset: 0 }),
+  origin: ProofOnly<Origin>,
 }
 
 // What a stage's passages are worked out from: the spool as it left the last of a chain of stages
