@@ -13,7 +13,7 @@ import ./marks { Mark, Problem, is_marked }
 import ./meter { Bookmark, Meter, flowed_in_run, flowed_is_bounded, flowed_never_falls }
 import ./pieces { Piece, Point, Spot, are_in_order, compare, same_sign, within }
 import ./readings { Readings }
-import ./sensor_limits
+import ./sensor_limits { Watch }
 import ./stay_limits
 import ./units { Mass, Tick }
 
@@ -50,7 +50,8 @@ fn arising_in(line: Line, flow: Meter, readings: Readings, stage: Size) -> List<
 
     place = place_in(line, stage, sensor) else continue
     series = readings.by_sensor[index]
-    found.append(sensor_limits.marks(sensor, series, place, flow, line.stages[stage].capacity))
+    watch = Watch { sensor, series, place, flow, capacity: line.stages[stage].capacity }
+    found.append(watch.marks())
   }
 
   found

@@ -49,7 +49,9 @@ spec fn arises(
         sensor.name == name
           and is_placed(line, stage, sensor, place)
           and readings.by_sensor.get(index) is some(series)
-          and sensor_limits.has_problem(problem, sensor, series, place, flow, own.capacity, spot)
+          and Watch { sensor, series, place, flow, capacity: own.capacity }.has_problem(
+            problem, spot,
+          )
       }
     }
 }
@@ -79,7 +81,7 @@ spec fn has_sensor(
       every spot: Spot {
         if is_placed(line, stage, sensor, place) {
           readings.by_sensor.get(index) is some(series)
-            and if sensor_limits.has_problem(problem, sensor, series, place, flow, capacity, spot) {
+            and if (Watch { sensor, series, place, flow, capacity }).has_problem(problem, spot) {
               is_marked(marks, sensor.name, problem, spot)
             }
         }

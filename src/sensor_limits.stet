@@ -9,34 +9,37 @@ import ./pieces { Piece, Point, Spot, are_in_order }
 import ./series { Series }
 import ./units { Mass, Span, Tick, first_tick, last_tick }
 
+// A sensor and its readings, with the stage in which it's judged. That needn't be `sensor.stage`,
+// since a feed's outlet is judged as the inlet of each branch.
+pub data Watch {
+  sensor: read Sensor,
+  series: read Series,
+  place: Place,
+  flow: read Meter,
+  capacity: Mass,
+}
+
 // A time when a sensor had a problem. That of the last reading before a gap has no length.
 data Spell { from: Tick, to: Tick } where from <= to
 
-// Marks the positions that leave a stage, for a sensor that's at `place` in it.
-pub fn marks(
-  sensor: Sensor,
-  series: Series,
-  place: Place,
-  flow: Meter,
-  capacity: Mass,
-) -> List<Mark> {
-  proved require capacity > 0
-  claim every mark in result { mark.name == sensor.name and are_in_order(mark.pieces) }
+// Marks the material that had each problem, at the positions where it leaves the stage.
+pub fn Watch.marks(self) -> List<Mark> {
+  proved require @capacity > 0
+  claim every mark in result { mark.name == @sensor.name and are_in_order(mark.pieces) }
   claim every problem: Problem {
     every spot: Spot {
-      is_marked(result, sensor.name, problem, spot)
-        == has_problem(problem, sensor, series, place, flow, capacity, spot)
+      is_marked(result, @sensor.name, problem, spot) == @has_problem(problem, spot)
     }
   }
 
-  if sensor.low is none and sensor.high is none { return [] }
+  if @sensor.low is none and @sensor.high is none { return [] }
 
-  forgiven = forgiven_readings(sensor, series)
+  forgiven = forgiven_readings(@sensor, @series)
   problems: [Problem; 3] = [:low, :high, :unknown]
   problems.map(problem => Mark {
-    name: sensor.name,
+    name: @sensor.name,
     problem,
-    pieces: pieces_with(problem, sensor, series, forgiven, place, flow, capacity),
+    pieces: @pieces_with(problem, forgiven),
   })
 }
 
@@ -71,33 +74,23 @@ fn forgiven_readings(sensor: Sensor, series: Series) -> List<Bool> {
   forgiven
 }
 
-fn pieces_with(
-  problem: Problem,
-  sensor: Sensor,
-  series: Series,
-  forgiven: [Bool],
-  place: Place,
-  flow: Meter,
-  capacity: Mass,
-) -> List<Piece> {
-  proved require says_forgiven(forgiven, sensor, series) and capacity > 0
-  proved require sensor.low is not none or sensor.high is not none
+fn Watch.pieces_with(self, problem: Problem, forgiven: [Bool]) -> List<Piece> {
+  proved require says_forgiven(forgiven, @sensor, @series) and @capacity > 0
+  proved require @sensor.low is not none or @sensor.high is not none
   claim are_in_order(result)
-  claim every spot: Spot {
-    spot.is_in_any(result) == has_problem(problem, sensor, series, place, flow, capacity, spot)
-  }
+  claim every spot: Spot { spot.is_in_any(result) == @has_problem(problem, spot) }
 
-  held = positions_with(problem, sensor, series, forgiven, place, flow, capacity)
-  spikes = spikes_of(problem, sensor, series, forgiven, place, flow, capacity)
+  held = @positions_with(problem, forgiven)
+  spikes = @spikes_of(problem, forgiven)
   prove every position: Mass {
-    every at in 0..series.readings.size {
-      if is_read_beyond(problem, sensor, series, place, flow, capacity, position, at) {
-        covers(held, position) == series.is_known(at + 1)
+    every at in 0..@series.readings.size {
+      if @is_read_beyond(problem, position, at) {
+        covers(held, position) == @series.is_known(at + 1)
       }
     }
   } by {
-    if is_read_beyond(problem, sensor, series, place, flow, capacity, position, at) {
-      held_unless_a_gap_follows(problem, sensor, series, place, flow, capacity, position, at)
+    if @is_read_beyond(problem, position, at) {
+      held_unless_a_gap_follows(self, problem, position, at)
     }
   }
 
@@ -106,107 +99,82 @@ fn pieces_with(
 
 // The last reading before a gap holds for no time. So at an inlet or an outlet, it only meets the
 // one point that's passing as it's taken, if any is.
-fn spikes_of(
-  problem: Problem,
-  sensor: Sensor,
-  series: Series,
-  forgiven: [Bool],
-  place: Place,
-  flow: Meter,
-  capacity: Mass,
-) -> List<Mass> {
-  proved require says_forgiven(forgiven, sensor, series)
+fn Watch.spikes_of(self, problem: Problem, forgiven: [Bool]) -> List<Mass> {
+  proved require says_forgiven(forgiven, @sensor, @series)
   claim every position: Mass {
-    result.has(position) == any at in 0..series.readings.size {
-      not series.is_known(at + 1)
-        and is_read_beyond(problem, sensor, series, place, flow, capacity, position, at)
+    result.has(position) == any at in 0..@series.readings.size {
+      not @series.is_known(at + 1) and @is_read_beyond(problem, position, at)
     }
   }
 
   var spikes = List<Mass>(), near = Bookmark {}
-  if place == :inside { return spikes }
+  if @place == :inside { return spikes }
 
-  for at, reading in series.readings {
+  for at, reading in @series.readings {
     invariant every position: Mass {
       spikes.has(position) == any done in 0..at {
-        not series.is_known(done + 1)
-          and is_read_beyond(problem, sensor, series, place, flow, capacity, position, done)
+        not @series.is_known(done + 1) and @is_read_beyond(problem, position, done)
       }
     }
 
-    is_spike = series.value_during(at + 1) is none and breaks(problem, sensor, reading.value)
+    is_spike = @series.value_during(at + 1) is none and breaks(problem, @sensor, reading.value)
     if not is_spike or forgiven[at] { continue }
-    (position, rate) = flow.flow_at(reading.time, edit near)
+    (position, rate) = @flow.flow_at(reading.time, edit near)
     if rate > 0 {
-      spikes.push(position + if place == :inlet { capacity } else { 0 })
+      spikes.push(position + if @place == :inlet { @capacity } else { 0 })
     }
   }
 
   spikes
 }
 
-fn positions_with(
-  problem: Problem,
-  sensor: Sensor,
-  series: Series,
-  forgiven: [Bool],
-  place: Place,
-  flow: Meter,
-  capacity: Mass,
-) -> List<Interval> {
-  proved require says_forgiven(forgiven, sensor, series) and capacity > 0
-  proved require sensor.low is not none or sensor.high is not none
+fn Watch.positions_with(self, problem: Problem, forgiven: [Bool]) -> List<Interval> {
+  proved require says_forgiven(forgiven, @sensor, @series) and @capacity > 0
+  proved require @sensor.low is not none or @sensor.high is not none
   claim are_joined(result)
   claim every position: Mass {
-    covers(result, position)
-      == is_in_whole_bit(problem, sensor, series, place, flow, capacity, position)
+    covers(result, position) == @is_in_whole_bit(problem, position)
   }
 
-  spells = spells_of(problem, sensor, series, forgiven)
-  var positions = spells.filter_map(spell => present(spell, place, flow, capacity))
+  spells = @spells_of(problem, forgiven)
+  var positions = spells.filter_map(spell => @present(spell))
 
   prove every stretch: Size {
     every position: Mass {
-      if meets(problem, sensor, series, place, flow, capacity, position, stretch) {
-        covers(positions, position)
-      }
+      if @meets(problem, position, stretch) { covers(positions, position) }
     }
   } by {
-    if meets(problem, sensor, series, place, flow, capacity, position, stretch) {
-      in_a_spell(problem, sensor, series, place, flow, capacity, position, stretch, spells)
-    }
+    if @meets(problem, position, stretch) { in_a_spell(self, problem, position, stretch, spells) }
   }
 
   prove every spell in spells {
     every position: Mass {
-      if spell.reaches(place, flow, capacity, position) {
-        any stretch: Size {
-          meets(problem, sensor, series, place, flow, capacity, position, stretch)
-        }
+      if spell.reaches(self, position) {
+        any stretch: Size { @meets(problem, position, stretch) }
       }
     }
   } by {
-    spell_was_met(problem, sensor, series, place, flow, capacity, position, spell)
+    spell_was_met(self, problem, position, spell)
   }
 
-  if problem == :unknown and place != :outlet {
-    positions.push(Interval { low: 0, high: capacity })
+  if problem == :unknown and @place != :outlet {
+    positions.push(Interval { low: 0, high: @capacity })
   }
 
   joined(positions)
 }
 
-fn spells_of(problem: Problem, sensor: Sensor, series: Series, forgiven: [Bool]) -> List<Spell> {
-  proved require says_forgiven(forgiven, sensor, series)
-  claim every spell in result { spell.is_real(problem, sensor, series) }
-  claim every stretch in 0..series.readings.size + 1 {
+fn Watch.spells_of(self, problem: Problem, forgiven: [Bool]) -> List<Spell> {
+  proved require says_forgiven(forgiven, @sensor, @series)
+  claim every spell in result { spell.is_real(self, problem) }
+  claim every stretch in 0..@series.readings.size + 1 {
     problem != :unknown and stretch > 0 and forgiven[stretch - 1]
-      or is_in_spells(result, problem, sensor, series, stretch)
+      or @is_in_spells(result, problem, stretch)
   }
 
   var spells = List<Spell>()
-  for stretch in 0..series.readings.size + 1 {
-    next = spell_in(stretch, problem, sensor, series) else continue
+  for stretch in 0..@series.readings.size + 1 {
+    next = @spell_in(stretch, problem) else continue
     if problem != :unknown and forgiven[stretch - 1] { continue }
     if spells.last() is some(last) and last.to == next.from {
       spells[spells.size - 1].to = next.to
@@ -218,16 +186,16 @@ fn spells_of(problem: Problem, sensor: Sensor, series: Series, forgiven: [Bool])
   spells
 }
 
-fn spell_in(stretch: Size, problem: Problem, sensor: Sensor, series: Series) -> Spell? {
-  from = series.reading_before(stretch)?.time else first_tick
-  to = series.reading_after(stretch)?.time else last_tick
-  is_gap = series.value_during(stretch) is none
+fn Watch.spell_in(self, stretch: Size, problem: Problem) -> Spell? {
+  from = @series.reading_before(stretch)?.time else first_tick
+  to = @series.reading_after(stretch)?.time else last_tick
+  is_gap = @series.value_during(stretch) is none
   if problem == :unknown {
     return if is_gap { Spell { from, to } } else { none }
   }
 
-  reading = try series.reading_before(stretch)
-  if not breaks(problem, sensor, reading.value) { return none }
+  reading = try @series.reading_before(stretch)
+  if not breaks(problem, @sensor, reading.value) { return none }
   Spell { from, to: if is_gap { from } else { to } }
 }
 
@@ -236,19 +204,19 @@ fn breaks(problem: Problem, sensor: Sensor, value: F64) -> Bool {
     or problem == :high and sensor.high is some(high) and value > high
 }
 
-// Returns the positions at which the material that was at `place` during a spell leaves the stage.
-// Those below `capacity` entered before the flow log began, and are only traced to the outlet.
-fn present(spell: Spell, place: Place, flow: Meter, capacity: Mass) -> Interval? {
+// Returns the positions at which the material that was at the sensor during a spell leaves the
+// stage. Those below `capacity` entered before the flow log began, and are only traced to the
+// outlet.
+fn Watch.present(self, spell: Spell) -> Interval? {
   claim every position: Mass {
-    spell.reaches(place, flow, capacity, position)
-      == (result is some(found) and found.has(position))
+    spell.reaches(self, position) == (result is some(found) and found.has(position))
   }
 
-  low = flow.position_at(spell.from)
-  high = flow.position_at(spell.to)
-  match place {
-    :inlet => Interval.between(low + capacity, high + capacity)
-    :inside => Interval.between(max(low, capacity), high + capacity)
+  low = @flow.position_at(spell.from)
+  high = @flow.position_at(spell.to)
+  match @place {
+    :inlet => Interval.between(low + @capacity, high + @capacity)
+    :inside => Interval.between(max(low, @capacity), high + @capacity)
     :outlet => Interval.between(low, high)
   }
 }

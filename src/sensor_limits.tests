@@ -18,7 +18,8 @@ fn marked(
     max_gap: sensor.max_gap,
   }
 
-  marks(sensor, series, place, flows.meters[1], 10 * mass_per_gram).flat_map(
+  watch = Watch { sensor, series, place, flow: flows.meters[1], capacity: 10 * mass_per_gram }
+  watch.marks().flat_map(
     mark => mark.pieces.map(
       each => "{mark.problem} {each.low.bit / mass_per_gram} {each.high.bit / mass_per_gram}"
     )

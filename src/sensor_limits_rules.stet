@@ -2,80 +2,44 @@
 part of sensor_limits
 
 // The spot has this problem at the sensor. Its position is where it leaves the stage.
-pub spec fn has_problem(
-  problem: Problem,
-  sensor: Sensor,
-  series: Series,
-  place: Place,
-  flow: Meter,
-  capacity: Int,
-  spot: Spot,
-) -> Bool {
-  is_in_whole_bit(problem, sensor, series, place, flow, capacity, spot.bit)
-    or spot.above == 0 and any at in 0..series.readings.size {
-      is_read_beyond(problem, sensor, series, place, flow, capacity, spot.bit, at)
-    }
+pub spec fn Watch.has_problem(self, problem: Problem, spot: Spot) -> Bool {
+  @is_in_whole_bit(problem, spot.bit)
+    or spot.above == 0
+      and any at in 0..@series.readings.size { @is_read_beyond(problem, spot.bit, at) }
 }
 
 // The bit starts to pass an inlet or an outlet just as a reading beyond the limit is taken there.
 // That counts unless it's forgiven, whatever comes after it.
-spec fn is_read_beyond(
-  problem: Problem,
-  sensor: Sensor,
-  series: Series,
-  place: Place,
-  flow: Meter,
-  capacity: Int,
-  position: Int,
-  at: Int,
-) -> Bool {
-  reading = series.readings.get(at) else return false
-  place != :inside
-    and is_at(place, flow, capacity, position, reading.time)
-    and not is_at(place, flow, capacity, position - 1, reading.time)
-    and is_beyond(problem, sensor, reading.value)
-    and not is_forgiven(sensor, series, at)
+spec fn Watch.is_read_beyond(self, problem: Problem, position: Int, at: Int) -> Bool {
+  reading = @series.readings.get(at) else return false
+  @place != :inside
+    and @is_at(position, reading.time)
+    and not @is_at(position - 1, reading.time)
+    and is_beyond(problem, @sensor, reading.value)
+    and not is_forgiven(@sensor, @series, at)
 }
 
 // All of the bit that leaves a stage at `position` has this problem at the sensor.
-spec fn is_in_whole_bit(
-  problem: Problem,
-  sensor: Sensor,
-  series: Series,
-  place: Place,
-  flow: Meter,
-  capacity: Int,
-  position: Int,
-) -> Bool {
-  if sensor.low is none and sensor.high is none { return false }
-  is_untraced = place != :outlet and 0 <= position < capacity
-  problem == :unknown and is_untraced or any stretch: Size {
-    meets(problem, sensor, series, place, flow, capacity, position, stretch)
-  }
+spec fn Watch.is_in_whole_bit(self, problem: Problem, position: Int) -> Bool {
+  if @sensor.low is none and @sensor.high is none { return false }
+  is_untraced = @place != :outlet and 0 <= position < @capacity
+  problem == :unknown and is_untraced or any stretch: Size { @meets(problem, position, stretch) }
 }
 
-spec fn meets(
-  problem: Problem,
-  sensor: Sensor,
-  series: Series,
-  place: Place,
-  flow: Meter,
-  capacity: Int,
-  position: Int,
-  stretch: Size,
-) -> Bool {
-  if stretch > series.readings.size { return false }
+spec fn Watch.meets(self, problem: Problem, position: Int, stretch: Size) -> Bool {
+  if stretch > @series.readings.size { return false }
   was_there = any time: Tick {
-    series.is_in_stretch(time, stretch) and is_at(place, flow, capacity, position, time)
+    @series.is_in_stretch(time, stretch) and @is_at(position, time)
   }
 
-  if problem == :unknown { return was_there and not series.is_known(stretch) }
-  if stretch == 0 or is_forgiven(sensor, series, stretch - 1) { return false }
+  if problem == :unknown { return was_there and not @series.is_known(stretch) }
+  if stretch == 0 or is_forgiven(@sensor, @series, stretch - 1) { return false }
 
-  reading = series.readings[stretch - 1]
-  was_inside = position >= capacity and position - capacity < flow.flowed(reading.time) <= position
-  is_beyond(problem, sensor, reading.value)
-    and if series.is_known(stretch) { was_there } else { place == :inside and was_inside }
+  reading = @series.readings[stretch - 1]
+  was_inside =
+    position >= @capacity and position - @capacity < @flow.flowed(reading.time) <= position
+  is_beyond(problem, @sensor, reading.value)
+    and if @series.is_known(stretch) { was_there } else { @place == :inside and was_inside }
 }
 
 spec fn is_beyond(problem: Problem, sensor: Sensor, value: F64) -> Bool {
@@ -148,143 +112,100 @@ pub proof fn long_excursion_is_never_forgiven(
 }
 
 // The bit is known to be at this place for some of the tick that starts at `time`.
-spec fn is_at(place: Place, flow: Meter, capacity: Int, position: Int, time: Int) -> Bool {
-  match place {
-    :inlet => flow.passes(position - capacity, time)
-    :inside => 0 <= position - capacity < flow.flowed(time + 1) and flow.flowed(time) <= position
-    :outlet => flow.passes(position, time)
+spec fn Watch.is_at(self, position: Int, time: Int) -> Bool {
+  match @place {
+    :inlet => @flow.passes(position - @capacity, time)
+    :inside => 0 <= position - @capacity < @flow.flowed(time + 1) and @flow.flowed(time) <= position
+    :outlet => @flow.passes(position, time)
   }
 }
 
-spec fn Spell.reaches(self, place: Place, flow: Meter, capacity: Int, position: Int) -> Bool {
-  match place {
-    :inlet => flow.flowed(@from) <= position - capacity < flow.flowed(@to)
-    :inside => 0 <= position - capacity < flow.flowed(@to) and flow.flowed(@from) <= position
-    :outlet => flow.flowed(@from) <= position < flow.flowed(@to)
+spec fn Spell.reaches(self, watch: Watch, position: Int) -> Bool {
+  match watch.place {
+    :inlet => watch.flow.flowed(@from) <= position - watch.capacity < watch.flow.flowed(@to)
+    :inside => 0 <= position - watch.capacity < watch.flow.flowed(@to)
+      and watch.flow.flowed(@from) <= position
+    :outlet => watch.flow.flowed(@from) <= position < watch.flow.flowed(@to)
   }
 }
 
-spec fn is_in_spells(
-  spells: [Spell],
-  problem: Problem,
-  sensor: Sensor,
-  series: Series,
-  stretch: Size,
-) -> Bool {
-  if spell_in(stretch, problem, sensor, series) is some(own) {
+spec fn Watch.is_in_spells(self, spells: [Spell], problem: Problem, stretch: Size) -> Bool {
+  if @spell_in(stretch, problem) is some(own) {
     any spell in spells { spell.from <= own.from and own.to <= spell.to }
   }
 }
 
-proof fn in_a_spell(
-  problem: Problem,
-  sensor: Sensor,
-  series: Series,
-  place: Place,
-  flow: Meter,
-  capacity: Int,
-  position: Int,
-  stretch: Size,
-  spells: [Spell],
-) {
-  require meets(problem, sensor, series, place, flow, capacity, position, stretch)
-  require is_in_spells(spells, problem, sensor, series, stretch)
-  claim any spell in spells { spell.reaches(place, flow, capacity, position) }
+proof fn in_a_spell(watch: Watch, problem: Problem, position: Int, stretch: Size, spells: [Spell]) {
+  require watch.meets(problem, position, stretch)
+  require watch.is_in_spells(spells, problem, stretch)
+  claim any spell in spells { spell.reaches(watch, position) }
 
-  meter.flowed_near(flow, flow.runs.size, last_tick)
-  meter.flowed_near(flow, flow.runs.size, last_tick + 1)
-  if spell_in(stretch, problem, sensor, series) is some(own)
+  meter.flowed_near(watch.flow, watch.flow.runs.size, last_tick)
+  meter.flowed_near(watch.flow, watch.flow.runs.size, last_tick + 1)
+  if watch.spell_in(stretch, problem) is some(own)
       and spells.first_where(each => each.from <= own.from and own.to <= each.to) is some(spell) {
     prove every time in own.from..=own.to {
-      flow.flowed(spell.from) <= flow.flowed(time) <= flow.flowed(spell.to)
+      watch.flow.flowed(spell.from) <= watch.flow.flowed(time) <= watch.flow.flowed(spell.to)
     }
   }
 }
 
-spec fn unforgiven_spell(
-  problem: Problem,
-  sensor: Sensor,
-  series: Series,
-  stretch: Size,
-) -> Spell? {
-  if stretch > series.readings.size
-      or problem != :unknown and is_forgiven(sensor, series, stretch - 1) {
+spec fn Watch.unforgiven_spell(self, problem: Problem, stretch: Size) -> Spell? {
+  if stretch > @series.readings.size
+      or problem != :unknown and is_forgiven(@sensor, @series, stretch - 1) {
     return none
   }
 
-  spell_in(stretch, problem, sensor, series)
+  @spell_in(stretch, problem)
 }
 
 // The spell is that of one stretch, or each of its ticks is in that of some stretch.
-spec fn Spell.is_real(self, problem: Problem, sensor: Sensor, series: Series) -> Bool {
-  (@from < @to or any stretch: Size { unforgiven_spell(problem, sensor, series, stretch) == self })
+spec fn Spell.is_real(self, watch: Watch, problem: Problem) -> Bool {
+  (@from < @to or any stretch: Size { watch.unforgiven_spell(problem, stretch) == self })
     and every time in @from..@to {
       any stretch: Size {
-        unforgiven_spell(problem, sensor, series, stretch) is some(own)
-          and own.from <= time < own.to
+        watch.unforgiven_spell(problem, stretch) is some(own) and own.from <= time < own.to
       }
     }
 }
 
-proof fn spell_was_met(
-  problem: Problem,
-  sensor: Sensor,
-  series: Series,
-  place: Place,
-  flow: Meter,
-  capacity: Mass,
-  position: Mass,
-  spell: Spell,
-) {
-  require spell.is_real(problem, sensor, series) and capacity > 0
-  claim if spell.reaches(place, flow, capacity, position) {
-    any stretch: Size {
-      meets(problem, sensor, series, place, flow, capacity, position, stretch)
-    }
+proof fn spell_was_met(watch: Watch, problem: Problem, position: Mass, spell: Spell) {
+  require spell.is_real(watch, problem) and watch.capacity > 0
+  claim if spell.reaches(watch, position) {
+    any stretch: Size { watch.meets(problem, position, stretch) }
   }
 
-  if spell.reaches(place, flow, capacity, position) {
-    meter.flowed_is_bounded(flow, spell.to)
-    meter.flowed_never_falls(flow, spell.from, spell.to)
-    spec arrival = flow.tick_of(if place == :outlet { position } else { position - capacity })
+  if spell.reaches(watch, position) {
+    meter.flowed_is_bounded(watch.flow, spell.to)
+    meter.flowed_never_falls(watch.flow, spell.from, spell.to)
+    spec arrival =
+      watch.flow.tick_of(if watch.place == :outlet { position } else { position - watch.capacity })
     spec time = max(arrival, spell.from)
-    meter.in_order(flow, arrival, spell.to)
-    meter.flowed_never_falls(flow, arrival + 1, time + 1)
+    meter.in_order(watch.flow, arrival, spell.to)
+    meter.flowed_never_falls(watch.flow, arrival + 1, time + 1)
     prove every stretch: Size {
-      if unforgiven_spell(problem, sensor, series, stretch) is some(own)
+      if watch.unforgiven_spell(problem, stretch) is some(own)
           and (own.from <= time < own.to or own == spell) {
-        meets(problem, sensor, series, place, flow, capacity, position, stretch)
+        watch.meets(problem, position, stretch)
       }
     }
   }
 }
 
-proof fn held_unless_a_gap_follows(
-  problem: Problem,
-  sensor: Sensor,
-  series: Series,
-  place: Place,
-  flow: Meter,
-  capacity: Int,
-  position: Int,
-  at: Size,
-) {
-  require is_read_beyond(problem, sensor, series, place, flow, capacity, position, at)
-  claim is_in_whole_bit(problem, sensor, series, place, flow, capacity, position)
-    == series.is_known(at + 1)
+proof fn held_unless_a_gap_follows(watch: Watch, problem: Problem, position: Int, at: Size) {
+  require watch.is_read_beyond(problem, position, at)
+  claim watch.is_in_whole_bit(problem, position) == watch.series.is_known(at + 1)
 
-  spec taken = series.readings[at].time
-  prove if series.is_known(at + 1) {
-    meets(problem, sensor, series, place, flow, capacity, position, at + 1)
-  }
+  spec taken = watch.series.readings[at].time
+  prove if watch.series.is_known(at + 1) { watch.meets(problem, position, at + 1) }
 
   prove every time: Tick {
-    if is_at(place, flow, capacity, position, time) { time == taken }
+    if watch.is_at(position, time) { time == taken }
   } by {
-    meter.in_order(flow, time, taken + 1)
+    meter.in_order(watch.flow, time, taken + 1)
   }
 
   prove every stretch: Size {
-    if series.is_in_stretch(taken, stretch) { stretch == at + 1 }
+    if watch.series.is_in_stretch(taken, stretch) { stretch == at + 1 }
   }
 }
