@@ -1,7 +1,7 @@
 // Finds the material that broke a sensor's limits, or isn't known to have kept them.
-part sensor_limits_rules
+part sensor_limits_rules, sensor_limits_lemmas
 
-import ./intervals { Interval, are_joined, covers, joined }
+import ./intervals { Interval, covers, joined }
 import ./line { Place, Sensor }
 import ./marks { Mark, Problem, is_marked }
 import ./meter { Bookmark, Meter }
@@ -19,8 +19,10 @@ pub data Watch {
   capacity: Mass,
 }
 
-// A time when a sensor had a problem. That of the last reading before a gap has no length.
-data Spell { from: Tick, to: Tick } where from <= to
+// A time when a sensor had a problem. A *spike* is a reading beyond a limit that's the last before
+// a gap, so it holds for no time.
+data Spell { from: Tick, to: Tick, is_spike: Bool = false }
+  where from <= to, not is_spike or from == to
 
 // Marks the material that had each problem, at the positions where it leaves the stage.
 pub fn Watch.marks(self) -> List<Mark> {
@@ -74,96 +76,39 @@ fn forgiven_readings(sensor: Sensor, series: Series) -> List<Bool> {
   forgiven
 }
 
+// Returns all the material that had a problem.
 fn Watch.pieces_with(self, problem: Problem, forgiven: [Bool]) -> List<Piece> {
   proved require says_forgiven(forgiven, @sensor, @series) and @capacity > 0
   proved require @sensor.low is not none or @sensor.high is not none
   claim are_in_order(result)
   claim every spot: Spot { spot.is_in_any(result) == @has_problem(problem, spot) }
 
-  held = @positions_with(problem, forgiven)
-  spikes = @spikes_of(problem, forgiven)
-  prove every position: Mass {
-    every at in 0..@series.readings.size {
-      if @is_read_beyond(problem, position, at) {
-        covers(held, position) == @series.is_known(at + 1)
-      }
-    }
-  } by {
-    if @is_read_beyond(problem, position, at) {
-      held_unless_a_gap_follows(self, problem, position, at)
-    }
-  }
-
-  pieces.with_points(held, spikes)
-}
-
-// The last reading before a gap holds for no time. So at an inlet or an outlet, it only meets the
-// one point that's passing as it's taken, if any is.
-fn Watch.spikes_of(self, problem: Problem, forgiven: [Bool]) -> List<Mass> {
-  proved require says_forgiven(forgiven, @sensor, @series)
-  claim every position: Mass {
-    result.has(position) == any at in 0..@series.readings.size {
-      not @series.is_known(at + 1) and @is_read_beyond(problem, position, at)
-    }
-  }
-
-  var spikes = List<Mass>(), near = Bookmark {}
-  if @place == :inside { return spikes }
-
-  for at, reading in @series.readings {
-    invariant every position: Mass {
-      spikes.has(position) == any done in 0..at {
-        not @series.is_known(done + 1) and @is_read_beyond(problem, position, done)
-      }
-    }
-
-    is_spike = @series.value_during(at + 1) is none and breaks(problem, @sensor, reading.value)
-    if not is_spike or forgiven[at] { continue }
-    (position, rate) = @flow.flow_at(reading.time, edit near)
-    if rate > 0 {
-      spikes.push(position + if @place == :inlet { @capacity } else { 0 })
-    }
-  }
-
-  spikes
-}
-
-fn Watch.positions_with(self, problem: Problem, forgiven: [Bool]) -> List<Interval> {
-  proved require says_forgiven(forgiven, @sensor, @series) and @capacity > 0
-  proved require @sensor.low is not none or @sensor.high is not none
-  claim are_joined(result)
-  claim every position: Mass {
-    covers(result, position) == @is_in_whole_bit(problem, position)
-  }
-
   spells = @spells_of(problem, forgiven)
-  var positions = spells.filter_map(spell => @present(spell))
+  var met = @material_in(spells)
 
-  prove every stretch: Size {
-    every position: Mass {
-      if @meets(problem, position, stretch) { covers(positions, position) }
-    }
-  } by {
-    if @meets(problem, position, stretch) { in_a_spell(self, problem, position, stretch, spells) }
-  }
-
-  prove every spell in spells {
-    every position: Mass {
-      if spell.reaches(self, position) {
-        any stretch: Size { @meets(problem, position, stretch) }
-      }
-    }
-  } by {
-    spell_was_met(self, problem, position, spell)
-  }
-
+  // The first to leave the stage entered before the flow log began, and is only traced to the
+  // outlet.
   if problem == :unknown and @place != :outlet {
-    positions.push(Interval { low: 0, high: @capacity })
+    met.lengths.push(Interval { low: 0, high: @capacity })
   }
 
-  joined(positions)
+  lengths = joined(met.lengths)
+  prove every position: Mass {
+    covers(lengths, position) == @is_in_whole_bit(problem, position)
+  } by {
+    spells_give_whole_bits(self, problem, spells, position)
+  }
+
+  prove every position: Mass {
+    met.points.has(position) == (@is_read_at(problem, position) and not covers(lengths, position))
+  } by {
+    spikes_give_the_rest(self, problem, spells, position)
+  }
+
+  pieces.with_points(lengths, met.points)
 }
 
+// Returns the times when the sensor had a problem that isn't forgiven.
 fn Watch.spells_of(self, problem: Problem, forgiven: [Bool]) -> List<Spell> {
   proved require says_forgiven(forgiven, @sensor, @series)
   claim every spell in result { spell.is_real(self, problem) }
@@ -176,7 +121,7 @@ fn Watch.spells_of(self, problem: Problem, forgiven: [Bool]) -> List<Spell> {
   for stretch in 0..@series.readings.size + 1 {
     next = @spell_in(stretch, problem) else continue
     if problem != :unknown and forgiven[stretch - 1] { continue }
-    if spells.last() is some(last) and last.to == next.from {
+    if spells.last() is some(last) and last.leads_into(next) {
       spells[spells.size - 1].to = next.to
     } else {
       spells.push(next)
@@ -184,6 +129,11 @@ fn Watch.spells_of(self, problem: Problem, forgiven: [Bool]) -> List<Spell> {
   }
 
   spells
+}
+
+// A spike stays apart, since it meets a point that the spell before it stops just short of.
+fn Spell.leads_into(self, next: Spell) -> Bool {
+  @to == next.from and not @is_spike and not next.is_spike
 }
 
 fn Watch.spell_in(self, stretch: Size, problem: Problem) -> Spell? {
@@ -196,7 +146,7 @@ fn Watch.spell_in(self, stretch: Size, problem: Problem) -> Spell? {
 
   reading = try @series.reading_before(stretch)
   if not breaks(problem, @sensor, reading.value) { return none }
-  Spell { from, to: if is_gap { from } else { to } }
+  if is_gap { Spell { from, to: from, is_spike: true } } else { Spell { from, to } }
 }
 
 fn breaks(problem: Problem, sensor: Sensor, value: F64) -> Bool {
@@ -204,16 +154,57 @@ fn breaks(problem: Problem, sensor: Sensor, value: F64) -> Bool {
     or problem == :high and sensor.high is some(high) and value > high
 }
 
-// Returns the positions at which the material that was at the sensor during a spell leaves the
-// stage. Those below `capacity` entered before the flow log began, and are only traced to the
-// outlet.
-fn Watch.present(self, spell: Spell) -> Interval? {
+// Material, by the positions at which it leaves the stage: whole bits, and single points.
+data Material { lengths: List<Interval> = [], points: List<Mass> = [] }
+
+// Returns what was at the sensor during the spells. Inside a stage, even a spike meets all that's
+// there. At an inlet or an outlet, it only meets the one point that's passing, if any is.
+fn Watch.material_in(self, spells: [Spell]) -> Material {
+  claim every position: Mass {
+    covers(result.lengths, position) == any spell in spells { spell.reaches(self, position) }
+  }
+
+  claim every position: Mass {
+    result.points.has(position) == any spell in spells { spell.strikes(self, position) }
+  }
+
+  var met = Material {}, near = Bookmark {}
+  for at, spell in spells {
+    invariant every position: Mass {
+      covers(met.lengths, position) == any done in spells[..at] { done.reaches(self, position) }
+    }
+
+    invariant every position: Mass {
+      met.points.has(position) == any done in spells[..at] { done.strikes(self, position) }
+    }
+
+    if spell.is_spike and @place != :inside {
+      if @point_passing(spell.from, edit near) is some(point) { met.points.push(point) }
+    } else if @bits_present(spell, edit near) is some(bits) {
+      met.lengths.push(bits)
+    }
+  }
+
+  met
+}
+
+fn Watch.point_passing(self, time: Tick, edit near: Bookmark) -> Mass? {
+  proved require @place != :inside
+  claim every position: Mass { (result == position) == @starts_to_pass(position, time) }
+
+  (passed, rate) = @flow.flow_at(time, edit near)
+  if rate == 0 { return none }
+  if @place == :inlet { passed + @capacity } else { passed }
+}
+
+// A sensor inside doesn't judge what entered before the flow log began, which is below `capacity`.
+fn Watch.bits_present(self, spell: Spell, edit near: Bookmark) -> Interval? {
   claim every position: Mass {
     spell.reaches(self, position) == (result is some(found) and found.has(position))
   }
 
-  low = @flow.position_at(spell.from)
-  high = @flow.position_at(spell.to)
+  (low, _) = @flow.flow_at(spell.from, edit near)
+  (high, _) = @flow.flow_at(spell.to, edit near)
   match @place {
     :inlet => Interval.between(low + @capacity, high + @capacity)
     :inside => Interval.between(max(low, @capacity), high + @capacity)

@@ -3,20 +3,24 @@ part of sensor_limits
 
 // The spot has this problem at the sensor. Its position is where it leaves the stage.
 pub spec fn Watch.has_problem(self, problem: Problem, spot: Spot) -> Bool {
-  @is_in_whole_bit(problem, spot.bit)
-    or spot.above == 0
-      and any at in 0..@series.readings.size { @is_read_beyond(problem, spot.bit, at) }
+  @is_in_whole_bit(problem, spot.bit) or spot.above == 0 and @is_read_at(problem, spot.bit)
+}
+
+spec fn Watch.is_read_at(self, problem: Problem, position: Int) -> Bool {
+  any at in 0..@series.readings.size { @is_read_beyond(problem, position, at) }
 }
 
 // The bit starts to pass an inlet or an outlet just as a reading beyond the limit is taken there.
 // That counts unless it's forgiven, whatever comes after it.
 spec fn Watch.is_read_beyond(self, problem: Problem, position: Int, at: Int) -> Bool {
   reading = @series.readings.get(at) else return false
-  @place != :inside
-    and @is_at(position, reading.time)
-    and not @is_at(position - 1, reading.time)
+  @starts_to_pass(position, reading.time)
     and is_beyond(problem, @sensor, reading.value)
     and not is_forgiven(@sensor, @series, at)
+}
+
+spec fn Watch.starts_to_pass(self, position: Int, time: Int) -> Bool {
+  @place != :inside and @is_at(position, time) and not @is_at(position - 1, time)
 }
 
 // All of the bit that leaves a stage at `position` has this problem at the sensor.
@@ -117,95 +121,5 @@ spec fn Watch.is_at(self, position: Int, time: Int) -> Bool {
     :inlet => @flow.passes(position - @capacity, time)
     :inside => 0 <= position - @capacity < @flow.flowed(time + 1) and @flow.flowed(time) <= position
     :outlet => @flow.passes(position, time)
-  }
-}
-
-spec fn Spell.reaches(self, watch: Watch, position: Int) -> Bool {
-  match watch.place {
-    :inlet => watch.flow.flowed(@from) <= position - watch.capacity < watch.flow.flowed(@to)
-    :inside => 0 <= position - watch.capacity < watch.flow.flowed(@to)
-      and watch.flow.flowed(@from) <= position
-    :outlet => watch.flow.flowed(@from) <= position < watch.flow.flowed(@to)
-  }
-}
-
-spec fn Watch.is_in_spells(self, spells: [Spell], problem: Problem, stretch: Size) -> Bool {
-  if @spell_in(stretch, problem) is some(own) {
-    any spell in spells { spell.from <= own.from and own.to <= spell.to }
-  }
-}
-
-proof fn in_a_spell(watch: Watch, problem: Problem, position: Int, stretch: Size, spells: [Spell]) {
-  require watch.meets(problem, position, stretch)
-  require watch.is_in_spells(spells, problem, stretch)
-  claim any spell in spells { spell.reaches(watch, position) }
-
-  meter.flowed_near(watch.flow, watch.flow.runs.size, last_tick)
-  meter.flowed_near(watch.flow, watch.flow.runs.size, last_tick + 1)
-  if watch.spell_in(stretch, problem) is some(own)
-      and spells.first_where(each => each.from <= own.from and own.to <= each.to) is some(spell) {
-    prove every time in own.from..=own.to {
-      watch.flow.flowed(spell.from) <= watch.flow.flowed(time) <= watch.flow.flowed(spell.to)
-    }
-  }
-}
-
-spec fn Watch.unforgiven_spell(self, problem: Problem, stretch: Size) -> Spell? {
-  if stretch > @series.readings.size
-      or problem != :unknown and is_forgiven(@sensor, @series, stretch - 1) {
-    return none
-  }
-
-  @spell_in(stretch, problem)
-}
-
-// The spell is that of one stretch, or each of its ticks is in that of some stretch.
-spec fn Spell.is_real(self, watch: Watch, problem: Problem) -> Bool {
-  (@from < @to or any stretch: Size { watch.unforgiven_spell(problem, stretch) == self })
-    and every time in @from..@to {
-      any stretch: Size {
-        watch.unforgiven_spell(problem, stretch) is some(own) and own.from <= time < own.to
-      }
-    }
-}
-
-proof fn spell_was_met(watch: Watch, problem: Problem, position: Mass, spell: Spell) {
-  require spell.is_real(watch, problem) and watch.capacity > 0
-  claim if spell.reaches(watch, position) {
-    any stretch: Size { watch.meets(problem, position, stretch) }
-  }
-
-  if spell.reaches(watch, position) {
-    meter.flowed_is_bounded(watch.flow, spell.to)
-    meter.flowed_never_falls(watch.flow, spell.from, spell.to)
-    spec arrival =
-      watch.flow.tick_of(if watch.place == :outlet { position } else { position - watch.capacity })
-    spec time = max(arrival, spell.from)
-    meter.in_order(watch.flow, arrival, spell.to)
-    meter.flowed_never_falls(watch.flow, arrival + 1, time + 1)
-    prove every stretch: Size {
-      if watch.unforgiven_spell(problem, stretch) is some(own)
-          and (own.from <= time < own.to or own == spell) {
-        watch.meets(problem, position, stretch)
-      }
-    }
-  }
-}
-
-proof fn held_unless_a_gap_follows(watch: Watch, problem: Problem, position: Int, at: Size) {
-  require watch.is_read_beyond(problem, position, at)
-  claim watch.is_in_whole_bit(problem, position) == watch.series.is_known(at + 1)
-
-  spec taken = watch.series.readings[at].time
-  prove if watch.series.is_known(at + 1) { watch.meets(problem, position, at + 1) }
-
-  prove every time: Tick {
-    if watch.is_at(position, time) { time == taken }
-  } by {
-    meter.in_order(watch.flow, time, taken + 1)
-  }
-
-  prove every stretch: Size {
-    if watch.series.is_in_stretch(taken, stretch) { stretch == at + 1 }
   }
 }
