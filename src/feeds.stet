@@ -79,3 +79,75 @@ proof fn lead_never_falls(feed: Meter, branch: Meter, from: Tick, to: Tick) {
 
   if from < to { lead_never_falls(feed, branch, from, to - 1) }
 }
+
+// If one branch draws all that the feed carries, any other only runs before the feed's flow is
+// known.
+pub proof fn other_branch_is_idle(
+  line: Line,
+  meters: [Frozen<Meter>],
+  feed: Int,
+  busy: Int,
+  idle: Int,
+  span: Span,
+) {
+  require is_balanced(line, meters) and line.is_fed_by(busy, feed) and line.is_fed_by(idle, feed)
+  require busy != idle and is_same_flow(meters[feed], meters[busy])
+  require meters[idle].runs_during(span)
+  claim meters[feed].flowed(span.to) == 0
+
+  spec last = span.to - 1
+  both_are_drawn(line, meters, feed, busy, idle, last, meters.size)
+  prove meters[idle].rate_at(last) > 0
+  prove last < meters[feed].start
+  meter.flowed_near(meters[feed], 0, span.to)
+}
+
+// Two branches can only both draw all that the feed carries if that's nothing.
+pub proof fn two_busy_branches(
+  line: Line,
+  meters: [Frozen<Meter>],
+  feed: Int,
+  one: Int,
+  other: Int,
+  time: Int,
+) {
+  require is_balanced(line, meters) and line.is_fed_by(one, feed) and line.is_fed_by(other, feed)
+  require one != other
+  require is_same_flow(meters[feed], meters[one]) and is_same_flow(meters[feed], meters[other])
+  decreases max(time - meters[feed].start, 0)
+  claim meters[feed].flowed(time) == 0
+
+  if time <= meters[feed].start {
+    meter.flowed_near(meters[feed], 0, time)
+  } else {
+    two_busy_branches(line, meters, feed, one, other, time - 1)
+    both_are_drawn(line, meters, feed, one, other, time - 1, meters.size)
+    meter.rate_is_of_runs(meters[feed], time - 1)
+  }
+}
+
+// The branches among the first `count` stages draw at least as much as any two of them.
+proof fn both_are_drawn(
+  line: Line,
+  meters: [Frozen<Meter>],
+  feed: Int,
+  one: Int,
+  other: Int,
+  time: Int,
+  count: Int,
+) {
+  require meters.size == line.stages.size and 0 <= count <= meters.size
+  require line.is_fed_by(one, feed) and line.is_fed_by(other, feed) and one != other
+  decreases count
+  claim range_list(0, count)
+      .filter(each => line.is_fed_by(each, feed))
+      .filter_map(branch => meters.get(branch))
+      .sum(branch => branch.rate_at(time))
+    >= (if one < count { meters[one].rate_at(time) } else { 0 })
+      + (if other < count { meters[other].rate_at(time) } else { 0 })
+
+  if count > 0 {
+    both_are_drawn(line, meters, feed, one, other, time, count - 1)
+    meter.rate_is_of_runs(meters[count - 1], time)
+  }
+}

@@ -1,7 +1,9 @@
 // Traces a spool's material backward from its outlet, first in, first out.
 part trace_rules, trace_order, trace_own, trace_lemmas
 
-import ./feeds { feed_keeps_up, feed_runs, has_one_flow, is_same_flow }
+import ./feeds {
+  feed_keeps_up, feed_runs, has_one_flow, is_same_flow, other_branch_is_idle, two_busy_branches,
+}
 import ./flows { Flows, is_balanced }
 import ./line { Line }
 import ./meter { Bookmark, Meter, Run, in_order }

@@ -22,7 +22,65 @@ pub proof fn no_spool_overtakes(
   }
 }
 
-// The same goes for spools from any outlets, upstream of a stage that one left before the other.
+// The same goes for spools from any two outlets, from the stage where their ways meet, if one left
+// that stage wholly before the other. It's `at` in the first's trace, and `other_at` in the
+// second's.
+pub proof fn no_spool_overtakes_once_ways_meet(
+  line: Line,
+  flows: Flows,
+  outlet: Size,
+  span: Span,
+  at: Size,
+  other_outlet: Size,
+  other_span: Span,
+  other_at: Size,
+) {
+  require is_balanced(line, flows.meters)
+  require line.fed_by(outlet).size == 0 and line.fed_by(other_outlet).size == 0
+  claim if trace(line, flows, outlet, span) returns first
+      and trace(line, flows, other_outlet, other_span) returns second
+      and ways_meet(first, at, second, other_at)
+      and leaves_before(first[at], second[other_at]) {
+    stays_ahead(first[at..], second[other_at..])
+  }
+
+  if trace(line, flows, outlet, span) returns first
+      and trace(line, flows, other_outlet, other_span) returns second
+      and ways_meet(first, at, second, other_at)
+      and leaves_before(first[at], second[other_at]) {
+    if at > 0 { feeds_a_stage(line, first[at - 1].stage, first[at].stage) }
+    if other_at > 0 {
+      feeds_a_stage(line, second[other_at - 1].stage, second[other_at].stage)
+    }
+
+    if at == 0 {
+      origins_in_order(flows, first[0], second[0])
+    } else {
+      branches_in_order(
+        line,
+        flows,
+        first[at - 1],
+        first[at],
+        second[other_at - 1],
+        second[other_at],
+      )
+    }
+
+    rest_is_way_back(line, flows, first, at)
+    rest_is_way_back(line, flows, second, other_at)
+    lead_is_kept(line, flows, first[at..], second[other_at..])
+  }
+}
+
+// These two crossings are of one stage, and the two ways share none downstream of it.
+pub spec fn ways_meet(first: [Crossing], at: Size, second: [Crossing], other_at: Size) -> Bool {
+  at < first.size
+    and other_at < second.size
+    and first[at].stage == second[other_at].stage
+    and (at == 0 or other_at == 0 or first[at - 1].stage != second[other_at - 1].stage)
+}
+
+// The step that both of those share: a lead as two spools leave a stage is kept upstream.
 pub proof fn lead_is_kept(line: Line, flows: Flows, first: [Crossing], second: [Crossing]) {
   require is_way_back(first, line, flows)
     and every crossing in first { crossing.is_own(line, flows) }
@@ -67,7 +125,7 @@ pub spec fn is_really_before(flows: Flows, first: Crossing, second: Crossing) ->
   }
 }
 
-// At an origin, as where two spools' ways meet, the one follows from the other.
+// At a stage that's the origin of both, the one follows from the other.
 pub proof fn origins_in_order(flows: Flows, first: Crossing, second: Crossing) {
   require first.stage < flows.meters.size and leaves_before(first, second)
   claim if first.origin.is_just(first.leaving, first.origin.lost)
@@ -118,6 +176,68 @@ proof fn lead_in_stage(line: Line, flows: Flows, first: Crossing, second: Crossi
       meter.flowed_never_falls(flow, a.entered.to - 1, a.entered.to)
       meter.flowed_never_falls(flow, b.entered.to - 1, b.entered.to)
       in_order(flow, a.entered.to - 1, b.entered.from + 1)
+    }
+  }
+}
+
+proof fn feeds_a_stage(line: Line, branch: Int, feed: Int) {
+  require line.is_fed_by(branch, feed)
+  claim line.fed_by(feed).size > 0
+
+  prove range_list(0, line.stages.size)[branch] == branch
+}
+
+proof fn rest_is_way_back(line: Line, flows: Flows, way: [Crossing], at: Size) {
+  require is_way_back(way, line, flows) and at < way.size
+  claim is_way_back(way[at..], line, flows)
+}
+
+// Two spools leave a stage for different branches. Usually that stage is the origin of both. If it
+// isn't, one branch draws all of its known flow, so none of that is for the other spool.
+proof fn branches_in_order(
+  line: Line,
+  flows: Flows,
+  first_branch: Crossing,
+  first: Crossing,
+  second_branch: Crossing,
+  second: Crossing,
+) {
+  require is_balanced(line, flows.meters)
+  require first_branch.is_own(line, flows) and second_branch.is_own(line, flows)
+  require first_branch.is_fed_by(first.stage, first.leaving, first.origin, line, flows)
+  require second_branch.is_fed_by(second.stage, second.leaving, second.origin, line, flows)
+  require first.stage == second.stage and first_branch.stage != second_branch.stage
+  require leaves_before(first, second)
+  claim is_really_before(flows, first, second)
+
+  spec flow = flows.meters[first.stage]
+  if is_same_flow(flow, flows.meters[first_branch.stage]) {
+    gets_none(line, flows, first_branch.stage, second_branch, second)
+  } else if is_same_flow(flow, flows.meters[second_branch.stage]) {
+    gets_none(line, flows, second_branch.stage, first_branch, first)
+  } else {
+    origins_in_order(flows, first, second)
+  }
+}
+
+proof fn gets_none(line: Line, flows: Flows, busy: Size, branch: Crossing, feed: Crossing) {
+  require is_balanced(line, flows.meters) and branch.is_own(line, flows)
+  require branch.is_fed_by(feed.stage, feed.leaving, feed.origin, line, flows)
+  require line.is_fed_by(busy, feed.stage) and busy != branch.stage
+  require is_same_flow(flows.meters[feed.stage], flows.meters[busy])
+  claim every portion in feed.origin.portions {
+    flows.meters[feed.stage].flowed(portion.span.to) == 0
+  }
+
+  spec flow = flows.meters[feed.stage]
+  if is_same_flow(flow, flows.meters[branch.stage]) {
+    prove every time: Int { flow.flowed(time) == 0 } by {
+      two_busy_branches(line, flows.meters, feed.stage, busy, branch.stage, time)
+    }
+  } else {
+    prove every i, portion in feed.leaving { flow.flowed(portion.span.to) == 0 } by {
+      prove flows.meters[branch.stage].runs_during(branch.passages[i].entered)
+      other_branch_is_idle(line, flows.meters, feed.stage, busy, branch.stage, portion.span)
     }
   }
 }
