@@ -153,7 +153,10 @@ def write(name, header, rows):
 # Runs the program on a plant, checks that it has just the expected findings, and counts them.
 def compare(label, line, rates, spools, readings):
     write("line.json", json.dumps(line), [])
-    write("flows.csv", f"time,outlet,kg_per_hour\n{clock(END)},a,0", (
+
+    # A run ends at the flow log's last row, and this model's runs end at END. So it adds a row there,
+    # for which any outlet and any rate would do.
+    write("flows.csv", f"time,outlet,kg_per_hour\n{clock(END)},{min(rates)},0", (
         f"{clock(time)},{outlet},{rate / 1e6:.6f}" for outlet in rates for time, rate in rates[outlet].items()
     ))
     write("windings.csv", "spool,outlet,start,end", (

@@ -2,15 +2,13 @@
 # Runs a week of a line with 48 winders through the built program: 2,688 spools, 480,000 flow rows
 # and a million readings. It checks the weights against its own sums, and then that limits on
 # everything change no other figure, and at most double the CPU time, with or without a grace.
-import json, os, random, resource, subprocess, time
+import random, sys
+
+sys.dont_write_bytecode = True
+from harness import clock, timed_run
 
 WEEK = 7 * 24 * 3600
 random.seed(1)
-
-
-def clock(second):
-    return time.strftime("%Y-%m-%dT%H:%M:%SZ", time.gmtime(1_800_000_000 + second))
-
 
 stages = [{"name": "dryer", "capacity_kg": 1200}]
 winders = []
@@ -27,7 +25,8 @@ sensors = [
 
 weights, total = {}, 0
 with open("flows.csv", "w") as flows, open("windings.csv", "w") as windings:
-    flows.write(f"time,outlet,kg_per_hour\n{clock(WEEK)},w00,0\n")
+    # A run ends at the flow log's last row, so this one lets the last minute's rates count.
+    flows.write(f"time,outlet,kg_per_hour\n{clock(WEEK)},{winders[0]},0\n")
     windings.write("spool,outlet,start,end\n")
     for winder in winders:
         for start in range(0, WEEK, 3 * 3600):
@@ -44,19 +43,8 @@ with open("readings.csv", "w") as file:
         now = clock(second)
         file.writelines(f"{now},{each['name']},{280 + random.random():.2f}\n" for each in sensors)
 
-
-# Returns the CPU time and the records.
-def run():
-    with open("line.json", "w") as file:
-        json.dump({"stages": stages, "sensors": sensors}, file)
-    options = "--line line.json --flows flows.csv --windings windings.csv --readings readings.csv"
-    before = resource.getrusage(resource.RUSAGE_CHILDREN).ru_utime
-    output = subprocess.check_output([os.environ["PROGRAM"], *options.split()])
-    seconds = resource.getrusage(resource.RUSAGE_CHILDREN).ru_utime - before
-    return seconds, [json.loads(line) for line in output.splitlines()]
-
-
-plain_time, records = run()
+line = {"stages": stages, "sensors": sensors}
+plain_time, records = timed_run(line)
 lots = [record for record in records if record["type"] != "total"]
 spools = [lot for lot in lots if lot["type"] == "spool"]
 assert [lot["start"] for lot in lots] == sorted(lot["start"] for lot in lots)
@@ -72,7 +60,7 @@ for stage in stages:
     stage.update(min_stay="370s", max_stay="440s" if stage["name"] in winders else "5h")
 for sensor in sensors:
     sensor.update(low=280.01, high=280.99)
-judged_time, judged = run()
+judged_time, judged = timed_run(line)
 strict = [record["quality"] for record in judged if record["type"] == "spool"]
 for spool in (record for record in judged if record["type"] == "spool"):
     quality = spool.pop("quality")
@@ -85,7 +73,7 @@ assert judged_time < 2 * plain_time, f"limits took {judged_time:.1f} s, and none
 # A reading comes every 30 s, so this forgives one stray reading, but not two in a row.
 for sensor in sensors:
     sensor.update(grace="30s")
-lenient_time, judged = run()
+lenient_time, judged = timed_run(line)
 lenient = [record.pop("quality") for record in judged if record["type"] == "spool"]
 assert judged == records
 assert all(now["good_grams"] >= was["good_grams"] for now, was in zip(lenient, strict))
