@@ -87,8 +87,6 @@ proof fn lengths_add_up(intervals: [Interval], end: Int) {
     earlier = intervals[..intervals.size - 1]
     lengths_add_up(earlier, end)
     count_in(last, end)
-
-    prove every number: i128 { not (covers(earlier, number) and last.has(number)) }
   }
 }
 

@@ -291,8 +291,6 @@ proof fn source_has_left(feed: Meter, flow: Meter, capacity: Int, source: Spot, 
     }
   } by {
     flowed_is_bounded(feed, tick + 1)
-    flowed_never_falls(feed, tick, tick + 1)
-    meter.in_order(feed, feed.start, tick + 1)
   }
 }
 

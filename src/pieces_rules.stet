@@ -84,6 +84,8 @@ pub proof fn compare(spot: Spot, point: Point, above: Int, below: Int) {
   claim spot.is_at(point) == (spot.top() * below == above * spot.below)
 
   spec lead = spot.top() * point.below() - point.top() * spot.below
+
+  // Its sign says which side of the point the spot is on.
   prove spot.is_before(point) == (lead < 0) and spot.is_at(point) == (lead == 0)
 
   // The lead over the point and that over the fraction only differ by their divisors.

@@ -169,15 +169,7 @@ fn Watch.material_in(self, spells: [Spell]) -> Material {
   }
 
   var met = Material {}, near = Bookmark {}
-  for at, spell in spells {
-    invariant every position: Mass {
-      covers(met.lengths, position) == any done in spells[..at] { done.reaches(self, position) }
-    }
-
-    invariant every position: Mass {
-      met.points.has(position) == any done in spells[..at] { done.strikes(self, position) }
-    }
-
+  for spell in spells {
     if spell.is_spike and @place != :inside {
       if @point_passing(spell.from, edit near) is some(point) { met.points.push(point) }
     } else if @bits_present(spell, edit near) is some(bits) {

@@ -124,17 +124,11 @@ proof fn spikes_give_the_rest(watch: Watch, problem: Problem, spells: [Spell], p
   } by {
     if watch.is_read_beyond(problem, position, at) {
       held_unless_a_gap_follows(watch, problem, position, at)
-      prove watch.is_in_spells(spells, problem, at + 1)
     }
   }
 
   if spells.first_where(each => each.strikes(watch, position)) is some(spike) {
     prove spike.is_real(watch, problem)
-    prove every stretch: Size {
-      if watch.unforgiven_spell(problem, stretch) == spike {
-        watch.is_read_beyond(problem, position, stretch - 1) and not watch.series.is_known(stretch)
-      }
-    }
   }
 }
 
@@ -143,8 +137,6 @@ proof fn held_unless_a_gap_follows(watch: Watch, problem: Problem, position: Int
   claim watch.is_in_whole_bit(problem, position) == watch.series.is_known(at + 1)
 
   spec taken = watch.series.readings[at].time
-  prove if watch.series.is_known(at + 1) { watch.meets(problem, position, at + 1) }
-
   prove every time: Tick {
     if watch.is_at(position, time) { time == taken }
   } by {

@@ -11,12 +11,7 @@ pub fn checked_end(logs: [List<Entry<Rate>>], max_gap: Duration) -> Tick {
 
   times = row_times(logs)
   refuse_silence(times, max_gap)
-  end = times.last() else panic("a line has an outlet, and each has a row")
-  prove every time in times[0]..end { is_between_close_rows(logs, time, max_gap) } by {
-    between_neighbors(logs, times, time, max_gap)
-  }
-
-  end
+  times.last() else panic("a line has an outlet, and each has a row")
 }
 
 // Returns the times of all the outlets' rows, in order.
@@ -71,18 +66,4 @@ spec fn is_between_close_rows(logs: [List<Entry<Rate>>], time: Int, max_gap: Dur
         and after - before <= max_gap.micros()
     }
   }
-}
-
-proof fn between_neighbors(
-  logs: [List<Entry<Rate>>],
-  times: [Tick],
-  time: Tick,
-  max_gap: Duration,
-) {
-  require every each in times { has_row_at(logs, each) }
-  require every i in 1..times.size { times[i] - times[i - 1] <= max_gap.micros() }
-  require times.size > 0 and times[0] <= time < times[times.size - 1]
-  claim is_between_close_rows(logs, time, max_gap)
-
-  if times[1] <= time { between_neighbors(logs, times[1..], time, max_gap) }
 }

@@ -152,7 +152,6 @@ fn wound(outlet: Meter, span: Span) -> List<Portion> {
   while low < high {
     invariant low <= high
       and portions.sum(portion => portion.mass) == low - outlet.flowed(span.from)
-    invariant are_wound(portions, outlet, span)
     invariant low == outlet.flowed(since) and span.from <= since
     invariant every portion in portions { portion.span.to <= since }
 

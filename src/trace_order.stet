@@ -66,8 +66,6 @@ pub proof fn no_spool_overtakes_once_ways_meet(
       )
     }
 
-    rest_is_way_back(line, flows, first, at)
-    rest_is_way_back(line, flows, second, other_at)
     lead_is_kept(line, flows, first[at..], second[other_at..])
   }
 }
@@ -187,11 +185,6 @@ proof fn feeds_a_stage(line: Line, branch: Int, feed: Int) {
   prove range_list(0, line.stages.size)[branch] == branch
 }
 
-proof fn rest_is_way_back(line: Line, flows: Flows, way: [Crossing], at: Size) {
-  require is_way_back(way, line, flows) and at < way.size
-  claim is_way_back(way[at..], line, flows)
-}
-
 // Two spools leave a stage for different branches. Usually that stage is the origin of both. If it
 // isn't, one branch draws all of its known flow, so none of that is for the other spool.
 proof fn branches_in_order(
@@ -236,7 +229,6 @@ proof fn gets_none(line: Line, flows: Flows, busy: Size, branch: Crossing, feed:
     }
   } else {
     prove every i, portion in feed.leaving { flow.flowed(portion.span.to) == 0 } by {
-      prove flows.meters[branch.stage].runs_during(branch.passages[i].entered)
       other_branch_is_idle(line, flows.meters, feed.stage, busy, branch.stage, portion.span)
     }
   }
