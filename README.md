@@ -1,9 +1,21 @@
 # spooltrace
 
-Turns a fiber plant's sensor history, which is logged by clock time, into a record for each spool.
-It traces a spool's material backward from the winder, first in, first out, through branches and
-stoppages. Then it reports what each sensor read while that material was there, where the readings
-have gaps, and what went to waste. If you give it limits, it also says which grams broke them.
+A fiber plant logs its sensors by clock time, but its quality system needs to know what each spool
+went through. The polyester on a spool may have been in the dryer hours before it was wound, and
+longer if the line stopped. spooltrace is a command that works that out.
+
+It traces each spool's material backward from the winder, first in, first out, through branches and
+stoppages. Then it writes a record of what each sensor read while that material was there, where the
+readings have gaps, and what went to waste. If you give it limits, it also says which grams broke
+them.
+
+The weights, the tracing and the verdicts are largely proved, while reading the files and writing the
+records are only tested. [A later section](#whats-proved-and-whats-only-tested) says just what that
+means.
+
+## Running it
+It takes a description of the line, and logs of the flow rates, the windings and the sensors'
+readings. In this folder, these commands build it and run it on a morning of a small plant:
 
     stet build
     tmp/main --line example/line.json --flows example/flows.csv \
@@ -21,14 +33,17 @@ Among the records that this prints is:
       melt-pressure   94.32%  118  125.2289    135
       Gap: melt-pressure is unknown from 2027-01-08T09:45:00Z to 2027-01-08T10:30:00Z
 
+So spool A2 was wound from 08:32, but its material began to enter the dryer at 07:12. The pressure
+sensor was silent for some of it, so that average covers only 94.32% of the spool.
+
 Without `--text` it writes JSON for the quality system. `--out FILE` saves the records, all or
 nothing. The exit code is 1 for a mistake in an input, 2 for a wrong option or a file that can't be
 read, and 3 if the records can't be written.
 
 ## Inputs
-example/ has one of each. A CSV file needs a header, and may have other columns, and its rows in any
+The folder example/ has one of each file. A CSV file needs a header, and may have other columns, and its rows in any
 order. Times need an offset, as in `2027-01-08T06:00:00Z` or `2027-01-08 07:00:00+01:00`. Only
-`--readings` may be given more than once.
+`--readings` may be given more than once, and any other option that's repeated is a wrong one.
 
 - **`--line`** is JSON. Each of its `stages` has a `name`, a `capacity_kg` and, unless it starts a
   line, the earlier stage that it's fed `from`. A stage that feeds no other is an *outlet*, such as
@@ -44,7 +59,8 @@ order. Times need an offset, as in `2027-01-08T06:00:00Z` or `2027-01-08 07:00:0
 - **`--windings`** has `spool,outlet,start,end`, with an empty `end` for a spool that's still being
   wound. List every spool in the flow log's period, since all else that leaves an outlet is waste.
 - **`--readings`** has `time,sensor,value`, with an empty `value` for a failed reading. Repeat the
-  option for more files. A reading holds until the next, if that comes within `max_gap`.
+  option for more files. A reading holds until the next, if that comes within `max_gap`. Otherwise
+  all the time between the two is a *gap*, in which the sensor is unknown.
 
 ## Damaged logs
 - **A cell can't have a line break,** even in the header or in a column that isn't used. Otherwise
@@ -84,19 +100,28 @@ waste come in the order that they started, and then the totals. What's unknown i
   a `last_reading` to a `next_reading`. `coverage` is `complete`, `partial` or `unknown`, and
   `known_percent` says how much the average covers. At an inlet or an outlet, each gram counts
   equally. Inside a stage, each gram counts for as long as it stays.
+- The last reading before a gap counts toward the extremes of a spool that was there as it was taken,
+  or less than half a millisecond later, but not toward any average.
+- A percentage is 100 only if nothing at all is missing.
 
 ## Limits
 In the line file, a sensor may have `low`, `high` or both, as numbers. A stage may have `min_stay`,
 `max_stay` or both, which are written like `max_gap` and have to be above 0. Exactly a limit is
-within it, and stays are compared to the nearest millisecond. A bad limit, or a lower one above its
-upper one, is refused with exit code 1 and the name of its sensor or stage.
+within it, and stays are compared to the nearest millisecond. A lower limit may equal its upper one.
+A bad limit, or a lower one above its upper one, is refused with exit code 1 and the name of its
+sensor or stage.
 
 example/limits.json is the example's line with some limits, such as these:
 
     {"name": "melter", "from": "dryer", "capacity_kg": 4, "max_stay": "18m"}
     {"name": "melt-pressure", "stage": "melter", "at": "outlet", "max_gap": "20m", "low": 110, "high": 130}
 
-With `--line example/limits.json`, the record of spool A2 above ends with:
+Run the example again with that line:
+
+    tmp/main --line example/limits.json --flows example/flows.csv \
+      --windings example/windings.csv --readings example/readings.csv --text
+
+The record of spool A2 now ends with:
 
       Verdict: fail, 10,200 g good + 6,400 g out + 1,000 g unknown
       Finding: melt-pressure high from 7,600 g to 13,600 g
@@ -152,90 +177,118 @@ and `"29m"` leaves all of it:
 
     {"name": "melt-pressure", …, "low": 110, "high": 130, "grace": "30m"}
 
-## What's proved, and what's tested
+## What's proved, and what's only tested
+In short, these are proved for every input:
+
+- Every gram that leaves the line is on exactly one spool or in waste.
+- Tracing loses none of a spool, and material stays in each stage until the stage's capacity has
+  flowed. So it keeps its order, to within the rounding of times to a microsecond.
+- A sensor's figures come only from times when the spool was there, and a gap is never filled.
+- No problem is missed, no finding is made up, and a spool passes only if all of it is good.
+
 The proofs start from the rows as they've been read and sorted, and stop at the figures for one
-stage, one sensor or one spool's quality. They're about runs that finish, and don't rule out a crash.
+stage, one sensor or one spool's quality. So reading the files and writing the records are only
+tested, and so is some of the arithmetic in between. The proofs are about runs that finish, and don't
+rule out a crash. The rest of this section gives the exact terms.
 
-**Flows and weights**
-- An outlet flows at the rates in its log. Any other stage carries just what its branches draw, from
-  when the last of their logs begins.
-- From an outlet's first row to the end of the run, each moment lies between two rows of the flow
-  log that are at most `max_flow_gap` apart.
-- A spool gets all of its winding time that its own outlet's flow log covers, and no time before its
-  start or after its end.
-- Each moment at an outlet belongs to exactly one spool or to waste. Each spool or waste record
-  weighs what flowed in its time, to within a gram, and together they weigh exactly the whole grams
-  that left. An outlet's totals are their sums.
+### Flows and weights
+It's proved that an outlet flows at the rates in its log, and that any other stage carries just what
+its branches draw, from when the last of their logs begins. From an outlet's first row to the end of
+the run, each moment lies between two rows of the flow log that are at most `max_flow_gap` apart.
 
-**Tracing**
-- A trace starts from just what was wound, and crosses each stage from the spool's outlet back to
-  the start of its line. What it has entering one stage is what it has leaving the stage before.
-- At each stage, all of the spool is either traced or counted as untraced. What's untraced is just
-  what left that stage, or a later one, before the flow log had filled it. `traced_percent` is 100
-  only if there's none.
-- Traced material stays in a stage until the stage's capacity has flowed, however long a stoppage
-  makes that, and never overtakes earlier material there. Both hold to within 2 µs.
-- If one spool left a stage wholly before another, it's also traced as the earlier one at every
-  inlet and outlet upstream. That holds as far back as a stage that some of both entered in the very
-  same microsecond.
-- Whenever a spool is traced to an inlet or an outlet, some of its material was passing there. What
-  passes in the same microsecond counts as mixed.
+A spool gets all of its winding time that its own outlet's flow log covers, and no time before its
+start or after its end. Each moment at an outlet belongs to exactly one spool or to waste. Each spool
+or waste record weighs what flowed in its time, to within a gram, and together they weigh exactly the
+whole grams that left. An outlet's totals are their sums.
 
-**Sensors**
-- A sensor at an inlet or an outlet counts for just the traced times. One inside a stage counts only
-  while some of the spool has entered and not yet left. It's only tested that it counts for the whole
-  stay, so that no gap or extreme is missed.
-- Each sensor is judged at its own place in its own stage, and by its own `max_gap`. It has no value
-  at any moment of a longer gap, and has the last reading in any shorter one.
-- `gaps` has just the gaps that fall in the times that count. `coverage` is `complete`, and
-  `known_percent` is 100, only if there are none and nothing there is untraced.
-- `min` and `max` are the extremes of the readings that held in those times, and of any last reading
-  before a gap that was taken in them, or less than half a millisecond before.
-- The average is a weighted mean of the readings that held in those times. No other reading adds to
-  it, though the extremes limit its rounding. A spool that only met gaps has none.
+It's only tested that a flow log with no long silence is accepted, that the run ends at its last row,
+and that a refusal names the right times. The same goes for which outlets get a warning for starting
+late.
 
-**Limits**
-- Any of a spool's material that had one of the [problems](#limits) is in a finding with that name
-  and problem, unless a `grace` forgave the reading. So its gram isn't good. That includes untraced
-  material, and holds however little had the problem. A spool of 0 g has no findings, and a
-  part of a gram beyond a record's `grams` counts as its last gram.
-- That covers any reading beyond a limit that's taken as traced material passes an inlet or an outlet,
-  even if a gap follows. Unless it's forgiven, it fails that spool, if the spool weighs anything.
-- Every gram of a finding has some of the spool's own material that had that problem, at that sensor
-  or stage, however the line splits. A forgiven reading gives none.
-- The forgiven readings are just those of the excursions that are known to be within their sensor's
-  `grace`. If a sensor may have been beyond its limits for longer than that, none of its readings in
-  that time is forgiven. Nor is any gap.
-- Each finding is at least 1 g long, and within the spool's `grams`.
-- The good, out and unknown grams are just those that the findings make so, and add up to `grams`.
-- A spool fails just if a gram is out. It passes just if `is_whole` is true, it weighs something and
-  it's all good.
+### Tracing
+It's proved that a trace starts from just what was wound, and crosses each stage from the spool's
+outlet back to the start of its line. What it has entering one stage is what it has leaving the stage
+before. At each stage, all of the spool is either traced or counted as untraced. What's untraced is
+just what left that stage, or a later one, before the flow log had filled it, and `traced_percent` is
+100 only if there's none.
 
-**Only tested**
-- Reading the files, converting their units, sorting their rows, and matching them to outlets and
-  sensors. That includes refusing a zero byte or a line break in a cell, and what becomes of a last row
-  that may be cut short.
-- That a flow log with no long silence is accepted, that the run ends at its last row, and which
-  times a refusal names. Which outlets get a warning for starting late.
-- That `is_whole` is right, so that a spool can't pass if the flow log covers only part of it.
-- That each part of a spool gets its full time. Traced times are rounded inward, so the proofs mainly
-  rule out times that are wrong.
-- The weights in an average, its rounding, and any percentage below 100.
-- The first and last times and the stays that are worked out from a trace.
-- Reading and refusing limits and graces, and how findings are joined and ordered. That a spool with
-  no limits isn't judged, and that limits change no other figure.
-- That a `grace` changes nothing but `quality`, and never turns a good gram into anything else.
-- That each spool gets a record, with every sensor on its path, and is judged by the problems that
-  were found for its line. Putting the right figures in the record, rounding its times, and writing it.
+Whenever a spool is traced to an inlet or an outlet, some of its material was passing there, where
+all that passes in the same microsecond counts as mixed. Traced material stays in a stage until the
+stage's capacity has flowed, however long a stoppage makes that, and never overtakes earlier material
+there. Both of those hold to within 2 µs.
 
+Of two spools from one outlet, the one that was wound first is traced as the earlier at every inlet
+and outlet on their way. For spools from any two outlets, the same holds from the stage where their
+ways meet, if one is traced as leaving that stage wholly before the other. Either order holds as far
+back as a stage that some of both entered in the very same microsecond. No such order is proved for
+spools whose times overlap where their ways meet, even if they're apart further upstream.
+
+It's only tested that each part of a spool gets its full time. Traced times are rounded inward, so
+the proofs mainly rule out times that are wrong. The first and last times and the stays in a record
+are worked out from a trace, and that's only tested too.
+
+### Sensors
+It's proved that each sensor is judged at its own place in its own stage, and by its own `max_gap`.
+It has no value at any moment of a longer gap, and has the last reading in any shorter one. A sensor
+at an inlet or an outlet counts for just the traced times, and one inside a stage counts only while
+some of the spool has entered and not yet left.
+
+`gaps` has just the gaps that fall in the times that count. `coverage` is `complete`, and
+`known_percent` is 100, only if there are none and nothing there is untraced. `min` and `max` are the
+extremes of the readings that held in those times, and of any last reading before a gap that was
+taken in them, or less than half a millisecond before. The average is a weighted mean of the readings
+that held in those times. No other reading adds to it, though the extremes limit its rounding, and a
+spool that only met gaps has none.
+
+It's only tested that a sensor inside counts for the whole stay, so that no gap or extreme is missed.
+The weights in an average, its rounding, and any percentage below 100 are also only tested.
+
+### Findings and verdicts
+It's proved that any of a spool's material that had one of the [problems](#limits) is in a finding
+with that name and problem, unless a `grace` forgave the reading. So its gram isn't good. That
+includes untraced material, and holds however little had the problem. It also covers any reading
+beyond a limit that's taken as traced material passes an inlet or an outlet, even if a gap follows.
+Unless that's forgiven, it fails the spool. A spool of 0 g is the exception, since it has no findings,
+and a part of a gram beyond a record's `grams` counts as its last gram.
+
+In the other direction, every gram of a finding has some of the spool's own material that had that
+problem, at that sensor or stage, however the line splits. Each finding is at least 1 g long, and
+within the spool's `grams`.
+
+The forgiven readings are just those of the excursions that are known to be within their sensor's
+`grace`, and they give no finding. If a sensor may have been beyond its limits for longer than that,
+none of its readings in that time is forgiven. Nor is any gap.
+
+The good, out and unknown grams are just those that the findings make so, and add up to `grams`. A
+spool fails just if a gram is out. It passes just if `is_whole` is true, it weighs something and it's
+all good.
+
+It's only tested that `is_whole` is right, so that a spool can't pass if the flow log covers only part
+of it. It's only tested that findings are joined and ordered as described, and that a spool with no
+limits isn't judged. Tests also show that limits and graces change nothing but `quality`, and that a
+`grace` never turns a good gram into anything else.
+
+### Reading and writing
+None of this is proved. Tests cover reading the files, converting their units, sorting their rows,
+and matching them to outlets and sensors. They cover refusing a bad limit or `grace`, a zero byte or a
+line break in a cell, and what becomes of a last row that may be cut short. That rates, windings and
+readings are in order is checked as the program runs.
+
+It's only tested that each spool gets a record, with every sensor on its path, and is judged by the
+problems that were found for its line. The same goes for putting the right figures in the record,
+rounding its times, and writing it.
+
+### How it's tested
 The main test compares every record, on random plants, with a separate model in which material flows
 forward. Its plants have three layouts, logs that start at different times, and sensors with their
 own limits and graces. Findings are also compared with a trace in exact fractions, on plants with
-awkward rates and times, and where spools and stoppages begin just at a problem's ends. That rates,
-windings and readings are in order is checked as the program runs.
+awkward rates and times, and where spools and stoppages begin just at a problem's ends.
+
+`stet prove` checks the proofs, and `stet test --scripts` runs all the tests.
+[ARCHITECTURE.md](ARCHITECTURE.md) is a guide to the code, and [NOTES.md](NOTES.md) has the finer rules.
 
 ## Speed
-These are for a month of 48 winders on four cores, with 11,500 spools and each rate changing every
+These times are for a month of 48 winders on four cores, with 11,500 spools and each rate changing every
 minute. Those with sensors have 5 or 6 million readings. None takes more than 600 MB.
 
 | The winders' rates change | What all the winders share | Time |
